@@ -1,0 +1,137 @@
+// Exact geometry, for the check that every proof has to pass. Lengths are whole micrometres. The
+// origin is the middle of the watch back, with x toward 3 o'clock and y toward 12.
+import json { Json }
+
+pub data Point is Json { x: Int, y: Int }
+pub data Segment { from: Point, to: Point }
+
+// All the points within `radius` of a segment. It's a disc if the segment has no length.
+pub data Capsule { spine: Segment, radius: Int }
+
+// The length of a Direction, which is large so that whole numbers can point almost any way.
+pub const unit = 1_000_000
+
+pub type Component = Int where -unit <= it <= unit
+pub data Direction { x: Component, y: Component } where x * x + y * y <= unit * unit
+
+// How far a point lies in this direction, times `unit`.
+pub fn Direction.along(self, point: Point) -> Int { @x * point.x + @y * point.y }
+
+// The point that's `step` steps along a segment of `steps` steps. It's multiplied by `steps`, so
+// that a claim can speak of every point of a stroke without rounding.
+spec fn x_at(segment: Segment, step: Int, steps: Int) -> Int {
+  segment.from.x * (steps - step) + segment.to.x * step
+}
+
+spec fn y_at(segment: Segment, step: Int, steps: Int) -> Int {
+  segment.from.y * (steps - step) + segment.to.y * step
+}
+
+spec fn squared(x: Int, y: Int) -> Int { x * x + y * y }
+
+// Every point of one segment is more than `gap` from every point of the other.
+pub spec fn are_apart(a: Segment, b: Segment, gap: Int) -> Bool {
+  every steps: Int, i: Int, j: Int {
+    if steps > 0 and 0 <= i <= steps and 0 <= j <= steps {
+      squared(x_at(a, i, steps) - x_at(b, j, steps), y_at(a, i, steps) - y_at(b, j, steps))
+        > squared(gap * steps, 0)
+    }
+  }
+}
+
+// Every point of the segment is within `radius` of the origin.
+pub spec fn is_inside(segment: Segment, radius: Int) -> Bool {
+  every steps: Int, i: Int {
+    if steps > 0 and 0 <= i <= steps {
+      squared(x_at(segment, i, steps), y_at(segment, i, steps)) <= squared(radius * steps, 0)
+    }
+  }
+}
+
+// Whether all of `a` is more than `gap` beyond all of `b`, going in this direction. A poor choice
+// of direction can give a needless no, but never a wrong yes.
+pub fn Direction.separates(self, a: Segment, b: Segment, gap: Size) -> Bool {
+  claim if result { are_apart(a, b, gap) }
+
+  proof separation(self, a, b, gap)
+  min(@along(a.from), @along(a.to)) - max(@along(b.from), @along(b.to)) > gap * unit
+}
+
+pub fn Segment.is_within(self, radius: Size) -> Bool {
+  claim if result { is_inside(self, radius) }
+
+  proof disc_is_convex(self, radius)
+  @from.is_within(radius) and @to.is_within(radius)
+}
+
+fn Point.is_within(self, radius: Size) -> Bool { @x * @x + @y * @y <= radius * radius }
+
+spec fn shadow(direction: Direction, x: Int, y: Int) -> Int { direction.x * x + direction.y * y }
+
+// A line's shadow is never longer than the line. This is the inequality of Cauchy and Schwarz.
+proof fn longer_than_shadow(direction: Direction, x: Int, y: Int, gap: Int) {
+  require gap >= 0, shadow(direction, x, y) > gap * unit
+  claim squared(x, y) > squared(gap, 0)
+
+  along = shadow(direction, x, y)
+  across = direction.x * y - direction.y * x
+  prove squared(along, across) == squared(direction.x, direction.y) * squared(x, y)
+  mul_monotonic(squared(direction.x, direction.y), unit * unit, squared(x, y))
+  prove along * along > gap * unit * gap * unit
+}
+
+// The shadow of a point of a segment lies between the shadows of its ends.
+proof fn between_ends(direction: Direction, segment: Segment, step: Int, steps: Int) {
+  require 0 <= step <= steps
+
+  spec from = shadow(direction, segment.from.x, segment.from.y)
+  spec to = shadow(direction, segment.to.x, segment.to.y)
+  spec here = shadow(direction, x_at(segment, step, steps), y_at(segment, step, steps))
+  claim min(from, to) * steps <= here <= max(from, to) * steps
+
+  prove here == from * (steps - step) + to * step
+}
+
+proof fn separation(direction: Direction, a: Segment, b: Segment, gap: Size) {
+  spec near = min(shadow(direction, a.from.x, a.from.y), shadow(direction, a.to.x, a.to.y))
+  spec far = max(shadow(direction, b.from.x, b.from.y), shadow(direction, b.to.x, b.to.y))
+  claim if near - far > gap * unit { are_apart(a, b, gap) }
+
+  if near - far <= gap * unit { return }
+  prove every steps: Int, i: Int, j: Int {
+    if steps > 0 and 0 <= i <= steps and 0 <= j <= steps {
+      squared(x_at(a, i, steps) - x_at(b, j, steps), y_at(a, i, steps) - y_at(b, j, steps))
+        > squared(gap * steps, 0)
+    }
+  } by {
+    between_ends(direction, a, i, steps)
+    between_ends(direction, b, j, steps)
+    mul_monotonic(gap * unit + 1, near - far, steps)
+    longer_than_shadow(
+      direction,
+      x_at(a, i, steps) - x_at(b, j, steps),
+      y_at(a, i, steps) - y_at(b, j, steps),
+      gap * steps,
+    )
+  }
+}
+
+proof fn disc_is_convex(segment: Segment, radius: Size) {
+  spec from = squared(segment.from.x, segment.from.y)
+  spec to = squared(segment.to.x, segment.to.y)
+  claim if max(from, to) <= radius * radius { is_inside(segment, radius) }
+
+  if max(from, to) > radius * radius { return }
+  length = squared(segment.to.x - segment.from.x, segment.to.y - segment.from.y)
+  prove every steps: Int, i: Int {
+    if steps > 0 and 0 <= i <= steps {
+      squared(x_at(segment, i, steps), y_at(segment, i, steps)) <= squared(radius * steps, 0)
+    }
+  } by {
+    prove squared(x_at(segment, i, steps), y_at(segment, i, steps))
+      == from * ((steps - i) * steps) + to * (i * steps) - length * (i * (steps - i))
+    mul_nonnegative(length, i * (steps - i))
+    mul_monotonic(from, radius * radius, (steps - i) * steps)
+    mul_monotonic(to, radius * radius, i * steps)
+  }
+}
