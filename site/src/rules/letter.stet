@@ -1,0 +1,62 @@
+// One character, at its place on the watch back.
+import ./alphabet { capital_height, glyph_or_placeholder }
+import ./geometry { Direction, Point, Segment, unit }
+import ./vector { Vector }
+
+// Letters are drawn this many micrometres too tall, so that rounding never leaves one too short.
+const rounding_allowance = 3
+
+pub type Letter {
+  pub readonly character: Text,
+  pub readonly foot: Point,  // This is on the baseline, halfway across the letter.
+  pub readonly up: Direction,
+  pub readonly strokes: List<List<Point>>,  // The middle of the cutter follows these.
+}
+
+// `size` is the height of a capital, and `up` has a length of 1.
+pub fn Letter.new(character: Str, size: Int, foot: Vector, up: Vector) -> Letter {
+  glyph = glyph_or_placeholder(character)
+  scale = F64(size + rounding_allowance) / F64(capital_height)
+  across = up.turned_right()
+  strokes = glyph.strokes.map(stroke => stroke.map(point => {
+    foot
+      .plus(across.times((point.x - glyph.width / 2.0) * scale))
+      .plus(up.times(point.y * scale))
+      .rounded()
+  }))
+
+  Letter { character, foot: foot.rounded(), up: up.direction() else panic("no way is up"), strokes }
+}
+
+// The straight moves that make up a letter's strokes.
+pub fn Letter.cuts(self) -> List<Segment> {
+  var cuts = List<Segment>()
+  for stroke in @strokes {
+    for i in 1..stroke.size { cuts.push(Segment { from: stroke[i - 1], to: stroke[i] }) }
+  }
+
+  cuts
+}
+
+pub fn Letter.points(self) -> List<Point> { @strokes.flat_map(stroke => stroke) }
+
+// Some point of the letter's strokes is at least this far above another.
+pub spec fn stands(letter: Letter, height: Int) -> Bool {
+  any top in letter.points() {
+    any bottom in letter.points() {
+      letter.up.along(top) - letter.up.along(bottom) >= height * unit
+    }
+  }
+}
+
+pub fn Letter.is_at_least(self, height: Int) -> Bool {
+  claim if result { stands(self, height) }
+
+  points = @points()
+  top = points.max_by(point => @up.along(point)) else return false
+  bottom = points.min_by(point => @up.along(point)) else return false
+  @up.along(top) - @up.along(bottom) >= height * unit
+}
+
+// How far the letter is turned clockwise, in degrees.
+pub fn Letter.turn(self) -> F64 { F64(@up.x).atan2(F64(@up.y)).to_degrees() }

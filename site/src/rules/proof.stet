@@ -1,0 +1,106 @@
+// The rules of the page. The layout code may propose anything, but all that's shown, approved or
+// sent to the engraver comes from a Proof, and only `Proof.check` can make one.
+import json { Json }
+import ./alphabet { is_letter_or_digit }
+import ./back { Back }
+import ./clearance { keep_apart }
+import ./geometry { Segment, are_apart, is_inside }
+import ./guide { Guide }
+import ./letter { Letter, stands }
+
+pub type LetterHeight = Int where 300 <= it <= 6000
+pub type Clearance = Int where 0 <= it <= 2000
+pub type CutWidth = Int where 50 <= it <= 500
+
+// What the engraver asks for, in micrometres. The clearance is from the edge of a cut.
+pub data Limits is Json {
+  least_height: LetterHeight = 1000,
+  clearance: Clearance = 300,
+  cut_width: CutWidth = 150,
+}
+
+// How far the middle of the cutter has to stay from anything that's protected.
+pub fn Limits.margin(self) -> Int {
+  claim 2 * (result - @clearance) >= @cut_width
+
+  @clearance + @cut_width.ceil_div(2)
+}
+
+// Words that follow each other on one free stretch of a guide.
+pub data Run {
+  guide: Guide,
+  size: Int,  // This is the height of a capital.
+  letters: List<Letter>,
+  ending: Text,  // These are the spaces and line breaks that come before the next run.
+}
+
+pub fn Run.text(self) -> Text { @letters.map(letter => letter.character).join("") }
+
+pub type Flaw = wrong_text | too_small | too_close | upside_down
+
+pub type Proof {
+  pub readonly dedication: Text,
+  pub readonly back: Back,
+  pub readonly limits: Limits,
+  pub readonly runs: List<Run>,
+}
+  // The letters are exactly the customer's, in order, and only blanks are left between runs.
+  claim @runs.map(run => run.text() + run.ending).join("") == @dedication.trim()
+  claim every run in @runs { run.ending.is_blank() }
+  // No letter or digit is below the engraver's minimum.
+  claim every run in @runs {
+    every letter in run.letters {
+      if is_letter_or_digit(letter.character) { stands(letter, @limits.least_height) }
+    }
+  }
+  // No point of any cut comes within the margin of a protected area, or of the rim.
+  claim every run in @runs {
+    every letter in run.letters {
+      every cut in letter.cuts() { stays_clear(cut, @back, @limits.margin()) }
+    }
+  }
+  // Every letter has its head up, and each comes to the right of the one before it.
+  claim every run in @runs {
+    every letter in run.letters { letter.up.y > 0 }
+  }
+  claim every run in @runs {
+    every i in 1..run.letters.size { run.letters[i - 1].foot.x < run.letters[i].foot.x }
+  }
+
+spec fn stays_clear(cut: Segment, back: Back, margin: Int) -> Bool {
+  is_inside(cut, back.face_radius() - margin)
+    and every capsule in back.capsules() { are_apart(cut, capsule.spine, capsule.radius + margin) }
+}
+
+pub fn Proof.check(dedication: Str, back: Back, limits: Limits, take runs: List<Run>) -> Proof {
+  claim if succeeds { result.dedication == dedication and result.runs == old runs }
+  claim if succeeds { result.back == back and result.limits == limits }
+
+  if runs.map(run => run.text() + run.ending).join("") != dedication.trim() { fail Flaw.wrong_text }
+  if not runs.all(run => run.ending.is_blank()) { fail Flaw.wrong_text }
+  if not runs.all(run => is_tall_enough(run, limits.least_height)) { fail Flaw.too_small }
+  if not runs.all(run => is_clear(run, back, limits.margin())) { fail Flaw.too_close }
+  if not runs.all(reads_upright) { fail Flaw.upside_down }
+  Proof { dedication, back, limits, runs }
+}
+
+fn is_tall_enough(run: Run, height: Int) -> Bool {
+  run.letters.all(letter => not is_letter_or_digit(letter.character) or letter.is_at_least(height))
+}
+
+fn is_clear(run: Run, back: Back, margin: Int) -> Bool {
+  capsules = back.capsules()
+  radius = back.face_radius() - margin
+  run.letters.all(letter => letter.cuts().all(cut => {
+    cut.is_within(radius)
+      and capsules.all(capsule => keep_apart(cut, capsule.spine, capsule.radius + margin))
+  }))
+}
+
+fn reads_upright(run: Run) -> Bool {
+  for i in 1..run.letters.size {
+    if run.letters[i - 1].foot.x >= run.letters[i].foot.x { return false }
+  }
+
+  run.letters.all(letter => letter.up.y > 0)
+}

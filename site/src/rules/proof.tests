@@ -1,0 +1,59 @@
+import ./alphabet { characters }
+import ./back { Area }
+import ./geometry { Point }
+import ./vector { Vector }
+
+const level = Guide { id: 1, course: :straight(Point { x: 0, y: 0 }), length: 9000 }
+const plain = Back { diameter: 30_000 }
+
+// Sets text along y = 0, with the first letter's foot at x = 0.
+fn run(text: Str, ending: Str = "", size: Int = 1500, step: F64 = 1500.0, turn: F64 = 0.0) -> Run {
+  var letters = List<Letter>()
+  for i, character in characters(text) {
+    letters.push(Letter(character, size, Vector { x: F64(i) * step, y: 0.0 }, Vector.toward(turn)))
+  }
+
+  Run { guide: level, size, letters, ending }
+}
+
+fn flaw(dedication: Str, runs: List<Run>, back: Back = plain) -> Flaw? {
+  _ = Proof.check(dedication, back, Limits {}, runs) catch found { return found }
+  none
+}
+
+fn with_screw_at(x: Int, y: Int) -> Back {
+  Back { ..plain, areas: [Area { id: 1, kind: :screw, centre: Point { x, y }, width: 2000 }] }
+}
+
+test "a sound layout passes" {
+  expect flaw(" Ann &\nBo. ", [run("Ann &", ending: "\n"), run("Bo.")]) is none
+}
+
+test "a character that's dropped, changed, moved or hidden in a gap is caught" {
+  expect flaw("Anne", [run("Ann")]) == Flaw.wrong_text
+  expect flaw("Zoë", [run("Zoe")]) == Flaw.wrong_text
+  expect flaw("A B", [run("B", ending: " "), run("A")]) == Flaw.wrong_text
+  expect flaw("A & B", [run("A", ending: " & "), run("B")]) == Flaw.wrong_text
+}
+
+test "the minimum is for small letters too, but not for punctuation" {
+  expect flaw("AB.", [run("AB.", size: 1000)]) is none
+  expect flaw("A7", [run("A7", size: 990)]) == Flaw.too_small
+  expect flaw("An", [run("An", size: 1400)]) == Flaw.too_small
+}
+
+test "the clearance is kept from the edge of the cut to the edge of the screw" {
+  // That's 75 for half the cut, 300 of clearance and 1000 for half the screw.
+  expect flaw("I", [run("I")], back: with_screw_at(1376, 700)) is none
+  expect flaw("I", [run("I")], back: with_screw_at(1375, 700)) == Flaw.too_close
+}
+
+test "the rim is protected" {
+  expect flaw("II", [run("II", step: 13_500.0)]) is none
+  expect flaw("II", [run("II", step: 13_600.0)]) == Flaw.too_close
+}
+
+test "text that's upside down or backward is caught" {
+  expect flaw("AB", [run("AB", turn: 180.0)]) == Flaw.upside_down
+  expect flaw("AB", [run("AB", step: -1500.0)]) == Flaw.upside_down
+}
