@@ -6,6 +6,9 @@ import ./vector { Vector }
 // Letters are drawn this many micrometres too tall, so that rounding never leaves one too short.
 const rounding_allowance = 3
 
+// The micrometres in one unit of the alphabet, when capitals are `size` tall.
+pub fn scale_for(size: Int) -> F64 { F64(size + rounding_allowance) / F64(capital_height) }
+
 pub type Letter {
   pub readonly character: Text,
   pub readonly foot: Point,  // This is on the baseline, halfway across the letter.
@@ -16,7 +19,7 @@ pub type Letter {
 // `size` is the height of a capital, and `up` has a length of 1.
 pub fn Letter.new(character: Str, size: Int, foot: Vector, up: Vector) -> Letter {
   glyph = glyph_or_placeholder(character)
-  scale = F64(size + rounding_allowance) / F64(capital_height)
+  scale = scale_for(size)
   across = up.turned_right()
   strokes = glyph.strokes.map(stroke => stroke.map(point => {
     foot

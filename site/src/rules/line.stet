@@ -1,0 +1,111 @@
+// Sets some words on one guide, at one size and on one baseline. Where something is in the way, the
+// line steps over it between two words.
+import ./alphabet { glyph_or_placeholder }
+import ./letter { Letter, scale_for }
+import ./proof { Run }
+import ./room { Room }
+import ./sharing { Offer, cheapest }
+import ./track { Stretch, Track }
+import ./words { Word, width_of }
+
+// What a line needs of its guide, in micrometres.
+pub data Band {
+  reach: F64,     // The strokes go this far on each side of the guide.
+  baseline: F64,  // This is how far the baseline is lifted above the guide.
+  stride: F64,    // One unit of the alphabet takes this much of the guide's length.
+}
+
+// A line is centred on its guide by its tallest and deepest strokes.
+pub fn band_for(words: [Word], size: Int, track: Track) -> Band {
+  scale = scale_for(size)
+  var top = 0.0, bottom = 0.0, widest = 0.0
+  for word in words {
+    (top, bottom) = (max(top, word.top * scale), min(bottom, word.bottom * scale))
+    widest = max(widest, word.widest_letter * scale)
+  }
+
+  (half, baseline) = ((top - bottom) / 2.0, -(top + bottom) / 2.0)
+  radius = track.radius() else return Band { reach: half, baseline, stride: scale }
+
+  // Letters don't bend. So on an arc their outer corners stick out, and they have to be spaced by
+  // their inner ends, which lean together.
+  reach = (radius + half).hypot(widest / 2.0) - radius
+  Band { reach, baseline, stride: scale * radius / max(radius - half, 1.0) }
+}
+
+// The words in `from..to`, and the position at which they start.
+data Piece { from: Int, to: Int, start: F64 }
+
+pub type Line {
+  size: Int,
+  band: Band,
+  pieces: List<Piece>,
+  pub readonly fullness: F64,  // This is the share of the guide's free length that's used.
+}
+
+pub fn Line.piece_count(self) -> Int { @pieces.size }
+
+// Stepping over an obstacle is as bad as being this far from the middle of the guide.
+const cost_of_a_step = 8000.0
+
+// This is none if the words don't fit.
+pub fn fit(words: [Word], size: Int, room: Room) -> Line? {
+  band = band_for(words, size, room.track)
+  stretches = room.stretches(band.reach)
+  home = room.track.home
+  var offers = List<Offer>()
+  for slot, stretch in stretches {
+    for from in 0..words.size {
+      for to in from + 1..=words.size {
+        length = width_of(words[from..to]) * band.stride
+        if length > stretch.length() { break }
+        offset = (start_in(stretch, length, home, size) + length / 2.0 - home).abs()
+        offers.push(Offer { slot, from, to, cost: cost_of_a_step + offset })
+      }
+    }
+  }
+
+  pieces = (try cheapest(offers, words.size)).map(offer => {
+    length = width_of(words[offer.from..offer.to]) * band.stride
+    Piece {
+      from: offer.from,
+      to: offer.to,
+      start: start_in(stretches[offer.slot], length, home, size),
+    }
+  })
+
+  fullness = width_of(words) * band.stride / stretches.sum(stretch => stretch.length())
+  Line { size, band, pieces, fullness }
+}
+
+// Where a piece starts so as to be near home. It leaves some air at the ends if it can.
+fn start_in(stretch: Stretch, length: F64, home: F64, size: Int) -> F64 {
+  air = min((stretch.length() - length) / 2.0, F64(size) / 2.0)
+  max(min(home - length / 2.0, stretch.to - length - air), stretch.from + air)
+}
+
+// Places each letter. The words and the room have to be those that the line was fitted to.
+pub fn Line.runs(self, words: [Word], room: Room) -> List<Run> {
+  @pieces.map(piece => {
+    var letters = List<Letter>(), position = piece.start
+    for character in spelled(words[piece.from..piece.to]) {
+      advance = glyph_or_placeholder(character).width * @band.stride
+      middle = position + advance / 2.0
+      foot = room.track.point(middle, lift: @band.baseline)
+      letters.push(Letter(character, @size, foot, room.track.up(middle)))
+      position += advance
+    }
+
+    Run { guide: room.guide, size: @size, letters, ending: words[piece.to - 1].ending }
+  })
+}
+
+fn spelled(words: [Word]) -> List<Text> {
+  var characters = List<Text>()
+  for i, word in words {
+    characters.extend(word.characters)
+    if i + 1 < words.size { characters.grow_by(word.ending.size, " ") }
+  }
+
+  characters
+}

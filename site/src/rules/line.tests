@@ -1,0 +1,47 @@
+import ./back { Area, Back }
+import ./geometry { Point }
+import ./guide { Arc, Course, Guide }
+import ./proof { Limits }
+import ./room { survey }
+import ./words { split }
+
+const plain = Back { diameter: 32_000 }
+const level = Course.straight(Point { x: 0, y: 0 })
+
+fn with_screw(x: Int) -> Back {
+  Back { ..plain, areas: [Area { id: 1, kind: :screw, centre: Point { x, y: 0 }, width: 2000 }] }
+}
+
+fn set(text: Str, course: Course, back: Back = plain) -> List<Run> {
+  on_guide = survey(back, [Guide { id: 1, course, length: 28_000 }], Limits {})[0]
+  fit(split(text), 1997, on_guide)?.runs(split(text), on_guide) else []
+}
+
+fn texts(runs: [Run]) -> List<Text> { runs.map(run => run.text()) }
+
+test "a line is centred on its guide, both ways" {
+  // At this size, an H takes 1880 and an I takes 520.
+  feet = set("HI", :straight(Point { x: 500, y: 3000 }))[0].letters.map(letter => letter.foot)
+  expect feet == [Point { x: 240, y: 2000 }, Point { x: 1440, y: 2000 }]
+}
+
+test "a line moves aside for a screw rather than stepping over it" {
+  runs = set("A B", level, back: with_screw(500))
+  expect texts(runs) == ["A B"] and runs[0].letters[2].foot.x < -1500
+}
+
+test "a long line steps over a screw between two words" {
+  runs = set("WITH ALL LOVE", level, back: with_screw(2500))
+  expect texts(runs) == ["WITH ALL", "LOVE"] and runs[0].ending == " "
+}
+
+test "a word is never split" {
+  expect texts(set("GRANDMOTHER", level)) == ["GRANDMOTHER"]
+  expect set("GRANDMOTHER", level, back: with_screw(0)) == []
+}
+
+test "on a lower arc, the first letter is on the left and leans toward the middle" {
+  [first, last] = set("HH", :arc(Arc { radius: 10_000, bearing: 180 }))[0].letters else panic("two")
+  expect first.foot.x < 0 and first.foot.y < -10_900 and first.turn().is_near(5.98, 0.01)
+  expect last.foot.x == -first.foot.x and last.turn() == -first.turn()
+}

@@ -1,0 +1,64 @@
+// Splits a dedication into words, and measures them in the units of the alphabet.
+import ./alphabet { characters, glyph_or_placeholder, is_letter_or_digit, is_small_letter }
+import ./alphabet { capital_height, small_height }
+
+pub data Word {
+  characters: List<Text> = [],
+  ending: Text = "",  // These are the spaces and line breaks that follow it.
+  width: F64 = 0.0,
+  widest_letter: F64 = 0.0,
+  top: F64 = F64(small_height),
+  bottom: F64 = 0.0,
+  shortest_letter: Int = capital_height,
+}
+
+const space_width = glyph_or_placeholder(" ").width
+
+pub fn split(dedication: Str) -> List<Word> {
+  var words = List<Word>()
+  for character in characters(dedication.trim()) {
+    is_blank = character is " " | "\n"
+    if words.last() is some(last) and (is_blank or last.ending.is_empty()) {
+      edit word = words[words.size - 1]
+      if is_blank { word.ending.add(character) } else { word.add(character) }
+    } else {
+      var word = Word {}
+      word.add(character)
+      words.push(word)
+    }
+  }
+
+  words
+}
+
+fn Word.add(edit self, character: Str) {
+  glyph = glyph_or_placeholder(character)
+  @characters.push(character)
+  @width += glyph.width
+  @widest_letter = max(@widest_letter, glyph.width)
+  @top = max(@top, glyph.top)
+  @bottom = min(@bottom, glyph.bottom)
+  if is_small_letter(character) { @shortest_letter = small_height }
+}
+
+pub fn Word.text(self) -> Text { @characters.join("") }
+
+// Whether the customer began a new line after this word.
+pub fn Word.ends_line(self) -> Bool { @ending.has('\n') }
+
+// Whether a reader would pause after this word anyway.
+pub fn Word.ends_phrase(self) -> Bool {
+  last = @characters.last() else ""
+  @ending != " " or (not is_letter_or_digit(last) and last != "&")
+}
+
+// The width of words that are set side by side, with each space that was typed between them.
+pub fn width_of(words: [Word]) -> F64 {
+  var width = 0.0
+  for i, word in words {
+    width += word.width
+    if i + 1 < words.size { width += F64(word.ending.size) * space_width }
+  }
+
+  width
+}
