@@ -45,7 +45,8 @@ pub type Line {
 
 pub fn Line.piece_count(self) -> Int { @pieces.size }
 
-// Stepping over an obstacle is as bad as being this far from the middle of the guide.
+// Stepping over an obstacle is as bad as being this far from the middle of the guide. So is filling
+// a stretch to its ends.
 const cost_of_a_step = 8000.0
 
 // This is none if the words don't fit.
@@ -59,8 +60,10 @@ pub fn fit(words: [Word], size: Int, room: Room) -> Line? {
       for to in from + 1..=words.size {
         length = width_of(words[from..to]) * band.stride
         if length > stretch.length() { break }
-        offset = (start_in(stretch, length, home, size) + length / 2.0 - home).abs()
-        offers.push(Offer { slot, from, to, cost: cost_of_a_step + offset })
+        start = start_in(stretch, length, home, size)
+        offset = (home.clamp(start, start + length) - home).abs()
+        crowding = (length / stretch.length()).powi(2)
+        offers.push(Offer { slot, from, to, cost: cost_of_a_step * (1.0 + crowding) + offset })
       }
     }
   }

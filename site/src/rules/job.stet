@@ -1,0 +1,20 @@
+// All that the adviser has entered for one engraving.
+import json { Json }
+import ./back { Back }
+import ./guide { Guide }
+import ./proof { LetterHeight, Limits }
+
+pub table Style | label: Str | summary: Str {
+  even          | "Even"     | "One height, as tall as fits"
+  bold          | "Bold"     | "Each line as tall as it can be"
+  discreet      | "Discreet" | "As small as can be cut"
+}
+
+pub data Job is Json {
+  dedication: Text = "",
+  back: Back,
+  guides: List<Guide> = [],
+  limits: Limits = Limits {},
+  tallest: LetterHeight = 2400,  // No capital is proposed above this height.
+  style: Style = :even,
+}

@@ -1,0 +1,41 @@
+// The layouts that the page offers for a job.
+import ./alphabet { characters }
+import ./breaks { candidates, lay_out }
+import ./job { Job, Style }
+import ./proof { Proof }
+import ./room { Room }
+import ./words
+
+// Searching a longer dedication would make dragging slow.
+pub const most_characters = 300
+
+pub data Proposal { key style: Style, proof: Proof }
+
+// One proposal for each style that fits and differs from those before it.
+pub fn propose(job: Job, rooms: [Room]) -> List<Proposal> {
+  claim every proposal in result {
+    proposal.proof.dedication == job.dedication
+      and proposal.proof.back == job.back
+      and proposal.proof.limits == job.limits
+  }
+
+  var found = List<Proposal>()
+  if job.dedication.is_blank() or is_too_long(job.dedication) { return found }
+  all_words = words.split(job.dedication)
+  lines = candidates(all_words, rooms, job)
+  for style in Style.all {
+    runs = lay_out(style, all_words, rooms, lines) else continue
+    if found.any(other => other.proof.runs == runs) { continue }
+    checked = Proof.check(job.dedication, job.back, job.limits, runs) catch _ { continue }
+    found.push(Proposal { style, proof: checked })
+  }
+
+  found
+}
+
+pub fn is_too_long(dedication: Str) -> Bool { characters(dedication).size > most_characters }
+
+// The proposal in the wanted style, or else the first.
+pub fn choose(proposals: [Proposal], style: Style) -> Proposal? {
+  proposals.first_where(proposal => proposal.style == style) else try proposals.first()
+}

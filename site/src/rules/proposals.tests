@@ -1,0 +1,153 @@
+import random { Rng }
+import ./back { Area, Back, Shape }
+import ./geometry { Point }
+import ./guide { Arc, Course, Guide }
+import ./letter { Letter }
+import ./proof { Limits, Run }
+import ./room { survey }
+import ./templates { Template, sample }
+import ./vector { Span, Vector }
+
+fn proposals_for(job: Job) -> List<Proposal> {
+  propose(job, survey(job.back, job.guides, job.limits))
+}
+
+fn lines_of(job: Job, style: Style) -> List<(Text, Int)> {
+  proposal = proposals_for(job).first_where(it => it.style == style) else return []
+  proposal.proof.runs.map(run => (run.text(), run.size))
+}
+
+// Straight guides on a bare back, which are far enough apart to leave each other alone.
+fn ruled(dedication: Str, lengths: [Int]) -> Job {
+  guides = List.filled_by(lengths.size, i => {
+    Guide { id: i, course: :straight(Point { x: 0, y: 8000 - 8000 * i }), length: lengths[i] }
+  })
+
+  Job { dedication, back: Back { diameter: 50_000 }, guides, tallest: 6000 }
+}
+
+test "each style has its own heights" {
+  // An H is 0.94 of its height wide, so five fill 10 mm at 2.12, and two at 5.31.
+  job = ruled("HHHHH\nHH", [10_000, 10_000])
+  expect lines_of(job, :even) == [("HHHHH", 2100), ("HH", 2100)]
+  expect lines_of(job, :bold) == [("HHHHH", 2100), ("HH", 5300)]
+  expect lines_of(job, :discreet) == [("HHHHH", 1000), ("HH", 1000)]
+}
+
+test "lines break where that makes the letters tallest" {
+  job = ruled("HH HH HH", [20_000, 10_000])
+  expect lines_of(job, :even) == [("HH HH", 4800), ("HH", 4800)]
+  expect lines_of(job, :discreet) == [("HH HH HH", 1000)]
+}
+
+test "at the same height, a line breaks after a comma" {
+  job = Job { ..ruled("Ann, with all my love", [30_000, 30_000]), tallest: 1500 }
+  expect lines_of(job, :even) == [("Ann,", 1500), ("with all my love", 1500)]
+}
+
+test "small letters need taller capitals" {
+  // 1.45 is the first step at which seven tenths is 1 mm or more.
+  expect lines_of(ruled("Ann", [20_000]), :discreet) == [("Ann", 1450)]
+}
+
+test "a style that looks like another isn't offered again" {
+  proposals = proposals_for(ruled("HH", [10_000]))
+  expect proposals.map(it => it.style) == [Style.even, Style.discreet]
+  expect choose(proposals, :bold)?.style == Style.even
+}
+
+test "words that don't fit get no proposal, and are never squeezed or cut" {
+  expect lines_of(ruled("HHHHHHHHHH", [10_000]), :even) == [("HHHHHHHHHH", 1050)]
+  expect proposals_for(ruled("HHHHHHHHHHH", [10_000])).is_empty()
+  expect proposals_for(ruled("A\nB", [10_000])).is_empty()
+  expect proposals_for(ruled(" \n", [10_000])).is_empty()
+}
+
+test "the sample steps over two screws, and every template takes a short dedication" {
+  runs = lines_of(sample(), :even).map(((text, _)) => text)
+  expect runs == ["To Eleanor,", "with all", "my love", "every hour is yours", "14 June 2027 ♥"]
+  for template in Template.all {
+    expect not proposals_for(Job { ..template.job(), dedication: "For Ann, with love" }).is_empty()
+  }
+}
+
+const vocabulary: List<Text> = [
+  "I", "Åsa", "jpg,", "WWW", "&", "Ève\n", "1985", "…", "forever ", "ÇĄ", "愛", "(Q)", "—", "my",
+]
+
+fn random_point(edit rng: Rng) -> Point {
+  Point { x: rng.below(30_000) - 15_000, y: rng.below(30_000) - 15_000 }
+}
+
+fn random_area(edit rng: Rng, id: Int) -> Area {
+  (width, length) = (500 + rng.below(4000), 500 + rng.below(15_000))
+  (shape, tilt) = (Shape.all[rng.below(3)], rng.below(181) - 90)
+  Area { id, kind: :marking, centre: random_point(edit rng), width, shape, length, tilt }
+}
+
+fn random_guide(edit rng: Rng, id: Int) -> Guide {
+  arc = Arc { radius: 3000 + rng.below(15_000), bearing: rng.below(360) }
+  course: Course = if rng.below(3) == 0 { :straight(random_point(edit rng)) } else { :arc(arc) }
+  Guide { id, course, length: 10_000 + rng.below(50_000) }
+}
+
+// Letters may be very tall here, so they grow until something stops them.
+fn random_job(edit rng: Rng) -> Job {
+  limits = Limits {
+    least_height: 300 + rng.below(900),
+    clearance: rng.below(600),
+    cut_width: 50 + rng.below(200),
+  }
+
+  var job = Job { back: Back { diameter: 40_000 }, limits, tallest: 6000 }
+  for _ in 0..=rng.below(7) {
+    job.dedication.add("{vocabulary[rng.below(vocabulary.size)]} ")
+  }
+
+  for id in 0..rng.below(8) { job.back.areas.push(random_area(edit rng, id)) }
+  for id in 0..=rng.below(4) { job.guides.push(random_guide(edit rng, id)) }
+  job
+}
+
+fn distance(a: Letter, b: Letter) -> F64 {
+  var least = F64.infinity()
+  others = b.cuts().map(Span.of)
+  for cut in a.cuts() {
+    for other in others { least = min(least, Span.of(cut).way_to_span(other).length()) }
+  }
+
+  least
+}
+
+// Letters of one line never cross, and those of different lines keep the engraver's clearance.
+fn expect_letters_apart(runs: [Run], limits: Limits) {
+  placed = runs.flat_map(run => run.letters.map(letter => (run.guide.id, run.size, letter)))
+  for i, (line, size, letter) in placed {
+    for (other_line, other_size, other) in placed[..i] {
+      feet = Vector.of(letter.foot).minus(Vector.of(other.foot)).length()
+      if feet > 1.5 * F64(size + other_size) + 2500.0 { continue }
+      gap = if line == other_line { size / 10 } else { limits.clearance + limits.cut_width }
+      expect distance(letter, other) > F64(gap)
+    }
+  }
+}
+
+// The claims would hold if the check refused everything, so this looks at what it's given.
+test "the search only finds layouts that pass the check" {
+  set_time_limit(120s)
+  var rng = random.new(1), checked = 0
+  for _ in 0..600 {
+    job = random_job(edit rng)
+    rooms = survey(job.back, job.guides, job.limits)
+    all_words = words.split(job.dedication)
+    lines = candidates(all_words, rooms, job)
+    for style in Style.all {
+      runs = lay_out(style, all_words, rooms, lines) else continue
+      _ = Proof.check(job.dedication, job.back, job.limits, runs)
+      expect_letters_apart(runs, job.limits)
+      checked += 1
+    }
+  }
+
+  expect checked > 900
+}
