@@ -1,0 +1,35 @@
+import ./proposals { propose }
+import ./room { survey }
+import ./templates { Template }
+
+// The bare back has one straight guide, 24 mm long.
+fn bare(dedication: Str) -> Job { Job { ..Template.bare.job(), dedication } }
+
+fn reason(job: Job) -> Text {
+  rooms = survey(job.back, job.guides, job.limits)
+  expect propose(job, rooms).is_empty()
+  explain(job, rooms)
+}
+
+test "something is missing" {
+  expect reason(bare(" \n")).starts_with("Type the customer’s dedication")
+  expect reason(Job { ..bare("Ann"), guides: [] }).starts_with("Add an arc")
+  expect reason(bare("Ann\n\nBo\n"))
+    .starts_with("The dedication has 2 lines, and the back has 1 guide.")
+}
+
+test "the two limits on height disagree" {
+  expect reason(Job { ..bare("Ann"), tallest: 1400 })
+    .contains("1.00 mm, capitals have to be 1.45 mm")
+}
+
+test "the word that doesn't fit is named" {
+  expect reason(bare("A {"H".repeat(26)} B")).starts_with("“{"H".repeat(26)}” doesn’t fit")
+  expect reason(bare("{"H".repeat(24)} ONE TWO"))
+    .starts_with("The room runs out at “ONE”, word 2 of 3.")
+}
+
+test "a very long dedication is refused, and not cut short" {
+  expect reason(bare("é ".repeat(151))).contains("up to 300 characters")
+  expect reason(bare("é ".repeat(150))).starts_with("The room runs out")
+}
