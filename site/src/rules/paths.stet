@@ -1,0 +1,18 @@
+// Path data for SVG, in micrometres. SVG's y goes down, so this is where the picture is turned
+// over.
+import ./geometry { Point }
+import ./letter { Letter }
+import ./vector { Vector }
+
+pub fn through(points: [Vector]) -> Text { polyline(points.map(point => point.rounded())) }
+
+pub fn of_letters(letters: [Letter]) -> Text {
+  letters.flat_map(letter => letter.strokes.map(stroke => polyline(stroke))).join("")
+}
+
+// A transform that moves the origin to a point.
+pub fn move_to(point: Vector) -> Text { "translate({point.rounded().x} {-point.rounded().y})" }
+
+fn polyline(points: [Point]) -> Text { "M" + points.map(point => "{point.x} {-point.y}").join("L") }
+
+expect polyline([Point { x: 1, y: 2 }, Point { x: -3, y: -4 }]) == "M1 -2L-3 4"
