@@ -1,14 +1,15 @@
-import ./desk
-import ./views/watch { Case, ProofPicture }
+import icons { Icon }
+import ./views/stage { Stage }
+import ./views/wording { Wording }
 
 view Page() {
-  <main class="velvet" style.height="100vh">
-    if desk.chosen is some(chosen) {
-      <div style.width="70vh">
-        <Case back={desk.job.back}>
-          <ProofPicture proof={chosen.proof} label="The watch back"/>
-        </Case>
-      </div>
-    }
-  </main>
+  <div class="app">
+    <header>
+      <h1><Icon name={icons.watch}/>"Watch Back Engraving Proof"</h1>
+    </header>
+    <main class="workbench">
+      <Wording/>
+      <Stage/>
+    </main>
+  </div>
 }

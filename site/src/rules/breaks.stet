@@ -6,7 +6,7 @@ import ./line { fit }
 import ./proof { Limits, Run }
 import ./room { Room }
 import ./sharing { Offer, cheapest }
-import ./words { Word, width_of }
+import ./words { Word }
 
 // Heights are multiples of this many micrometres, which an engraver can set.
 pub const size_step = 50
@@ -100,10 +100,12 @@ fn cost(style: Style, candidate: Candidate, size: Int, words: [Word], room: Room
   // Squaring makes two half-full lines cheaper than a full one and a nearly empty one.
   crowding = line.fullness * line.fullness
 
+  share = on_line.sum(word => word.width) / words.sum(word => word.width)
+
   // The adviser drew each guide to be used, but a discreet engraving has as few lines as it can.
   taste = match style {
     :even => -0.7
-    :bold => -0.7 - 12.0 * width_of(on_line) / width_of(words) * F64(size).ln()
+    :bold => -0.7 - 12.0 * share * F64(size).ln()
     :discreet => 2.0
   }
 

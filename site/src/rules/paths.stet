@@ -2,9 +2,20 @@
 // over.
 import ./geometry { Point }
 import ./letter { Letter }
+import ./track { Stretch, Track }
 import ./vector { Vector }
 
 pub fn through(points: [Vector]) -> Text { polyline(points.map(point => point.rounded())) }
+
+pub fn along(track: Track, stretch: Stretch) -> Text {
+  steps = if track.radius() is none { 1 } else { 48 }
+  through(
+    List.filled_by(
+      steps + 1,
+      i => track.point(stretch.from + stretch.length() * F64(i) / F64(steps)),
+    )
+  )
+}
 
 pub fn of_letters(letters: [Letter]) -> Text {
   letters.flat_map(letter => letter.strokes.map(stroke => polyline(stroke))).join("")

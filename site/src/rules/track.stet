@@ -10,6 +10,18 @@ pub data Stretch { from: F64, to: F64 }
 
 pub fn Stretch.length(self) -> F64 { @to - @from }
 
+// What's left of a stretch once some parts of it, which are in order, are taken out.
+pub fn Stretch.without(self, parts: [Stretch]) -> List<Stretch> {
+  var rest = List<Stretch>(), from = @from
+  for part in parts {
+    rest.push(Stretch { from, to: part.from })
+    from = part.to
+  }
+
+  rest.push(Stretch { from, to: @to })
+  rest.filter(stretch => stretch.length() > 1.0)
+}
+
 pub type Track {
   level: F64,  // On an arc this is the radius, which is negative for a lower arc.
   is_arc: Bool,

@@ -1,0 +1,63 @@
+// What each guide is used for in a layout, and where it's free.
+import ./breaks { least_size }
+import ./guide { Guide }
+import ./job { Job }
+import ./line { band_for }
+import ./proof { Run }
+import ./room { Room }
+import ./track { Stretch, Track }
+import ./units { in_mm }
+import ./words
+
+pub data GuideUse {
+  key id: Int,
+  number: Int,  // Guides are numbered from 1, in reading order.
+  guide: Guide,
+  track: Track,
+  runs: List<Run>,
+  // The stretches are free for this guide's line at this size. If it has no line, they're free for
+  // the dedication at the smallest size that can be cut.
+  size: Int,
+  reach: F64,
+  stretches: List<Stretch>,
+}
+
+pub fn of_guides(job: Job, rooms: [Room], all_runs: [Run]) -> List<GuideUse> {
+  var uses = List<GuideUse>()
+  for i, room in rooms {
+    runs = all_runs.filter(run => run.guide.id == room.guide.id)
+    text = if runs.is_empty() { job.dedication } else { text_of(runs) }
+    on_line = words.split(if text.is_blank() { "H" } else { text })
+    size = runs.first()?.size else least_size(on_line, job.limits)
+    reach = band_for(on_line, size, room.track).reach
+    (guide, track, stretches) = (room.guide, room.track, room.stretches(reach))
+    uses.push(GuideUse { id: guide.id, number: i + 1, guide, track, runs, size, reach, stretches })
+  }
+
+  uses
+}
+
+fn text_of(runs: [Run]) -> Text { runs.map(run => run.text()).join(" ") }
+
+pub fn GuideUse.name(self) -> Text { "Guide {@number}" }
+pub fn GuideUse.text(self) -> Text { text_of(@runs) }
+
+pub fn GuideUse.free_lengths(self) -> Text {
+  if @stretches.is_empty() { return "No room" }
+  @stretches.map(stretch => in_mm(stretch.length(), places: 1)).join(" + ") + " mm free"
+}
+
+// The text of each line, from the top down.
+pub fn lines_of(runs: [Run]) -> List<Text> {
+  ids = Set.of(runs.map(run => run.guide.id))
+  var lines = List<Text>()
+  for id in ids { lines.push(text_of(runs.filter(run => run.guide.id == id))) }
+  lines
+}
+
+// The height of the capitals, or their range.
+pub fn heights_of(runs: [Run]) -> Text {
+  sizes = runs.map(run => run.size)
+  (least, most) = (F64(sizes.min() else 0), F64(sizes.max() else 0))
+  if least == most { "{in_mm(least)} mm" } else { "{in_mm(least)}–{in_mm(most)} mm" }
+}

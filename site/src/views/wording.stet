@@ -1,0 +1,82 @@
+// The panel with the customer's words and the layouts that are proposed for them.
+import ../desk
+import ../rules/alphabet { lacking }
+import ../rules/overview { heights_of, lines_of }
+import ../rules/proposals { Proposal }
+import ../rules/trouble
+import ./watch { ProofPicture }
+
+pub view Wording() {
+  <div class="panel">
+    <section>
+      <h2><label for="dedication">"Dedication"</label></h2>
+      <textarea
+        id="dedication"
+        rows="3"
+        spellcheck="true"
+        autocorrect="off"
+        autocapitalize="off"
+        value={desk.job.dedication}
+        on.input={desk.change(it => it.dedication = copy value)}
+      ></textarea>
+      <LackingCharacters/>
+      <small class="muted">
+        "It’s cut exactly as typed. Press Enter wherever a line has to end."
+      </small>
+    </section>
+    <section>
+      <h2>"Proposals"</h2>
+      if desk.offered.is_empty() { <Trouble/> }
+      for proposal in desk.offered { <ProposalCard proposal={proposal}/> }
+    </section>
+  </div>
+}
+
+pub view LackingCharacters() {
+  live missing = lacking(desk.job.dedication)
+
+  if not @missing.is_empty() {
+    <div class="alert danger lacking" role="alert">
+      <p>
+        "The alphabet lacks these, so crossed boxes hold their places. Agree on others before the proof is approved."
+      </p>
+      <ul>
+        for character in @missing {
+          <li><b>{character}</b> " " <small>{code_points(character)}</small></li>
+        }
+      </ul>
+    </div>
+  }
+}
+
+// These tell apart characters that look alike, or don't show at all.
+fn code_points(character: Str) -> Text {
+  character.chars.list().map(c => "U+{Int(c).hex(4).upper_ascii()}").join(" ")
+}
+
+pub view Trouble() {
+  <p class="alert trouble" class.warning={not desk.job.dedication.is_blank()} role="status">
+    {trouble.explain(desk.job, desk.rooms)}
+  </p>
+}
+
+view ProposalCard(proposal: Proposal) {
+  (style, runs) = (proposal.style, proposal.proof.runs)
+
+  <button
+    class="plain proposal"
+    aria-label={style.label}
+    aria-describedby="about-{style.name}"
+    aria-pressed={desk.chosen?.style == style}
+    on.click={desk.change(it => it.style = style)}
+  >
+    <ProofPicture proof={proposal.proof} label="The {style.name} layout"/>
+    <span id="about-{style.name}">
+      <span class="title">
+        <b>{style.label}</b> <span class="heights">{heights_of(runs)}</span>
+      </span>
+      <small class="muted">{style.summary}</small>
+      <small class="breaks">{lines_of(runs).join(" / ")}</small>
+    </span>
+  </button>
+}
