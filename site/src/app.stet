@@ -1,4 +1,7 @@
 import icons { Icon }
+import ./views/areas { Areas }
+import ./views/guides { Guides }
+import ./views/settings { Settings }
 import ./views/stage { Stage }
 import ./views/wording { Wording }
 
@@ -10,6 +13,7 @@ view Page() {
     <main class="workbench">
       <Wording/>
       <Stage/>
+      <div class="panel"><Areas/><Guides/><Settings/></div>
     </main>
   </div>
 }

@@ -1,5 +1,5 @@
 import test_tabs { css, open_tab, role }
-import ./helpers { engraved }
+import ./helpers { engraved, enter }
 
 with test_tabs
 
@@ -38,4 +38,78 @@ test "words that don't fit are explained, and nothing is drawn" {
   expect engraved(tab) == [] and tab.count(css(".proposal")) == 0
   tab.type("Dedication", "")
   expect tab.has_text(css(".trouble"), "Type the customer’s dedication")
+}
+
+test "each guide lists its words and its free stretches" {
+  tab = open_tab("/")
+  expect tab.texts(css(".guide-row .words"))
+    == ["To Eleanor, with all my love", "every hour is yours", "14 June 2027 ♥"]
+
+  // Screws are 16.02 mm apart along the outer arc, and each takes 2.89 mm with its margins. The
+  // ends of a stretch are found to a tenth of a millimetre, on the safe side.
+  expect tab.texts(css(".guide-row .lengths"))
+    == ["13.0 + 13.0 + 13.0 mm free", "30.0 mm free", "30.0 mm free"]
+}
+
+test "removing a screw joins two stretches" {
+  tab = open_tab("/")
+  tab.click("Screw 6")
+  tab.click("Remove Screw 6")
+  expect tab.count(css("#stage .area[data-kind=screw]")) == 5
+  expect tab.texts(css(".guide-row .lengths"))[0] == "29.0 + 13.0 mm free"
+}
+
+test "a marking that's typed into place makes the words step over it" {
+  tab = open_tab("/")
+  tab.click("Add marking")
+  enter(tab, "Right of centre", "0")
+  enter(tab, "Above centre", "-11.1")
+  expect engraved(tab)[3..] == ["every hour is yours", "14 June", "2027 ♥"]
+}
+
+test "a ring of screws is made once, however often it's asked for" {
+  tab = open_tab("/")
+  tab.click("Screw 1")
+  tab.click("Make a ring of 4")
+  tab.click("Make a ring of 4")
+
+  // The screw opposite the first was there already.
+  expect tab.count(css("#stage .area[data-kind=screw]")) == 8
+}
+
+test "a guide that's turned below the middle becomes a lower arc, and is read last" {
+  tab = open_tab("/")
+  tab.type("Dedication", "A\nB\nC")
+  tab.click("Guide 1")
+  enter(tab, "Angle from 12", "120")
+  expect tab.attribute("Guide 3", "aria-pressed") == "true"
+  expect tab.has_text(css(".guide-row[aria-pressed=true]"), "Lower arc")
+  expect tab.texts(css(".guide-row[aria-pressed=true] .words")) == ["C"]
+}
+
+test "a fourth line fits once there's a fourth guide" {
+  tab = open_tab("/")
+  tab.type("Dedication", "A\nB\nC\nD")
+  tab.click("Add lower arc")
+  expect engraved(tab) == ["A", "B", "C", "D"]
+  tab.click("Remove Guide 4")
+  expect engraved(tab) == []
+}
+
+test "raising the minimum raises the smallest proposal, until nothing fits" {
+  tab = open_tab("/")
+  tab.type("Dedication", "Ann")
+  enter(tab, "Minimum height", "1.4")
+  expect tab.texts(css(".proposal .heights")) == ["2.40 mm", "2.00 mm"]
+  enter(tab, "Tallest capitals", "1.9")
+  expect engraved(tab) == [] and tab.has_text(css(".trouble"), "capitals have to be 2.00 mm")
+}
+
+test "a measurement that's out of range is turned down" {
+  tab = open_tab("/")
+  enter(tab, "Minimum height", "0.1")
+  expect tab.texts(role(:alert)) == ["Enter 0.3 to 6. It’s still 1."]
+  expect tab.value("Minimum height") == "1"
+  enter(tab, "Minimum height", "0.8")
+  expect tab.count(role(:alert)) == 0
 }

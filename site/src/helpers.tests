@@ -12,3 +12,8 @@ pub fn engraved(tab: BrowserTab) -> List<Text> {
 
   found
 }
+
+pub fn enter(tab: BrowserTab, field: Str, text: Str) {
+  tab.type(field, text)
+  tab.press("enter")
+}

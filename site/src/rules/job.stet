@@ -1,6 +1,6 @@
 // All that the adviser has entered for one engraving.
 import json { Json }
-import ./back { Back }
+import ./back { Area, Back }
 import ./guide { Guide }
 import ./proof { LetterHeight, Limits }
 
@@ -18,3 +18,6 @@ pub data Job is Json {
   tallest: LetterHeight = 2400,  // No capital is proposed above this height.
   style: Style = :even,
 }
+
+pub fn Job.area(self, id: Int) -> edit Area? { @back.areas.first_where(area => area.id == id) }
+pub fn Job.guide(self, id: Int) -> edit Guide? { @guides.first_where(guide => guide.id == id) }

@@ -1,7 +1,7 @@
 .stage { position: relative; container-type: size; height: 100%; user-select: none }
 .mount { width: min(84cqw, 80cqh) }
 
-.free { stroke: #22c58b; opacity: 0.2 }
+.free { stroke: white; opacity: 0.45 }
 
 .blocked {
   stroke: #c0182c;
@@ -23,5 +23,5 @@
 }
 
 .legend li::before { content: ""; display: inline-block; width: 1.3rem; margin-right: 0.5rem; vertical-align: middle }
-.is-free::before { height: 0.7rem; background: #b5d6b4 }
+.is-free::before { height: 0.7rem; background: #f6ece4 }
 .is-blocked::before { border-top: 2px dashed #ff7b86 }

@@ -4,6 +4,7 @@ import ../rules/alphabet { lacking }
 import ../rules/overview { heights_of, lines_of }
 import ../rules/proposals { Proposal }
 import ../rules/trouble
+import ./fields { LengthField }
 import ./watch { ProofPicture }
 
 pub view Wording() {
@@ -28,6 +29,15 @@ pub view Wording() {
       <h2>"Proposals"</h2>
       if desk.offered.is_empty() { <Trouble/> }
       for proposal in desk.offered { <ProposalCard proposal={proposal}/> }
+      <div class="fields">
+        <LengthField
+          label="Tallest capitals"
+          length={desk.job.tallest}
+          least={300}
+          most={6000}
+          on.set={desk.change(it => it.tallest = value)}
+        />
+      </div>
     </section>
   </div>
 }

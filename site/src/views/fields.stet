@@ -1,0 +1,57 @@
+// Fields for measurements. A number that's out of range is turned down, and never quietly changed.
+import ../rules/vector { whole }
+
+// The value and its limits are in micrometres, and are shown in millimetres.
+pub view LengthField(label: Str, length: Int, least: Int, most: Int, on.set: Int) {
+  <NumberField
+    label={label}
+    unit="mm"
+    number={(F64(length) / 1000.0).round_to(2)}
+    least={F64(least) / 1000.0}
+    most={F64(most) / 1000.0}
+    step={0.05}
+    on.set={on.set(whole(value * 100.0) * 10)}
+  />
+}
+
+pub view AngleField(label: Str, degrees: Int, least: Int, most: Int, on.set: Int) {
+  <NumberField
+    label={label}
+    unit="°"
+    number={F64(degrees)}
+    least={F64(least)}
+    most={F64(most)}
+    step={1.0}
+    on.set={on.set(whole(value))}
+  />
+}
+
+view NumberField(
+  label: Str,
+  unit: Str,
+  number: F64,
+  least: F64,
+  most: F64,
+  step: F64,
+  on.set: F64,
+) {
+  // This is the number that was kept when an entry was turned down.
+  var kept: F64? = none
+
+  fn enter(entry: F64) {
+    is_allowed = least <= entry <= most
+    @kept = if is_allowed { none } else { number }
+    if is_allowed { on.set(entry) }
+  }
+
+  <label>
+    {label}
+    <span class="input">
+      <input type="number" aria-label={label} step={step} value={number} on.change={enter(value)}/>
+      <span class="muted">{unit}</span>
+    </span>
+    if @kept == number {
+      <small class="danger" role="alert">"Enter {least} to {most}. It’s still {number}."</small>
+    }
+  </label>
+}

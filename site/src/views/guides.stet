@@ -1,0 +1,109 @@
+// The list of guides, with the measurements of the one that's selected.
+import icons { Icon }
+import ../desk
+import ../rules/geometry { Point }
+import ../rules/guide { Arc, Course, Guide }
+import ../rules/overview { GuideUse }
+import ../rules/parts { GuideKind, Part, most_guides }
+import ../rules/units { mm }
+import ./fields { AngleField, LengthField }
+
+pub view Guides() {
+  <section>
+    <h2>"Guides"</h2>
+    <div class="adders">
+      for kind in GuideKind.all {
+        <button
+          class="small"
+          aria-label="Add {kind.label.lower_ascii()}"
+          disabled={desk.job.guides.size >= most_guides}
+          on.click={desk.add_guide(kind)}
+        >
+          <Icon name={icons.plus}/>{kind.label}
+        </button>
+      }
+    </div>
+    <ol tabindex="-1">
+      for use in desk.guide_uses { <GuideRow use={use}/> }
+    </ol>
+  </section>
+}
+
+view GuideRow(use: GuideUse) {
+  is_selected = desk.selected == Part.guide(use.id)
+
+  <li>
+    <button
+      class="plain guide-row"
+      aria-label={use.name()}
+      aria-describedby="about-guide-{use.id}"
+      aria-pressed={is_selected}
+      on.click={desk.toggle(:guide(use.id))}
+    >
+      <span class="badge">"{use.number}"</span>
+      <span id="about-guide-{use.id}">
+        <span class="words" class.muted={use.runs.is_empty()}>
+          if use.runs.is_empty() { "No words on this guide" } else { {use.text()} }
+        </span>
+        <small class="muted">"{use.guide.label()} · {mm(use.size)} capitals"</small>
+        <small class="muted lengths">{use.free_lengths()}</small>
+      </span>
+    </button>
+    if is_selected { <GuideFields guide={use.guide} name={use.name()}/> }
+  </li>
+}
+
+view GuideFields(guide: Guide, name: Str) {
+  fn change(make_change: fn(edit Guide)) {
+    desk.change(job => if edit job.guide(guide.id) is some(found) { make_change(edit found) })
+  }
+
+  fn steer(course: Course) { change(it => it.course = course) }
+
+  <div class="fields inspector" role="group" aria-label="Measurements of {name}">
+    match guide.course {
+      :arc(arc) => {
+        <LengthField
+          label="Radius"
+          length={arc.radius}
+          least={3000}
+          most={30_000}
+          on.set={steer(:arc(Arc { ..arc, radius: value }))}
+        />
+        <AngleField
+          label="Angle from 12"
+          degrees={arc.bearing}
+          least={-180}
+          most={360}
+          on.set={steer(:arc(Arc { ..arc, bearing: value.floor_mod(360) }))}
+        />
+      }
+      :straight(middle) => {
+        <LengthField
+          label="Right of centre"
+          length={middle.x}
+          least={-30_000}
+          most={30_000}
+          on.set={steer(:straight(Point { ..middle, x: value }))}
+        />
+        <LengthField
+          label="Above centre"
+          length={middle.y}
+          least={-30_000}
+          most={30_000}
+          on.set={steer(:straight(Point { ..middle, y: value }))}
+        />
+      }
+    }
+    <LengthField
+      label="Length"
+      length={guide.length}
+      least={3000}
+      most={95_000}
+      on.set={change(it => it.length = value)}
+    />
+    <button class="small remove" on.click={desk.remove(:guide(guide.id))}>
+      <Icon name={icons.trash}/>"Remove {name}"
+    </button>
+  </div>
+}
