@@ -1,13 +1,22 @@
 // The job that's on the desk, and all that follows from it.
 import ./rules/back { AreaKind }
+import ./rules/gestures { Grip }
 import ./rules/job { Job }
 import ./rules/overview
 import ./rules/parts { GuideKind, Part }
 import ./rules/proposals
 import ./rules/room { survey }
 import ./rules/templates
+import ./rules/vector { Vector }
 
-pub var job: Job = templates.sample()
+// A drag doesn't change the job until it's let go, so an interrupted one leaves nothing behind.
+data Drag { pointer: Int, part: Part, grip: Grip, from: Vector, to: Vector? = none }
+
+var settled: Job = templates.sample()
+var drag: Drag? = none
+pub var selected: Part? = none
+
+pub live job = with_drag(@settled, @drag)
 
 // These are separate values so that typing doesn't measure the guides again.
 live back = @job.back
@@ -19,9 +28,10 @@ pub live offered = proposals.propose(@job, @rooms)
 pub live chosen = proposals.choose(@offered, @job.style)
 pub live guide_uses = overview.of_guides(@job, @rooms, @chosen?.proof.runs else [])
 
-pub fn change(make_change: fn(edit Job)) { make_change(edit @job) }
-
-pub var selected: Part? = none
+pub fn change(make_change: fn(edit Job)) {
+  @drag = none
+  make_change(edit @settled)
+}
 
 pub fn select(part: Part?) { @selected = part }
 
@@ -35,4 +45,38 @@ pub fn add_guide(kind: GuideKind) { change(job => @selected = parts.add_guide(ed
 pub fn remove(part: Part) {
   change(job => parts.remove(edit job, part))
   @selected = none
+}
+
+// A second finger is ignored while the first is dragging.
+pub fn grab(pointer: Int, part: Part, grip: Grip, at: Vector) {
+  if @drag is some(held) and held.pointer != pointer { return }
+  @drag = Drag { pointer, part, grip, from: at }
+  @selected = part
+}
+
+// A hand that shakes by less than this many micrometres is only clicking.
+const shake = 150.0
+
+pub fn move(pointer: Int, to: Vector) {
+  if edit @drag is some(held) and held.pointer == pointer {
+    if held.to is not none or to.minus(held.from).length() > shake { held.to = to }
+  }
+}
+
+pub fn let_go(pointer: Int) {
+  if @drag?.pointer != pointer { return }
+  dropped = copy @job
+  change(job => job = dropped)
+}
+
+pub fn cancel_drag() { @drag = none }
+
+pub live is_dragging = @drag is not none
+
+fn with_drag(take job: Job, drag: Drag?) -> Job {
+  if drag is some(held) and held.to is some(to) {
+    gestures.drag(edit job, held.part, held.grip, held.from, to)
+  }
+
+  job
 }

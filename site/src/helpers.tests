@@ -4,7 +4,7 @@ import test_tabs { BrowserTab, css }
 pub fn engraved(tab: BrowserTab) -> List<Text> {
   var found = List<Text>()
   for guide in 1..=tab.count(css("#stage .guide")) {
-    runs = "#stage :nth-child({guide} of .guide) "
+    runs = "#stage .guide[data-number='{guide}'] "
     for run in 1..=tab.count(css(runs + ".engraving")) {
       found.push(tab.attribute(css(runs + ":nth-child({run} of .engraving)"), "data-text") else "")
     }
@@ -16,4 +16,16 @@ pub fn engraved(tab: BrowserTab) -> List<Text> {
 pub fn enter(tab: BrowserTab, field: Str, text: Str) {
   tab.type(field, text)
   tab.press("enter")
+}
+
+// Points at a place on the stage, in millimetres right of and above the centre.
+pub fn point(tab: BrowserTab, x: F64, y: F64) {
+  tab.point_at(css("#stage"), x * 1000.0, y * -1000.0)
+}
+
+pub fn drag(tab: BrowserTab, from: (F64, F64), to: (F64, F64)) {
+  point(tab, from.0, from.1)
+  tab.pointer_down()
+  point(tab, to.0, to.1)
+  tab.pointer_up()
 }

@@ -1,15 +1,83 @@
-// The magnified back on which the adviser works.
+// The magnified back on which the adviser drags lines, guides and protected areas.
 import ../desk
+import ../rules/back { Area }
+import ../rules/gestures { Grip }
 import ../rules/overview { GuideUse }
+import ../rules/parts { Part }
 import ../rules/paths
+import ../rules/vector { Vector }
 import ./watch { Case, Engraving, Watch }
 
+// A part that has just been pressed notes itself here. The press then bubbles to the <svg>, which
+// can tell where it was.
+var pressed: (Part, Grip)? = none
+
+fn point_of(event: PointerEvent) -> Vector {
+  across = F64(desk.job.back.diameter)
+  Vector { x: (event.x / event.width - 0.5) * across, y: (0.5 - event.y / event.height) * across }
+}
+
+fn press(event: PointerEvent) {
+  target = @pressed.take()
+  if event.button != 0 { return }
+  if target is some((part, grip)) {
+    desk.grab(event.id, part, grip, point_of(event))
+  } else if not desk.is_dragging {
+    desk.select(none)
+  }
+}
+
+fn press_key(event: KeyEvent) {
+  part = desk.selected else return
+  if event.ctrl or event.meta or event.alt { return }
+  step = if event.shift { 1000.0 } else { 100.0 }
+  match event.key {
+    "ArrowLeft" => nudge(part, -step, 0.0)
+    "ArrowRight" => nudge(part, step, 0.0)
+    "ArrowUp" => nudge(part, 0.0, step)
+    "ArrowDown" => nudge(part, 0.0, -step)
+    "Delete" | "Backspace" => desk.remove(part)
+    "Escape" => if desk.is_dragging { desk.cancel_drag() } else { desk.select(none) }
+    else => return
+  }
+
+  event.prevent_default()
+}
+
+fn nudge(part: Part, x: F64, y: F64) {
+  desk.change(job => gestures.nudge(edit job, part, Vector { x, y }))
+}
+
 pub view Stage() {
-  <div class="velvet stage">
+  back = desk.job.back
+
+  // Large areas go underneath, so that a screw inside a window can still be picked up.
+  areas = back.areas.sorted_by(area => -area.width)
+
+  <div
+    class="velvet stage"
+    role="application"
+    aria-label="The watch back"
+    tabindex="0"
+    on.keydown={press_key(event)}
+  >
     <div class="mount">
-      <Case back={desk.job.back}>
-        <Watch back={desk.job.back} id="stage" role="group" aria-label="The watch back">
-          for use in desk.guide_uses { <GuideLine use={use}/> }
+      <Case back={back}>
+        <Watch
+          back={back}
+          id="stage"
+          on.pointerdown={press(event)}
+          on.pointermove={desk.move(event.id, point_of(event))}
+          on.pointerup={desk.let_go(event.id)}
+          on.pointercancel={desk.cancel_drag()}
+        >
+          for guide in desk.job.guides {
+            if desk.guide_uses.first_where(it => it.id == guide.id) is some(use) {
+              <GuideLine use={use}/>
+            }
+          }
+          for area in areas { <AreaGrip area={area}/> }
+          <Handles/>
         </Watch>
       </Case>
     </div>
@@ -17,13 +85,30 @@ pub view Stage() {
       <li class="is-free">"Free stretch"</li>
       <li class="is-blocked">"Blocked"</li>
     </ul>
+    <p class="hint">
+      if desk.selected is none {
+        "Drag a line of text, a screw or any other area."
+      } else {
+        "Drag a dot to resize. The arrow keys nudge, and Delete removes."
+      }
+    </p>
   </div>
 }
 
 view GuideLine(use: GuideUse) {
-  track = use.track
+  (track, part) = (use.track, Part.guide(use.id))
 
-  <g class="guide">
+  <g
+    class="guide"
+    class.selected={desk.selected == part}
+    data-number={use.number}
+    on.pointerdown={@pressed = (part, Grip.body)}
+  >
+    <path
+      class="grip"
+      d={paths.along(track, track.extent)}
+      stroke-width={max(2.0 * use.reach, 2000.0)}
+    />
     for i, gap in track.extent.without(use.stretches) key i {
       <path class="blocked" d={paths.along(track, gap)}/>
     }
@@ -33,5 +118,53 @@ view GuideLine(use: GuideUse) {
     for i, run in use.runs key i {
       <Engraving run={run} cut_width={desk.job.limits.cut_width}/>
     }
+    <g
+      class="tag"
+      transform="{paths.move_to(track.point(track.extent.from - 500.0))} scale({dot_size()})"
+    >
+      <circle r="10"/>
+      <text y="4.5">"{use.number}"</text>
+    </g>
   </g>
 }
+
+// This shows an area with its clearance when it's selected or under the pointer.
+view AreaGrip(area: Area) {
+  part = Part.area(area.id)
+
+  <path
+    class="area-grip"
+    class.selected={desk.selected == part}
+    d={paths.through(area.spine())}
+    stroke-width={area.width + 2 * desk.job.limits.clearance}
+    on.pointerdown={@pressed = (part, Grip.body)}
+  />
+}
+
+view Handles() {
+  part = desk.selected else return
+
+  for i, point in handles_of(part) key i {
+    <g
+      class="handle"
+      transform="{paths.move_to(point)} scale({dot_size()})"
+      on.pointerdown={@pressed = (part, Grip.handle)}
+    >
+      <circle class="target" r="13"/>
+      <circle r="7"/>
+    </g>
+  }
+}
+
+fn handles_of(part: Part) -> List<Vector> {
+  match part {
+    :area(id) => [gestures.handle_of(desk.job.area(id) else return [])]
+    :guide(id) => {
+      track = desk.guide_uses.first_where(use => use.id == id)?.track else return []
+      [track.point(track.extent.from), track.point(track.extent.to)]
+    }
+  }
+}
+
+// Dots and numbers are the same size on the screen, whatever the size of the back.
+fn dot_size() -> F64 { F64(desk.job.back.diameter) / 800.0 }

@@ -1,0 +1,66 @@
+import ./geometry { Point }
+import ./templates { Template }
+
+fn at(x: F64, y: F64) -> Vector { Vector { x, y } }
+
+// The solid back has an upper arc (1), straight guides (2, 3), a lower arc (4) and a serial (2).
+fn after_drag(part: Part, grip: Grip, from: Vector, to: Vector) -> Job {
+  var job = Template.solid.job()
+  drag(edit job, part, grip, from, to)
+  job
+}
+
+test "an arc turns and grows with the pointer, wherever it's held" {
+  job = after_drag(:guide(1), :body, Vector.toward(340.0, 13_400.0), Vector.toward(10.0, 12_400.0))
+  expect job.guide(1)?.course == Course.arc(Arc { radius: 12_000, bearing: 30 })
+}
+
+test "a part that comes near a centre line goes onto it" {
+  arc = after_drag(:guide(4), :body, Vector.toward(180.0, 13_000.0), Vector.toward(182.0, 13_000.0))
+  expect arc.guide(4)?.course == Course.arc(Arc { radius: 13_000, bearing: 180 })
+  line = after_drag(:guide(2), :body, at(5000.0, 3000.0), at(5200.0, 4010.0))
+  expect line.guide(2)?.course == Course.straight(Point { x: 0, y: 4200 })
+}
+
+test "a part stops at the edge of the back" {
+  job = after_drag(:area(2), :body, at(0.0, -7000.0), at(0.0, -90_000.0))
+  expect job.area(2)?.centre == Point { x: 0, y: -17_000 }
+}
+
+test "a bar's handle sets its length and its tilt" {
+  job = after_drag(:area(2), :handle, at(4100.0, -7000.0), at(3000.0, -11_000.0))
+  expect job.area(2)?.length == 11_800 and job.area(2)?.tilt == 53
+}
+
+test "a handle that's held still changes nothing" {
+  var job = each(Template.display, Template.solid).job()
+  before = copy job
+  for area in before.back.areas {
+    drag(edit job, :area(area.id), :handle, at(1.0, 2.0), at(1.0, 2.0))
+  }
+
+  expect job == before
+}
+
+test "the arrow keys move both arcs the way that they point" {
+  var job = Template.solid.job()
+  for id in [1, 4] { nudge(edit job, :guide(id), at(100.0, 100.0)) }
+  expect job.guide(1)?.course == Course.arc(Arc { radius: 13_100, bearing: 1 })
+  expect job.guide(4)?.course == Course.arc(Arc { radius: 12_900, bearing: 179 })
+}
+
+test "no gesture makes a measurement that's out of range" (
+  area: Area,
+  guide: Guide,
+  grip: Grip,
+  ends: [i16; 4],
+) {
+  var job = Job { ..Template.bare.job(), guides: [guide] }
+  job.back.diameter = 60_000
+  job.back.areas.push(area)
+  (from, to) = (at(F64(ends[0]), F64(ends[1])), at(F64(ends[2]) * 9.0, F64(ends[3]) * 9.0))
+  for part in [Part.area(area.id), Part.guide(guide.id)] {
+    drag(edit job, part, grip, from, to)
+    nudge(edit job, part, from)
+  }
+}

@@ -1,0 +1,70 @@
+import test_tabs { BrowserTab, css, open_tab }
+import ../helpers { drag, engraved, point }
+
+with test_tabs
+
+fn place(tab: BrowserTab) -> (Text, Text) {
+  (tab.value("Right of centre"), tab.value("Above centre"))
+}
+
+test "a line is dragged along its arc, and outward" {
+  tab = open_tab("/")
+  drag(tab, (0.0, -11.1), (6.0, -10.39))
+  expect (tab.value("Radius"), tab.value("Angle from 12")) == ("12", "150")
+  expect tab.attribute("Guide 3", "aria-pressed") == "true"
+}
+
+test "the words make way while a screw is dragged, and Escape puts all back" {
+  tab = open_tab("/")
+  point(tab, 15.3, 0.0)
+  tab.pointer_down()
+  point(tab, 0.0, -11.0)
+  expect engraved(tab)[4..] == ["14 June", "2027 ♥"] and place(tab) == ("0", "-11")
+  tab.press("escape")
+  point(tab, 1.0, -11.0)
+  tab.pointer_up()
+  expect engraved(tab)[4..] == ["14 June 2027 ♥"] and place(tab) == ("15.3", "0")
+}
+
+test "a click selects without moving, and a click on bare metal lets go" {
+  tab = open_tab("/")
+  drag(tab, (7.65, 13.25), (7.72, 13.25))
+  expect tab.attribute("Screw 1", "aria-pressed") == "true" and place(tab) == ("7.65", "13.25")
+  drag(tab, (13.0, -8.0), (13.0, -8.0))
+  expect tab.attribute("Screw 1", "aria-pressed") == "false"
+}
+
+test "handles resize a window and a guide" {
+  tab = open_tab("/")
+  tab.click("Window")
+  drag(tab, (5.8, 5.8), (0.0, 5.0))
+  expect tab.value("Width") == "10"
+  tab.click("Guide 3")
+  drag(tab, (10.83, -2.42), (7.85, -7.85))
+
+  // An eighth of a turn each way at 11.1 mm is 17.44 mm.
+  expect tab.value("Length") == "17.45"
+}
+
+test "the keys nudge and remove what's selected" {
+  tab = open_tab("/")
+  drag(tab, (15.3, 0.0), (15.3, 0.0))
+  tab.press("left")
+  tab.press("shift+down")
+  expect place(tab) == ("15.2", "-1")
+  tab.press("delete")
+  tab.press("delete")
+  expect tab.count(css("#stage .area")) == 7
+}
+
+test "a second finger doesn't take over, and an interrupted touch changes nothing" {
+  tab = open_tab("/")
+  tab.finger_down(css("#stage"), 15_300.0, 0.0)
+  tab.finger_down(css("#stage"), 0.0, 0.0, finger: 2)
+  tab.finger_move(css("#stage"), 3000.0, 0.0, finger: 2)
+  tab.finger_up(finger: 2)
+  tab.finger_move(css("#stage"), 14_000.0, 4000.0)
+  expect place(tab) == ("14", "-4")
+  tab.cancel_touch()
+  expect place(tab) == ("15.3", "0")
+}
