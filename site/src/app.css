@@ -13,5 +13,7 @@ header {
 
 h1 { display: flex; gap: 0.5rem; align-items: center; margin: 0; font-size: 1.3rem }
 
+.toolbar { display: flex; gap: 0.25rem }
+
 .workbench { display: grid; grid-template: minmax(0, 1fr) / 22rem minmax(0, 1fr) 24rem; height: 100% }
 .workbench > :global(.panel) { overflow-y: auto }

@@ -1,4 +1,6 @@
 // The job that's on the desk, and all that follows from it.
+import storage
+import extra/undo
 import ./rules/back { AreaKind }
 import ./rules/gestures { Grip }
 import ./rules/job { Job }
@@ -6,17 +8,21 @@ import ./rules/overview
 import ./rules/parts { GuideKind, Part }
 import ./rules/proposals
 import ./rules/room { survey }
-import ./rules/templates
+import ./rules/templates { Template }
 import ./rules/vector { Vector }
 
 // A drag doesn't change the job until it's let go, so an interrupted one leaves nothing behind.
 data Drag { pointer: Int, part: Part, grip: Grip, from: Vector, to: Vector? = none }
 
-var settled: Job = templates.sample()
+live saved = storage.slot("job", templates.sample(), on.outside_change: forget_history())
+var history = undo.History<Job>.new(max_steps: 200)
+var is_typing = false
 var drag: Drag? = none
 pub var selected: Part? = none
 
-pub live job = with_drag(@settled, @drag)
+pub live job = with_drag(@saved.value, @drag)
+pub live can_undo = @history.can_undo()
+pub live can_redo = @history.can_redo()
 
 // These are separate values so that typing doesn't measure the guides again.
 live back = @job.back
@@ -29,8 +35,47 @@ pub live chosen = proposals.choose(@offered, @job.style)
 pub live guide_uses = overview.of_guides(@job, @rooms, @chosen?.proof.runs else [])
 
 pub fn change(make_change: fn(edit Job)) {
-  @drag = none
-  make_change(edit @settled)
+  var next = copy @saved.value
+  @history.change(edit next, make_change)
+  settle(next)
+}
+
+// A burst of typing is one step to undo.
+pub fn type_dedication(text: Str) {
+  if not @is_typing { @history.record(@saved.value) }
+  settle(Job { ..@saved.value, dedication: text })
+  @is_typing = true
+}
+
+pub fn step_back() {
+  var next = copy @saved.value
+  if @history.undo(edit next) { settle(next) }
+}
+
+pub fn step_forward() {
+  var next = copy @saved.value
+  if @history.redo(edit next) { settle(next) }
+}
+
+fn settle(next: Job) {
+  (@drag, @is_typing) = (none, false)
+  if next != @saved.value { @saved.set(next) }
+}
+
+// Another tab has changed the job, and Undo here would wipe out that work.
+fn forget_history() {
+  @history.clear()
+  (@drag, @is_typing) = (none, false)
+}
+
+// The engraver's limits stay, since the next job usually goes to the same bench.
+pub fn start_job(template: Template, keeps_dedication: Bool) {
+  change(job => {
+    dedication = if keeps_dedication { job.dedication } else { "" }
+    job = Job { ..template.job(), dedication, limits: job.limits }
+  })
+
+  @selected = none
 }
 
 pub fn select(part: Part?) { @selected = part }

@@ -18,7 +18,7 @@ pub view Wording() {
         autocorrect="off"
         autocapitalize="off"
         value={desk.job.dedication}
-        on.input={desk.change(it => it.dedication = copy value)}
+        on.input={desk.type_dedication(value)}
       ></textarea>
       <LackingCharacters/>
       <small class="muted">

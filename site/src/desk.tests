@@ -1,0 +1,73 @@
+import test_tabs { css, open_tab, wait }
+import ./helpers { drag, engraved, enter, point }
+
+with test_tabs
+
+test "a burst of typing is undone in one step, and redone" {
+  tab = open_tab("/")
+  expect tab.is_disabled("Undo")
+  tab.type("Dedication", "A")
+  tab.type("Dedication", "An")
+  enter(tab, "Diameter", "40")
+  tab.type("Dedication", "Ann")
+  tab.click("Undo")
+  expect (tab.value("Dedication"), tab.value("Diameter")) == ("An", "40")
+  tab.click("Undo")
+  tab.press("ctrl+z")
+  expect tab.value("Dedication").starts_with("To Eleanor") and tab.is_disabled("Undo")
+  tab.press("ctrl+shift+z")
+  expect engraved(tab) == ["An"]
+}
+
+test "a drag is one step, and a click is none" {
+  tab = open_tab("/")
+  drag(tab, (15.3, 0.0), (15.3, 0.0))
+  expect tab.is_disabled("Undo")
+  tab.pointer_down()
+  point(tab, 14.0, -3.0)
+  point(tab, 13.0, -5.0)
+  tab.pointer_up()
+  tab.click("Undo")
+  expect tab.value("Right of centre") == "15.3" and tab.is_disabled("Undo")
+}
+
+test "the job outlasts a reload" {
+  tab = open_tab("/")
+  tab.type("Dedication", "Ann, Bo")
+  tab.click("Discreet")
+  tab.click("Add screw")
+  tab.reload()
+  expect engraved(tab) == ["Ann, Bo"] and tab.is_visible("Screw 7")
+}
+
+test "two tabs share the job, and neither can undo the other's work" {
+  (first, second) = (open_tab("/"), open_tab("/"))
+  first.type("Dedication", "Ann")
+  wait(1s)
+  second.click("Add screw")
+  wait(1s)
+  expect first.is_visible("Screw 7") and second.value("Dedication") == "Ann"
+  expect first.is_disabled("Undo")
+}
+
+test "the page still works when it can't save" {
+  tab = open_tab("/")
+  tab.set_storage_full(true)
+  tab.type("Dedication", "Ann")
+  tab.click("Add screw")
+  expect engraved(tab) == ["Ann"] and tab.is_visible("Screw 7")
+}
+
+test "a new job keeps the engraver's limits, and can be undone" {
+  tab = open_tab("/")
+  enter(tab, "Minimum height", "0.8")
+  tab.click("New job")
+  tab.click("Solid back")
+  expect (tab.value("Dedication"), tab.value("Diameter")) == ("", "34")
+  expect tab.value("Minimum height") == "0.8" and tab.count(css("dialog")) == 0
+  tab.click("Undo")
+  tab.click("New job")
+  tab.click("Keep the dedication")
+  tab.click("Small back")
+  expect tab.value("Dedication").starts_with("To Eleanor") and tab.value("Diameter") == "24"
+}
