@@ -2,7 +2,7 @@
 // last word on whatever it finds.
 import ./alphabet { capital_height }
 import ./job { Job, Style }
-import ./line { fit }
+import ./line { fit, try_out }
 import ./proof { Limits, Run }
 import ./room { Room }
 import ./sharing { Offer, cheapest }
@@ -38,11 +38,15 @@ pub fn candidates(words: [Word], rooms: [Room], job: Job) -> List<Candidate> {
 }
 
 fn largest_size(words: [Word], room: Room, least: Int, tallest: Int) -> Int? {
-  if least > tallest or fit(words, least, room) is none { return none }
+  if least > tallest or try_out(words, least, room) is none { return none }
   var fitting = least / size_step, too_large = tallest / size_step + 1
   while too_large - fitting > 1 {
     middle = (fitting + too_large) / 2
-    if fit(words, middle * size_step, room) is none { too_large = middle } else { fitting = middle }
+    if try_out(words, middle * size_step, room) is none {
+      too_large = middle
+    } else {
+      fitting = middle
+    }
   }
 
   fitting * size_step
@@ -50,9 +54,10 @@ fn largest_size(words: [Word], room: Room, least: Int, tallest: Int) -> Int? {
 
 // The best layout in a style, or none if the words don't fit in that style.
 pub fn lay_out(style: Style, words: [Word], rooms: [Room], candidates: [Candidate]) -> List<Run>? {
+  sizes = sizes_to_try(candidates)
   common_size = match style {
-    :even => some(try common_sizes(candidates, words.size).max())
-    :discreet => some(try common_sizes(candidates, words.size).min())
+    :even => some(try sizes.last_where(size => suits_all(size, candidates, words.size)))
+    :discreet => some(try sizes.first_where(size => suits_all(size, candidates, words.size)))
     :bold => none
   }
 
@@ -79,26 +84,26 @@ pub fn Candidate.offer(self, cost: F64 = 0.0) -> Offer {
   Offer { slot: @slot, from: @from, to: @to, cost }
 }
 
-// Sizes that every line can share. The largest and the smallest such size are among them.
-fn common_sizes(candidates: [Candidate], word_count: Size) -> List<Int> {
+// The largest and the smallest size that all lines can share are each some line's limit.
+fn sizes_to_try(candidates: [Candidate]) -> List<Int> {
   var sizes = List<Int>()
-  for size in Set.of(candidates.flat_map(it => [it.least, it.most])) {
-    offers = candidates.filter(it => it.allows(size)).map(it => it.offer())
-    if cheapest(offers, word_count) is not none { sizes.push(size) }
-  }
+  for size in Set.of(candidates.flat_map(it => [it.least, it.most])) { sizes.push(size) }
+  sizes.sorted()
+}
 
-  sizes
+fn suits_all(size: Int, candidates: [Candidate], word_count: Size) -> Bool {
+  cheapest(candidates.filter(it => it.allows(size)).map(it => it.offer()), word_count) is not none
 }
 
 // How bad a line looks, where breaking in the middle of a phrase counts as 1.
 fn cost(style: Style, candidate: Candidate, size: Int, words: [Word], room: Room) -> F64? {
   on_line = words[candidate.from..candidate.to]
-  line = try fit(on_line, size, room)
+  trial = try try_out(on_line, size, room)
   broken_phrase = if words[candidate.to - 1].ends_phrase() { 0.0 } else { 1.0 }
-  steps = 0.6 * F64(line.piece_count() - 1)
+  steps = 0.6 * F64(trial.piece_count - 1)
 
   // Squaring makes two half-full lines cheaper than a full one and a nearly empty one.
-  crowding = line.fullness * line.fullness
+  crowding = trial.fullness * trial.fullness
 
   share = on_line.sum(word => word.width) / words.sum(word => word.width)
 

@@ -6,7 +6,7 @@ import ./proof { Run }
 import ./room { Room }
 import ./sharing { Offer, cheapest }
 import ./track { Stretch, Track }
-import ./words { Word, width_of }
+import ./words { Word, count_within, width_of }
 
 // What a line needs of its guide, in micrometres.
 pub data Band {
@@ -36,14 +36,29 @@ pub fn band_for(words: [Word], size: Int, track: Track) -> Band {
 // The words in `from..to`, and the position at which they start.
 data Piece { from: Int, to: Int, start: F64 }
 
-pub type Line {
-  size: Int,
-  band: Band,
-  pieces: List<Piece>,
-  pub readonly fullness: F64,  // This is the share of the guide's free length that's used.
-}
+pub type Line { size: Int, band: Band, pieces: List<Piece> }
 
-pub fn Line.piece_count(self) -> Int { @pieces.size }
+// `fullness` is the share of the guide's free length that a line uses.
+pub data Trial { piece_count: Int, fullness: F64 }
+
+// A quick answer for the search, which is none just when `fit` is. It packs each stretch in turn.
+pub fn try_out(words: [Word], size: Int, room: Room) -> Trial? {
+  band = band_for(words, size, room.track)
+  var placed = 0, piece_count = 0, free_width = 0.0, longest = 0.0
+  for stretch in room.stretches(band.reach) {
+    width = stretch.length() / band.stride
+    count = count_within(words[placed..], width)
+    if count > 0 { piece_count += 1 }
+    (placed, free_width, longest) = (placed + count, free_width + width, max(longest, width))
+  }
+
+  if placed < words.size { return none }
+  width = width_of(words)
+  Trial {
+    piece_count: if width <= longest { 1 } else { piece_count },
+    fullness: width / free_width,
+  }
+}
 
 // Stepping over an obstacle is as bad as being this far from the middle of the guide. So is filling
 // a stretch to its ends.
@@ -57,9 +72,8 @@ pub fn fit(words: [Word], size: Int, room: Room) -> Line? {
   var offers = List<Offer>()
   for slot, stretch in stretches {
     for from in 0..words.size {
-      for to in from + 1..=words.size {
+      for to in from + 1..=from + count_within(words[from..], stretch.length() / band.stride) {
         length = width_of(words[from..to]) * band.stride
-        if length > stretch.length() { break }
         start = start_in(stretch, length, home, size)
         offset = (home.clamp(start, start + length) - home).abs()
         crowding = (length / stretch.length()).powi(2)
@@ -77,8 +91,7 @@ pub fn fit(words: [Word], size: Int, room: Room) -> Line? {
     }
   })
 
-  fullness = width_of(words) * band.stride / stretches.sum(stretch => stretch.length())
-  Line { size, band, pieces, fullness }
+  Line { size, band, pieces }
 }
 
 // Where a piece starts so as to be near home. It leaves some air at the ends if it can.

@@ -45,3 +45,11 @@ test "on a lower arc, the first letter is on the left and leans toward the middl
   expect first.foot.x < 0 and first.foot.y < -10_900 and first.turn().is_near(5.98, 0.01)
   expect last.foot.x == -first.foot.x and last.turn() == -first.turn()
 }
+
+test "the quick trial agrees with the full fit" (lengths: List<u8>, x: i16, extra: u8) {
+  all_words = split(lengths.map(it => "m".repeat(it % 5 + 1)).join(" ") + " I")
+  on_guide =
+    survey(with_screw(x / 3), [Guide { id: 1, course: level, length: 28_000 }], Limits {})[0]
+  size = 300 + 10 * Int(extra)
+  expect (try_out(all_words, size, on_guide) is none) == (fit(all_words, size, on_guide) is none)
+}

@@ -7,6 +7,7 @@ import ./track { Stretch, Track }
 import ./vector { Span, Vector, whole }
 
 const longest_step = 100.0
+const reach_step = 20.0
 const longest_reach = 6000.0
 
 // Letters that reached further from an arc than this share of its radius would fan out badly.
@@ -18,8 +19,8 @@ const slack = longest_step / 2.0 * (1.0 + longest_reach_on_arc) + 5.0
 pub type Room {
   pub readonly guide: Guide,
   pub readonly track: Track,
-  step: F64,
-  reaches: List<F64>,
+  // The search asks for stretches thousands of times, so they're listed for each step of reach.
+  by_reach: List<List<Stretch>>,
 }
 
 // A protected capsule, with its margin added.
@@ -45,21 +46,9 @@ pub fn survey(back: Back, guides: [Guide], limits: Limits) -> List<Room> {
 }
 
 // The stretches on which letters can reach this far on each side of the guide.
-pub fn Room.stretches(self, reach: F64) -> List<Stretch> {
-  var found = List<Stretch>(), start = 0
-  for i in 0..=@reaches.size {
-    if i < @reaches.size and @reaches[i] >= reach { continue }
-    if i - 1 > start {
-      found.push(Stretch { from: @position(start), to: @position(i - 1) })
-    }
-
-    start = i + 1
-  }
-
-  found
+pub fn Room.stretches(self, reach: F64) -> [Stretch] {
+  @by_reach.get(whole((reach / reach_step).ceil())) else []
 }
-
-fn Room.position(self, index: Int) -> F64 { @track.extent.from + F64(index) * @step }
 
 fn measure(guide: Guide, neighbours: [Track], surroundings: Surroundings) -> Room {
   track = Track.of(guide)
@@ -80,7 +69,27 @@ fn measure(guide: Guide, neighbours: [Track], surroundings: Surroundings) -> Roo
     reach
   })
 
-  Room { guide, track, step, reaches }
+  levels = whole((max(reaches.max() else 0.0, 0.0) / reach_step).floor()) + 1
+  by_reach = List.filled_by(levels, level => {
+    stretches_with(F64(level) * reach_step, reaches, track.extent.from, step)
+  })
+
+  Room { guide, track, by_reach }
+}
+
+// `reaches` were measured a step apart, going from `origin`.
+fn stretches_with(reach: F64, reaches: [F64], origin: F64, step: F64) -> List<Stretch> {
+  var found = List<Stretch>(), first = 0
+  for i in 0..=reaches.size {
+    if i < reaches.size and reaches[i] >= reach { continue }
+    if i - 1 > first {
+      found.push(Stretch { from: origin + F64(first) * step, to: origin + F64(i - 1) * step })
+    }
+
+    first = i + 1
+  }
+
+  found
 }
 
 fn reach_to_rim(point: Vector, up: Vector, radius: F64) -> F64 {

@@ -52,13 +52,23 @@ pub fn Word.ends_phrase(self) -> Bool {
   @ending != " " or (not is_letter_or_digit(last) and last != "&")
 }
 
-// The width of words that are set side by side, with each space that was typed between them.
+// The width of the spaces that were typed after this word.
+pub fn Word.gap(self) -> F64 { F64(@ending.size) * space_width }
+
+// The width of words that are set side by side.
 pub fn width_of(words: [Word]) -> F64 {
-  var width = 0.0
+  var width = 0.0, gap = 0.0
+  for word in words { (width, gap) = (width + gap + word.width, word.gap()) }
+  width
+}
+
+// How many of the first words fit side by side in this width.
+pub fn count_within(words: [Word], most: F64) -> Size {
+  var width = 0.0, gap = 0.0
   for i, word in words {
-    width += word.width
-    if i + 1 < words.size { width += F64(word.ending.size) * space_width }
+    (width, gap) = (width + gap + word.width, word.gap())
+    if width > most { return i }
   }
 
-  width
+  words.size
 }
