@@ -43,9 +43,16 @@ h1, h2 { font-family: var(--font-heading); font-weight: 500 }
 .inspector .remove { grid-column: 1 / -1; justify-self: start }
 
 .velvet {
-  display: grid;
-  place-items: center;
   overflow: hidden;
   color: #dfe9e2;
   background: radial-gradient(circle at 50% 42%, #234a3d, var(--velvet) 72%);
+}
+
+@media screen {
+  .print-only { display: none }
+}
+
+@media print {
+  body { background: none }
+  .screen-only { display: none !important }
 }

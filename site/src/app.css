@@ -1,19 +1,42 @@
-.app { display: grid; grid-template: auto minmax(0, 1fr) / minmax(0, 1fr); height: 100dvh }
-
 header {
   display: flex;
   flex-wrap: wrap;
   gap: 0 1.5rem;
   align-items: center;
   justify-content: space-between;
-  min-height: 3.5rem;
   padding: 0 1.25rem;
   border-bottom: 1px solid var(--border);
 }
 
-h1 { display: flex; gap: 0.5rem; align-items: center; margin: 0; font-size: 1.3rem }
+h1 { display: flex; gap: 0.5rem; align-items: center; margin: 0; font-size: 1.3rem; line-height: 3.5rem }
 
-.toolbar { display: flex; gap: 0.25rem }
+header :global([role="tablist"]) { align-self: stretch; margin: 0; border: 0; box-shadow: none }
+header :global([role="tab"]) { height: auto; font-size: 1rem }
 
-.workbench { display: grid; grid-template: minmax(0, 1fr) / 22rem minmax(0, 1fr) 24rem; height: 100% }
-.workbench > :global(.panel) { overflow-y: auto }
+.toolbar { display: flex; gap: 0.25rem; align-items: center; justify-content: end }
+.screen { margin: 0; padding: 0 }
+
+.nothing { display: grid; gap: 1rem; justify-items: center; max-width: 30rem; margin: auto; padding: 5rem 1rem }
+
+/* On a narrow screen the watch comes first, and the page scrolls. */
+.workbench { display: grid; grid-template-columns: repeat(auto-fit, minmax(min(20rem, 100%), 1fr)) }
+.workbench > :global(.stage) { grid-area: 1 / 1 / auto / -1; height: min(115vw, 68vh) }
+
+@media screen and (max-width: 40rem) {
+  header { gap: 0; padding: 0 0.75rem }
+  h1 { flex: 1; font-size: 1rem; line-height: 1.1; padding-block: 0.75rem }
+  header :global([role="tablist"]) { order: 1; width: 100%; justify-content: space-between; min-height: 2.5rem }
+  header :global([role="tab"]) { font-size: 0.95rem }
+}
+
+@media screen and (min-width: 70rem) {
+  header { display: grid; grid-template-columns: 1fr auto 1fr }
+  .workbench { grid-template: minmax(0, 1fr) / 22rem minmax(0, 1fr) 24.5rem; height: 100% }
+  .workbench > :global(.stage) { grid-area: auto; height: auto }
+  .workbench > :global(.panel) { overflow-y: auto }
+}
+
+@media screen and (min-width: 56rem) {
+  .app { display: grid; grid-template: auto minmax(0, 1fr) / minmax(0, 1fr); height: 100dvh }
+  .screen { height: 100%; overflow-y: auto }
+}

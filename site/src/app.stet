@@ -1,13 +1,22 @@
 import icons { Icon }
 import widgets/shortcuts
+import widgets/tabs
 import widgets/tooltips
 import ./desk
 import ./views/areas { Areas }
+import ./views/customer { CustomerProof }
 import ./views/guides { Guides }
 import ./views/new_job { NewJob }
 import ./views/settings { Settings }
 import ./views/stage { Stage }
-import ./views/wording { Wording }
+import ./views/wording { Trouble, Wording }
+
+table Screen | label: Str {
+  layout     | "Layout"
+  proof      | "Customer’s proof"
+}
+
+var screen = Screen.layout
 
 type Step = back | forward
 
@@ -28,16 +37,48 @@ view Page() {
   }
 
   <div class="app" on.keydown={press_key(event)}>
-    <header>
+    <header class="screen-only">
       <h1><Icon name={icons.watch}/>"Watch Back Engraving Proof"</h1>
+      <tabs.Tabs
+        id="screens"
+        aria-label="Steps"
+        items={Screen.all}
+        selected={@screen}
+        on.select={@screen = value}
+      >
+        view label(screen) { {screen.label} }
+      </tabs.Tabs>
       <Toolbar/>
     </header>
-    <main class="workbench">
-      <Wording/>
-      <Stage/>
-      <div class="panel"><Areas/><Guides/><Settings/></div>
+    <main>
+      <tabs.Panel id="screens" class="screen">
+        match @screen {
+          :layout => <Workbench/>
+          :proof => if desk.chosen is some(chosen) {
+            <CustomerProof proof={chosen.proof}/>
+          } else {
+            <NothingFits/>
+          }
+        }
+      </tabs.Panel>
     </main>
     <tooltips.Tooltips/>
+  </div>
+}
+
+view Workbench() {
+  <div class="workbench">
+    <Wording/>
+    <Stage/>
+    <div class="panel"><Areas/><Guides/><Settings/></div>
+  </div>
+}
+
+view NothingFits() {
+  <div class="nothing">
+    <h2>"There’s no proof yet"</h2>
+    <Trouble/>
+    <button on.click={@screen = :layout}>"Back to the layout"</button>
   </div>
 }
 
@@ -45,6 +86,7 @@ view Toolbar() {
   var is_starting = false
 
   <div class="toolbar">
+    if desk.approval is not none { <span class="badge success">"Approved"</span> }
     <button
       class="ghost icon"
       aria-label="Undo"

@@ -1,6 +1,7 @@
 // The job that's on the desk, and all that follows from it.
 import storage
 import extra/undo
+import ./rules/approval as approvals
 import ./rules/back { AreaKind }
 import ./rules/gestures { Grip }
 import ./rules/job { Job }
@@ -33,6 +34,9 @@ pub live rooms = survey(@back, @guides, @limits)
 pub live offered = proposals.propose(@job, @rooms)
 pub live chosen = proposals.choose(@offered, @job.style)
 pub live guide_uses = overview.of_guides(@job, @rooms, @chosen?.proof.runs else [])
+
+// The customer's approval, if it's for the proof as that stands now.
+pub live approval = approvals.standing(@job.approval, @chosen?.proof)
 
 pub fn change(make_change: fn(edit Job)) {
   var next = copy @saved.value
@@ -76,6 +80,11 @@ pub fn start_job(template: Template, keeps_dedication: Bool) {
   })
 
   @selected = none
+}
+
+pub fn approve(name: Str) {
+  given = approvals.approve(@chosen?.proof else return, name, Clock.now())
+  change(job => job.approval = given)
 }
 
 pub fn select(part: Part?) { @selected = part }

@@ -29,3 +29,10 @@ pub fn drag(tab: BrowserTab, from: (F64, F64), to: (F64, F64)) {
   point(tab, to.0, to.1)
   tab.pointer_up()
 }
+
+pub fn approve_as(tab: BrowserTab, name: Str) {
+  tab.click("Customer’s proof")
+  tab.click("I’ve checked every word, name and date")
+  tab.type("Customer’s name", name)
+  tab.click("Approve this proof")
+}

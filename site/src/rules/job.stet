@@ -1,5 +1,6 @@
 // All that the adviser has entered for one engraving.
 import json { Json }
+import ./approval { Approval }
 import ./back { Area, Back }
 import ./guide { Guide }
 import ./proof { LetterHeight, Limits }
@@ -17,6 +18,7 @@ pub data Job is Json {
   limits: Limits = Limits {},
   tallest: LetterHeight = 2400,  // No capital is proposed above this height.
   style: Style = :even,
+  approval: Approval? = none,  // This is the latest one, which may be for an earlier proof.
 }
 
 pub fn Job.area(self, id: Int) -> edit Area? { @back.areas.first_where(area => area.id == id) }

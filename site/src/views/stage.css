@@ -1,4 +1,4 @@
-.stage { position: relative; container-type: size; height: 100%; user-select: none }
+.stage { position: relative; display: grid; place-items: center; container-type: size; user-select: none }
 .stage:focus-visible { outline: 2px solid var(--selection); outline-offset: -2px }
 .mount { width: min(84cqw, 80cqh); touch-action: none }
 

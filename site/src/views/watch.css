@@ -34,7 +34,7 @@ path { stroke-linecap: round; stroke-linejoin: round }
 .wheel { stroke: #a98c52 }
 .bridge { stroke: #8b949d; stroke-width: 13 }
 .jewel { fill: #a3203f; stroke: #d9c28c; stroke-width: 2 }
-.glass { stroke: var(--shade); stroke-width: 5 }
+.glass { stroke: var(--shade); stroke-width: 6.5 }
 .shine { fill: white; opacity: 0.13 }
 
 .case { position: relative }

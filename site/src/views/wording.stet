@@ -43,7 +43,7 @@ pub view Wording() {
 }
 
 pub view LackingCharacters() {
-  live missing = lacking(desk.job.dedication)
+  live missing = lacking(desk.job.dedication.trim())
 
   if not @missing.is_empty() {
     <div class="alert danger lacking" role="alert">

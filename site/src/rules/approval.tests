@@ -1,0 +1,38 @@
+import ./gestures { nudge }
+import ./job { Job }
+import ./proposals { choose, propose }
+import ./room { survey }
+import ./templates { sample }
+import ./vector { Vector }
+
+fn proof_for(job: Job) -> Proof {
+  proposals = propose(job, survey(job.back, job.guides, job.limits))
+  choose(proposals, job.style)?.proof else panic("it should fit")
+}
+
+test "an approval needs a name, and characters that can all be cut" {
+  expect approve(proof_for(sample()), " Ann ", Clock.now()).name == "Ann"
+  expect approve(proof_for(sample()), " \u{a0}", Clock.now()) fails Refusal.no_name
+  lacking = proof_for(Job { ..sample(), dedication: "Ann @ Bo" })
+  expect approve(lacking, "Ann", Clock.now()) fails Refusal.lacking_characters
+}
+
+test "an approval lapses when the words, the layout, the back or the limits change" {
+  var job = sample()
+  approval = approve(proof_for(job), "Ann", Clock.now())
+  expect approval.covers(proof_for(job))
+  match each(0..5) {
+    0 => job.dedication = job.dedication.replace("2027", "2028")
+    1 => job.style = :discreet
+    2 => nudge(edit job, :guide(3), Vector { x: 100.0, y: 0.0 })
+    3 => job.back.areas[0].width = 16_000
+    else => job.limits.cut_width = 140
+  }
+
+  expect not approval.covers(proof_for(job))
+}
+
+test "a change that leaves the proof as it was keeps the approval" {
+  approval = approve(proof_for(sample()), "Ann", Clock.now())
+  expect approval.covers(proof_for(Job { ..sample(), tallest: 2000 }))
+}
