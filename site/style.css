@@ -6,12 +6,9 @@
   --radius: 6px;
   --font-size: 14px;
   --font-heading: "Iowan Old Style", "Palatino Linotype", Palatino, Georgia, "Liberation Serif", serif;
-  --paper: light-dark(#faf7f1, #191b19);
   --velvet: #10261f;
   --selection: #1763c6;
 }
-
-body { background: var(--paper) }
 
 h1, h2 { font-family: var(--font-heading); font-weight: 500 }
 
@@ -53,6 +50,6 @@ h1, h2 { font-family: var(--font-heading); font-weight: 500 }
 }
 
 @media print {
-  body { background: none }
+  :root, body { --background: white; background: white }
   .screen-only { display: none !important }
 }

@@ -8,12 +8,14 @@ import ./views/customer { CustomerProof }
 import ./views/guides { Guides }
 import ./views/new_job { NewJob }
 import ./views/settings { Settings }
+import ./views/sheet { EngraversSheet }
 import ./views/stage { Stage }
 import ./views/wording { Trouble, Wording }
 
 table Screen | label: Str {
   layout     | "Layout"
   proof      | "Customer’s proof"
+  sheet      | "Engraver’s sheet"
 }
 
 var screen = Screen.layout
@@ -52,13 +54,11 @@ view Page() {
     </header>
     <main>
       <tabs.Panel id="screens" class="screen">
-        match @screen {
-          :layout => <Workbench/>
-          :proof => if desk.chosen is some(chosen) {
-            <CustomerProof proof={chosen.proof}/>
-          } else {
-            <NothingFits/>
-          }
+        match (@screen, desk.chosen) {
+          (:layout, _) => <Workbench/>
+          (_, none) => <NothingFits/>
+          (:proof, some(chosen)) => <CustomerProof proof={chosen.proof}/>
+          (:sheet, some(chosen)) => <EngraversSheet proof={chosen.proof}/>
         }
       </tabs.Panel>
     </main>

@@ -7,14 +7,10 @@ import ./vector { Vector }
 
 pub fn through(points: [Vector]) -> Text { polyline(points.map(point => point.rounded())) }
 
-pub fn along(track: Track, stretch: Stretch) -> Text {
+pub fn along(track: Track, stretch: Stretch, lift: F64 = 0.0) -> Text {
   steps = if track.radius() is none { 1 } else { 48 }
-  through(
-    List.filled_by(
-      steps + 1,
-      i => track.point(stretch.from + stretch.length() * F64(i) / F64(steps)),
-    )
-  )
+  step = stretch.length() / F64(steps)
+  through(List.filled_by(steps + 1, i => track.point(stretch.from + F64(i) * step, lift: lift)))
 }
 
 pub fn of_letters(letters: [Letter]) -> Text {

@@ -64,6 +64,9 @@ pub fn Track.point(self, position: F64, lift: F64 = 0.0) -> Vector {
   }
 }
 
+// How far a point is above the guide, as a reader sees it.
+pub fn Track.lift_of(self, point: Vector) -> F64 { point.dot(@up(@position_of(point))) - @level }
+
 pub fn Track.distance_to(self, point: Vector) -> F64 {
   @point(@position_of(point).clamp(@extent.from, @extent.to)).minus(point).length()
 }

@@ -17,6 +17,7 @@ test "an upper arc reads clockwise, with its heads outward" {
 test "a lower arc reads anticlockwise, with its heads inward" {
   expect place(arc(180), 0.0, lift: 500.0) == (0, -9500)
   expect place(arc(180), 5236.0) == (5000, -8660)
+  expect arc(180).lift_of(Vector { x: 0.0, y: -9500.0 }) == 500.0
   expect place(arc(210), arc(210).home) == (-5000, -8660)
 }
 

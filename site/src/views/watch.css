@@ -44,6 +44,11 @@ path { stroke-linecap: round; stroke-linejoin: round }
 .lug { fill: var(--shade); stroke: color-mix(in srgb, var(--ink) 50%, var(--shade)); stroke-width: 0.4 }
 .knurl { stroke: var(--ink); stroke-width: 9; stroke-dasharray: 0.7 2; stroke-linecap: butt; opacity: 0.4 }
 
+/* A drawing for the bench has no metal in it, and nor has anything on paper. */
+.watch.outline { background: none; --ink: black; --metal: #eee; --bright: #eee; --shade: white }
+.outline [data-kind="window"] .surface { stroke: #eee }
+.outline :is(.movement, .glint) { display: none }
+
 @media print {
   .watch { background: none; --ink: black; --metal: white; --bright: white; --shade: white }
   [data-kind="window"] .surface { stroke: white }

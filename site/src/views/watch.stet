@@ -6,9 +6,9 @@ import ../rules/proof { Proof, Run }
 import ../rules/vector { Vector }
 
 // The children are drawn over the back, and other attributes go to the <svg>.
-pub view Watch(back: Back, children: view(), ...svg) {
+pub view Watch(back: Back, children: view(), is_outline: Bool = false, ...svg) {
   radius = F64(back.diameter) / 2.0
-  <div class="watch" data-metal={back.metal.name}>
+  <div class="watch" class.outline={is_outline} data-metal={back.metal.name}>
     <svg viewBox="{-radius} {-radius} {back.diameter} {back.diameter}" ...>
       <circle class="rim" r={radius - F64(back.rim) / 2.0} stroke-width={back.rim}/>
       <circle class="edge" r={radius}/>

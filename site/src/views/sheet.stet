@@ -1,0 +1,141 @@
+// The measurements that go to the engraver.
+import browser
+import icons { Icon }
+import extra/data_table { Column }
+import ../desk
+import ../rules/approval { code_of }
+import ../rules/downloads { cutting_svg, letters_csv }
+import ../rules/measurements { area_rows, letter_rows, run_rows }
+import ../rules/proof { Proof }
+import ../rules/units { mm }
+import ./customer { signature }
+import ./drafting { Drafting }
+import ./wording { LackingCharacters }
+
+pub view EngraversSheet(proof: Proof) {
+  live code = code_of(proof)
+
+  <article class="sheet">
+    <div class="summary">
+      <Drafting proof={proof}/>
+      <div class="facts">
+        <h2>"Engraver’s sheet " <small class="muted">"Proof {@code}"</small></h2>
+        if desk.approval is some(given) {
+          <p class="alert success standing">{signature(given)}</p>
+        } else {
+          <p class="alert warning standing">
+            "Do not cut. The customer hasn’t approved this proof."
+          </p>
+        }
+        <LackingCharacters/>
+        <Facts proof={proof}/>
+        <p class="muted">
+          "Lengths are in millimetres, as seen from behind with 12 at the top. From the centre, x goes right and y goes up. Angles go clockwise from 12."
+        </p>
+        <div class="row screen-only">
+          <button class="primary" on.click={Window.print()}>
+            <Icon name={icons.printer}/>"Print the sheet"
+          </button>
+          <Download
+            label="Cutting path (SVG)"
+            on.ask={Files.download(File([cutting_svg(proof)], "engraving-{@code}.svg"))}
+          />
+          <Download
+            label="Letters (CSV)"
+            on.ask={Files.download(File([letters_csv(proof)], "engraving-{@code}.csv"))}
+          />
+        </div>
+      </div>
+    </div>
+    <Runs proof={proof}/>
+    <Areas proof={proof}/>
+    <Letters proof={proof}/>
+  </article>
+}
+
+// A file can't carry a warning to a machine, so there's none until the proof is approved.
+view Download(label: Str, on.ask) {
+  <button disabled={desk.approval is none} on.click={on.ask()}>
+    <Icon name={icons.download}/>{label}
+  </button>
+}
+
+view Facts(proof: Proof) {
+  (back, limits) = (proof.back, proof.limits)
+
+  <dl>
+    <div><dt>"Diameter"</dt><dd>{mm(back.diameter)}</dd></div>
+    <div><dt>"Rim"</dt><dd>{mm(back.rim)}</dd></div>
+    <div><dt>"Metal"</dt><dd>{back.metal.label}</dd></div>
+    <div><dt>"Minimum height"</dt><dd>{mm(limits.least_height)}</dd></div>
+    <div><dt>"Clearance"</dt><dd>{mm(limits.clearance)}</dd></div>
+    <div><dt>"Width of cut"</dt><dd>{mm(limits.cut_width)}</dd></div>
+  </dl>
+}
+
+// The rows are in the order of cutting, so no column sorts.
+fn text_column(field: Str, label: Str) -> Column {
+  data_table.column(field, label, sortable: false)
+}
+
+fn figure_column(field: Str, label: Str) -> Column {
+  data_table.column(field, label, sortable: false, numeric: true)
+}
+
+view Runs(proof: Proof) {
+  live columns = [
+    Column { ..text_column("run", "Run"), width: 56 },
+    Column { ..text_column("words", "Words"), width: 210 },
+    text_column("guide", "Guide"),
+    figure_column("baseline", "Baseline"),
+    figure_column("from", "From"),
+    figure_column("to", "To"),
+    figure_column("capitals", "Capitals"),
+    figure_column("small_letters", "Small letters"),
+    Column { ..figure_column("nearest", "Nearest"), width: 170 },
+  ]
+  live table = data_table.table(run_rows(proof), row => row.run, @columns, is_paged: false)
+
+  <section id="runs">
+    <h3>"Runs of text"</h3>
+    <p class="muted">
+      "R is the radius of a baseline. Nearest is the gap from the edge of a cut to whatever is closest."
+    </p>
+    <data_table.Table table={@table} label="Runs of text"/>
+  </section>
+}
+
+view Areas(proof: Proof) {
+  live columns = [
+    text_column("name", "Area"), text_column("shape", "Shape"), figure_column("x", "x"),
+    figure_column("y", "y"), figure_column("size", "Size"),
+  ]
+  live table = data_table.table(area_rows(proof.back), row => row.name, @columns, is_paged: false)
+
+  <section id="areas">
+    <h3>"Protected areas"</h3>
+    <data_table.Table
+      table={@table}
+      label="Protected areas"
+      empty="Only the rim is protected."
+      cards={false}
+    />
+  </section>
+}
+
+view Letters(proof: Proof) {
+  live columns = [
+    text_column("place", "Place"), text_column("character", "Character"), figure_column("x", "x"),
+    figure_column("y", "y"), figure_column("turn", "Turn (°)"),
+    figure_column("capitals", "Capitals"),
+  ]
+  live table = data_table.table(letter_rows(proof), row => row.place, @columns, is_paged: false)
+
+  <section id="letters">
+    <h3>"Letter by letter"</h3>
+    <p class="muted">
+      "Each position is on the baseline, halfway across the character. It’s turned clockwise from upright."
+    </p>
+    <data_table.Table table={@table} label="Letter by letter" cards={false}/>
+  </section>
+}

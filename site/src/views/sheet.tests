@@ -1,0 +1,86 @@
+import test_tabs { BrowserTab, css, open_tab }
+import ../helpers { approve_as, enter }
+
+with test_tabs
+
+// The solid back, with "HI" in 2 mm capitals on each of its four guides. An H is then 1.88 mm wide
+// with its stems 0.26 inside that, and an I is 0.52 wide.
+fn open_job() -> BrowserTab {
+  tab = open_tab("/")
+  tab.click("New job")
+  tab.click("Solid back")
+  tab.type("Dedication", "HI\nHI\nHI\nHI")
+  enter(tab, "Tallest capitals", "2")
+  tab
+}
+
+fn row(tab: BrowserTab, table: Str, number: Int) -> Text {
+  columns = tab.count(css("#{table} th"))
+  cells = tab.texts(css("#{table} td")).filter(cell => not cell.is_empty())
+  cells[(number - 1) * columns..number * columns].join(" | ")
+}
+
+test "a straight run is measured" {
+  tab = open_job()
+  tab.click("Engraver’s sheet")
+
+  // Its baseline is 1 mm under its guide, and 3.7 mm above the serial number, less half a cut.
+  expect row(tab, "runs", 3)
+    == "C | HI | Straight | y -2.40 | x -0.94 | x 0.94 | 2.00 | – | Serial number, 3.62"
+  expect row(tab, "letters", 5) == "C1 | H | -0.26 | -2.40 | 0.0 | 2.00"
+  expect row(tab, "letters", 6) == "C2 | I | 0.94 | -2.40 | 0.0 | 2.00"
+}
+
+test "an upper arc's baseline is inside its guide, and a lower arc's is outside" {
+  tab = open_job()
+  tab.click("Engraver’s sheet")
+
+  // The guides' radius is 13 mm. At 12 mm, 0.94 mm is 4.5°, and the rim is at 16 mm.
+  expect row(tab, "runs", 1)
+    == "A | HI | Upper arc | R 12.00 | 355.5° | 4.5° | 2.00 | – | Rim, 1.91"
+  expect row(tab, "runs", 4)
+    == "D | HI | Lower arc | R 14.00 | 184.5° | 175.5° | 2.00 | – | Rim, 1.91"
+  expect row(tab, "letters", 2) == "A2 | I | 0.94 | 11.96 | 4.5 | 2.00"
+  expect row(tab, "letters", 8) == "D2 | I | 1.10 | -13.96 | -4.5 | 2.00"
+}
+
+test "the back, its areas and the limits are listed" {
+  tab = open_job()
+  tab.type("Dedication", "Ann")
+  tab.click("Engraver’s sheet")
+  expect tab.texts(css(".sheet dd"))
+    == ["34.00 mm", "1.00 mm", "Steel", "1.00 mm", "0.30 mm", "0.15 mm"]
+  expect row(tab, "areas", 1)
+    == "Serial number | Straight bar | 0.00 | -7.00 | 10.00 × 1.80, turned 0°"
+  expect row(tab, "areas", 3) == "Screw 2 | Round | 9.62 | -9.62 | Ø 2.00"
+  expect row(tab, "runs", 1).contains("| 2.00 | 1.40 |")
+}
+
+test "the sheet says not to cut, and offers no files, until the proof is approved" {
+  tab = open_job()
+  tab.click("Engraver’s sheet")
+  expect tab.has_text(css(".standing"), "Do not cut")
+  expect tab.is_disabled("Cutting path (SVG)") and tab.is_disabled("Letters (CSV)")
+  approve_as(tab, "Tom")
+  code = tab.texts(css(".facts"))[0].cut_text("Proof ").1 else ""
+  tab.click("Engraver’s sheet")
+  expect tab.has_text(css(".standing"), "Approved by Tom") and tab.is_visible("Proof {code}")
+  tab.click("Layout")
+  tab.type("Dedication", "HI")
+  tab.click("Engraver’s sheet")
+  expect tab.has_text(css(".standing"), "Do not cut") and tab.is_disabled("Cutting path (SVG)")
+}
+
+test "the files have the approved strokes at full size" {
+  tab = open_job()
+  approve_as(tab, "Tom")
+  tab.click("Engraver’s sheet")
+  tab.click("Cutting path (SVG)")
+  tab.click("Letters (CSV)")
+  [picture, letters] = tab.downloads().map(file => file.text()) else panic("two files")
+  expect picture.contains(`width="34.00mm" height="34.00mm" viewBox="-17000 -17000 34000 34000"`)
+
+  // This is the third line's I, from its foot to its head, with y going down.
+  expect picture.contains("M941 2402L941 399") and picture.bytes.count(c => c == 'M') == 16
+  expect letters.lines().size == 9 and letters.lines()[6] == "C2,I,0.94,-2.40,0.0,2.00"
+}
