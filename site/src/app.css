@@ -18,10 +18,6 @@ header :global([role="tab"]) { height: auto; font-size: 1rem }
 
 .nothing { display: grid; gap: 1rem; justify-items: center; max-width: 30rem; margin: auto; padding: 5rem 1rem }
 
-/* On a narrow screen the watch comes first, and the page scrolls. */
-.workbench { display: grid; grid-template-columns: repeat(auto-fit, minmax(min(20rem, 100%), 1fr)) }
-.workbench > :global(.stage) { grid-area: 1 / 1 / auto / -1; height: min(115vw, 68vh) }
-
 @media screen and (max-width: 40rem) {
   header { gap: 0; padding: 0 0.75rem }
   h1 { flex: 1; font-size: 1rem; line-height: 1.1; padding-block: 0.75rem }
@@ -31,9 +27,6 @@ header :global([role="tab"]) { height: auto; font-size: 1rem }
 
 @media screen and (min-width: 70rem) {
   header { display: grid; grid-template-columns: 1fr auto 1fr }
-  .workbench { grid-template: minmax(0, 1fr) / 22rem minmax(0, 1fr) 24.5rem; height: 100% }
-  .workbench > :global(.stage) { grid-area: auto; height: auto }
-  .workbench > :global(.panel) { overflow-y: auto }
 }
 
 @media screen and (min-width: 56rem) {

@@ -3,14 +3,11 @@ import widgets/shortcuts
 import widgets/tabs
 import widgets/tooltips
 import ./desk
-import ./views/areas { Areas }
 import ./views/customer { CustomerProof }
-import ./views/guides { Guides }
 import ./views/new_job { NewJob }
-import ./views/settings { Settings }
 import ./views/sheet { EngraversSheet }
-import ./views/stage { Stage }
-import ./views/wording { Trouble, Wording }
+import ./views/wording { Trouble }
+import ./views/workbench { Workbench }
 
 table Screen | label: Str {
   layout     | "Layout"
@@ -19,6 +16,12 @@ table Screen | label: Str {
 }
 
 var screen = Screen.layout
+
+// The stage can't hear the end of a drag once it has gone.
+fn show(next: Screen) {
+  desk.cancel_drag()
+  @screen = next
+}
 
 type Step = back | forward
 
@@ -46,7 +49,7 @@ view Page() {
         aria-label="Steps"
         items={Screen.all}
         selected={@screen}
-        on.select={@screen = value}
+        on.select={show(value)}
       >
         view label(screen) { {screen.label} }
       </tabs.Tabs>
@@ -66,19 +69,11 @@ view Page() {
   </div>
 }
 
-view Workbench() {
-  <div class="workbench">
-    <Wording/>
-    <Stage/>
-    <div class="panel"><Areas/><Guides/><Settings/></div>
-  </div>
-}
-
 view NothingFits() {
   <div class="nothing">
     <h2>"There’s no proof yet"</h2>
     <Trouble/>
-    <button on.click={@screen = :layout}>"Back to the layout"</button>
+    <button on.click={show(:layout)}>"Back to the layout"</button>
   </div>
 }
 
@@ -106,6 +101,8 @@ view Toolbar() {
       <Icon name={icons.redo_2}/>
     </button>
     <button on.click={@is_starting = true}>"New job"</button>
-    if @is_starting { <NewJob on.close={@is_starting = false}/> }
+    if @is_starting {
+      <NewJob on.start={show(:layout)} on.close={@is_starting = false}/>
+    }
   </div>
 }

@@ -36,7 +36,9 @@ test "words that don't fit are explained, and nothing is drawn" {
   tab.type("Dedication", "a\nb\nc\nd")
   expect tab.has_text(css(".trouble"), "has 4 lines, and the back has 3 guides")
   expect engraved(tab) == [] and tab.count(css(".proposal")) == 0
+  expect tab.count(css(".unfit")) == 1
   tab.type("Dedication", "")
+  expect tab.count(css(".unfit")) == 0
   expect tab.has_text(css(".trouble"), "Type the customer’s dedication")
 }
 
@@ -112,4 +114,26 @@ test "a measurement that's out of range is turned down" {
   expect tab.value("Minimum height") == "1"
   enter(tab, "Minimum height", "0.8")
   expect tab.count(role(:alert)) == 0
+}
+
+test "a new job opens on the layout" {
+  tab = open_tab("/")
+  tab.click("Engraver’s sheet")
+  tab.click("New job")
+  tab.click("Bare back")
+  expect tab.is_visible("Proposals") and tab.count(css("#stage .area")) == 0
+}
+
+test "every screen fits a phone" {
+  tab = open_tab("/")
+  tab.resize(360, 740)
+  for name in ["Layout", "Customer’s proof", "Engraver’s sheet"] {
+    tab.click(name)
+    expect not tab.overflows_horizontally(css("html"))
+  }
+}
+
+test "nothing that's clicked or typed at random breaks the page" {
+  set_time_limit(120s)
+  open_tab("/").run_random_steps(150)
 }

@@ -28,6 +28,7 @@
   width: calc(53.98 * var(--mm));
   max-width: none;
   height: 6rem;
+  margin-top: 1rem;
   border-radius: calc(3 * var(--mm)) calc(3 * var(--mm)) 0 0;
   color: white;
   background: #1f5c4a;
@@ -35,6 +36,11 @@
 
 input { width: 100% }
 footer { display: flex; gap: 0.5rem; justify-content: end }
+
+/* A card is nearly as wide as a phone. */
+@media (max-width: 40rem) {
+  .matching { width: 100vw; max-width: none; padding-inline: 0.6rem; border-radius: 0 }
+}
 
 @media print {
   .life-size { --mm: 1mm }

@@ -36,7 +36,7 @@ pub view LifeSize(proof: Proof) {
 view Matching(on.close) {
   var scale = @matched.value
 
-  <dialog.Dialog aria-label="Match this screen" on.close={on.close()}>
+  <dialog.Dialog class="matching" aria-label="Match this screen" on.close={on.close()}>
     <h2>"Match this screen"</h2>
     <p>
       "Hold the short edge of a bank card against the green one, and slide until they’re as wide as each other. Do it again if you zoom the page."

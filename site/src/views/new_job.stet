@@ -3,11 +3,12 @@ import ../desk
 import ../rules/templates { Template }
 import ./watch { Watch }
 
-pub view NewJob(on.close) {
+pub view NewJob(on.start, on.close) {
   var keeps_dedication = false
 
   fn start(template: Template) {
     desk.start_job(template, @keeps_dedication)
+    on.start()
     on.close()
   }
 

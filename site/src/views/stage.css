@@ -1,4 +1,4 @@
-.stage { position: relative; display: grid; place-items: center; container-type: size; user-select: none }
+.stage { display: grid; place-items: center; container-type: size; user-select: none }
 .stage:focus-visible { outline: 2px solid var(--selection); outline-offset: -2px }
 .mount { width: min(84cqw, 80cqh); touch-action: none }
 
@@ -8,7 +8,7 @@
 .guide.selected .free { stroke: #bfdcff; opacity: 0.8 }
 
 .tag circle { fill: var(--velvet); opacity: 0.6 }
-.selected .tag { display: none }
+.selected .tag circle { fill: var(--selection); opacity: 1 }
 .tag text { fill: white; font: 600 13px var(--font-sans); text-anchor: middle }
 
 .area-grip { stroke: var(--selection); stroke-linecap: round; stroke-linejoin: round; opacity: 0 }
@@ -27,28 +27,21 @@
   vector-effect: non-scaling-stroke;
 }
 
-.legend {
+.unfit { position: absolute; top: 0.75rem; margin: 0; pointer-events: none }
+
+.caption {
   position: absolute;
-  inset: auto auto 0.9rem 1rem;
-  display: grid;
-  gap: 0.2rem;
-  margin: 0;
-  padding: 0;
-  font-size: 0.85rem;
-  list-style: none;
+  inset: auto 0 0;
+  display: flex;
+  gap: 0.9rem;
+  padding: 0.55rem 0.9rem;
+  font-size: 0.82rem;
+  background: color-mix(in srgb, var(--velvet) 88%, transparent);
   pointer-events: none;
 }
 
-.hint {
-  position: absolute;
-  inset: auto 1rem 0.9rem auto;
-  max-width: min(13rem, 30%);
-  margin: 0;
-  font-size: 0.85rem;
-  text-align: end;
-  pointer-events: none;
-}
-
-.legend li::before { content: ""; display: inline-block; width: 1.3rem; margin-right: 0.5rem; vertical-align: middle }
+.key { display: flex; gap: 0.35rem; align-items: center }
+.key::before { content: ""; width: 1rem }
 .is-free::before { height: 0.7rem; background: #f6ece4 }
 .is-blocked::before { border-top: 2px dashed #ff7b86 }
+.hint { margin-inline-start: auto; text-align: end }

@@ -27,40 +27,13 @@ fn press(event: PointerEvent) {
   }
 }
 
-fn press_key(event: KeyEvent) {
-  part = desk.selected else return
-  if event.ctrl or event.meta or event.alt { return }
-  step = if event.shift { 1000.0 } else { 100.0 }
-  match event.key {
-    "ArrowLeft" => nudge(part, -step, 0.0)
-    "ArrowRight" => nudge(part, step, 0.0)
-    "ArrowUp" => nudge(part, 0.0, step)
-    "ArrowDown" => nudge(part, 0.0, -step)
-    "Delete" | "Backspace" => desk.remove(part)
-    "Escape" => if desk.is_dragging { desk.cancel_drag() } else { desk.select(none) }
-    else => return
-  }
-
-  event.prevent_default()
-}
-
-fn nudge(part: Part, x: F64, y: F64) {
-  desk.change(job => gestures.nudge(edit job, part, Vector { x, y }))
-}
-
 pub view Stage() {
   back = desk.job.back
 
   // Large areas go underneath, so that a screw inside a window can still be picked up.
   areas = back.areas.sorted_by(area => -area.width)
 
-  <div
-    class="velvet stage"
-    role="application"
-    aria-label="The watch back"
-    tabindex="0"
-    on.keydown={press_key(event)}
-  >
+  <div class="velvet stage" role="application" aria-label="The watch back" tabindex="0">
     <div class="mount">
       <Case back={back}>
         <Watch
@@ -81,17 +54,25 @@ pub view Stage() {
         </Watch>
       </Case>
     </div>
-    <ul class="legend">
-      <li class="is-free">"Free stretch"</li>
-      <li class="is-blocked">"Blocked"</li>
-    </ul>
-    <p class="hint">
+    if desk.chosen is none and not desk.job.dedication.is_blank() {
+      <p class="alert warning unfit">"The words don’t fit yet. Proposals says why."</p>
+    }
+    <Caption/>
+  </div>
+}
+
+view Caption() {
+  <div class="caption">
+    <span class="key is-free">"Free"</span>
+    <span class="key is-blocked">"Blocked"</span>
+    <span class="hint">
       if desk.selected is none {
-        "Drag a line of text, a screw or any other area."
+        "Drag any line or marked area."
       } else {
-        "Drag a dot to resize. The arrow keys nudge, and Delete removes."
+        "Drag a dot to resize."
+        <span class="wide-only">" Arrow keys nudge."</span>
       }
-    </p>
+    </span>
   </div>
 }
 
@@ -118,14 +99,17 @@ view GuideLine(use: GuideUse) {
     for i, run in use.runs key i {
       <Engraving run={run} cut_width={desk.job.limits.cut_width}/>
     }
-    <g
-      class="tag"
-      transform="{paths.move_to(track.point(track.extent.from - 500.0))} scale({dot_size()})"
-    >
+    <g class="tag" transform="{paths.move_to(tag_place(use))} scale({dot_size()})">
       <circle r="10"/>
       <text y="4.5">"{use.number}"</text>
     </g>
   </g>
+}
+
+// A guide's number goes above the start of its first free stretch, where it isn't on a screw.
+fn tag_place(use: GuideUse) -> Vector {
+  start = (use.stretches.first() else use.track.extent).from
+  use.track.point(start + 10.0 * dot_size(), lift: use.reach + 12.0 * dot_size())
 }
 
 // This shows an area with its clearance when it's selected or under the pointer.

@@ -68,3 +68,35 @@ test "a second finger doesn't take over, and an interrupted touch changes nothin
   tab.cancel_touch()
   expect place(tab) == ("15.3", "0")
 }
+
+test "the keys work on a part that was chosen from its list, but not while typing" {
+  tab = open_tab("/")
+  tab.click("Screw 2")
+  tab.press("up")
+  tab.press_in("Dedication", "backspace")
+  tab.press_in("Dedication", "left")
+  expect place(tab) == ("15.3", "0.1")
+}
+
+test "leaving the layout in the middle of a drag drops the drag" {
+  tab = open_tab("/")
+  point(tab, 15.3, 0.0)
+  tab.pointer_down()
+  point(tab, 0.0, -11.0)
+  tab.press_in("Layout", "right")
+  tab.pointer_up()
+  tab.click("Layout")
+  expect place(tab) == ("15.3", "0")
+}
+
+test "each area is drawn where it's measured, with its own size" {
+  tab = open_tab("/")
+  stage = tab.bounding_box(css("#stage"))
+  pixels = stage.width / 38.0
+
+  // Screw 1 is up and to the right, and its slot is centred on it.
+  slot = tab.bounding_boxes(css("#stage .slot"))[0]
+  expect ((slot.x + slot.width / 2.0 - stage.x) / pixels).is_near(19.0 + 7.65, 0.05)
+  expect ((slot.y + slot.height / 2.0 - stage.y) / pixels).is_near(19.0 - 13.25, 0.05)
+  expect tab.attribute(css("#stage [data-kind=window] .border"), "stroke-width") == "16400"
+}
