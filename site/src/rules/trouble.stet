@@ -1,7 +1,8 @@
 // Says why a job has no proposal, and what the adviser could do about it.
+import unicode
 import ./breaks { Candidate, candidates, least_size }
 import ./job { Job }
-import ./proposals { is_too_long, most_characters }
+import ./proposals { is_too_long, most_characters, propose }
 import ./room { Room }
 import ./sharing { cheapest }
 import ./units { mm }
@@ -32,7 +33,18 @@ pub fn explain(job: Job, rooms: [Room]) -> Text {
     return "To keep every letter to the engraver’s {mm(job.limits.least_height)}, capitals have to be {mm(least)}. Allow taller capitals."
   }
 
-  lack_of_room(all_words, candidates(all_words, rooms, job))
+  reason = lack_of_room(all_words, candidates(all_words, rooms, job))
+  if fits_in_capitals(job, rooms) {
+    "{reason} It would also fit if it were typed in capitals."
+  } else {
+    reason
+  }
+}
+
+// With no small letters to keep above the minimum, a line can be smaller. This is only advice,
+// since the characters are the customer's to change.
+fn fits_in_capitals(job: Job, rooms: [Room]) -> Bool {
+  not propose(Job { ..job, dedication: unicode.upper(job.dedication) }, rooms).is_empty()
 }
 
 fn lack_of_room(all_words: [Word], lines: [Candidate]) -> Text {

@@ -1,4 +1,3 @@
-import ./proposals { propose }
 import ./room { survey }
 import ./templates { Template }
 
@@ -32,4 +31,10 @@ test "the word that doesn't fit is named" {
 test "a very long dedication is refused, and not cut short" {
   expect reason(bare("é ".repeat(151))).contains("up to 300 characters")
   expect reason(bare("é ".repeat(150))).starts_with("The room runs out")
+}
+
+test "capitals are suggested only if they'd fit" {
+  // An n is 1.16 mm wide at its smallest, and an N is 0.98.
+  expect reason(bare("n".repeat(24))).ends_with("It would also fit if it were typed in capitals.")
+  expect not reason(bare("n".repeat(25))).contains("capitals")
 }
