@@ -51,6 +51,8 @@ pub fn lacking(text: Str) -> List<Text> {
 
   var found = List<Text>()
   for character in characters(text) {
+    invariant every listed in found { is_lacking(listed) }
+
     if is_lacking(character) and not found.has(character) { found.push(character) }
   }
 
