@@ -66,6 +66,7 @@ pub fn Segment.is_within(self, radius: Size) -> Bool {
 
 fn Point.is_within(self, radius: Size) -> Bool { @x * @x + @y * @y <= radius * radius }
 
+// The rest of this file proves the two claims above. A shadow is what `Direction.along` measures.
 spec fn shadow(direction: Direction, x: Int, y: Int) -> Int { direction.x * x + direction.y * y }
 
 // A line's shadow is never longer than the line. This is the inequality of Cauchy and Schwarz.
@@ -77,7 +78,6 @@ proof fn longer_than_shadow(direction: Direction, x: Int, y: Int, gap: Int) {
   across = direction.x * y - direction.y * x
   prove squared(along, across) == squared(direction.x, direction.y) * squared(x, y)
   mul_monotonic(squared(direction.x, direction.y), unit * unit, squared(x, y))
-  prove along * along > gap * unit * gap * unit
 }
 
 // The shadow of a point of a segment lies between the shadows of its ends.
@@ -89,9 +89,11 @@ proof fn between_ends(direction: Direction, segment: Segment, step: Int, steps: 
   spec here = shadow(direction, x_at(segment, step, steps), y_at(segment, step, steps))
   claim min(from, to) * steps <= here <= max(from, to) * steps
 
+  // It's a weighted mean of the two.
   prove here == from * (steps - step) + to * step
 }
 
+// If there's a gap between the shadows of two segments, the segments are at least as far apart.
 proof fn separation(direction: Direction, a: Segment, b: Segment, gap: Size) {
   spec near = min(shadow(direction, a.from.x, a.from.y), shadow(direction, a.to.x, a.to.y))
   spec far = max(shadow(direction, b.from.x, b.from.y), shadow(direction, b.to.x, b.to.y))
@@ -106,7 +108,6 @@ proof fn separation(direction: Direction, a: Segment, b: Segment, gap: Size) {
   } by {
     between_ends(direction, a, i, steps)
     between_ends(direction, b, j, steps)
-    mul_monotonic(gap * unit + 1, near - far, steps)
     longer_than_shadow(
       direction,
       x_at(a, i, steps) - x_at(b, j, steps),
@@ -116,6 +117,8 @@ proof fn separation(direction: Direction, a: Segment, b: Segment, gap: Size) {
   }
 }
 
+// A segment whose ends are in a disc is all in it. The square of a point's distance is a weighted
+// mean of those of the ends, less something that's never negative.
 proof fn disc_is_convex(segment: Segment, radius: Size) {
   spec from = squared(segment.from.x, segment.from.y)
   spec to = squared(segment.to.x, segment.to.y)
@@ -130,8 +133,5 @@ proof fn disc_is_convex(segment: Segment, radius: Size) {
   } by {
     prove squared(x_at(segment, i, steps), y_at(segment, i, steps))
       == from * ((steps - i) * steps) + to * (i * steps) - length * (i * (steps - i))
-    mul_nonnegative(length, i * (steps - i))
-    mul_monotonic(from, radius * radius, (steps - i) * steps)
-    mul_monotonic(to, radius * radius, i * steps)
   }
 }
