@@ -17,8 +17,9 @@ test "a proposal shows its breaks and heights, and is drawn once it's chosen" {
   expect tab.texts(css(".proposal .breaks")) == ["Ann, / Bo", "Ann, Bo"]
   expect tab.texts(css(".proposal .heights")) == ["2.40 mm", "1.45 mm"]
   expect engraved(tab) == ["Ann,", "Bo"]
+  thumbnail = tab.attribute(css(".proposal[aria-label=Discreet] .cuts"), "d")
   tab.click("Discreet")
-  expect engraved(tab) == ["Ann, Bo"]
+  expect engraved(tab) == ["Ann, Bo"] and tab.attribute(css("#stage .cuts"), "d") == thumbnail
   expect tab.attribute("Discreet", "aria-pressed") == "true"
 }
 

@@ -84,3 +84,59 @@ test "the files have the approved strokes at full size" {
   expect picture.contains("M941 2402L941 399") and picture.bytes.count(c => c == 'M') == 16
   expect letters.lines().size == 9 and letters.lines()[6] == "C2,I,0.94,-2.40,0.0,2.00"
 }
+
+test "each setting reaches the sheet" {
+  tab = open_job()
+  settings = [
+    ("Diameter", "36"), ("Rim", "0.8"), ("Minimum height", "0.9"), ("Clearance", "0.4"),
+    ("Width of cut", "0.2"),
+  ]
+  for (field, entry) in settings { enter(tab, field, entry) }
+  tab.type("Metal", "Yellow gold")
+  tab.click("Engraver’s sheet")
+  expect tab.texts(css(".sheet dd"))
+    == ["36.00 mm", "0.80 mm", "Yellow gold", "0.90 mm", "0.40 mm", "0.20 mm"]
+}
+
+test "each measurement of an area or a guide reaches the sheet" {
+  tab = open_job()
+  tab.click("Serial number")
+  for (field, entry) in [
+    ("Right of centre", "1"), ("Above centre", "-8"), ("Width", "1.5"), ("Length", "7"),
+    ("Tilt", "-10"),
+  ] {
+    enter(tab, field, entry)
+  }
+
+  tab.click("Add marking")
+  tab.type("Shape", "Curved bar")
+  enter(tab, "Above centre", "8")
+  tab.click("Guide 3")
+  for (field, entry) in [("Right of centre", "2"), ("Above centre", "-2"), ("Length", "9")] {
+    enter(tab, field, entry)
+  }
+
+  expect tab.texts(css(".guide-row .lengths"))[2] == "9.0 mm free"
+  tab.click("Guide 1")
+  enter(tab, "Radius", "12.5")
+  tab.click("Engraver’s sheet")
+  expect row(tab, "areas", 1)
+    == "Serial number | Straight bar | 1.00 | -8.00 | 7.00 × 1.50, turned -10°"
+  expect row(tab, "areas", 6).starts_with("Marking | Curved bar")
+  expect row(tab, "runs", 1).contains("R 11.50")
+  expect row(tab, "runs", 3).contains("y -3.00 | x 1.06 | x 2.94")
+}
+
+test "the drawing has each baseline under its letters" {
+  tab = open_job()
+  tab.type("Dedication", "HI")
+  for _ in 0..2 {
+    tab.click("Guide 1")
+    tab.click("Remove Guide 1")
+  }
+
+  tab.click("Guide 2")
+  tab.click("Remove Guide 2")
+  tab.click("Engraver’s sheet")
+  expect tab.attribute(css(".baseline"), "d") == "M-941 2402L941 2402"
+}

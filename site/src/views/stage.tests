@@ -1,5 +1,5 @@
 import test_tabs { BrowserTab, css, open_tab }
-import ../helpers { drag, engraved, point }
+import ../helpers { drag, engraved, enter, point }
 
 with test_tabs
 
@@ -99,4 +99,23 @@ test "each area is drawn where it's measured, with its own size" {
   expect ((slot.x + slot.width / 2.0 - stage.x) / pixels).is_near(19.0 + 7.65, 0.05)
   expect ((slot.y + slot.height / 2.0 - stage.y) / pixels).is_near(19.0 - 13.25, 0.05)
   expect tab.attribute(css("#stage [data-kind=window] .border"), "stroke-width") == "16400"
+}
+
+test "the rim, the cuts and the free and blocked stretches are drawn to scale" {
+  tab = open_tab("/")
+  tab.click("New job")
+  tab.click("Bare back")
+  tab.type("Dedication", "HI")
+  tab.click("Add screw")
+  enter(tab, "Above centre", "0")
+  enter(tab, "Right of centre", "3")
+  expect tab.attribute(css("#stage .edge + .edge"), "r") == "15000"
+  expect tab.attribute(css("#stage .engraving"), "stroke-width") == "150"
+
+  // The guide goes 12 mm each way, and the screw with its margins reaches 1.445 from its middle.
+  expect tab.attribute(css("#stage .blocked"), "d") == "M1500 0L4500 0"
+  expect tab.attribute(css("#stage .blocked + .free"), "d") == "M-12000 0L1500 0"
+  expect tab.attribute(css("#stage .free + .free"), "d") == "M4500 0L12000 0"
+  expect tab.attribute(css("#stage .free + .free"), "stroke-width") == "2403"
+  expect tab.has_text(css(".guide-row"), "Straight · 2.40 mm capitals")
 }
