@@ -26,6 +26,8 @@ pub fn propose(job: Job, rooms: [Room]) -> List<Proposal> {
   for style in Style.all {
     runs = lay_out(style, all_words, rooms, lines) else continue
     if found.any(other => other.proof.runs == runs) { continue }
+
+    // A layout that the check refuses is never shown. If none is left, trouble.stet says so.
     checked = Proof.check(job.dedication, job.back, job.limits, runs) catch _ { continue }
     found.push(Proposal { style, proof: checked })
   }
