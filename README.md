@@ -17,7 +17,7 @@ The arrow keys nudge what's selected, further with Shift. Delete removes it, Esc
 
 ## The rules
 
-A search proposes layouts, and isn't trusted. Every engraving that's drawn, approved or measured is a `Proof` (site/src/rules/proof.stet), which only a small check can make. So the first four rules are **checked on every layout**, and what's proved is that nothing which breaks them can pass.
+A search proposes layouts, and isn't trusted. Every engraving that's drawn, approved or measured is a `Proof` (site/src/rules/proof.stet), which only a small check can make. So these four rules are **checked on every layout**, and what's proved is that nothing which breaks them can pass.
 
 | Rule | Proved of every `Proof` | Only tested |
 |-|-|-|

@@ -50,6 +50,6 @@ h1, h2 { font-family: var(--font-heading); font-weight: 500 }
 }
 
 @media print {
-  :root, body { --background: white; background: white }
+  :root, body { color-scheme: light; --background: white; background: white }
   .screen-only { display: none !important }
 }

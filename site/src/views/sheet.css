@@ -15,7 +15,7 @@ dd { margin: 0; font-size: 1.15rem; font-variant-numeric: tabular-nums }
 section > p { margin-block: 0.3rem }
 
 /* Two spaces that the customer typed have to show as two. */
-#runs :global(td) { white-space: pre-wrap }
+#runs :global(td:nth-of-type(2)) { white-space: pre-wrap }
 
 @media screen {
   #letters > :global(:last-child) { max-height: 32rem }
@@ -25,5 +25,6 @@ section > p { margin-block: 0.3rem }
   .sheet { display: block; padding: 0 1rem; font-size: 0.85rem }
   .sheet :global(tr), .sheet :global(td) { height: auto; padding-block: 0.1rem }
   .summary { grid-template-columns: 1fr 1fr; gap: 1rem }
+  #runs :global(td:not(:nth-of-type(2))) { white-space: nowrap }
   section { margin-top: 1rem }
 }

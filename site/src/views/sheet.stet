@@ -1,7 +1,7 @@
 // The measurements that go to the engraver.
 import browser
 import icons { Icon }
-import extra/data_table { Column }
+import extra/data_table { Column, Width }
 import ../desk
 import ../rules/approval { code_of }
 import ../rules/downloads { cutting_svg, letters_csv }
@@ -74,25 +74,25 @@ view Facts(proof: Proof) {
 }
 
 // The rows are in the order of cutting, so no column sorts.
-fn text_column(field: Str, label: Str) -> Column {
-  data_table.column(field, label, sortable: false)
+fn text_column(field: Str, label: Str, width: Width? = none) -> Column {
+  data_table.column(field, label, sortable: false, width: width)
 }
 
-fn figure_column(field: Str, label: Str) -> Column {
-  data_table.column(field, label, sortable: false, numeric: true)
+fn figure_column(field: Str, label: Str, width: Width? = none) -> Column {
+  data_table.column(field, label, sortable: false, width: width, numeric: true)
 }
 
 view Runs(proof: Proof) {
   live columns = [
-    Column { ..text_column("run", "Run"), width: 56 },
-    Column { ..text_column("words", "Words"), width: 210 },
-    text_column("guide", "Guide"),
-    figure_column("baseline", "Baseline"),
-    figure_column("from", "From"),
-    figure_column("to", "To"),
-    figure_column("capitals", "Capitals"),
-    figure_column("small_letters", "Small letters"),
-    Column { ..figure_column("nearest", "Nearest"), width: 170 },
+    text_column("run", "Run", width: 52),
+    text_column("words", "Words", width: 190),
+    text_column("guide", "Guide", width: 96),
+    figure_column("baseline", "Baseline", width: 88),
+    figure_column("from", "From", width: 84),
+    figure_column("to", "To", width: 84),
+    figure_column("capitals", "Capitals", width: 80),
+    figure_column("small_letters", "Small letters", width: 108),
+    figure_column("nearest", "Nearest", width: 160),
   ]
   live table = data_table.table(run_rows(proof), row => row.run, @columns, is_paged: false)
 

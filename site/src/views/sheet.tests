@@ -140,3 +140,10 @@ test "the drawing has each baseline under its letters" {
   tab.click("Engraver’s sheet")
   expect tab.attribute(css(".baseline"), "d") == "M-941 2402L941 2402"
 }
+
+test "no figure of a run is cut off on a tablet" {
+  tab = open_job()
+  tab.resize(1024, 768)
+  tab.click("Engraver’s sheet")
+  expect tab.bounding_boxes(css("#runs th")).all(box => box.x + box.width <= 1024.0)
+}
