@@ -1,14 +1,8 @@
 import ./gestures { nudge }
+import ./helpers { proof_for }
 import ./job { Job }
-import ./proposals { choose, propose }
-import ./room { survey }
 import ./templates { sample }
 import ./vector { Vector }
-
-fn proof_for(job: Job) -> Proof {
-  proposals = propose(job, survey(job.back, job.guides, job.limits))
-  choose(proposals, job.style)?.proof else panic("it should fit")
-}
 
 test "an approval needs a name, and characters that can all be cut" {
   expect approve(proof_for(sample()), " Ann ", Clock.now()).name == "Ann"

@@ -2,15 +2,12 @@ import random { Rng }
 import ./back { Area, Back, Shape }
 import ./geometry { Point }
 import ./guide { Arc, Course, Guide }
+import ./helpers { proposals_for }
 import ./letter { Letter }
 import ./proof { Limits, Run }
 import ./room { survey }
 import ./templates { Template, sample }
 import ./vector { Span, Vector }
-
-fn proposals_for(job: Job) -> List<Proposal> {
-  propose(job, survey(job.back, job.guides, job.limits))
-}
 
 fn lines_of(job: Job, style: Style) -> List<(Text, Int)> {
   proposal = proposals_for(job).first_where(it => it.style == style) else return []

@@ -85,6 +85,25 @@ test "the files have the approved strokes at full size" {
   expect letters.lines().size == 9 and letters.lines()[6] == "C2,I,0.94,-2.40,0.0,2.00"
 }
 
+test "every picture and the cutting file draw the cut at its own width" {
+  tab = open_job()
+  enter(tab, "Width of cut", "0.12")
+  for picture in ["#stage .guide[data-number='1']", ".proposal[aria-label=Even]"] {
+    expect stroke_width(tab, picture) == "120"
+  }
+
+  approve_as(tab, "Tom")
+  for picture in ["figure", ".coin", ".enlargement"] { expect stroke_width(tab, picture) == "120" }
+  tab.click("Engraver’s sheet")
+  expect stroke_width(tab, ".drafting") == "120"
+  tab.click("Cutting path (SVG)")
+  expect tab.downloads()[0].text().contains(`stroke-width="120"`)
+}
+
+fn stroke_width(tab: BrowserTab, picture: Str) -> Text? {
+  tab.attribute(css("{picture} :nth-child(1 of .engraving)"), "stroke-width")
+}
+
 test "each setting reaches the sheet" {
   tab = open_job()
   settings = [

@@ -1,0 +1,113 @@
+// Jobs and plain measurements that the tests of several rules share.
+import random { Rng }
+import ./back { Area, Back, Shape }
+import ./geometry { Point }
+import ./guide { Arc, Course, Guide }
+import ./job { Job, Style }
+import ./outlines { outlines }
+import ./proof { Limits, Proof }
+import ./proposals { Proposal, choose, propose }
+import ./room { survey }
+import ./vector { Vector }
+
+pub fn proposals_for(job: Job) -> List<Proposal> {
+  propose(job, survey(job.back, job.guides, job.limits))
+}
+
+pub fn proof_for(job: Job) -> Proof {
+  choose(proposals_for(job), job.style)?.proof else panic("it should fit")
+}
+
+// A number from `least` to `most`. It's often one of those two, and otherwise tends to be small.
+fn setting(edit rng: Rng, least: Int, most: Int) -> Int {
+  match rng.below(12) {
+    0 => least
+    1 => most
+    else => least + rng.below(1 + rng.below(most - least + 1))
+  }
+}
+
+fn place_within(edit rng: Rng, radius: Int) -> Point {
+  Vector.toward(F64(rng.below(360)), F64(rng.below(radius + 1))).rounded()
+}
+
+fn any_area(edit rng: Rng, id: Int, radius: Int) -> Area {
+  Area {
+    id,
+    kind: :marking,
+    centre: place_within(edit rng, radius),
+    width: setting(edit rng, 500, radius / 2),
+    shape: Shape.all[rng.below(3)],
+    length: setting(edit rng, 500, 2 * radius),
+    tilt: rng.below(181) - 90,
+  }
+}
+
+fn any_guide(edit rng: Rng, id: Int, radius: Int) -> Guide {
+  bearing = if rng.below(3) == 0 { 180 * rng.below(2) } else { rng.below(360) }
+  course: Course = if rng.below(3) == 0 {
+    :straight(place_within(edit rng, radius))
+  } else {
+    :arc(Arc { radius: 3000 + rng.below(radius - 3000), bearing })
+  }
+
+  Guide { id, course, length: 3000 + rng.below(3 * radius) }
+}
+
+const odd_characters: List<Text> = ["É", "å", "ç", "Ą", "í", "ű", "T", "A", "f", "\u{a0}", "愛"]
+
+fn any_word(edit rng: Rng) -> Text {
+  var word = ""
+  for _ in 0..=rng.below(5) {
+    if rng.below(4) == 0 {
+      word.add(odd_characters[rng.below(odd_characters.size)])
+    } else {
+      word.add(outlines[rng.below(outlines.size)].0)
+    }
+  }
+
+  word
+}
+
+const endings: List<Text> = [" ", " ", " ", " ", " ", "  ", "\n", " \n\n"]
+
+// A job with any back, any limits and any of the alphabet's characters. About half of them fit.
+pub fn any_job(edit rng: Rng, most_words: Int = 6, most_guides: Int = 8) -> Job {
+  back = Back { diameter: 75_000 - setting(edit rng, 15_000, 60_000), rim: setting(edit rng, 0, 5000) }
+  limits = Limits {
+    least_height: if rng.below(8) == 0 { setting(edit rng, 300, 6000) } else { setting(edit rng, 300, 1500) },
+    clearance: setting(edit rng, 0, 2000),
+    cut_width: setting(edit rng, 50, 500),
+  }
+
+  var job = Job { back, limits, tallest: 6300 - setting(edit rng, 300, 6000) }
+  for _ in 0..=rng.below(most_words) {
+    job.dedication.add(any_word(edit rng) + endings[rng.below(endings.size)])
+  }
+
+  radius = back.diameter / 2
+  for id in 0..rng.below(6) { job.back.areas.push(any_area(edit rng, id, radius)) }
+  for id in 0..=rng.below(most_guides) { job.guides.push(any_guide(edit rng, id, radius)) }
+  job
+}
+
+// How far a point is outside an area as it's marked. This doesn't use the area's capsules.
+pub fn distance_from(area: Area, point: Vector) -> F64 {
+  centre = Vector.of(area.centre)
+  half = F64(max(area.length - area.width, 0)) / 2.0
+  nearest = match area.shape {
+    :round => centre
+    :straight => {
+      tilt = F64(area.tilt).to_radians()
+      along = Vector { x: tilt.cos(), y: -tilt.sin() }
+      centre.plus(along.times(point.minus(centre).dot(along).clamp(-half, half)))
+    }
+    :curved => {
+      most = half / max(centre.length(), 1.0)
+      turn = point.dot(centre.turned_right()).atan2(point.dot(centre)).clamp(-most, most)
+      centre.times(turn.cos()).plus(centre.turned_right().times(turn.sin()))
+    }
+  }
+
+  point.minus(nearest).length() - F64(area.width) / 2.0
+}
