@@ -11,8 +11,9 @@ const space_width = 40.0
 
 pub type Stroke = List<Vector>
 
-// A character's strokes, which lie between x = 0 and its width, with room to spare on each side.
-pub data Glyph { strokes: List<Stroke>, width: F64, top: F64, bottom: F64 }
+// A character's strokes, which lie between x = 0 and its width, with at least `side_room` to spare
+// on each side.
+pub data Glyph { strokes: List<Stroke>, width: F64, side_room: F64, top: F64, bottom: F64 }
 
 const drawings = Map.of(outlines, ((character, outline)) => (character, read_outline(outline)))
 
@@ -26,7 +27,13 @@ pub fn characters(text: Str) -> List<Text> {
 pub fn glyph_for(character: Str) -> Glyph? {
   // The last two are spaces at which a line can't break.
   if character is " " | "\u{a0}" | "\u{202f}" {
-    return Glyph { strokes: [], width: space_width, top: 0.0, bottom: 0.0 }
+    return Glyph {
+      strokes: [],
+      width: space_width,
+      side_room: space_width / 2.0,
+      top: 0.0,
+      bottom: 0.0,
+    }
   }
 
   // Phones type a heart in several ways, which are all cut alike.
@@ -95,6 +102,7 @@ fn spaced(strokes: [Stroke], character: Str) -> Glyph {
   Glyph {
     strokes: moved(strokes, Vector { x: left - low.x, y: 0.0 }),
     width: left + high.x - low.x + right,
+    side_room: min(left, right),
     top: high.y,
     bottom: low.y,
   }

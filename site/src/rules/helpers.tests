@@ -73,9 +73,17 @@ const endings: List<Text> = [" ", " ", " ", " ", " ", "  ", "\n", " \n\n"]
 
 // A job with any back, any limits and any of the alphabet's characters. About half of them fit.
 pub fn any_job(edit rng: Rng, most_words: Int = 6, most_guides: Int = 8) -> Job {
-  back = Back { diameter: 75_000 - setting(edit rng, 15_000, 60_000), rim: setting(edit rng, 0, 5000) }
+  back = Back {
+    diameter: 75_000 - setting(edit rng, 15_000, 60_000),
+    rim: setting(edit rng, 0, 5000),
+  }
+
   limits = Limits {
-    least_height: if rng.below(8) == 0 { setting(edit rng, 300, 6000) } else { setting(edit rng, 300, 1500) },
+    least_height: if rng.below(8) == 0 {
+      setting(edit rng, 300, 6000)
+    } else {
+      setting(edit rng, 300, 1500)
+    },
     clearance: setting(edit rng, 0, 2000),
     cut_width: setting(edit rng, 50, 500),
   }

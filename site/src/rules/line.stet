@@ -13,24 +13,38 @@ pub data Band {
   reach: F64,     // The strokes go this far on each side of the guide.
   baseline: F64,  // This is how far the baseline is lifted above the guide.
   stride: F64,    // One unit of the alphabet takes this much of the guide's length.
+  spacing: F64,   // Each character is widened by this many units, to keep wide cuts apart.
 }
 
+// This many micrometres are added between letters, since their points are rounded and may lean.
+const spacing_allowance = 10.0
+
 // A line is centred on its guide by its tallest and deepest strokes.
-pub fn band_for(words: [Word], size: Int, track: Track) -> Band {
+pub fn band_for(words: [Word], size: Int, room: Room) -> Band {
   scale = scale_for(size)
-  var top = 0.0, bottom = 0.0, widest = 0.0
+  var top = 0.0, bottom = 0.0, widest = 0.0, side_room = F64.infinity()
   for word in words {
     (top, bottom) = (max(top, word.top * scale), min(bottom, word.bottom * scale))
     widest = max(widest, word.widest_letter * scale)
+    side_room = min(side_room, word.side_room)
   }
 
+  spacing = max((room.letter_gap + spacing_allowance) / scale - 2.0 * side_room, 0.0)
   (half, baseline) = ((top - bottom) / 2.0, -(top + bottom) / 2.0)
-  radius = track.radius() else return Band { reach: half, baseline, stride: scale }
+  radius = room.track.radius() else return Band { reach: half, baseline, stride: scale, spacing }
 
   // Letters don't bend. So on an arc their outer corners stick out, and they have to be spaced by
   // their inner ends, which lean together.
   reach = (radius + half).hypot(widest / 2.0) - radius
-  Band { reach, baseline, stride: scale * radius / max(radius - half, 1.0) }
+  Band { reach, baseline, stride: scale * radius / max(radius - half, 1.0), spacing }
+}
+
+// How much of the guide these words take, side by side.
+fn Band.length_of(self, words: [Word]) -> F64 { width_of(words, spacing: @spacing) * @stride }
+
+// How many of the first words fit on a stretch.
+fn Band.count_on(self, words: [Word], stretch: Stretch) -> Size {
+  count_within(words, stretch.length() / @stride, @spacing)
 }
 
 // The words in `from..to`, and the position at which they start.
@@ -43,17 +57,17 @@ pub data Trial { piece_count: Int, fullness: F64 }
 
 // A quick answer for the search, which is none just when `fit` is. It packs each stretch in turn.
 pub fn try_out(words: [Word], size: Int, room: Room) -> Trial? {
-  band = band_for(words, size, room.track)
+  band = band_for(words, size, room)
   var placed = 0, piece_count = 0, free_width = 0.0, longest = 0.0
   for stretch in room.stretches(band.reach) {
     width = stretch.length() / band.stride
-    count = count_within(words[placed..], width)
+    count = band.count_on(words[placed..], stretch)
     if count > 0 { piece_count += 1 }
     (placed, free_width, longest) = (placed + count, free_width + width, max(longest, width))
   }
 
   if placed < words.size { return none }
-  width = width_of(words)
+  width = width_of(words, spacing: band.spacing)
   Trial {
     piece_count: if width <= longest { 1 } else { piece_count },
     fullness: width / free_width,
@@ -66,14 +80,14 @@ const cost_of_a_step = 8000.0
 
 // This is none if the words don't fit.
 pub fn fit(words: [Word], size: Int, room: Room) -> Line? {
-  band = band_for(words, size, room.track)
+  band = band_for(words, size, room)
   stretches = room.stretches(band.reach)
   home = room.track.home
   var offers = List<Offer>()
   for slot, stretch in stretches {
     for from in 0..words.size {
-      for to in from + 1..=from + count_within(words[from..], stretch.length() / band.stride) {
-        length = width_of(words[from..to]) * band.stride
+      for to in from + 1..=from + band.count_on(words[from..], stretch) {
+        length = band.length_of(words[from..to])
         start = start_in(stretch, length, home, size)
         offset = (home.clamp(start, start + length) - home).abs()
         crowding = (length / stretch.length()).powi(2)
@@ -83,7 +97,7 @@ pub fn fit(words: [Word], size: Int, room: Room) -> Line? {
   }
 
   pieces = (try cheapest(offers, words.size)).map(offer => {
-    length = width_of(words[offer.from..offer.to]) * band.stride
+    length = band.length_of(words[offer.from..offer.to])
     Piece {
       from: offer.from,
       to: offer.to,
@@ -105,7 +119,7 @@ pub fn Line.runs(self, words: [Word], room: Room) -> List<Run> {
   @pieces.map(piece => {
     var letters = List<Letter>(), position = piece.start
     for character in spelled(words[piece.from..piece.to]) {
-      advance = glyph_or_placeholder(character).width * @band.stride
+      advance = (glyph_or_placeholder(character).width + @band.spacing) * @band.stride
       middle = position + advance / 2.0
       foot = room.track.point(middle, lift: @band.baseline)
       letters.push(Letter(character, @size, foot, room.track.up(middle)))

@@ -46,6 +46,15 @@ test "on a lower arc, the first letter is on the left and leans toward the middl
   expect last.foot.x == -first.foot.x and last.turn() == -first.turn()
 }
 
+test "letters are spread just as far as a wide cut needs" {
+  // A T is 1.68 mm wide at this size, with 0.28 mm between two bars. A cut needs 0.05 mm to spare.
+  (cut_width, step) = each((150, 1680), (230, 1680), (330, 1780), (500, 1950))
+  on_guide =
+    survey(plain, [Guide { id: 1, course: level, length: 28_000 }], Limits { cut_width })[0]
+  runs = fit(split("TT"), 1997, on_guide)?.runs(split("TT"), on_guide) else []
+  expect runs[0].letters.map(letter => letter.foot.x) == [-step / 2, step / 2]
+}
+
 test "the quick trial agrees with the full fit" (lengths: List<u8>, x: i16, extra: u8) {
   all_words = split(lengths.map(it => "m".repeat(it % 5 + 1)).join(" ") + " I")
   on_guide =

@@ -29,7 +29,7 @@ pub fn of_guides(job: Job, rooms: [Room], all_runs: [Run]) -> List<GuideUse> {
     text = if runs.is_empty() { job.dedication } else { text_of(runs) }
     on_line = words.split(if text.is_blank() { "H" } else { text })
     size = runs.first()?.size else least_size(on_line, job.limits)
-    reach = band_for(on_line, size, room.track).reach
+    reach = band_for(on_line, size, room).reach
     (guide, track, stretches) = (room.guide, room.track, room.stretches(reach))
     uses.push(GuideUse { id: guide.id, number: i + 1, guide, track, runs, size, reach, stretches })
   }

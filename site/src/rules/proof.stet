@@ -26,6 +26,12 @@ pub fn Limits.margin(self) -> Int {
   @clearance + @cut_width.ceil_div(2)
 }
 
+// At least this much metal is left between the cuts of two letters.
+const least_ridge = 40
+
+// How far apart the cutter's paths have to be, for two letters not to run together.
+pub fn Limits.letter_gap(self) -> Int { @cut_width + least_ridge }
+
 // Words that follow each other on one free stretch of a guide.
 pub data Run {
   guide: Guide,

@@ -2,7 +2,7 @@ import random { Rng }
 import ./back { Area, Back, Shape }
 import ./geometry { Point }
 import ./guide { Arc, Course, Guide }
-import ./helpers { proposals_for }
+import ./helpers { any_job, proposals_for }
 import ./letter { Letter }
 import ./proof { Limits, Run }
 import ./room { survey }
@@ -116,35 +116,55 @@ fn distance(a: Letter, b: Letter) -> F64 {
   least
 }
 
-// Letters of one line never cross, and those of different lines keep the engraver's clearance.
+// Letters of one line have metal left between their cuts, and those of different lines keep the
+// engraver's clearance too.
 fn expect_letters_apart(runs: [Run], limits: Limits) {
   placed = runs.flat_map(run => run.letters.map(letter => (run.guide.id, run.size, letter)))
   for i, (line, size, letter) in placed {
     for (other_line, other_size, other) in placed[..i] {
       feet = Vector.of(letter.foot).minus(Vector.of(other.foot)).length()
       if feet > 1.5 * F64(size + other_size) + 2500.0 { continue }
-      gap = if line == other_line { size / 10 } else { limits.clearance + limits.cut_width }
-      expect distance(letter, other) > F64(gap)
+      apart = distance(letter, other)
+      expect apart > F64(limits.cut_width + 40)
+      expect apart
+        > F64(if line == other_line { size / 10 } else { limits.clearance + limits.cut_width })
     }
   }
 }
 
+test "neighbouring letters don't run together, however wide the cut" {
+  (dedication, cut_width) = each(("MATT & CHARLOTTE", 150), ("14.06.2027", 300), ("AVATAR", 500))
+  job = Job { ..Template.solid.job(), dedication, limits: Limits { cut_width } }
+  expect proposals_for(job).any(proposal => proposal.style == :discreet)
+  for proposal in proposals_for(job) { expect_letters_apart(proposal.proof.runs, job.limits) }
+}
+
 // The claims would hold if the check refused everything, so this looks at what it's given.
+fn count_sound_layouts(job: Job) -> Int {
+  rooms = survey(job.back, job.guides, job.limits)
+  all_words = words.split(job.dedication)
+  lines = candidates(all_words, rooms, job)
+  var checked = 0
+  for style in Style.all {
+    runs = lay_out(style, all_words, rooms, lines) else continue
+    _ = Proof.check(job.dedication, job.back, job.limits, runs)
+    expect_letters_apart(runs, job.limits)
+    checked += 1
+  }
+
+  checked
+}
+
 test "the search only finds layouts that pass the check" {
   set_time_limit(120s)
   var rng = random.new(1), checked = 0
-  for _ in 0..600 {
-    job = random_job(edit rng)
-    rooms = survey(job.back, job.guides, job.limits)
-    all_words = words.split(job.dedication)
-    lines = candidates(all_words, rooms, job)
-    for style in Style.all {
-      runs = lay_out(style, all_words, rooms, lines) else continue
-      _ = Proof.check(job.dedication, job.back, job.limits, runs)
-      expect_letters_apart(runs, job.limits)
-      checked += 1
-    }
-  }
-
+  for _ in 0..600 { checked += count_sound_layouts(random_job(edit rng)) }
   expect checked > 900
+}
+
+test "that's so with any back and any limits" {
+  set_time_limit(120s)
+  var rng = random.new(3), checked = 0
+  for _ in 0..600 { checked += count_sound_layouts(any_job(edit rng)) }
+  expect checked > 700
 }

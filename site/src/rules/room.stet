@@ -19,6 +19,7 @@ const slack = longest_step / 2.0 * (1.0 + longest_reach_on_arc) + 5.0
 pub type Room {
   pub readonly guide: Guide,
   pub readonly track: Track,
+  pub readonly letter_gap: F64,  // The strokes of neighbouring letters have to be this far apart.
   // The search asks for stretches thousands of times, so they're listed for each step of reach.
   by_reach: List<List<Stretch>>,
 }
@@ -26,7 +27,7 @@ pub type Room {
 // A protected capsule, with its margin added.
 data Obstacle { spine: Span, radius: F64 }
 
-data Surroundings { face_radius: F64, obstacles: List<Obstacle>, line_gap: F64 }
+data Surroundings { face_radius: F64, obstacles: List<Obstacle>, letter_gap: F64, line_gap: F64 }
 
 // The room on each guide, in reading order.
 pub fn survey(back: Back, guides: [Guide], limits: Limits) -> List<Room> {
@@ -36,6 +37,7 @@ pub fn survey(back: Back, guides: [Guide], limits: Limits) -> List<Room> {
     obstacles: back.capsules().map(capsule => {
       Obstacle { spine: Span.of(capsule.spine), radius: F64(capsule.radius) + margin }
     }),
+    letter_gap: F64(limits.letter_gap()),
     line_gap: F64(limits.clearance + limits.cut_width) + longest_step,
   }
 
@@ -74,7 +76,7 @@ fn measure(guide: Guide, neighbours: [Track], surroundings: Surroundings) -> Roo
     stretches_with(F64(level) * reach_step, reaches, track.extent.from, step)
   })
 
-  Room { guide, track, by_reach }
+  Room { guide, track, letter_gap: surroundings.letter_gap, by_reach }
 }
 
 // `reaches` were measured a step apart, going from `origin`.

@@ -7,6 +7,7 @@ pub data Word {
   ending: Text = "",  // These are the spaces and line breaks that follow it.
   width: F64 = 0.0,
   widest_letter: F64 = 0.0,
+  side_room: F64 = F64.infinity(),  // This is the least that any of its characters has.
   top: F64 = F64(small_height),
   bottom: F64 = 0.0,
   shortest_letter: Int = capital_height,
@@ -36,6 +37,7 @@ fn Word.add(edit self, character: Str) {
   @characters.push(character)
   @width += glyph.width
   @widest_letter = max(@widest_letter, glyph.width)
+  @side_room = min(@side_room, glyph.side_room)
   @top = max(@top, glyph.top)
   @bottom = min(@bottom, glyph.bottom)
   if is_small_letter(character) { @shortest_letter = small_height }
@@ -52,21 +54,27 @@ pub fn Word.ends_phrase(self) -> Bool {
   @ending != " " or (not is_letter_or_digit(last) and last != "&")
 }
 
+// Here and below, each character is made wider by `spacing`.
+fn Word.spaced_width(self, spacing: F64) -> F64 { @width + F64(@characters.size) * spacing }
+
 // The width of the spaces that were typed after this word.
-pub fn Word.gap(self) -> F64 { F64(@ending.size) * space_width }
+fn Word.gap(self, spacing: F64) -> F64 { F64(@ending.size) * (space_width + spacing) }
 
 // The width of words that are set side by side.
-pub fn width_of(words: [Word]) -> F64 {
+pub fn width_of(words: [Word], spacing: F64 = 0.0) -> F64 {
   var width = 0.0, gap = 0.0
-  for word in words { (width, gap) = (width + gap + word.width, word.gap()) }
+  for word in words {
+    (width, gap) = (width + gap + word.spaced_width(spacing), word.gap(spacing))
+  }
+
   width
 }
 
 // How many of the first words fit side by side in this width.
-pub fn count_within(words: [Word], most: F64) -> Size {
+pub fn count_within(words: [Word], most: F64, spacing: F64) -> Size {
   var width = 0.0, gap = 0.0
   for i, word in words {
-    (width, gap) = (width + gap + word.width, word.gap())
+    (width, gap) = (width + gap + word.spaced_width(spacing), word.gap(spacing))
     if width > most { return i }
   }
 
