@@ -6,7 +6,7 @@ import ./proof { Run }
 import ./room { Room }
 import ./sharing { Offer, cheapest }
 import ./track { Stretch, Track }
-import ./words { Word, count_within, width_of }
+import ./words { Word, count_within, space_width, width_of }
 
 // What a line needs of its guide, in micrometres.
 pub data Band {
@@ -47,6 +47,19 @@ fn Band.count_on(self, words: [Word], stretch: Stretch) -> Size {
   count_within(words, stretch.length() / @stride, @spacing)
 }
 
+// The free stretches, with at least a space's width between each and the next. Otherwise two words
+// could read as one, where an obstacle only grazes the line.
+fn Band.stretches_in(self, room: Room) -> List<Stretch> {
+  var found = List<Stretch>(), earliest = -F64.infinity()
+  for stretch in room.stretches(@reach) {
+    if stretch.to <= earliest { continue }
+    found.push(Stretch { from: max(stretch.from, earliest), to: stretch.to })
+    earliest = stretch.to + (space_width + @spacing) * @stride
+  }
+
+  found
+}
+
 // The words in `from..to`, and the position at which they start.
 data Piece { from: Int, to: Int, start: F64 }
 
@@ -59,7 +72,7 @@ pub data Trial { piece_count: Int, fullness: F64 }
 pub fn try_out(words: [Word], size: Int, room: Room) -> Trial? {
   band = band_for(words, size, room)
   var placed = 0, piece_count = 0, free_width = 0.0, longest = 0.0
-  for stretch in room.stretches(band.reach) {
+  for stretch in band.stretches_in(room) {
     width = stretch.length() / band.stride
     count = band.count_on(words[placed..], stretch)
     if count > 0 { piece_count += 1 }
@@ -81,7 +94,7 @@ const cost_of_a_step = 8000.0
 // This is none if the words don't fit.
 pub fn fit(words: [Word], size: Int, room: Room) -> Line? {
   band = band_for(words, size, room)
-  stretches = room.stretches(band.reach)
+  stretches = band.stretches_in(room)
   home = room.track.home
   var offers = List<Offer>()
   for slot, stretch in stretches {

@@ -35,6 +35,25 @@ test "a long line steps over a screw between two words" {
   expect texts(runs) == ["WITH ALL", "LOVE"] and runs[0].ending == " "
 }
 
+// The distance between the last foot of one word and the first of the next, on a guide that's
+// interrupted for just 0.2 mm by a marking below it.
+fn step_over_a_graze(length: Int) -> Int? {
+  marking = Area { id: 1, kind: :marking, centre: Point { x: 0, y: -1690 }, width: 500 }
+  back = Back { ..plain, areas: [marking] }
+  on_guide = survey(back, [Guide { id: 1, course: level, length }], Limits {})[0]
+  runs = (try fit(split("HH HH"), 1997, on_guide)).runs(split("HH HH"), on_guide)
+  runs[1].letters[0].foot.x - runs[0].letters[1].foot.x
+}
+
+test "a step is never narrower than the space that it stands for" {
+  // An H takes 1880, and a space 800.
+  for length in 7000..=12_000 by 200 {
+    if step_over_a_graze(length) is some(step) { expect step >= 1880 + 800 }
+  }
+
+  expect step_over_a_graze(9000) is not none
+}
+
 test "a word is never split" {
   expect texts(set("GRANDMOTHER", level)) == ["GRANDMOTHER"]
   expect set("GRANDMOTHER", level, back: with_screw(0)) == []

@@ -13,7 +13,7 @@ pub data Word {
   shortest_letter: Int = capital_height,
 }
 
-const space_width = glyph_or_placeholder(" ").width
+pub const space_width = glyph_or_placeholder(" ").width
 
 pub fn split(dedication: Str) -> List<Word> {
   var words = List<Word>()
