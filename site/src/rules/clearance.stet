@@ -1,5 +1,7 @@
+import ./frame { Frame, framed_apart }
 import ./geometry { Direction, Segment, are_apart, unit }
-import ./vector { Span }
+import ./letter { Letter }
+import ./vector { Span, Vector }
 
 const axes = [
   Direction { x: unit, y: 0 },
@@ -10,14 +12,61 @@ const axes = [
 
 // Whether two segments stay more than `gap` apart. Floats only suggest which way to look, and whole
 // numbers decide.
-pub fn keep_apart(a: Segment, b: Segment, gap: Size) -> Bool {
+fn keep_apart(a: Segment, b: Segment, gap: Size) -> Bool {
   claim if result { are_apart(a, b, gap) }
 
-  // Most strokes are nowhere near most screws, and an axis settles those quickly.
+  // An axis settles most cases quickly.
   for axis in axes {
     if axis.separates(a, b, gap) { return true }
   }
 
   direction = Span.of(b).way_to_span(Span.of(a)).direction() else return false
   direction.separates(a, b, gap)
+}
+
+pub fn keep_letter_from(letter: Letter, spine: Segment, gap: Size) -> Bool {
+  claim if result {
+    every cut in letter.cuts() { are_apart(cut, spine, gap) }
+  }
+
+  // Most letters are nowhere near most screws, and their frames settle those quickly.
+  frame = letter.frame else return true
+  if frame.is_clear_of(Frame.of(spine), gap) {
+    prove every cut in letter.cuts() { are_apart(cut, spine, gap) } by {
+      framed_apart(frame, cut, Frame.of(spine), spine, gap)
+    }
+
+    return true
+  }
+
+  letter.cuts().all(cut => keep_apart(cut, spine, gap))
+}
+
+// Every point of one letter's cuts is more than `gap` from every point of the other's.
+pub spec fn are_letters_apart(first: Letter, second: Letter, gap: Int) -> Bool {
+  every a in first.cuts() {
+    every b in second.cuts() { are_apart(a, b, gap) }
+  }
+}
+
+pub fn keep_letters_apart(first: Letter, second: Letter, gap: Size) -> Bool {
+  claim if result { are_letters_apart(first, second, gap) }
+
+  frame = first.frame else return true
+  other = second.frame else return true
+  if frame.is_clear_of(other, gap) {
+    prove every a in first.cuts() {
+      every b in second.cuts() { are_apart(a, b, gap) }
+    } by {
+      framed_apart(frame, a, other, b, gap)
+    }
+
+    return true
+  }
+
+  // On an arc, the frames of neighbours overlap, but a straight line usually passes between them.
+  (cuts, others) = (first.cuts(), second.cuts())
+  way = Vector.of(first.foot).minus(Vector.of(second.foot)).direction()
+  if way is some(direction) and direction.separates_all(cuts, others, gap) { return true }
+  cuts.all(a => others.all(b => keep_apart(a, b, gap)))
 }

@@ -57,6 +57,23 @@ pub fn Direction.separates(self, a: Segment, b: Segment, gap: Size) -> Bool {
   min(@along(a.from), @along(a.to)) - max(@along(b.from), @along(b.to)) > gap * unit
 }
 
+// The same, for all of one list of segments and all of another.
+pub fn Direction.separates_all(self, first: [Segment], second: [Segment], gap: Size) -> Bool {
+  claim if result {
+    every a in first {
+      every b in second { are_apart(a, b, gap) }
+    }
+  }
+
+  near = first.map(a => min(@along(a.from), @along(a.to))).min() else return true
+  far = second.map(b => max(@along(b.from), @along(b.to))).max() else return true
+  if near - far <= gap * unit { return false }
+  prove every a in first {
+    every b in second { are_apart(a, b, gap) }
+  } by { separation(self, a, b, gap) }
+  true
+}
+
 pub fn Segment.is_within(self, radius: Size) -> Bool {
   claim if result { is_inside(self, radius) }
 
@@ -66,7 +83,7 @@ pub fn Segment.is_within(self, radius: Size) -> Bool {
 
 fn Point.is_within(self, radius: Size) -> Bool { @x * @x + @y * @y <= radius * radius }
 
-// The rest of this file proves the two claims above. A shadow is what `Direction.along` measures.
+// The rest of this file proves the claims above. A shadow is what `Direction.along` measures.
 spec fn shadow(direction: Direction, x: Int, y: Int) -> Int { direction.x * x + direction.y * y }
 
 // A line's shadow is never longer than the line. This is the inequality of Cauchy and Schwarz.
@@ -94,7 +111,7 @@ proof fn between_ends(direction: Direction, segment: Segment, step: Int, steps: 
 }
 
 // If there's a gap between the shadows of two segments, the segments are at least as far apart.
-proof fn separation(direction: Direction, a: Segment, b: Segment, gap: Size) {
+pub proof fn separation(direction: Direction, a: Segment, b: Segment, gap: Size) {
   spec near = min(shadow(direction, a.from.x, a.from.y), shadow(direction, a.to.x, a.to.y))
   spec far = max(shadow(direction, b.from.x, b.from.y), shadow(direction, b.to.x, b.to.y))
   claim if near - far > gap * unit { are_apart(a, b, gap) }

@@ -1,5 +1,6 @@
 // One character, at its place on the watch back.
 import ./alphabet { capital_height, glyph_or_placeholder }
+import ./frame { Frame, holds }
 import ./geometry { Direction, Point, Segment, unit }
 import ./vector { Vector }
 
@@ -14,7 +15,11 @@ pub type Letter {
   pub readonly foot: Point,  // This is on the baseline, halfway across the letter.
   pub readonly up: Direction,
   pub readonly strokes: List<List<Point>>,  // The middle of the cutter follows these.
+  pub readonly frame: Frame?,               // A space has none.
 }
+  claim every stroke in @strokes {
+    every point in stroke { @frame is some(frame) and holds(frame, point) }
+  }
 
 // `size` is the height of a capital, and `up` has a length of 1.
 pub fn Letter.new(character: Str, size: Int, foot: Vector, up: Vector) -> Letter {
@@ -28,11 +33,26 @@ pub fn Letter.new(character: Str, size: Int, foot: Vector, up: Vector) -> Letter
       .rounded()
   }))
 
-  Letter { character, foot: foot.rounded(), up: up.direction() else panic("no way is up"), strokes }
+  Letter {
+    character,
+    foot: foot.rounded(),
+    up: up.direction() else panic("no way is up"),
+    frame: Frame.round(strokes.flat_map(stroke => stroke)),
+    strokes,
+  }
 }
 
 // The straight moves that make up a letter's strokes.
 pub fn Letter.cuts(self) -> List<Segment> {
+  // None is left out, so a rule about every cut is a rule about all that's engraved.
+  claim every stroke in @strokes {
+    every i in 1..stroke.size { result.has(Segment { from: stroke[i - 1], to: stroke[i] }) }
+  }
+
+  claim every cut in result {
+    @frame is some(frame) and holds(frame, cut.from) and holds(frame, cut.to)
+  }
+
   var cuts = List<Segment>()
   for stroke in @strokes {
     for i in 1..stroke.size { cuts.push(Segment { from: stroke[i - 1], to: stroke[i] }) }

@@ -3,7 +3,7 @@
 import json { Json }
 import ./alphabet { is_letter_or_digit }
 import ./back { Back }
-import ./clearance { keep_apart }
+import ./clearance { are_letters_apart, keep_letter_from, keep_letters_apart }
 import ./geometry { Segment, are_apart, is_inside }
 import ./guide { Guide }
 import ./letter { Letter, stands }
@@ -32,6 +32,9 @@ const least_ridge = 40
 // How far apart the cutter's paths have to be, for two letters not to run together.
 pub fn Limits.letter_gap(self) -> Int { @cut_width + least_ridge }
 
+// The same for letters of different lines, which keep the clearance too.
+fn Limits.line_gap(self) -> Int { @cut_width + max(@clearance, least_ridge) }
+
 // Words that follow each other on one free stretch of a guide.
 pub data Run {
   guide: Guide,
@@ -42,7 +45,7 @@ pub data Run {
 
 pub fn Run.text(self) -> Text { @letters.map(letter => letter.character).join("") }
 
-pub type Flaw = wrong_text | too_small | too_close | upside_down
+pub type Flaw = wrong_text | too_small | too_close | upside_down | run_together
 
 pub type Proof {
   pub readonly dedication: Text,
@@ -72,6 +75,24 @@ pub type Proof {
   claim every run in @runs {
     every i in 1..run.letters.size { run.letters[i - 1].foot.x < run.letters[i].foot.x }
   }
+  // No letter is cut over another, or so near that the two run together.
+  claim every run in @runs {
+    every j in 0..run.letters.size {
+      every i in 0..j {
+        are_letters_apart(run.letters[i], run.letters[j], @limits.cut_width + 40)
+      }
+    }
+  }
+  claim every j in 0..@runs.size {
+    every i in 0..j { are_runs_apart(@runs[i], @runs[j], @limits) }
+  }
+
+spec fn are_runs_apart(first: Run, second: Run, limits: Limits) -> Bool {
+  metal = if first.guide.id == second.guide.id { 40 } else { max(limits.clearance, 40) }
+  every a in first.letters {
+    every b in second.letters { are_letters_apart(a, b, limits.cut_width + metal) }
+  }
+}
 
 spec fn stays_clear(cut: Segment, back: Back, margin: Int) -> Bool {
   is_inside(cut, back.face_radius() - margin)
@@ -87,6 +108,8 @@ pub fn Proof.check(dedication: Str, back: Back, limits: Limits, take runs: List<
   if not runs.all(run => is_tall_enough(run, limits.least_height)) { fail Flaw.too_small }
   if not runs.all(run => is_clear(run, back, limits.margin())) { fail Flaw.too_close }
   if not runs.all(reads_upright) { fail Flaw.upside_down }
+  if not runs.all(run => has_letters_apart(run, limits.letter_gap())) { fail Flaw.run_together }
+  if not has_runs_apart(runs, limits) { fail Flaw.run_together }
   Proof { dedication, back, limits, runs }
 }
 
@@ -95,12 +118,18 @@ fn is_tall_enough(run: Run, height: Int) -> Bool {
 }
 
 fn is_clear(run: Run, back: Back, margin: Int) -> Bool {
+  claim if result {
+    every letter in run.letters {
+      every cut in letter.cuts() { stays_clear(cut, back, margin) }
+    }
+  }
+
   capsules = back.capsules()
   radius = back.face_radius() - margin
-  run.letters.all(letter => letter.cuts().all(cut => {
-    cut.is_within(radius)
-      and capsules.all(capsule => keep_apart(cut, capsule.spine, capsule.radius + margin))
-  }))
+  run.letters.all(letter => {
+    letter.cuts().all(cut => cut.is_within(radius))
+      and capsules.all(capsule => keep_letter_from(letter, capsule.spine, capsule.radius + margin))
+  })
 }
 
 fn reads_upright(run: Run) -> Bool {
@@ -109,4 +138,27 @@ fn reads_upright(run: Run) -> Bool {
   }
 
   run.letters.all(letter => letter.up.y > 0)
+}
+
+fn has_letters_apart(run: Run, gap: Size) -> Bool {
+  for j, letter in run.letters {
+    if not run.letters[..j].all(other => keep_letters_apart(other, letter, gap)) { return false }
+  }
+
+  true
+}
+
+fn has_runs_apart(runs: [Run], limits: Limits) -> Bool {
+  for j, run in runs {
+    if not runs[..j].all(other => keep_runs_apart(other, run, limits)) { return false }
+  }
+
+  true
+}
+
+fn keep_runs_apart(first: Run, second: Run, limits: Limits) -> Bool {
+  claim if result { are_runs_apart(first, second, limits) }
+
+  gap = if first.guide.id == second.guide.id { limits.letter_gap() } else { limits.line_gap() }
+  first.letters.all(a => second.letters.all(b => keep_letters_apart(a, b, gap)))
 }

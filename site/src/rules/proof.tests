@@ -16,6 +16,18 @@ fn run(text: Str, ending: Str = "", size: Int = 1500, step: F64 = 1500.0, turn: 
   Run { guide: level, size, letters, ending }
 }
 
+// Sets text on a guide of its own, with the first letter's foot at this place.
+fn line_at(x: Int, y: Int, text: Str, ending: Str = "") -> Run {
+  var letters = List<Letter>()
+  for i, character in characters(text) {
+    foot = Vector { x: F64(x + 1500 * i), y: F64(y) }
+    letters.push(Letter(character, 1497, foot, Vector.toward(0.0)))
+  }
+
+  guide = Guide { ..level, id: 100_000 * y + x, course: :straight(Point { x, y }) }
+  Run { guide, size: 1497, letters, ending }
+}
+
 fn flaw(dedication: Str, runs: List<Run>, back: Back = plain) -> Flaw? {
   _ = Proof.check(dedication, back, Limits {}, runs) catch found { return found }
   none
@@ -26,7 +38,7 @@ fn with_screw_at(x: Int, y: Int) -> Back {
 }
 
 test "a sound layout passes" {
-  expect flaw(" Ann &\nBo. ", [run("Ann &", ending: "\n"), run("Bo.")]) is none
+  expect flaw(" Ann &\nBo. ", [line_at(0, 3000, "Ann &", ending: "\n"), run("Bo.")]) is none
 }
 
 test "a character that's dropped, changed, moved or hidden in a gap is caught" {
@@ -56,4 +68,27 @@ test "the rim is protected" {
 test "text that's upside down or backward is caught" {
   expect flaw("AB", [run("AB", turn: 180.0)]) == Flaw.upside_down
   expect flaw("AB", [run("AB", step: -1500.0)]) == Flaw.upside_down
+}
+
+test "lines that are cut over each other are caught" {
+  expect flaw("AB\nCD", [line_at(0, 200, "AB", ending: "\n"), run("CD")]) == Flaw.run_together
+  expect flaw("A B", [run("A", ending: " "), run("B")]) == Flaw.run_together
+}
+
+test "two lines keep the clearance between the edges of their cuts" {
+  // That's 1500 for the lower I, 150 for two halves of a cut and 300 of clearance.
+  expect flaw("I I", [line_at(0, 1951, "I", ending: " "), line_at(0, 0, "I")]) is none
+  expect flaw("I I", [line_at(0, 1950, "I", ending: " "), line_at(0, 0, "I")]) == Flaw.run_together
+}
+
+test "letters keep a ridge of metal between their cuts" {
+  // That's 150 for two halves of a cut, and 40 for the ridge.
+  expect flaw("II", [run("II", step: 191.0)]) is none
+  expect flaw("II", [run("II", step: 190.0)]) == Flaw.run_together
+  expect flaw("I I", [run("I I", step: 95.0)]) == Flaw.run_together
+}
+
+test "letters may reach over each other, if their cuts don't meet" {
+  expect flaw("AV", [run("AV", step: 900.0)]) is none
+  expect flaw("AV", [run("AV", step: 700.0)]) == Flaw.run_together
 }

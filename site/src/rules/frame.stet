@@ -1,0 +1,59 @@
+// The smallest upright box round some points. Lengths are in micrometres.
+import ./geometry { Direction, Point, Segment, are_apart, unit }
+
+pub data Frame { left: Int, right: Int, bottom: Int, top: Int }
+
+pub spec fn holds(frame: Frame, point: Point) -> Bool {
+  frame.left <= point.x <= frame.right and frame.bottom <= point.y <= frame.top
+}
+
+// This is none if there are no points.
+pub fn Frame.round(points: [Point]) -> Frame? {
+  claim (result is none) == points.is_empty()
+  claim if result is some(frame) {
+    every point in points { holds(frame, point) }
+  }
+
+  first = try points.first()
+  var frame = Frame { left: first.x, right: first.x, bottom: first.y, top: first.y }
+  for point in points {
+    frame = Frame {
+      left: min(frame.left, point.x),
+      right: max(frame.right, point.x),
+      bottom: min(frame.bottom, point.y),
+      top: max(frame.top, point.y),
+    }
+  }
+
+  frame
+}
+
+pub fn Frame.of(segment: Segment) -> Frame {
+  (from, to) = (segment.from, segment.to)
+  Frame {
+    left: min(from.x, to.x),
+    right: max(from.x, to.x),
+    bottom: min(from.y, to.y),
+    top: max(from.y, to.y),
+  }
+}
+
+// Whether there's more than `gap` between two frames, either across or up and down.
+pub fn Frame.is_clear_of(self, other: Frame, gap: Size) -> Bool {
+  @left - other.right > gap
+    or other.left - @right > gap
+    or @bottom - other.top > gap
+    or other.bottom - @top > gap
+}
+
+// If two frames are clear of each other, so is all that they hold.
+pub proof fn framed_apart(frame: Frame, a: Segment, other: Frame, b: Segment, gap: Size) {
+  require frame.is_clear_of(other, gap)
+  require holds(frame, a.from), holds(frame, a.to), holds(other, b.from), holds(other, b.to)
+  claim are_apart(a, b, gap)
+
+  geometry.separation(Direction { x: unit, y: 0 }, a, b, gap)
+  geometry.separation(Direction { x: -unit, y: 0 }, a, b, gap)
+  geometry.separation(Direction { x: 0, y: unit }, a, b, gap)
+  geometry.separation(Direction { x: 0, y: -unit }, a, b, gap)
+}
