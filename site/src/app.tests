@@ -80,11 +80,16 @@ test "a ring of screws is made once, however often it's asked for" {
   expect tab.count(css("#stage .area[data-kind=screw]")) == 8
 }
 
-test "a guide that's turned below the middle becomes a lower arc, and is read last" {
+test "a guide that's turned below the middle becomes a lower arc, and is read where its words lie" {
   tab = open_tab("/")
   tab.type("Dedication", "A\nB\nC")
   tab.click("Guide 1")
   enter(tab, "Angle from 12", "120")
+
+  // Its word is now 7.65 mm below the centre, and the other lower arc's is 11.1 mm below.
+  expect tab.attribute("Guide 2", "aria-pressed") == "true" and engraved(tab) == ["A", "B", "C"]
+  expect tab.texts(css(".guide-row[aria-pressed=true] .words")) == ["B"]
+  enter(tab, "Angle from 12", "145")
   expect tab.attribute("Guide 3", "aria-pressed") == "true"
   expect tab.has_text(css(".guide-row[aria-pressed=true]"), "Lower arc")
   expect tab.texts(css(".guide-row[aria-pressed=true] .words")) == ["C"]

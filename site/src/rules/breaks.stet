@@ -1,9 +1,11 @@
 // Searches for line breaks and letter heights. Nothing here is trusted, since Proof.check has the
 // last word on whatever it finds.
 import ./alphabet { capital_height }
+import ./guide { Guide }
 import ./job { Job, Style }
 import ./line { fit, try_out }
 import ./proof { Limits, Run }
+import ./reading { misread }
 import ./room { Room }
 import ./sharing { Offer, cheapest }
 import ./words { Word }
@@ -11,8 +13,9 @@ import ./words { Word }
 // Heights are multiples of this many micrometres, which an engraver can set.
 pub const size_step = 50
 
-// The words in `from..to` fit one guide at every size from `least` to `most`.
-pub data Candidate { slot: Int, from: Int, to: Int, least: Int, most: Int }
+// The words in `from..to` fit one guide at every size from `least` to `most`. The guide is
+// that of this `room`, and `slot` is its place in the order that the guides are being filled in.
+pub data Candidate { room: Int, slot: Int, from: Int, to: Int, least: Int, most: Int }
 
 // The least size at which the shortest of these letters can still be cut.
 pub fn least_size(words: [Word], limits: Limits) -> Int {
@@ -28,7 +31,7 @@ pub fn candidates(words: [Word], rooms: [Room], job: Job) -> List<Candidate> {
       for to in from + 1..=words.size {
         least = least_size(words[from..to], job.limits)
         most = largest_size(words[from..to], room, least, job.tallest) else break
-        found.push(Candidate { slot, from, to, least, most })
+        found.push(Candidate { room: slot, slot, from, to, least, most })
         if words[to - 1].ends_line() { break }
       }
     }
@@ -52,8 +55,67 @@ fn largest_size(words: [Word], room: Room, least: Int, tallest: Int) -> Int? {
   fitting * size_step
 }
 
-// The best layout in a style, or none if the words don't fit in that style.
+// A way to share out the words among the rooms in `order`. A lower rank is better.
+data Plan { order: List<Int>, lines: List<Candidate>, common_size: Int?, rank: (Int, F64) }
+
+// Setting out more plans than this would make dragging slow.
+const most_tries = 12
+
+// The best layout in a style, or none if no way was found to fit the words in reading order.
+//
+// A line isn't always where its guide's place in the order suggests, since an arc drops away at the
+// sides. So if the usual order fails, this tries the guides by the heights of their middles. And if
+// two lines would be misread, it tries their guides the other way round, and does without each.
 pub fn lay_out(style: Style, words: [Word], rooms: [Room], candidates: [Candidate]) -> List<Run>? {
+  usual = List.filled_by(rooms.size, i => i)
+  by_middles = usual.sorted_by(i => -rooms[i].guide.middle().rounded().y)
+  var untried: List<List<Int>> = [usual], tried = Set<List<Int>>(), plans = List<Plan>()
+  for _ in 0..most_tries {
+    for order in untried {
+      if tried.has(order) { continue }
+      tried.add(order)
+      if plan(style, words, rooms, candidates, order) is some(found) { plans.push(found) }
+    }
+
+    untried = [by_middles]
+    index = plans.find_min_by(it => it.rank) else continue
+    best = plans.remove(index)
+    runs = try best.runs(words, rooms)
+    (earlier, later) = misread(runs) else return runs
+    untried.append(best.other_orders(rooms, runs[earlier].guide, runs[later].guide))
+  }
+
+  none
+}
+
+fn Plan.other_orders(self, rooms: [Room], earlier: Guide, later: Guide) -> List<List<Int>> {
+  first = @order.find_where(i => rooms[i].guide == earlier) else panic("it has a line")
+  second = @order.find_where(i => rooms[i].guide == later) else panic("it has a line")
+  var swapped = copy @order
+  swapped[first..=second].rotate_right(1)
+  [swapped, @order.filter(i => i != @order[first]), @order.filter(i => i != @order[second])]
+}
+
+fn Plan.runs(self, words: [Word], rooms: [Room]) -> List<Run>? {
+  var runs = List<Run>()
+  for line in @lines {
+    (on_line, room) = (words[line.from..line.to], rooms[line.room])
+    runs.append((try fit(on_line, @common_size else line.most, room)).runs(on_line, room))
+  }
+
+  runs
+}
+
+// The best plan that fills the guides in this order, or none if the words don't fit that way.
+fn plan(
+  style: Style,
+  words: [Word],
+  rooms: [Room],
+  all_candidates: [Candidate],
+  order: [Int],
+) -> Plan? {
+  candidates =
+    all_candidates.filter_map(it => some(Candidate { ..it, slot: try order.find(it.room) }))
   sizes = sizes_to_try(candidates)
   common_size = match style {
     :even => some(try sizes.last_where(size => suits_all(size, candidates, words.size)))
@@ -65,17 +127,14 @@ pub fn lay_out(style: Style, words: [Word], rooms: [Room], candidates: [Candidat
   for candidate in candidates {
     size = common_size else candidate.most
     if not candidate.allows(size) { continue }
-    offers.push(candidate.offer(try cost(style, candidate, size, words, rooms[candidate.slot])))
+    offers.push(candidate.offer(try cost(style, candidate, size, words, rooms[candidate.room])))
   }
 
-  var runs = List<Run>()
-  for offer in try cheapest(offers, words.size) {
-    chosen = try candidates.first_where(it => it.offer(offer.cost) == offer)
-    (on_line, room) = (words[chosen.from..chosen.to], rooms[chosen.slot])
-    runs.append((try fit(on_line, common_size else chosen.most, room)).runs(on_line, room))
-  }
-
-  runs
+  chosen = try cheapest(offers, words.size)
+  lines = chosen.filter_map(offer => candidates.first_where(it => it.offer(offer.cost) == offer))
+  size = common_size else 0
+  rank = (if style == :even { -size } else { size }, chosen.sum(offer => offer.cost))
+  Plan { order, lines, common_size, rank }
 }
 
 fn Candidate.allows(self, size: Int) -> Bool { @least <= size <= @most }

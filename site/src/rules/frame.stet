@@ -14,6 +14,13 @@ pub fn Frame.round(points: [Point]) -> Frame? {
     every point in points { holds(frame, point) }
   }
 
+  claim if result is some(frame) {
+    points.any(point => point.x == frame.left)
+      and points.any(point => point.x == frame.right)
+      and points.any(point => point.y == frame.bottom)
+      and points.any(point => point.y == frame.top)
+  }
+
   first = try points.first()
   var frame = Frame { left: first.x, right: first.x, bottom: first.y, top: first.y }
   for point in points {

@@ -70,7 +70,10 @@ pub fn Direction.separates_all(self, first: [Segment], second: [Segment], gap: S
   if near - far <= gap * unit { return false }
   prove every a in first {
     every b in second { are_apart(a, b, gap) }
-  } by { separation(self, a, b, gap) }
+  } by {
+    separation(self, a, b, gap)
+  }
+
   true
 }
 

@@ -14,6 +14,8 @@ pub data Guide is Json { key id: Int, course: Course, length: GuideLength }
 
 pub fn Arc.is_lower(self) -> Bool { 90 < @bearing < 270 }
 
+pub fn Guide.is_arc(self) -> Bool { @course is :arc(_) }
+
 pub fn Guide.label(self) -> Str {
   match @course {
     :arc(arc) => if arc.is_lower() { "Lower arc" } else { "Upper arc" }
@@ -37,7 +39,12 @@ pub fn Guide.level(self) -> Int {
 }
 
 // Guides that are this nearly level look like one row.
-const row_tolerance = 1000
+pub const row_tolerance = 1000
+
+// Whether two guides lie along one straight line or one circle, or nearly so.
+pub fn Guide.is_in_row_with(self, other: Guide) -> Bool {
+  @is_arc() == other.is_arc() and (@level() - other.level()).abs() <= row_tolerance
+}
 
 // People read from the top down, and each row from the left.
 pub fn in_reading_order(guides: [Guide]) -> List<Guide> {

@@ -17,6 +17,7 @@ pub type Letter {
   pub readonly strokes: List<List<Point>>,  // The middle of the cutter follows these.
   pub readonly frame: Frame?,               // A space has none.
 }
+  claim @frame == Frame.round(@strokes.flat_map(stroke => stroke))
   claim every stroke in @strokes {
     every point in stroke { @frame is some(frame) and holds(frame, point) }
   }

@@ -24,7 +24,7 @@ pub data GuideUse {
 
 pub fn of_guides(job: Job, rooms: [Room], all_runs: [Run]) -> List<GuideUse> {
   var uses = List<GuideUse>()
-  for i, room in rooms {
+  for i, room in as_read(rooms, all_runs) {
     runs = all_runs.filter(run => run.guide.id == room.guide.id)
     text = if runs.is_empty() { job.dedication } else { text_of(runs) }
     on_line = words.split(if text.is_blank() { "H" } else { text })
@@ -35,6 +35,21 @@ pub fn of_guides(job: Job, rooms: [Room], all_runs: [Run]) -> List<GuideUse> {
   }
 
   uses
+}
+
+// The search may have filled the guides in another order, and then they change places here too.
+fn as_read(rooms: [Room], runs: [Run]) -> List<Room> {
+  var ordered = rooms.list()
+  places = List.filled_by(rooms.size, i => i).filter(i => first_run_on(rooms[i], runs) is not none)
+  for i, from in places.sorted_by(place => first_run_on(rooms[place], runs) else 0) {
+    ordered[places[i]] = rooms[from]
+  }
+
+  ordered
+}
+
+fn first_run_on(room: Room, runs: [Run]) -> Int? {
+  runs.find_where(run => run.guide.id == room.guide.id)
 }
 
 fn text_of(runs: [Run]) -> Text { runs.map(run => run.text()).join(" ") }

@@ -7,6 +7,7 @@ import ./clearance { are_letters_apart, keep_letter_from, keep_letters_apart }
 import ./geometry { Segment, are_apart, is_inside }
 import ./guide { Guide }
 import ./letter { Letter, stands }
+import ./reading { is_directly_over, is_in_order, misread, points_on }
 
 pub type LetterHeight = Int where 300 <= it <= 6000
 pub type Clearance = Int where 0 <= it <= 2000
@@ -45,7 +46,7 @@ pub data Run {
 
 pub fn Run.text(self) -> Text { @letters.map(letter => letter.character).join("") }
 
-pub type Flaw = wrong_text | too_small | too_close | upside_down | run_together
+pub type Flaw = wrong_text | too_small | too_close | upside_down | run_together | out_of_order
 
 pub type Proof {
   pub readonly dedication: Text,
@@ -86,6 +87,33 @@ pub type Proof {
   claim every j in 0..@runs.size {
     every i in 0..j { are_runs_apart(@runs[i], @runs[j], @limits) }
   }
+  // The runs lie on the metal in the order that they're read.
+  claim every j in 0..@runs.size {
+    every i in 0..j { is_in_order(@runs, i, j) }
+  }
+  // Whatever that rule says, nothing is set where it would plainly be misread.
+  claim every j in 0..@runs.size {
+    every i in 0..j { is_not_plainly_misread(@runs, @runs[i], @runs[j]) }
+  }
+
+// A line never steps back to the left. Unless two lines share a row, the first isn't wholly below
+// the second, and none of its letters is directly under one of the second's.
+spec fn is_not_plainly_misread(runs: [Run], first: Run, second: Run) -> Bool {
+  if first.guide.id == second.guide.id {
+    return every a in first.letters {
+      every b in second.letters { a.foot.x < b.foot.x }
+    }
+  }
+
+  (line, later) = (points_on(runs, first.guide), points_on(runs, second.guide))
+  if first.guide.is_in_row_with(second.guide) or line.is_empty() or later.is_empty() { return true }
+  (any a in line {
+    any b in later { a.y >= b.y }
+  })
+    and every a in first.letters {
+      every b in second.letters { not is_directly_over(b, a) }
+    }
+}
 
 spec fn are_runs_apart(first: Run, second: Run, limits: Limits) -> Bool {
   metal = if first.guide.id == second.guide.id { 40 } else { max(limits.clearance, 40) }
@@ -110,6 +138,7 @@ pub fn Proof.check(dedication: Str, back: Back, limits: Limits, take runs: List<
   if not runs.all(reads_upright) { fail Flaw.upside_down }
   if not runs.all(run => has_letters_apart(run, limits.letter_gap())) { fail Flaw.run_together }
   if not has_runs_apart(runs, limits) { fail Flaw.run_together }
+  if misread(runs) is not none { fail Flaw.out_of_order }
   Proof { dedication, back, limits, runs }
 }
 

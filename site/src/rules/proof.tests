@@ -1,6 +1,7 @@
 import ./alphabet { characters }
 import ./back { Area }
 import ./geometry { Point }
+import ./guide { Arc }
 import ./vector { Vector }
 
 const level = Guide { id: 1, course: :straight(Point { x: 0, y: 0 }), length: 9000 }
@@ -91,4 +92,58 @@ test "letters keep a ridge of metal between their cuts" {
 test "letters may reach over each other, if their cuts don't meet" {
   expect flaw("AV", [run("AV", step: 900.0)]) is none
   expect flaw("AV", [run("AV", step: 700.0)]) == Flaw.run_together
+}
+
+// What the check says of two lines, in the order given and then the other way round.
+fn flaws_both_ways(first: Run, second: Run) -> (Flaw?, Flaw?) {
+  (
+    flaw("{first.text()} {second.text()}", [Run { ..first, ending: " " }, second]),
+    flaw("{second.text()} {first.text()}", [Run { ..second, ending: " " }, first]),
+  )
+}
+
+const only_this_way: (Flaw?, Flaw?) = (none, Flaw.out_of_order)
+
+fn on_arc(radius: Int, bearing: Int, run: Run) -> Run {
+  Run { ..run, guide: Guide { ..run.guide, course: :arc(Arc { radius, bearing }) } }
+}
+
+test "the higher of two lines comes first, even if it's on the right or only partly higher" {
+  expect flaws_both_ways(line_at(0, 3000, "AB"), line_at(0, 0, "CD")) == only_this_way
+  expect flaws_both_ways(line_at(5000, 3000, "AB"), line_at(-5000, 0, "CD")) == only_this_way
+  expect flaws_both_ways(line_at(5000, 1001, "AB"), line_at(-5000, 0, "CD")) == only_this_way
+}
+
+test "a line that's wholly above another comes first, however little it has in it" {
+  // The stop is 0.06 mm tall, and its top is only 0.56 mm above the other line's.
+  stop = on_arc(9000, 80, line_at(8000, 2000, "."))
+  expect flaws_both_ways(stop, line_at(-5000, 0, "CD")) == only_this_way
+}
+
+test "of two lines that are level, the left one comes first" {
+  expect flaws_both_ways(line_at(-5000, 0, "AB"), line_at(5000, 1000, "CD")) == only_this_way
+  arc = on_arc(11_000, 45, line_at(7000, 7500, "CD"))
+  expect flaws_both_ways(line_at(-5000, 7000, "AB"), arc) == only_this_way
+}
+
+test "level words on two arcs can come in either order, unless they're on opposite sides" {
+  outer = on_arc(14_000, 60, line_at(10_500, 6000, "A"))
+  expect flaws_both_ways(on_arc(11_000, 55, line_at(8000, 6000, "B")), outer) == (none, none)
+  expect flaws_both_ways(on_arc(11_000, 305, line_at(-8000, 6000, "B")), outer) == only_this_way
+}
+
+test "two guides on one circle are read along it, though it climbs" {
+  side = on_arc(11_000, 300, line_at(-10_000, 5000, "AB"))
+  expect flaws_both_ways(side, on_arc(11_000, 0, line_at(0, 10_500, "CD"))) == only_this_way
+}
+
+test "a line that passes over another comes first, though its ends go lower" {
+  (left, top) = (line_at(-9000, 0, "A"), line_at(0, 9000, "B"))
+  arch = on_arc(9000, 0, Run { ..left, letters: left.letters + top.letters })
+  expect flaws_both_ways(arch, line_at(0, 5000, "C")) == only_this_way
+}
+
+test "a line doesn't step back to the left" {
+  right = Run { ..line_at(5000, 0, "CD"), guide: level }
+  expect flaws_both_ways(run("AB"), right) == only_this_way
 }

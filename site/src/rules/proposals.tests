@@ -68,6 +68,56 @@ test "the sample steps over two screws, and every template takes a short dedicat
   }
 }
 
+fn upper_arc(id: Int, radius: Int, bearing: Int, length: Int) -> Guide {
+  Guide { id, course: :arc(Arc { radius, bearing }), length }
+}
+
+fn straight(id: Int, x: Int, y: Int, length: Int) -> Guide {
+  Guide { id, course: :straight(Point { x, y }), length }
+}
+
+// Each style that's proposed has to use these guides, in this order.
+fn expect_guides(job: Job, ids: [Int]) {
+  expect not proposals_for(job).is_empty()
+  for proposal in proposals_for(job) { expect proposal.proof.runs.map(run => run.guide.id) == ids }
+}
+
+test "an arc that's turned down the side is read after a straight line above its words" {
+  guides = [upper_arc(1, 13_000, 65, 12_000), straight(2, 0, 10_000, 14_000)]
+  job = Job { dedication: "FIRST\nSECOND", back: Back { diameter: 34_000 }, guides }
+  expect_guides(job, [2, 1])
+
+  // This first line is too long for the arc, so it fits only in that order.
+  expect_guides(Job { ..job, dedication: "FIRST AND BEST 12\nSECOND" }, [2, 1])
+}
+
+test "so is an arc whose words are pushed down the side by a marking" {
+  marking = Area { id: 1, kind: :marking, centre: Point { x: 0, y: 13_000 }, width: 2000 }
+  back = Back { diameter: 34_000, areas: [Area { ..marking, shape: :curved, length: 26_000 }] }
+  guides = [upper_arc(1, 13_000, 0, 40_000), straight(2, 0, 9000, 8000)]
+  expect_guides(Job { dedication: "ONE\nTWO", back, guides }, [2, 1])
+}
+
+test "an outer arc that's turned aside is still read first, while it passes over the inner one" {
+  job = Job { ..sample(), back: Back { diameter: 38_000 } }
+  turned = [upper_arc(1, 15_300, 50, 45_000), job.guides[1], job.guides[2]]
+  expect_guides(Job { ..job, guides: turned, dedication: "To Eleanor, my love\nalways\nBo" }, [
+    1, 2, 3,
+  ])
+}
+
+test "small lines that are under 1 mm apart are still read from the top down" {
+  expect_guides(
+    Job {
+      dedication: "ONE\nTWO",
+      back: Back { diameter: 30_000 },
+      guides: [straight(1, -100, 0, 9000), straight(2, 0, 950, 9000)],
+      limits: Limits { least_height: 300, clearance: 100, cut_width: 50 },
+    },
+    [2, 1],
+  )
+}
+
 const vocabulary: List<Text> = [
   "I", "Åsa", "jpg,", "WWW", "&", "Ève\n", "1985", "…", "forever ", "ÇĄ", "愛", "(Q)", "—", "my",
 ]

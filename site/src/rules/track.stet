@@ -30,7 +30,7 @@ pub type Track {
 }
 
 pub fn Track.of(guide: Guide) -> Track {
-  is_arc = guide.course is :arc(_)
+  is_arc = guide.is_arc()
   level = F64(guide.level())
   end = if is_arc { steepest.to_radians() * level.abs() } else { F64.infinity() }
   home = position_of(guide.middle(), level, is_arc).clamp(-end, end)

@@ -1,6 +1,6 @@
 // Says why a job has no proposal, and what the adviser could do about it.
 import unicode
-import ./breaks { Candidate, candidates, least_size }
+import ./breaks { Candidate, candidates, lay_out, least_size }
 import ./job { Job }
 import ./proposals { is_too_long, most_characters, propose }
 import ./room { Room }
@@ -33,7 +33,8 @@ pub fn explain(job: Job, rooms: [Room]) -> Text {
     return "To keep every letter to the engraver’s {mm(job.limits.least_height)}, capitals have to be {mm(least)}. Allow taller capitals."
   }
 
-  reason = lack_of_room(all_words, candidates(all_words, rooms, job))
+  lines = candidates(all_words, rooms, job)
+  reason = lack_of_room(all_words, lines) else other_reason(all_words, rooms, lines)
   if fits_in_capitals(job, rooms) {
     "{reason} It would also fit if it were typed in capitals."
   } else {
@@ -47,7 +48,7 @@ fn fits_in_capitals(job: Job, rooms: [Room]) -> Bool {
   not propose(Job { ..job, dedication: unicode.upper(job.dedication) }, rooms).is_empty()
 }
 
-fn lack_of_room(all_words: [Word], lines: [Candidate]) -> Text {
+fn lack_of_room(all_words: [Word], lines: [Candidate]) -> Text? {
   for i, word in all_words {
     if not lines.any(line => line.from == i) {
       return "“{word.text()}” doesn’t fit on any free stretch, even at the engraver’s minimum. Move or lengthen a guide."
@@ -60,7 +61,15 @@ fn lack_of_room(all_words: [Word], lines: [Candidate]) -> Text {
     }
   }
 
-  "No layout passed the final check. Move a guide a little."
+  none
+}
+
+fn other_reason(all_words: [Word], rooms: [Room], lines: [Candidate]) -> Text {
+  if lay_out(:bold, all_words, rooms, lines) is none {
+    "There’s room for the words, but the lines would be read out of order. Move the guides so that each is clear above the next."
+  } else {
+    "No layout passed the final check. Move a guide a little."
+  }
 }
 
 fn has_room_for(word_count: Size, lines: [Candidate]) -> Bool {

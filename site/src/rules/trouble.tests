@@ -1,3 +1,6 @@
+import ./back { Back }
+import ./geometry { Point }
+import ./guide { Guide }
 import ./room { survey }
 import ./templates { Template }
 
@@ -37,4 +40,14 @@ test "capitals are suggested only if they'd fit" {
   // An n is 1.16 mm wide at its smallest, and an N is 0.98.
   expect reason(bare("n".repeat(24))).ends_with("It would also fit if it were typed in capitals.")
   expect not reason(bare("n".repeat(25))).contains("capitals")
+}
+
+test "lines that have no order to be read in aren't blamed on a lack of room" {
+  // Each of these is level with the one to its right, but the last is well above the first.
+  guides = List.filled_by(3, i => {
+    Guide { id: i, course: :straight(Point { x: 8000 * (i - 1), y: 700 * i }), length: 4000 }
+  })
+
+  expect reason(Job { dedication: "A\nB\nC", back: Back { diameter: 32_000 }, guides })
+    .starts_with("There’s room for the words, but the lines would be read out of order.")
 }
