@@ -47,14 +47,17 @@ fn Band.count_on(self, words: [Word], stretch: Stretch) -> Size {
   count_within(words, stretch.length() / @stride, @spacing)
 }
 
-// The free stretches, with at least a space's width between each and the next. Otherwise two words
-// could read as one, where an obstacle only grazes the line.
+// A step is at least as wide as a space. Otherwise two words could read as one, where an obstacle
+// only grazes the line.
+fn Band.least_step(self) -> F64 { (space_width + @spacing) * @stride }
+
+// The free stretches, shortened so that words can go anywhere on each and be a step from the next.
 fn Band.stretches_in(self, room: Room) -> List<Stretch> {
   var found = List<Stretch>(), earliest = -F64.infinity()
   for stretch in room.stretches(@reach) {
     if stretch.to <= earliest { continue }
     found.push(Stretch { from: max(stretch.from, earliest), to: stretch.to })
-    earliest = stretch.to + (space_width + @spacing) * @stride
+    earliest = stretch.to + @least_step()
   }
 
   found
@@ -68,22 +71,28 @@ pub type Line { size: Int, band: Band, pieces: List<Piece> }
 // `fullness` is the share of the guide's free length that a line uses.
 pub data Trial { piece_count: Int, fullness: F64 }
 
-// A quick answer for the search, which is none just when `fit` is. It packs each stretch in turn.
-pub fn try_out(words: [Word], size: Int, room: Room) -> Trial? {
-  band = band_for(words, size, room)
-  var placed = 0, piece_count = 0, free_width = 0.0, longest = 0.0
-  for stretch in band.stretches_in(room) {
-    width = stretch.length() / band.stride
-    count = band.count_on(words[placed..], stretch)
-    if count > 0 { piece_count += 1 }
-    (placed, free_width, longest) = (placed + count, free_width + width, max(longest, width))
+// Packs each stretch in turn, from its start. If any way of setting the words fits, this one does.
+fn packed(words: [Word], band: Band, room: Room) -> List<Piece>? {
+  var pieces = List<Piece>(), from = 0, earliest = -F64.infinity()
+  for stretch in room.stretches(band.reach) {
+    start = max(stretch.from, earliest)
+    to = from + band.count_on(words[from..], Stretch { from: start, to: stretch.to })
+    if to == from { continue }
+    pieces.push(Piece { from, to, start })
+    (from, earliest) = (to, start + band.length_of(words[from..to]) + band.least_step())
   }
 
-  if placed < words.size { return none }
-  width = width_of(words, spacing: band.spacing)
+  if from < words.size { none } else { pieces }
+}
+
+// A quick answer for the search, which is none just when `fit` is.
+pub fn try_out(words: [Word], size: Int, room: Room) -> Trial? {
+  band = band_for(words, size, room)
+  pieces = try packed(words, band, room)
+  (length, stretches) = (band.length_of(words), room.stretches(band.reach))
   Trial {
-    piece_count: if width <= longest { 1 } else { piece_count },
-    fullness: width / free_width,
+    piece_count: if stretches.any(stretch => length <= stretch.length()) { 1 } else { pieces.size },
+    fullness: length / stretches.sum(stretch => stretch.length()),
   }
 }
 
@@ -109,7 +118,11 @@ pub fn fit(words: [Word], size: Int, room: Room) -> Line? {
     }
   }
 
-  pieces = (try cheapest(offers, words.size)).map(offer => {
+  // In a tight spot, the words may need what was taken off the stretches.
+  chosen = cheapest(offers, words.size)
+    else return Line { size, band, pieces: try packed(words, band, room) }
+
+  pieces = chosen.map(offer => {
     length = band.length_of(words[offer.from..offer.to])
     Piece {
       from: offer.from,

@@ -54,6 +54,15 @@ test "a step is never narrower than the space that it stands for" {
   expect step_over_a_graze(9000) is not none
 }
 
+test "a word may start right after a graze, if nothing comes before it" {
+  // Five H's take 9.4 of the 9.9 mm on the right, and the left is too short for them.
+  marking = Area { id: 1, kind: :marking, centre: Point { x: 4000, y: -1690 }, width: 500 }
+  guide = Guide { id: 1, course: :straight(Point { x: 8000, y: 0 }), length: 12_000 }
+  on_guide = survey(Back { ..plain, areas: [marking] }, [guide], Limits {})[0]
+  expect try_out(split("HHHHH"), 1997, on_guide) is not none
+  expect fit(split("HHHHH"), 1997, on_guide) is not none
+}
+
 test "a word is never split" {
   expect texts(set("GRANDMOTHER", level)) == ["GRANDMOTHER"]
   expect set("GRANDMOTHER", level, back: with_screw(0)) == []
