@@ -1,6 +1,9 @@
+import random
 import ./back { Area }
 import ./geometry { Point }
 import ./guide { Arc }
+import ./helpers { any_job, distance_from }
+import ./job { Job }
 
 const plain = Back { diameter: 32_000 }
 
@@ -45,4 +48,56 @@ test "neighbouring guides share the space between them" {
   expect free(plain, [straight(1, 3000), straight(2, 0)], 1220.0).size == 1
   expect free(plain, [straight(1, 3000), straight(2, 0)], 1230.0) == []
   expect free(plain, [straight(1, 0), straight(2, 0)], 100.0) == []
+}
+
+// Points along a guide, at most 0.05 mm apart.
+fn points_along(guide: Guide) -> List<Vector> {
+  (track, extent) = (Track.of(guide), Track.of(guide).extent)
+  List.filled_by(2001, i => track.point(extent.from + extent.length() * F64(i) / 2000.0))
+}
+
+// How much room is left at one position on a guide, by letters that reach this far on each side.
+// It's negative if they're too close to something.
+fn room_to_spare(job: Job, track: Track, position: F64, reach: F64, neighbours: [Vector]) -> F64 {
+  margin = F64(job.limits.clearance) + F64(job.limits.cut_width) / 2.0
+  var least = F64.infinity()
+  for step in -50..=50 {
+    point = track.point(position, lift: reach * F64(step) / 50.0)
+    least = min(least, F64(job.back.diameter) / 2.0 - F64(job.back.rim) - point.length() - margin)
+    for area in job.back.areas { least = min(least, distance_from(area, point) - margin) }
+  }
+
+  middle = track.point(position)
+  for point in neighbours {
+    shared = point.minus(middle).length() - F64(job.limits.clearance + job.limits.cut_width)
+    least = min(least, shared / 2.0 - reach)
+  }
+
+  least
+}
+
+test "a stretch is free only where there's room, and wherever there's 0.25 mm to spare" {
+  set_time_limit(120s)
+  var rng = random.new(7), free_count = 0, blocked_count = 0
+  for _ in 0..200 {
+    job = any_job(edit rng)
+    for room in survey(job.back, job.guides, job.limits) {
+      (track, extent) = (room.track, room.track.extent)
+      neighbours = job.guides.filter(other => other != room.guide).flat_map(points_along)
+      for _ in 0..10 {
+        position = extent.from + extent.length() * rng.float()
+        reach = 100.0 + rng.float() * min(0.3 * (track.radius() else 20_000.0) - 120.0, 3000.0)
+        spare = room_to_spare(job, track, position, reach, neighbours)
+        if room.stretches(reach).any(stretch => stretch.from <= position <= stretch.to) {
+          expect spare > 0.0
+          free_count += 1
+        } else {
+          expect spare < 250.0
+          blocked_count += 1
+        }
+      }
+    }
+  }
+
+  expect free_count > 1000 and blocked_count > 1000
 }

@@ -1,0 +1,188 @@
+// Compares the search with a slow, plain one, which tries every height and every way of breaking.
+// It measures the words for itself, and shares only the alphabet and the free stretches.
+import random
+import ./alphabet { characters, glyph_or_placeholder, is_small_letter }
+import ./helpers { any_job }
+import ./proposals { propose }
+import ./room { survey }
+import ./trouble { explain }
+import ./words { split }
+
+// The characters of some words, with the blanks between them.
+fn spelling(words: [Word]) -> List<Text> {
+  characters(words.map(word => word.text() + word.ending).join("").trim())
+}
+
+// Whether these words can be one line on this guide, with capitals of this height.
+fn plainly_fits(words: [Word], size: Int, room: Room, job: Job) -> Bool {
+  spelled = spelling(words)
+  shortest = if spelled.any(is_small_letter) { 0.7 * F64(size) + 0.01 } else { F64(size) }
+  if spelled.has("\n") or shortest < F64(job.limits.least_height) { return false }
+  glyphs = words.flat_map(word => word.characters).map(glyph_or_placeholder)
+  scale = F64(size + 3) / 100.0
+  top = max(glyphs.map(it => it.top).max() else 0.0, 70.0)
+  half = (top - min(glyphs.map(it => it.bottom).min() else 0.0, 0.0)) * scale / 2.0
+  narrowest = 2.0 * scale * (glyphs.map(it => it.side_room).min() else 0.0)
+  spread = max(F64(job.limits.cut_width + 50) - narrowest, 0.0)
+  (reach, stretching) = if room.track.radius() is some(radius) {
+    corner = (glyphs.map(it => it.width).max() else 0.0) * scale / 2.0
+    ((radius + half).hypot(corner) - radius, radius / (radius - half))
+  } else {
+    (half, 1.0)
+  }
+
+  // Each stretch takes as many of the words as it can, starting at least a space after the last.
+  var placed = 0, earliest = -F64.infinity()
+  for stretch in room.stretches(reach) {
+    free = (stretch.to - max(stretch.from, earliest)) / stretching
+    var count = words.size - placed
+    while count > 0 and length_of(spelling(words[placed..placed + count]), scale, spread) > free {
+      count -= 1
+    }
+
+    if count == 0 { continue }
+    used = length_of(spelling(words[placed..placed + count]) + [" "], scale, spread)
+    (placed, earliest) = (placed + count, max(stretch.from, earliest) + used * stretching)
+  }
+
+  placed == words.size
+}
+
+fn length_of(spelled: [Text], scale: F64, spread: F64) -> F64 {
+  spelled.sum(character => glyph_or_placeholder(character).width * scale + spread)
+}
+
+// The words in `from..to`, on the guide of one room.
+data Share { room: Int, from: Int, to: Int }
+
+// Every way of sharing the words from `from` on among the rooms from `room` on.
+fn sharings(fitting: [Share], word_count: Int, room: Int, from: Int) -> List<List<Share>> {
+  if from == word_count { return [[]] }
+  fitting.filter(it => it.room >= room and it.from == from).flat_map(share => {
+    sharings(fitting, word_count, share.room + 1, share.to).map(rest => [share] + rest)
+  })
+}
+
+fn shares_that_fit(words: [Word], size: Int, rooms: [Room], job: Job) -> List<Share> {
+  var found = List<Share>()
+  for i, room in rooms {
+    for from in 0..words.size {
+      for to in from + 1..=words.size {
+        if plainly_fits(words[from..to], size, room, job) {
+          found.push(Share { room: i, from, to })
+        }
+      }
+    }
+  }
+
+  found
+}
+
+fn all_sizes(job: Job) -> List<Int> { List.filled_by(job.tallest / 50 - 5, i => 300 + 50 * i) }
+
+// For each way of setting the whole dedication at this size, whether its lines lie in order.
+fn orderliness(size: Int, job: Job, rooms: [Room]) -> List<Bool> {
+  words = split(job.dedication)
+  sharings(shares_that_fit(words, size, rooms, job), words.size, 0, 0).map(sharing => {
+    runs = sharing.flat_map(share => {
+      (on_line, room) = (words[share.from..share.to], rooms[share.room])
+      (fit(on_line, size, room) else panic("it plainly fits")).runs(on_line, room)
+    })
+
+    misread(runs) is none
+  })
+}
+
+// Each line that's proposed in a style, with its size and its room.
+fn lines_in(style: Style, job: Job, rooms: [Room]) -> List<(List<Word>, Int, Room)> {
+  words = split(job.dedication)
+  runs = lay_out(style, words, rooms, candidates(words, rooms, job)) else []
+  runs.chunks_by(run => run.guide.id).map(line => {
+    room = rooms.first_where(it => it.guide == line[0].guide) else panic("it's on a guide")
+    (split(line.map(run => run.text() + run.ending).join("")), line[0].size, room)
+  })
+}
+
+test "Even is as tall as fits, and Discreet as small" {
+  set_time_limit(120s)
+  var rng = random.new(4), exact = 0, tangled = 0, shortfalls = 0
+  for _ in 0..1000 {
+    job = any_job(edit rng)
+    rooms = survey(job.back, job.guides, job.limits)
+    for (style, sizes) in [
+      (Style.even, all_sizes(job).reversed()),
+      (Style.discreet, all_sizes(job)),
+    ] {
+      lines = lines_in(style, job, rooms)
+      for (words, size, room) in lines {
+        expect sizes.has(size) and size == lines[0].1 and plainly_fits(words, size, room, job)
+      }
+
+      best = sizes.first_where(size => not orderliness(size, job, rooms).is_empty()) else continue
+      found = lines.first().map(line => line.1)
+      if not orderliness(best, job, rooms).has(false) {
+        expect found == best
+        exact += 1
+        continue
+      }
+
+      // Some lines would be misread, and the search doesn't try every way round that.
+      tangled += 1
+      better = sizes[..(sizes.find(found else 0) else sizes.size)]
+      if better.any(size => orderliness(size, job, rooms).has(true)) { shortfalls += 1 }
+    }
+  }
+
+  expect exact > 1000 and tangled > 100 and shortfalls <= tangled / 50
+}
+
+test "each line of Bold is as tall as it can be" {
+  var rng = random.new(5), checked = 0
+  for _ in 0..300 {
+    job = any_job(edit rng)
+    for (words, size, room) in lines_in(:bold, job, survey(job.back, job.guides, job.limits)) {
+      expect all_sizes(job).last_where(it => plainly_fits(words, it, room, job)) == size
+      checked += 1
+    }
+  }
+
+  expect checked > 200
+}
+
+// How the page's reason has to begin, if the words can't be shared out at any heights.
+fn plain_reason(job: Job, rooms: [Room]) -> Text? {
+  if job.dedication.is_blank() { return "Type the customer’s dedication" }
+  words = split(job.dedication)
+  var fitting = List<Share>(), count = 1
+  for share in all_sizes(job).flat_map(size => shares_that_fit(words, size, rooms, job)) {
+    if not fitting.has(share) { fitting.push(share) }
+  }
+
+  if not sharings(fitting, words.size, 0, 0).is_empty() { return none }
+  while not sharings(fitting, count, 0, 0).is_empty() { count += 1 }
+  line_count = job.dedication.lines().count(line => not line.trim().is_empty())
+  if line_count > rooms.size { return "The dedication has {line_count} lines" }
+  least = F64(job.limits.least_height)
+    / if spelling(words).any(is_small_letter) { 0.7 } else { 1.0 }
+  if all_sizes(job).all(size => F64(size) < least - 0.01) { return "To keep every letter" }
+  for i, word in words {
+    if not fitting.any(share => share.from <= i < share.to) { return "“{word.text()}” doesn’t fit" }
+  }
+
+  "The room runs out at “{words[count - 1].text()}”, word {count} of {words.size}."
+}
+
+test "the page says that the words don't fit only when that's so, and gives the right reason" {
+  set_time_limit(120s)
+  var rng = random.new(6), unfit = 0
+  for _ in 0..1000 {
+    job = any_job(edit rng)
+    rooms = survey(job.back, job.guides, job.limits)
+    if not propose(job, rooms).is_empty() { continue }
+    expect explain(job, rooms)
+      .starts_with(plain_reason(job, rooms) else "There’s room for the words")
+    unfit += 1
+  }
+
+  expect unfit > 300
+}
