@@ -45,6 +45,27 @@ test "letters and digits are told from punctuation" {
   expect not ["A", "É", "7", "."].any(is_small_letter)
 }
 
+test "every letter and digit that can be cut is held to the minimum" {
+  for character in characters("ABCDEFGHIJKLMNOPQRSTUVWXYZÆŒØŁ0123456789") {
+    expect is_letter_or_digit(character) and not is_small_letter(character)
+  }
+
+  for character in characters("abcdefghijklmnopqrstuvwxyzæœøłßı") {
+    expect is_letter_or_digit(character) and is_small_letter(character)
+  }
+}
+
+test "no stroke comes nearer to a character's sides than its glyph says" {
+  marks: List<Text> = ["", "\u{300}", "\u{302}", "\u{303}", "\u{30b}", "\u{327}", "\u{328}"]
+  for (character, _) in outlines {
+    for mark in marks {
+      glyph = glyph_or_placeholder(character + mark)
+      (low, high) = bounds(glyph.strokes)
+      expect min(low.x, glyph.width - high.x).is_near(glyph.side_room, 0.001)
+    }
+  }
+}
+
 test "splitting into characters loses nothing" (text: Text) {
   expect characters(text).join("") == text
 }

@@ -36,6 +36,12 @@ pub fn Approval.covers(self, proof: Proof) -> Bool { @fingerprint == fingerprint
 
 // An approval stands only while the proof is the one that it was given for.
 pub fn standing(approval: Approval?, proof: Proof?) -> Approval? {
+  claim if approval is some(given) and proof is some(shown) and given.covers(shown) {
+    result == approval
+  } else {
+    result is none
+  }
+
   if (try approval).covers(try proof) { approval } else { none }
 }
 

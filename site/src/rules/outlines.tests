@@ -1,7 +1,9 @@
 // Checks that each character is drawn as itself. specimen.txt has a picture of each, which was
 // checked by eye. If a drawing is changed on purpose, check its new picture in the same way.
 import unicode
-import ./alphabet { characters, glyph_for, glyph_or_placeholder, is_small_letter }
+import ./alphabet {
+  characters, glyph_for, glyph_or_placeholder, is_letter_or_digit, is_small_letter,
+}
 import ./letter { Letter }
 import ./vector { Span, Vector }
 
@@ -135,6 +137,7 @@ test "an accented letter is its whole plain letter, with the specimen's accent o
     glyph = glyph_or_placeholder("{letter}{mark}")
     (body, accent) = (glyph.strokes[..plain.strokes.size], glyph.strokes[plain.strokes.size..])
     expect are_alike(body, plain.strokes) and body[0][0].y == plain.strokes[0][0].y
+    expect is_letter_or_digit("{letter}{mark}")
     expect is_small_letter("{letter}{mark}") == is_small_letter("{letter}")
     expect glyph_for(unicode.nfc("{letter}{mark}")) == glyph
     if not is_above { continue }

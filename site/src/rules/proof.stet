@@ -46,7 +46,14 @@ pub data Run {
 
 pub fn Run.text(self) -> Text { @letters.map(letter => letter.character).join("") }
 
-pub type Flaw = wrong_text | too_small | too_close | upside_down | run_together | out_of_order
+pub type Flaw =
+  | wrong_text
+  | wrong_break
+  | too_small
+  | too_close
+  | upside_down
+  | run_together
+  | out_of_order
 
 pub type Proof {
   pub readonly dedication: Text,
@@ -56,7 +63,14 @@ pub type Proof {
 }
   // The letters are exactly the customer's, in order, and only blanks are left between runs.
   claim @runs.map(run => run.text() + run.ending).join("") == @dedication.trim()
-  claim every run in @runs { run.ending.is_blank() }
+  claim every run in @runs {
+    every byte in run.ending.bytes { byte == ' ' or byte == '\n' }
+  }
+  // No word is split, and a line break of the customer's always starts a new line.
+  claim every i in 1..@runs.size { is_sound_break(@runs, i) }
+  claim every run in @runs {
+    every letter in run.letters { letter.character != "\n" }
+  }
   // No letter or digit is below the engraver's minimum.
   claim every run in @runs {
     every letter in run.letters {
@@ -77,13 +91,7 @@ pub type Proof {
     every i in 1..run.letters.size { run.letters[i - 1].foot.x < run.letters[i].foot.x }
   }
   // No letter is cut over another, or so near that the two run together.
-  claim every run in @runs {
-    every j in 0..run.letters.size {
-      every i in 0..j {
-        are_letters_apart(run.letters[i], run.letters[j], @limits.cut_width + 40)
-      }
-    }
-  }
+  claim every run in @runs { are_all_apart(run.letters, @limits.cut_width + 40) }
   claim every j in 0..@runs.size {
     every i in 0..j { are_runs_apart(@runs[i], @runs[j], @limits) }
   }
@@ -95,6 +103,13 @@ pub type Proof {
   claim every j in 0..@runs.size {
     every i in 0..j { is_not_plainly_misread(@runs, @runs[i], @runs[j]) }
   }
+
+// A blank comes before run i, which either carries on the line or starts one on an unused guide.
+spec fn is_sound_break(runs: [Run], i: Int) -> Bool {
+  (before, id) = (runs[i - 1], runs[i].guide.id)
+  carries_on = before.guide.id == id and not before.ending.has('\n')
+  not before.ending.is_empty() and (carries_on or every run in runs[..i] { run.guide.id != id })
+}
 
 // A line never steps back to the left. Unless two lines share a row, the first isn't wholly below
 // the second, and none of its letters is directly under one of the second's.
@@ -115,6 +130,12 @@ spec fn is_not_plainly_misread(runs: [Run], first: Run, second: Run) -> Bool {
     }
 }
 
+spec fn are_all_apart(letters: [Letter], gap: Int) -> Bool {
+  every j in 0..letters.size {
+    every i in 0..j { are_letters_apart(letters[i], letters[j], gap) }
+  }
+}
+
 spec fn are_runs_apart(first: Run, second: Run, limits: Limits) -> Bool {
   metal = if first.guide.id == second.guide.id { 40 } else { max(limits.clearance, 40) }
   every a in first.letters {
@@ -132,7 +153,8 @@ pub fn Proof.check(dedication: Str, back: Back, limits: Limits, take runs: List<
   claim if succeeds { result.back == back and result.limits == limits }
 
   if runs.map(run => run.text() + run.ending).join("") != dedication.trim() { fail Flaw.wrong_text }
-  if not runs.all(run => run.ending.is_blank()) { fail Flaw.wrong_text }
+  if not runs.all(run => is_plain_blank(run.ending)) { fail Flaw.wrong_text }
+  if not has_sound_breaks(runs) { fail Flaw.wrong_break }
   if not runs.all(run => is_tall_enough(run, limits.least_height)) { fail Flaw.too_small }
   if not runs.all(run => is_clear(run, back, limits.margin())) { fail Flaw.too_close }
   if not runs.all(reads_upright) { fail Flaw.upside_down }
@@ -140,6 +162,30 @@ pub fn Proof.check(dedication: Str, back: Back, limits: Limits, take runs: List<
   if not has_runs_apart(runs, limits) { fail Flaw.run_together }
   if misread(runs) is not none { fail Flaw.out_of_order }
   Proof { dedication, back, limits, runs }
+}
+
+// Any other blank, such as a tab, is a character that the alphabet has to draw or report.
+fn is_plain_blank(text: Str) -> Bool { text.bytes.all(byte => byte is ' ' | '\n') }
+
+fn has_sound_breaks(runs: [Run]) -> Bool {
+  claim if result {
+    every i in 1..runs.size { is_sound_break(runs, i) }
+  }
+
+  claim if result {
+    every run in runs {
+      every letter in run.letters { letter.character != "\n" }
+    }
+  }
+
+  for i in 1..runs.size {
+    (before, id) = (runs[i - 1], runs[i].guide.id)
+    if before.ending.is_empty() { return false }
+    starts_line = before.ending.has('\n') or before.guide.id != id
+    if starts_line and runs[..i].any(run => run.guide.id == id) { return false }
+  }
+
+  runs.all(run => run.letters.all(letter => letter.character != "\n"))
 }
 
 fn is_tall_enough(run: Run, height: Int) -> Bool {
@@ -170,6 +216,8 @@ fn reads_upright(run: Run) -> Bool {
 }
 
 fn has_letters_apart(run: Run, gap: Size) -> Bool {
+  claim if result { are_all_apart(run.letters, gap) }
+
   for j, letter in run.letters {
     if not run.letters[..j].all(other => keep_letters_apart(other, letter, gap)) { return false }
   }
@@ -178,6 +226,12 @@ fn has_letters_apart(run: Run, gap: Size) -> Bool {
 }
 
 fn has_runs_apart(runs: [Run], limits: Limits) -> Bool {
+  claim if result {
+    every j in 0..runs.size {
+      every i in 0..j { are_runs_apart(runs[i], runs[j], limits) }
+    }
+  }
+
   for j, run in runs {
     if not runs[..j].all(other => keep_runs_apart(other, run, limits)) { return false }
   }

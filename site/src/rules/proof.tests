@@ -49,6 +49,21 @@ test "a character that's dropped, changed, moved or hidden in a gap is caught" {
   expect flaw("A & B", [run("A", ending: " & "), run("B")]) == Flaw.wrong_text
 }
 
+test "a blank that the alphabet lacks, or that mustn't break, can't be hidden in a gap" {
+  blank = each("\t", "\u{a0}", "\u{2003}")
+  expect flaw("A{blank}B", [line_at(0, 3000, "A", ending: blank), run("B")]) == Flaw.wrong_text
+}
+
+test "a split word is caught, and so is a line break that isn't kept" {
+  expect flaw("Anne", [line_at(0, 3000, "An"), run("ne")]) == Flaw.wrong_break
+  expect flaw("A\nB", [run("A\nB")]) == Flaw.wrong_break
+  further_on = Run { ..line_at(5000, 0, "B"), guide: level }
+  expect flaw("A\nB", [run("A", ending: "\n"), further_on]) == Flaw.wrong_break
+  expect flaw("A B", [run("A", ending: " "), further_on]) is none
+  elsewhere = line_at(0, -3000, "C", ending: " ")
+  expect flaw("A C B", [run("A", ending: " "), elsewhere, further_on]) == Flaw.wrong_break
+}
+
 test "the minimum is for small letters too, but not for punctuation" {
   expect flaw("AB.", [run("AB.", size: 1000)]) is none
   expect flaw("A7", [run("A7", size: 990)]) == Flaw.too_small

@@ -118,6 +118,16 @@ test "small lines that are under 1 mm apart are still read from the top down" {
   )
 }
 
+test "any text at all is either proposed whole, or not at all" (dedication: Text) {
+  job = ruled(dedication, [40_000, 40_000, 40_000])
+  if not dedication.is_blank() { _ = count_sound_layouts(job) }
+  for proposal in proposals_for(job) {
+    cut = proposal.proof.runs.flat_map(run => run.letters.map(letter => letter.character))
+    typed = characters(dedication.trim())
+    expect cut.filter(it => it != " ") == typed.filter(it => it is not (" " | "\n"))
+  }
+}
+
 const vocabulary: List<Text> = [
   "I", "Åsa", "jpg,", "WWW", "&", "Ève\n", "1985", "…", "forever ", "ÇĄ", "愛", "(Q)", "—", "my",
 ]
