@@ -7,7 +7,7 @@ import ./clearance { are_letters_apart, keep_letter_from, keep_letters_apart }
 import ./geometry { Segment, are_apart, is_inside }
 import ./guide { Guide }
 import ./letter { Letter, stands }
-import ./reading { is_directly_over, is_in_order, misread, points_on }
+import ./reading { is_in_order, is_plainly_misread, misread }
 
 pub type LetterHeight = Int where 300 <= it <= 6000
 pub type Clearance = Int where 0 <= it <= 2000
@@ -101,7 +101,7 @@ pub type Proof {
   }
   // Whatever that rule says, nothing is set where it would plainly be misread.
   claim every j in 0..@runs.size {
-    every i in 0..j { is_not_plainly_misread(@runs, @runs[i], @runs[j]) }
+    every i in 0..j { not is_plainly_misread(@runs, @runs[i], @runs[j]) }
   }
 
 // A blank comes before run i, which either carries on the line or starts one on an unused guide.
@@ -109,25 +109,6 @@ spec fn is_sound_break(runs: [Run], i: Int) -> Bool {
   (before, id) = (runs[i - 1], runs[i].guide.id)
   carries_on = before.guide.id == id and not before.ending.has('\n')
   not before.ending.is_empty() and (carries_on or every run in runs[..i] { run.guide.id != id })
-}
-
-// A line never steps back to the left. Unless two lines share a row, the first isn't wholly below
-// the second, and none of its letters is directly under one of the second's.
-spec fn is_not_plainly_misread(runs: [Run], first: Run, second: Run) -> Bool {
-  if first.guide.id == second.guide.id {
-    return every a in first.letters {
-      every b in second.letters { a.foot.x < b.foot.x }
-    }
-  }
-
-  (line, later) = (points_on(runs, first.guide), points_on(runs, second.guide))
-  if first.guide.is_in_row_with(second.guide) or line.is_empty() or later.is_empty() { return true }
-  (any a in line {
-    any b in later { a.y >= b.y }
-  })
-    and every a in first.letters {
-      every b in second.letters { not is_directly_over(b, a) }
-    }
 }
 
 spec fn are_all_apart(letters: [Letter], gap: Int) -> Bool {

@@ -12,7 +12,7 @@ fn letters_on(runs: [Run], guide: Guide) -> List<Letter> {
   runs.filter(run => run.guide.id == guide.id).flat_map(run => run.letters)
 }
 
-pub fn points_on(runs: [Run], guide: Guide) -> List<Point> {
+fn points_on(runs: [Run], guide: Guide) -> List<Point> {
   letters_on(runs, guide).flat_map(letter => letter.points())
 }
 
@@ -43,7 +43,7 @@ fn Placed.is_read_before(self, other: Placed) -> Bool {
   is_level and ink.right < theirs.left
 }
 
-pub fn is_directly_over(letter: Letter, other: Letter) -> Bool {
+fn is_directly_over(letter: Letter, other: Letter) -> Bool {
   upper = letter.frame else return false
   lower = other.frame else return false
   upper.bottom > lower.top and upper.left <= lower.right and lower.left <= upper.right
@@ -55,11 +55,12 @@ fn may_precede(first: Run, first_line: Placed?, second: Run, second_line: Placed
     return first.letters.all(a => second.letters.all(b => a.foot.x < b.foot.x))
   }
 
-  line = first_line else return true
-  later = second_line else return true
-  if later.is_read_before(line) { return false }
-  line.is_in_row_with(later)
-    or not first.letters.any(a => second.letters.any(b => is_directly_over(b, a)))
+  if first_line is some(line) and second_line is some(later) {
+    if later.is_read_before(line) { return false }
+    if line.is_in_row_with(later) { return true }
+  }
+
+  not first.letters.any(a => second.letters.any(b => is_directly_over(b, a)))
 }
 
 pub spec fn is_in_order(runs: [Run], i: Int, j: Int) -> Bool {
@@ -72,6 +73,12 @@ pub fn misread(runs: [Run]) -> (Int, Int)? {
     every i in 0..j { is_in_order(runs, i, j) }
   }
 
+  claim if result is none {
+    every j in 0..runs.size {
+      every i in 0..j { not is_plainly_misread(runs, runs[i], runs[j]) }
+    }
+  }
+
   lines = runs.map(run => placed(runs, run.guide))
   for j in 0..runs.size {
     for i in 0..j {
@@ -79,5 +86,80 @@ pub fn misread(runs: [Run]) -> (Int, Int)? {
     }
   }
 
+  prove every j in 0..runs.size {
+    every i in 0..j { not is_plainly_misread(runs, runs[i], runs[j]) }
+  } by {
+    order_is_safe(runs, i, j)
+  }
+
   none
+}
+
+// What must never happen to two runs, whatever the rule above says. It speaks of the strokes
+// themselves, and uses none of that code.
+pub spec fn is_plainly_misread(runs: [Run], first: Run, second: Run) -> Bool {
+  if first.guide.id == second.guide.id {
+    return any a in first.letters {
+      any b in second.letters { b.foot.x <= a.foot.x }
+    }
+  }
+
+  is_covered = any a in first.letters {
+    any b in second.letters {
+      is_below(a.points(), b.points()) and overlap(a.points(), b.points())
+    }
+  }
+
+  is_lower = is_below(ink_of(runs, first.guide.id), ink_of(runs, second.guide.id))
+  (is_lower or is_covered) and not first.guide.is_in_row_with(second.guide)
+}
+
+spec fn ink_of(runs: [Run], guide_id: Int) -> [Point] {
+  runs
+    .filter(run => run.guide.id == guide_id)
+    .flat_map(run => run.letters)
+    .flat_map(it => it.points())
+}
+
+spec fn is_below(lower: [Point], upper: [Point]) -> Bool {
+  not lower.is_empty() and not upper.is_empty() and every a in lower {
+    every b in upper { a.y < b.y }
+  }
+}
+
+// Neither is wholly to the left of the other.
+spec fn overlap(first: [Point], second: [Point]) -> Bool {
+  reaches_right_of(first, second) and reaches_right_of(second, first)
+}
+
+spec fn reaches_right_of(first: [Point], second: [Point]) -> Bool {
+  any a in first {
+    any b in second { a.x >= b.x }
+  }
+}
+
+// The rule keeps that from happening, since each frame is just large enough for its strokes.
+proof fn order_is_safe(runs: [Run], i: Int, j: Int) {
+  require 0 <= i < j < runs.size, is_in_order(runs, i, j)
+  require placed(runs, runs[i].guide) returns _, placed(runs, runs[j].guide) returns _
+  claim not is_plainly_misread(runs, runs[i], runs[j])
+
+  (first, second) = (runs[i], runs[j])
+  if first.guide.id == second.guide.id or first.guide.is_in_row_with(second.guide) { return }
+  prove ink_of(runs, first.guide.id) == points_on(runs, first.guide)
+  prove ink_of(runs, second.guide.id) == points_on(runs, second.guide)
+  prove not is_below(points_on(runs, first.guide), points_on(runs, second.guide))
+  prove every a in first.letters {
+    every b in second.letters {
+      not (is_below(a.points(), b.points()) and overlap(a.points(), b.points()))
+    }
+  } by {
+    frames_show_cover(a, b)
+  }
+}
+
+proof fn frames_show_cover(lower: Letter, upper: Letter) {
+  claim if is_below(lower.points(), upper.points()) and overlap(lower.points(), upper.points()) {
+    is_directly_over(upper, lower)
+  }
 }
