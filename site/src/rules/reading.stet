@@ -86,6 +86,11 @@ pub fn misread(runs: [Run]) -> (Int, Int)? {
     }
   }
 
+  prove every i in 0..runs.size { placed(runs, runs[i].guide) returns _ }
+  prove every j in 0..runs.size {
+    every i in 0..j { is_in_order(runs, i, j) }
+  }
+
   prove every j in 0..runs.size {
     every i in 0..j { not is_plainly_misread(runs, runs[i], runs[j]) }
   } by {
