@@ -15,11 +15,16 @@ test "an approval lapses when the words, the layout, the back or the limits chan
   var job = sample()
   approval = approve(proof_for(job), "Ann", Clock.now())
   expect approval.covers(proof_for(job))
-  match each(0..5) {
+  match each(0..10) {
     0 => job.dedication = job.dedication.replace("2027", "2028")
     1 => job.style = :discreet
     2 => nudge(edit job, :guide(3), Vector { x: 100.0, y: 0.0 })
     3 => job.back.areas[0].width = 16_000
+    4 => job.back.rim = 900
+    5 => job.back.diameter = 39_000
+    6 => job.back.metal = :steel
+    7 => job.limits.least_height = 900
+    8 => job.limits.clearance = 290
     else => job.limits.cut_width = 140
   }
 

@@ -29,6 +29,11 @@ test "a straight guide is free up to the rim, which tall letters meet sooner" {
   expect free(plain, [straight(1, 14_000)], 1000.0) == []
 }
 
+test "there's room for the tallest line that can be asked for" {
+  // With an accent and a tail, a line of 6 mm capitals reaches 4.9 mm on each side.
+  expect free(Back { diameter: 60_000 }, [straight(1, 0)], 4900.0) == [(-200, 200)]
+}
+
 test "a screw cuts a guide in two" {
   expect free(with_screw(3000, 0), [straight(1, 0)], 1000.0) == [(-145, 15), (45, 145)]
 }

@@ -1,0 +1,79 @@
+// Checks the engraver's figures against the strokes, and the areas as they're marked.
+import random
+import ./helpers { any_job, distance_from, proposals_for }
+import ./letter { Letter }
+
+// The number at the end of a cell, such as "R 12.00" or "355.5°".
+fn figure(cell: Str) -> F64 {
+  words = cell.replace("°", "").words().list().map(word => "{word}")
+  words[words.size - 1].to_float() else panic("{cell} has no figure")
+}
+
+// Points along a letter's strokes, at most 0.02 mm apart.
+fn traced(letter: Letter) -> List<Vector> {
+  letter.cuts().map(Span.of).flat_map(cut => {
+    way = cut.to.minus(cut.from)
+    steps = (way.length() / 20.0).to_int_clamped(0, 1000) + 1
+    List.filled_by(steps + 1, i => cut.from.plus(way.times(F64(i) / F64(steps))))
+  })
+}
+
+// The gap in millimetres from the middle of the cutter to the rim and to each area, by name.
+fn gaps_from(points: [Vector], back: Back) -> List<(Text, F64)> {
+  furthest = points.map(point => point.length()).max() else 0.0
+  var gaps: List<(Text, F64)> = [("Rim", (F64(back.diameter / 2 - back.rim) - furthest) / 1000.0)]
+  for area in back.areas {
+    gap = points.map(point => distance_from(area, point)).min() else 0.0
+    gaps.push((back.name_of(area), gap / 1000.0))
+  }
+
+  gaps
+}
+
+// A curved bar is measured in straight steps, which can understate a gap by up to 0.06 mm.
+fn expect_nearest(row: RunRow, points: [Vector], proof: Proof) {
+  gaps = gaps_from(points, proof.back)
+  least = gaps.map(gap => gap.1).min() else panic("there's a rim")
+  named = gaps.first_where(gap => row.nearest.starts_with("{gap.0},")) else panic("it has a name")
+  shown = figure(row.nearest) + F64(proof.limits.cut_width) / 2000.0
+  expect named.1 - 0.07 < shown < least + 0.006
+}
+
+fn expect_place(row: RunRow, run: Run, points: [Vector]) {
+  is_arc = run.guide.is_arc()
+  for letter in run.letters {
+    foot = Vector.of(letter.foot)
+    expect figure(row.baseline)
+      .is_near((if is_arc { foot.length() } else { foot.y }) / 1000.0, 0.007)
+  }
+
+  // A space that can't break has no strokes, but may be at an end.
+  spanned = points + run.letters.map(letter => Vector.of(letter.foot))
+  for (cell, way) in [(row.from, -1.0), (row.to, 1.0)] {
+    end = spanned.max_by(it => way * if is_arc { it.x / it.length() } else { it.x }) else return
+    if is_arc {
+      expect ((figure(cell) - end.bearing() + 180.0).floor_mod(360.0) - 180.0).abs() < 0.051
+    } else {
+      expect figure(cell).is_near(end.x / 1000.0, 0.0051)
+    }
+  }
+}
+
+test "on any job, each run's figures are those of its strokes" {
+  set_time_limit(120s)
+  var rng = random.new(8), checked = 0
+  for _ in 0..150 {
+    for proposal in proposals_for(any_job(edit rng)) {
+      for i, row in run_rows(proposal.proof) {
+        run = proposal.proof.runs[i]
+        points = run.letters.flat_map(traced)
+        expect row.words == run.text() and figure(row.capitals) == F64(run.size) / 1000.0
+        expect_place(row, run, points)
+        if not points.is_empty() { expect_nearest(row, points, proposal.proof) }
+        checked += 1
+      }
+    }
+  }
+
+  expect checked > 300
+}
