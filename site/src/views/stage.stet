@@ -55,7 +55,7 @@ pub view Stage() {
       </Case>
     </div>
     if desk.chosen is none and not desk.job.dedication.is_blank() {
-      <p class="alert warning unfit">"The words don’t fit yet. Proposals says why."</p>
+      <p class="alert warning unfit">"There’s no layout yet. Proposals says why."</p>
     }
     <Caption/>
   </div>
