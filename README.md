@@ -17,22 +17,32 @@ The arrow keys nudge what's selected, further with Shift. Delete removes it, Esc
 
 ## The rules
 
-A search proposes layouts, and isn't trusted. Every engraving that's drawn, approved or measured is a `Proof` (site/src/rules/proof.stet), which only a small check can make. So these four rules are **checked on every layout**, and what's proved is that nothing which breaks them can pass.
+A search proposes layouts, and isn't trusted. Every engraving that's drawn, approved or measured is a `Proof` (site/src/rules/proof.stet), which only a small check can make. So these rules are **checked on every layout**, and what's proved is that nothing which breaks them can pass. That good layouts do pass is only tested.
 
 | Rule | Proved of every `Proof` | Only tested |
 |-|-|-|
-| It has exactly the customer's characters, in order. | Its characters, with the blanks at its breaks, spell the dedication, less any blanks at the two ends. | That each character gets the right strokes, that words aren't split, and that lines run from the top down. |
+| It has exactly the customer's characters. | Its characters, with the spaces and line breaks between its runs, spell the dedication, less any blanks at the two ends. No word is split, and each line break of the customer's starts a new line. | That each character gets the right strokes, and that a step over an obstacle is as wide as a space. |
+| They lie in that order on the metal. | Each line goes from left to right, across its steps too. No line is wholly below a later one, and no letter is directly under a later line's, unless their guides share a row. | Telling which guides share a row, and the finer points of the order, which are given below. |
 | No letter is below the engraver's minimum. | The strokes of each letter and digit span at least that height. | Telling letters and digits from punctuation, and that a letter reaches the height without its accent or tail. |
-| No letter touches a protected area. | Every point of every cut, and not just its ends, keeps the clearance and half the cut's width from the rim and from the discs and bars that stand for each area. | That those cover the area as it's marked, and that the cuts are all of a letter's strokes. |
-| Text on the lower arc reads upright. | On any guide, each letter's "up" is less than a quarter turn from 12 o'clock, and the letters of each unbroken run go from left to right. | That the strokes are drawn that way up, and aren't mirrored. |
+| No letter touches a protected area. | Every point of every stroke, and not just its ends, keeps the clearance and half the cut's width from the rim and from the discs and bars that stand for each area. | That those cover the area as it's marked. |
+| No letter is cut over another. | At least 0.04 mm of metal is left between the cuts of any two characters. Those of different lines keep the engraver's clearance too. | |
+| Text on the lower arc reads upright. | On any guide, each letter's "up" is less than a quarter turn from 12 o'clock. | That the strokes are drawn that way up, and aren't mirrored. |
 
 It's also proved that:
 
 - Each proposal was checked against the job's own dedication, back and limits.
 - The list of lacking characters has each one for which the alphabet finds no strokes, and no others. Splitting the text into characters, and showing the list, are only tested.
 - A proof that has a lacking character can't be approved, and any other can be, given a name.
+- An approval stands just when its fingerprint is that of the proof. That any change to the proof changes the fingerprint is only tested.
 
-The rest is only tested. That includes the search: it finds the free stretches and good breaks, it keeps lines clear of each other, and on 600 random jobs the check refuses nothing that it finds. It also includes an approval lapsing when the proof changes, the engraver's figures and files, life size, and all that the page draws and does. No file has been tried on an engraving machine.
+The proofs stop at the `Proof`, and cover only calls that return. The rest is only tested, mostly on random jobs with any back and any limits:
+
+- **The alphabet.** Every drawing and accent is compared with its picture in site/src/rules/specimen.txt, which was checked by eye. Look-alikes such as 6 and 9 are also told apart by their shapes.
+- **The search.** The free stretches are compared with plain geometry. The heights, and the reasons why nothing fits, are compared with a slow search that tries every height and every break, on dedications of up to six words. On 1,200 jobs the check refuses nothing that the search finds.
+- **The engraver's figures and files.** The cutting path and the list of letters are read back and held to the job, and each run's figures are measured again from its strokes. No file has been tried on an engraving machine.
+- **The page.** That covers life size, keeping the files back until approval, and all else that it draws and does.
+
+Nothing checks the room *inside* a character. A cut that's wide for its letters can fill in an e, or join an accent to its letter, as it does on a 1 mm É at the usual limits. The proof is drawn at the width of the cut, so look at it, and raise the minimum height if need be.
 
 ## What the brief left open
 
@@ -40,7 +50,11 @@ The rest is only tested. That includes the search: it finds the free stretches a
 - **Nothing is substituted.** A character that the alphabet lacks is listed, and a crossed box holds its place. The alphabet has Latin letters with most Western and Central European accents, digits, common punctuation, ♥, ★ and ∞. The usual ways of typing a heart are all cut alike.
 - **Lines break only at spaces,** and always where the customer pressed Enter. A line can step over an obstacle between two words.
 - **An arc stays in its half of the back,** within 85° of 12 or 6 o'clock. One that's dragged across the middle turns over.
-- **Guides are read from the top down,** and from the left where they're within 1 mm of level. Neighbouring guides share the space between them equally, even if one is unused.
+- **Lines are read from the top down, by where their words lie.** A line comes before another if it's wholly above it, passes over it, or is more than 1 mm higher at both its top and its bottom. Of two that are level, the left comes first, though two arcs on the same side go by their radii. Guides *share a row* if they're within 1 mm of one straight line or one half circle, and those are read from the left, even where the circle climbs.
+- **Guides are filled in the order that they'd cross the line from 12 to 6.** If that fails, the page tries them by the heights of their middles, and swaps or leaves out guides whose lines would be misread. The guides' numbers follow the chosen layout.
+- **Even is as tall as fits, and Discreet as small,** in steps of 0.05 mm, with the guides in that first order. The exception is where lines would be misread, since the page doesn't try every way round that. On about 1 random job in 400, a style then falls short or isn't offered. If none is, the page blames the order and not the room.
+- **Fitting is on the safe side.** Free stretches can miss up to 0.25 mm of room. Neighbouring guides share the space between them equally, even if one is unused. Letters reach at most three tenths of an arc's radius from it.
+- **Letters are spread to suit the cut,** evenly along a line, if less than 0.05 mm of metal could otherwise be left between two of them.
 - **An approval is for one exact proof.** Any change to the words, the strokes, the back or the engraver's limits voids it, and undoing the change restores it. It's a record in this browser, and not a signature.
 - **Limits.** The back is round, flat and 15 to 60 mm across. Areas are discs or round-ended bars. There's one job at a time, with up to 8 guides and 300 characters.
 
