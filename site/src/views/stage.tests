@@ -119,3 +119,12 @@ test "the rim, the cuts and the free and blocked stretches are drawn to scale" {
   expect tab.attribute(css("#stage .free + .free"), "stroke-width") == "2403"
   expect tab.has_text(css(".guide-row"), "Straight · 2.40 mm capitals")
 }
+
+test "a measurement that's being typed is kept when a finger touches the watch" {
+  tab = open_tab("/")
+  tab.click("Window")
+  tab.type("Width", "18")
+  tab.finger_down(css("#stage"), 13_000.0, 8000.0)
+  tab.finger_up()
+  expect tab.attribute(css("#stage [data-kind=window] .border"), "stroke-width") == "18000"
+}
