@@ -128,3 +128,53 @@ test "a measurement that's being typed is kept when a finger touches the watch" 
   tab.finger_up()
   expect tab.attribute(css("#stage [data-kind=window] .border"), "stroke-width") == "18000"
 }
+
+type Leaving = enter | tab_key | click | touch | drag_by_finger | chip | screen
+
+// The only part that any of these moves is Screw 2.
+fn leave(tab: BrowserTab, how: Leaving) {
+  match how {
+    :enter => tab.press("enter")
+    :tab_key => tab.press("tab")
+    :click => drag(tab, (13.0, -8.0), (13.0, -8.0))
+    :touch => slide(tab, (13.0, -8.0), (13.0, -8.0))
+    :drag_by_finger => slide(tab, (15.3, 0.0), (13.0, -5.0))
+    :chip => tab.tap("Screw 2")
+    :screen => {
+      tab.tap("Customer’s proof")
+      tab.tap("Layout")
+    }
+  }
+}
+
+// Drags a finger between two places on the stage, in millimetres right of and above the centre.
+fn slide(tab: BrowserTab, from: (F64, F64), to: (F64, F64)) {
+  tab.finger_down(css("#stage"), from.0 * 1000.0, from.1 * -1000.0)
+  if to != from {
+    tab.finger_move(css("#stage"), to.0 * 1000.0, to.1 * -1000.0)
+  }
+
+  tab.finger_up()
+}
+
+test "a typed measurement is saved, however its field is left" {
+  set_time_limit(120s)
+  how = each(Leaving.all)
+  tab = open_tab("/")
+  entries = [("Window", "Width", "15"), ("Guide 2", "Length", "25"), ("Window", "Rim", "0.8")]
+  for (part, field, entry) in entries {
+    tab.click(part)
+    tab.type(field, entry)
+    leave(tab, how)
+    if how == :drag_by_finger {
+      expect place(tab) == ("13", "-5")
+      tab.click("Undo")
+    }
+  }
+
+  tab.reload()
+  for (part, field, entry) in entries {
+    tab.click(part)
+    expect tab.value(field) == entry
+  }
+}
