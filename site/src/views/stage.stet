@@ -1,4 +1,5 @@
 // The magnified back on which the adviser drags lines, guides and protected areas.
+import browser
 import ../desk
 import ../rules/back { Area }
 import ../rules/gestures { Grip }
@@ -20,11 +21,20 @@ fn point_of(event: PointerEvent) -> Vector {
 fn press(event: PointerEvent) {
   target = @pressed.take()
   if event.button != 0 { return }
+  await finish_entry()
   if target is some((part, grip)) {
     desk.grab(event.id, part, grip, point_of(event))
   } else if not desk.is_dragging {
     desk.select(none)
   }
+}
+
+// A press may take away the field that's being typed in, and a finger doesn't end the entry first
+// as a mouse does.
+fn finish_entry() {
+  field = document.active_element?.as<HTMLInputElement>() else return
+  field.blur()
+  await next_draw()
 }
 
 pub view Stage() {
@@ -39,7 +49,7 @@ pub view Stage() {
         <Watch
           back={back}
           id="stage"
-          on.pointerdown={press(event)}
+          on.pointerdown={await press(event)}
           on.pointermove={desk.move(event.id, point_of(event))}
           on.pointerup={desk.let_go(event.id)}
           on.pointercancel={desk.cancel_drag()}
