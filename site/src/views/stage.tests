@@ -178,3 +178,12 @@ test "a typed measurement is saved, however its field is left" {
     expect tab.value(field) == entry
   }
 }
+
+test "a fingertip that slips as it taps a screw doesn't move it" {
+  tab = open_tab("/")
+  tab.resize(390, 800)
+
+  // That's about four pixels.
+  slide(tab, (15.3, 0.0), (14.8, 0.0))
+  expect place(tab) == ("15.3", "0")
+}
