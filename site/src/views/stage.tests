@@ -187,3 +187,28 @@ test "a fingertip that slips as it taps a screw doesn't move it" {
   slide(tab, (15.3, 0.0), (14.8, 0.0))
   expect place(tab) == ("15.3", "0")
 }
+
+test "a slip only selects and a drag moves, on any screen and any back" {
+  set_time_limit(120s)
+  (width, diameter) = each((390, 60.0), (390, 15.0), (1400, 60.0), (1400, 15.0))
+  tab = open_tab("/")
+  tab.resize(width, 800)
+  tab.click("New job")
+  tab.click("Bare back")
+  enter(tab, "Diameter", "{diameter}")
+  tab.click("Add window")
+  pixel = diameter / tab.bounding_box(css("#stage")).width
+
+  // The window is at the centre, and each press is a little above its middle.
+  start = (0.0, 2.0)
+  drag(tab, start, (2.5 * pixel, 2.0))
+  slide(tab, start, (6.0 * pixel, 2.0 + 6.0 * pixel))
+  expect place(tab) == ("0", "0")
+
+  // These are far enough to leave the centre line, which a part is pulled onto.
+  drag(tab, start, (max(5.0 * pixel, 0.3), 2.0))
+  expect place(tab) != ("0", "0")
+  tab.click("Undo")
+  slide(tab, start, (max(12.0 * pixel, 0.3), 2.0))
+  expect place(tab) != ("0", "0")
+}
