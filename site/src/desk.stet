@@ -13,7 +13,7 @@ import ./rules/templates { Template }
 import ./rules/vector { Vector }
 
 // A drag doesn't change the job until it's let go, so an interrupted one leaves nothing behind.
-data Drag { pointer: Int, part: Part, grip: Grip, from: Vector, to: Vector? = none }
+data Drag { pointer: Int, part: Part, grip: Grip, from: Vector, shake: F64, to: Vector? = none }
 
 live saved = storage.slot("job", templates.sample(), on.outside_change: forget_history())
 var history = undo.History<Job>.new(max_steps: 200)
@@ -101,19 +101,17 @@ pub fn remove(part: Part) {
   @selected = none
 }
 
-// A second finger is ignored while the first is dragging.
-pub fn grab(pointer: Int, part: Part, grip: Grip, at: Vector) {
+// The part stays where it is until the pointer has gone more than `shake` micrometres. A second
+// finger is ignored while the first is dragging.
+pub fn grab(pointer: Int, part: Part, grip: Grip, at: Vector, shake: F64) {
   if @drag is some(held) and held.pointer != pointer { return }
-  @drag = Drag { pointer, part, grip, from: at }
+  @drag = Drag { pointer, part, grip, from: at, shake }
   @selected = part
 }
 
-// A hand that shakes by less than this many micrometres is only clicking.
-const shake = 150.0
-
 pub fn move(pointer: Int, to: Vector) {
   if edit @drag is some(held) and held.pointer == pointer {
-    if held.to is not none or to.minus(held.from).length() > shake { held.to = to }
+    if held.to is not none or to.minus(held.from).length() > held.shake { held.to = to }
   }
 }
 

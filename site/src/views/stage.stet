@@ -18,12 +18,18 @@ fn point_of(event: PointerEvent) -> Vector {
   Vector { x: (event.x / event.width - 0.5) * across, y: (0.5 - event.y / event.height) * across }
 }
 
+// How many micrometres a hand may shake by, and still only be selecting.
+fn shake_of(event: PointerEvent) -> F64 {
+  pixels = if event.touch or event.pen { 10.0 } else { 4.0 }
+  pixels * F64(desk.job.back.diameter) / event.width
+}
+
 fn press(event: PointerEvent) {
   target = @pressed.take()
   if event.button != 0 { return }
   await finish_entry()
   if target is some((part, grip)) {
-    desk.grab(event.id, part, grip, point_of(event))
+    desk.grab(event.id, part, grip, point_of(event), shake_of(event))
   } else if not desk.is_dragging {
     desk.select(none)
   }
