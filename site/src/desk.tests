@@ -71,3 +71,12 @@ test "a new job keeps the engraver's limits, and can be undone" {
   tab.click("Small back")
   expect tab.value("Dedication").starts_with("To Eleanor") and tab.value("Diameter") == "24"
 }
+
+test "a dedication that's overwritten later can be brought back" {
+  tab = open_tab("/")
+  tab.type("Dedication", "For Ann, with love")
+  wait(1m)
+  tab.type("Dedication", "x")
+  tab.click("Undo")
+  expect tab.value("Dedication") == "For Ann, with love"
+}
