@@ -1,4 +1,4 @@
-import test_tabs { css, open_tab, wait }
+import test_tabs { BrowserTab, css, open_tab, wait }
 import ./helpers { drag, engraved, enter, point }
 
 with test_tabs
@@ -79,4 +79,40 @@ test "a dedication that's overwritten later can be brought back" {
   tab.type("Dedication", "x")
   tab.click("Undo")
   expect tab.value("Dedication") == "For Ann, with love"
+}
+
+type Doing = retype | add_to_words | clear_words | add_screw
+
+test "Undo goes back through every job that was left standing, and Redo forward" (
+  doings: [Doing; 5],
+) {
+  set_time_limit(120s)
+  tab = open_tab("/")
+  var standing: List<(Text, Int)> = [words_and_areas(tab)]
+  for i, doing in doings {
+    match doing {
+      :retype => tab.type("Dedication", "Bo{i}")
+      :add_to_words => tab.press_in("Dedication", "a")
+      :clear_words => tab.type("Dedication", "")
+      :add_screw => tab.click("Add screw")
+    }
+
+    wait(3s)
+    if words_and_areas(tab) != standing.last() { standing.push(words_and_areas(tab)) }
+  }
+
+  for earlier in reverse standing[..standing.size - 1] {
+    tab.click("Undo")
+    expect words_and_areas(tab) == earlier
+  }
+
+  expect tab.is_disabled("Undo")
+  for later in standing[1..] {
+    tab.click("Redo")
+    expect words_and_areas(tab) == later
+  }
+}
+
+fn words_and_areas(tab: BrowserTab) -> (Text, Int) {
+  (tab.value("Dedication"), tab.count(css("#stage .area")))
 }
