@@ -17,7 +17,7 @@ data Drag { pointer: Int, part: Part, grip: Grip, from: Vector, shake: F64, to: 
 
 live saved = storage.slot("job", templates.sample(), on.outside_change: forget_history())
 var history = undo.History<Job>.new(max_steps: 200)
-var is_typing = false
+var typed_at: MonotonicTime? = none  // This is none unless the latest change was typing.
 var drag: Drag? = none
 pub var selected: Part? = none
 
@@ -44,11 +44,15 @@ pub fn change(make_change: fn(edit Job)) {
   settle(next)
 }
 
-// A burst of typing is one step to undo.
+// A burst of typing is one step to undo, and a pause this long ends it.
+const pause = 2s
+
 pub fn type_dedication(text: Str) {
-  if not @is_typing { @history.record(@saved.value) }
+  now = Clock.monotonic()
+  is_in_burst = @typed_at is some(last) and now - last < pause
+  if not is_in_burst { @history.record(@saved.value) }
   settle(Job { ..@saved.value, dedication: text })
-  @is_typing = true
+  @typed_at = now
 }
 
 pub fn step_back() {
@@ -62,14 +66,14 @@ pub fn step_forward() {
 }
 
 fn settle(next: Job) {
-  (@drag, @is_typing) = (none, false)
+  (@drag, @typed_at) = (none, none)
   if next != @saved.value { @saved.set(next) }
 }
 
 // Another tab has changed the job, and Undo here would wipe out that work.
 fn forget_history() {
   @history.clear()
-  (@drag, @is_typing) = (none, false)
+  (@drag, @typed_at) = (none, none)
 }
 
 // The engraver's limits stay, since the next job usually goes to the same bench.
