@@ -1,3 +1,4 @@
+import random
 import test_tabs { BrowserTab, css, open_tab, wait }
 import ./helpers { drag, engraved, enter, point }
 
@@ -83,14 +84,12 @@ test "a dedication that's overwritten later can be brought back" {
 
 type Doing = retype | add_to_words | clear_words | add_screw
 
-test "Undo goes back through every job that was left standing, and Redo forward" (
-  doings: [Doing; 5],
-) {
+test "Undo goes back through every job that was left standing, and Redo forward" {
   set_time_limit(120s)
   tab = open_tab("/")
-  var standing: List<(Text, Int)> = [words_and_areas(tab)]
-  for i, doing in doings {
-    match doing {
+  var rng = random.new(each(1..=4)), standing: List<(Text, Int)> = [words_and_areas(tab)]
+  for i in 0..25 {
+    match Doing.all[rng.below(Doing.all.size)] {
       :retype => tab.type("Dedication", "Bo{i}")
       :add_to_words => tab.press_in("Dedication", "a")
       :clear_words => tab.type("Dedication", "")
