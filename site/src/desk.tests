@@ -115,3 +115,25 @@ test "Undo goes back through every job that was left standing, and Redo forward"
 fn words_and_areas(tab: BrowserTab) -> (Text, Int) {
   (tab.value("Dedication"), tab.count(css("#stage .area")))
 }
+
+test "Ctrl+Z in the dedication goes on from where Undo left off" {
+  tab = open_tab("/")
+  tab.type("Dedication", "For Ann")
+  wait(3s)
+  tab.press("ctrl+a")
+  tab.press("backspace")
+  tab.click("Undo")
+  tab.press_in("Dedication", "ctrl+z")
+  expect tab.value("Dedication").starts_with("To Eleanor")
+}
+
+test "Ctrl+Z doesn't double a measurement that was rubbed out and came back" {
+  tab = open_tab("/")
+  tab.click("Screw 2")
+  tab.press_in("Width", "ctrl+a")
+  tab.press("backspace")
+  tab.press("tab")
+  tab.press_in("Width", "ctrl+z")
+  tab.press("tab")
+  expect tab.value("Width") == "2"
+}
