@@ -82,38 +82,53 @@ test "a dedication that's overwritten later can be brought back" {
   expect tab.value("Dedication") == "For Ann, with love"
 }
 
-type Doing = retype | add_to_words | clear_words | add_screw
+type Doing = retype | add_to_words | clear_words | add_screw | set_rim
 
-test "Undo goes back through every job that was left standing, and Redo forward" {
+test "undoing goes back through every job that was left standing, wherever the focus is" {
   set_time_limit(120s)
   tab = open_tab("/")
-  var rng = random.new(each(1..=4)), standing: List<(Text, Int)> = [words_and_areas(tab)]
+  var rng = random.new(each(1..=4)), standing: List<Seen> = [seen(tab)]
   for i in 0..25 {
     match Doing.all[rng.below(Doing.all.size)] {
       :retype => tab.type("Dedication", "Bo{i}")
       :add_to_words => tab.press_in("Dedication", "a")
       :clear_words => tab.type("Dedication", "")
       :add_screw => tab.click("Add screw")
+      :set_rim => enter(tab, "Rim", "0.{1 + rng.below(9)}")
     }
 
     wait(3s)
-    if words_and_areas(tab) != standing.last() { standing.push(words_and_areas(tab)) }
+    if seen(tab) != standing.last() { standing.push(seen(tab)) }
   }
 
+  places = ["Dedication", "Rim", "Add screw"]
   for earlier in reverse standing[..standing.size - 1] {
-    tab.click("Undo")
-    expect words_and_areas(tab) == earlier
+    if places.get(rng.below(4)) is some(place) {
+      tab.press_in(place, "ctrl+z")
+    } else {
+      tab.click("Undo")
+    }
+
+    expect seen(tab) == earlier
   }
 
   expect tab.is_disabled("Undo")
   for later in standing[1..] {
-    tab.click("Redo")
-    expect words_and_areas(tab) == later
+    if places.get(rng.below(4)) is some(place) {
+      tab.press_in(place, "ctrl+shift+z")
+    } else {
+      tab.click("Redo")
+    }
+
+    expect seen(tab) == later
   }
 }
 
-fn words_and_areas(tab: BrowserTab) -> (Text, Int) {
-  (tab.value("Dedication"), tab.count(css("#stage .area")))
+data Seen { dedication: Text, rim: Text, area_count: Int }
+
+fn seen(tab: BrowserTab) -> Seen {
+  area_count = tab.count(css("#stage .area"))
+  Seen { dedication: tab.value("Dedication"), rim: tab.value("Rim"), area_count }
 }
 
 test "Ctrl+Z in the dedication goes on from where Undo left off" {
