@@ -4,6 +4,7 @@ import widgets/tabs
 import widgets/tooltips
 import ./desk
 import ./views/customer { CustomerProof }
+import ./views/fields
 import ./views/new_job { NewJob }
 import ./views/sheet { EngraversSheet }
 import ./views/wording { Trouble }
@@ -30,18 +31,38 @@ const commands = [
   shortcuts.Command { id: Step.forward, label: "Redo", keys: "mod+shift+z" },
 ]
 
+fn take_step(step: Step) {
+  // An unfinished entry is the latest change. If it's turned down, that has undone it.
+  if fields.is_unfinished {
+    before = copy desk.job
+    await fields.finish_entry()
+    if desk.job == before { return }
+  }
+
+  match step {
+    :back => desk.step_back()
+    :forward => desk.step_forward()
+  }
+}
+
+// The layout's fields use the job's history. The browser's own knows nothing of what the page has
+// written in them, and would garble it.
 view Page() {
   var listener = shortcuts.Listener()
 
   fn press_key(event: KeyEvent) {
-    step = @listener.press(event, commands) else return
-    match step {
-      :back => desk.step_back()
-      :forward => desk.step_forward()
-    }
+    key = KeyEvent { ..event, in_text_field: event.in_text_field and @screen != :layout }
+    await take_step(@listener.press(key, commands) else return)
   }
 
-  <div class="app" on.keydown={press_key(event)}>
+  // This hears Undo from a field's menu. The browser never has anything of its own to redo.
+  fn start_edit(event: TextEvent) {
+    if @screen != :layout or event.input_type != "historyUndo" { return }
+    event.prevent_default()
+    await take_step(:back)
+  }
+
+  <div class="app" on.keydown={await press_key(event)} on.beforeinput={await start_edit(event)}>
     <header class="screen-only">
       <h1><Icon name={icons.watch}/>"Watch Back Engraving Proof"</h1>
       <tabs.Tabs

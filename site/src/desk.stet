@@ -50,7 +50,10 @@ const pause = 2s
 pub fn type_dedication(text: Str) {
   now = Clock.monotonic()
   is_in_burst = @typed_at is some(last) and now - last < pause
-  if not is_in_burst { @history.record(@saved.value) }
+
+  // A stray key can replace all that's selected, so that starts a step of its own.
+  wipes_out = text.char_count() + 1 < @saved.value.dedication.char_count()
+  if wipes_out or not is_in_burst { @history.record(@saved.value) }
   settle(Job { ..@saved.value, dedication: text })
   @typed_at = now
 }

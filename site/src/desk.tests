@@ -152,3 +152,23 @@ test "Ctrl+Z doesn't double a measurement that was rubbed out and came back" {
   tab.press("tab")
   expect tab.value("Width") == "2"
 }
+
+test "words that a stray key replaces come back, even in the middle of a burst" {
+  tab = open_tab("/")
+  tab.type("Dedication", "For Ann and ")
+  tab.press("ctrl+a")
+  tab.press("l")
+  tab.press("ctrl+z")
+  expect tab.value("Dedication") == "For Ann and "
+}
+
+test "Ctrl+Z takes back an entry that's being typed, and nothing before it" {
+  entry = each("2", "", "99")
+  tab = open_tab("/")
+  tab.click("Add screw")
+  tab.type("Rim", entry)
+  tab.press("ctrl+z")
+  expect tab.value("Rim") == "1" and tab.is_focused("Rim") and tab.is_visible("Screw 7")
+  tab.press("ctrl+z")
+  expect not tab.is_visible("Screw 7")
+}

@@ -99,3 +99,12 @@ test "life size follows the matched screen, but not on paper" {
   expect width_in_mm(tab, ".coin svg").is_near(38.0, 0.05)
     and width_in_mm(tab, ".ruler").is_near(20.0, 0.05)
 }
+
+test "Ctrl+Z in the customer's name leaves the job alone" {
+  tab = open_tab("/")
+  tab.type("Dedication", "Ann")
+  tab.click("Customer’s proof")
+  tab.type("Customer’s name", "Tom")
+  tab.press("ctrl+z")
+  expect tab.value("Customer’s name") != "Tom" and tab.texts(css("blockquote p")) == ["Ann"]
+}

@@ -1,5 +1,19 @@
 // Fields for measurements. A number that's out of range is turned down, and never quietly changed.
+import browser
 import ../rules/vector { whole }
+
+// Whether the field that has the focus holds something that hasn't been entered yet.
+pub var is_unfinished = false
+
+// Enters that, or turns it down. A browser reports an entry only as its field loses the focus.
+pub fn finish_entry() {
+  if not @is_unfinished { return }
+  @is_unfinished = false
+  field = document.active_element else return
+  field.blur()
+  await next_draw()
+  field.focus(prevent_scroll: true)
+}
 
 // The value and its limits are in micrometres, and are shown in millimetres.
 pub view LengthField(label: Str, length: Int, least: Int, most: Int, on.set: Int) {
@@ -38,16 +52,26 @@ view NumberField(
   // This is the number that was kept when an entry was turned down.
   var kept: F64? = none
 
-  fn enter(entry: F64) {
-    is_allowed = least <= entry <= most
-    @kept = if is_allowed { none } else { number }
-    if is_allowed { on.set(entry) }
+  fn enter(entry: F64?) {
+    @is_unfinished = false
+    if entry is some(typed) and least <= typed <= most {
+      @kept = none
+      on.set(typed)
+    } else {
+      @kept = number
+    }
   }
 
-  <label>
+  <label on.input={@is_unfinished = true} on.focusout={@is_unfinished = false}>
     {label}
     <span class="input">
-      <input type="number" aria-label={label} step={step} value={number} on.change={enter(value)}/>
+      <input
+        type="number"
+        aria-label={label}
+        step={step}
+        value={some(number)}
+        on.change={enter(value)}
+      />
       <span class="muted">{unit}</span>
     </span>
     if @kept == number {

@@ -1,5 +1,4 @@
 // The magnified back on which the adviser drags lines, guides and protected areas.
-import browser
 import ../desk
 import ../rules/back { Area }
 import ../rules/gestures { Grip }
@@ -7,6 +6,7 @@ import ../rules/overview { GuideUse }
 import ../rules/parts { Part }
 import ../rules/paths
 import ../rules/vector { Vector }
+import ./fields { finish_entry }
 import ./watch { Case, Engraving, Watch }
 
 // A part that has just been pressed notes itself here. The press then bubbles to the <svg>, which
@@ -27,20 +27,14 @@ fn shake_of(event: PointerEvent) -> F64 {
 fn press(event: PointerEvent) {
   target = @pressed.take()
   if event.button != 0 { return }
+
+  // The press may take away a field, and a finger doesn't end its entry first as a mouse does.
   await finish_entry()
   if target is some((part, grip)) {
     desk.grab(event.id, part, grip, point_of(event), shake_of(event))
   } else if not desk.is_dragging {
     desk.select(none)
   }
-}
-
-// A press may take away the field that's being typed in, and a finger doesn't end the entry first
-// as a mouse does.
-fn finish_entry() {
-  field = document.active_element?.as<HTMLInputElement>() else return
-  field.blur()
-  await next_draw()
 }
 
 pub view Stage() {
