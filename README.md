@@ -7,13 +7,20 @@ A web page that bends a customer's dedication round a watch back, clear of its w
     stet prove
     stet release        # writes the site to site/dist
 
+## Questions for the owner
+
+1. **Should a cut that's too wide for its letters be refused, or warned of?** Nothing checks the room *inside* a character. At the usual limits, the accent of a 1 mm É touches its letter. With a 0.3 mm cut at 1.45 mm, most accents join their letters, the ring of an Å fills in and « is a blot, yet the proof can be approved. It's drawn at the width of the cut, so look at it, and raise the minimum height if need be.
+2. **Should there be square-cornered areas?** A bar has round ends. If it's given the measurements of a serial number that's 1.8 mm tall, the number's corners stick out by 0.37 mm, which is more than the usual clearance. For now, add the bar's width to its length.
+3. **Should a replaced job be kept?** Undo brings it back, with its approval, but not after a reload or a change in another tab.
+4. **Is 0.04 mm enough metal between two letters?** No engraver has confirmed it.
+
 ## Using it
 
 1. **Layout.** Type the dedication, and mark what's on the back by dragging or by typing measurements. Drag a line to move its arc or straight guide, and drag its dots to lengthen it. Pale bands show the free stretches. Choose among up to three proposals: Even, Bold and Discreet. If nothing fits, the page says why.
 2. **Customer's proof.** The customer checks it magnified and at life size, and approves it by name. Match a screen against a bank card once, and print at 100%.
 3. **Engraver's sheet.** This has baselines, angles, heights, clearances and the position of each letter. It says "Do not cut" until the proof is approved, and then offers the cutting path as SVG and the letters as CSV.
 
-The arrow keys nudge what's selected, further with Shift. Delete removes it, Escape abandons a drag, and Ctrl+Z undoes.
+The arrow keys nudge what's selected, further with Shift. Delete removes it, and Escape abandons a drag. Ctrl+Z undoes and Ctrl+Shift+Z redoes, in the layout's fields too. Typing is undone back to the last pause of two seconds. A press only selects a part until it has moved 4 pixels, or 10 with a finger or a pen.
 
 ## The rules
 
@@ -21,7 +28,7 @@ A search proposes layouts, and isn't trusted. Every engraving that's drawn, appr
 
 | Rule | Proved of every `Proof` | Only tested |
 |-|-|-|
-| It has exactly the customer's characters. | Its characters, with the spaces and line breaks between its runs, spell the dedication, less any blanks at the two ends. No word is split, and each line break of the customer's starts a new line. | That each character gets the right strokes, and that a step over an obstacle is as wide as a space. |
+| It has exactly the customer's characters. | Its characters, with the spaces and line breaks between its runs, spell the dedication, less any blanks at the two ends. No word is split, and each line break of the customer's starts a new line. | That each character gets the right strokes, and the spacing: that a word's letters stay together on their guide, and that words are a space apart. |
 | They lie in that order on the metal. | Each line goes from left to right, across its steps too. No line is wholly below a later one, and no letter is directly under a later line's, unless their guides share a row. | Telling which guides share a row, and the finer points of the order, which are given below. |
 | No letter is below the engraver's minimum. | The strokes of each letter and digit span at least that height. | Telling letters and digits from punctuation, and that a letter reaches the height without its accent or tail. |
 | No letter touches a protected area. | Every point of every stroke, and not just its ends, keeps the clearance and half the cut's width from the rim and from the discs and bars that stand for each area. | That those cover the area as it's marked. |
@@ -41,8 +48,6 @@ The proofs stop at the `Proof`, and cover only calls that return. The rest is on
 - **The search.** The free stretches are compared with plain geometry. The heights, and the reasons why nothing fits, are compared with a slow search that tries every height and every break, on dedications of up to six words. On 1,200 jobs the check refuses nothing that the search finds.
 - **The engraver's figures and files.** The cutting path and the list of letters are read back and held to the job, and each run's figures are measured again from its strokes. No file has been tried on an engraving machine.
 - **The page.** That covers life size, keeping the files back until approval, and all else that it draws and does.
-
-Nothing checks the room *inside* a character. A cut that's wide for its letters can fill in an e, or join an accent to its letter, as it does on a 1 mm É at the usual limits. The proof is drawn at the width of the cut, so look at it, and raise the minimum height if need be.
 
 ## What the brief left open
 
