@@ -4,11 +4,12 @@ import ./back { Area, Back, Shape }
 import ./geometry { Point }
 import ./guide { Arc, Course, Guide }
 import ./job { Job, Style }
+import ./letter { Letter }
 import ./outlines { outlines }
 import ./proof { Limits, Proof }
 import ./proposals { Proposal, choose, propose }
 import ./room { survey }
-import ./vector { Vector }
+import ./vector { Span, Vector }
 
 pub fn proposals_for(job: Job) -> List<Proposal> {
   propose(job, survey(job.back, job.guides, job.limits))
@@ -16,6 +17,15 @@ pub fn proposals_for(job: Job) -> List<Proposal> {
 
 pub fn proof_for(job: Job) -> Proof {
   choose(proposals_for(job), job.style)?.proof else panic("it should fit")
+}
+
+// Points along a letter's strokes, at most 0.02 mm apart.
+pub fn traced(letter: Letter) -> List<Vector> {
+  letter.cuts().map(Span.of).flat_map(cut => {
+    way = cut.to.minus(cut.from)
+    steps = (way.length() / 20.0).to_int_clamped(0, 1000) + 1
+    List.filled_by(steps + 1, i => cut.from.plus(way.times(F64(i) / F64(steps))))
+  })
 }
 
 // A number from `least` to `most`. It's often one of those two, and otherwise tends to be small.

@@ -1,21 +1,11 @@
 // Checks the engraver's figures against the strokes, and the areas as they're marked.
 import random
-import ./helpers { any_job, distance_from, proposals_for }
-import ./letter { Letter }
+import ./helpers { any_job, distance_from, proposals_for, traced }
 
 // The number at the end of a cell, such as "R 12.00" or "355.5°".
 fn figure(cell: Str) -> F64 {
   words = cell.replace("°", "").words().list().map(word => "{word}")
   words[words.size - 1].to_float() else panic("{cell} has no figure")
-}
-
-// Points along a letter's strokes, at most 0.02 mm apart.
-fn traced(letter: Letter) -> List<Vector> {
-  letter.cuts().map(Span.of).flat_map(cut => {
-    way = cut.to.minus(cut.from)
-    steps = (way.length() / 20.0).to_int_clamped(0, 1000) + 1
-    List.filled_by(steps + 1, i => cut.from.plus(way.times(F64(i) / F64(steps))))
-  })
 }
 
 // The gap in millimetres from the middle of the cutter to the rim and to each area, by name.

@@ -2,8 +2,9 @@ import random { Rng }
 import ./back { Area, Back, Shape }
 import ./geometry { Point }
 import ./guide { Arc, Course, Guide }
-import ./helpers { any_job, proposals_for }
+import ./helpers { any_job, proposals_for, traced }
 import ./letter { Letter }
+import ./parts { add_area }
 import ./proof { Limits, Run }
 import ./room { survey }
 import ./templates { Template, sample }
@@ -227,4 +228,37 @@ test "that's so with any back and any limits" {
   var rng = random.new(3), checked = 0
   for _ in 0..600 { checked += count_sound_layouts(any_job(edit rng)) }
   expect checked > 700
+}
+
+// A bare back of 36 mm, with a new serial number that's 8 by 4 mm at its centre.
+fn over_a_plate() -> Job {
+  var job = Job {
+    dedication: "LOVE ALWAYS",
+    back: Back { diameter: 36_000 },
+    guides: [straight(1, 0, 3000, 32_000)],
+  }
+
+  _ = add_area(edit job, :serial)
+  edit plate = job.back.areas[0]
+  plate = Area {
+    ..plate,
+    shape: :straight,
+    centre: Point { x: 0, y: 0 },
+    length: 8000,
+    width: 4000,
+  }
+
+  job
+}
+
+fn traced_in(proposal: Proposal) -> List<Vector> {
+  proposal.proof.runs.flat_map(run => run.letters).flat_map(traced)
+}
+
+test "no word is cut into the corner of a serial number" {
+  proposals = proposals_for(over_a_plate())
+  expect not proposals.is_empty()
+  for point in proposals.flat_map(traced_in) {
+    expect max(point.x.abs() - 4000.0, 0.0).hypot(max(point.y.abs() - 2000.0, 0.0)) - 75.0 >= 300.0
+  }
 }
