@@ -1,4 +1,14 @@
-import test_tabs { BrowserTab, css }
+import test_tabs { BrowserTab, css, open_blank_tab }
+
+// The page saved this before bars had a choice of ends. It's the sample, approved by Ann Lee.
+const job_without_ends: Str = embed "job_without_ends.json"
+
+pub fn open_earlier_job() -> BrowserTab {
+  tab = open_blank_tab()
+  tab.store(:local, "job", "{job_without_ends}")
+  tab.visit("/")
+  tab
+}
 
 // The text of each run that's drawn on the stage, in reading order.
 pub fn engraved(tab: BrowserTab) -> List<Text> {

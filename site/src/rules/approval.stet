@@ -51,7 +51,8 @@ fn fingerprint(proof: Proof) -> Text {
   strokes = proof.runs.map(run => paths.of_letters(run.letters)).join("")
   facts = [
     json.encode(proof.dedication.trim()),
-    json.encode(proof.back),
+    // Round ends go unmentioned, as in the approvals that were saved before bars had a choice.
+    json.encode(proof.back).replace(`,"ends":"round"`, ""),
     json.encode(proof.limits),
     strokes,
   ]

@@ -15,7 +15,7 @@ test "an approval lapses when the words, the layout, the back or the limits chan
   var job = sample()
   approval = approve(proof_for(job), "Ann", Clock.now())
   expect approval.covers(proof_for(job))
-  match each(0..10) {
+  match each(0..11) {
     0 => job.dedication = job.dedication.replace("2027", "2028")
     1 => job.style = :discreet
     2 => nudge(edit job, :guide(3), Vector { x: 100.0, y: 0.0 })
@@ -25,6 +25,7 @@ test "an approval lapses when the words, the layout, the back or the limits chan
     6 => job.back.metal = :steel
     7 => job.limits.least_height = 900
     8 => job.limits.clearance = 290
+    9 => job.back.areas[1].ends = if job.back.areas[1].ends == :round { :square } else { :round }
     else => job.limits.cut_width = 140
   }
 

@@ -25,11 +25,17 @@ pub table AreaKind | label: Str {
   marking          | "Marking"
 }
 
-// A bar has round ends, and a curved one runs parallel to the rim.
+// A curved bar runs parallel to the rim.
 pub table Shape | label: Str {
   round         | "Round"
   straight      | "Straight bar"
   curved        | "Curved bar"
+}
+
+// A curved bar's square ends lie along radii of the back.
+pub table Ends | label: Str {
+  square       | "Square"
+  round        | "Round"
 }
 
 pub data Area {
@@ -38,8 +44,9 @@ pub data Area {
   centre: Place,
   width: AreaSize,  // This is the diameter of a round area.
   shape: Shape = :round,
-  length: AreaSize = 9000,  // A bar's length includes its ends.
+  length: AreaSize = 9000,  // A bar is measured along its middle, and that includes its ends.
   tilt: Tilt = 0,           // This turns a straight bar clockwise, in degrees.
+  ends: Ends = :round,      // A bar that was saved without this has round ends.
 }
 
 pub data Back is Json {

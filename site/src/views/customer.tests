@@ -1,5 +1,5 @@
 import test_tabs { BrowserTab, css, open_tab, wait }
-import ../helpers { approve_as, enter }
+import ../helpers { approve_as, enter, open_earlier_job }
 
 with test_tabs
 
@@ -49,6 +49,13 @@ test "a change voids the approval, and undoing the change restores it" {
   expect not is_approved(tab) and tab.has_text(css(".lapsed"), "changed since Tom approved it")
   tab.click("Undo")
   expect is_approved(tab)
+}
+
+test "an approval from before bars had a choice of ends still stands, with the same code" {
+  tab = open_earlier_job()
+  tab.click("Customer’s proof")
+  expect tab.has_text(css(".approved"), "Approved by Ann Lee")
+  expect tab.texts(css(".facts")) == ["Capitals 1.60 mm tall · Proof 84B8-3C9B"]
 }
 
 test "the tick is cleared if another tab changes the words" {
