@@ -34,7 +34,12 @@ test "a curved bar follows the rim" {
   expect not is_covered(curved, at(4794.0, -7750.0))
 }
 
-test "the capsules cover the whole edge of any area" (area: Area, along: u8, around: u8) {
+test "the whole edge of any round area or round-ended bar is covered" (
+  drawn: Area,
+  along: u8,
+  around: u8,
+) {
+  area = Area { ..drawn, ends: :round }
   centre = Vector.of(area.centre)
   offset = F64(max(area.length - area.width, 0)) * (F64(along) / 255.0 - 0.5)
   tilt = F64(area.tilt).to_radians()
@@ -46,6 +51,32 @@ test "the capsules cover the whole edge of any area" (area: Area, along: u8, aro
   }
 
   expect is_covered(area, on_spine.plus(Vector.toward(F64(around) * 1.42, F64(area.width) / 2.0)))
+}
+
+// A point of a square-ended bar. Each share goes from -0.5 at one edge to 0.5 at the other.
+fn point_in(area: Area, share_along: F64, share_across: F64) -> Vector {
+  centre = Vector.of(area.centre)
+  (along, across) = (share_along * F64(area.length), share_across * F64(area.width))
+  if area.shape == :straight {
+    way = Vector.toward(F64(90 + area.tilt))
+    return centre.plus(way.times(along)).plus(way.turned_right().times(across))
+  }
+
+  turn = (along / max(centre.length(), 1.0)).to_degrees()
+  Vector.toward(centre.bearing() + turn, max(centre.length() + across, 0.0))
+}
+
+test "all of any square-ended bar is covered, corners included" (
+  drawn: Area,
+  along: u8,
+  across: u8,
+) {
+  area = Area { ..drawn, shape: each(Shape.straight, Shape.curved), ends: :square }
+  for share_along in [-0.5, F64(along) / 255.0 - 0.5, 0.5] {
+    for share_across in [-0.5, F64(across) / 255.0 - 0.5, 0.5] {
+      expect is_covered(area, point_in(area, share_along, share_across))
+    }
+  }
 }
 
 test "areas are numbered only where there are several of a kind" {

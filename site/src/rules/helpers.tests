@@ -1,6 +1,6 @@
 // Jobs and plain measurements that the tests of several rules share.
 import random { Rng }
-import ./back { Area, Back, Shape }
+import ./back { Area, Back, Ends, Shape }
 import ./geometry { Point }
 import ./guide { Arc, Course, Guide }
 import ./job { Job, Style }
@@ -50,6 +50,7 @@ fn any_area(edit rng: Rng, id: Int, radius: Int) -> Area {
     shape: Shape.all[rng.below(3)],
     length: setting(edit rng, 500, 2 * radius),
     tilt: rng.below(181) - 90,
+    ends: Ends.all[id % 2],
   }
 }
 
@@ -111,6 +112,8 @@ pub fn any_job(edit rng: Rng, most_words: Int = 6, most_guides: Int = 8) -> Job 
 
 // How far a point is outside an area as it's marked. This doesn't use the area's capsules.
 pub fn distance_from(area: Area, point: Vector) -> F64 {
+  if area.ends == :square and area.shape == :straight { return distance_from_plate(area, point) }
+  if area.ends == :square and area.shape == :curved { return distance_from_band(area, point) }
   centre = Vector.of(area.centre)
   half = F64(max(area.length - area.width, 0)) / 2.0
   nearest = match area.shape {
@@ -128,4 +131,22 @@ pub fn distance_from(area: Area, point: Vector) -> F64 {
   }
 
   point.minus(nearest).length() - F64(area.width) / 2.0
+}
+
+fn distance_from_plate(area: Area, point: Vector) -> F64 {
+  (offset, tilt) = (point.minus(Vector.of(area.centre)), F64(area.tilt).to_radians())
+  along = (offset.x * tilt.cos() - offset.y * tilt.sin()).abs() - F64(area.length) / 2.0
+  across = (offset.x * tilt.sin() + offset.y * tilt.cos()).abs() - F64(area.width) / 2.0
+  if along > 0.0 and across > 0.0 { along.hypot(across) } else { max(along, across) }
+}
+
+// The band lies between two circles and two radii of the back.
+fn distance_from_band(area: Area, point: Vector) -> F64 {
+  (centre, half) = (Vector.of(area.centre), F64(area.width) / 2.0)
+  (inner, outer) = (max(centre.length() - half, 0.0), centre.length() + half)
+  turn = point.dot(centre.turned_right()).atan2(point.dot(centre)).abs()
+  past_end = turn - F64(area.length) / 2.0 / max(centre.length(), 1.0)
+  if past_end <= 0.0 { return max(point.length() - outer, inner - point.length()) }
+  along = point.length() * past_end.cos()
+  (along - along.clamp(inner, outer)).hypot(point.length() * past_end.sin())
 }

@@ -1,5 +1,5 @@
 import random { Rng }
-import ./back { Area, Back, Shape }
+import ./back { Area, Back, Ends, Shape }
 import ./geometry { Point }
 import ./guide { Arc, Course, Guide }
 import ./helpers { any_job, proposals_for, traced }
@@ -140,7 +140,8 @@ fn random_point(edit rng: Rng) -> Point {
 fn random_area(edit rng: Rng, id: Int) -> Area {
   (width, length) = (500 + rng.below(4000), 500 + rng.below(15_000))
   (shape, tilt) = (Shape.all[rng.below(3)], rng.below(181) - 90)
-  Area { id, kind: :marking, centre: random_point(edit rng), width, shape, length, tilt }
+  (centre, ends) = (random_point(edit rng), Ends.all[id % 2])
+  Area { id, kind: :marking, centre, width, shape, length, tilt, ends }
 }
 
 fn random_guide(edit rng: Rng, id: Int) -> Guide {
