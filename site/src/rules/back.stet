@@ -1,8 +1,8 @@
 // A watch back and the areas on it that must be left alone. Lengths are in micrometres.
 import json { Json }
 import math { tau }
-import ./geometry { Capsule, Point, Segment }
-import ./vector { Vector, whole }
+import ./geometry { Patch, Point, Quad, Segment }
+import ./vector { Span, Vector, whole }
 
 pub type Diameter = Int where 15_000 <= it <= 60_000
 pub type RimWidth = Int where 0 <= it <= 5000
@@ -59,7 +59,7 @@ pub data Back is Json {
 // The radius of the flat part, inside the rim.
 pub fn Back.face_radius(self) -> Int { @diameter / 2 - @rim }
 
-pub fn Back.capsules(self) -> List<Capsule> { @areas.flat_map(area => area.capsules()) }
+pub fn Back.patches(self) -> List<Patch> { @areas.flat_map(area => area.patches()) }
 
 // Areas of one kind are numbered if there are several, as in "Screw 3".
 pub fn Back.name_of(self, area: Area) -> Text {
@@ -68,44 +68,80 @@ pub fn Back.name_of(self, area: Area) -> Text {
   "{area.kind.label} {alike.count(other => other.id <= area.id)}"
 }
 
-// A curved bar is followed in straight steps of at most this many degrees.
-const curve_step = 5.0
+pub fn Area.has_corners(self) -> Bool { @shape != :round and @ends == :square }
+
+// How much of a bar's length lies beyond its spine, in its two ends together.
+pub fn Area.overhang(self) -> Int {
+  if @has_corners() { 0 } else { @width }
+}
+
+// A curved bar's spine is followed in straight steps of at most this many degrees, and so are the
+// edges of one that has corners.
+const spine_step = 5.0
+const edge_step = 2.0
+
+// The bearings at which a curve of this length bends, from one end to the other.
+fn Area.bearings(self, length: F64, step: F64) -> List<F64> {
+  centre = Vector.of(@centre)
+  sweep = min(length / max(centre.length(), 1.0), tau).to_degrees()
+  steps = max(whole((sweep / step).ceil()), 1)
+  first = centre.bearing() - sweep / 2.0
+  List.filled_by(steps + 1, i => first + sweep * F64(i) / F64(steps))
+}
 
 // Points along the middle of an area, from one end to the other. There are at least two.
 pub fn Area.spine(self) -> List<Vector> {
   centre = Vector.of(@centre)
-  length = F64(max(@length - @width, 0))
+  length = F64(max(@length - @overhang(), 0))
   match @shape {
     :round => [centre, centre]
     :straight => {
       half = Vector.toward(F64(90 + @tilt), length / 2.0)
       [centre.minus(half), centre.plus(half)]
     }
-    :curved => {
-      radius = centre.length()
-      sweep = min(length / max(radius, 1.0), tau).to_degrees()
-      steps = max(whole((sweep / curve_step).ceil()), 1)
-      first = centre.bearing() - sweep / 2.0
-      List.filled_by(steps + 1, i => Vector.toward(first + sweep * F64(i) / F64(steps), radius))
-    }
+    :curved => @bearings(length, spine_step).map(bearing => Vector.toward(bearing, centre.length()))
   }
 }
 
-// Capsules that together cover the whole area.
-pub fn Area.capsules(self) -> List<Capsule> {
-  points = @spine().map(point => point.rounded())
-  radius = @width.ceil_div(2) + @spine_error()
-  List.filled_by(points.size - 1, i => {
-    Capsule { spine: Segment { from: points[i], to: points[i + 1] }, radius }
+// Lines across a bar that has corners, from one end to the other. There are at least two.
+fn Area.ribs(self) -> List<Span> {
+  half = F64(@width) / 2.0
+  if @shape == :straight {
+    across = Vector.toward(F64(@tilt), half)
+    return @spine().map(point => Span { from: point.minus(across), to: point.plus(across) })
+  }
+
+  radius = Vector.of(@centre).length()
+  (inner, outer) = (max(radius - half, 0.0), radius + half)
+  @bearings(F64(@length), edge_step).map(bearing => {
+    Span { from: Vector.toward(bearing, inner), to: Vector.toward(bearing, outer) }
   })
 }
 
-// How far the rounded spine can be from the true one.
-fn Area.spine_error(self) -> Int {
+// Patches that together cover the whole area.
+pub fn Area.patches(self) -> List<Patch> {
+  if @has_corners() {
+    ribs = @ribs().map(rib => rib.rounded())
+    radius = @error(edge_step, Vector.of(@centre).length() + F64(@width) / 2.0)
+    return List.filled_by(ribs.size - 1, i => {
+      Patch { core: Quad { first: ribs[i], second: ribs[i + 1] }, radius }
+    })
+  }
+
+  points = @spine().map(point => point.rounded())
+  radius = @width.ceil_div(2) + @error(spine_step, Vector.of(@centre).length())
+  List.filled_by(points.size - 1, i => {
+    piece = Segment { from: points[i], to: points[i + 1] }
+    Patch { core: Quad { first: piece, second: piece }, radius }
+  })
+}
+
+// How far a line of the area can be from the true one, once it's rounded. If it's curved, it has
+// this radius and is followed in these steps.
+fn Area.error(self, step: F64, radius: F64) -> Int {
   match @shape {
     :round => 0
     :straight => 1
-    :curved =>
-      2 + whole(Vector.of(@centre).length() * (1.0 - (curve_step / 2.0).to_radians().cos()))
+    :curved => 2 + whole(radius * (1.0 - (step / 2.0).to_radians().cos()))
   }
 }

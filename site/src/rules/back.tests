@@ -1,9 +1,8 @@
-import ./vector { Span }
+import ./vector { Polygon }
 
 fn is_covered(area: Area, point: Vector) -> Bool {
-  area.capsules().any(capsule => {
-    Span.of(capsule.spine).way_to(point).length() <= F64(capsule.radius) + 0.001
-  })
+  area.patches()
+    .any(patch => Polygon.of(patch.core).distance_to(point) <= F64(patch.radius) + 0.001)
 }
 
 fn at(x: F64, y: F64) -> Vector { Vector { x, y } }

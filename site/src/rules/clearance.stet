@@ -1,7 +1,7 @@
-import ./frame { Frame, framed_apart }
-import ./geometry { Direction, Segment, are_apart, unit }
+import ./frame { Frame, framed_apart, framed_from_quad }
+import ./geometry { Direction, Quad, Segment, are_apart, avoids, unit }
 import ./letter { Letter }
-import ./vector { Span, Vector }
+import ./vector { Polygon, Span, Vector }
 
 const axes = [
   Direction { x: unit, y: 0 },
@@ -24,22 +24,34 @@ fn keep_apart(a: Segment, b: Segment, gap: Size) -> Bool {
   direction.separates(a, b, gap)
 }
 
-pub fn keep_letter_from(letter: Letter, spine: Segment, gap: Size) -> Bool {
+// The same, for a segment and a quad.
+fn keep_from(cut: Segment, quad: Quad, gap: Size) -> Bool {
+  claim if result { avoids(cut, quad, gap) }
+
+  for axis in axes {
+    if axis.separates_from_quad(cut, quad, gap) { return true }
+  }
+
+  direction = Polygon.of(quad).way_to_span(Span.of(cut)).direction() else return false
+  direction.separates_from_quad(cut, quad, gap)
+}
+
+pub fn keep_letter_from(letter: Letter, quad: Quad, gap: Size) -> Bool {
   claim if result {
-    every cut in letter.cuts() { are_apart(cut, spine, gap) }
+    every cut in letter.cuts() { avoids(cut, quad, gap) }
   }
 
   // Most letters are nowhere near most screws, and their frames settle those quickly.
   frame = letter.frame else return true
-  if frame.is_clear_of(Frame.of(spine), gap) {
-    prove every cut in letter.cuts() { are_apart(cut, spine, gap) } by {
-      framed_apart(frame, cut, Frame.of(spine), spine, gap)
+  if frame.is_clear_of(Frame.of(quad), gap) {
+    prove every cut in letter.cuts() { avoids(cut, quad, gap) } by {
+      framed_from_quad(frame, cut, quad, gap)
     }
 
     return true
   }
 
-  letter.cuts().all(cut => keep_apart(cut, spine, gap))
+  letter.cuts().all(cut => keep_from(cut, quad, gap))
 }
 
 // Every point of one letter's cuts is more than `gap` from every point of the other's.

@@ -36,3 +36,15 @@ test "a stroke is within the rim only if both of its ends are" {
   expect not segment(3000, 4001, 0, 0).is_within(5000)
   expect not segment(0, 0, 3000, 4001).is_within(5000)
 }
+
+test "only strokes that come close to a quad, or lie in it, are refused" (ends: [i16; 4]) {
+  quad = Quad {
+    first: segment(-9000, -4000, -6000, 7000),
+    second: segment(8000, -9000, 9000, 5000),
+  }
+
+  cut = segment(ends[0], ends[1], ends[2], ends[3])
+  distance = Polygon.of(quad).way_to_span(Span.of(cut)).length().to_int_clamped(0, 100_000)
+  if distance >= 2 { expect keep_from(cut, quad, distance - 2) }
+  expect not keep_from(cut, quad, distance + 1)
+}

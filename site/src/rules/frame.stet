@@ -1,5 +1,5 @@
 // The smallest upright box round some points. Lengths are in micrometres.
-import ./geometry { Direction, Point, Segment, are_apart, unit }
+import ./geometry { Direction, Point, Quad, Segment, are_apart, avoids, unit }
 
 pub data Frame { left: Int, right: Int, bottom: Int, top: Int }
 
@@ -35,13 +35,13 @@ pub fn Frame.round(points: [Point]) -> Frame? {
   frame
 }
 
-pub fn Frame.of(segment: Segment) -> Frame {
-  (from, to) = (segment.from, segment.to)
+pub fn Frame.of(quad: Quad) -> Frame {
+  (a, b, c, d) = (quad.first.from, quad.first.to, quad.second.from, quad.second.to)
   Frame {
-    left: min(from.x, to.x),
-    right: max(from.x, to.x),
-    bottom: min(from.y, to.y),
-    top: max(from.y, to.y),
+    left: min(min(a.x, b.x), min(c.x, d.x)),
+    right: max(max(a.x, b.x), max(c.x, d.x)),
+    bottom: min(min(a.y, b.y), min(c.y, d.y)),
+    top: max(max(a.y, b.y), max(c.y, d.y)),
   }
 }
 
@@ -63,4 +63,15 @@ pub proof fn framed_apart(frame: Frame, a: Segment, other: Frame, b: Segment, ga
   geometry.separation(Direction { x: -unit, y: 0 }, a, b, gap)
   geometry.separation(Direction { x: 0, y: unit }, a, b, gap)
   geometry.separation(Direction { x: 0, y: -unit }, a, b, gap)
+}
+
+// That goes for the frame of a quad too.
+pub proof fn framed_from_quad(frame: Frame, cut: Segment, quad: Quad, gap: Size) {
+  require frame.is_clear_of(Frame.of(quad), gap), holds(frame, cut.from), holds(frame, cut.to)
+  claim avoids(cut, quad, gap)
+
+  geometry.quad_separation(Direction { x: unit, y: 0 }, cut, quad, gap)
+  geometry.quad_separation(Direction { x: -unit, y: 0 }, cut, quad, gap)
+  geometry.quad_separation(Direction { x: 0, y: unit }, cut, quad, gap)
+  geometry.quad_separation(Direction { x: 0, y: -unit }, cut, quad, gap)
 }

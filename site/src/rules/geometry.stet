@@ -5,8 +5,12 @@ import json { Json }
 pub data Point is Json { x: Int, y: Int }
 pub data Segment { from: Point, to: Point }
 
-// All the points within `radius` of a segment. It's a disc if the segment has no length.
-pub data Capsule { spine: Segment, radius: Int }
+// Two segments that run the same way, and all that lies between them. If they're the same segment,
+// it has no more than that.
+pub data Quad { first: Segment, second: Segment }
+
+// All the points within `radius` of a core. Round a single point, that's a disc.
+pub data Patch { core: Quad, radius: Int }
 
 // The length of a Direction, which is large so that whole numbers can point almost any way.
 pub const unit = 1_000_000
@@ -39,6 +43,37 @@ pub spec fn are_apart(a: Segment, b: Segment, gap: Int) -> Bool {
   }
 }
 
+// Every point of a segment is more than `gap` from every point of a quad, inside it or on its edge.
+// Each of those is a mean of the four corners, with weights that add up to `steps`.
+pub spec fn avoids(cut: Segment, quad: Quad, gap: Int) -> Bool {
+  every steps: Int, i: Int, weights: Weights {
+    if steps > 0 and 0 <= i <= steps and add_up_to(weights, steps) {
+      squared(x_at(cut, i, steps) - x_in(quad, weights), y_at(cut, i, steps) - y_in(quad, weights))
+        > squared(gap * steps, 0)
+    }
+  }
+}
+
+spec data Weights { a: Int, b: Int, c: Int, d: Int }
+
+spec fn add_up_to(w: Weights, steps: Int) -> Bool {
+  w.a >= 0 and w.b >= 0 and w.c >= 0 and w.d >= 0 and w.a + w.b + w.c + w.d == steps
+}
+
+spec fn x_in(quad: Quad, w: Weights) -> Int {
+  quad.first.from.x * w.a
+    + quad.first.to.x * w.b
+    + quad.second.from.x * w.c
+    + quad.second.to.x * w.d
+}
+
+spec fn y_in(quad: Quad, w: Weights) -> Int {
+  quad.first.from.y * w.a
+    + quad.first.to.y * w.b
+    + quad.second.from.y * w.c
+    + quad.second.to.y * w.d
+}
+
 // Every point of the segment is within `radius` of the origin.
 pub spec fn is_inside(segment: Segment, radius: Int) -> Bool {
   every steps: Int, i: Int {
@@ -55,6 +90,14 @@ pub fn Direction.separates(self, a: Segment, b: Segment, gap: Size) -> Bool {
 
   proof separation(self, a, b, gap)
   min(@along(a.from), @along(a.to)) - max(@along(b.from), @along(b.to)) > gap * unit
+}
+
+// The same, for a segment and all of a quad.
+pub fn Direction.separates_from_quad(self, cut: Segment, quad: Quad, gap: Size) -> Bool {
+  claim if result { avoids(cut, quad, gap) }
+
+  proof quad_separation(self, cut, quad, gap)
+  @separates(cut, quad.first, gap) and @separates(cut, quad.second, gap)
 }
 
 // The same, for all of one list of segments and all of another.
@@ -132,6 +175,51 @@ pub proof fn separation(direction: Direction, a: Segment, b: Segment, gap: Size)
       direction,
       x_at(a, i, steps) - x_at(b, j, steps),
       y_at(a, i, steps) - y_at(b, j, steps),
+      gap * steps,
+    )
+  }
+}
+
+// No point of a quad has its shadow beyond those of all four corners.
+proof fn behind_corners(direction: Direction, quad: Quad, weights: Weights, steps: Int, far: Int) {
+  require add_up_to(weights, steps)
+  require far_end(direction, quad.first) <= far, far_end(direction, quad.second) <= far
+  claim shadow(direction, x_in(quad, weights), y_in(quad, weights)) <= far * steps
+
+  spec a = shadow(direction, quad.first.from.x, quad.first.from.y)
+  spec b = shadow(direction, quad.first.to.x, quad.first.to.y)
+  spec c = shadow(direction, quad.second.from.x, quad.second.from.y)
+  spec d = shadow(direction, quad.second.to.x, quad.second.to.y)
+  prove shadow(direction, x_in(quad, weights), y_in(quad, weights))
+    == a * weights.a + b * weights.b + c * weights.c + d * weights.d
+}
+
+spec fn far_end(direction: Direction, segment: Segment) -> Int {
+  max(
+    shadow(direction, segment.from.x, segment.from.y),
+    shadow(direction, segment.to.x, segment.to.y),
+  )
+}
+
+// So a gap between the shadows keeps a segment from all of a quad too.
+pub proof fn quad_separation(direction: Direction, cut: Segment, quad: Quad, gap: Size) {
+  spec near = min(shadow(direction, cut.from.x, cut.from.y), shadow(direction, cut.to.x, cut.to.y))
+  spec far = max(far_end(direction, quad.first), far_end(direction, quad.second))
+  claim if near - far > gap * unit { avoids(cut, quad, gap) }
+
+  if near - far <= gap * unit { return }
+  prove every steps: Int, i: Int, weights: Weights {
+    if steps > 0 and 0 <= i <= steps and add_up_to(weights, steps) {
+      squared(x_at(cut, i, steps) - x_in(quad, weights), y_at(cut, i, steps) - y_in(quad, weights))
+        > squared(gap * steps, 0)
+    }
+  } by {
+    between_ends(direction, cut, i, steps)
+    behind_corners(direction, quad, weights, steps, far)
+    longer_than_shadow(
+      direction,
+      x_at(cut, i, steps) - x_in(quad, weights),
+      y_at(cut, i, steps) - y_in(quad, weights),
       gap * steps,
     )
   }

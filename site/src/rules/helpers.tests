@@ -110,7 +110,7 @@ pub fn any_job(edit rng: Rng, most_words: Int = 6, most_guides: Int = 8) -> Job 
   job
 }
 
-// How far a point is outside an area as it's marked. This doesn't use the area's capsules.
+// How far a point is outside an area as it's marked. This doesn't use the area's patches.
 pub fn distance_from(area: Area, point: Vector) -> F64 {
   if area.ends == :square and area.shape == :straight { return distance_from_plate(area, point) }
   if area.ends == :square and area.shape == :curved { return distance_from_band(area, point) }

@@ -5,7 +5,7 @@ import ./back { Area, Back }
 import ./proof { Proof, Run }
 import ./track { Stretch, Track }
 import ./units { degrees, in_mm }
-import ./vector { Span, Vector }
+import ./vector { Polygon, Span, Vector }
 
 // Each row has its figures as they're printed, in millimetres and degrees.
 pub data RunRow {
@@ -94,10 +94,11 @@ fn gap_to_rim(cuts: [Span], back: Back) -> F64 {
 
 fn gap_to_area(cuts: [Span], area: Area) -> F64 {
   var gap = F64.infinity()
-  for capsule in area.capsules() {
-    spine = Span.of(capsule.spine)
+  for patch in area.patches() {
+    (core, radius) = (Polygon.of(patch.core), F64(patch.radius))
     for cut in cuts {
-      gap = min(gap, cut.way_to_span(spine).length() - F64(capsule.radius))
+      if core.is_further_than(gap + radius + cut.to.minus(cut.from).length(), cut.from) { continue }
+      gap = min(gap, core.way_to_span(cut).length() - radius)
     }
   }
 

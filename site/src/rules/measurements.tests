@@ -20,13 +20,15 @@ fn gaps_from(points: [Vector], back: Back) -> List<(Text, F64)> {
   gaps
 }
 
-// A curved bar is measured in straight steps, which can understate a gap by up to 0.06 mm.
+// A curved bar is measured in straight steps, which can understate a gap by up to 0.06 mm. With
+// square ends the steps are finer.
 fn expect_nearest(row: RunRow, points: [Vector], proof: Proof) {
   gaps = gaps_from(points, proof.back)
   least = gaps.map(gap => gap.1).min() else panic("there's a rim")
   named = gaps.first_where(gap => row.nearest.starts_with("{gap.0},")) else panic("it has a name")
   shown = figure(row.nearest) + F64(proof.limits.cut_width) / 2000.0
-  expect named.1 - 0.07 < shown < least + 0.006
+  is_square = proof.back.areas.any(it => it.has_corners() and proof.back.name_of(it) == named.0)
+  expect named.1 - (if is_square { 0.02 } else { 0.07 }) < shown < least + 0.006
 }
 
 fn expect_place(row: RunRow, run: Run, points: [Vector]) {

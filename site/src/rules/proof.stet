@@ -4,7 +4,7 @@ import json { Json }
 import ./alphabet { is_letter_or_digit }
 import ./back { Back }
 import ./clearance { are_letters_apart, keep_letter_from, keep_letters_apart }
-import ./geometry { Segment, are_apart, is_inside }
+import ./geometry { Segment, avoids, is_inside }
 import ./guide { Guide }
 import ./letter { Letter, stands }
 import ./reading { is_in_order, is_plainly_misread, misread }
@@ -126,7 +126,7 @@ spec fn are_runs_apart(first: Run, second: Run, limits: Limits) -> Bool {
 
 spec fn stays_clear(cut: Segment, back: Back, margin: Int) -> Bool {
   is_inside(cut, back.face_radius() - margin)
-    and every capsule in back.capsules() { are_apart(cut, capsule.spine, capsule.radius + margin) }
+    and every patch in back.patches() { avoids(cut, patch.core, patch.radius + margin) }
 }
 
 pub fn Proof.check(dedication: Str, back: Back, limits: Limits, take runs: List<Run>) -> Proof {
@@ -180,11 +180,11 @@ fn is_clear(run: Run, back: Back, margin: Int) -> Bool {
     }
   }
 
-  capsules = back.capsules()
+  patches = back.patches()
   radius = back.face_radius() - margin
   run.letters.all(letter => {
     letter.cuts().all(cut => cut.is_within(radius))
-      and capsules.all(capsule => keep_letter_from(letter, capsule.spine, capsule.radius + margin))
+      and patches.all(patch => keep_letter_from(letter, patch.core, patch.radius + margin))
   })
 }
 

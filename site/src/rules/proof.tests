@@ -76,6 +76,18 @@ test "the clearance is kept from the edge of the cut to the edge of the screw" {
   expect flaw("I", [run("I")], back: with_screw_at(1375, 700)) == Flaw.too_close
 }
 
+fn with_plate_at(x: Int, y: Int) -> Back {
+  plate = Area { id: 1, kind: :serial, centre: Point { x, y }, width: 6000, length: 8000 }
+  Back { ..plain, areas: [Area { ..plate, shape: :straight, ends: :square }] }
+}
+
+test "the clearance is kept from a square corner, and nothing passes by lying wholly inside" {
+  // The corner is 0.3 mm left of the I's foot and 0.23 below it, which makes 0.378.
+  expect flaw("I", [run("I")], back: with_plate_at(-4300, -3230)) is none
+  expect flaw("I", [run("I")], back: with_plate_at(-4300, -3225)) == Flaw.too_close
+  expect flaw("I", [run("I")], back: with_plate_at(0, 700)) == Flaw.too_close
+}
+
 test "the rim is protected" {
   expect flaw("II", [run("II", step: 13_500.0)]) is none
   expect flaw("II", [run("II", step: 13_600.0)]) == Flaw.too_close

@@ -4,7 +4,7 @@ import ./back { Back }
 import ./guide { Guide, in_reading_order }
 import ./proof { Limits }
 import ./track { Stretch, Track }
-import ./vector { Span, Vector, whole }
+import ./vector { Polygon, Span, Vector, whole }
 
 const longest_step = 100.0
 const reach_step = 20.0
@@ -24,8 +24,8 @@ pub type Room {
   by_reach: List<List<Stretch>>,
 }
 
-// A protected capsule, with its margin added.
-data Obstacle { spine: Span, radius: F64 }
+// A protected patch, with its margin added.
+data Obstacle { core: Polygon, radius: F64 }
 
 data Surroundings { face_radius: F64, obstacles: List<Obstacle>, letter_gap: F64, line_gap: F64 }
 
@@ -34,8 +34,8 @@ pub fn survey(back: Back, guides: [Guide], limits: Limits) -> List<Room> {
   margin = F64(limits.margin()) + slack
   surroundings = Surroundings {
     face_radius: F64(back.face_radius()) - margin,
-    obstacles: back.capsules().map(capsule => {
-      Obstacle { spine: Span.of(capsule.spine), radius: F64(capsule.radius) + margin }
+    obstacles: back.patches().map(patch => {
+      Obstacle { core: Polygon.of(patch.core), radius: F64(patch.radius) + margin }
     }),
     letter_gap: F64(limits.letter_gap()),
     line_gap: F64(limits.clearance + limits.cut_width) + longest_step,
@@ -102,7 +102,8 @@ fn reach_to_rim(point: Vector, up: Vector, radius: F64) -> F64 {
 
 // As much of `reach` as keeps clear of this obstacle, found by halving.
 fn Obstacle.shorten(self, reach: F64, point: Vector, up: Vector) -> F64 {
-  distance = @spine.way_to(point).length() - @radius
+  if @core.is_further_than(reach + @radius, point) { return reach }
+  distance = @core.distance_to(point) - @radius
   if distance >= reach { return reach }
   if distance <= 0.0 { return 0.0 }
   if @is_missed(reach, point, up) { return reach }
@@ -117,5 +118,5 @@ fn Obstacle.shorten(self, reach: F64, point: Vector, up: Vector) -> F64 {
 
 fn Obstacle.is_missed(self, reach: F64, point: Vector, up: Vector) -> Bool {
   across = Span { from: point.minus(up.times(reach)), to: point.plus(up.times(reach)) }
-  @spine.way_to_span(across).length() > @radius
+  @core.way_to_span(across).length() > @radius
 }

@@ -1,5 +1,5 @@
 // Geometry in floats, for the code that searches and draws. Its units and axes are geometry.stet's.
-import ./geometry { Direction, Point, Segment, unit }
+import ./geometry { Direction, Point, Quad, Segment, unit }
 
 pub data Vector { x: F64, y: F64 }
 
@@ -35,6 +35,8 @@ pub fn Span.of(segment: Segment) -> Span {
   Span { from: Vector.of(segment.from), to: Vector.of(segment.to) }
 }
 
+pub fn Span.rounded(self) -> Segment { Segment { from: @from.rounded(), to: @to.rounded() } }
+
 // The shortest way from this span to a point.
 pub fn Span.way_to(self, point: Vector) -> Vector {
   along = @to.minus(@from)
@@ -54,6 +56,53 @@ pub fn Span.way_to_span(self, other: Span) -> Vector {
 fn Span.is_straddled_by(self, other: Span) -> Bool {
   across = @to.minus(@from).turned_right()
   across.dot(other.from.minus(@from)) * across.dot(other.to.minus(@from)) < 0.0
+}
+
+// A quad in floats. All of it is within `radius` of `middle`.
+pub type Polygon { sides: List<Span>, middle: Vector, radius: F64 }
+
+pub fn Polygon.of(quad: Quad) -> Polygon {
+  (first, second) = (Span.of(quad.first), Span.of(quad.second))
+  var sides: List<Span> = [first]
+  if second != first {
+    sides.push(Span { from: first.to, to: second.to })
+    sides.push(Span { from: second.to, to: second.from })
+    sides.push(Span { from: second.from, to: first.from })
+  }
+
+  middle = first.from.plus(second.to).times(0.5)
+  radius = sides.map(side => side.to.minus(middle).length()).max() else panic("it has a side")
+  Polygon { sides, middle, radius }
+}
+
+// A quick way to pass over what's far off. It may be false even so.
+pub fn Polygon.is_further_than(self, distance: F64, point: Vector) -> Bool {
+  point.minus(@middle).length() - @radius > distance
+}
+
+pub fn Polygon.distance_to(self, point: Vector) -> F64 {
+  if @surrounds(point) { return 0.0 }
+  var least = F64.infinity()
+  for side in @sides { least = min(least, side.way_to(point).length()) }
+  least
+}
+
+// The shortest way from this polygon to a span, which has no length if any of the span is in it.
+pub fn Polygon.way_to_span(self, span: Span) -> Vector {
+  if @surrounds(span.from) { return Vector { x: 0.0, y: 0.0 } }
+  var way = @sides[0].way_to_span(span)
+  for side in @sides[1..] { way = shorter(way, side.way_to_span(span)) }
+  way
+}
+
+// From a point inside, the way out to the right crosses an odd number of sides.
+fn Polygon.surrounds(self, point: Vector) -> Bool {
+  @sides.size > 1 and @sides.count(side => side.passes_right_of(point)) % 2 == 1
+}
+
+fn Span.passes_right_of(self, point: Vector) -> Bool {
+  (@from.y > point.y) != (@to.y > point.y)
+    and @from.x + (@to.x - @from.x) * (point.y - @from.y) / (@to.y - @from.y) > point.x
 }
 
 fn shorter(a: Vector, b: Vector) -> Vector {
