@@ -104,18 +104,26 @@ pub fn Area.spine(self) -> List<Vector> {
 }
 
 // Lines across a bar that has corners, from one end to the other. There are at least two.
-fn Area.ribs(self) -> List<Span> {
-  half = F64(@width) / 2.0
+fn Area.ribs(self, inset: F64 = 0.0) -> List<Span> {
+  (centre, half) = (Vector.of(@centre), F64(@width) / 2.0 - inset)
+  length = F64(@length) - 2.0 * inset
   if @shape == :straight {
-    across = Vector.toward(F64(@tilt), half)
-    return @spine().map(point => Span { from: point.minus(across), to: point.plus(across) })
+    (along, across) =
+      (Vector.toward(F64(90 + @tilt), length / 2.0), Vector.toward(F64(@tilt), half))
+    ends = [centre.minus(along), centre.plus(along)]
+    return ends.map(end => Span { from: end.minus(across), to: end.plus(across) })
   }
 
-  radius = Vector.of(@centre).length()
-  (inner, outer) = (max(radius - half, 0.0), radius + half)
-  @bearings(F64(@length), edge_step).map(bearing => {
+  (inner, outer) = (max(centre.length() - half, 0.0), centre.length() + half)
+  @bearings(length, edge_step).map(bearing => {
     Span { from: Vector.toward(bearing, inner), to: Vector.toward(bearing, outer) }
   })
+}
+
+// The way round a bar that has corners, this far inside its edge.
+pub fn Area.outline(self, inset: F64 = 0.0) -> List<Vector> {
+  ribs = @ribs(inset: inset)
+  ribs.map(rib => rib.to) + ribs.reversed().map(rib => rib.from)
 }
 
 // Patches that together cover the whole area.

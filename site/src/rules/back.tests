@@ -1,3 +1,4 @@
+import ./helpers { distance_from }
 import ./vector { Polygon }
 
 fn is_covered(area: Area, point: Vector) -> Bool {
@@ -75,6 +76,18 @@ test "all of any square-ended bar is covered, corners included" (
     for share_across in [-0.5, F64(across) / 255.0 - 0.5, 0.5] {
       expect is_covered(area, point_in(area, share_along, share_across))
     }
+  }
+}
+
+test "the outline of any square-ended bar goes along its edge, through its corners" (drawn: Area) {
+  area = Area { ..drawn, shape: each(Shape.straight, Shape.curved), ends: :square }
+  outline = area.outline()
+  for point in outline { expect distance_from(area, point).abs() < 0.001 }
+
+  // A curved bar that goes all the way round has no corners.
+  if area.shape == :curved and F64(area.length) > tau * Vector.of(area.centre).length() { return }
+  for (along, across) in [(-0.5, -0.5), (-0.5, 0.5), (0.5, -0.5), (0.5, 0.5)] {
+    expect outline.any(point => point.minus(point_in(area, along, across)).length() < 0.001)
   }
 }
 

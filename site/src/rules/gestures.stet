@@ -70,13 +70,14 @@ fn resize(edit area: Area, handle: Vector) {
   match area.shape {
     :round => area.width = area_size(2.0 * offset.length())
     :straight => {
-      area.length = area_size(2.0 * offset.length() + F64(area.width))
+      area.length = area_size(2.0 * offset.length() + F64(area.overhang()))
       tilt = whole(offset.bearing()).floor_mod(180) - 90
       area.tilt = if tilt.abs() <= 2 { 0 } else { tilt }
     }
     :curved => {
       turn = (handle.bearing() - centre.bearing() + 180.0).floor_mod(360.0) - 180.0
-      area.length = area_size(2.0 * turn.abs().to_radians() * centre.length() + F64(area.width))
+      area.length =
+        area_size(2.0 * turn.abs().to_radians() * centre.length() + F64(area.overhang()))
     }
   }
 }

@@ -1,3 +1,4 @@
+import ./back { Ends }
 import ./geometry { Point }
 import ./templates { Template }
 
@@ -28,8 +29,13 @@ test "a part stops at the edge of the back" {
 }
 
 test "a bar's handle sets its length and its tilt" {
-  job = after_drag(:area(2), :handle, at(4100.0, -7000.0), at(3000.0, -11_000.0))
-  expect job.area(2)?.length == 11_800 and job.area(2)?.tilt == 53
+  // The handle is at the very end of a square bar, and at the middle of a round end.
+  (ends, x, length) = each((Ends.square, 5000.0, 10_000), (Ends.round, 4100.0, 11_800))
+  var job = Template.solid.job()
+  job.back.areas[0].ends = ends
+  expect handle_of(job.back.areas[0]).rounded() == at(x, -7000.0).rounded()
+  drag(edit job, :area(2), :handle, at(x, -7000.0), at(3000.0, -11_000.0))
+  expect job.area(2)?.length == length and job.area(2)?.tilt == 53
 }
 
 test "a handle that's held still changes nothing" {

@@ -21,7 +21,7 @@ pub data RunRow {
 }
 
 pub data LetterRow { place: Text, character: Text, x: Text, y: Text, turn: Text, capitals: Text }
-pub data AreaRow { name: Text, shape: Text, x: Text, y: Text, size: Text }
+pub data AreaRow { name: Text, shape: Text, ends: Text, x: Text, y: Text, size: Text }
 
 pub RunRow is fields.Fields
 pub LetterRow is fields.Fields
@@ -126,7 +126,7 @@ pub fn letter_rows(proof: Proof) -> List<LetterRow> {
 
 pub fn area_rows(back: Back) -> List<AreaRow> {
   back.areas.map(area => {
-    (width, length) = (in_mm(F64(area.width)), in_mm(F64(max(area.length, area.width))))
+    (width, length) = (in_mm(F64(area.width)), in_mm(F64(max(area.length, area.overhang()))))
     size = match area.shape {
       :round => "Ø {width}"
       :straight => "{length} × {width}, turned {area.tilt}°"
@@ -134,6 +134,7 @@ pub fn area_rows(back: Back) -> List<AreaRow> {
     }
 
     (x, y) = (in_mm(F64(area.centre.x)), in_mm(F64(area.centre.y)))
-    AreaRow { name: back.name_of(area), shape: area.shape.label, x, y, size }
+    ends = if area.shape == :round { "–" } else { area.ends.label }
+    AreaRow { name: back.name_of(area), shape: area.shape.label, ends, x, y, size }
   })
 }

@@ -7,6 +7,8 @@ import ./vector { Vector }
 
 pub fn through(points: [Vector]) -> Text { polyline(points.map(point => point.rounded())) }
 
+pub fn round(corners: [Vector]) -> Text { through(corners) + "Z" }
+
 pub fn along(track: Track, stretch: Stretch, lift: F64 = 0.0) -> Text {
   steps = if track.radius() is none { 1 } else { 48 }
   step = stretch.length() / F64(steps)

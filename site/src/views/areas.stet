@@ -1,7 +1,7 @@
 // The list of protected areas, with the measurements of the one that's selected.
 import icons { Icon }
 import ../desk
-import ../rules/back { Area, AreaKind, Shape }
+import ../rules/back { Area, AreaKind, Ends, Shape }
 import ../rules/parts { Part }
 import ./fields { AngleField, LengthField }
 
@@ -68,6 +68,14 @@ view AreaFields(area: Area) {
         "Shape"
         <select value={area.shape} on.change={change(it => it.shape = value)}>
           for shape in Shape.all { <option value={shape.name}>{shape.label}</option> }
+        </select>
+      </label>
+    }
+    if area.shape != :round {
+      <label>
+        "Ends"
+        <select value={area.ends} on.change={change(it => it.ends = value)}>
+          for ends in Ends.all { <option value={ends.name}>{ends.label}</option> }
         </select>
       </label>
     }

@@ -51,8 +51,8 @@ test "the back, its areas and the limits are listed" {
   expect tab.texts(css(".sheet dd"))
     == ["34.00 mm", "1.00 mm", "Steel", "1.00 mm", "0.30 mm", "0.15 mm"]
   expect row(tab, "areas", 1)
-    == "Serial number | Straight bar | 0.00 | -7.00 | 10.00 × 1.80, turned 0°"
-  expect row(tab, "areas", 3) == "Screw 2 | Round | 9.62 | -9.62 | Ø 2.00"
+    == "Serial number | Straight bar | Round | 0.00 | -7.00 | 10.00 × 1.80, turned 0°"
+  expect row(tab, "areas", 3) == "Screw 2 | Round | – | 9.62 | -9.62 | Ø 2.00"
   expect row(tab, "runs", 1).contains("| 2.00 | 1.40 |")
 }
 
@@ -140,10 +140,63 @@ test "each measurement of an area or a guide reaches the sheet" {
   enter(tab, "Radius", "12.5")
   tab.click("Engraver’s sheet")
   expect row(tab, "areas", 1)
-    == "Serial number | Straight bar | 1.00 | -8.00 | 7.00 × 1.50, turned -10°"
+    == "Serial number | Straight bar | Round | 1.00 | -8.00 | 7.00 × 1.50, turned -10°"
   expect row(tab, "areas", 6).starts_with("Marking | Curved bar")
   expect row(tab, "runs", 1).contains("R 11.50")
   expect row(tab, "runs", 3).contains("y -3.00 | x 1.06 | x 2.94")
+}
+
+// A bare back of 36 mm, with a serial number that's 8 by 4 mm at its centre.
+fn open_plate(ends: Str) -> BrowserTab {
+  tab = open_tab("/")
+  tab.click("New job")
+  tab.click("Bare back")
+  enter(tab, "Diameter", "36")
+  tab.click("Guide 1")
+  for (field, entry) in [("Above centre", "3"), ("Length", "32")] { enter(tab, field, entry) }
+  tab.click("Add serial number")
+  tab.type("Shape", "Straight bar")
+  tab.type("Ends", ends)
+  for (field, entry) in [("Above centre", "0"), ("Length", "8"), ("Width", "4")] {
+    enter(tab, field, entry)
+  }
+
+  tab.type("Dedication", "LOVE ALWAYS")
+  tab
+}
+
+test "the sheet names a bar's ends, and measures its gaps to that shape" {
+  // Beside the square end, the A's foot is at x = 4.74, and half a cut comes off the 0.74.
+  (ends, figures) =
+    each(("Round", "2.20 | – | Serial number, 0.60"), ("Square", "2.05 | – | Serial number, 0.66"))
+  tab = open_plate(ends)
+  tab.click("Engraver’s sheet")
+  expect row(tab, "areas", 1)
+    == "Serial number | Straight bar | {ends} | 0.00 | 0.00 | 8.00 × 4.00, turned 0°"
+  expect row(tab, "runs", 2).starts_with("B | ALWAYS") and row(tab, "runs", 2).ends_with(figures)
+}
+
+test "a square bar may be shorter than it's wide, and a round-ended one is then a disc" {
+  (ends, size) = each(("Square", "3.00 × 4.00"), ("Round", "4.00 × 4.00"))
+  tab = open_plate(ends)
+  enter(tab, "Length", "3")
+  tab.click("Engraver’s sheet")
+  expect row(tab, "areas", 1).contains(size)
+}
+
+test "every picture draws a square bar as its rectangle" {
+  rectangle: Text = "M-4000 -2000L4000 -2000L4000 2000L-4000 2000Z"
+  tab = open_plate("Square")
+  expect tab.attribute(css(".area-grip.square"), "d") == rectangle
+  expect tab.attribute(css(".area-grip.square"), "stroke-width") == "600"
+  for (screen, picture) in [
+    ("Layout", "#stage"), ("Layout", ".proposal[aria-label=Even]"), ("Customer’s proof", "figure"),
+    ("Customer’s proof", ".coin"), ("Customer’s proof", ".enlargement"),
+    ("Engraver’s sheet", ".drafting"),
+  ] {
+    tab.click(screen)
+    expect tab.attribute(css("{picture} .square .border"), "d") == rectangle
+  }
 }
 
 test "the drawing has each baseline under its letters" {

@@ -12,6 +12,7 @@
 .tag text { fill: white; font: 600 13px var(--font-sans); text-anchor: middle }
 
 .area-grip { stroke: var(--selection); stroke-linecap: round; stroke-linejoin: round; opacity: 0 }
+.area-grip.square { fill: var(--selection) }
 .area-grip:hover { opacity: 0.15 }
 .area-grip.selected { opacity: 0.3 }
 

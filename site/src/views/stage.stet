@@ -124,13 +124,14 @@ fn tag_place(use: GuideUse) -> Vector {
 
 // This shows an area with its clearance when it's selected or under the pointer.
 view AreaGrip(area: Area) {
-  part = Part.area(area.id)
+  (part, is_square) = (Part.area(area.id), area.has_corners())
 
   <path
     class="area-grip"
+    class.square={is_square}
     class.selected={desk.selected == part}
-    d={paths.through(area.spine())}
-    stroke-width={area.width + 2 * desk.job.limits.clearance}
+    d={if is_square { paths.round(area.outline()) } else { paths.through(area.spine()) }}
+    stroke-width={area.overhang() + 2 * desk.job.limits.clearance}
     on.pointerdown={@pressed = (part, Grip.body)}
   />
 }

@@ -23,10 +23,13 @@ path { stroke-linecap: round; stroke-linejoin: round }
 .glint { stroke: white; opacity: 0.6 }
 .lacking { stroke: #cf1124 }
 
-.border { stroke: color-mix(in srgb, var(--ink) 55%, var(--shade)) }
-.surface { stroke: var(--metal) }
-[data-kind="screw"] .surface { stroke: var(--bright) }
-[data-kind="window"] .surface { stroke: #1d242b }
+/* A round shape is a wide stroke, and one with corners is a filled outline. */
+.border, .surface { stroke: currentColor }
+.square :is(.border, .surface) { stroke: none; fill: currentColor }
+.border { color: color-mix(in srgb, var(--ink) 55%, var(--shade)) }
+.surface { color: var(--metal) }
+[data-kind="screw"] .surface { color: var(--bright) }
+[data-kind="window"] .surface { color: #1d242b }
 .slot { fill: var(--ink); opacity: 0.7 }
 .stamp { stroke: var(--ink); stroke-width: 9; opacity: 0.45 }
 .digits { stroke: var(--ink); stroke-linecap: butt; opacity: 0.3 }
@@ -46,11 +49,11 @@ path { stroke-linecap: round; stroke-linejoin: round }
 
 /* A drawing for the bench has no metal in it, and nor has anything on paper. */
 .watch.outline { background: none; --ink: black; --metal: #eee; --bright: #eee; --shade: white }
-.outline [data-kind="window"] .surface { stroke: #eee }
+.outline [data-kind="window"] .surface { color: #eee }
 .outline :is(.movement, .glint) { display: none }
 
 @media print {
   .watch { background: none; --ink: black; --metal: white; --bright: white; --shade: white }
-  [data-kind="window"] .surface { stroke: white }
+  [data-kind="window"] .surface { color: white }
   .case > svg, .movement, .glint { display: none }
 }

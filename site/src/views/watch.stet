@@ -39,12 +39,18 @@ pub view Engraving(run: Run, cut_width: Int) {
   </g>
 }
 
-view AreaPicture(area: Area) {
-  outline = paths.through(area.spine())
+const border_width = 80
 
-  <g class="area" data-kind={area.kind.name}>
-    <path class="border" d={outline} stroke-width={area.width}/>
-    <path class="surface" d={outline} stroke-width={area.width - 160}/>
+view AreaPicture(area: Area) {
+  <g class="area" class.square={area.has_corners()} data-kind={area.kind.name}>
+    if area.has_corners() {
+      <path class="border" d={paths.round(area.outline())}/>
+      <path class="surface" d={paths.round(area.outline(inset: F64(border_width)))}/>
+    } else {
+      spine = paths.through(area.spine())
+      <path class="border" d={spine} stroke-width={area.width}/>
+      <path class="surface" d={spine} stroke-width={area.width - 2 * border_width}/>
+    }
     if area.shape == :round {
       <g transform="{paths.move_to(Vector.of(area.centre))} scale({F64(area.width) / 200.0})">
         match area.kind {
@@ -61,10 +67,11 @@ view AreaPicture(area: Area) {
         }
       </g>
     } else if area.kind != :window {
-      // Dashes stand for the stamped characters, which the page doesn't know.
+      // Dashes stand for the stamped characters, which the page doesn't know. They stop short of
+      // the ends, whichever kind those are.
       <path
         class="digits"
-        d={outline}
+        d={paths.through(Area { ..area, ends: :round }.spine())}
         stroke-width={area.width * 2 / 5}
         stroke-dasharray="{area.width / 4} {area.width / 6}"
       />
