@@ -10,9 +10,8 @@ A web page that bends a customer's dedication round a watch back, clear of its w
 ## Questions for the owner
 
 1. **Should a cut that's too wide for its letters be refused, or warned of?** Nothing checks the room *inside* a character. At the usual limits, the accent of a 1 mm É touches its letter. With a 0.3 mm cut at 1.45 mm, most accents join their letters, the ring of an Å fills in and « is a blot, yet the proof can be approved. It's drawn at the width of the cut, so look at it, and raise the minimum height if need be.
-2. **Should there be square-cornered areas?** A bar has round ends. If it's given the measurements of a serial number that's 1.8 mm tall, the number's corners stick out by 0.37 mm, which is more than the usual clearance. For now, add the bar's width to its length.
-3. **Should a replaced job be kept?** Undo brings it back, with its approval, but not after a reload or a change in another tab.
-4. **Is 0.04 mm enough metal between two letters?** No engraver has confirmed it.
+2. **Should a replaced job be kept?** Undo brings it back, with its approval, but not after a reload or a change in another tab.
+3. **Is 0.04 mm enough metal between two letters?** No engraver has confirmed it.
 
 ## Using it
 
@@ -31,7 +30,7 @@ A search proposes layouts, and isn't trusted. Every engraving that's drawn, appr
 | It has exactly the customer's characters. | Its characters, with the spaces and line breaks between its runs, spell the dedication, less any blanks at the two ends. No word is split, and each line break of the customer's starts a new line. | That each character gets the right strokes, and the spacing: that a word's letters stay together on their guide, and that words are a space apart. |
 | They lie in that order on the metal. | Each line goes from left to right, across its steps too. No line is wholly below a later one, and no letter is directly under a later line's, unless their guides share a row. | Telling which guides share a row, and the finer points of the order, which are given below. |
 | No letter is below the engraver's minimum. | The strokes of each letter and digit span at least that height. | Telling letters and digits from punctuation, and that a letter reaches the height without its accent or tail. |
-| No letter touches a protected area. | Every point of every stroke, and not just its ends, keeps the clearance and half the cut's width from the rim and from the discs and bars that stand for each area. | That those cover the area as it's marked. |
+| No letter touches a protected area. | Every point of every stroke, and not just its ends, keeps the clearance and half the cut's width from the rim, and from every point of the patches that stand for each area. | That those cover the area as it's marked, corners included. |
 | No letter is cut over another. | At least 0.04 mm of metal is left between the cuts of any two characters. Those of different lines keep the engraver's clearance too. | |
 | Text on the lower arc reads upright. | On any guide, each letter's "up" is less than a quarter turn from 12 o'clock. | That the strokes are drawn that way up, and aren't mirrored. |
 
@@ -54,6 +53,7 @@ The proofs stop at the `Proof`, and cover only calls that return. The rest is on
 - **The minimum applies to small letters too.** They're seven tenths as tall as capitals, so a 1 mm minimum means 1.45 mm capitals on a line that has any. Punctuation and symbols are exempt.
 - **Nothing is substituted.** A character that the alphabet lacks is listed, and a crossed box holds its place. The alphabet has Latin letters with most Western and Central European accents, digits, common punctuation, ♥, ★ and ∞. The usual ways of typing a heart are all cut alike.
 - **Lines break only at spaces,** and always where the customer pressed Enter. A line can step over an obstacle between two words.
+- **A bar's ends are square or round.** A square straight bar is the rectangle of its length and width. A square curved one ends along radii of the back, and is measured along its middle. New bars are square, and so is a disc that's made into a bar. Those that were saved before there was a choice stay round, and keep their approvals.
 - **An arc stays in its half of the back,** within 85° of 12 or 6 o'clock. One that's dragged across the middle turns over.
 - **Lines are read from the top down, by where their words lie.** A line comes before another if it's wholly above it, passes over it, or is more than 1 mm higher at both its top and its bottom. Of two that are level, the left comes first, though two arcs on the same side go by their radii. Guides *share a row* if they're within 1 mm of one straight line or one half circle, and those are read from the left, even where the circle climbs.
 - **Guides are filled in the order that they'd cross the line from 12 to 6.** If that fails, the page tries them by the heights of their middles, and swaps or leaves out guides whose lines would be misread. The guides' numbers follow the chosen layout.
@@ -61,7 +61,7 @@ The proofs stop at the `Proof`, and cover only calls that return. The rest is on
 - **Fitting is on the safe side.** Free stretches can miss up to 0.25 mm of room. Neighbouring guides share the space between them equally, even if one is unused. Letters reach at most three tenths of an arc's radius from it.
 - **Letters are spread to suit the cut,** evenly along a line, if less than 0.05 mm of metal could otherwise be left between two of them.
 - **An approval is for one exact proof.** Any change to the words, the strokes, the back or the engraver's limits voids it, and undoing the change restores it. It's a record in this browser, and not a signature.
-- **Limits.** The back is round, flat and 15 to 60 mm across. Areas are discs or round-ended bars. There's one job at a time, with up to 8 guides and 300 characters.
+- **Limits.** The back is round, flat and 15 to 60 mm across. Areas are discs or bars. There's one job at a time, with up to 8 guides and 300 characters.
 
 ## The code
 

@@ -1,5 +1,5 @@
 import test_tabs { css, open_tab, role }
-import ./helpers { engraved, enter }
+import ./helpers { engraved, enter, open_earlier_job }
 
 with test_tabs
 
@@ -68,6 +68,20 @@ test "a marking that's typed into place makes the words step over it" {
   enter(tab, "Right of centre", "0")
   enter(tab, "Above centre", "-11.1")
   expect engraved(tab)[3..] == ["every hour is yours", "14 June", "2027 ♥"]
+}
+
+test "a saved bar keeps its round ends, and a disc that becomes a bar gets square ones" {
+  tab = open_earlier_job()
+  tab.click("Serial number")
+  tab.type("Shape", "Straight bar")
+  expect tab.value("Ends") == "round" and tab.count(css("#stage .area.square")) == 0
+  tab.type("Shape", "Curved bar")
+  tab.click("Window")
+  expect not tab.is_visible("Ends")
+  tab.type("Shape", "Straight bar")
+  expect tab.value("Ends") == "square" and tab.count(css("#stage .area.square")) == 1
+  tab.type("Shape", "Round")
+  expect tab.is_visible("Approved")
 }
 
 test "a ring of screws is made once, however often it's asked for" {

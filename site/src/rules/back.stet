@@ -68,6 +68,13 @@ pub fn Back.name_of(self, area: Area) -> Text {
   "{area.kind.label} {alike.count(other => other.id <= area.id)}"
 }
 
+// A disc that becomes a bar is a new bar, so it's square. Discs all have round ends, so that two
+// which look the same are the same to an approval.
+pub fn Area.reshape(edit self, shape: Shape) {
+  if shape == :round { @ends = :round } else if @shape == :round { @ends = :square }
+  @shape = shape
+}
+
 pub fn Area.has_corners(self) -> Bool { @shape != :round and @ends == :square }
 
 // How much of a bar's length lies beyond its spine, in its two ends together.

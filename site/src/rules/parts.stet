@@ -35,7 +35,7 @@ pub fn add_area(edit job: Job, kind: AreaKind) -> Part {
   job.back.areas.push(match kind {
     :window => Area { ..area, centre: Point { x: 0, y: 0 }, width: job.back.diameter / 2000 * 800 }
     :screw => area
-    :serial => Area { ..area, shape: :curved }
+    :serial => Area { ..area, shape: :curved, ends: :square }
     :marking => Area { ..area, width: 3000 }
   })
 

@@ -1,4 +1,5 @@
 import ./back { Back }
+import ./templates { Template }
 
 fn empty() -> Job { Job { back: Back { diameter: 32_000 } } }
 
@@ -9,6 +10,12 @@ test "new areas don't land on each other" {
   expect add_area(edit job, :serial) == Part.area(1) and add_area(edit job, :screw) == Part.area(2)
   _ = add_area(edit job, :window)
   expect centres(job) == [(0, -13_000), (0, 13_000), (0, 0)]
+}
+
+test "every bar on a template, or that's added to one, is square" {
+  var job = each(Template.all).job()
+  for kind in AreaKind.all { _ = add_area(edit job, kind) }
+  for area in job.back.areas { expect area.has_corners() == (area.kind == :serial) }
 }
 
 test "repeating a screw twice makes no second set" {

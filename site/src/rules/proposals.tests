@@ -2,7 +2,7 @@ import random { Rng }
 import ./back { Area, Back, Ends, Shape }
 import ./geometry { Point }
 import ./guide { Arc, Course, Guide }
-import ./helpers { any_job, proposals_for, traced }
+import ./helpers { any_job, proof_for, proposals_for, traced }
 import ./letter { Letter }
 import ./parts { add_area }
 import ./proof { Limits, Run }
@@ -261,5 +261,28 @@ test "no word is cut into the corner of a serial number" {
   expect not proposals.is_empty()
   for point in proposals.flat_map(traced_in) {
     expect max(point.x.abs() - 4000.0, 0.0).hypot(max(point.y.abs() - 2000.0, 0.0)) - 75.0 >= 300.0
+  }
+}
+
+test "words go on both sides of a curved serial number, clear of its corners" {
+  var job = Job { ..over_a_plate(), guides: [upper_arc(1, 12_000, 0, 34_000)] }
+  edit bar = job.back.areas[0]
+  bar = Area {
+    ..bar,
+    shape: :curved,
+    centre: Point { x: 0, y: 12_000 },
+    length: 12_000,
+    width: 3000,
+  }
+
+  [love, always] = proof_for(job).runs else panic("it steps over the bar")
+  expect love.text() == "LOVE" and love.letters.all(letter => letter.foot.x < 0)
+  expect always.text() == "ALWAYS" and always.letters.all(letter => letter.foot.x > 0)
+
+  // The bar reaches half a radian each way.
+  for point in proposals_for(job).flat_map(traced_in) {
+    past_end = max(point.x.atan2(point.y).abs() - 0.5, 0.0)
+    (along, across) = (point.length() * past_end.cos(), point.length() * past_end.sin())
+    expect (along - along.clamp(10_500.0, 13_500.0)).hypot(across) - 75.0 >= 300.0
   }
 }

@@ -51,7 +51,8 @@ fn window(width: AreaSize) -> Area {
 }
 
 fn serial(shape: Shape, y: Int) -> Area {
-  Area { id: 2, kind: :serial, centre: Point { x: 0, y }, width: 1800, shape, length: 10_000 }
+  centre = Point { x: 0, y }
+  Area { id: 2, kind: :serial, centre, width: 1800, shape, length: 10_000, ends: :square }
 }
 
 fn screws(count: Size, radius: Int) -> List<Area> {

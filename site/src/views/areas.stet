@@ -66,7 +66,7 @@ view AreaFields(area: Area) {
     if area.kind != :screw {
       <label>
         "Shape"
-        <select value={area.shape} on.change={change(it => it.shape = value)}>
+        <select value={area.shape} on.change={change(it => it.reshape(value))}>
           for shape in Shape.all { <option value={shape.name}>{shape.label}</option> }
         </select>
       </label>

@@ -51,7 +51,7 @@ test "the back, its areas and the limits are listed" {
   expect tab.texts(css(".sheet dd"))
     == ["34.00 mm", "1.00 mm", "Steel", "1.00 mm", "0.30 mm", "0.15 mm"]
   expect row(tab, "areas", 1)
-    == "Serial number | Straight bar | Round | 0.00 | -7.00 | 10.00 × 1.80, turned 0°"
+    == "Serial number | Straight bar | Square | 0.00 | -7.00 | 10.00 × 1.80, turned 0°"
   expect row(tab, "areas", 3) == "Screw 2 | Round | – | 9.62 | -9.62 | Ø 2.00"
   expect row(tab, "runs", 1).contains("| 2.00 | 1.40 |")
 }
@@ -140,8 +140,8 @@ test "each measurement of an area or a guide reaches the sheet" {
   enter(tab, "Radius", "12.5")
   tab.click("Engraver’s sheet")
   expect row(tab, "areas", 1)
-    == "Serial number | Straight bar | Round | 1.00 | -8.00 | 7.00 × 1.50, turned -10°"
-  expect row(tab, "areas", 6).starts_with("Marking | Curved bar")
+    == "Serial number | Straight bar | Square | 1.00 | -8.00 | 7.00 × 1.50, turned -10°"
+  expect row(tab, "areas", 6).starts_with("Marking | Curved bar | Square")
   expect row(tab, "runs", 1).contains("R 11.50")
   expect row(tab, "runs", 3).contains("y -3.00 | x 1.06 | x 2.94")
 }
