@@ -286,3 +286,23 @@ test "words go on both sides of a curved serial number, clear of its corners" {
     expect (along - along.clamp(10_500.0, 13_500.0)).hypot(across) - 75.0 >= 300.0
   }
 }
+
+fn heights_in(job: Job, style: Style) -> List<Int> { lines_of(job, style).map(line => line.1) }
+
+test "a line is tall enough for its accents to stand apart, and no taller" {
+  (dedication, height) =
+    each(("ÉLODIE & ZOË", 1400), ("ELODIE & ZOE", 1000), ("Pour Élodie, à jamais", 1450))
+  expect heights_in(Job { ..Template.solid.job(), dedication }, :discreet) == [height]
+}
+
+test "a wider cut needs taller capitals" {
+  job = Job { ..Template.bare.job(), dedication: "ÉTÉ", limits: Limits { cut_width: 300 } }
+  expect proposals_for(job).is_empty()
+  taller = Job { ..job, tallest: 3000 }
+  expect heights_in(taller, :discreet) == [2450] and heights_in(taller, :even) == [3000]
+}
+
+test "capitals are five times the width of the cut" {
+  job = Job { ..Template.bare.job(), dedication: "BEE", limits: Limits { cut_width: 400 } }
+  expect heights_in(job, :discreet) == [2000]
+}
