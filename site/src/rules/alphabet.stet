@@ -1,6 +1,8 @@
 // Finds the strokes for a character, and says which characters have none.
 import unicode
-import ./outlines { accent_above, accent_below, outlines, placeholder_outline }
+import ./outlines {
+  accent_above, accent_below, in_parts, joins_its_letter, outlines, placeholder_outline,
+}
 import ./vector { Vector }
 
 // These are in the units of outlines.stet.
@@ -12,10 +14,20 @@ const space_width = 40.0
 pub type Stroke = List<Vector>
 
 // A character's strokes, which lie between x = 0 and its width, with at least `side_room` to spare
-// on each side.
-pub data Glyph { strokes: List<Stroke>, width: F64, side_room: F64, top: F64, bottom: F64 }
+// on each side. The first `joined` strokes are one part, and each of the rest is a part by itself.
+pub data Glyph {
+  strokes: List<Stroke>,
+  joined: Size,
+  width: F64,
+  side_room: F64,
+  top: F64,
+  bottom: F64,
+}
 
 const drawings = Map.of(outlines, ((character, outline)) => (character, read_outline(outline)))
+
+const crossed_box = read_outline(placeholder_outline)
+const placeholder = spaced(crossed_box, "H", crossed_box.size)
 
 // Splits text into what a reader would call characters, so that an accent stays with its letter.
 pub fn characters(text: Str) -> List<Text> {
@@ -29,6 +41,7 @@ pub fn glyph_for(character: Str) -> Glyph? {
   if character is " " | "\u{a0}" | "\u{202f}" {
     return Glyph {
       strokes: [],
+      joined: 0,
       width: space_width,
       side_room: space_width / 2.0,
       top: 0.0,
@@ -39,15 +52,13 @@ pub fn glyph_for(character: Str) -> Glyph? {
   // Phones type a heart in several ways, which are all cut alike.
   is_heart = character is "♡" | "❤" | "❤\u{fe0f}" | "♥\u{fe0f}"
   if drawings.get(if is_heart { "♥" } else { character }) is some(strokes) {
-    return spaced(strokes, character)
+    return spaced(strokes, character, if in_parts.contains(character) { 1 } else { strokes.size })
   }
 
   accented(character)
 }
 
-pub fn glyph_or_placeholder(character: Str) -> Glyph {
-  glyph_for(character) else spaced(read_outline(placeholder_outline), "H")
-}
+pub fn glyph_or_placeholder(character: Str) -> Glyph { glyph_for(character) else placeholder }
 
 pub fn is_lacking(character: Str) -> Bool { character != "\n" and glyph_for(character) is none }
 
@@ -91,16 +102,18 @@ fn accented(character: Str) -> Glyph? {
 
   strokes = try drawings.get(base)
   (low, high) = bounds(strokes)
-  spaced(strokes + moved(read_outline(accent), Vector { x: (low.x + high.x) / 2.0, y: lift }), base)
+  marked = strokes + moved(read_outline(accent), Vector { x: (low.x + high.x) / 2.0, y: lift })
+  spaced(marked, base, if joins_its_letter(mark) { marked.size } else { strokes.size })
 }
 
 // An upright stem needs more room beside it than a curve does, and a slant needs less.
-fn spaced(strokes: [Stroke], character: Str) -> Glyph {
+fn spaced(strokes: [Stroke], character: Str, joined: Size) -> Glyph {
   left = side_room(character, "BDEFHIKLMNPRUbhiıklmnpruß!:.", "AJTVWXYÆfjtvwxy")
   right = side_room(character, "HIJMNUadghiıjmnqu1!:.", "AFKLTVWXYŁfklrtvwxy")
   (low, high) = bounds(strokes)
   Glyph {
     strokes: moved(strokes, Vector { x: left - low.x, y: 0.0 }),
+    joined,
     width: left + high.x - low.x + right,
     side_room: min(left, right),
     top: high.y,

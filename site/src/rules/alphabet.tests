@@ -1,3 +1,5 @@
+import ./helpers { all_characters, gaps_between_parts }
+
 test "names from across Europe can be cut" {
   expect lacking("Zoë & François, Åsa, Łukasz, Ștefan, İpek, Müßig, Núñez, Dvořák, Wałęsa") == []
   expect lacking("“It’s time…”\n14·II·2027 ♥ ❤\u{fe0f} ∞") == []
@@ -68,4 +70,13 @@ test "no stroke comes nearer to a character's sides than its glyph says" {
 
 test "splitting into characters loses nothing" (text: Text) {
   expect characters(text).join("") == text
+}
+
+test "the parts that a character is said to have are those of its drawing" {
+  for character in all_characters() + ["愛"] {
+    glyph = glyph_or_placeholder(character)
+    pair_count = List.filled_by(glyph.strokes.size, i => i)[glyph.joined..].sum()
+    expect (character, gaps_between_parts(glyph.strokes, glyph.strokes).size)
+      == (character, pair_count)
+  }
 }

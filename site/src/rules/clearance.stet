@@ -1,5 +1,5 @@
 import ./frame { Frame, framed_apart, framed_from_quad }
-import ./geometry { Direction, Quad, Segment, are_apart, avoids, unit }
+import ./geometry { Direction, Point, Quad, Segment, are_apart, avoids, unit }
 import ./letter { Letter }
 import ./vector { Polygon, Span, Vector }
 
@@ -81,4 +81,19 @@ pub fn keep_letters_apart(first: Letter, second: Letter, gap: Size) -> Bool {
   way = Vector.of(first.foot).minus(Vector.of(second.foot)).direction()
   if way is some(direction) and direction.separates_all(cuts, others, gap) { return true }
   cuts.all(a => others.all(b => keep_apart(a, b, gap)))
+}
+
+// Every point of each part of a letter is more than `gap` from every point of its other parts.
+pub spec fn are_parts_apart(letter: Letter, gap: Int) -> Bool {
+  every j in letter.joined..letter.strokes.size {
+    every i in 0..j { are_strokes_apart(letter.strokes[i], letter.strokes[j], gap) }
+  }
+}
+
+spec fn are_strokes_apart(a: [Point], b: [Point], gap: Int) -> Bool {
+  every i in 1..a.size {
+    every j in 1..b.size {
+      are_apart(Segment { from: a[i - 1], to: a[i] }, Segment { from: b[j - 1], to: b[j] }, gap)
+    }
+  }
 }

@@ -1,5 +1,6 @@
 // Jobs and plain measurements that the tests of several rules share.
 import random { Rng }
+import ./alphabet { Stroke, glyph_for }
 import ./back { Area, Back, Ends, Shape }
 import ./geometry { Point }
 import ./guide { Arc, Course, Guide }
@@ -26,6 +27,47 @@ pub fn traced(letter: Letter) -> List<Vector> {
     steps = (way.length() / 20.0).to_int_clamped(0, 1000) + 1
     List.filled_by(steps + 1, i => cut.from.plus(way.times(F64(i) / F64(steps))))
   })
+}
+
+// Each character that can be cut, which includes every letter with every accent that it can take.
+pub fn all_characters() -> List<Text> {
+  plain = outlines.map(outline => outline.0)
+  marks = List.filled_by(0x30, i => Char.of(0x300 + i) else panic("it's a character"))
+  accented = plain.flat_map(letter => marks.map(mark => "{letter}{mark}"))
+  plain + accented.filter(character => glyph_for(character) is not none)
+}
+
+fn distance_between(a: Stroke, b: Stroke) -> F64 {
+  var least = F64.infinity()
+  for i in 1..a.size {
+    for j in 1..b.size {
+      way = Span { from: a[i - 1], to: a[i] }.way_to_span(Span { from: b[j - 1], to: b[j] })
+      least = min(least, way.length())
+    }
+  }
+
+  least
+}
+
+// The distances between the strokes of different parts, going only by the drawing. Strokes that are
+// less than one unit apart in it make one part. `cut` has the same strokes, as they're to be cut.
+pub fn gaps_between_parts(drawn: [Stroke], cut: [Stroke]) -> List<F64> {
+  var parts = List.filled_by(drawn.size, i => i), gaps = List<F64>()
+  for j in 0..drawn.size {
+    for i in 0..j {
+      if distance_between(drawn[i], drawn[j]) >= 1.0 { continue }
+      (kept, merged) = (parts[i], parts[j])
+      parts = parts.map(part => if part == merged { kept } else { part })
+    }
+  }
+
+  for j in 0..drawn.size {
+    for i in 0..j {
+      if parts[i] != parts[j] { gaps.push(distance_between(cut[i], cut[j])) }
+    }
+  }
+
+  gaps
 }
 
 // A number from `least` to `most`. It's often one of those two, and otherwise tends to be small.

@@ -15,7 +15,8 @@ pub type Letter {
   pub readonly foot: Point,  // This is on the baseline, halfway across the letter.
   pub readonly up: Direction,
   pub readonly strokes: List<List<Point>>,  // The middle of the cutter follows these.
-  pub readonly frame: Frame?,               // A space has none.
+  pub readonly joined: Size,  // Each stroke after this many stands apart, as an accent does.
+  pub readonly frame: Frame?,  // A space has none.
 }
   claim @frame == Frame.round(@strokes.flat_map(stroke => stroke))
   claim every stroke in @strokes {
@@ -40,6 +41,7 @@ pub fn Letter.new(character: Str, size: Int, foot: Vector, up: Vector) -> Letter
     up: up.direction() else panic("no way is up"),
     frame: Frame.round(strokes.flat_map(stroke => stroke)),
     strokes,
+    joined: glyph.joined,
   }
 }
 

@@ -113,6 +113,12 @@ pub const outlines: List<(Text, Text)> = [
   ("∞", "24,48,24,24,45,315 92,48,24,24,135,-135 41,65"),
 ]
 
+// Each stroke of these characters stands apart from the others. The rest are in one piece.
+pub const in_parts = "ij:;!¡?¿\"“”«»…="
+
+// A cedilla or an ogonek joins its letter. Each stroke of any other accent stands apart.
+pub fn joins_its_letter(mark: Char) -> Bool { mark is '\u{327}' | '\u{328}' }
+
 // These are drawn round x = 0. Those that go above a letter rest on y = 0, and are lifted onto it.
 pub table accent_above(mark: Char) -> Str? {
   '\u{300}' => "7,0 -9,17"

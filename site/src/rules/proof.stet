@@ -3,7 +3,7 @@
 import json { Json }
 import ./alphabet { is_letter_or_digit }
 import ./back { Back }
-import ./clearance { are_letters_apart, keep_letter_from, keep_letters_apart }
+import ./clearance { are_letters_apart, are_parts_apart, keep_letter_from, keep_letters_apart }
 import ./geometry { Segment, avoids, is_inside }
 import ./guide { Guide }
 import ./letter { Letter, stands }
@@ -95,6 +95,11 @@ pub type Proof {
   claim every j in 0..@runs.size {
     every i in 0..j { are_runs_apart(@runs[i], @runs[j], @limits) }
   }
+  // No character is a blot. Its parts stand apart, and it's large enough for its loops to be open.
+  claim every run in @runs {
+    every letter in run.letters { are_parts_apart(letter, @limits.cut_width + 40) }
+  }
+  claim every run in @runs { run.size >= 5 * @limits.cut_width }
   // The runs lie on the metal in the order that they're read.
   claim every j in 0..@runs.size {
     every i in 0..j { is_in_order(@runs, i, j) }

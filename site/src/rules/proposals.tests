@@ -1,8 +1,9 @@
 import random { Rng }
+import ./alphabet { glyph_or_placeholder }
 import ./back { Area, Back, Ends, Shape }
 import ./geometry { Point }
 import ./guide { Arc, Course, Guide }
-import ./helpers { any_job, proof_for, proposals_for, traced }
+import ./helpers { all_characters, any_job, gaps_between_parts, proof_for, proposals_for, traced }
 import ./letter { Letter }
 import ./parts { add_area }
 import ./proof { Limits, Run }
@@ -201,6 +202,31 @@ test "neighbouring letters don't run together, however wide the cut" {
   for proposal in proposals_for(job) { expect_letters_apart(proposal.proof.runs, job.limits) }
 }
 
+fn expect_no_blots(runs: [Run], limits: Limits) {
+  for run in runs {
+    expect run.size >= 5 * limits.cut_width
+    for letter in run.letters {
+      cut = letter.strokes.map(stroke => stroke.map(Vector.of))
+      for gap in gaps_between_parts(glyph_or_placeholder(letter.character).strokes, cut) {
+        expect gap >= F64(limits.cut_width + 40)
+      }
+    }
+  }
+}
+
+test "every character can be cut at its smallest without a blot, however wide the cut" {
+  set_time_limit(120s)
+  limits = Limits { least_height: 300, cut_width: each(50, 100, 150, 310, 500) }
+  back = Back { diameter: 60_000 }
+  job = Job { back, guides: [upper_arc(1, 20_000, 37, 20_000)], limits, tallest: 6000 }
+  rooms = survey(back, job.guides, limits)
+  for dedication in all_characters() {
+    proposals = propose(Job { ..job, dedication }, rooms)
+    expect proposals.any(proposal => proposal.style == :discreet)
+    for proposal in proposals { expect_no_blots(proposal.proof.runs, limits) }
+  }
+}
+
 // The claims would hold if the check refused everything, so this looks at what it's given.
 fn count_sound_layouts(job: Job) -> Int {
   rooms = survey(job.back, job.guides, job.limits)
@@ -211,6 +237,7 @@ fn count_sound_layouts(job: Job) -> Int {
     runs = lay_out(style, all_words, rooms, lines) else continue
     _ = Proof.check(job.dedication, job.back, job.limits, runs)
     expect_letters_apart(runs, job.limits)
+    expect_no_blots(runs, job.limits)
     checked += 1
   }
 
