@@ -9,9 +9,7 @@ A web page that bends a customer's dedication round a watch back, clear of its w
 
 ## Questions for the owner
 
-1. **Should a cut that's too wide for its letters be refused, or warned of?** Nothing checks the room *inside* a character. At the usual limits, the accent of a 1 mm É touches its letter. With a 0.3 mm cut at 1.45 mm, most accents join their letters, the ring of an Å fills in and « is a blot, yet the proof can be approved. It's drawn at the width of the cut, so look at it, and raise the minimum height if need be.
-2. **Should a replaced job be kept?** Undo brings it back, with its approval, but not after a reload or a change in another tab.
-3. **Is 0.04 mm enough metal between two letters?** No engraver has confirmed it.
+1. **Should a replaced job be kept?** Undo brings it back, with its approval, but not after a reload or a change in another tab.
 
 ## Using it
 
@@ -32,7 +30,10 @@ A search proposes layouts, and isn't trusted. Every engraving that's drawn, appr
 | No letter is below the engraver's minimum. | The strokes of each letter and digit span at least that height. | Telling letters and digits from punctuation, and that a letter reaches the height without its accent or tail. |
 | No letter touches a protected area. | Every point of every stroke, and not just its ends, keeps the clearance and half the cut's width from the rim, and from every point of the patches that stand for each area. | That those cover the area as it's marked, corners included. |
 | No letter is cut over another. | At least 0.04 mm of metal is left between the cuts of any two characters. Those of different lines keep the engraver's clearance too. | |
+| No character is a blot. | At least 0.04 mm of metal is left between the parts of a character that stand apart, such as an accent and its letter. Each line's stated height is at least five times the width of cut. | Telling which strokes stand apart, and that the strokes are drawn at the stated height. |
 | Text on the lower arc reads upright. | On any guide, each letter's "up" is less than a quarter turn from 12 o'clock. | That the strokes are drawn that way up, and aren't mirrored. |
+
+The 0.04 mm and the five times are the page's own figures, and **no engraver has confirmed them.**
 
 It's also proved that:
 
@@ -43,7 +44,7 @@ It's also proved that:
 
 The proofs stop at the `Proof`, and cover only calls that return. The rest is only tested, mostly on random jobs with any back and any limits:
 
-- **The alphabet.** Every drawing and accent is compared with its picture in site/src/rules/specimen.txt, which was checked by eye. Look-alikes such as 6 and 9 are also told apart by their shapes.
+- **The alphabet.** Every drawing and accent is compared with its picture in site/src/rules/specimen.txt, which was checked by eye. Look-alikes such as 6 and 9 are also told apart by their shapes. Every character's parts are found again from its drawing, and measured at its smallest with five widths of cut.
 - **The search.** The free stretches are compared with plain geometry. The heights, and the reasons why nothing fits, are compared with a slow search that tries every height and every break, on dedications of up to six words. On 1,200 jobs the check refuses nothing that the search finds.
 - **The engraver's figures and files.** The cutting path and the list of letters are read back and held to the job, and each run's figures are measured again from its strokes. No file has been tried on an engraving machine.
 - **The page.** That covers life size, keeping the files back until approval, and all else that it draws and does.
@@ -51,6 +52,7 @@ The proofs stop at the `Proof`, and cover only calls that return. The rest is on
 ## What the brief left open
 
 - **The minimum applies to small letters too.** They're seven tenths as tall as capitals, so a 1 mm minimum means 1.45 mm capitals on a line that has any. Punctuation and symbols are exempt.
+- **A line has to be tall enough for its cut.** The drawings never change, so a line with an É needs 1.40 mm capitals at the usual cut, and 2.45 mm at 0.3 mm. A cedilla or an ogonek is meant to join its letter. A height that would leave exactly 0.04 mm isn't used, since strokes are rounded to a micrometre. If the cut is why nothing fits, the page says so, and gives the height that's needed.
 - **Nothing is substituted.** A character that the alphabet lacks is listed, and a crossed box holds its place. The alphabet has Latin letters with most Western and Central European accents, digits, common punctuation, ♥, ★ and ∞. The usual ways of typing a heart are all cut alike.
 - **Lines break only at spaces,** and always where the customer pressed Enter. A line can step over an obstacle between two words.
 - **A bar's ends are square or round.** A square straight bar is the rectangle of its length and width. A square curved one ends along radii of the back, and is measured along its middle. New bars are square, and so is a disc that's made into a bar. Those that were saved before there was a choice stay round, and keep their approvals.

@@ -127,6 +127,18 @@ test "raising the minimum raises the smallest proposal, until nothing fits" {
   expect engraved(tab) == [] and tab.has_text(css(".trouble"), "capitals have to be 2.00 mm")
 }
 
+test "a cut that's too wide for the tallest capitals is explained" {
+  tab = open_tab("/")
+  tab.click("New job")
+  tab.click("Bare back")
+  enter(tab, "Width of cut", "0.3")
+  tab.type("Dedication", "ÉTÉ")
+  expect engraved(tab) == []
+  expect tab.has_text(css(".trouble"), "this cut needs capitals of 2.45 mm")
+  enter(tab, "Tallest capitals", "3")
+  expect tab.texts(css(".proposal .heights")) == ["3.00 mm", "2.45 mm"]
+}
+
 test "a measurement that's out of range is turned down" {
   tab = open_tab("/")
   enter(tab, "Minimum height", "0.1")

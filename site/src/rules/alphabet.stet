@@ -3,7 +3,7 @@ import unicode
 import ./outlines {
   accent_above, accent_below, in_parts, joins_its_letter, outlines, placeholder_outline,
 }
-import ./vector { Vector }
+import ./vector { Span, Vector }
 
 // These are in the units of outlines.stet.
 pub const capital_height = 100
@@ -59,6 +59,23 @@ pub fn glyph_for(character: Str) -> Glyph? {
 }
 
 pub fn glyph_or_placeholder(character: Str) -> Glyph { glyph_for(character) else placeholder }
+
+// The least distance between two of its parts, which is infinite if it's in one piece.
+pub fn Glyph.part_gap(self) -> F64 {
+  var least = F64.infinity()
+  for j in @joined..@strokes.size {
+    others = @strokes[..j].flat_map(spans_of)
+    for span in spans_of(@strokes[j]) {
+      for other in others { least = min(least, span.way_to_span(other).length()) }
+    }
+  }
+
+  least
+}
+
+fn spans_of(stroke: Stroke) -> List<Span> {
+  List.filled_by(stroke.size - 1, i => Span { from: stroke[i], to: stroke[i + 1] })
+}
 
 pub fn is_lacking(character: Str) -> Bool { character != "\n" and glyph_for(character) is none }
 

@@ -3,6 +3,7 @@
 import ./alphabet { capital_height }
 import ./guide { Guide }
 import ./job { Job, Style }
+import ./letter { size_to_part }
 import ./line { fit, try_out }
 import ./proof { Limits, Run }
 import ./reading { misread }
@@ -17,20 +18,41 @@ pub const size_step = 50
 // that of this `room`, and `slot` is its place in the order that the guides are being filled in.
 pub data Candidate { room: Int, slot: Int, from: Int, to: Int, least: Int, most: Int }
 
-// The least size at which the shortest of these letters can still be cut.
+// The least size at which these words can be cut.
 pub fn least_size(words: [Word], limits: Limits) -> Int {
+  max(size_for_minimum(words, limits), size_for_cut(words, limits))
+}
+
+// The least size at which the shortest of these letters reaches the engraver's minimum.
+pub fn size_for_minimum(words: [Word], limits: Limits) -> Int {
   shortest = words.map(word => word.shortest_letter).min() else capital_height
   (limits.least_height * capital_height).ceil_div(shortest).round_up(size_step)
 }
 
+// The least size at which the cut blots none of these characters.
+pub fn size_for_cut(words: [Word], limits: Limits) -> Int {
+  narrowest = words.map(word => word.part_gap).min() else F64.infinity()
+  max(limits.open_size(), size_to_part(narrowest, limits.letter_gap())).round_up(size_step)
+}
+
 // Every line that could be set, on every guide. None goes past a line break of the customer's.
 pub fn candidates(words: [Word], rooms: [Room], job: Job) -> List<Candidate> {
+  candidates_from(words, rooms, job.tallest, line => least_size(line, job.limits))
+}
+
+// The same, where each line may be as small as `least_for` says.
+pub fn candidates_from(
+  words: [Word],
+  rooms: [Room],
+  tallest: Int,
+  least_for: fn([Word]) -> Int,
+) -> List<Candidate> {
   var found = List<Candidate>()
   for slot, room in rooms {
     for from in 0..words.size {
       for to in from + 1..=words.size {
-        least = least_size(words[from..to], job.limits)
-        most = largest_size(words[from..to], room, least, job.tallest) else break
+        least = least_for(words[from..to])
+        most = largest_size(words[from..to], room, least, tallest) else break
         found.push(Candidate { room: slot, slot, from, to, least, most })
         if words[to - 1].ends_line() { break }
       }

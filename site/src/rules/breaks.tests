@@ -2,10 +2,12 @@
 // It measures the words for itself, and shares only the alphabet and the free stretches.
 import random
 import ./alphabet { characters, glyph_or_placeholder, is_small_letter }
-import ./helpers { any_job }
+import ./helpers { any_job, gaps_between_parts, odd_characters }
+import ./outlines { outlines }
 import ./proposals { propose }
 import ./room { survey }
 import ./trouble { explain }
+import ./units { mm }
 import ./words { split }
 
 // The characters of some words, with the blanks between them.
@@ -13,8 +15,25 @@ fn spelling(words: [Word]) -> List<Text> {
   characters(words.map(word => word.text() + word.ending).join("").trim())
 }
 
+// This has each character that a random job can have.
+const narrowest_gaps = Map.of(outlines.map(it => it.0) + odd_characters, character => {
+  strokes = glyph_or_placeholder(character).strokes
+  (character, gaps_between_parts(strokes, strokes).min() else 1000.0)
+})
+
+// Capitals are five cuts tall, and parts have 0.04 mm between their cuts even after rounding.
+fn is_blotted(spelled: [Text], size: Int, cut_width: Int) -> Bool {
+  narrowest = spelled.filter_map(character => narrowest_gaps.get(character)).min() else 1000.0
+  size < 5 * cut_width or narrowest * F64(size + 3) / 100.0 - 1.5 - F64(cut_width) < 40.0
+}
+
 // Whether these words can be one line on this guide, with capitals of this height.
 fn plainly_fits(words: [Word], size: Int, room: Room, job: Job) -> Bool {
+  not is_blotted(spelling(words), size, job.limits.cut_width) and has_room(words, size, room, job)
+}
+
+// The same, if blots didn't matter.
+fn has_room(words: [Word], size: Int, room: Room, job: Job) -> Bool {
   spelled = spelling(words)
   shortest = if spelled.any(is_small_letter) { 0.7 * F64(size) + 0.01 } else { F64(size) }
   if spelled.has("\n") or shortest < F64(job.limits.least_height) { return false }
@@ -64,13 +83,17 @@ fn sharings(fitting: [Share], word_count: Int, room: Int, from: Int) -> List<Lis
 }
 
 fn shares_that_fit(words: [Word], size: Int, rooms: [Room], job: Job) -> List<Share> {
+  shares_with_room(words, size, rooms, job).filter(share => {
+    not is_blotted(spelling(words[share.from..share.to]), size, job.limits.cut_width)
+  })
+}
+
+fn shares_with_room(words: [Word], size: Int, rooms: [Room], job: Job) -> List<Share> {
   var found = List<Share>()
   for i, room in rooms {
     for from in 0..words.size {
       for to in from + 1..=words.size {
-        if plainly_fits(words[from..to], size, room, job) {
-          found.push(Share { room: i, from, to })
-        }
+        if has_room(words[from..to], size, room, job) { found.push(Share { room: i, from, to }) }
       }
     }
   }
@@ -104,7 +127,7 @@ fn lines_in(style: Style, job: Job, rooms: [Room]) -> List<(List<Word>, Int, Roo
 }
 
 test "Even is as tall as fits, and Discreet as small" {
-  set_time_limit(120s)
+  set_time_limit(480s)
   var rng = random.new(4), exact = 0, tangled = 0, shortfalls = 0
   for _ in 0..1000 {
     job = any_job(edit rng)
@@ -149,40 +172,78 @@ test "each line of Bold is as tall as it can be" {
   expect checked > 200
 }
 
-// How the page's reason has to begin, if the words can't be shared out at any heights.
-fn plain_reason(job: Job, rooms: [Room]) -> Text? {
-  if job.dedication.is_blank() { return "Type the customer’s dedication" }
-  words = split(job.dedication)
-  var fitting = List<Share>(), count = 1
-  for share in all_sizes(job).flat_map(size => shares_that_fit(words, size, rooms, job)) {
-    if not fitting.has(share) { fitting.push(share) }
+// The least height at which the cut blots none of this text.
+fn height_for_cut(text: Str, job: Job) -> Int {
+  var size = 50
+  while is_blotted(characters(text), size, job.limits.cut_width) { size += 50 }
+  size
+}
+
+// The shares that fit at some height, and those that would if blots didn't matter.
+fn shares_at_any_size(words: [Word], rooms: [Room], job: Job) -> (List<Share>, List<Share>) {
+  var fitting = List<Share>(), loose = List<Share>()
+  for size in all_sizes(job) {
+    for share in shares_with_room(words, size, rooms, job) {
+      if not loose.has(share) { loose.push(share) }
+      if is_blotted(spelling(words[share.from..share.to]), size, job.limits.cut_width) { continue }
+      if not fitting.has(share) { fitting.push(share) }
+    }
   }
 
-  if not sharings(fitting, words.size, 0, 0).is_empty() { return none }
-  while not sharings(fitting, count, 0, 0).is_empty() { count += 1 }
+  (fitting, loose)
+}
+
+// Whether the words could be set in reading order if blots didn't matter. Only the search can say,
+// since it may fill the guides in another order.
+fn fits_with_blots(words: [Word], rooms: [Room], job: Job) -> Bool {
+  loose = candidates_from(words, rooms, job.tallest, line => size_for_minimum(line, job.limits))
+  Style.all.any(style => lay_out(style, words, rooms, loose) is not none)
+}
+
+// How the page's reason has to begin, for a job that has no proposal.
+fn plain_reason(job: Job, rooms: [Room]) -> Text {
+  if job.dedication.is_blank() { return "Type the customer’s dedication" }
+  words = split(job.dedication)
   line_count = job.dedication.lines().count(line => not line.trim().is_empty())
   if line_count > rooms.size { return "The dedication has {line_count} lines" }
   least = F64(job.limits.least_height)
     / if spelling(words).any(is_small_letter) { 0.7 } else { 1.0 }
-  if all_sizes(job).all(size => F64(size) < least - 0.01) { return "To keep every letter" }
-  for i, word in words {
-    if not fitting.any(share => share.from <= i < share.to) { return "“{word.text()}” doesn’t fit" }
+  for_cut = height_for_cut(job.dedication, job)
+  if for_cut > job.tallest and F64(for_cut - 50) > least - 0.01 {
+    return "To keep every character from blotting, this cut needs capitals of {mm(for_cut)}."
   }
 
+  if all_sizes(job).all(size => F64(size) < least - 0.01) { return "To keep every letter" }
+  (fitting, loose) = shares_at_any_size(words, rooms, job)
+  for i, word in words {
+    if not loose.any(share => share.from <= i < share.to) { return "“{word.text()}” doesn’t fit" }
+  }
+
+  if fits_with_blots(words, rooms, job) { return "To keep “" }
+  if not sharings(fitting, words.size, 0, 0).is_empty() { return "There’s room for the words" }
+  var count = 1
+  while not sharings(fitting, count, 0, 0).is_empty() { count += 1 }
   "The room runs out at “{words[count - 1].text()}”, word {count} of {words.size}."
 }
 
 test "the page says that the words don't fit only when that's so, and gives the right reason" {
   set_time_limit(120s)
-  var rng = random.new(6), unfit = 0
+  var rng = random.new(6), unfit = 0, blotted = 0
   for _ in 0..1000 {
     job = any_job(edit rng)
     rooms = survey(job.back, job.guides, job.limits)
     if not propose(job, rooms).is_empty() { continue }
-    expect explain(job, rooms)
-      .starts_with(plain_reason(job, rooms) else "There’s room for the words")
+    reason = explain(job, rooms)
+    expect reason.starts_with(plain_reason(job, rooms))
     unfit += 1
+
+    // Words that are named come with the height that they need.
+    (named, some(height)) =
+      (reason.strip_prefix("To keep “") else "").cut_text("” from blotting") else continue
+    expect job.dedication.contains(named)
+    expect height.starts_with(", this cut needs capitals of {mm(height_for_cut(named, job))},")
+    blotted += 1
   }
 
-  expect unfit > 300
+  expect unfit > 300 and blotted > 20
 }

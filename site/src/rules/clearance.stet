@@ -97,3 +97,27 @@ spec fn are_strokes_apart(a: [Point], b: [Point], gap: Int) -> Bool {
     }
   }
 }
+
+pub fn keep_parts_apart(letter: Letter, gap: Size) -> Bool {
+  claim if result { are_parts_apart(letter, gap) }
+
+  for j in letter.joined..letter.strokes.size {
+    stroke = letter.strokes[j]
+    if not letter.strokes[..j].all(other => keep_strokes_apart(other, stroke, gap)) { return false }
+  }
+
+  true
+}
+
+fn keep_strokes_apart(a: [Point], b: [Point], gap: Size) -> Bool {
+  claim if result { are_strokes_apart(a, b, gap) }
+
+  for i in 1..a.size {
+    cut = Segment { from: a[i - 1], to: a[i] }
+    for j in 1..b.size {
+      if not keep_apart(cut, Segment { from: b[j - 1], to: b[j] }, gap) { return false }
+    }
+  }
+
+  true
+}

@@ -107,7 +107,7 @@ fn any_guide(edit rng: Rng, id: Int, radius: Int) -> Guide {
   Guide { id, course, length: 3000 + rng.below(3 * radius) }
 }
 
-const odd_characters: List<Text> = ["É", "å", "ç", "Ą", "í", "ű", "T", "A", "f", "\u{a0}", "愛"]
+pub const odd_characters: List<Text> = ["É", "å", "ç", "Ą", "í", "ű", "T", "A", "f", "\u{a0}", "愛"]
 
 fn any_word(edit rng: Rng) -> Text {
   var word = ""

@@ -2,13 +2,21 @@
 import ./alphabet { capital_height, glyph_or_placeholder }
 import ./frame { Frame, holds }
 import ./geometry { Direction, Point, Segment, unit }
-import ./vector { Vector }
+import ./vector { Vector, whole }
 
 // Letters are drawn this many micrometres too tall, so that rounding never leaves one too short.
 const rounding_allowance = 3
 
 // The micrometres in one unit of the alphabet, when capitals are `size` tall.
 pub fn scale_for(size: Int) -> F64 { F64(size + rounding_allowance) / F64(capital_height) }
+
+// Rounding can bring two points this many micrometres nearer to each other.
+const rounding_loss = 1.5
+
+// The least size at which strokes that are drawn `units` apart are sure to be cut over `gap` apart.
+pub fn size_to_part(units: F64, gap: Int) -> Int {
+  whole(((F64(gap) + rounding_loss) / units * F64(capital_height)).ceil()) - rounding_allowance
+}
 
 pub type Letter {
   pub readonly character: Text,

@@ -3,7 +3,9 @@
 import json { Json }
 import ./alphabet { is_letter_or_digit }
 import ./back { Back }
-import ./clearance { are_letters_apart, are_parts_apart, keep_letter_from, keep_letters_apart }
+import ./clearance {
+  are_letters_apart, are_parts_apart, keep_letter_from, keep_letters_apart, keep_parts_apart,
+}
 import ./geometry { Segment, avoids, is_inside }
 import ./guide { Guide }
 import ./letter { Letter, stands }
@@ -27,7 +29,7 @@ pub fn Limits.margin(self) -> Int {
   @clearance + @cut_width.ceil_div(2)
 }
 
-// At least this much metal is left between the cuts of two letters.
+// At least this much metal is left between the cuts of two letters, or of two parts of one.
 const least_ridge = 40
 
 // How far apart the cutter's paths have to be, for two letters not to run together.
@@ -35,6 +37,9 @@ pub fn Limits.letter_gap(self) -> Int { @cut_width + least_ridge }
 
 // The same for letters of different lines, which keep the clearance too.
 fn Limits.line_gap(self) -> Int { @cut_width + max(@clearance, least_ridge) }
+
+// Capitals have to be this tall, for the cut to leave their loops open.
+pub fn Limits.open_size(self) -> Int { 5 * @cut_width }
 
 // Words that follow each other on one free stretch of a guide.
 pub data Run {
@@ -53,6 +58,7 @@ pub type Flaw =
   | too_close
   | upside_down
   | run_together
+  | blotted
   | out_of_order
 
 pub type Proof {
@@ -146,6 +152,7 @@ pub fn Proof.check(dedication: Str, back: Back, limits: Limits, take runs: List<
   if not runs.all(reads_upright) { fail Flaw.upside_down }
   if not runs.all(run => has_letters_apart(run, limits.letter_gap())) { fail Flaw.run_together }
   if not has_runs_apart(runs, limits) { fail Flaw.run_together }
+  if not runs.all(run => is_legible(run, limits)) { fail Flaw.blotted }
   if misread(runs) is not none { fail Flaw.out_of_order }
   Proof { dedication, back, limits, runs }
 }
@@ -176,6 +183,11 @@ fn has_sound_breaks(runs: [Run]) -> Bool {
 
 fn is_tall_enough(run: Run, height: Int) -> Bool {
   run.letters.all(letter => not is_letter_or_digit(letter.character) or letter.is_at_least(height))
+}
+
+fn is_legible(run: Run, limits: Limits) -> Bool {
+  run.size >= limits.open_size()
+    and run.letters.all(letter => keep_parts_apart(letter, limits.letter_gap()))
 }
 
 fn is_clear(run: Run, back: Back, margin: Int) -> Bool {

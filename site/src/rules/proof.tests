@@ -116,6 +116,19 @@ test "letters keep a ridge of metal between their cuts" {
   expect flaw("I I", [run("I I", step: 95.0)]) == Flaw.run_together
 }
 
+test "the parts of a character keep a ridge of metal too, unless they're meant to join" {
+  // The accent is 0.14 of the height above its E, and that has to come to more than 190.
+  expect flaw("É", [run("É", size: 1370)]) is none
+  expect flaw("É", [run("É", size: 1350)]) == Flaw.blotted
+  expect flaw("«", [run("«", size: 1000)]) == Flaw.blotted
+  expect flaw("ÇĄ", [run("ÇĄ", size: 1000)]) is none
+}
+
+test "capitals that are under five times the width of the cut are caught" {
+  expect flaw("-", [run("-", size: 750)]) is none
+  expect flaw("-", [run("-", size: 749)]) == Flaw.blotted
+}
+
 test "letters may reach over each other, if their cuts don't meet" {
   expect flaw("AV", [run("AV", step: 900.0)]) is none
   expect flaw("AV", [run("AV", step: 700.0)]) == Flaw.run_together

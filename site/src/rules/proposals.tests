@@ -197,7 +197,7 @@ fn expect_letters_apart(runs: [Run], limits: Limits) {
 
 test "neighbouring letters don't run together, however wide the cut" {
   (dedication, cut_width) = each(("MATT & CHARLOTTE", 150), ("14.06.2027", 300), ("AVATAR", 500))
-  job = Job { ..Template.solid.job(), dedication, limits: Limits { cut_width } }
+  job = Job { ..Template.solid.job(), dedication, limits: Limits { cut_width }, tallest: 3000 }
   expect proposals_for(job).any(proposal => proposal.style == :discreet)
   for proposal in proposals_for(job) { expect_letters_apart(proposal.proof.runs, job.limits) }
 }

@@ -1,7 +1,8 @@
 // Says why a job has no proposal, and what the adviser could do about it.
 import unicode
-import ./breaks { Candidate, candidates, lay_out, least_size }
-import ./job { Job }
+import ./breaks { Candidate, candidates, candidates_from, lay_out, size_for_cut, size_for_minimum }
+import ./job { Job, Style }
+import ./proof { Run }
 import ./proposals { is_too_long, most_characters, propose }
 import ./room { Room }
 import ./sharing { cheapest }
@@ -28,13 +29,16 @@ pub fn explain(job: Job, rooms: [Room]) -> Text {
     return "The dedication has {line_count} lines, and the back has {guides}. Add a guide, or join two lines."
   }
 
-  least = least_size(all_words, job.limits)
+  (least, for_cut) = (size_for_minimum(all_words, job.limits), size_for_cut(all_words, job.limits))
+  if for_cut > max(least, job.tallest) {
+    return "To keep every character from blotting, this cut needs capitals of {mm(for_cut)}. Allow taller capitals, or ask for a finer cut."
+  }
+
   if least > job.tallest {
     return "To keep every letter to the engraver’s {mm(job.limits.least_height)}, capitals have to be {mm(least)}. Allow taller capitals."
   }
 
-  lines = candidates(all_words, rooms, job)
-  reason = lack_of_room(all_words, lines) else other_reason(all_words, rooms, lines)
+  reason = why_unfit(all_words, rooms, job)
   if fits_in_capitals(job, rooms) {
     "{reason} It would also fit if it were typed in capitals."
   } else {
@@ -48,13 +52,41 @@ fn fits_in_capitals(job: Job, rooms: [Room]) -> Bool {
   not propose(Job { ..job, dedication: unicode.upper(job.dedication) }, rooms).is_empty()
 }
 
-fn lack_of_room(all_words: [Word], lines: [Candidate]) -> Text? {
+fn why_unfit(all_words: [Word], rooms: [Room], job: Job) -> Text {
+  // These are the lines that could be set if blots didn't matter.
+  loose = candidates_from(all_words, rooms, job.tallest, line => size_for_minimum(line, job.limits))
+  if too_long_a_word(all_words, loose) is some(reason) { return reason }
+  if too_wide_a_cut(all_words, rooms, loose, job) is some(reason) { return reason }
+  lines = candidates(all_words, rooms, job)
+  lack_of_room(all_words, lines) else other_reason(all_words, rooms, lines)
+}
+
+// The cut is to blame if there'd be a layout but for its blots. This names a run that has some.
+fn too_wide_a_cut(all_words: [Word], rooms: [Room], loose: [Candidate], job: Job) -> Text? {
+  // Bold's lines are as tall as they can be, so it shows best which one falls short.
+  for style in [Style.bold, Style.even, Style.discreet] {
+    runs = lay_out(style, all_words, rooms, loose) else continue
+    blotted = runs.filter(run => run.size < size_needed(run, job))
+    worst = blotted.max_by(run => size_needed(run, job)) else continue
+    return "To keep “{worst.text()}” from blotting, this cut needs capitals of {mm(size_needed(worst, job))}, and the words don’t fit at that height. Make more room, or ask for a finer cut."
+  }
+
+  none
+}
+
+fn size_needed(run: Run, job: Job) -> Int { size_for_cut(words.split(run.text()), job.limits) }
+
+fn too_long_a_word(all_words: [Word], lines: [Candidate]) -> Text? {
   for i, word in all_words {
     if not lines.any(line => line.from == i) {
       return "“{word.text()}” doesn’t fit on any free stretch, even at the engraver’s minimum. Move or lengthen a guide."
     }
   }
 
+  none
+}
+
+fn lack_of_room(all_words: [Word], lines: [Candidate]) -> Text? {
   for count in 1..=all_words.size {
     if not has_room_for(count, lines) {
       return "The room runs out at “{all_words[count - 1].text()}”, word {count} of {all_words.size}. Add or lengthen a guide, or shorten the dedication."

@@ -1,6 +1,7 @@
 import ./back { Back }
 import ./geometry { Point }
 import ./guide { Guide }
+import ./proof { Limits }
 import ./room { survey }
 import ./templates { Template }
 
@@ -23,6 +24,31 @@ test "something is missing" {
 test "the two limits on height disagree" {
   expect reason(Job { ..bare("Ann"), tallest: 1400 })
     .contains("1.00 mm, capitals have to be 1.45 mm")
+}
+
+fn widely_cut(dedication: Str) -> Job {
+  Job { ..bare(dedication), limits: Limits { cut_width: 300 } }
+}
+
+test "the cut needs taller capitals than are allowed" {
+  expect reason(widely_cut("ÉTÉ")).contains("this cut needs capitals of 2.45 mm")
+
+  // The minimum needs more than is allowed too, but 1.45 mm still wouldn't do.
+  expect reason(Job { ..widely_cut("Ann"), tallest: 1400 }).contains("needs capitals of 1.50 mm")
+}
+
+test "the line that has no room at the cut's height is named, with the height that it needs" {
+  // The É needs 2.45 mm and has room for it. At 1.5 mm, an H is 1.41 wide.
+  lower = Guide { id: 2, course: :straight(Point { x: 0, y: -6000 }), length: 7000 }
+  job = Job { ..widely_cut("É\nHHHHH"), guides: bare("").guides + [lower], tallest: 3000 }
+  expect reason(job)
+    .starts_with("To keep “HHHHH” from blotting, this cut needs capitals of 1.50 mm")
+}
+
+test "the cut isn't blamed for words that wouldn't fit anyway" {
+  expect reason(widely_cut("H".repeat(26))).contains("even at the engraver’s minimum")
+  expect reason(widely_cut("HHH ".repeat(9)))
+    .starts_with("The room runs out at “HHH”, word 6 of 9.")
 }
 
 test "the word that doesn't fit is named" {

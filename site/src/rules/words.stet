@@ -8,6 +8,7 @@ pub data Word {
   width: F64 = 0.0,
   widest_letter: F64 = 0.0,
   side_room: F64 = F64.infinity(),  // This is the least that any of its characters has.
+  part_gap: F64 = F64.infinity(),   // So is this.
   top: F64 = F64(small_height),
   bottom: F64 = 0.0,
   shortest_letter: Int = capital_height,
@@ -38,6 +39,7 @@ fn Word.add(edit self, character: Str) {
   @width += glyph.width
   @widest_letter = max(@widest_letter, glyph.width)
   @side_room = min(@side_room, glyph.side_room)
+  @part_gap = min(@part_gap, glyph.part_gap())
   @top = max(@top, glyph.top)
   @bottom = min(@bottom, glyph.bottom)
   if is_small_letter(character) { @shortest_letter = small_height }
