@@ -1,5 +1,6 @@
 import test_tabs { BrowserTab, css, open_tab }
 import ../helpers { drag, engraved, enter, point }
+import ../rules/vector { Vector }
 
 with test_tabs
 
@@ -44,6 +45,37 @@ test "handles resize a window and a guide" {
 
   // An eighth of a turn each way at 11.1 mm is 17.44 mm.
   expect tab.value("Length") == "17.45"
+}
+
+test "the dot of an arc that's cut off at 85° is dragged, and the other end doesn't jump" {
+  tab = open_tab("/")
+  tab.click("New job")
+  tab.click("Bare back")
+  tab.click("Guide 1")
+  tab.click("Remove Guide 1")
+  tab.click("Add upper arc")
+  for (field, entry) in [("Radius", "12"), ("Angle from 12", "60"), ("Length", "30")] {
+    enter(tab, field, entry)
+  }
+
+  tab.type("Dedication", "For Margaret")
+  before = dots(tab)
+
+  // That's from 85° to 80°, which is 1.05 mm.
+  drag(tab, (11.954, 1.046), (11.818, 2.084))
+  after = dots(tab)
+  for end in 0..2 { expect after[end].minus(before[end]).length() <= 1150.0 }
+  expect after[1].bearing().is_near(80.0, 0.2) and engraved(tab) == ["For Margaret"]
+}
+
+// Where the two dots of the selected guide are drawn.
+fn dots(tab: BrowserTab) -> List<Vector> {
+  [1, 2].map(number => {
+    transform = tab.attribute(css("#stage :nth-child({number} of .handle)"), "transform") else ""
+    figures = (transform.cut('(').1 else "").cut(')').0.words().list()
+    [x, y] = figures.filter_map(figure => figure.to_float()) else panic("it has a place")
+    Vector { x, y: -y }
+  })
 }
 
 test "the keys nudge and remove what's selected" {
