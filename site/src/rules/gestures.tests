@@ -1,3 +1,4 @@
+import random { Rng }
 import ./back { Ends }
 import ./geometry { Point }
 import ./templates { Template }
@@ -46,6 +47,61 @@ test "a handle that's held still changes nothing" {
   }
 
   expect job == before
+}
+
+// Most of these are arcs, and most of those are cut off at one end or both.
+fn any_guide(edit rng: Rng) -> Guide {
+  course: Course = if rng.below(5) == 0 {
+    :straight(Point { x: rng.below(20_000) - 10_000, y: rng.below(20_000) - 10_000 })
+  } else {
+    :arc(Arc { radius: 3000 + rng.below(27_001), bearing: rng.below(360) })
+  }
+
+  Guide { id: 1, course, length: 3000 + 10 * rng.below(9201) }
+}
+
+// Takes hold up to 0.7 mm from one of a guide's dots, and moves this far along the guide.
+fn after_pull(edit rng: Rng, guide: Guide, dot: F64, travel: F64) -> Guide {
+  track = Track.of(guide)
+  start = dot + 1400.0 * (rng.float() - 0.5)
+  from = track.point(start, lift: 1400.0 * (rng.float() - 0.5))
+  to = track.point(start + travel, lift: 4000.0 * (rng.float() - 0.5))
+  var job = Job { ..Template.bare.job(), guides: [guide] }
+  drag(edit job, :guide(1), :handle, from, to)
+  job.guides[0]
+}
+
+test "neither end of any guide moves further than the pointer that drags its dot" {
+  var rng = random.new(9)
+  for _ in 0..20_000 {
+    guide = any_guide(edit rng)
+    before = Track.of(guide).extent
+    travel = (rng.float() - 0.5) * [0.0, 1000.0, 6000.0, 60_000.0][rng.below(4)]
+    moved = after_pull(edit rng, guide, [before.from, before.to][rng.below(2)], travel)
+    after = Track.of(moved).extent
+    expect moved.level() == guide.level()
+    expect max((after.from - before.from).abs(), (after.to - before.to).abs())
+      <= travel.abs() + 100.0
+  }
+}
+
+test "a dot that's dragged inward follows the pointer, whether or not its arc is cut off" {
+  var rng = random.new(10), checked = 0
+  for _ in 0..20_000 {
+    guide = any_guide(edit rng)
+    track = Track.of(guide)
+    (dot, way) = [(track.extent.from, 1.0), (track.extent.to, -1.0)][rng.below(2)]
+
+    // A guide is at least 3 mm long, and a cut-off arc turns by whole degrees, of up to 0.52 mm.
+    most = min(track.extent.length(), F64(guide.length)) / 2.0 - 1500.0
+    if most < 550.0 { continue }
+    travel = way * (550.0 + rng.float() * (most - 550.0))
+    after = Track.of(after_pull(edit rng, guide, dot, travel)).extent
+    expect (if way > 0.0 { after.from } else { after.to }).is_near(dot + travel, 15.0)
+    checked += 1
+  }
+
+  expect checked > 15_000
 }
 
 test "the arrow keys move both arcs the way that they point" {
