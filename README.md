@@ -57,6 +57,7 @@ The proofs stop at the `Proof`, and cover only calls that return. The rest is on
 - **Lines break only at spaces,** and always where the customer pressed Enter. A line can step over an obstacle between two words.
 - **A bar's ends are square or round.** A square straight bar is the rectangle of its length and width. A square curved one ends along radii of the back, and is measured along its middle. New bars are square, and so is a disc that's made into a bar. Those that were saved before there was a choice stay round, and keep their approvals.
 - **An arc stays in its half of the back,** within 85° of 12 or 6 o'clock. One that's dragged across the middle turns over.
+- **Dragging a guide's dot moves both ends,** and neither goes further than the pointer has along the guide, give or take 0.1 mm. If an arc is cut off at 85° and that dot is dragged inward, the arc's angle becomes that of the middle of what shows, and its words are centred there.
 - **Lines are read from the top down, by where their words lie.** A line comes before another if it's wholly above it, passes over it, or is more than 1 mm higher at both its top and its bottom. Of two that are level, the left comes first, though two arcs on the same side go by their radii. Guides *share a row* if they're within 1 mm of one straight line or one half circle, and those are read from the left, even where the circle climbs.
 - **Guides are filled in the order that they'd cross the line from 12 to 6.** If that fails, the page tries them by the heights of their middles, and swaps or leaves out guides whose lines would be misread. The guides' numbers follow the chosen layout.
 - **Even is as tall as fits, and Discreet as small,** in steps of 0.05 mm, with the guides in that first order. The exception is where lines would be misread, since the page doesn't try every way round that. On about 1 random job in 400, a style then falls short or isn't offered. If none is, the page blames the order and not the room.

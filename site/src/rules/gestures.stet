@@ -28,7 +28,7 @@ pub fn drag(edit job: Job, part: Part, grip: Grip, from: Vector, to: Vector) {
     }
     :guide(id) => if edit job.guide(id) is some(guide) {
       if grip == :handle {
-        guide.length = length_to(guide, to)
+        guide = stretched(guide, from, to)
       } else {
         guide.course = dragged(guide.course, from, to, bound)
       }
@@ -50,9 +50,38 @@ fn dragged(course: Course, from: Vector, to: Vector, bound: Int) -> Course {
   }
 }
 
-fn length_to(guide: Guide, end: Vector) -> Int {
+// Both ends of a guide go in or out together, as far as the pointer has gone along it.
+fn stretched(guide: Guide, from: Vector, to: Vector) -> Guide {
   track = Track.of(guide)
-  on_grid(2.0 * (track.position_of(end) - track.home).abs()).clamp(3000, 95_000)
+  (way, dot) = if track.position_of(from) < track.extent.middle() {
+    (-1.0, track.extent.from)
+  } else {
+    (1.0, track.extent.to)
+  }
+
+  (travel, half) = (track.travel(from, to), F64(guide.length) / 2.0)
+  is_cut_off = (dot - track.home).abs() < half - 1.0
+  if guide.course is :arc(arc) and is_cut_off and way * travel < 0.0 {
+    // Shortening it would only take off what doesn't show. So it turns to the middle of what does,
+    // and that's rounded to a degree on the side where the other end has less far to go.
+    degree = F64(arc.radius) * 1.0.to_radians()
+    home = way * ((way * track.extent.middle() + 1.0) / degree).floor() * degree
+    course = Course.arc(Arc { ..arc, bearing: whole(track.point(home).bearing()).floor_mod(360) })
+    turned = Guide { ..guide, course, length: guide_length(dot + travel - home) }
+
+    // A move of less than a degree may be too small to follow.
+    return if shift_between(guide, turned) <= travel.abs() + F64(grid) { turned } else { guide }
+  }
+
+  Guide { ..guide, length: guide_length(half + way * travel) }
+}
+
+fn guide_length(half: F64) -> Int { on_grid(2.0 * half.abs()).clamp(3000, 95_000) }
+
+// How far the end that moves most has gone.
+fn shift_between(before: Guide, after: Guide) -> F64 {
+  (was, now) = (Track.of(before).extent, Track.of(after).extent)
+  max((now.from - was.from).abs(), (now.to - was.to).abs())
 }
 
 // Where an area's handle is: on the edge of a round one, and at the end of a bar's spine.

@@ -1,5 +1,6 @@
 // A guide as a path to walk along. A position is a distance in the direction of reading, from where
 // the guide would cross the line from 12 to 6 o'clock.
+import math { pi }
 import ./guide { Guide }
 import ./vector { Vector }
 
@@ -9,6 +10,7 @@ pub const steepest = 85.0
 pub data Stretch { from: F64, to: F64 }
 
 pub fn Stretch.length(self) -> F64 { @to - @from }
+pub fn Stretch.middle(self) -> F64 { (@from + @to) / 2.0 }
 
 // What's left of a stretch once some parts of it, which are in order, are taken out.
 pub fn Stretch.without(self, parts: [Stretch]) -> List<Stretch> {
@@ -45,6 +47,13 @@ fn position_of(point: Vector, level: F64, is_arc: Bool) -> F64 {
 
 // The position that's level with a point, even if that's past the end of the guide.
 pub fn Track.position_of(self, point: Vector) -> F64 { position_of(point, @level, @is_arc) }
+
+// How far along it is from one point to another. On an arc, that's the short way round.
+pub fn Track.travel(self, from: Vector, to: Vector) -> F64 {
+  distance = @position_of(to) - @position_of(from)
+  half_turn = pi * (@radius() else return distance)
+  (distance + half_turn).floor_mod(2.0 * half_turn) - half_turn
+}
 
 pub fn Track.radius(self) -> F64? {
   if @is_arc { @level.abs() } else { none }
