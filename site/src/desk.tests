@@ -172,3 +172,11 @@ test "Ctrl+Z takes back an entry that's being typed, and nothing before it" {
   tab.press("ctrl+z")
   expect not tab.is_visible("Screw 7")
 }
+
+test "Ctrl+Y redoes in the dedication" {
+  tab = open_tab("/")
+  tab.type("Dedication", "For Ann")
+  tab.press("ctrl+z")
+  tab.press("ctrl+y")
+  expect tab.value("Dedication") == "For Ann"
+}
