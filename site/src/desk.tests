@@ -180,3 +180,28 @@ test "Ctrl+Y redoes in the dedication" {
   tab.press("ctrl+y")
   expect tab.value("Dedication") == "For Ann"
 }
+
+test "both keys redo one step on every screen, except in the customer's name" {
+  set_time_limit(120s)
+  key = each("ctrl+shift+z", "ctrl+y")
+  tab = open_tab("/")
+  tab.type("Dedication", "Ann")
+  for _ in 0..7 { tab.click("Add screw") }
+  for _ in 0..7 { tab.click("Undo") }
+  var screws = 6
+  for (screen, place, steps) in [
+    ("Layout", "Dedication", 1),
+    ("Layout", "Rim", 1),
+    ("Layout", "Metal", 1),
+    ("Layout", "Add screw", 1),
+    ("Customer’s proof", "Print the proof", 1),
+    ("Customer’s proof", "Customer’s name", 0),
+    ("Engraver’s sheet", "Print the sheet", 1),
+  ] {
+    tab.click(screen)
+    tab.press_in(place, key)
+    tab.click("Layout")
+    screws += steps
+    expect (place, tab.count(css("#stage .area[data-kind=screw]"))) == (place, screws)
+  }
+}
