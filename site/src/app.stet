@@ -29,6 +29,7 @@ type Step = back | forward
 const commands = [
   shortcuts.Command { id: Step.back, label: "Undo", keys: "mod+z" },
   shortcuts.Command { id: Step.forward, label: "Redo", keys: "mod+shift+z" },
+  shortcuts.Command { id: Step.forward, label: "Redo", keys: "mod+y" },
 ]
 
 fn take_step(step: Step) {
