@@ -7,10 +7,6 @@ A web page that bends a customer's dedication round a watch back, clear of its w
     stet prove
     stet release        # writes the site to site/dist
 
-## Questions for the owner
-
-1. **Should a replaced job be kept?** Undo brings it back, with its approval, but not after a reload or a change in another tab.
-
 ## Using it
 
 1. **Layout.** Type the dedication, and mark what's on the back by dragging or by typing measurements. Drag a line to move its arc or straight guide, and drag its dots to lengthen it. Pale bands show the free stretches. Choose among up to three proposals: Even, Bold and Discreet. If nothing fits, the page says why.
@@ -64,7 +60,8 @@ The proofs stop at the `Proof`, and cover only calls that return. The rest is on
 - **Fitting is on the safe side.** Free stretches can miss up to 0.25 mm of room. Neighbouring guides share the space between them equally, even if one is unused. Letters reach at most three tenths of an arc's radius from it.
 - **Letters are spread to suit the cut,** evenly along a line, if less than 0.05 mm of metal could otherwise be left between two of them.
 - **An approval is for one exact proof.** Any change to the words, the strokes, the back or the engraver's limits voids it, and undoing the change restores it. It's a record in this browser, and not a signature.
-- **Limits.** The back is round, flat and 15 to 60 mm across. Areas are discs or bars. There's one job at a time, with up to 8 guides and 300 characters.
+- **There's one job at a time.** Undo brings back one that New job replaced, but not after a reload or a change in another tab. If its approval stands, New job says whose it is, and to save the engraver's files first.
+- **Limits.** The back is round, flat and 15 to 60 mm across. Areas are discs or bars. A job has up to 8 guides and 300 characters.
 
 ## The code
 

@@ -1,6 +1,6 @@
 import random
 import test_tabs { BrowserTab, css, open_tab, wait }
-import ./helpers { drag, engraved, enter, point }
+import ./helpers { drag, engraved, enter, open_earlier_job, point }
 
 with test_tabs
 
@@ -71,6 +71,24 @@ test "a new job keeps the engraver's limits, and can be undone" {
   tab.click("Keep the dedication")
   tab.click("Small back")
   expect tab.value("Dedication").starts_with("To Eleanor") and tab.value("Diameter") == "24"
+}
+
+// Opens New job, reads its warnings and cancels it.
+fn new_job_warnings(tab: BrowserTab) -> List<Text> {
+  tab.click("New job")
+  warnings = tab.texts(css("dialog [role=alert]"))
+  tab.click("Cancel")
+  warnings
+}
+
+test "New job warns that it replaces an approved proof, but only while the approval stands" {
+  expect new_job_warnings(open_tab("/", browser: "another")) == []
+  tab = open_earlier_job()
+  expect new_job_warnings(tab) == [
+    "This replaces the proof that Ann Lee approved. A reload will lose it for good, so save the engraver’s files first.",
+  ]
+  tab.click("Discreet")
+  expect new_job_warnings(tab) == []
 }
 
 test "a dedication that's overwritten later can be brought back" {

@@ -17,6 +17,11 @@ pub view NewJob(on.start, on.close) {
     <p class="muted">
       "You can move, add or remove anything on it. Undo brings back the job that it replaces."
     </p>
+    if desk.approval is some(given) {
+      <p class="alert warning" role="alert">
+        "This replaces the proof that {given.name} approved. A reload will lose it for good, so save the engraver’s files first."
+      </p>
+    }
     <div class="templates">
       for template in Template.all {
         back = template.job().back
