@@ -223,3 +223,46 @@ test "both keys redo one step on every screen, except in the customer's name" {
     expect (place, tab.count(css("#stage .area[data-kind=screw]"))) == (place, screws)
   }
 }
+
+// A test can't open a field's menu. But the page has no use for these keys, and the test's browser
+// runs its own Undo command for them, as it does for the menu.
+fn undo_as_the_menu_does(tab: BrowserTab) { tab.press("ctrl+alt+z") }
+
+test "Undo from the dedication's menu brings back what was deleted, once" {
+  tab = open_tab("/")
+  tab.click("New job")
+  tab.click("Bare back")
+  tab.type("Dedication", "For Ann")
+  wait(3s)
+  tab.press("ctrl+a")
+  tab.press("backspace")
+  undo_as_the_menu_does(tab)
+  expect tab.value("Dedication") == "For Ann" and engraved(tab) == ["For Ann"]
+  tab.press("ctrl+y")
+  expect tab.value("Dedication") == "" and tab.is_disabled("Redo")
+}
+
+test "Undo from a field's menu goes back through the job's history, whichever field it's in" {
+  field = each("Dedication", "Rim")
+  tab = open_tab("/")
+  var standing: List<Seen> = [seen(tab)]
+  tab.type("Dedication", "Bo")
+  standing.push(seen(tab))
+  enter(tab, "Rim", "0.5")
+  standing.push(seen(tab))
+  tab.click("Add screw")
+  tab.focus(field)
+  for earlier in reverse standing {
+    undo_as_the_menu_does(tab)
+    expect seen(tab) == earlier
+  }
+}
+
+test "Undo from the menu of the customer's name leaves the job alone" {
+  tab = open_tab("/")
+  tab.type("Dedication", "Ann")
+  tab.click("Customer’s proof")
+  tab.type("Customer’s name", "Tom")
+  undo_as_the_menu_does(tab)
+  expect tab.value("Customer’s name") != "Tom" and tab.texts(css("blockquote p")) == ["Ann"]
+}
