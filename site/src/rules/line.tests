@@ -1,8 +1,14 @@
+import random
 import ./back { Area, Back }
 import ./geometry { Point }
 import ./guide { Arc, Course, Guide }
+import ./helpers { any_job, proof_for, proposals_for }
+import ./job { Job }
 import ./proof { Limits }
 import ./room { survey }
+import ./templates { Template }
+import ./units { in_mm }
+import ./vector { Vector }
 import ./words { split }
 
 const plain = Back { diameter: 32_000 }
@@ -89,4 +95,73 @@ test "the quick trial agrees with the full fit" (lengths: List<u8>, x: i16, extr
     survey(with_screw(x / 3), [Guide { id: 1, course: level, length: 28_000 }], Limits {})[0]
   size = 300 + 10 * Int(extra)
   expect (try_out(all_words, size, on_guide) is none) == (fit(all_words, size, on_guide) is none)
+}
+
+// The distances across from the strokes of each letter to those of the next, to 0.01 mm.
+fn gaps_in(job: Job) -> List<Text> {
+  frames = proof_for(job).runs.flat_map(run => run.letters).filter_map(letter => letter.frame)
+  List.filled_by(frames.size - 1, i => in_mm(F64(frames[i + 1].left - frames[i].right)))
+}
+
+test "words are a space apart, and their letters are much nearer" {
+  job = Job { ..Template.bare.job(), dedication: "ANN A LEE" }
+  expect proof_for(job).runs.map(run => run.size) == [2400]
+  expect gaps_in(job) == ["0.48", "0.63", "1.44", "1.44", "0.48", "0.55"]
+}
+
+test "words on two guides that meet end to end are at least a space apart" {
+  guides =
+    [-5000, 5000].map(x => Guide { id: x, course: :straight(Point { x, y: 0 }), length: 10_000 })
+  limits = Limits { clearance: 0, cut_width: 50 }
+  job = Job { dedication: "HHH\nHHH", back: plain, guides, limits, tallest: 6000 }
+  [left, right] = proof_for(job).runs else panic("there are two lines")
+  expect right.letters[0].foot.x - left.letters[2].foot.x >= (94 + 40) * left.size / 100
+}
+
+// The width of a character in units of the alphabet. A space is four tenths of a capital's height.
+fn plain_width(character: Str) -> F64 {
+  if character is " " | "\u{a0}" { 40.0 } else { glyph_or_placeholder(character).width }
+}
+
+// Each character of a line follows straight on from the last, and a step is at least a space.
+fn expect_evenly_spaced(line: [Run], limits: Limits) {
+  (track, scale) = (Track.of(line[0].guide), F64(line[0].size + 3) / 100.0)
+  glyphs = line.flat_map(run => run.letters).map(letter => glyph_or_placeholder(letter.character))
+  narrowest = 2.0 * scale * (glyphs.map(it => it.side_room).min() else 0.0)
+  spread = max(F64(limits.cut_width + 50) - narrowest, 0.0)
+
+  // On an arc, letters are spaced along the innermost circle that they reach.
+  top = max(glyphs.map(it => it.top).max() else 0.0, 70.0)
+  half = (top - min(glyphs.map(it => it.bottom).min() else 0.0, 0.0)) * scale / 2.0
+  shrinking = track.radius().map(radius => (radius - half) / radius) else 1.0
+  var last_end: F64? = none
+  for run in line {
+    for i, letter in run.letters {
+      middle = track.position_of(Vector.of(letter.foot)) * shrinking
+      width = plain_width(letter.character) * scale + spread
+      if last_end is some(end) {
+        gap = middle - width / 2.0 - end
+        expect if i == 0 { gap > 40.0 * scale + spread - 3.0 } else { gap.abs() < 3.0 }
+      }
+
+      last_end = middle + width / 2.0
+    }
+  }
+}
+
+test "on any job, every character and every space has its own width, and no more" {
+  set_time_limit(120s)
+  var rng = random.new(11), spaces = 0, steps = 0
+  for _ in 0..600 {
+    job = any_job(edit rng)
+    for proposal in proposals_for(job) {
+      for line in proposal.proof.runs.chunks_by(run => run.guide.id) {
+        expect_evenly_spaced(line, job.limits)
+        spaces += line.sum(run => run.text().bytes.count(byte => byte == ' '))
+        steps += line.size - 1
+      }
+    }
+  }
+
+  expect spaces > 300 and steps > 10
 }
