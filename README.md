@@ -21,11 +21,12 @@ A search proposes layouts, and isn't trusted. Every engraving that's drawn, appr
 
 | Rule | Proved of every `Proof` | Only tested |
 |-|-|-|
-| It has exactly the customer's characters. | Its characters, with the spaces and line breaks between its runs, spell the dedication, less any blanks at the two ends. No word is split, and each line break of the customer's starts a new line. | That each character gets the right strokes, and the spacing: that a word's letters stay together on their guide, and that words are a space apart. |
+| It has exactly the customer's characters. | Its characters, with the spaces and line breaks between its runs, spell the dedication, less any blanks at the two ends. No word is split, and each line break of the customer's starts a new line. | That each character gets the right strokes, and that a word's letters stay together on their guide. |
 | They lie in that order on the metal. | Each line goes from left to right, across its steps too. No line is wholly below a later one, and no letter is directly under a later line's, unless their guides share a row. | Telling which guides share a row, and the finer points of the order, which are given below. |
 | No letter is below the engraver's minimum. | The strokes of each letter and digit span at least that height. | Telling letters and digits from punctuation, and that a letter reaches the height without its accent or tail. |
 | No letter touches a protected area. | Every point of every stroke, and not just its ends, keeps the clearance and half the cut's width from the rim, and from every point of the patches that stand for each area. | That those cover the area as it's marked, corners included. |
 | No letter is cut over another. | At least 0.04 mm of metal is left between the cuts of any two characters. Those of different lines keep the engraver's clearance too. | |
+| Two words never run together. | Between the cuts of any two words of a line, across a space or a step, the metal is at least a third as wide as the line's stated height. | That words are exactly a space apart, which is four tenths of that height, and that words on two guides which meet end to end are at least that far. |
 | No character is a blot. | At least 0.04 mm of metal is left between the parts of a character that stand apart, such as an accent and its letter. Each line's stated height is at least five times the width of cut. | Telling which strokes stand apart, and that the strokes are drawn at the stated height. |
 | Text on the lower arc reads upright. | On any guide, each letter's "up" is less than a quarter turn from 12 o'clock. | That the strokes are drawn that way up, and aren't mirrored. |
 

@@ -38,6 +38,9 @@ pub fn Limits.letter_gap(self) -> Int { @cut_width + least_ridge }
 // The same for letters of different lines, which keep the clearance too.
 fn Limits.line_gap(self) -> Int { @cut_width + max(@clearance, least_ridge) }
 
+// The same for two words of a line, whose capitals are this tall. A space leaves more than this.
+fn Limits.word_gap(self, size: Int) -> Int { @cut_width + max(size / 3, least_ridge) }
+
 // Capitals have to be this tall, for the cut to leave their loops open.
 pub fn Limits.open_size(self) -> Int { 5 * @cut_width }
 
@@ -101,6 +104,10 @@ pub type Proof {
   claim every j in 0..@runs.size {
     every i in 0..j { are_runs_apart(@runs[i], @runs[j], @limits) }
   }
+  // Two words never run together. Between their cuts is a third of the capitals' height.
+  claim every run in @runs {
+    are_words_apart(run.letters, @limits.cut_width + max(run.size / 3, 40))
+  }
   // No character is a blot. Its parts stand apart, and it's large enough for its loops to be open.
   claim every run in @runs {
     every letter in run.letters { are_parts_apart(letter, @limits.cut_width + 40) }
@@ -128,8 +135,20 @@ spec fn are_all_apart(letters: [Letter], gap: Int) -> Bool {
   }
 }
 
+// A character with nothing to cut is a space, of one kind or another.
+spec fn are_words_apart(letters: [Letter], gap: Int) -> Bool {
+  every j in 0..letters.size {
+    every space in 0..j {
+      every i in 0..space {
+        if letters[space].strokes.is_empty() { are_letters_apart(letters[i], letters[j], gap) }
+      }
+    }
+  }
+}
+
+// Two runs of one line are two words, with a step between them.
 spec fn are_runs_apart(first: Run, second: Run, limits: Limits) -> Bool {
-  metal = if first.guide.id == second.guide.id { 40 } else { max(limits.clearance, 40) }
+  metal = max(if first.guide.id == second.guide.id { first.size / 3 } else { limits.clearance }, 40)
   every a in first.letters {
     every b in second.letters { are_letters_apart(a, b, limits.cut_width + metal) }
   }
@@ -151,6 +170,7 @@ pub fn Proof.check(dedication: Str, back: Back, limits: Limits, take runs: List<
   if not runs.all(run => is_clear(run, back, limits.margin())) { fail Flaw.too_close }
   if not runs.all(reads_upright) { fail Flaw.upside_down }
   if not runs.all(run => has_letters_apart(run, limits.letter_gap())) { fail Flaw.run_together }
+  if not runs.all(run => has_words_apart(run, limits)) { fail Flaw.run_together }
   if not has_runs_apart(runs, limits) { fail Flaw.run_together }
   if not runs.all(run => is_legible(run, limits)) { fail Flaw.blotted }
   if misread(runs) is not none { fail Flaw.out_of_order }
@@ -223,6 +243,20 @@ fn has_letters_apart(run: Run, gap: Size) -> Bool {
   true
 }
 
+fn has_words_apart(run: Run, limits: Limits) -> Bool {
+  claim if result { are_words_apart(run.letters, limits.word_gap(run.size)) }
+
+  gap = limits.word_gap(run.size)
+  for j, letter in run.letters {
+    space = run.letters[..j].find_last_where(other => other.strokes.is_empty()) else continue
+    if not run.letters[..space].all(other => keep_letters_apart(other, letter, gap)) {
+      return false
+    }
+  }
+
+  true
+}
+
 fn has_runs_apart(runs: [Run], limits: Limits) -> Bool {
   claim if result {
     every j in 0..runs.size {
@@ -240,6 +274,11 @@ fn has_runs_apart(runs: [Run], limits: Limits) -> Bool {
 fn keep_runs_apart(first: Run, second: Run, limits: Limits) -> Bool {
   claim if result { are_runs_apart(first, second, limits) }
 
-  gap = if first.guide.id == second.guide.id { limits.letter_gap() } else { limits.line_gap() }
+  gap = if first.guide.id == second.guide.id {
+    limits.word_gap(first.size)
+  } else {
+    limits.line_gap()
+  }
+
   first.letters.all(a => second.letters.all(b => keep_letters_apart(a, b, gap)))
 }

@@ -116,6 +116,16 @@ test "letters keep a ridge of metal between their cuts" {
   expect flaw("I I", [run("I I", step: 95.0)]) == Flaw.run_together
 }
 
+test "words that are too near to be told apart are caught, across a space or a step" {
+  // That's 150 for two halves of a cut, and 500 for a third of the capitals.
+  text = each("I I", "I\u{a0}I")
+  expect flaw(text, [run(text, step: 325.5)]) is none
+  expect flaw(text, [run(text, step: 325.0)]) == Flaw.run_together
+  for (x, found) in [(651, none), (650, some(Flaw.run_together))] {
+    expect flaw("I I", [run("I", ending: " "), Run { ..line_at(x, 0, "I"), guide: level }]) == found
+  }
+}
+
 test "the parts of a character keep a ridge of metal too, unless they're meant to join" {
   // The accent is 0.14 of the height above its E, and that has to come to more than 190.
   expect flaw("É", [run("É", size: 1370)]) is none
