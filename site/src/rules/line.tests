@@ -60,6 +60,15 @@ test "a step is never narrower than the space that it stands for" {
   expect step_over_a_graze(9000) is not none
 }
 
+test "a step is spread for a wide cut, as a space is" {
+  // A T takes 1680 and a space 800, and this cut adds 270 to each.
+  marking = Area { id: 1, kind: :marking, centre: Point { x: 0, y: -1865 }, width: 500 }
+  guide = Guide { id: 1, course: level, length: 9000 }
+  on_guide = survey(Back { ..plain, areas: [marking] }, [guide], Limits { cut_width: 500 })[0]
+  runs = fit(split("TT TT"), 1997, on_guide)?.runs(split("TT TT"), on_guide) else []
+  expect runs[1].letters[0].foot.x - runs[0].letters[1].foot.x >= 1950 + 1070
+}
+
 test "a word may start right after a graze, if nothing comes before it" {
   // Five H's take 9.4 of the 9.9 mm on the right, and the left is too short for them.
   marking = Area { id: 1, kind: :marking, centre: Point { x: 4000, y: -1690 }, width: 500 }
