@@ -30,7 +30,20 @@ pub fn split(dedication: Str) -> List<Word> {
     }
   }
 
+  measure_part_gaps(edit words)
   words
+}
+
+// Measuring a gap is slow, so it's done just once for each character that's used.
+fn measure_part_gaps(edit words: List<Word>) {
+  var gaps = Map<Text, F64>()
+  for edit word in words {
+    for character in word.characters {
+      gap = gaps.get(character) else glyph_or_placeholder(character).part_gap()
+      gaps[character] = gap
+      word.part_gap = min(word.part_gap, gap)
+    }
+  }
 }
 
 fn Word.add(edit self, character: Str) {
@@ -39,7 +52,6 @@ fn Word.add(edit self, character: Str) {
   @width += glyph.width
   @widest_letter = max(@widest_letter, glyph.width)
   @side_room = min(@side_room, glyph.side_room)
-  @part_gap = min(@part_gap, glyph.part_gap())
   @top = max(@top, glyph.top)
   @bottom = min(@bottom, glyph.bottom)
   if is_small_letter(character) { @shortest_letter = small_height }
