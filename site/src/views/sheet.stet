@@ -107,8 +107,12 @@ view Runs(proof: Proof) {
 
 view Areas(proof: Proof) {
   live columns = [
-    text_column("name", "Area"), text_column("shape", "Shape"), text_column("ends", "Ends"),
-    figure_column("x", "x"), figure_column("y", "y"), figure_column("size", "Size"),
+    text_column("name", "Area"),
+    text_column("shape", "Shape"),
+    text_column("ends", "Ends", width: 76),
+    figure_column("x", "x", width: 76),
+    figure_column("y", "y", width: 76),
+    figure_column("size", "Size", width: 196),
   ]
   live table = data_table.table(area_rows(proof.back), row => row.name, @columns, is_paged: false)
 
