@@ -1,6 +1,6 @@
 // What dragging and the arrow keys do to the areas and the guides of a job.
 import ./back { Area, Place }
-import ./guide { Arc, Course, Guide }
+import ./guide { Arc, Bearing, Course, Guide }
 import ./job { Job }
 import ./parts { Part }
 import ./track { Track }
@@ -62,18 +62,25 @@ fn stretched(guide: Guide, from: Vector, to: Vector) -> Guide {
   (travel, half) = (track.travel(from, to), F64(guide.length) / 2.0)
   is_cut_off = (dot - track.home).abs() < half - 1.0
   if guide.course is :arc(arc) and is_cut_off and way * travel < 0.0 {
-    // Shortening it would only take off what doesn't show. So it turns to the middle of what does,
-    // and that's rounded to a degree on the side where the other end has less far to go.
-    degree = F64(arc.radius) * 1.0.to_radians()
-    home = way * ((way * track.extent.middle() + 1.0) / degree).floor() * degree
-    course = Course.arc(Arc { ..arc, bearing: whole(track.point(home).bearing()).floor_mod(360) })
-    turned = Guide { ..guide, course, length: guide_length(dot + travel - home) }
+    // Shortening it would only take off what doesn't show, so it turns to the middle of what does.
+    bearing = middle_bearing(track, way, F64(arc.radius))
+    turned = Guide { ..guide, course: :arc(Arc { ..arc, bearing }) }
+    shortened = Guide { ..turned, length: guide_length(dot + travel - Track.of(turned).home) }
 
     // A move of less than a degree may be too small to follow.
-    return if shift_between(guide, turned) <= travel.abs() + F64(grid) { turned } else { guide }
+    is_steady = shift_between(guide, shortened) <= travel.abs() + F64(grid)
+    return if is_steady { shortened } else { guide }
   }
 
   Guide { ..guide, length: guide_length(half + way * travel) }
+}
+
+// The bearing of the middle of what shows of an arc. It's rounded away from the end that lies this
+// `way`, so that the other end has less far to go, and never further.
+fn middle_bearing(track: Track, way: F64, radius: F64) -> Bearing {
+  degree = radius * 1.0.to_radians()
+  position = way * ((way * track.extent.middle() + 1.0) / degree).floor() * degree
+  whole(track.point(position).bearing()).floor_mod(360)
 }
 
 fn guide_length(half: F64) -> Int { on_grid(2.0 * half.abs()).clamp(3000, 95_000) }
