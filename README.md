@@ -26,7 +26,7 @@ A search proposes layouts, and isn't trusted. Every engraving that's drawn, appr
 | No letter is below the engraver's minimum. | The strokes of each letter and digit span at least that height. | Telling letters and digits from punctuation, and that a letter reaches the height without its accent or tail. |
 | No letter touches a protected area. | Every point of every stroke, and not just its ends, keeps the clearance and half the cut's width from the rim, and from every point of the patches that stand for each area. | That those cover the area as it's marked, corners included. |
 | No letter is cut over another. | At least 0.04 mm of metal is left between the cuts of any two characters. Those of different lines keep the engraver's clearance too. | |
-| Two words never run together. | Between the cuts of any two words of a line, across a space or a step, the metal is at least a third as wide as the line's stated height. | That words are exactly a space apart, which is four tenths of that height, and that words on two guides which meet end to end are at least that far. |
+| Two words never run together. | Between the cuts of any two words of a line, across a space or a step, the metal is at least a third as wide as the line's stated height. | That each space gets its full width, which is four tenths of that height. That words on two guides which meet end to end are a space apart too. |
 | No character is a blot. | At least 0.04 mm of metal is left between the parts of a character that stand apart, such as an accent and its letter. Each line's stated height is at least five times the width of cut. | Telling which strokes stand apart, and that the strokes are drawn at the stated height. |
 | Text on the lower arc reads upright. | On any guide, each letter's "up" is less than a quarter turn from 12 o'clock. | That the strokes are drawn that way up, and aren't mirrored. |
 
@@ -42,7 +42,7 @@ It's also proved that:
 The proofs stop at the `Proof`, and cover only calls that return. The rest is only tested, mostly on random jobs with any back and any limits:
 
 - **The alphabet.** Every drawing and accent is compared with its picture in site/src/rules/specimen.txt, which was checked by eye. Look-alikes such as 6 and 9 are also told apart by their shapes. Every character's parts are found again from its drawing, and measured at its smallest with five widths of cut.
-- **The search.** The free stretches are compared with plain geometry. The heights, and the reasons why nothing fits, are compared with a slow search that tries every height and every break, on dedications of up to six words. On 1,200 jobs the check refuses nothing that the search finds.
+- **The search.** The free stretches are compared with plain geometry. The heights, and the reasons why nothing fits, are compared with a slow search that tries every height and every break, on dedications of up to six words. Whether the words would fit but for the cut is left to the page's own search, and to a few examples. On 1,200 jobs the check refuses nothing that the search finds.
 - **The engraver's figures and files.** The cutting path and the list of letters are read back and held to the job, and each run's figures are measured again from its strokes. No file has been tried on an engraving machine.
 - **The page.** That covers life size, keeping the files back until approval, and all else that it draws and does. No test can open a field's menu, so the tests of its Undo run the browser's same command from a spare key.
 
@@ -52,9 +52,9 @@ The proofs stop at the `Proof`, and cover only calls that return. The rest is on
 - **A line has to be tall enough for its cut.** The drawings never change, so a line with an É needs 1.40 mm capitals at the usual cut, and 2.45 mm at 0.3 mm. A cedilla or an ogonek is meant to join its letter. A height that would leave exactly 0.04 mm isn't used, since strokes are rounded to a micrometre. If the cut is why nothing fits, the page says so, and gives the height that's needed.
 - **Nothing is substituted.** A character that the alphabet lacks is listed, and a crossed box holds its place. The alphabet has Latin letters with most Western and Central European accents, digits, common punctuation, ♥, ★ and ∞. The usual ways of typing a heart are all cut alike.
 - **Lines break only at spaces,** and always where the customer pressed Enter. A line can step over an obstacle between two words.
-- **A bar's ends are square or round.** A square straight bar is the rectangle of its length and width. A square curved one ends along radii of the back, and is measured along its middle. New bars are square, and so is a disc that's made into a bar. Those that were saved before there was a choice stay round, and keep their approvals.
+- **A bar's ends are square or round.** A square straight bar is the rectangle of its length and width. A square curved one ends along radii of the back, and is measured along its middle. New bars are square, and so is a disc that's made into a bar. Those that were saved before there was a choice stay round, and their approvals stand if the strokes are unchanged.
 - **An arc stays in its half of the back,** within 85° of 12 or 6 o'clock. One that's dragged across the middle turns over.
-- **Dragging a guide's dot moves both ends,** and neither goes further than the pointer has along the guide, give or take 0.1 mm. If an arc is cut off at 85° and that dot is dragged inward, the arc's angle becomes that of the middle of what shows, and its words are centred there.
+- **Dragging a guide's dot moves both ends,** and neither goes further than the pointer has along the guide, give or take 0.1 mm. If an arc is cut off at 85° and that dot is dragged inward, the arc's angle becomes that of the middle of what shows, and its words are centred there. An angle is in whole degrees, so that dot may stay put for the first half millimetre.
 - **Lines are read from the top down, by where their words lie.** A line comes before another if it's wholly above it, passes over it, or is more than 1 mm higher at both its top and its bottom. Of two that are level, the left comes first, though two arcs on the same side go by their radii. Guides *share a row* if they're within 1 mm of one straight line or one half circle, and those are read from the left, even where the circle climbs.
 - **Guides are filled in the order that they'd cross the line from 12 to 6.** If that fails, the page tries them by the heights of their middles, and swaps or leaves out guides whose lines would be misread. The guides' numbers follow the chosen layout.
 - **Even is as tall as fits, and Discreet as small,** in steps of 0.05 mm, with the guides in that first order. The exception is where lines would be misread, since the page doesn't try every way round that. On about 1 random job in 400, a style then falls short or isn't offered. If none is, the page blames the order and not the room.
