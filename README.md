@@ -15,6 +15,27 @@ A web page that bends a customer's dedication round a watch back, clear of its w
 
 The arrow keys nudge what's selected, further with Shift. Delete removes it, and Escape abandons a drag. Ctrl+Z undoes and Ctrl+Shift+Z or Ctrl+Y redoes, in the layout's fields too. Typing is undone back to the last pause of two seconds. A press only selects a part until it has moved 4 pixels, or 10 with a finger or a pen.
 
+## Holding words on a guide
+
+Select a guide, and hold its present line, or choose a first and a last word. Those words are then its whole line in every proposal, and the rest share the other guides. Words go by their place in the dedication. A hold can't cross a customer's line break, or take words that another guide holds. Only the layout screen marks what's held.
+
+- **Moving a line holds it.** A drag or a nudge holds the guide's words from the start of the move, in the same step to undo. A click, a dragged dot or a typed measurement holds nothing.
+- **A held line can have its own height,** from 0.30 to 6.00 mm in steps of 0.05, even above Tallest capitals. The styles then size only the other lines. Clearing the height keeps the hold, and choosing other words for the guide keeps the height. Releasing the hold, or removing its guide, clears both.
+- **A hold is never bent, and never bends another rule.** If one can't be kept, there's no proposal. The page names it, offers to release it, and gives the first of these reasons, for the earliest such line in the dedication:
+  1. Its height is too small for the engraver's minimum or the cut. If it has none of its own, that's said when Tallest capitals is too small for it.
+  2. Its words don't fit its guide.
+  3. It and another held line would be read out of order.
+  4. The other words have no room before, between or after the held ones.
+- **Holds are saved with the job,** and Undo and Redo cover them. New job has none. They're no part of what's approved, so an approval stands if the strokes do.
+
+**When the dedication is edited,** its words before and after are compared, from the start and then from the end. What's left between is the change, and holds outside it stay on their words.
+
+- If it replaces or removes only words of one held line, that line takes the new ones.
+- If it only adds words, each joins the held line that it's in or beside, unless a line break parts it from that line. Between two, the earlier wins.
+- Any other hold that it touches is released, as is one left with no words or with a line break inside. The page says which, until the next change that isn't typing.
+
+That rule sees only the words, and not the cursor, so **it can't always know what was meant.** If the second EVER of "EVER AND EVER" is held, deleting "EVER AND" looks just like deleting "AND EVER", and releases it. A paste that changes the first word and the last is one change, and releases the holds between them. Words that are cut and pasted elsewhere don't take their hold along. Undo brings a hold back.
+
 ## The rules
 
 A search proposes layouts, and isn't trusted. Every engraving that's drawn, approved or measured is a `Proof` (site/src/rules/proof.stet), which only a small check can make. So these rules are **checked on every layout**, and what's proved is that nothing which breaks them can pass. That good layouts do pass is only tested.
