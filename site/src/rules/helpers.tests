@@ -4,12 +4,14 @@ import ./alphabet { Stroke, glyph_for }
 import ./back { Area, Back, Ends, Shape }
 import ./geometry { Point }
 import ./guide { Arc, Course, Guide }
+import ./holds { HeldSize }
 import ./job { Job, Style }
 import ./letter { Letter }
 import ./outlines { outlines }
 import ./proof { Limits, Proof }
 import ./proposals { Proposal, choose, propose }
 import ./room { survey }
+import ./templates { Template }
 import ./vector { Span, Vector }
 
 pub fn proposals_for(job: Job) -> List<Proposal> {
@@ -18,6 +20,16 @@ pub fn proposals_for(job: Job) -> List<Proposal> {
 
 pub fn proof_for(job: Job) -> Proof {
   choose(proposals_for(job), job.style)?.proof else panic("it should fit")
+}
+
+// Guide 1 is the upper arc, 2 and 3 are straight, and 4 is the lower arc.
+pub fn solid(dedication: Str) -> Job { Job { ..Template.solid.job(), dedication } }
+
+// The job with its words in `from..to` held on a guide.
+pub fn held(take job: Job, guide: Int, from: Size, to: Size, size: HeldSize? = none) -> Job {
+  expect holds.hold(edit job, guide, from, to)
+  if size is not none { holds.set_size(edit job, guide, size) }
+  job
 }
 
 // Points along a letter's strokes, at most 0.02 mm apart.

@@ -3,6 +3,7 @@ import json { Json }
 import ./approval { Approval }
 import ./back { Area, Back }
 import ./guide { Guide }
+import ./holds { Hold }
 import ./proof { LetterHeight, Limits }
 
 pub table Style | label: Str | summary: Str {
@@ -15,6 +16,7 @@ pub data Job is Json {
   dedication: Text = "",
   back: Back,
   guides: List<Guide> = [],
+  holds: List<Hold> = [],  // These are in the order of their words, and no two share any.
   limits: Limits = Limits {},
   tallest: LetterHeight = 2400,  // No capital is proposed above this height.
   style: Style = :even,
@@ -23,3 +25,4 @@ pub data Job is Json {
 
 pub fn Job.area(self, id: Int) -> edit Area? { @back.areas.first_where(area => area.id == id) }
 pub fn Job.guide(self, id: Int) -> edit Guide? { @guides.first_where(guide => guide.id == id) }
+pub fn Job.hold_on(self, guide: Int) -> edit Hold? { @holds.first_where(it => it.guide == guide) }

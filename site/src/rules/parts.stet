@@ -2,6 +2,7 @@
 import ./back { Area, AreaKind }
 import ./geometry { Point }
 import ./guide { Arc, Guide }
+import ./holds
 import ./job { Job }
 import ./room { survey }
 import ./vector { Vector, whole }
@@ -20,7 +21,10 @@ pub table GuideKind | label: Str {
 pub fn remove(edit job: Job, part: Part) {
   match part {
     :area(id) => job.back.areas.retain(area => area.id != id)
-    :guide(id) => job.guides.retain(guide => guide.id != id)
+    :guide(id) => {
+      job.guides.retain(guide => guide.id != id)
+      holds.release(edit job, id)
+    }
   }
 }
 

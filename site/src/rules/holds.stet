@@ -1,0 +1,66 @@
+// The words that the adviser has held on guides.
+import ./job { Job }
+import ./proof { Run }
+import ./words { Word }
+
+// The height of a held line's capitals, in micrometres.
+pub type HeldSize = Int where 300 <= it <= 6000 and it % 50 == 0
+
+// The dedication's words in `from..to` are the whole line of the guide that has this id. If it has
+// no size, the style gives it one.
+pub data Hold { key guide: Int, from: Size, to: Size, size: HeldSize? = none }
+
+pub fn Hold.overlaps(self, from: Int, to: Int) -> Bool { @from < to and from < @to }
+
+pub fn Hold.text(self, all_words: [Word]) -> Text {
+  all_words[@from..@to].map(word => word.text()).join(" ")
+}
+
+// Whether these are some words, with no line break of the customer's among them.
+pub fn is_one_line(all_words: [Word], from: Size, to: Size) -> Bool {
+  from < to <= all_words.size and not all_words[from..to - 1].any(word => word.ends_line())
+}
+
+// Whether a guide may take these words, in place of any that it holds already.
+pub fn may_hold(holds: [Hold], all_words: [Word], guide: Int, from: Size, to: Size) -> Bool {
+  is_one_line(all_words, from, to)
+    and not holds.any(other => other.guide != guide and other.overlaps(from, to))
+}
+
+// Returns false if the guide may not take these words. It keeps any height that it was given.
+pub fn hold(edit job: Job, guide: Int, from: Size, to: Size) -> Bool {
+  claim result or identical(job, old job)
+
+  all_words = words.split(job.dedication)
+  if job.guide(guide) is none or not may_hold(job.holds, all_words, guide, from, to) {
+    return false
+  }
+
+  size = job.hold_on(guide)?.size
+  release(edit job, guide)
+  job.holds.push(Hold { guide, from, to, size })
+  job.holds.sort_by(it => it.from)
+  true
+}
+
+// Where the words that a layout has on a guide are in the dedication, if it has any.
+pub fn line_on(guide: Int, runs: [Run]) -> (Size, Size)? {
+  first = try runs.find_where(run => run.guide.id == guide)
+  from = runs[..first].sum(word_count)
+  (from, from + runs.filter(run => run.guide.id == guide).sum(word_count))
+}
+
+fn word_count(run: Run) -> Int {
+  run.letters.chunks_by(letter => letter.character == " ").count(chunk => chunk[0].character != " ")
+}
+
+// Holds the words that a layout of this job has on a guide, if it has any.
+pub fn hold_line(edit job: Job, guide: Int, runs: [Run]) {
+  if line_on(guide, runs) is some((from, to)) { _ = hold(edit job, guide, from, to) }
+}
+
+pub fn set_size(edit job: Job, guide: Int, size: HeldSize?) {
+  if edit job.hold_on(guide) is some(held) { held.size = size }
+}
+
+pub fn release(edit job: Job, guide: Int) { job.holds.retain(it => it.guide != guide) }
