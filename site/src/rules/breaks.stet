@@ -2,6 +2,7 @@
 // last word on whatever it finds.
 import ./alphabet { capital_height }
 import ./guide { Guide }
+import ./holds { Hold }
 import ./job { Job, Style }
 import ./letter { size_to_part }
 import ./line { fit, try_out }
@@ -16,7 +17,15 @@ pub const size_step = 50
 
 // The words in `from..to` fit one guide at every size from `least` to `most`. The guide is
 // that of this `room`, and `slot` is its place in the order that the guides are being filled in.
-pub data Candidate { room: Int, slot: Int, from: Int, to: Int, least: Int, most: Int }
+pub data Candidate {
+  room: Int,
+  slot: Int,
+  from: Int,
+  to: Int,
+  least: Int,
+  most: Int,
+  has_own_size: Bool = false,  // A held line that was given a height has it in every style.
+}
 
 // The least size at which these words can be cut.
 pub fn least_size(words: [Word], limits: Limits) -> Int {
@@ -62,6 +71,30 @@ pub fn candidates_from(
   found
 }
 
+// The lines that could be set without bending any of the job's holds.
+pub fn keeping_holds(
+  candidates: [Candidate],
+  words: [Word],
+  rooms: [Room],
+  job: Job,
+) -> List<Candidate> {
+  var kept = candidates.filter(it => job.holds.all(hold => it.keeps(hold, rooms)))
+  for slot, room in rooms {
+    Hold { from, to, size: some(size), .. } = (job.hold_on(room.guide.id) else continue) else continue
+    on_line = words[from..to]
+    if size < least_size(on_line, job.limits) or try_out(on_line, size, room) is none { continue }
+    kept.push(Candidate { room: slot, slot, from, to, least: size, most: size, has_own_size: true })
+  }
+
+  kept
+}
+
+// Whether a hold allows this line, at a size that's left to the style.
+fn Candidate.keeps(self, hold: Hold, rooms: [Room]) -> Bool {
+  if rooms[@room].guide.id != hold.guide { return not hold.overlaps(@from, @to) }
+  (@from, @to) == (hold.from, hold.to) and hold.size is none
+}
+
 fn largest_size(words: [Word], room: Room, least: Int, tallest: Int) -> Int? {
   if least > tallest or try_out(words, least, room) is none { return none }
   var fitting = least / size_step, too_large = tallest / size_step + 1
@@ -83,15 +116,58 @@ data Plan { order: List<Int>, lines: List<Candidate>, common_size: Int?, rank: (
 // Setting out more plans than this would make dragging slow.
 const most_tries = 12
 
-// The best layout in a style, or none if no way was found to fit the words in reading order.
-//
+// The best layout in a style, or none if no way was found to fit the words in reading order and keep
+// the job's holds. The candidates are all the lines that could be set if nothing were held.
+pub fn lay_out(
+  style: Style,
+  words: [Word],
+  rooms: [Room],
+  candidates: [Candidate],
+  job: Job,
+) -> List<Run>? {
+  unheld = search(style, words, rooms, candidates)
+  if job.holds.is_empty() { return unheld?.runs }
+
+  // Holding a line where it already is changes nothing. Otherwise that layout's order is still
+  // worth trying, since a hold can rule out the misread plans that led the search to it.
+  kept = keeping_holds(candidates, words, rooms, job)
+  if unheld is some(found) and found.plan.lines.all(line => kept.has(line)) { return found.runs }
+  search(style, words, rooms, kept, holds: job.holds, hint: unheld?.plan.order)?.runs
+}
+
+// The held guides change places with each other, so that they come in the order of their words.
+pub fn with_holds_in_order(take order: List<Int>, rooms: [Room], holds: [Hold]) -> List<Int> {
+  held = holds.map(hold => room_of(hold, rooms))
+  var next = 0
+  for edit room in order {
+    if held.has(room) { (room, next) = (held[next], next + 1) }
+  }
+
+  order
+}
+
+pub fn room_of(hold: Hold, rooms: [Room]) -> Int {
+  rooms.find_where(room => room.guide.id == hold.guide) else panic("a hold has a guide")
+}
+
+data Layout { plan: Plan, runs: List<Run> }
+
 // A line isn't always where its guide's place in the order suggests, since an arc drops away at the
 // sides. So if the usual order fails, this tries the guides by the heights of their middles. And if
 // two lines would be misread, it tries their guides the other way round, and does without each.
-pub fn lay_out(style: Style, words: [Word], rooms: [Room], candidates: [Candidate]) -> List<Run>? {
+fn search(
+  style: Style,
+  words: [Word],
+  rooms: [Room],
+  candidates: [Candidate],
+  holds: [Hold] = [],
+  hint: List<Int>? = none,
+) -> Layout? {
   usual = List.filled_by(rooms.size, i => i)
   by_middles = usual.sorted_by(i => -rooms[i].guide.middle().rounded().y)
-  var untried: List<List<Int>> = [usual], tried = Set<List<Int>>(), plans = List<Plan>()
+  var untried: List<List<Int>> = [with_holds_in_order(usual, rooms, holds)]
+  if hint is some(order) { untried.push(with_holds_in_order(order, rooms, holds)) }
+  var tried = Set<List<Int>>(), plans = List<Plan>()
   for _ in 0..most_tries {
     for order in untried {
       if tried.has(order) { continue }
@@ -99,11 +175,11 @@ pub fn lay_out(style: Style, words: [Word], rooms: [Room], candidates: [Candidat
       if plan(style, words, rooms, candidates, order) is some(found) { plans.push(found) }
     }
 
-    untried = [by_middles]
+    untried = [with_holds_in_order(by_middles, rooms, holds)]
     index = plans.find_min_by(it => it.rank) else continue
     best = plans.remove(index)
     runs = try best.runs(words, rooms)
-    (earlier, later) = misread(runs) else return runs
+    (earlier, later) = misread(runs) else return Layout { plan: best, runs }
     untried.append(best.other_orders(rooms, runs[earlier].guide, runs[later].guide))
   }
 
@@ -122,7 +198,7 @@ fn Plan.runs(self, words: [Word], rooms: [Room]) -> List<Run>? {
   var runs = List<Run>()
   for line in @lines {
     (on_line, room) = (words[line.from..line.to], rooms[line.room])
-    runs.append((try fit(on_line, @common_size else line.most, room)).runs(on_line, room))
+    runs.append((try fit(on_line, line.size_for(@common_size), room)).runs(on_line, room))
   }
 
   runs
@@ -147,7 +223,7 @@ fn plan(
 
   var offers = List<Offer>()
   for candidate in candidates {
-    size = common_size else candidate.most
+    size = candidate.size_for(common_size)
     if not candidate.allows(size) { continue }
     offers.push(candidate.offer(try cost(style, candidate, size, words, rooms[candidate.room])))
   }
@@ -159,7 +235,11 @@ fn plan(
   Plan { order, lines, common_size, rank }
 }
 
-fn Candidate.allows(self, size: Int) -> Bool { @least <= size <= @most }
+fn Candidate.allows(self, size: Int) -> Bool { @has_own_size or @least <= size <= @most }
+
+fn Candidate.size_for(self, common_size: Int?) -> Int {
+  if @has_own_size { @most } else { common_size else @most }
+}
 
 pub fn Candidate.offer(self, cost: F64 = 0.0) -> Offer {
   Offer { slot: @slot, from: @from, to: @to, cost }

@@ -119,7 +119,7 @@ fn orderliness(size: Int, job: Job, rooms: [Room]) -> List<Bool> {
 // Each line that's proposed in a style, with its size and its room.
 fn lines_in(style: Style, job: Job, rooms: [Room]) -> List<(List<Word>, Int, Room)> {
   words = split(job.dedication)
-  runs = lay_out(style, words, rooms, candidates(words, rooms, job)) else []
+  runs = lay_out(style, words, rooms, candidates(words, rooms, job), job) else []
   runs.chunks_by(run => run.guide.id).map(line => {
     room = rooms.first_where(it => it.guide == line[0].guide) else panic("it's on a guide")
     (split(line.map(run => run.text() + run.ending).join("")), line[0].size, room)
@@ -197,7 +197,7 @@ fn shares_at_any_size(words: [Word], rooms: [Room], job: Job) -> (List<Share>, L
 // since it may fill the guides in another order.
 fn fits_with_blots(words: [Word], rooms: [Room], job: Job) -> Bool {
   loose = candidates_from(words, rooms, job.tallest, line => size_for_minimum(line, job.limits))
-  Style.all.any(style => lay_out(style, words, rooms, loose) is not none)
+  Style.all.any(style => lay_out(style, words, rooms, loose, job) is not none)
 }
 
 // How the page's reason has to begin, for a job that has no proposal.

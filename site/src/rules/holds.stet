@@ -64,3 +64,41 @@ pub fn set_size(edit job: Job, guide: Int, size: HeldSize?) {
 }
 
 pub fn release(edit job: Job, guide: Int) { job.holds.retain(it => it.guide != guide) }
+
+// Some runs that follow each other are on the held guide, and no others are. They spell the held
+// words, the runs before them spell the words before those, and each has any height that was given.
+pub spec fn is_kept(hold: Hold, all_words: [Word], runs: [Run]) -> Bool {
+  is_sized = every run in runs {
+    if run.guide.id == hold.guide and hold.size is some(size) { run.size == size }
+  }
+
+  is_sized and hold.from < hold.to <= all_words.size and any end in 0..=runs.size {
+    any first in 0..end {
+      (every i in 0..runs.size { (runs[i].guide.id == hold.guide) == (first <= i < end) })
+        and spell(runs[..first], all_words[..hold.from])
+        and spell(runs[first..end], all_words[hold.from..hold.to])
+    }
+  }
+}
+
+spec fn spell(runs: [Run], typed: [Word]) -> Bool {
+  runs.map(run => run.text() + run.ending).join("")
+    == typed.map(word => word.text() + word.ending).join("")
+}
+
+// The search isn't trusted to keep a hold, so each layout that it finds is checked by this.
+pub fn Hold.is_kept_by(self, runs: [Run], all_words: [Word]) -> Bool {
+  claim if result { is_kept(self, all_words, runs) }
+
+  first = runs.find_where(run => run.guide.id == @guide) else return false
+  end = 1 + (runs.find_last_where(run => run.guide.id == @guide) else return false)
+  @from < @to <= all_words.size
+    and runs[first..end].all(run => run.guide.id == @guide and run.size == (@size else run.size))
+    and have_same_text(runs[..first], all_words[..@from])
+    and have_same_text(runs[first..end], all_words[@from..@to])
+}
+
+fn have_same_text(runs: [Run], typed: [Word]) -> Bool {
+  cut = runs.map(run => run.text() + run.ending).join("")
+  cut == typed.map(word => word.text() + word.ending).join("")
+}

@@ -44,3 +44,22 @@ test "a guide's present line is found, across its steps and whatever its blanks"
   odd = proof_for(solid(" A  B\u{a0}C \n\n\t\nD\nE")).runs
   expect line_on(1, odd) == some((0, 2)) and line_on(3, odd) == some((3, 4))
 }
+
+test "the check passes only a layout that has the held words on their guide, at their height" {
+  job = held(solid("EVER EVER EVER EVER"), 3, 1, 3, size: 1500)
+  (runs, all_words) = (proof_for(job).runs, words.split(job.dedication))
+  kept = job.holds[0]
+  expect kept.is_kept_by(runs, all_words)
+    and Hold { ..kept, size: none }.is_kept_by(runs, all_words)
+  for bent in [
+    Hold { ..kept, size: 1550 },
+    Hold { ..kept, guide: 4 },
+    Hold { ..kept, guide: 9 },
+    Hold { ..kept, from: 2 },
+    Hold { ..kept, to: 2 },
+    Hold { ..kept, to: 4 },
+    Hold { ..kept, from: 0, to: 2 },
+  ] {
+    expect not bent.is_kept_by(runs, all_words)
+  }
+}

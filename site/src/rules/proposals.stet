@@ -1,6 +1,7 @@
 // The layouts that the page offers for a job.
 import ./alphabet { characters }
 import ./breaks { candidates, lay_out }
+import ./holds { is_kept }
 import ./job { Job, Style }
 import ./proof { Proof }
 import ./room { Room }
@@ -19,15 +20,23 @@ pub fn propose(job: Job, rooms: [Room]) -> List<Proposal> {
       and proposal.proof.limits == job.limits
   }
 
+  // A held guide has exactly its held words, at exactly any height that they were given.
+  claim every proposal in result {
+    every hold in job.holds {
+      is_kept(hold, words.split(job.dedication), proposal.proof.runs)
+    }
+  }
+
   var found = List<Proposal>()
   if job.dedication.is_blank() or is_too_long(job.dedication) { return found }
   all_words = words.split(job.dedication)
   lines = candidates(all_words, rooms, job)
   for style in Style.all {
-    runs = lay_out(style, all_words, rooms, lines) else continue
+    runs = lay_out(style, all_words, rooms, lines, job) else continue
     if found.any(other => other.proof.runs == runs) { continue }
 
-    // A layout that the check refuses is never shown. If none is left, trouble.stet says so.
+    // A layout that a check refuses is never shown. If none is left, trouble.stet says so.
+    if not job.holds.all(hold => hold.is_kept_by(runs, all_words)) { continue }
     checked = Proof.check(job.dedication, job.back, job.limits, runs) catch _ { continue }
     found.push(Proposal { style, proof: checked })
   }

@@ -3,7 +3,9 @@ import ./alphabet { glyph_or_placeholder }
 import ./back { Area, Back, Ends, Shape }
 import ./geometry { Point }
 import ./guide { Arc, Course, Guide }
-import ./helpers { all_characters, any_job, gaps_between_parts, proof_for, proposals_for, traced }
+import ./helpers {
+  all_characters, any_job, gaps_between_parts, held, proof_for, proposals_for, solid, traced,
+}
 import ./letter { Letter }
 import ./parts { add_area }
 import ./proof { Limits, Run }
@@ -234,7 +236,7 @@ fn count_sound_layouts(job: Job) -> Int {
   lines = candidates(all_words, rooms, job)
   var checked = 0
   for style in Style.all {
-    runs = lay_out(style, all_words, rooms, lines) else continue
+    runs = lay_out(style, all_words, rooms, lines, job) else continue
     _ = Proof.check(job.dedication, job.back, job.limits, runs)
     expect_letters_apart(runs, job.limits)
     expect_no_blots(runs, job.limits)
@@ -332,4 +334,54 @@ test "a wider cut needs taller capitals" {
 test "capitals are five times the width of the cut" {
   job = Job { ..Template.bare.job(), dedication: "BEE", limits: Limits { cut_width: 400 } }
   expect heights_in(job, :discreet) == [2000]
+}
+
+// Each proposal's style, and the guide, the words and the height of each of its runs.
+fn summaries(job: Job) -> List<Text> {
+  proposals_for(job).map(proposal => {
+    runs = proposal.proof.runs.map(run => "{run.guide.id} {run.text()} {run.size}")
+    "{proposal.style.label}: {runs.join(" / ")}"
+  })
+}
+
+test "held lines have their own heights, and the styles size only the other lines" {
+  job = solid("J.R.W.\nHappy 50th, Dad\n14.06.2027")
+  expect summaries(held(held(job, 2, 0, 1, size: 3500), 4, 4, 5, size: 1200)) == [
+    "Even: 2 J.R.W. 3500 / 3 Happy 50th, Dad 2150 / 4 14.06.2027 1200",
+    "Discreet: 2 J.R.W. 3500 / 3 Happy 50th, Dad 1450 / 4 14.06.2027 1200",
+  ]
+}
+
+test "a held line that has no height is sized by each style" {
+  job = Job { ..Template.display.job(), dedication: "MATT & CHARLOTTE\n14.06.2027" }
+  expect summaries(job)[0].starts_with("Even: 1 MATT 2400 / 2 ")
+  expect summaries(held(job, 2, 0, 3)) == [
+    "Even: 2 MATT & CHARLOTTE 1950 / 3 14.06.2027 1950",
+    "Bold: 2 MATT & CHARLOTTE 1950 / 3 14.06.2027 2400",
+    "Discreet: 2 MATT & CHARLOTTE 1000 / 3 14.06.2027 1000",
+  ]
+}
+
+test "there's one proposal if every line has its own height, whatever the tallest capitals" {
+  job = held(held(solid("Ann Bo"), 2, 0, 1, size: 2000), 4, 1, 2, size: 1500)
+  expect summaries(Job { ..job, tallest: 300 }) == ["Even: 2 Ann 2000 / 4 Bo 1500"]
+}
+
+test "a held line still steps over obstacles" {
+  expect lines_of(held(sample(), 1, 0, 6, size: 1500), :even)[..3]
+    == [("To Eleanor,", 1500), ("with all", 1500), ("my love", 1500)]
+}
+
+test "a hold that can't be kept gets no proposal" {
+  expect summaries(held(solid("Ann"), 2, 0, 1, size: each(1400, 4050))) == []
+  expect summaries(held(solid("A B"), 4, 0, 1)) == []
+}
+
+test "a line can be held on a guide that's read out of its usual turn" {
+  marking = Area { id: 1, kind: :marking, centre: Point { x: 0, y: 13_000 }, width: 2000 }
+  back = Back { diameter: 34_000, areas: [Area { ..marking, shape: :curved, length: 26_000 }] }
+  guides = [upper_arc(1, 13_000, 0, 40_000), straight(2, 0, 9000, 8000)]
+  job = held(Job { dedication: "ONE\nTWO", back, guides }, 2, 0, 1, size: 1100)
+  expect_guides(job, [2, 1])
+  expect_guides(held(job, 1, 1, 2, size: 1200), [2, 1])
 }

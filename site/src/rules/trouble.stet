@@ -58,14 +58,14 @@ fn why_unfit(all_words: [Word], rooms: [Room], job: Job) -> Text {
   if too_long_a_word(all_words, loose) is some(reason) { return reason }
   if too_wide_a_cut(all_words, rooms, loose, job) is some(reason) { return reason }
   lines = candidates(all_words, rooms, job)
-  lack_of_room(all_words, lines) else other_reason(all_words, rooms, lines)
+  lack_of_room(all_words, lines) else other_reason(all_words, rooms, lines, job)
 }
 
 // The cut is to blame if there'd be a layout but for its blots. This names a run that has some.
 fn too_wide_a_cut(all_words: [Word], rooms: [Room], loose: [Candidate], job: Job) -> Text? {
   // Bold's lines are as tall as they can be, so it shows best which one falls short.
   for style in [Style.bold, Style.even, Style.discreet] {
-    runs = lay_out(style, all_words, rooms, loose) else continue
+    runs = lay_out(style, all_words, rooms, loose, job) else continue
     blotted = runs.filter(run => run.size < size_needed(run, job))
     worst = blotted.max_by(run => size_needed(run, job)) else continue
     return "To keep “{worst.text()}” from blotting, this cut needs capitals of {mm(size_needed(worst, job))}, and the words don’t fit at that height. Make more room, or ask for a finer cut."
@@ -96,8 +96,8 @@ fn lack_of_room(all_words: [Word], lines: [Candidate]) -> Text? {
   none
 }
 
-fn other_reason(all_words: [Word], rooms: [Room], lines: [Candidate]) -> Text {
-  if lay_out(:bold, all_words, rooms, lines) is none {
+fn other_reason(all_words: [Word], rooms: [Room], lines: [Candidate], job: Job) -> Text {
+  if lay_out(:bold, all_words, rooms, lines, job) is none {
     "There’s room for the words, but the lines would be read out of order. Move the guides so that each is clear above the next."
   } else {
     "No layout passed the final check. Move a guide a little."
