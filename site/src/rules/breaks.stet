@@ -78,21 +78,24 @@ pub fn keeping_holds(
   rooms: [Room],
   job: Job,
 ) -> List<Candidate> {
-  var kept = candidates.filter(it => job.holds.all(hold => it.keeps(hold, rooms)))
-  for slot, room in rooms {
-    Hold { from, to, size: some(size), .. } = (job.hold_on(room.guide.id) else continue) else continue
-    on_line = words[from..to]
-    if size < least_size(on_line, job.limits) or try_out(on_line, size, room) is none { continue }
+  var kept = candidates.filter(it => it.keeps(job.holds, rooms))
+  for hold in job.holds {
+    size = hold.size else continue
+    (from, to, slot) = (hold.from, hold.to, room_of(hold, rooms))
+    if size < least_size(words[from..to], job.limits) { continue }
+    if try_out(words[from..to], size, rooms[slot]) is none { continue }
     kept.push(Candidate { room: slot, slot, from, to, least: size, most: size, has_own_size: true })
   }
 
   kept
 }
 
-// Whether a hold allows this line, at a size that's left to the style.
-fn Candidate.keeps(self, hold: Hold, rooms: [Room]) -> Bool {
-  if rooms[@room].guide.id != hold.guide { return not hold.overlaps(@from, @to) }
-  (@from, @to) == (hold.from, hold.to) and hold.size is none
+// Whether the holds allow this line, at a size that's left to the style.
+fn Candidate.keeps(self, holds: [Hold], rooms: [Room]) -> Bool {
+  holds.all(hold => {
+    if rooms[@room].guide.id != hold.guide { return not hold.overlaps(@from, @to) }
+    (@from, @to) == (hold.from, hold.to) and hold.size is none
+  })
 }
 
 fn largest_size(words: [Word], room: Room, least: Int, tallest: Int) -> Int? {
@@ -116,8 +119,8 @@ data Plan { order: List<Int>, lines: List<Candidate>, common_size: Int?, rank: (
 // Setting out more plans than this would make dragging slow.
 const most_tries = 12
 
-// The best layout in a style, or none if no way was found to fit the words in reading order and keep
-// the job's holds. The candidates are all the lines that could be set if nothing were held.
+// The best layout in a style, or none if no way was found to fit the words in reading order and
+// keep the job's holds. The candidates are all the lines that could be set if nothing were held.
 pub fn lay_out(
   style: Style,
   words: [Word],
@@ -128,10 +131,14 @@ pub fn lay_out(
   unheld = search(style, words, rooms, candidates)
   if job.holds.is_empty() { return unheld?.runs }
 
-  // Holding a line where it already is changes nothing. Otherwise that layout's order is still
-  // worth trying, since a hold can rule out the misread plans that led the search to it.
+  // Holding a line where it already is changes nothing.
+  if unheld is some(found) and found.plan.lines.all(line => line.keeps(job.holds, rooms)) {
+    return found.runs
+  }
+
+  // That layout's order is still worth trying, since a hold can rule out the misread plans that
+  // led the search to it.
   kept = keeping_holds(candidates, words, rooms, job)
-  if unheld is some(found) and found.plan.lines.all(line => kept.has(line)) { return found.runs }
   search(style, words, rooms, kept, holds: job.holds, hint: unheld?.plan.order)?.runs
 }
 

@@ -2,7 +2,7 @@
 // It measures the words for itself, and shares only the alphabet and the free stretches.
 import random
 import ./alphabet { characters, glyph_or_placeholder, is_small_letter }
-import ./helpers { any_job, gaps_between_parts, odd_characters }
+import ./helpers { any_held_job, any_job, gaps_between_parts, odd_characters }
 import ./outlines { outlines }
 import ./proposals { propose }
 import ./room { survey }
@@ -82,9 +82,25 @@ fn sharings(fitting: [Share], word_count: Int, room: Int, from: Int) -> List<Lis
   })
 }
 
+fn own_size(room: Room, job: Job) -> Int? { job.hold_on(room.guide.id)?.size }
+
+// Each word is on a held guide just if it's held there.
+fn bends_no_hold(share: Share, rooms: [Room], job: Job) -> Bool {
+  for hold in job.holds {
+    for word in share.from..share.to {
+      if (hold.from <= word < hold.to) != (hold.guide == rooms[share.room].guide.id) {
+        return false
+      }
+    }
+  }
+
+  true
+}
+
 fn shares_that_fit(words: [Word], size: Int, rooms: [Room], job: Job) -> List<Share> {
   shares_with_room(words, size, rooms, job).filter(share => {
-    not is_blotted(spelling(words[share.from..share.to]), size, job.limits.cut_width)
+    height = own_size(rooms[share.room], job) else size
+    not is_blotted(spelling(words[share.from..share.to]), height, job.limits.cut_width)
   })
 }
 
@@ -93,7 +109,10 @@ fn shares_with_room(words: [Word], size: Int, rooms: [Room], job: Job) -> List<S
   for i, room in rooms {
     for from in 0..words.size {
       for to in from + 1..=words.size {
-        if has_room(words[from..to], size, room, job) { found.push(Share { room: i, from, to }) }
+        (share, height) = (Share { room: i, from, to }, own_size(room, job) else size)
+        if bends_no_hold(share, rooms, job) and has_room(words[from..to], height, room, job) {
+          found.push(share)
+        }
       }
     }
   }
@@ -109,7 +128,9 @@ fn orderliness(size: Int, job: Job, rooms: [Room]) -> List<Bool> {
   sharings(shares_that_fit(words, size, rooms, job), words.size, 0, 0).map(sharing => {
     runs = sharing.flat_map(share => {
       (on_line, room) = (words[share.from..share.to], rooms[share.room])
-      (fit(on_line, size, room) else panic("it plainly fits")).runs(on_line, room)
+      (fit(on_line, own_size(room, job) else size, room) else panic("it plainly fits")).runs(
+        on_line, room,
+      )
     })
 
     misread(runs) is none
@@ -170,6 +191,38 @@ test "each line of Bold is as tall as it can be" {
   }
 
   expect checked > 200
+}
+
+test "with holds, each style sizes just the lines that have no height, as it would any others" {
+  set_time_limit(480s)
+  var rng = random.new(7), exact = 0
+  for _ in 0..600 {
+    job = any_held_job(edit rng)
+    rooms = survey(job.back, job.guides, job.limits)
+    for style in Style.all {
+      lines = lines_in(style, job, rooms)
+      for (words, size, room) in lines {
+        expect plainly_fits(words, size, room, job) and size == (own_size(room, job) else size)
+      }
+
+      styled = lines.filter(line => own_size(line.2, job) is none)
+      sizes = if style == :discreet { all_sizes(job) } else { all_sizes(job).reversed() }
+      if style == :bold {
+        for (words, size, room) in styled {
+          expect sizes.first_where(it => plainly_fits(words, it, room, job)) == size
+        }
+
+        continue
+      }
+
+      best = sizes.first_where(size => not orderliness(size, job, rooms).is_empty()) else continue
+      if orderliness(best, job, rooms).has(false) { continue }
+      expect not lines.is_empty() and styled.all(line => line.1 == best)
+      exact += 1
+    }
+  }
+
+  expect exact > 300
 }
 
 // The least height at which the cut blots none of this text.

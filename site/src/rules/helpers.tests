@@ -13,6 +13,7 @@ import ./proposals { Proposal, choose, propose }
 import ./room { survey }
 import ./templates { Template }
 import ./vector { Span, Vector }
+import ./words
 
 pub fn proposals_for(job: Job) -> List<Proposal> {
   propose(job, survey(job.back, job.guides, job.limits))
@@ -161,6 +162,26 @@ pub fn any_job(edit rng: Rng, most_words: Int = 6, most_guides: Int = 8) -> Job 
   radius = back.diameter / 2
   for id in 0..rng.below(6) { job.back.areas.push(any_area(edit rng, id, radius)) }
   for id in 0..=rng.below(most_guides) { job.guides.push(any_guide(edit rng, id, radius)) }
+  job
+}
+
+// Such a job with some holds. Most are lines that were proposed for it, so that many can be kept.
+pub fn any_held_job(edit rng: Rng) -> Job {
+  var job = any_job(edit rng)
+  while job.dedication.is_blank() { job = any_job(edit rng) }
+  runs = choose(proposals_for(job), Style.all[rng.below(3)])?.proof.runs else []
+  word_count = words.split(job.dedication).size
+  while job.holds.is_empty() or rng.below(2) == 0 {
+    (guide, from) = (job.guides[rng.below(job.guides.size)].id, rng.below(word_count))
+    if rng.below(5) == 0 {
+      _ = holds.hold(edit job, guide, from, from + 1 + rng.below(2))
+    } else {
+      holds.hold_line(edit job, guide, runs)
+    }
+
+    if rng.below(3) == 0 { holds.set_size(edit job, guide, 50 * setting(edit rng, 6, 120)) }
+  }
+
   job
 }
 

@@ -4,7 +4,8 @@ import ./back { Area, Back, Ends, Shape }
 import ./geometry { Point }
 import ./guide { Arc, Course, Guide }
 import ./helpers {
-  all_characters, any_job, gaps_between_parts, held, proof_for, proposals_for, solid, traced,
+  all_characters, any_held_job, any_job, gaps_between_parts, held, proof_for, proposals_for, solid,
+  traced,
 }
 import ./letter { Letter }
 import ./parts { add_area }
@@ -238,6 +239,7 @@ fn count_sound_layouts(job: Job) -> Int {
   for style in Style.all {
     runs = lay_out(style, all_words, rooms, lines, job) else continue
     _ = Proof.check(job.dedication, job.back, job.limits, runs)
+    expect job.holds.all(hold => hold.is_kept_by(runs, all_words))
     expect_letters_apart(runs, job.limits)
     expect_no_blots(runs, job.limits)
     checked += 1
@@ -258,6 +260,13 @@ test "that's so with any back and any limits" {
   var rng = random.new(3), checked = 0
   for _ in 0..600 { checked += count_sound_layouts(any_job(edit rng)) }
   expect checked > 700
+}
+
+test "and with any holds" {
+  set_time_limit(120s)
+  var rng = random.new(8), checked = 0
+  for _ in 0..400 { checked += count_sound_layouts(any_held_job(edit rng)) }
+  expect checked > 350
 }
 
 // A bare back of 36 mm, with a new serial number that's 8 by 4 mm at its centre.
@@ -384,4 +393,37 @@ test "a line can be held on a guide that's read out of its usual turn" {
   job = held(Job { dedication: "ONE\nTWO", back, guides }, 2, 0, 1, size: 1100)
   expect_guides(job, [2, 1])
   expect_guides(held(job, 1, 1, 2, size: 1200), [2, 1])
+}
+
+test "holding lines where they are, one after another, never changes the layout" {
+  set_time_limit(120s)
+  var rng = random.new(9), checked = 0
+  for _ in 0..300 {
+    var job = any_job(edit rng)
+    before = choose(proposals_for(job), Style.all[rng.below(3)]) else continue
+    job.style = before.style
+    var guides = before.proof.runs.map(run => run.guide.id)
+    rng.shuffle(edit guides)
+    for guide in guides {
+      holds.hold_line(edit job, guide, before.proof.runs)
+      expect job.hold_on(guide) is not none and proof_for(job) == before.proof
+      checked += 1
+    }
+  }
+
+  expect checked > 250
+}
+
+test "the strokes of a held line are as tall as the height that it was given" {
+  size = each(1000, 2450, 6000)
+  proposals = proposals_for(held(ruled("HE\nHE", [30_000, 30_000]), 1, 1, 2, size: size))
+  expect proposals.size == 2
+  for proposal in proposals {
+    for letter in proposal.proof.runs[1].letters {
+      frame = letter.frame else panic("it has strokes")
+
+      // Letters are drawn 3 micrometres over, so that rounding can't leave one short.
+      expect size <= frame.top - frame.bottom <= size + 4
+    }
+  }
 }
