@@ -81,7 +81,7 @@ pub fn keeping_holds(
   var kept = candidates.filter(it => it.keeps(job.holds, rooms))
   for hold in job.holds {
     size = hold.size else continue
-    (from, to, slot) = (hold.from, hold.to, room_of(hold, rooms))
+    (from, to, slot) = (hold.from, hold.to, room_of(hold.guide, rooms))
     if size < least_size(words[from..to], job.limits) { continue }
     if try_out(words[from..to], size, rooms[slot]) is none { continue }
     kept.push(Candidate { room: slot, slot, from, to, least: size, most: size, has_own_size: true })
@@ -139,12 +139,27 @@ pub fn lay_out(
   // That layout's order is still worth trying, since a hold can rule out the misread plans that
   // led the search to it.
   kept = keeping_holds(candidates, words, rooms, job)
-  search(style, words, rooms, kept, holds: job.holds, hint: unheld?.plan.order)?.runs
+  hint = unheld?.plan.order
+  held = try search(style, words, rooms, kept, holds: job.holds, hint: hint)
+  if hint == held.plan.order { return held.runs }
+  lines = job.holds.map(hold => held.runs.filter(run => run.guide.id == hold.guide))
+  for i, line in lines {
+    if not lines[i + 1..].all(later => is_read_first(line, later, rooms)) { return none }
+  }
+
+  held.runs
+}
+
+// Whether one line is read before another. Where they lie doesn't always settle that, and then the
+// usual order of their guides does.
+pub fn is_read_first(line: List<Run>, other: List<Run>, rooms: [Room]) -> Bool {
+  is_usual = room_of(line[0].guide.id, rooms) < room_of(other[0].guide.id, rooms)
+  misread(line + other) is none and (is_usual or misread(other + line) is not none)
 }
 
 // The held guides change places with each other, so that they come in the order of their words.
 pub fn with_holds_in_order(take order: List<Int>, rooms: [Room], holds: [Hold]) -> List<Int> {
-  held = holds.map(hold => room_of(hold, rooms))
+  held = holds.map(hold => room_of(hold.guide, rooms))
   var next = 0
   for edit room in order {
     if held.has(room) { (room, next) = (held[next], next + 1) }
@@ -153,8 +168,8 @@ pub fn with_holds_in_order(take order: List<Int>, rooms: [Room], holds: [Hold]) 
   order
 }
 
-pub fn room_of(hold: Hold, rooms: [Room]) -> Int {
-  rooms.find_where(room => room.guide.id == hold.guide) else panic("a hold has a guide")
+pub fn room_of(guide: Int, rooms: [Room]) -> Int {
+  rooms.find_where(room => room.guide.id == guide) else panic("each guide has a room")
 }
 
 data Layout { plan: Plan, runs: List<Run> }
@@ -173,7 +188,7 @@ fn search(
   usual = List.filled_by(rooms.size, i => i)
   by_middles = usual.sorted_by(i => -rooms[i].guide.middle().rounded().y)
   var untried: List<List<Int>> = [with_holds_in_order(usual, rooms, holds)]
-  if hint is some(order) { untried.push(with_holds_in_order(order, rooms, holds)) }
+  if hint is some(order) { untried.push(order) }
   var tried = Set<List<Int>>(), plans = List<Plan>()
   for _ in 0..most_tries {
     for order in untried {
