@@ -141,13 +141,20 @@ pub fn lay_out(
   kept = keeping_holds(candidates, words, rooms, job)
   hint = unheld?.plan.order
   held = try search(style, words, rooms, kept, holds: job.holds, hint: hint)
-  if hint == held.plan.order { return held.runs }
-  lines = job.holds.map(hold => held.runs.filter(run => run.guide.id == hold.guide))
+  if hint == held.plan.order or has_holds_in_turn(held.runs, rooms, job) { held.runs } else { none }
+}
+
+// A hold mustn't force a line out of its turn, even where the check would leave that to the guides.
+fn has_holds_in_turn(runs: [Run], rooms: [Room], job: Job) -> Bool {
+  lines = runs.chunks_by(run => run.guide.id).map(line => line.list())
   for i, line in lines {
-    if not lines[i + 1..].all(later => is_read_first(line, later, rooms)) { return none }
+    for later in lines[i + 1..] {
+      is_held = job.holds.any(it => it.guide == line[0].guide.id or it.guide == later[0].guide.id)
+      if is_held and not is_read_first(line, later, rooms) { return false }
+    }
   }
 
-  held.runs
+  true
 }
 
 // Whether one line is read before another. Where they lie doesn't always settle that, and then the

@@ -428,9 +428,10 @@ test "the strokes of a held line are as tall as the height that it was given" {
   }
 }
 
-test "two holds can't turn round level lines on two arcs, which are read from the outside in" {
+test "a hold can't turn round level lines on two arcs, which are read from the outside in" {
   guides = [upper_arc(1, 15_300, each(315, 320), 12_000), upper_arc(2, 11_100, 0, 12_000)]
   job = Job { dedication: "A B", back: Back { diameter: 38_000 }, guides }
   expect_guides(held(held(job, 1, 0, 1), 2, 1, 2), [1, 2])
+  expect summaries(held(job, 2, 0, 1)) == [] and summaries(held(job, 1, 1, 2)) == []
   expect summaries(held(held(job, 2, 0, 1), 1, 1, 2)) == []
 }
