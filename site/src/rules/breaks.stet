@@ -98,7 +98,7 @@ fn Candidate.keeps(self, holds: [Hold], rooms: [Room]) -> Bool {
   })
 }
 
-fn largest_size(words: [Word], room: Room, least: Int, tallest: Int) -> Int? {
+pub fn largest_size(words: [Word], room: Room, least: Int, tallest: Int) -> Int? {
   if least > tallest or try_out(words, least, room) is none { return none }
   var fitting = least / size_step, too_large = tallest / size_step + 1
   while too_large - fitting > 1 {
@@ -241,8 +241,7 @@ fn plan(
   all_candidates: [Candidate],
   order: [Int],
 ) -> Plan? {
-  candidates =
-    all_candidates.filter_map(it => some(Candidate { ..it, slot: try order.find(it.room) }))
+  candidates = in_slots(all_candidates, order)
   sizes = sizes_to_try(candidates)
   common_size = match style {
     :even => some(try sizes.last_where(size => suits_all(size, candidates, words.size)))
@@ -262,6 +261,10 @@ fn plan(
   size = common_size else 0
   rank = (if style == :even { -size } else { size }, chosen.sum(offer => offer.cost))
   Plan { order, lines, common_size, rank }
+}
+
+pub fn in_slots(candidates: [Candidate], order: [Int]) -> List<Candidate> {
+  candidates.filter_map(it => some(Candidate { ..it, slot: try order.find(it.room) }))
 }
 
 fn Candidate.allows(self, size: Int) -> Bool { @has_own_size or @least <= size <= @most }

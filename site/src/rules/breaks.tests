@@ -2,6 +2,7 @@
 // It measures the words for itself, and shares only the alphabet and the free stretches.
 import random
 import ./alphabet { characters, glyph_or_placeholder, is_small_letter }
+import ./blame { blame_holds }
 import ./helpers { any_held_job, any_job, gaps_between_parts, odd_characters }
 import ./outlines { outlines }
 import ./proposals { propose }
@@ -299,4 +300,64 @@ test "the page says that the words don't fit only when that's so, and gives the 
   }
 
   expect unfit > 300 and blotted > 20
+}
+
+// Whether these words can be cut at this height, given the room.
+fn is_tall_enough(words: [Word], size: Int, job: Job) -> Bool {
+  spelled = spelling(words)
+  tenths = if spelled.any(is_small_letter) { 7 } else { 10 }
+  size * tenths >= job.limits.least_height * 10
+    and not is_blotted(spelled, size, job.limits.cut_width)
+}
+
+// How the page's reason has to begin, if one of the held lines can't be set even by itself.
+fn plain_blame(job: Job, rooms: [Room]) -> Text? {
+  var too_small = List<Text>(), too_large = List<Text>()
+  words = split(job.dedication)
+  for hold in job.holds {
+    on_line = words[hold.from..hold.to]
+    place = rooms.find_where(room => room.guide.id == hold.guide) else panic("it has a guide")
+    name = "“{on_line.map(word => word.text()).join(" ")}” on Guide {place + 1}"
+    var least = 50
+    while not is_tall_enough(on_line, least, job) { least += 50 }
+    if (hold.size else job.tallest) < least {
+      too_small.push("{name} needs capitals of at least {mm(least)},")
+    }
+
+    sizes = all_sizes(Job { ..job, tallest: 6000 })
+    fitting = sizes.filter(size => plainly_fits(on_line, size, rooms[place], job))
+    match (fitting.last(), hold.size) {
+      (none, _) => too_large.push("{name} fits that guide at no height")
+      (some(most), some(size)) if not fitting.has(size) =>
+        too_large.push("{name} doesn’t fit at {mm(size)}. The most that fits is {mm(most)}.")
+      else => {}
+    }
+  }
+
+  (too_small + too_large).first()
+}
+
+test "a hold is blamed for the first reason that applies, with the height that would do" {
+  set_time_limit(240s)
+  var rng = random.new(10), alone = 0, crowded = 0
+  for _ in 0..800 {
+    job = any_held_job(edit rng)
+    rooms = survey(job.back, job.guides, job.limits)
+    if not propose(job, rooms).is_empty() { continue }
+    reason = blame_holds(job, rooms)?.reason else ""
+    if plain_blame(job, rooms) is some(expected) {
+      expect reason.starts_with(expected)
+      alone += 1
+    } else if not reason.contains("would be read out of order") {
+      words = split(job.dedication)
+      (fitting, _) = shares_at_any_size(words, rooms, job)
+      has_room = not sharings(fitting, words.size, 0, 0).is_empty()
+      expect reason.contains(
+        if has_room { "no room where they’d be read in order" } else { "no room" }
+      )
+      crowded += 1
+    }
+  }
+
+  expect alone > 200 and crowded > 40
 }

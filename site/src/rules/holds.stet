@@ -3,8 +3,10 @@ import ./job { Job }
 import ./proof { Run }
 import ./words { Word }
 
+pub const tallest_held = 6000
+
 // The height of a held line's capitals, in micrometres.
-pub type HeldSize = Int where 300 <= it <= 6000 and it % 50 == 0
+pub type HeldSize = Int where 300 <= it <= tallest_held and it % 50 == 0
 
 // The dedication's words in `from..to` are the whole line of the guide that has this id. If it has
 // no size, the style gives it one.

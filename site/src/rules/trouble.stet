@@ -1,4 +1,5 @@
-// Says why a job has no proposal, and what the adviser could do about it.
+// Says why a job has no proposal, and what the adviser could do about it. For a job with holds,
+// blame.stet speaks first.
 import unicode
 import ./breaks { Candidate, candidates, candidates_from, lay_out, size_for_cut, size_for_minimum }
 import ./job { Job, Style }
@@ -23,21 +24,8 @@ pub fn explain(job: Job, rooms: [Room]) -> Text {
   }
 
   all_words = words.split(job.dedication)
-  line_count = all_words.count(word => word.ends_line()) + 1
-  if line_count > rooms.size {
-    guides = rooms.size.with_noun("guide", "guides")
-    return "The dedication has {line_count} lines, and the back has {guides}. Add a guide, or join two lines."
-  }
-
-  (least, for_cut) = (size_for_minimum(all_words, job.limits), size_for_cut(all_words, job.limits))
-  if for_cut > max(least, job.tallest) {
-    return "To keep every character from blotting, this cut needs capitals of {mm(for_cut)}. Allow taller capitals, or ask for a finer cut."
-  }
-
-  if least > job.tallest {
-    return "To keep every letter to the engraver’s {mm(job.limits.least_height)}, capitals have to be {mm(least)}. Allow taller capitals."
-  }
-
+  if too_many_lines(all_words, rooms) is some(reason) { return reason }
+  if too_low_a_limit(all_words, job) is some(reason) { return reason }
   reason = why_unfit(all_words, rooms, job)
   if fits_in_capitals(job, rooms) {
     "{reason} It would also fit if it were typed in capitals."
@@ -46,15 +34,42 @@ pub fn explain(job: Job, rooms: [Room]) -> Text {
   }
 }
 
+pub fn too_many_lines(all_words: [Word], rooms: [Room]) -> Text? {
+  line_count = all_words.count(word => word.ends_line()) + 1
+  if line_count > rooms.size {
+    guides = rooms.size.with_noun("guide", "guides")
+    return "The dedication has {line_count} lines, and the back has {guides}. Add a guide, or join two lines."
+  }
+
+  none
+}
+
+pub fn too_low_a_limit(styled: [Word], job: Job) -> Text? {
+  (least, for_cut) = (size_for_minimum(styled, job.limits), size_for_cut(styled, job.limits))
+  if for_cut > max(least, job.tallest) {
+    return "To keep every character from blotting, this cut needs capitals of {mm(for_cut)}. Allow taller capitals, or ask for a finer cut."
+  }
+
+  if least > job.tallest {
+    return "To keep every letter to the engraver’s {mm(job.limits.least_height)}, capitals have to be {mm(least)}. Allow taller capitals."
+  }
+
+  none
+}
+
 // With no small letters to keep above the minimum, a line can be smaller. This is only advice,
 // since the characters are the customer's to change.
 fn fits_in_capitals(job: Job, rooms: [Room]) -> Bool {
   not propose(Job { ..job, dedication: unicode.upper(job.dedication) }, rooms).is_empty()
 }
 
+// The lines that could be set if blots didn't matter.
+pub fn loose_candidates(all_words: [Word], rooms: [Room], job: Job) -> List<Candidate> {
+  candidates_from(all_words, rooms, job.tallest, line => size_for_minimum(line, job.limits))
+}
+
 fn why_unfit(all_words: [Word], rooms: [Room], job: Job) -> Text {
-  // These are the lines that could be set if blots didn't matter.
-  loose = candidates_from(all_words, rooms, job.tallest, line => size_for_minimum(line, job.limits))
+  loose = loose_candidates(all_words, rooms, job)
   if too_long_a_word(all_words, loose) is some(reason) { return reason }
   if too_wide_a_cut(all_words, rooms, loose, job) is some(reason) { return reason }
   lines = candidates(all_words, rooms, job)
@@ -62,7 +77,7 @@ fn why_unfit(all_words: [Word], rooms: [Room], job: Job) -> Text {
 }
 
 // The cut is to blame if there'd be a layout but for its blots. This names a run that has some.
-fn too_wide_a_cut(all_words: [Word], rooms: [Room], loose: [Candidate], job: Job) -> Text? {
+pub fn too_wide_a_cut(all_words: [Word], rooms: [Room], loose: [Candidate], job: Job) -> Text? {
   // Bold's lines are as tall as they can be, so it shows best which one falls short.
   for style in [Style.bold, Style.even, Style.discreet] {
     runs = lay_out(style, all_words, rooms, loose, job) else continue
@@ -104,7 +119,7 @@ fn other_reason(all_words: [Word], rooms: [Room], lines: [Candidate], job: Job) 
   }
 }
 
-fn has_room_for(word_count: Size, lines: [Candidate]) -> Bool {
+pub fn has_room_for(word_count: Size, lines: [Candidate]) -> Bool {
   cheapest(lines.filter(line => line.to <= word_count).map(line => line.offer()), word_count)
     is not none
 }

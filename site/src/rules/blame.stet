@@ -1,0 +1,138 @@
+// Says which hold can't be kept when a job has no proposal, and why.
+import ./breaks {
+  Candidate, candidates, in_slots, is_read_first, keeping_holds, largest_size, lay_out, least_size,
+  room_of, size_for_minimum, with_holds_in_order,
+}
+import ./holds { Hold, tallest_held }
+import ./job { Job }
+import ./line { fit }
+import ./proof { Run }
+import ./proposals { is_too_long }
+import ./room { Room }
+import ./trouble { has_room_for, loose_candidates, too_low_a_limit, too_many_lines, too_wide_a_cut }
+import ./units { mm }
+import ./words { Word }
+
+// `guides` has the ids of those whose holds the reason names.
+pub data Blame { reason: Text, guides: List<Int> }
+
+// `least` is the least size at which the words can be cut.
+data HeldLine { hold: Hold, name: Text, words: List<Word>, room: Int, least: Int }
+
+// This is none if the job has no holds, or is too long for them to have been tried.
+pub fn blame_holds(job: Job, rooms: [Room]) -> Blame? {
+  if job.holds.is_empty() or is_too_long(job.dedication) { return none }
+  all_words = words.split(job.dedication)
+  lines = job.holds.map(hold => {
+    // With no layout, the guides are numbered in their usual order.
+    (room, on_line) = (room_of(hold.guide, rooms), all_words[hold.from..hold.to])
+    name = "“{hold.text(all_words)}” on Guide {room + 1}"
+    HeldLine { hold, name, words: on_line, room, least: least_size(on_line, job.limits) }
+  })
+
+  for line in lines {
+    if line.too_small(job) is some(reason) { return blame([line], reason) }
+  }
+
+  for line in lines {
+    if line.too_large(rooms) is some(reason) { return blame([line], reason) }
+  }
+
+  out_of_order(lines, rooms, job, at_every_size: true)
+    else lack_of_room(lines, all_words, rooms, job)
+}
+
+fn blame(lines: [HeldLine], reason: Str) -> Blame {
+  Blame { reason, guides: lines.map(line => line.hold.guide) }
+}
+
+fn names_of(lines: [HeldLine]) -> Text { lines.map(line => line.name).join(" and ") }
+
+fn HeldLine.too_small(self, job: Job) -> Text? {
+  if (@hold.size else job.tallest) >= @least { return none }
+  is_for_cut = @least > size_for_minimum(@words, job.limits)
+  cause = if is_for_cut { "this width of cut" } else { "the engraver’s minimum" }
+  advice = match @hold.size {
+    _ if @least > tallest_held => "No line can be over {mm(tallest_held)}."
+    some(size) => "It’s held at {mm(size)}."
+    none => "Give it that height, or allow taller capitals."
+  }
+
+  "{@name} needs capitals of at least {mm(@least)}, for {cause}. {advice}"
+}
+
+fn HeldLine.too_large(self, rooms: [Room]) -> Text? {
+  most = largest_size(@words, rooms[@room], @least, tallest_held)
+    else return "{@name} fits that guide at no height that can be cut. Move or lengthen the guide."
+
+  if (try @hold.size) <= most { return none }
+  "{@name} doesn’t fit at {mm(try @hold.size)}. The most that fits is {mm(most)}."
+}
+
+// The line as it would be set at the smallest and the largest size that a style could give it.
+fn HeldLine.settings(self, rooms: [Room], job: Job) -> List<List<Run>> {
+  room = rooms[@room]
+  (least, tallest) = (@hold.size else @least, @hold.size else job.tallest)
+  most = largest_size(@words, room, least, tallest) else panic("it isn't too small or too large")
+  [least, most].map(size => (fit(@words, size, room) else panic("it fits")).runs(@words, room))
+}
+
+fn out_of_order(lines: [HeldLine], rooms: [Room], job: Job, at_every_size: Bool) -> Blame? {
+  settings = lines.map(line => line.settings(rooms, job))
+  for i in 0..lines.size {
+    for j in i + 1..lines.size {
+      in_order = settings[i].flat_map(a => settings[j].map(b => is_read_first(a, b, rooms)))
+      if not in_order.has(false) or (at_every_size and in_order.has(true)) { continue }
+      pair = [lines[i], lines[j]]
+      return blame(
+        pair,
+        "{names_of(pair)} would be read out of order. Move the first clear above the second.",
+      )
+    }
+  }
+
+  none
+}
+
+fn lack_of_room(lines: [HeldLine], all_words: [Word], rooms: [Room], job: Job) -> Blame {
+  unheld = candidates(all_words, rooms, job)
+  order = with_holds_in_order(List.filled_by(rooms.size, i => i), rooms, job.holds)
+  kept = in_slots(keeping_holds(unheld, all_words, rooms, job), order)
+  if has_room_for(all_words.size, kept) {
+    return out_of_order(lines, rooms, job, at_every_size: false)
+      else blame(lines, other_reason(lines, all_words, rooms, unheld, job))
+  }
+
+  // Each held line fits, so if the room runs out by the end of one, it has run out just before it.
+  (side, beside) = match lines.find_where(line => not has_room_for(line.hold.to, kept)) {
+    some(0) => ("before", lines[..1])
+    some(i) => ("between", lines[i - 1..=i])
+    none => ("after", lines[lines.size - 1..])
+  }
+
+  blame(beside, "The words {side} {names_of(beside)} have no room. {remedy(all_words, rooms, job)}")
+}
+
+fn other_reason(
+  lines: [HeldLine],
+  all_words: [Word],
+  rooms: [Room],
+  unheld: [Candidate],
+  job: Job,
+) -> Text {
+  if lay_out(:bold, all_words, rooms, unheld, job) is none {
+    "With {names_of(lines)}, the other words have no room where they’d be read in order. {remedy(all_words, rooms, job)}"
+  } else {
+    "With {names_of(lines)}, no layout passed the final check. Move a guide a little."
+  }
+}
+
+// What's keeping the words that aren't held from fitting.
+fn remedy(all_words: [Word], rooms: [Room], job: Job) -> Text {
+  var others = all_words.list()
+  for hold in reverse job.holds { others.remove_range(hold.from, hold.to) }
+  too_many_lines(all_words, rooms)
+    else too_low_a_limit(others, job)
+    else too_wide_a_cut(all_words, rooms, loose_candidates(all_words, rooms, job), job)
+    else "Add, move or lengthen a guide for them."
+}
