@@ -34,7 +34,7 @@ Select a guide, and hold its present line, or choose a first and a last word. Th
 - If it only adds words, each joins the held line that it's in or beside, unless a line break parts it from that line. Between two, the earlier wins.
 - Any other hold that it touches is released, as is one left with no words or with a line break inside. The page says which, until the next change that isn't typing.
 
-That rule sees only the words, and not the cursor, so **it can't always know what was meant.** If the second EVER of "EVER AND EVER" is held, deleting "EVER AND" looks just like deleting "AND EVER", and releases it. A paste that changes the first word and the last is one change, and releases the holds between them. Words that are cut and pasted elsewhere don't take their hold along. Undo brings a hold back.
+That rule sees only the words, and not the cursor, so **it can't always know what was meant.** If the second EVER of "EVER AND EVER" is held, deleting "EVER AND" looks just like deleting "AND EVER", and releases it. Typing "&" over AND leaves the hold alone, but if AND is rubbed out first, "&" is a new word beside the held line, and joins it. A paste that changes the first word and the last is one change, and releases the holds between them. Words that are cut and pasted elsewhere don't take their hold along. Undo brings a hold back.
 
 ## The rules
 

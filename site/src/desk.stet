@@ -4,10 +4,12 @@ import extra/undo
 import ./rules/approval as approvals
 import ./rules/back { AreaKind }
 import ./rules/gestures { Grip }
+import ./rules/holds
 import ./rules/job { Job }
 import ./rules/overview
 import ./rules/parts { GuideKind, Part }
 import ./rules/proposals
+import ./rules/rewording { reword }
 import ./rules/room { survey }
 import ./rules/templates { Template }
 import ./rules/vector { Vector }
@@ -33,7 +35,8 @@ pub live rooms = survey(@back, @guides, @limits)
 
 pub live offered = proposals.propose(@job, @rooms)
 pub live chosen = proposals.choose(@offered, @job.style)
-pub live guide_uses = overview.of_guides(@job, @rooms, @chosen?.proof.runs else [])
+pub live runs = @chosen?.proof.runs else []
+pub live guide_uses = overview.of_guides(@job, @rooms, @runs)
 
 // The customer's approval, if it's for the proof as that stands now.
 pub live approval = approvals.standing(@job.approval, @chosen?.proof)
@@ -54,7 +57,9 @@ pub fn type_dedication(text: Str) {
   // A stray key can replace all that's selected, so that starts a step of its own.
   wipes_out = text.char_count() + 1 < @saved.value.dedication.char_count()
   if wipes_out or not is_in_burst { @history.record(@saved.value) }
-  settle(Job { ..@saved.value, dedication: text })
+  var next = copy @saved.value
+  _ = reword(edit next, text)
+  settle(next)
   @typed_at = now
 }
 
@@ -107,6 +112,16 @@ pub fn remove(part: Part) {
   change(job => parts.remove(edit job, part))
   @selected = none
 }
+
+pub fn hold(guide: Int, from: Size, to: Size) { change(job => _ = holds.hold(edit job, guide, from, to)) }
+
+pub fn hold_line(guide: Int) {
+  shown = copy @runs
+  change(job => holds.hold_line(edit job, guide, shown))
+}
+
+pub fn release(guide: Int) { change(job => holds.release(edit job, guide)) }
+pub fn release_all() { change(job => job.holds.clear()) }
 
 // The part stays where it is until the pointer has gone more than `shake` micrometres. A second
 // finger is ignored while the first is dragging.

@@ -29,6 +29,23 @@ pub fn may_hold(holds: [Hold], all_words: [Word], guide: Int, from: Size, to: Si
     and not holds.any(other => other.guide != guide and other.overlaps(from, to))
 }
 
+// The places of the words with which a guide's hold may begin.
+pub fn first_words(holds: [Hold], all_words: [Word], guide: Int) -> List<Size> {
+  List<Size>.filled_by(all_words.size, i => i).filter(i => may_hold(holds, all_words, guide, i, i + 1))
+}
+
+// The places of those with which it may end, if it begins at `from`.
+pub fn last_words(holds: [Hold], all_words: [Word], guide: Int, from: Size) -> List<Size> {
+  var places = List<Size>()
+  for last in from..all_words.size {
+    if not may_hold(holds, all_words, guide, last, last + 1) { break }
+    places.push(last)
+    if all_words[last].ends_line() { break }
+  }
+
+  places
+}
+
 // Returns false if the guide may not take these words. It keeps any height that it was given.
 pub fn hold(edit job: Job, guide: Int, from: Size, to: Size) -> Bool {
   claim result or identical(job, old job)

@@ -1,6 +1,7 @@
 // What each guide is used for in a layout, and where it's free.
 import ./breaks { least_size }
 import ./guide { Guide }
+import ./holds { Hold }
 import ./job { Job }
 import ./line { band_for }
 import ./proof { Run }
@@ -15,8 +16,10 @@ pub data GuideUse {
   guide: Guide,
   track: Track,
   runs: List<Run>,
-  // The stretches are free for this guide's line at this size. If it has no line, they're free for
-  // the dedication at the smallest size that can be cut.
+  hold: Hold?,
+  text: Text,  // Held words are here even when there's no layout.
+  // The stretches are free for this guide's words, or for the dedication if it has none, at this
+  // size. That's the smallest that can be cut, unless the layout or a hold gives one.
   size: Int,
   reach: F64,
   stretches: List<Stretch>,
@@ -26,12 +29,19 @@ pub fn of_guides(job: Job, rooms: [Room], all_runs: [Run]) -> List<GuideUse> {
   var uses = List<GuideUse>()
   for i, room in as_read(rooms, all_runs) {
     runs = all_runs.filter(run => run.guide.id == room.guide.id)
-    text = if runs.is_empty() { job.dedication } else { text_of(runs) }
-    on_line = words.split(if text.is_blank() { "H" } else { text })
-    size = runs.first()?.size else least_size(on_line, job.limits)
+    hold = job.hold_on(room.guide.id)
+    text = if runs.is_empty() and hold is some(held) {
+      held.text(words.split(job.dedication))
+    } else {
+      text_of(runs)
+    }
+
+    sample = if text.is_empty() { job.dedication } else { text }
+    on_line = words.split(if sample.is_blank() { "H" } else { sample })
+    size = runs.first()?.size else hold?.size else least_size(on_line, job.limits)
     reach = band_for(on_line, size, room).reach
     (guide, track, stretches) = (room.guide, room.track, room.stretches(reach))
-    uses.push(GuideUse { id: guide.id, number: i + 1, guide, track, runs, size, reach, stretches })
+    uses.push(GuideUse { id: guide.id, number: i + 1, guide, track, runs, hold, text, size, reach, stretches })
   }
 
   uses
@@ -55,7 +65,6 @@ fn first_run_on(room: Room, runs: [Run]) -> Int? {
 fn text_of(runs: [Run]) -> Text { runs.map(run => run.text()).join(" ") }
 
 pub fn GuideUse.name(self) -> Text { "Guide {@number}" }
-pub fn GuideUse.text(self) -> Text { text_of(@runs) }
 
 pub fn GuideUse.free_lengths(self) -> Text {
   if @stretches.is_empty() { return "No room" }

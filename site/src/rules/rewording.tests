@@ -62,6 +62,11 @@ test "the rule can't tell which of two like words went, or that a paste left the
   expect_edit("A [B] C", "X B Y", released: ["B"])
 }
 
+test "a word that's rubbed out beside a held line, and then typed again, joins it" {
+  expect_edit("EVER A [EVER]", "EVER  [EVER]")
+  expect_edit("EVER  [EVER]", "EVER [& EVER]")
+}
+
 // The rule in plain steps. Each word has the guide that holds it, or 0.
 fn plain_owners(before: [Word], owners: [Int], after: [Word]) -> List<Int> {
   (was, now) = (before.map(word => word.text()), after.map(word => word.text()))

@@ -7,9 +7,10 @@ import ../rules/overview { GuideUse }
 import ../rules/parts { GuideKind, Part, most_guides }
 import ../rules/units { mm }
 import ./fields { AngleField, LengthField }
+import ./holding { Holding }
 
 pub view Guides() {
-  <section>
+  <section tabindex="-1">
     <h2>"Guides"</h2>
     <div class="adders">
       for kind in GuideKind.all {
@@ -26,6 +27,11 @@ pub view Guides() {
     <ol tabindex="-1">
       for use in desk.guide_uses { <GuideRow use={use}/> }
     </ol>
+    if not desk.job.holds.is_empty() {
+      <button class="small release-all" on.click={desk.release_all()}>
+        <Icon name={icons.lock_open}/>"Release all"
+      </button>
+    }
   </section>
 }
 
@@ -42,14 +48,23 @@ view GuideRow(use: GuideUse) {
     >
       <span class="badge">"{use.number}"</span>
       <span id="about-guide-{use.id}">
-        <span class="words" class.muted={use.runs.is_empty()}>
-          if use.runs.is_empty() { "No words on this guide" } else { {use.text()} }
+        <span class="words" class.muted={use.text.is_empty()}>
+          if use.text.is_empty() { "No words on this guide" } else { {use.text} }
         </span>
+        if use.hold is some(held) {
+          <small class="badge primary held">
+            <Icon name={icons.lock}/>
+            if held.size is some(size) { "Held at {mm(size)}" } else { "Held" }
+          </small>
+        }
         <small class="muted">"{use.guide.label()} · {mm(use.size)} capitals"</small>
         <small class="muted lengths">{use.free_lengths()}</small>
       </span>
     </button>
-    if is_selected { <GuideFields guide={use.guide} name={use.name()}/> }
+    if is_selected {
+      <Holding use={use}/>
+      <GuideFields guide={use.guide} name={use.name()}/>
+    }
   </li>
 }
 

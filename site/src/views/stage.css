@@ -1,4 +1,4 @@
-.stage { display: grid; place-items: center; container-type: size; user-select: none }
+.stage { --held: #a9e8c6; display: grid; place-items: center; container-type: size; user-select: none }
 .stage:focus-visible { outline: 2px solid var(--selection); outline-offset: -2px }
 .mount { width: min(84cqw, 80cqh); touch-action: none }
 
@@ -6,9 +6,12 @@
 .grip { stroke: transparent }
 .guide:hover .free { opacity: 0.65 }
 .guide.selected .free { stroke: #bfdcff; opacity: 0.8 }
+.guide.held .free { stroke: var(--held); opacity: 0.8 }
 
 .tag circle { fill: var(--velvet); opacity: 0.6 }
 .selected .tag circle { fill: var(--selection); opacity: 1 }
+.tag .lock { color: white }
+.tag .lock > circle { fill: #1f5c4a; opacity: 1 }
 .tag text { fill: white; font: 600 13px var(--font-sans); text-anchor: middle }
 
 .area-grip { stroke: var(--selection); stroke-linecap: round; stroke-linejoin: round; opacity: 0 }
@@ -45,4 +48,5 @@
 .key::before { content: ""; width: 1rem }
 .is-free::before { height: 0.7rem; background: #f6ece4 }
 .is-blocked::before { border-top: 2px dashed #ff7b86 }
+.is-held::before { height: 0.7rem; background: var(--held) }
 .hint { margin-inline-start: auto; text-align: end }

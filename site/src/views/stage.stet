@@ -1,4 +1,5 @@
 // The magnified back on which the adviser drags lines, guides and protected areas.
+import icons { Icon }
 import ../desk
 import ../rules/back { Area }
 import ../rules/gestures { Grip }
@@ -75,6 +76,7 @@ view Caption() {
   <div class="caption">
     <span class="key is-free">"Free"</span>
     <span class="key is-blocked">"Blocked"</span>
+    if not desk.job.holds.is_empty() { <span class="key is-held">"Held"</span> }
     <span class="hint">
       if desk.selected is none {
         "Drag any line or marked area."
@@ -92,6 +94,7 @@ view GuideLine(use: GuideUse) {
   <g
     class="guide"
     class.selected={desk.selected == part}
+    class.held={use.hold is not none}
     data-number={use.number}
     on.pointerdown={@pressed = (part, Grip.body)}
   >
@@ -112,6 +115,12 @@ view GuideLine(use: GuideUse) {
     <g class="tag" transform="{paths.move_to(tag_place(use))} scale({dot_size()})">
       <circle r="10"/>
       <text y="4.5">"{use.number}"</text>
+      if use.hold is not none {
+        <g class="lock" transform="translate(23 0)">
+          <circle r="12"/>
+          <Icon name={icons.lock} x="-8" y="-8.5" width="16" height="16"/>
+        </g>
+      }
     </g>
   </g>
 }
