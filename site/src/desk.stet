@@ -4,7 +4,7 @@ import extra/undo
 import ./rules/approval as approvals
 import ./rules/back { AreaKind }
 import ./rules/gestures { Grip }
-import ./rules/holds
+import ./rules/holds { HeldSize }
 import ./rules/job { Job }
 import ./rules/overview
 import ./rules/parts { GuideKind, Part }
@@ -120,6 +120,7 @@ pub fn hold_line(guide: Int) {
   change(job => holds.hold_line(edit job, guide, shown))
 }
 
+pub fn set_size(guide: Int, size: HeldSize?) { change(job => holds.set_size(edit job, guide, size)) }
 pub fn release(guide: Int) { change(job => holds.release(edit job, guide)) }
 pub fn release_all() { change(job => job.holds.clear()) }
 

@@ -8,6 +8,13 @@ pub const tallest_held = 6000
 // The height of a held line's capitals, in micrometres.
 pub type HeldSize = Int where 300 <= it <= tallest_held and it % 50 == 0
 
+// Reads a height in millimetres, and never rounds it. Some phones' keypads have only a comma.
+pub fn read_size(entry: Str) -> HeldSize? {
+  typed = try entry.trim().replace(",", ".").to_float()
+  size = try HeldSize.of(try (typed * 1000.0).round().to_int())
+  if F64(size) / 1000.0 == typed { size } else { none }
+}
+
 // The dedication's words in `from..to` are the whole line of the guide that has this id. If it has
 // no size, the style gives it one.
 pub data Hold { key guide: Int, from: Size, to: Size, size: HeldSize? = none }
@@ -31,7 +38,9 @@ pub fn may_hold(holds: [Hold], all_words: [Word], guide: Int, from: Size, to: Si
 
 // The places of the words with which a guide's hold may begin.
 pub fn first_words(holds: [Hold], all_words: [Word], guide: Int) -> List<Size> {
-  List<Size>.filled_by(all_words.size, i => i).filter(i => may_hold(holds, all_words, guide, i, i + 1))
+  List<Size>
+    .filled_by(all_words.size, i => i)
+    .filter(i => may_hold(holds, all_words, guide, i, i + 1))
 }
 
 // The places of those with which it may end, if it begins at `from`.

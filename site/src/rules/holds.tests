@@ -1,6 +1,7 @@
 import ./helpers { held, proof_for, solid }
 import ./parts
 import ./templates { sample }
+import ./units { in_mm }
 
 test "words are held by their place, and the holds stay in the dedication's order" {
   job = held(held(solid("EVER AND EVER"), 4, 2, 3), 2, 0, 1)
@@ -61,5 +62,17 @@ test "the check passes only a layout that has the held words on their guide, at 
     Hold { ..kept, from: 0, to: 2 },
   ] {
     expect not bent.is_kept_by(runs, all_words)
+  }
+}
+
+test "a height is read just if it's from 0.30 to 6.00, in steps of 0.05" {
+  for size in 0..=7000 {
+    is_allowed = 300 <= size <= 6000 and size % 50 == 0
+    expect read_size(in_mm(F64(size), places: 3)) == if is_allowed { some(size) } else { none }
+  }
+
+  expect read_size(" 3,5 ") == 3500 and read_size("2") == 2000 and read_size(".3") == 300
+  for entry in ["3.5001", "-1", "3.5.0", "tall", "NaN", "inf", "1e300"] {
+    expect read_size(entry) is none
   }
 }

@@ -1,5 +1,7 @@
 // Fields for measurements. A number that's out of range is turned down, and never quietly changed.
 import browser
+import ../rules/holds { HeldSize, read_size }
+import ../rules/units { in_mm }
 import ../rules/vector { whole }
 
 // Whether the field that has the focus holds something that hasn't been entered yet.
@@ -76,6 +78,45 @@ view NumberField(
     </span>
     if @kept == number {
       <small class="danger" role="alert">"Enter {least} to {most}. It’s still {number}."</small>
+    }
+  </label>
+}
+
+// A held line's height, which may be left blank. It's a text field, since a number field would
+// report a mistyped entry as a blank one, and so clear the height.
+pub view HeightField(size: HeldSize?, on.set: HeldSize?) {
+  // This is what was kept when an entry was turned down.
+  var kept: Text? = none
+  live shown = size.map(it => in_mm(F64(it))) else ""
+
+  fn enter(entry: Str) {
+    @is_unfinished = false
+    typed = read_size(entry)
+    if typed is none and not entry.is_blank() {
+      @kept = @shown
+    } else {
+      @kept = none
+      on.set(typed)
+    }
+  }
+
+  <label on.input={@is_unfinished = true} on.focusout={@is_unfinished = false}>
+    "Height of capitals"
+    <span class="input">
+      <input
+        inputmode="decimal"
+        autocomplete="off"
+        aria-label="Height of capitals"
+        placeholder="By style"
+        value={@shown}
+        on.change={enter(value)}
+      />
+      <span class="muted">"mm"</span>
+    </span>
+    if @kept == @shown {
+      <small class="danger" role="alert">
+        "Enter 0.30 to 6.00, in steps of 0.05. It’s still {if size is none { "blank" } else { @shown }}."
+      </small>
     }
   </label>
 }

@@ -4,6 +4,7 @@ import ../desk
 import ../rules/holds { line_on, may_hold }
 import ../rules/overview { GuideUse }
 import ../rules/words
+import ./fields { HeightField }
 
 pub view Holding(use: GuideUse) {
   fn toggle() {
@@ -26,6 +27,9 @@ pub view Holding(use: GuideUse) {
       </button>
     }
     <WordPicker use={use}/>
+    if use.hold is some(held) {
+      <HeightField size={held.size} on.set={desk.set_size(use.id, value)}/>
+    }
   </div>
 }
 

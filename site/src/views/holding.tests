@@ -1,5 +1,5 @@
 import test_tabs { BrowserTab, css, open_tab }
-import ../helpers { engraved }
+import ../helpers { approve_as, engraved, enter }
 
 with test_tabs
 
@@ -109,4 +109,75 @@ test "a line is held with one press, and one hold or all can be released" {
   expect listed(tab) == "[A] / [B] / C / D"
   tab.click("Release all")
   expect listed(tab) == "A / B / C / D" and not tab.is_visible("Release all")
+}
+
+const height = "Height of capitals"
+
+fn open_birthday() -> BrowserTab {
+  tab = open_job("J.R.W.\nHappy 50th, Dad\n14.06.2027")
+  hold(tab, "Guide 2", "J.R.W. (1)", "J.R.W. (1)")
+  enter(tab, height, "3.5")
+  hold(tab, "Guide 4", "14.06.2027 (5)", "14.06.2027 (5)")
+  enter(tab, height, "1.20")
+  tab
+}
+
+test "large initials and a small date keep their heights, after a reload too" {
+  tab = open_birthday()
+  for _ in 0..2 {
+    expect listed(tab) == "- / [J.R.W.] / Happy 50th, Dad / [14.06.2027]"
+    expect tab.texts(css(".guide-row .held")) == ["Held at 3.50 mm", "Held at 1.20 mm"]
+    expect tab.texts(css(".proposal b")) == ["Even", "Discreet"]
+    tab.reload()
+  }
+}
+
+test "the sheet and the list of letters give each line's own height, and don't mark the holds" {
+  (style, middle) = each(("Even", "2.15"), ("Discreet", "1.45"))
+  tab = open_birthday()
+  tab.click(style)
+  approve_as(tab, "Tom")
+  expect tab.count(css(".held, .lock")) == 0 and not tab.screen().contains("Held")
+  tab.click("Engraver’s sheet")
+  expect tab.count(css(".held, .lock")) == 0 and not tab.screen().contains("Held")
+  expect tab.texts(css("#runs td:nth-child(7)")) == ["3.50", middle, "1.20"]
+  by_letter = "3.50 ".repeat(6) + "{middle} ".repeat(13) + "1.20 ".repeat(10)
+  expect tab.texts(css("#letters td:nth-child(6)")).join(" ") == by_letter.trim()
+}
+
+test "any other height is turned down, and a blank one is left to the style" {
+  tab = open_birthday()
+  select(tab, "Guide 2")
+  for entry in ["3.52", "0.25", "6.05", "3..5"] {
+    enter(tab, height, entry)
+    expect tab.texts(css("[role=alert]"))
+      == ["Enter 0.30 to 6.00, in steps of 0.05. It’s still 3.50."]
+    expect tab.value(height) == "3.50" and heights(tab)[0] == "1.20–3.50 mm"
+  }
+
+  enter(tab, height, "")
+  expect tab.texts(css(".guide-row .held")) == ["Held", "Held at 1.20 mm"]
+  expect tab.count(css("[role=alert]")) == 0 and heights(tab)[0] == "1.20–2.15 mm"
+}
+
+test "an approval stands until a hold changes the strokes, and a new job has no holds" {
+  tab = open_job("J.R.W.\nHappy 50th, Dad\n14th June 2027")
+  approve_as(tab, "Tom")
+  expect tab.has_text(css(".facts"), "Proof 8F9E-3A01")
+  tab.click("Layout")
+  tab.click("Guide 2")
+  tab.click("Hold this line")
+  tab.click("Customer’s proof")
+  expect tab.has_text(css(".facts"), "Proof 8F9E-3A01") and tab.is_visible("Approved")
+  tab.click("Layout")
+  enter(tab, height, "2")
+  expect not tab.is_visible("Approved")
+  tab.click("Engraver’s sheet")
+  expect tab.texts(css("#runs td:nth-child(7)")) == ["2.40", "2.00", "2.40", "2.40"]
+  tab.click("Undo")
+  expect tab.is_visible("Approved")
+  tab.click("New job")
+  tab.click("Keep the dedication")
+  tab.click("Solid back")
+  expect listed(tab).starts_with("J.R.W. / Happy 50th, Dad") and not listed(tab).has('[')
 }
