@@ -181,3 +181,36 @@ test "an approval stands until a hold changes the strokes, and a new job has no 
   tab.click("Solid back")
   expect listed(tab).starts_with("J.R.W. / Happy 50th, Dad") and not listed(tab).has('[')
 }
+
+fn trouble(tab: BrowserTab) -> Text { tab.texts(css(".trouble")).join("") }
+
+test "a height that can't be kept is explained, and the one that's given then works" {
+  tab = open_birthday()
+  select(tab, "Guide 2")
+  enter(tab, height, "5")
+  expect trouble(tab).ends_with("The most that fits is 4.00 mm.") and engraved(tab) == []
+  expect listed(tab) == "- / [J.R.W.] / - / [14.06.2027]"
+  enter(tab, "Width of cut", "0.3")
+  expect trouble(tab).starts_with("“14.06.2027” on Guide 4 needs capitals of at least 1.50 mm")
+  expect tab.texts(css(".releases button")) == ["Release “14.06.2027” from Guide 4"]
+  tab.click("Undo")
+  enter(tab, height, "4")
+  expect trouble(tab) == "" and heights(tab)[0] == "1.20–4.00 mm"
+}
+
+test "a hold that leaves no room for the other words is released from its message, on any screen" {
+  tab = open_birthday()
+  tab.click("Release all")
+  hold(tab, "Guide 3", "J.R.W. (1)", "J.R.W. (1)")
+  tab.click(each("Layout", "Customer’s proof"))
+  expect trouble(tab).starts_with("The words after “J.R.W.” on Guide 3 have no room.")
+  tab.click("Release “J.R.W.” from Guide 3")
+  expect trouble(tab) == ""
+}
+
+test "words that fit their guide at no height stay in its row" {
+  tab = open_job("Congratulations", back: "Display back")
+  hold(tab, "Guide 1", "Congratulations (1)", "Congratulations (1)")
+  expect trouble(tab).contains("fits that guide at no height") and heights(tab) == []
+  expect listed(tab) == "[Congratulations] / - / -"
+}

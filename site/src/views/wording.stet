@@ -1,6 +1,7 @@
 // The panel with the customer's words and the layouts that are proposed for them.
 import ../desk
 import ../rules/alphabet { lacking }
+import ../rules/blame { blame_holds }
 import ../rules/overview { heights_of, lines_of }
 import ../rules/proposals { Proposal }
 import ../rules/trouble
@@ -25,7 +26,7 @@ pub view Wording() {
         "It’s cut exactly as typed. Press Enter wherever a line has to end."
       </small>
     </section>
-    <section>
+    <section tabindex="-1">
       <h2>"Proposals"</h2>
       if desk.offered.is_empty() { <Trouble/> }
       for proposal in desk.offered { <ProposalCard proposal={proposal}/> }
@@ -65,9 +66,19 @@ fn code_points(character: Str) -> Text {
 }
 
 pub view Trouble() {
+  live blame = blame_holds(desk.job, desk.rooms)
+
   <p class="alert trouble" class.warning={not desk.job.dedication.is_blank()} role="status">
-    {trouble.explain(desk.job, desk.rooms)}
+    {@blame?.reason else trouble.explain(desk.job, desk.rooms)}
   </p>
+  if @blame is some(blame) {
+    <div class="releases">
+      for id in blame.guides {
+        use = desk.guide_uses.first_where(it => it.id == id) else continue
+        <button class="small" on.click={desk.release(id)}>"Release “{use.text}” from {use.name()}"</button>
+      }
+    </div>
+  }
 }
 
 view ProposalCard(proposal: Proposal) {
