@@ -4,7 +4,7 @@ import extra/undo
 import ./rules/approval as approvals
 import ./rules/back { AreaKind }
 import ./rules/gestures { Grip }
-import ./rules/holds { HeldSize }
+import ./rules/holds { HeldSize, Hold }
 import ./rules/job { Job }
 import ./rules/overview
 import ./rules/parts { GuideKind, Part }
@@ -15,7 +15,15 @@ import ./rules/templates { Template }
 import ./rules/vector { Vector }
 
 // A drag doesn't change the job until it's let go, so an interrupted one leaves nothing behind.
-data Drag { pointer: Int, part: Part, grip: Grip, from: Vector, shake: F64, to: Vector? = none }
+data Drag {
+  pointer: Int,
+  part: Part,
+  grip: Grip,
+  from: Vector,
+  shake: F64,
+  holds: List<Hold>,  // The job has these as soon as the part moves.
+  to: Vector? = none,
+}
 
 live saved = storage.slot("job", templates.sample(), on.outside_change: forget_history())
 var history = undo.History<Job>.new(max_steps: 200)
@@ -124,11 +132,22 @@ pub fn set_size(guide: Int, size: HeldSize?) { change(job => holds.set_size(edit
 pub fn release(guide: Int) { change(job => holds.release(edit job, guide)) }
 pub fn release_all() { change(job => job.holds.clear()) }
 
+// Moving a line holds it, here and in a drag, so that its words don't jump to another guide.
+pub fn nudge(part: Part, step: Vector) {
+  shown = copy @runs
+  change(job => {
+    if part is :guide(id) { holds.hold_line(edit job, id, shown) }
+    gestures.nudge(edit job, part, step)
+  })
+}
+
 // The part stays where it is until the pointer has gone more than `shake` micrometres. A second
 // finger is ignored while the first is dragging.
 pub fn grab(pointer: Int, part: Part, grip: Grip, at: Vector, shake: F64) {
   if @drag is some(held) and held.pointer != pointer { return }
-  @drag = Drag { pointer, part, grip, from: at, shake }
+  var moving = copy @saved.value
+  if part is :guide(id) and grip == :body { holds.hold_line(edit moving, id, @runs) }
+  @drag = Drag { pointer, part, grip, from: at, shake, holds: moving.holds }
   @selected = part
 }
 
@@ -150,6 +169,7 @@ pub live is_dragging = @drag is not none
 
 fn with_drag(take job: Job, drag: Drag?) -> Job {
   if drag is some(held) and held.to is some(to) {
+    job.holds = held.holds
     gestures.drag(edit job, held.part, held.grip, held.from, to)
   }
 

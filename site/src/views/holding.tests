@@ -1,5 +1,5 @@
 import test_tabs { BrowserTab, css, open_tab }
-import ../helpers { approve_as, engraved, enter }
+import ../helpers { approve_as, drag, engraved, enter, point }
 
 with test_tabs
 
@@ -213,4 +213,73 @@ test "words that fit their guide at no height stay in its row" {
   hold(tab, "Guide 1", "Congratulations (1)", "Congratulations (1)")
   expect trouble(tab).contains("fits that guide at no height") and heights(tab) == []
   expect listed(tab) == "[Congratulations] / - / -"
+}
+
+test "a dragged line stays on its guide all the way, and Undo or Escape takes back move and hold" {
+  tab = open_job("J.R.W.")
+  point(tab, 0.0, 3.2)
+  tab.pointer_down()
+  expect listed(tab) == "- / J.R.W. / - / -"
+  for y in [4.0, 5.0, 6.0, 7.0, 7.5] {
+    point(tab, 0.0, y)
+    expect listed(tab) == "- / [J.R.W.] / - / -" and heights(tab) == ["2.40 mm", "1.00 mm"]
+  }
+
+  if each(true, false) {
+    tab.pointer_up()
+    expect listed(tab) == "- / [J.R.W.] / - / -" and tab.value("Above centre") == "7.5"
+    tab.click("Undo")
+  } else {
+    tab.press("escape")
+    tab.pointer_up()
+  }
+
+  expect listed(tab) == "- / J.R.W. / - / -" and tab.value("Above centre") == "3.2"
+}
+
+test "a nudge holds the line of the chosen style in the same step, and keeps its height" {
+  tab = open_job("EVER AND EVER")
+  tab.click("Discreet")
+  tab.click("Guide 2")
+  tab.press("up")
+  expect listed(tab) == "- / [EVER AND EVER] / - / -" and tab.value("Above centre") == "3.3"
+  tab.press("ctrl+z")
+  expect listed(tab) == "- / EVER AND EVER / - / -" and tab.value("Above centre") == "3.2"
+  tab.press("ctrl+y")
+  enter(tab, height, "1.5")
+  tab.press_in("Guide 2", "up")
+  expect tab.value(height) == "1.50" and tab.value("Above centre") == "3.4"
+}
+
+test "a click, a dot, a typed measurement, an empty guide and an area hold nothing" {
+  tab = open_job("J.R.W.")
+  drag(tab, (0.0, 3.2), (0.05, 3.2))
+  drag(tab, (12.0, 3.2), (13.0, 3.2))
+  enter(tab, "Above centre", "3.5")
+  expect tab.value("Length") == "26" and listed(tab) == "- / J.R.W. / - / -"
+  drag(tab, (0.0, -13.0), (0.0, -12.0))
+  tab.press("up")
+  expect tab.value("Radius") == "11.9"
+
+  // The serial number has the same id as Guide 2.
+  drag(tab, (0.0, -7.0), (0.0, -8.0))
+  tab.press("up")
+  expect tab.value("Above centre") == "-7.9" and listed(tab) == "- / J.R.W. / - / -"
+}
+
+test "a held line that's dragged past another is explained, and can be dragged back or released" {
+  tab = open_job("ANN\nBEN")
+  hold(tab, "Guide 2", "ANN (1)", "ANN (1)")
+  hold(tab, "Guide 3", "BEN (2)", "BEN (2)")
+  drag(tab, (0.0, 3.2), (0.0, -4.0))
+
+  // The two guides have changed numbers.
+  expect listed(tab) == "- / [BEN] / [ANN] / -" and heights(tab) == []
+  expect trouble(tab)
+    .starts_with("“ANN” on Guide 3 and “BEN” on Guide 2 would be read out of order.")
+  drag(tab, (0.0, -4.0), (0.0, 4.0))
+  expect engraved(tab) == ["ANN", "BEN"]
+  tab.click("Undo")
+  tab.click("Release “BEN” from Guide 2")
+  expect listed(tab) == "- / - / [ANN] / BEN" and heights(tab)[0] == "2.00 mm"
 }

@@ -1,6 +1,5 @@
 // The adviser's screen. Its keys act on whatever is selected, on the stage or in a list.
 import ../desk
-import ../rules/gestures
 import ../rules/parts { Part }
 import ../rules/vector { Vector }
 import ./areas { Areas }
@@ -34,6 +33,4 @@ fn press_key(event: KeyEvent) {
   event.prevent_default()
 }
 
-fn nudge(part: Part, x: F64, y: F64) {
-  desk.change(job => gestures.nudge(edit job, part, Vector { x, y }))
-}
+fn nudge(part: Part, x: F64, y: F64) { desk.nudge(part, Vector { x, y }) }
