@@ -9,7 +9,7 @@ import ./rules/job { Job }
 import ./rules/overview
 import ./rules/parts { GuideKind, Part }
 import ./rules/proposals
-import ./rules/rewording { reword }
+import ./rules/rewording { Released, reword }
 import ./rules/room { survey }
 import ./rules/templates { Template }
 import ./rules/vector { Vector }
@@ -30,6 +30,9 @@ var history = undo.History<Job>.new(max_steps: 200)
 var typed_at: MonotonicTime? = none  // This is none unless the latest change was typing.
 var drag: Drag? = none
 pub var selected: Part? = none
+
+// The holds that typing has released, since the last change of any other kind.
+pub var released: List<Released> = []
 
 pub live job = with_drag(@saved.value, @drag)
 pub live can_undo = @history.can_undo()
@@ -66,9 +69,9 @@ pub fn type_dedication(text: Str) {
   wipes_out = text.char_count() + 1 < @saved.value.dedication.char_count()
   if wipes_out or not is_in_burst { @history.record(@saved.value) }
   var next = copy @saved.value
-  _ = reword(edit next, text)
+  all_released = @released + reword(edit next, text)
   settle(next)
-  @typed_at = now
+  (@typed_at, @released) = (now, all_released)
 }
 
 pub fn step_back() {
@@ -83,12 +86,15 @@ pub fn step_forward() {
 
 fn settle(next: Job) {
   (@drag, @typed_at) = (none, none)
-  if next != @saved.value { @saved.set(next) }
+  if next == @saved.value { return }
+  @released.clear()
+  @saved.set(next)
 }
 
 // Another tab has changed the job, and Undo here would wipe out that work.
 fn forget_history() {
   @history.clear()
+  @released.clear()
   (@drag, @typed_at) = (none, none)
 }
 

@@ -1,4 +1,4 @@
-import test_tabs { BrowserTab, css, open_tab }
+import test_tabs { BrowserTab, css, open_tab, wait }
 import ../helpers { approve_as, drag, engraved, enter, point }
 
 with test_tabs
@@ -282,4 +282,50 @@ test "a held line that's dragged past another is explained, and can be dragged b
   tab.click("Undo")
   tab.click("Release “BEN” from Guide 2")
   expect listed(tab) == "- / - / [ANN] / BEN" and heights(tab)[0] == "2.00 mm"
+}
+
+test "a held date follows its edits a key at a time, until a line break releases it" {
+  set_time_limit(120s)
+  tab = open_job("For Ann\n14 June 2027")
+  hold(tab, "Guide 4", "14 (3)", "2027 (5)")
+  enter(tab, height, "1.5")
+  tab.press_in("Dedication", "ctrl+home")
+  press(tab, "right ".repeat(4) + "d e a r space ctrl+end")
+  press(tab, "left ".repeat(5) + "backspace ".repeat(4) + "J u l y ctrl+end space")
+  tab.paste("Dedication", "♥")
+  expect tab.value("Dedication") == "For dear Ann\n14 July 2027 ♥"
+  expect listed(tab).ends_with(" / [14 July 2027 ♥]") and tab.value(height) == "1.50"
+  expect tab.texts(css(".released")) == []
+  wait(3s)
+  press(tab, "left ".repeat(7) + "enter")
+  expect tab.texts(css(".released")) == ["Your edit released “14 July 2027 ♥” from Guide 4."]
+  expect not listed(tab).has('[')
+  tab.press("ctrl+z")
+  expect listed(tab).ends_with(" / [14 July 2027 ♥]") and tab.value(height) == "1.50"
+  expect tab.texts(css(".released")) == []
+}
+
+test "each released hold is named while the typing goes on, until another kind of change" {
+  tab = open_birthday()
+  tab.type("Dedication", "For Ann")
+  drag(tab, (0.0, 3.2), (0.0, 3.2))
+  expect tab.texts(css(".released")) == [
+    "Your edit released “J.R.W.” from Guide 2.",
+    "Your edit released “14.06.2027” from Guide 4.",
+  ]
+  tab.click("Discreet")
+  expect tab.texts(css(".released")) == []
+}
+
+test "two tabs share the holds, and an edit in one drops a drag's hold in the other" {
+  first = open_job("J.R.W.")
+  second = open_tab("/")
+  point(first, 0.0, 3.2)
+  first.pointer_down()
+  point(first, 0.0, 5.0)
+  second.type("Dedication", "A\nB\nC\nD")
+  hold(second, "Guide 4", "D (4)", "D (4)")
+  wait(1s)
+  first.pointer_up()
+  expect listed(first) == "A / B / C / [D]" and listed(second) == listed(first)
 }

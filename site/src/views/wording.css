@@ -6,7 +6,7 @@ textarea { font: 1.2rem/1.4 var(--font-heading); min-height: 5.5rem; max-height:
 .lacking ul { display: flex; flex-wrap: wrap; gap: 0.4rem; margin: 0; padding: 0; list-style: none }
 .lacking li { padding: 0.1rem 0.5rem; border-radius: var(--radius); background: var(--card) }
 .lacking b { font-size: 1.2rem }
-.trouble { overflow-wrap: anywhere }
+.trouble, .released { overflow-wrap: anywhere }
 .releases { display: flex; flex-wrap: wrap; gap: 0.4rem }
 .releases button { height: auto; max-width: 100%; padding-block: 0.3rem; white-space: normal; overflow-wrap: anywhere }
 

@@ -22,6 +22,7 @@ pub view Wording() {
         on.input={desk.type_dedication(value)}
       ></textarea>
       <LackingCharacters/>
+      <ReleasedHolds/>
       <small class="muted">
         "It’s cut exactly as typed. Press Enter wherever a line has to end."
       </small>
@@ -63,6 +64,13 @@ pub view LackingCharacters() {
 // These tell apart characters that look alike, or don't show at all.
 fn code_points(character: Str) -> Text {
   character.chars.list().map(c => "U+{Int(c).hex(4).upper_ascii()}").join(" ")
+}
+
+view ReleasedHolds() {
+  for hold in desk.released {
+    use = desk.guide_uses.first_where(it => it.id == hold.guide) else continue
+    <p class="alert warning released" role="alert">"Your edit released “{hold.text}” from {use.name()}."</p>
+  }
 }
 
 pub view Trouble() {
