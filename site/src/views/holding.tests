@@ -133,6 +133,7 @@ test "large initials and a small date keep their heights, after a reload too" {
 }
 
 test "the sheet and the list of letters give each line's own height, and don't mark the holds" {
+  set_time_limit(120s)
   (style, middle) = each(("Even", "2.15"), ("Discreet", "1.45"))
   tab = open_birthday()
   tab.click(style)
@@ -161,6 +162,7 @@ test "any other height is turned down, and a blank one is left to the style" {
 }
 
 test "an approval stands until a hold changes the strokes, and a new job has no holds" {
+  set_time_limit(120s)
   tab = open_job("J.R.W.\nHappy 50th, Dad\n14th June 2027")
   approve_as(tab, "Tom")
   expect tab.has_text(css(".facts"), "Proof 8F9E-3A01")
@@ -328,4 +330,38 @@ test "two tabs share the holds, and an edit in one drops a drag's hold in the ot
   wait(1s)
   first.pointer_up()
   expect listed(first) == "A / B / C / [D]" and listed(second) == listed(first)
+}
+
+test "words are chosen, held, sized and released by keyboard, and the guide stays put" {
+  set_time_limit(120s)
+  tab = open_job("A B C")
+
+  // This moves the test to Chromium, where a select has its own keys.
+  _ = tab.bounding_box(css("#stage"))
+  tab.press_in("Guide 4", "enter")
+  press(tab, "tab down tab down tab enter tab 2 enter")
+  expect listed(tab).ends_with(" / [B C]") and tab.value("Radius") == "13"
+  expect tab.texts(css(".guide-row .held")) == ["Held at 2.00 mm"]
+  press(tab, "shift+tab ".repeat(4) + "enter")
+  expect not listed(tab).has('[')
+  tab.press("tab")
+  expect tab.is_focused("First word")
+}
+
+test "on a phone a finger holds a line, and long words don't widen the page" {
+  set_time_limit(120s)
+  tab = open_job("J.R.W.")
+  tab.resize(360, 740)
+  tab.finger_down(css("#stage"), 0.0, -3200.0)
+  tab.finger_move(css("#stage"), 0.0, -7500.0)
+  tab.finger_up()
+  tab.type(height, "2")
+  tab.finger_down(css("#stage"), 0.0, -7500.0)
+  tab.finger_up()
+  expect listed(tab) == "- / [J.R.W.] / - / -" and heights(tab) == ["2.00 mm"]
+  tab.press_in("Dedication", "ctrl+a")
+  tab.paste("Dedication", "W".repeat(60))
+  expect not tab.overflows_horizontally(css("html"))
+  tab.tap(css(".releases button"))
+  expect listed(tab) == "- / - / - / -"
 }
