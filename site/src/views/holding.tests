@@ -365,3 +365,11 @@ test "on a phone a finger holds a line, and long words don't widen the page" {
   tab.tap(css(".releases button"))
   expect listed(tab) == "- / - / - / -"
 }
+
+test "a height that's far too tall doesn't stop the next guide from being dragged" {
+  tab = open_job("Ég")
+  hold(tab, "Guide 3", "Ég (1)", "Ég (1)")
+  enter(tab, height, "6")
+  drag(tab, (0.0, 3.2), (0.0, 6.0))
+  expect tab.attribute("Guide 2", "aria-pressed") == "true" and tab.value("Above centre") == "6"
+}

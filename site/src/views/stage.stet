@@ -91,6 +91,9 @@ view Caption() {
 view GuideLine(use: GuideUse) {
   (track, part) = (use.track, Part.guide(use.id))
 
+  // A held height that doesn't fit could cover the next guide, which then couldn't be dragged.
+  reach = if use.hold is not none and use.runs.is_empty() { 0.0 } else { use.reach }
+
   <g
     class="guide"
     class.selected={desk.selected == part}
@@ -101,7 +104,7 @@ view GuideLine(use: GuideUse) {
     <path
       class="grip"
       d={paths.along(track, track.extent)}
-      stroke-width={max(2.0 * use.reach, 2000.0)}
+      stroke-width={max(2.0 * reach, 2000.0)}
     />
     for i, gap in track.extent.without(use.stretches) key i {
       <path class="blocked" d={paths.along(track, gap)}/>
