@@ -33,19 +33,18 @@ pub view Holding(use: GuideUse) {
   </div>
 }
 
-// Some words that have been picked from a dedication, and not yet held.
-data Draft { dedication: Text, from: Size, to: Size }
-
 view WordPicker(use: GuideUse) {
-  var draft: Draft? = none
+  // These words have been picked, and not yet held.
+  var draft: (Size, Size)? = none
   live dedication = desk.job.dedication
   live all_words = words.split(@dedication)
   live labels = List.filled_by(@all_words.size, i => "{@all_words[i].text()} ({i + 1})")
   live all_holds = desk.job.holds
   live guide = use.id
   live first_choices = holds.first_words(@all_holds, @all_words, @guide)
-  live picked = drafted(@draft, @dedication, @all_holds, @guide)
-    else use.hold.map(it => (it.from, it.to))
+  live held = use.hold.map(it => (it.from, it.to))
+  live has_draft = @draft is some((from, to)) and may_hold(@all_holds, @all_words, @guide, from, to)
+  live picked = (if @has_draft { @draft } else { @held })
     else line_on(@guide, desk.runs)
     else @first_choices.first().map(first => (first, first + 1))
 
@@ -56,11 +55,12 @@ view WordPicker(use: GuideUse) {
       first + 1
     }
 
-    @draft = Draft { dedication: @dedication, from: first, to }
+    @draft = (first, to)
   }
 
-  fn hold(from: Size, to: Size) {
-    desk.hold(@guide, from, to)
+  task forget_draft {
+    restart on @dedication, @held
+
     @draft = none
   }
 
@@ -79,15 +79,8 @@ view WordPicker(use: GuideUse) {
         }
       </select>
     </label>
-    <button class="small" on.click={hold(from, to)}>"Hold these words"</button>
+    <button class="small" on.click={desk.hold(@guide, from, to)}>"Hold these words"</button>
   } else {
     <small class="muted">"There are no words for this guide to hold."</small>
   }
-}
-
-// A draft lapses if the dedication changes, or if Undo gives its words to another guide.
-fn drafted(draft: Draft?, dedication: Str, all_holds: [holds.Hold], guide: Int) -> (Size, Size)? {
-  Draft { dedication: source, from, to } = try draft
-  is_taken = all_holds.any(it => it.guide != guide and it.overlaps(from, to))
-  if source != dedication or is_taken { none } else { (from, to) }
 }

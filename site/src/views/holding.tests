@@ -97,6 +97,15 @@ test "words that were picked and not held are forgotten when the dedication chan
   expect listed(tab) == "- / - / - / [X]"
 }
 
+test "they're forgotten when other words are held, too" {
+  tab = open_job("A\nB\nC\nD")
+  tab.click("Guide 2")
+  tab.type("First word", "C (3)")
+  tab.click("Hold this line")
+  tab.click("Hold these words")
+  expect listed(tab) == "A / [B] / C / D"
+}
+
 test "a line is held with one press, and one hold or all can be released" {
   tab = open_job("A\nB\nC\nD")
   for guide in ["Guide 1", "Guide 2", "Guide 4"] {
