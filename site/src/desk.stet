@@ -26,6 +26,7 @@ data Drag {
 }
 
 live saved = storage.slot("job", templates.sample(), on.outside_change: forget_history())
+live stored = holds.with_possible_holds(@saved.value)
 var history = undo.History<Job>.new(max_steps: 200)
 var typed_at: MonotonicTime? = none  // This is none unless the latest change was typing.
 var drag: Drag? = none
@@ -34,7 +35,7 @@ pub var selected: Part? = none
 // The holds that typing has released, since the last change of any other kind.
 pub var released: List<Released> = []
 
-pub live job = with_drag(@saved.value, @drag)
+pub live job = with_drag(@stored, @drag)
 pub live can_undo = @history.can_undo()
 pub live can_redo = @history.can_redo()
 
@@ -53,7 +54,7 @@ pub live guide_uses = overview.of_guides(@job, @rooms, @runs)
 pub live approval = approvals.standing(@job.approval, @chosen?.proof)
 
 pub fn change(make_change: fn(edit Job)) {
-  var next = copy @saved.value
+  var next = copy @stored
   @history.change(edit next, make_change)
   settle(next)
 }
@@ -66,27 +67,27 @@ pub fn type_dedication(text: Str) {
   is_in_burst = @typed_at is some(last) and now - last < pause
 
   // A stray key can replace all that's selected, so that starts a step of its own.
-  wipes_out = text.char_count() + 1 < @saved.value.dedication.char_count()
-  if wipes_out or not is_in_burst { @history.record(@saved.value) }
-  var next = copy @saved.value
+  wipes_out = text.char_count() + 1 < @stored.dedication.char_count()
+  if wipes_out or not is_in_burst { @history.record(@stored) }
+  var next = copy @stored
   all_released = @released + reword(edit next, text)
   settle(next)
   (@typed_at, @released) = (now, all_released)
 }
 
 pub fn step_back() {
-  var next = copy @saved.value
+  var next = copy @stored
   if @history.undo(edit next) { settle(next) }
 }
 
 pub fn step_forward() {
-  var next = copy @saved.value
+  var next = copy @stored
   if @history.redo(edit next) { settle(next) }
 }
 
 fn settle(next: Job) {
   (@drag, @typed_at) = (none, none)
-  if next == @saved.value { return }
+  if next == @stored { return }
   @released.clear()
   @saved.set(next)
 }
@@ -127,14 +128,19 @@ pub fn remove(part: Part) {
   @selected = none
 }
 
-pub fn hold(guide: Int, from: Size, to: Size) { change(job => _ = holds.hold(edit job, guide, from, to)) }
+pub fn hold(guide: Int, from: Size, to: Size) {
+  change(job => _ = holds.hold(edit job, guide, from, to))
+}
 
 pub fn hold_line(guide: Int) {
   shown = copy @runs
   change(job => holds.hold_line(edit job, guide, shown))
 }
 
-pub fn set_size(guide: Int, size: HeldSize?) { change(job => holds.set_size(edit job, guide, size)) }
+pub fn set_size(guide: Int, size: HeldSize?) {
+  change(job => holds.set_size(edit job, guide, size))
+}
+
 pub fn release(guide: Int) { change(job => holds.release(edit job, guide)) }
 pub fn release_all() { change(job => job.holds.clear()) }
 
@@ -151,7 +157,7 @@ pub fn nudge(part: Part, step: Vector) {
 // finger is ignored while the first is dragging.
 pub fn grab(pointer: Int, part: Part, grip: Grip, at: Vector, shake: F64) {
   if @drag is some(held) and held.pointer != pointer { return }
-  var moving = copy @saved.value
+  var moving = copy @stored
   if part is :guide(id) and grip == :body { holds.hold_line(edit moving, id, @runs) }
   @drag = Drag { pointer, part, grip, from: at, shake, holds: moving.holds }
   @selected = part

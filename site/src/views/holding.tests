@@ -382,3 +382,13 @@ test "a height that's far too tall doesn't stop the next guide from being dragge
   drag(tab, (0.0, 3.2), (0.0, 6.0))
   expect tab.attribute("Guide 2", "aria-pressed") == "true" and tab.value("Above centre") == "6"
 }
+
+test "a saved job still opens if a hold has lost its words or its guide" {
+  tab = open_job("A\nB\nC\nD")
+  hold(tab, "Guide 1", "A (1)", "A (1)")
+  hold(tab, "Guide 4", "D (4)", "D (4)")
+  (sound, damaged) = each((`"to":4`, `"to":9`), (`"guide":4`, `"guide":9`))
+  tab.store(:local, "job", (tab.stored(:local, "job") else "").replace(sound, damaged))
+  tab.reload()
+  expect listed(tab) == "[A] / B / C / D"
+}
