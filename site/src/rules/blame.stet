@@ -1,7 +1,7 @@
 // Says which hold can't be kept when a job has no proposal, and why.
 import ./breaks {
   Candidate, candidates, in_slots, is_read_first, keeping_holds, largest_size, lay_out, least_size,
-  room_of, size_for_minimum, with_holds_in_order,
+  room_of, size_for_cut, size_for_minimum, with_holds_in_order,
 }
 import ./holds { Hold, tallest_held }
 import ./job { Job }
@@ -131,8 +131,15 @@ fn other_reason(
 fn remedy(all_words: [Word], rooms: [Room], job: Job) -> Text {
   var others = all_words.list()
   for hold in reverse job.holds { others.remove_range(hold.from, hold.to) }
+
+  // Only another search can blame the cut, and there's no need if the minimum rules out blots.
+  may_blot = size_for_cut(others, job.limits) > job.limits.least_height
   too_many_lines(all_words, rooms)
     else too_low_a_limit(others, job)
-    else too_wide_a_cut(all_words, rooms, loose_candidates(all_words, rooms, job), job)
+    else (if may_blot { blame_cut(all_words, rooms, job) } else { none })
     else "Add, move or lengthen a guide for them."
+}
+
+fn blame_cut(all_words: [Word], rooms: [Room], job: Job) -> Text? {
+  too_wide_a_cut(all_words, rooms, loose_candidates(all_words, rooms, job), job)
 }

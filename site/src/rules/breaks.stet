@@ -242,6 +242,9 @@ fn plan(
   order: [Int],
 ) -> Plan? {
   candidates = in_slots(all_candidates, order)
+
+  // A hold often leaves no way at any size, which is slow to find out by trying each.
+  if cheapest(candidates.map(it => it.offer()), words.size) is none { return none }
   sizes = sizes_to_try(candidates)
   common_size = match style {
     :even => some(try sizes.last_where(size => suits_all(size, candidates, words.size)))

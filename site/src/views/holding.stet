@@ -3,6 +3,7 @@ import icons { Icon }
 import ../desk
 import ../rules/holds { line_on, may_hold }
 import ../rules/overview { GuideUse }
+import ../rules/proposals { is_too_long }
 import ../rules/words
 import ./fields { HeightField }
 
@@ -37,7 +38,9 @@ view WordPicker(use: GuideUse) {
   // These words have been picked, and not yet held.
   var draft: (Size, Size)? = none
   live dedication = desk.job.dedication
-  live all_words = words.split(@dedication)
+
+  // A paste that's too long to lay out may have thousands of words, which would be slow to list.
+  live all_words = words.split(if is_too_long(@dedication) { "" } else { @dedication })
   live labels = List.filled_by(@all_words.size, i => "{@all_words[i].text()} ({i + 1})")
   live all_holds = desk.job.holds
   live guide = use.id
@@ -64,7 +67,7 @@ view WordPicker(use: GuideUse) {
     @draft = none
   }
 
-  if @picked is some((from, to)) {
+  if not @all_words.is_empty() and @picked is some((from, to)) {
     <label>
       "First word"
       <select value={from} on.change={pick(value, to - 1)}>
@@ -81,6 +84,6 @@ view WordPicker(use: GuideUse) {
     </label>
     <button class="small" on.click={desk.hold(@guide, from, to)}>"Hold these words"</button>
   } else {
-    <small class="muted">"There are no words for this guide to hold."</small>
+    <small class="muted">"There are no words that this guide can hold."</small>
   }
 }

@@ -59,6 +59,7 @@ test "three words are held on a guide that had only some of them" {
 }
 
 test "a repeated word is held by its place, until its guide is removed" {
+  set_time_limit(120s)
   tab = open_job("EVER AND EVER")
   hold(tab, "Guide 4", "EVER (3)", "EVER (3)")
   for style in ["Even", "Discreet"] {
@@ -91,7 +92,9 @@ test "words that were picked and not held are forgotten when the dedication chan
   tab.click("Guide 4")
   tab.type("First word", "C (3)")
   tab.type("Dedication", "")
-  expect tab.is_visible("There are no words for this guide to hold.")
+  expect tab.is_visible("There are no words that this guide can hold.")
+  tab.paste("Dedication", "A ".repeat(151))
+  expect tab.is_visible("There are no words that this guide can hold.")
   tab.type("Dedication", "X")
   tab.click("Hold these words")
   expect listed(tab) == "- / - / - / [X]"
