@@ -55,7 +55,8 @@ The 0.04 mm and the five times are the page's own figures, and **no engraver has
 
 It's also proved that:
 
-- Each proposal was checked against the job's own dedication, back and limits.
+- Each proposal was checked against the job's own dedication, back and limits. That check knows nothing of holds, so no hold gets a layout past it.
+- In every proposal, a held guide has exactly its held words, and their stated height is any that was given. This too is checked on every layout. Splitting the dedication into words, and drawing the strokes at the stated height, are only tested.
 - The list of lacking characters has each one for which the alphabet finds no strokes, and no others. Splitting the text into characters, and showing the list, are only tested.
 - A proof that has a lacking character can't be approved, and any other can be, given a name.
 - An approval stands just when its fingerprint is that of the proof. That any change to the proof changes the fingerprint is only tested.
@@ -64,6 +65,7 @@ The proofs stop at the `Proof`, and cover only calls that return. The rest is on
 
 - **The alphabet.** Every drawing and accent is compared with its picture in site/src/rules/specimen.txt, which was checked by eye. Look-alikes such as 6 and 9 are also told apart by their shapes. Every character's parts are found again from its drawing, and measured at its smallest with five widths of cut.
 - **The search.** The free stretches are compared with plain geometry. The heights, and the reasons why nothing fits, are compared with a slow search that tries every height and every break, on dedications of up to six words. Whether the words would fit but for the cut is left to the page's own search, and to a few examples. On 1,200 jobs the check refuses nothing that the search finds.
+- **Holds.** The slow search also checks the heights in jobs with holds, and the first two reasons why a hold can't be kept, with their figures. Which holds the other two reasons name is tested by examples. The rule for edits is compared with a plain version, on 10,000 random edits.
 - **The engraver's figures and files.** The cutting path and the list of letters are read back and held to the job, and each run's figures are measured again from its strokes. No file has been tried on an engraving machine.
 - **The page.** That covers life size, keeping the files back until approval, and all else that it draws and does. No test can open a field's menu, so the tests of its Undo run the browser's same command from a spare key.
 
@@ -79,6 +81,7 @@ The proofs stop at the `Proof`, and cover only calls that return. The rest is on
 - **Lines are read from the top down, by where their words lie.** A line comes before another if it's wholly above it, passes over it, or is more than 1 mm higher at both its top and its bottom. Of two that are level, the left comes first, though two arcs on the same side go by their radii. Guides *share a row* if they're within 1 mm of one straight line or one half circle, and those are read from the left, even where the circle climbs.
 - **Guides are filled in the order that they'd cross the line from 12 to 6.** If that fails, the page tries them by the heights of their middles, and swaps or leaves out guides whose lines would be misread. The guides' numbers follow the chosen layout.
 - **Even is as tall as fits, and Discreet as small,** in steps of 0.05 mm, with the guides in that first order. The exception is where lines would be misread, since the page doesn't try every way round that. On about 1 random job in 400, a style then falls short or isn't offered. If none is, the page blames the order and not the room.
+- **Holds don't change how lines are read.** The page also tries the order that it would use with nothing held, so holding a line where it lies leaves that style's layout as it is. In any other order, a held line has to keep its guide's usual turn, unless where the words lie says otherwise. Not every order is tried, and on about 1 random job with holds in 400 there's no proposal though another order would give one.
 - **Fitting is on the safe side.** Free stretches can miss up to 0.25 mm of room. Neighbouring guides share the space between them equally, even if one is unused. Letters reach at most three tenths of an arc's radius from it.
 - **Letters are spread to suit the cut,** evenly along a line, if less than 0.05 mm of metal could otherwise be left between two of them.
 - **An approval is for one exact proof.** Any change to the words, the strokes, the back or the engraver's limits voids it, and undoing the change restores it. It's a record in this browser, and not a signature.
@@ -94,4 +97,5 @@ The page uses Stet's look, icons, tabs, dialogs, tooltips, shortcuts, undo, data
 - extra/sortable, since the guides' order follows from where they are on the back.
 - extra/zoomable and extra/gestures on the layout screen, where a drag moves a part and not the view.
 - extra/panes, since the panels have to stack on a tablet or a phone.
+- The combobox, since a hold's words are picked from a short list by their place, and not by typing.
 - Toasts, since each message stays beside its cause for as long as it's true.
