@@ -179,7 +179,9 @@ pub fn any_held_job(edit rng: Rng) -> Job {
       holds.hold_line(edit job, guide, runs)
     }
 
-    if rng.below(3) == 0 { holds.set_size(edit job, guide, 50 * setting(edit rng, 6, 120)) }
+    if rng.below(3) == 0 {
+      holds.set_size(edit job, guide, 50 * setting(edit rng, 6, 120))
+    }
   }
 
   job

@@ -93,10 +93,13 @@ pub fn set_size(edit job: Job, guide: Int, size: HeldSize?) {
 
 pub fn release(edit job: Job, guide: Int) { job.holds.retain(it => it.guide != guide) }
 
-// A saved job may have been changed by hand. This leaves it just the holds that the page could make.
+// A saved job may have been changed by hand. This leaves it just the holds that the page could
+// make.
 pub fn with_possible_holds(take job: Job) -> Job {
   for saved in replace(edit job.holds, []) {
-    if hold(edit job, saved.guide, saved.from, saved.to) { set_size(edit job, saved.guide, saved.size) }
+    if hold(edit job, saved.guide, saved.from, saved.to) {
+      set_size(edit job, saved.guide, saved.size)
+    }
   }
 
   job

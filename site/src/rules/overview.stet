@@ -41,7 +41,18 @@ pub fn of_guides(job: Job, rooms: [Room], all_runs: [Run]) -> List<GuideUse> {
     size = runs.first()?.size else hold?.size else least_size(on_line, job.limits)
     reach = band_for(on_line, size, room).reach
     (guide, track, stretches) = (room.guide, room.track, room.stretches(reach))
-    uses.push(GuideUse { id: guide.id, number: i + 1, guide, track, runs, hold, text, size, reach, stretches })
+    uses.push(GuideUse {
+      id: guide.id,
+      number: i + 1,
+      guide,
+      track,
+      runs,
+      hold,
+      text,
+      size,
+      reach,
+      stretches,
+    })
   }
 
   uses

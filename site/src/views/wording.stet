@@ -69,7 +69,9 @@ fn code_points(character: Str) -> Text {
 view ReleasedHolds() {
   for hold in desk.released {
     use = desk.guide_uses.first_where(it => it.id == hold.guide) else continue
-    <p class="alert warning released" role="alert">"Your edit released “{hold.text}” from {use.name()}."</p>
+    <p class="alert warning released" role="alert">
+      "Your edit released “{hold.text}” from {use.name()}."
+    </p>
   }
 }
 
@@ -83,7 +85,9 @@ pub view Trouble() {
     <div class="releases">
       for id in blame.guides {
         use = desk.guide_uses.first_where(it => it.id == id) else continue
-        <button class="small" on.click={desk.release(id)}>"Release “{use.text}” from {use.name()}"</button>
+        <button class="small" on.click={desk.release(id)}>
+          "Release “{use.text}” from {use.name()}"
+        </button>
       }
     </div>
   }
