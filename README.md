@@ -36,6 +36,16 @@ Select a guide, and hold its present line, or choose a first and a last word. Th
 
 That rule sees only the words, and not the cursor, so **it can't always know what was meant.** If the second EVER of "EVER AND EVER" is held, deleting "EVER AND" looks just like deleting "AND EVER", and releases it. Typing "&" over AND leaves the hold alone, but if AND is rubbed out first, "&" is a new word beside the held line, and joins it. A paste that changes the first word and the last is one change, and releases the holds between them. Words that are cut and pasted elsewhere don't take their hold along. Undo brings a hold back.
 
+## Raising ordinals
+
+Tick **Raise ordinals**, under the dedication, to have the "th" of "50th" small and raised. The box is off in a new job, and in one that was saved before there was a box. It's saved with the job, and Undo and Redo cover it.
+
+- **Only the English endings are known:** st, nd, rd and th, in small letters, straight after a digit, with no letter or digit straight after them. The grammar isn't checked, so 2th is raised too, and 1er and 14TH aren't.
+- **A raised letter is two thirds of its usual size,** and takes two thirds of its usual room. Its foot is a third of the capitals' height above the line's baseline, as the reader sees it, so the top of an h is level with the digits.
+- **It's raised wherever strokes are drawn,** on held lines too. Plain text stays as typed, and the box never changes which characters are cut, or their order. With the box off, or with no such ending, the proposals, the proof codes and any approval are as they'd be without it.
+- **The engraver's limits hold for raised letters too,** so a line that has any needs taller capitals. Like any small letter, each counts as seven tenths of its own capitals, and so a 1 mm minimum means 2.15 mm capitals on that line. Its own capitals also have to be five times the width of cut. So ticking the box can make a line shorter, and yet leave no proposal. The page then says why, and never lowers an ending to make it fit.
+- **The sheet names each raised letter.** The list of letters, on the sheet and in its file, gives its own foot and two thirds of the line's capitals. A run's row keeps the line's baseline and capitals, and its Small letters figure is for those that aren't raised.
+
 ## The rules
 
 A search proposes layouts, and isn't trusted. Every engraving that's drawn, approved or measured is a `Proof` (site/src/rules/proof.stet), which only a small check can make. So these rules are **checked on every layout**, and what's proved is that nothing which breaks them can pass. That good layouts do pass is only tested.
