@@ -1,5 +1,6 @@
+import random
 import ./gestures { nudge }
-import ./helpers { proof_for }
+import ./helpers { any_job_with_ordinals, proof_for, proposals_for, with_any_holds }
 import ./job { Job }
 import ./templates { sample }
 import ./vector { Vector }
@@ -35,4 +36,20 @@ test "an approval lapses when the words, the layout, the back or the limits chan
 test "a change that leaves the proof as it was keeps the approval" {
   approval = approve(proof_for(sample()), "Ann", Clock.now())
   expect approval.covers(proof_for(Job { ..sample(), tallest: 2000 }))
+}
+
+// The page gave this digest before it could raise ordinals. If it changes, saved approvals lapse.
+test "random jobs with ordinals that aren't raised keep the proof codes that they've always had" {
+  set_time_limit(120s)
+  var rng = random.new(12), codes = List<Text>()
+  for i in 0..200 {
+    var job = any_job_with_ordinals(edit rng)
+    if i % 2 == 0 { job = with_any_holds(edit rng, job) }
+    for proposal in proposals_for(job) {
+      codes.push("{i} {proposal.style.name} {code_of(proposal.proof)}")
+    }
+  }
+
+  expect codes.size == 188
+  expect codec.hex(sha256.sha256(codes.join("\n"))).first_bytes(16) == "2ae359beff72a6aa"
 }

@@ -165,10 +165,33 @@ pub fn any_job(edit rng: Rng, most_words: Int = 6, most_guides: Int = 8) -> Job 
   job
 }
 
-// Such a job with some holds. Most are lines that were proposed for it, so that many can be kept.
+// These are ordinals, and things that only look like them.
+const ordinals: List<Text> = [
+  "1st", "2nd", "3rd", "4th", "50th,", "(21st)", "1st-2nd", "7th\u{a0}É", "3rd.", "4ths", "5TH", "th",
+]
+
+// Such a job with one of those in place of some of its words.
+pub fn any_job_with_ordinals(edit rng: Rng) -> Job {
+  var job = any_job(edit rng), dedication = ""
+  for i, word in words.split(job.dedication) {
+    is_kept = i > 0 and rng.below(2) == 0
+    dedication.add(if is_kept { word.text() } else { ordinals[rng.below(ordinals.size)] })
+    dedication.add(word.ending)
+  }
+
+  Job { ..job, dedication }
+}
+
+// Any job with some holds.
 pub fn any_held_job(edit rng: Rng) -> Job {
   var job = any_job(edit rng)
   while job.dedication.is_blank() { job = any_job(edit rng) }
+  with_any_holds(edit rng, job)
+}
+
+// Most of these holds are lines that were proposed for the job, so that many can be kept.
+pub fn with_any_holds(edit rng: Rng, take job: Job) -> Job {
+  if job.dedication.is_blank() { return job }
   runs = choose(proposals_for(job), Style.all[rng.below(3)])?.proof.runs else []
   word_count = words.split(job.dedication).size
   while job.holds.is_empty() or rng.below(2) == 0 {
