@@ -1,6 +1,6 @@
 // Jobs and plain measurements that the tests of several rules share.
 import random { Rng }
-import ./alphabet { Stroke, glyph_for }
+import ./alphabet { Stroke, glyph_for, is_letter_or_digit }
 import ./back { Area, Back, Ends, Shape }
 import ./geometry { Point }
 import ./guide { Arc, Course, Guide }
@@ -31,6 +31,17 @@ pub fn held(take job: Job, guide: Int, from: Size, to: Size, size: HeldSize? = n
   expect holds.hold(edit job, guide, from, to)
   if size is not none { holds.set_size(edit job, guide, size) }
   job
+}
+
+// Whether each character is in an ordinal's ending. This goes another way than the page does: it
+// finds each run of letters and digits, and looks at how that ends.
+pub fn plain_endings(typed: [Text]) -> List<Bool> {
+  typed.chunks_by(character => is_letter_or_digit(character)).flat_map(run => {
+    is_ordinal = run.size >= 3
+      and run[run.size - 3].to_int() is not none
+      and run.last_items(2).join("") is "st" | "nd" | "rd" | "th"
+    List.filled_by(run.size, i => is_ordinal and i >= run.size - 2)
+  })
 }
 
 // Points along a letter's strokes, at most 0.02 mm apart.
