@@ -18,9 +18,24 @@ pub fn size_to_part(units: F64, gap: Int) -> Int {
   whole(((F64(gap) + rounding_loss) / units * F64(capital_height)).ceil()) - rounding_allowance
 }
 
+// A raised letter has this share of its usual size, and of its usual room along the line.
+pub const raised_share = 2.0 / 3.0
+
+// The size of a raised letter, on a line whose capitals are `size` tall.
+fn raised_size(size: Int) -> Int { 2 * size / 3 }
+
+// The least size of a line whose raised letters have this size.
+pub fn size_to_raise(own_size: Int) -> Int { (3 * own_size).ceil_div(2) }
+
 pub type Letter {
   pub readonly character: Text,
-  pub readonly foot: Point,  // This is on the baseline, halfway across the letter.
+  pub readonly is_raised: Bool,
+  pub readonly size: Int,  // This is the height of a capital that's drawn to the same scale.
+  // This is on the line's baseline, halfway across the letter. The order of letters goes by it,
+  // since raising a letter on a steep arc moves it sideways too.
+  pub readonly foot: Point,
+  // This is above `foot` if the letter is raised, and otherwise at it.
+  pub readonly own_foot: Point,
   pub readonly up: Direction,
   pub readonly strokes: List<List<Point>>,  // The middle of the cutter follows these.
   pub readonly joined: Size,  // Each stroke after this many stands apart, as an accent does.
@@ -31,13 +46,21 @@ pub type Letter {
     every point in stroke { @frame is some(frame) and holds(frame, point) }
   }
 
-// `size` is the height of a capital, and `up` has a length of 1.
-pub fn Letter.new(character: Str, size: Int, foot: Vector, up: Vector) -> Letter {
+// `line_size` is the height of the line's capitals, and `up` has a length of 1.
+pub fn Letter.new(
+  character: Str,
+  line_size: Int,
+  foot: Vector,
+  up: Vector,
+  is_raised: Bool = false,
+) -> Letter {
   glyph = glyph_or_placeholder(character)
+  size = if is_raised { raised_size(line_size) } else { line_size }
+  own_foot = foot.plus(up.times(F64(line_size - size)))
   scale = scale_for(size)
   across = up.turned_right()
   strokes = glyph.strokes.map(stroke => stroke.map(point => {
-    foot
+    own_foot
       .plus(across.times((point.x - glyph.width / 2.0) * scale))
       .plus(up.times(point.y * scale))
       .rounded()
@@ -45,7 +68,10 @@ pub fn Letter.new(character: Str, size: Int, foot: Vector, up: Vector) -> Letter
 
   Letter {
     character,
+    is_raised,
+    size,
     foot: foot.rounded(),
+    own_foot: own_foot.rounded(),
     up: up.direction() else panic("no way is up"),
     frame: Frame.round(strokes.flat_map(stroke => stroke)),
     strokes,

@@ -18,6 +18,26 @@ test "a turned letter isn't mirrored" {
   expect letter.turn() == 90.0
 }
 
+test "a raised letter is two thirds of the size, and a third of the capitals higher" {
+  // The h's glyph is 80 units wide, with the stem at 13.
+  letter = Letter("h", 3000, Vector { x: 5000.0, y: -9000.0 }, Vector.toward(0.0), is_raised: true)
+  expect corners(letter)[..2] == [(4459, -5997), (4459, -8000)] and letter.size == 2000
+  expect (letter.foot.y, letter.own_foot.y, letter.own_foot.x) == (-9000, -8000, 5000)
+}
+
+test "a turned letter is raised toward its own head" {
+  letter = Letter("h", 3000, origin, Vector.toward(90.0), is_raised: true)
+  expect corners(letter)[..2] == [(3003, 541), (1000, 541)]
+  expect (letter.own_foot.x, letter.own_foot.y) == (1000, 0)
+}
+
+test "a line is just tall enough for its raised letters" {
+  for own_size in 1..=9000 {
+    expect raised_size(size_to_raise(own_size)) >= own_size
+    expect raised_size(size_to_raise(own_size) - 1) < own_size
+  }
+}
+
 test "a small letter is measured by its own height" {
   letter = Letter("o", 1000, origin, Vector.toward(30.0))
   expect letter.is_at_least(700) and not letter.is_at_least(705)
@@ -30,5 +50,13 @@ test "rounding never shortens a letter" (extra: u8, degrees: i8, x: i16) {
     letter =
       Letter(character, size, Vector { x: F64(x) / 3.0, y: 0.5 }, Vector.toward(F64(degrees)))
     expect letter.is_at_least(if is_small_letter(character) { size * 7 / 10 } else { size })
+  }
+}
+
+test "nor a raised one" (extra: u8, degrees: i8, x: i16) {
+  (size, foot) = (300 + 20 * Int(extra), Vector { x: F64(x) / 3.0, y: 0.5 })
+  for character in ["s", "t", "n", "d", "r", "h"] {
+    letter = Letter(character, size, foot, Vector.toward(F64(degrees)), is_raised: true)
+    expect letter.is_at_least(size * 2 * 7 / 30)
   }
 }

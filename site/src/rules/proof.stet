@@ -113,6 +113,10 @@ pub type Proof {
     every letter in run.letters { are_parts_apart(letter, @limits.cut_width + 40) }
   }
   claim every run in @runs { run.size >= 5 * @limits.cut_width }
+  // That goes for a raised letter too, which is smaller than its line.
+  claim every run in @runs {
+    every letter in run.letters { letter.size >= 5 * @limits.cut_width }
+  }
   // The runs lie on the metal in the order that they're read.
   claim every j in 0..@runs.size {
     every i in 0..j { is_in_order(@runs, i, j) }
@@ -207,6 +211,7 @@ fn is_tall_enough(run: Run, height: Int) -> Bool {
 
 fn is_legible(run: Run, limits: Limits) -> Bool {
   run.size >= limits.open_size()
+    and run.letters.all(letter => letter.size >= limits.open_size())
     and run.letters.all(letter => keep_parts_apart(letter, limits.letter_gap()))
 }
 

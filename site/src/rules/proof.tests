@@ -139,6 +139,22 @@ test "capitals that are under five times the width of the cut are caught" {
   expect flaw("-", [run("-", size: 749)]) == Flaw.blotted
 }
 
+// What the check says of a 4 and a raised h, which stand on a line with capitals of this height.
+fn flaw_when_raised(size: Int, limits: Limits, ending: Str = "h") -> Flaw? {
+  var line = run("4", size: size)
+  foot = Vector { x: F64(size), y: 0.0 }
+  line.letters.push(Letter(ending, size, foot, Vector.toward(0.0), is_raised: true))
+  _ = Proof.check("4{ending}", plain, limits, [line]) catch found { return found }
+  none
+}
+
+test "a raised letter is held to the minimum and to the width of the cut by its own size" {
+  expect flaw_when_raised(2150, Limits {}, ending: "r") is none
+  expect flaw_when_raised(2100, Limits {}, ending: "r") == Flaw.too_small
+  expect flaw_when_raised(2250, Limits { cut_width: 300 }) is none
+  expect flaw_when_raised(2249, Limits { cut_width: 300 }) == Flaw.blotted
+}
+
 test "letters may reach over each other, if their cuts don't meet" {
   expect flaw("AV", [run("AV", step: 900.0)]) is none
   expect flaw("AV", [run("AV", step: 700.0)]) == Flaw.run_together
