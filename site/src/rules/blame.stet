@@ -22,7 +22,7 @@ data HeldLine { hold: Hold, name: Text, words: List<Word>, room: Int, least: Int
 // This is none if the job has no holds, or is too long for them to have been tried.
 pub fn blame_holds(job: Job, rooms: [Room]) -> Blame? {
   if job.holds.is_empty() or is_too_long(job.dedication) { return none }
-  all_words = words.split(job.dedication)
+  all_words = job.all_words()
   lines = job.holds.map(hold => {
     // With no layout, the guides are numbered in their usual order.
     (room, on_line) = (room_of(hold.guide, rooms), all_words[hold.from..hold.to])

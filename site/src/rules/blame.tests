@@ -1,6 +1,6 @@
 import ./geometry { Point }
 import ./guide { Arc, Guide }
-import ./helpers { held, proposals_for, solid }
+import ./helpers { held, proposals_for, raised, solid }
 import ./proof { Limits }
 import ./room { survey }
 import ./templates { Template }
@@ -94,4 +94,13 @@ test "the only room may be where the other words would be misread" {
 test "no hold is blamed if there's none, or if the dedication is too long to try" {
   expect blamed(solid("A\nB\nC\nD\nE")) is none
   expect blamed(held(solid("A ".repeat(151)), 1, 0, 1)) is none
+}
+
+test "a held line is too small if its raised letters are, and they're never lowered instead" {
+  job = held(solid("50th"), 2, 0, 1, size: 2100)
+  expect not proposals_for(job).is_empty()
+  expect reason(raised(job))
+    == "“50th” on Guide 2 needs capitals of at least 2.15 mm, for the engraver’s minimum. It’s held at 2.10 mm."
+  expect reason(Job { ..raised(job), limits: Limits { cut_width: 300 } })
+    .contains("at least 2.25 mm, for this width of cut.")
 }

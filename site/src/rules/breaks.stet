@@ -4,7 +4,7 @@ import ./alphabet { capital_height }
 import ./guide { Guide }
 import ./holds { Hold }
 import ./job { Job, Style }
-import ./letter { size_to_part }
+import ./letter { size_to_part, size_to_raise }
 import ./line { fit, try_out }
 import ./proof { Limits, Run }
 import ./reading { misread }
@@ -35,13 +35,22 @@ pub fn least_size(words: [Word], limits: Limits) -> Int {
 // The least size at which the shortest of these letters reaches the engraver's minimum.
 pub fn size_for_minimum(words: [Word], limits: Limits) -> Int {
   shortest = words.map(word => word.shortest_letter).min() else capital_height
-  (limits.least_height * capital_height).ceil_div(shortest).round_up(size_step)
+  own_size = (limits.least_height * capital_height).ceil_div(shortest)
+  line_size_for(words, own_size).round_up(size_step)
 }
 
 // The least size at which the cut blots none of these characters.
 pub fn size_for_cut(words: [Word], limits: Limits) -> Int {
   narrowest = words.map(word => word.part_gap).min() else F64.infinity()
-  max(limits.open_size(), size_to_part(narrowest, limits.letter_gap())).round_up(size_step)
+  open_size = line_size_for(words, limits.open_size())
+
+  // Each letter that can be raised is in one piece.
+  max(open_size, size_to_part(narrowest, limits.letter_gap())).round_up(size_step)
+}
+
+// The least size of a line in which even the raised letters have this size.
+fn line_size_for(words: [Word], own_size: Int) -> Int {
+  if words.any(word => word.has_raised()) { size_to_raise(own_size) } else { own_size }
 }
 
 // Every line that could be set, on every guide. None goes past a line break of the customer's.

@@ -26,6 +26,8 @@ pub fn proof_for(job: Job) -> Proof {
 // Guide 1 is the upper arc, 2 and 3 are straight, and 4 is the lower arc.
 pub fn solid(dedication: Str) -> Job { Job { ..Template.solid.job(), dedication } }
 
+pub fn raised(take job: Job) -> Job { Job { ..job, raises_ordinals: true } }
+
 // The job with its words in `from..to` held on a guide.
 pub fn held(take job: Job, guide: Int, from: Size, to: Size, size: HeldSize? = none) -> Job {
   expect holds.hold(edit job, guide, from, to)

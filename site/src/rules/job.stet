@@ -5,6 +5,7 @@ import ./back { Area, Back }
 import ./guide { Guide }
 import ./holds { Hold }
 import ./proof { LetterHeight, Limits }
+import ./words { Word }
 
 pub table Style | label: Str | summary: Str {
   even          | "Even"     | "One height, as tall as fits"
@@ -14,6 +15,7 @@ pub table Style | label: Str | summary: Str {
 
 pub data Job is Json {
   dedication: Text = "",
+  raises_ordinals: Bool = false,
   back: Back,
   guides: List<Guide> = [],
   holds: List<Hold> = [],  // These are in the order of their words, and no two share any.
@@ -22,6 +24,13 @@ pub data Job is Json {
   style: Style = :even,
   approval: Approval? = none,  // This is the latest one, which may be for an earlier proof.
 }
+
+// The words of some text, measured as this job would cut them.
+pub fn Job.words_of(self, text: Str) -> List<Word> {
+  words.split(text, raises_ordinals: @raises_ordinals)
+}
+
+pub fn Job.all_words(self) -> List<Word> { @words_of(@dedication) }
 
 pub fn Job.area(self, id: Int) -> edit Area? { @back.areas.first_where(area => area.id == id) }
 pub fn Job.guide(self, id: Int) -> edit Guide? { @guides.first_where(guide => guide.id == id) }

@@ -1,7 +1,7 @@
 // Sets some words on one guide, at one size and on one baseline. Where something is in the way, the
 // line steps over it between two words.
 import ./alphabet { glyph_or_placeholder }
-import ./letter { Letter, scale_for }
+import ./letter { Letter, raised_share, scale_for }
 import ./proof { Run }
 import ./room { Room }
 import ./sharing { Offer, cheapest }
@@ -144,11 +144,12 @@ fn start_in(stretch: Stretch, length: F64, home: F64, size: Int) -> F64 {
 pub fn Line.runs(self, words: [Word], room: Room) -> List<Run> {
   @pieces.map(piece => {
     var letters = List<Letter>(), position = piece.start
-    for character in spelled(words[piece.from..piece.to]) {
-      advance = (glyph_or_placeholder(character).width + @band.spacing) * @band.stride
+    for (character, is_raised) in spelled(words[piece.from..piece.to]) {
+      width = glyph_or_placeholder(character).width * if is_raised { raised_share } else { 1.0 }
+      advance = (width + @band.spacing) * @band.stride
       middle = position + advance / 2.0
       foot = room.track.point(middle, lift: @band.baseline)
-      letters.push(Letter(character, @size, foot, room.track.up(middle)))
+      letters.push(Letter(character, @size, foot, room.track.up(middle), is_raised: is_raised))
       position += advance
     }
 
@@ -156,11 +157,12 @@ pub fn Line.runs(self, words: [Word], room: Room) -> List<Run> {
   })
 }
 
-fn spelled(words: [Word]) -> List<Text> {
-  var characters = List<Text>()
+// Each character, and whether it's raised.
+fn spelled(words: [Word]) -> List<(Text, Bool)> {
+  var characters = List<(Text, Bool)>()
   for i, word in words {
-    characters.extend(word.characters)
-    if i + 1 < words.size { characters.grow_by(word.ending.size, " ") }
+    for place, character in word.characters { characters.push((character, word.raised.has(place))) }
+    if i + 1 < words.size { characters.grow_by(word.ending.size, (" ", false)) }
   }
 
   characters

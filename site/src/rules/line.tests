@@ -78,6 +78,16 @@ test "a word may start right after a graze, if nothing comes before it" {
   expect fit(split("HHHHH"), 1997, on_guide) is not none
 }
 
+test "a raised letter takes two thirds of its usual room" {
+  // At this size a 4 takes 1720, a t 1050 and an h 1600. The t and the h then take 700 and 1067.
+  on_guide =
+    survey(plain, [Guide { id: 1, course: level, length: 28_000 }], Limits { cut_width: 50 })[0]
+  all_words = split("4th", raises_ordinals: true)
+  letters = (fit(all_words, 1997, on_guide)?.runs(all_words, on_guide) else [])[0].letters
+  expect letters.map(letter => letter.foot.x) == [-883, 327, 1210]
+  expect letters.map(letter => letter.own_foot.y) == [-1000, -334, -334]
+}
+
 test "a word is never split" {
   expect texts(set("GRANDMOTHER", level)) == ["GRANDMOTHER"]
   expect set("GRANDMOTHER", level, back: with_screw(0)) == []

@@ -8,7 +8,6 @@ import ./proof { Run }
 import ./room { Room }
 import ./track { Stretch, Track }
 import ./units { in_mm }
-import ./words
 
 pub data GuideUse {
   key id: Int,
@@ -31,13 +30,13 @@ pub fn of_guides(job: Job, rooms: [Room], all_runs: [Run]) -> List<GuideUse> {
     runs = all_runs.filter(run => run.guide.id == room.guide.id)
     hold = job.hold_on(room.guide.id)
     text = if runs.is_empty() and hold is some(held) {
-      held.text(words.split(job.dedication))
+      held.text(job.all_words())
     } else {
       text_of(runs)
     }
 
     sample = if text.is_empty() { job.dedication } else { text }
-    on_line = words.split(if sample.is_blank() { "H" } else { sample })
+    on_line = job.words_of(if sample.is_blank() { "H" } else { sample })
     size = runs.first()?.size else hold?.size else least_size(on_line, job.limits)
     reach = band_for(on_line, size, room).reach
     (guide, track, stretches) = (room.guide, room.track, room.stretches(reach))

@@ -5,7 +5,6 @@ import ./holds { is_kept }
 import ./job { Job, Style }
 import ./proof { Proof }
 import ./room { Room }
-import ./words
 
 // Searching a longer dedication would make dragging slow.
 pub const most_characters = 300
@@ -22,14 +21,12 @@ pub fn propose(job: Job, rooms: [Room]) -> List<Proposal> {
 
   // A held guide has exactly its held words, at exactly any height that they were given.
   claim every proposal in result {
-    every hold in job.holds {
-      is_kept(hold, words.split(job.dedication), proposal.proof.runs)
-    }
+    every hold in job.holds { is_kept(hold, job.all_words(), proposal.proof.runs) }
   }
 
   var found = List<Proposal>()
   if job.dedication.is_blank() or is_too_long(job.dedication) { return found }
-  all_words = words.split(job.dedication)
+  all_words = job.all_words()
   lines = candidates(all_words, rooms, job)
   for style in Style.all {
     runs = lay_out(style, all_words, rooms, lines, job) else continue

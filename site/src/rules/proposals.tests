@@ -4,8 +4,8 @@ import ./back { Area, Back, Ends, Shape }
 import ./geometry { Point }
 import ./guide { Arc, Course, Guide }
 import ./helpers {
-  all_characters, any_held_job, any_job, gaps_between_parts, held, proof_for, proposals_for, solid,
-  traced,
+  all_characters, any_held_job, any_job, gaps_between_parts, held, proof_for, proposals_for, raised,
+  solid, traced,
 }
 import ./letter { Letter }
 import ./parts { add_area }
@@ -233,7 +233,7 @@ test "every character can be cut at its smallest without a blot, however wide th
 // The claims would hold if the check refused everything, so this looks at what it's given.
 fn count_sound_layouts(job: Job) -> Int {
   rooms = survey(job.back, job.guides, job.limits)
-  all_words = words.split(job.dedication)
+  all_words = job.all_words()
   lines = candidates(all_words, rooms, job)
   var checked = 0
   for style in Style.all {
@@ -434,4 +434,31 @@ test "a hold can't turn round level lines on two arcs, which are read from the o
   expect_guides(held(held(job, 1, 0, 1), 2, 1, 2), [1, 2])
   expect summaries(held(job, 2, 0, 1)) == [] and summaries(held(job, 1, 1, 2)) == []
   expect summaries(held(held(job, 2, 0, 1), 1, 1, 2)) == []
+}
+
+test "a line with raised letters is tall enough for them, and no other line has to be" {
+  // Two thirds of seven tenths of 2.15 is just over 1 mm.
+  job = Job { ..raised(ruled("1st\nAnn", [20_000, 4000])), tallest: 2400 }
+  expect lines_of(job, :bold) == [("1st", 2400), ("Ann", 1550)]
+  expect proposals_for(job).size == 1
+  expect heights_in(raised(solid(each("1st", "2nd", "3rd", "4th"))), :discreet) == [2150]
+}
+
+test "raised capitals are five times the width of the cut" {
+  job = Job { ..raised(solid("4th")), limits: Limits { least_height: 300, cut_width: 300 } }
+  expect heights_in(job, :discreet) == [2250]
+}
+
+test "the room that raising saves lets a line be taller" {
+  job = held(solid("Happy 50th, Dad"), 3, 0, 3)
+  expect heights_in(job, :even) == [2150] and heights_in(raised(job), :even) == [2250]
+}
+
+test "letters can be raised at the steep end of an arc, where that moves them sideways" {
+  guides = [upper_arc(1, 12_000, each(65, 115, 245, 295), 12_000)]
+  job = Job { dedication: "1st,", back: Back { diameter: 34_000 }, guides }
+  [run] = proof_for(raised(job)).runs else panic("it's one word")
+  expect run.letters.map(letter => letter.is_raised) == [false, true, true, false]
+  across = run.letters.map(letter => letter.own_foot.x)
+  expect across != across.sorted()
 }

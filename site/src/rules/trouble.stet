@@ -23,7 +23,7 @@ pub fn explain(job: Job, rooms: [Room]) -> Text {
     return "Add an arc or a straight guide for the words to follow."
   }
 
-  all_words = words.split(job.dedication)
+  all_words = job.all_words()
   if too_many_lines(all_words, rooms) is some(reason) { return reason }
   if too_low_a_limit(all_words, job) is some(reason) { return reason }
   reason = why_unfit(all_words, rooms, job)
@@ -89,7 +89,7 @@ pub fn too_wide_a_cut(all_words: [Word], rooms: [Room], loose: [Candidate], job:
   none
 }
 
-fn size_needed(run: Run, job: Job) -> Int { size_for_cut(words.split(run.text()), job.limits) }
+fn size_needed(run: Run, job: Job) -> Int { size_for_cut(job.words_of(run.text()), job.limits) }
 
 fn too_long_a_word(all_words: [Word], lines: [Candidate]) -> Text? {
   for i, word in all_words {

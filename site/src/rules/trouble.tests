@@ -1,6 +1,7 @@
 import ./back { Back }
 import ./geometry { Point }
 import ./guide { Guide }
+import ./helpers { raised }
 import ./proof { Limits }
 import ./room { survey }
 import ./templates { Template }
@@ -76,4 +77,20 @@ test "lines that have no order to be read in aren't blamed on a lack of room" {
 
   expect reason(Job { dedication: "A\nB\nC", back: Back { diameter: 32_000 }, guides })
     .starts_with("There’s room for the words, but the lines would be read out of order.")
+}
+
+test "the heights that are asked for allow for raised letters" {
+  expect reason(Job { ..raised(bare("50th")), tallest: 2100 })
+    .contains("1.00 mm, capitals have to be 2.15 mm")
+  expect reason(Job { ..raised(widely_cut("50th")), tallest: 2200 })
+    .contains("this cut needs capitals of 2.25 mm")
+
+  // The minimum lets this be cut at 1.10 mm, and there's room for that.
+  crowded = Job {
+    ..raised(bare("HHHHHHHHHH 50th")),
+    limits: Limits { least_height: 500, cut_width: 300 },
+  }
+
+  expect reason(crowded)
+    .starts_with("To keep “HHHHHHHHHH 50th” from blotting, this cut needs capitals of 2.25 mm")
 }
