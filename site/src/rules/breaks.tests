@@ -3,13 +3,14 @@
 import random
 import ./alphabet { characters, glyph_or_placeholder, is_small_letter }
 import ./blame { blame_holds }
-import ./helpers { any_held_job, any_job, gaps_between_parts, odd_characters }
+import ./helpers {
+  any_held_job, any_job_of, gaps_between_parts, odd_characters, plain_glyphs, plain_scales,
+}
 import ./outlines { outlines }
 import ./proposals { propose }
 import ./room { survey }
 import ./trouble { explain }
 import ./units { mm }
-import ./words { split }
 
 // The characters of some words, with the blanks between them.
 fn spelling(words: [Word]) -> List<Text> {
@@ -22,23 +23,35 @@ const narrowest_gaps = Map.of(outlines.map(it => it.0) + odd_characters, charact
   (character, gaps_between_parts(strokes, strokes).min() else 1000.0)
 })
 
+// How many thirds of their usual size the smallest of these characters are cut at.
+fn thirds_in(spelled: [Text], job: Job) -> Int {
+  if plain_scales(spelled, job).any(scale => scale < 1.0) { 2 } else { 3 }
+}
+
+// Whether a line of this height leaves some of these characters under the engraver's minimum.
+fn is_under_minimum(spelled: [Text], size: Int, job: Job) -> Bool {
+  tenths = if spelled.any(is_small_letter) { 7 } else { 10 }
+  size * tenths * thirds_in(spelled, job) < job.limits.least_height * 30
+}
+
 // Capitals are five cuts tall, and parts have 0.04 mm between their cuts even after rounding.
-fn is_blotted(spelled: [Text], size: Int, cut_width: Int) -> Bool {
+fn is_blotted(spelled: [Text], size: Int, job: Job) -> Bool {
+  cut_width = job.limits.cut_width
   narrowest = spelled.filter_map(character => narrowest_gaps.get(character)).min() else 1000.0
-  size < 5 * cut_width or narrowest * F64(size + 3) / 100.0 - 1.5 - F64(cut_width) < 40.0
+  size * thirds_in(spelled, job) < 15 * cut_width
+    or narrowest * F64(size + 3) / 100.0 - 1.5 - F64(cut_width) < 40.0
 }
 
 // Whether these words can be one line on this guide, with capitals of this height.
 fn plainly_fits(words: [Word], size: Int, room: Room, job: Job) -> Bool {
-  not is_blotted(spelling(words), size, job.limits.cut_width) and has_room(words, size, room, job)
+  not is_blotted(spelling(words), size, job) and has_room(words, size, room, job)
 }
 
 // The same, if blots didn't matter.
 fn has_room(words: [Word], size: Int, room: Room, job: Job) -> Bool {
   spelled = spelling(words)
-  shortest = if spelled.any(is_small_letter) { 0.7 * F64(size) + 0.01 } else { F64(size) }
-  if spelled.has("\n") or shortest < F64(job.limits.least_height) { return false }
-  glyphs = words.flat_map(word => word.characters).map(glyph_or_placeholder)
+  if spelled.has("\n") or is_under_minimum(spelled, size, job) { return false }
+  glyphs = words.flat_map(word => plain_glyphs(word.characters, job))
   scale = F64(size + 3) / 100.0
   top = max(glyphs.map(it => it.top).max() else 0.0, 70.0)
   half = (top - min(glyphs.map(it => it.bottom).min() else 0.0, 0.0)) * scale / 2.0
@@ -56,20 +69,21 @@ fn has_room(words: [Word], size: Int, room: Room, job: Job) -> Bool {
   for stretch in room.stretches(reach) {
     free = (stretch.to - max(stretch.from, earliest)) / stretching
     var count = words.size - placed
-    while count > 0 and length_of(spelling(words[placed..placed + count]), scale, spread) > free {
+    while count > 0
+        and length_of(spelling(words[placed..placed + count]), scale, spread, job) > free {
       count -= 1
     }
 
     if count == 0 { continue }
-    used = length_of(spelling(words[placed..placed + count]) + [" "], scale, spread)
+    used = length_of(spelling(words[placed..placed + count]) + [" "], scale, spread, job)
     (placed, earliest) = (placed + count, max(stretch.from, earliest) + used * stretching)
   }
 
   placed == words.size
 }
 
-fn length_of(spelled: [Text], scale: F64, spread: F64) -> F64 {
-  spelled.sum(character => glyph_or_placeholder(character).width * scale + spread)
+fn length_of(spelled: [Text], scale: F64, spread: F64, job: Job) -> F64 {
+  plain_glyphs(spelled, job).sum(glyph => glyph.width * scale + spread)
 }
 
 // The words in `from..to`, on the guide of one room.
@@ -101,7 +115,7 @@ fn bends_no_hold(share: Share, rooms: [Room], job: Job) -> Bool {
 fn shares_that_fit(words: [Word], size: Int, rooms: [Room], job: Job) -> List<Share> {
   shares_with_room(words, size, rooms, job).filter(share => {
     height = own_size(rooms[share.room], job) else size
-    not is_blotted(spelling(words[share.from..share.to]), height, job.limits.cut_width)
+    not is_blotted(spelling(words[share.from..share.to]), height, job)
   })
 }
 
@@ -125,7 +139,7 @@ fn all_sizes(job: Job) -> List<Int> { List.filled_by(job.tallest / 50 - 5, i => 
 
 // For each way of setting the whole dedication at this size, whether its lines lie in order.
 fn orderliness(size: Int, job: Job, rooms: [Room]) -> List<Bool> {
-  words = split(job.dedication)
+  words = job.all_words()
   sharings(shares_that_fit(words, size, rooms, job), words.size, 0, 0).map(sharing => {
     runs = sharing.flat_map(share => {
       (on_line, room) = (words[share.from..share.to], rooms[share.room])
@@ -140,19 +154,22 @@ fn orderliness(size: Int, job: Job, rooms: [Room]) -> List<Bool> {
 
 // Each line that's proposed in a style, with its size and its room.
 fn lines_in(style: Style, job: Job, rooms: [Room]) -> List<(List<Word>, Int, Room)> {
-  words = split(job.dedication)
+  words = job.all_words()
   runs = lay_out(style, words, rooms, candidates(words, rooms, job), job) else []
   runs.chunks_by(run => run.guide.id).map(line => {
     room = rooms.first_where(it => it.guide == line[0].guide) else panic("it's on a guide")
-    (split(line.map(run => run.text() + run.ending).join("")), line[0].size, room)
+    (job.words_of(line.map(run => run.text() + run.ending).join("")), line[0].size, room)
   })
 }
 
 test "Even is as tall as fits, and Discreet as small" {
   set_time_limit(480s)
+
+  // Raised letters need taller lines, so fewer of those jobs fit at all.
+  (is_raised, least_exact) = each((false, 1000), (true, 850))
   var rng = random.new(4), exact = 0, tangled = 0, shortfalls = 0
   for _ in 0..1000 {
-    job = any_job(edit rng)
+    job = any_job_of(edit rng, is_raised)
     rooms = survey(job.back, job.guides, job.limits)
     for (style, sizes) in [
       (Style.even, all_sizes(job).reversed()),
@@ -178,13 +195,14 @@ test "Even is as tall as fits, and Discreet as small" {
     }
   }
 
-  expect exact > 1000 and tangled > 100 and shortfalls <= tangled / 50
+  expect exact > least_exact and tangled > 100 and shortfalls <= tangled / 50
 }
 
 test "each line of Bold is as tall as it can be" {
+  is_raised = each(false, true)
   var rng = random.new(5), checked = 0
   for _ in 0..300 {
-    job = any_job(edit rng)
+    job = any_job_of(edit rng, is_raised)
     for (words, size, room) in lines_in(:bold, job, survey(job.back, job.guides, job.limits)) {
       expect all_sizes(job).last_where(it => plainly_fits(words, it, room, job)) == size
       checked += 1
@@ -196,9 +214,10 @@ test "each line of Bold is as tall as it can be" {
 
 test "with holds, each style sizes just the lines that have no height, as it would any others" {
   set_time_limit(480s)
+  is_raised = each(false, true)
   var rng = random.new(7), exact = 0
   for _ in 0..600 {
-    job = any_held_job(edit rng)
+    job = any_held_job(edit rng, is_raised: is_raised)
     rooms = survey(job.back, job.guides, job.limits)
     for style in Style.all {
       lines = lines_in(style, job, rooms)
@@ -229,7 +248,7 @@ test "with holds, each style sizes just the lines that have no height, as it wou
 // The least height at which the cut blots none of this text.
 fn height_for_cut(text: Str, job: Job) -> Int {
   var size = 50
-  while is_blotted(characters(text), size, job.limits.cut_width) { size += 50 }
+  while is_blotted(characters(text), size, job) { size += 50 }
   size
 }
 
@@ -239,7 +258,7 @@ fn shares_at_any_size(words: [Word], rooms: [Room], job: Job) -> (List<Share>, L
   for size in all_sizes(job) {
     for share in shares_with_room(words, size, rooms, job) {
       if not loose.has(share) { loose.push(share) }
-      if is_blotted(spelling(words[share.from..share.to]), size, job.limits.cut_width) { continue }
+      if is_blotted(spelling(words[share.from..share.to]), size, job) { continue }
       if not fitting.has(share) { fitting.push(share) }
     }
   }
@@ -257,17 +276,18 @@ fn fits_with_blots(words: [Word], rooms: [Room], job: Job) -> Bool {
 // How the page's reason has to begin, for a job that has no proposal.
 fn plain_reason(job: Job, rooms: [Room]) -> Text {
   if job.dedication.is_blank() { return "Type the customer’s dedication" }
-  words = split(job.dedication)
+  words = job.all_words()
   line_count = job.dedication.lines().count(line => not line.trim().is_empty())
   if line_count > rooms.size { return "The dedication has {line_count} lines" }
-  least = F64(job.limits.least_height)
-    / if spelling(words).any(is_small_letter) { 0.7 } else { 1.0 }
   for_cut = height_for_cut(job.dedication, job)
-  if for_cut > job.tallest and F64(for_cut - 50) > least - 0.01 {
+  if for_cut > job.tallest and not is_under_minimum(spelling(words), for_cut - 50, job) {
     return "To keep every character from blotting, this cut needs capitals of {mm(for_cut)}."
   }
 
-  if all_sizes(job).all(size => F64(size) < least - 0.01) { return "To keep every letter" }
+  if all_sizes(job).all(size => is_under_minimum(spelling(words), size, job)) {
+    return "To keep every letter"
+  }
+
   (fitting, loose) = shares_at_any_size(words, rooms, job)
   for i, word in words {
     if not loose.any(share => share.from <= i < share.to) { return "“{word.text()}” doesn’t fit" }
@@ -282,9 +302,10 @@ fn plain_reason(job: Job, rooms: [Room]) -> Text {
 
 test "the page says that the words don't fit only when that's so, and gives the right reason" {
   set_time_limit(120s)
+  is_raised = each(false, true)
   var rng = random.new(6), unfit = 0, blotted = 0
   for _ in 0..1000 {
-    job = any_job(edit rng)
+    job = any_job_of(edit rng, is_raised)
     rooms = survey(job.back, job.guides, job.limits)
     if not propose(job, rooms).is_empty() { continue }
     reason = explain(job, rooms)
@@ -305,15 +326,13 @@ test "the page says that the words don't fit only when that's so, and gives the 
 // Whether these words can be cut at this height, given the room.
 fn is_tall_enough(words: [Word], size: Int, job: Job) -> Bool {
   spelled = spelling(words)
-  tenths = if spelled.any(is_small_letter) { 7 } else { 10 }
-  size * tenths >= job.limits.least_height * 10
-    and not is_blotted(spelled, size, job.limits.cut_width)
+  not is_under_minimum(spelled, size, job) and not is_blotted(spelled, size, job)
 }
 
 // How the page's reason has to begin, if one of the held lines can't be set even by itself.
 fn plain_blame(job: Job, rooms: [Room]) -> Text? {
   var too_small = List<Text>(), too_large = List<Text>()
-  words = split(job.dedication)
+  words = job.all_words()
   for hold in job.holds {
     on_line = words[hold.from..hold.to]
     place = rooms.find_where(room => room.guide.id == hold.guide) else panic("it has a guide")
@@ -339,9 +358,10 @@ fn plain_blame(job: Job, rooms: [Room]) -> Text? {
 
 test "a hold is blamed for the first reason that applies, with the height that would do" {
   set_time_limit(240s)
+  is_raised = each(false, true)
   var rng = random.new(10), alone = 0, crowded = 0
   for _ in 0..800 {
-    job = any_held_job(edit rng)
+    job = any_held_job(edit rng, is_raised: is_raised)
     rooms = survey(job.back, job.guides, job.limits)
     if not propose(job, rooms).is_empty() { continue }
     reason = blame_holds(job, rooms)?.reason else ""
@@ -349,7 +369,7 @@ test "a hold is blamed for the first reason that applies, with the height that w
       expect reason.starts_with(expected)
       alone += 1
     } else if not reason.contains("would be read out of order") {
-      words = split(job.dedication)
+      words = job.all_words()
       (fitting, _) = shares_at_any_size(words, rooms, job)
       has_room = not sharings(fitting, words.size, 0, 0).is_empty()
       expect reason.contains(

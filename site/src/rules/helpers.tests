@@ -1,6 +1,6 @@
 // Jobs and plain measurements that the tests of several rules share.
 import random { Rng }
-import ./alphabet { Stroke, glyph_for, is_letter_or_digit }
+import ./alphabet { Glyph, Stroke, glyph_for, glyph_or_placeholder, is_letter_or_digit }
 import ./back { Area, Back, Ends, Shape }
 import ./geometry { Point }
 import ./guide { Arc, Course, Guide }
@@ -44,6 +44,25 @@ pub fn plain_endings(typed: [Text]) -> List<Bool> {
       and run.last_items(2).join("") is "st" | "nd" | "rd" | "th"
     List.filled_by(run.size, i => is_ordinal and i >= run.size - 2)
   })
+}
+
+// The share of its usual size at which a job is to cut each of these characters.
+pub fn plain_scales(typed: [Text], job: Job) -> List<F64> {
+  if not job.raises_ordinals { return List.filled(typed.size, 1.0) }
+  plain_endings(typed).map(is_ending => if is_ending { 2.0 / 3.0 } else { 1.0 })
+}
+
+// Their measurements. What a raised letter loses in size, it gains in height above the baseline.
+pub fn plain_glyphs(typed: [Text], job: Job) -> List<Glyph> {
+  var glyphs = typed.map(glyph_or_placeholder)
+  for i, scale in plain_scales(typed, job) {
+    edit glyph = glyphs[i]
+    lift = 100.0 * (1.0 - scale)
+    (glyph.width, glyph.side_room) = (glyph.width * scale, glyph.side_room * scale)
+    (glyph.top, glyph.bottom) = (lift + glyph.top * scale, lift + glyph.bottom * scale)
+  }
+
+  glyphs
 }
 
 // Points along a letter's strokes, at most 0.02 mm apart.
@@ -195,10 +214,15 @@ pub fn any_job_with_ordinals(edit rng: Rng) -> Job {
   Job { ..job, dedication }
 }
 
-// Any job with some holds.
-pub fn any_held_job(edit rng: Rng) -> Job {
-  var job = any_job(edit rng)
-  while job.dedication.is_blank() { job = any_job(edit rng) }
+// Any job, or else one whose ordinals are raised.
+pub fn any_job_of(edit rng: Rng, is_raised: Bool) -> Job {
+  if is_raised { raised(any_job_with_ordinals(edit rng)) } else { any_job(edit rng) }
+}
+
+// Such a job with some holds.
+pub fn any_held_job(edit rng: Rng, is_raised: Bool = false) -> Job {
+  var job = any_job_of(edit rng, is_raised)
+  while job.dedication.is_blank() { job = any_job_of(edit rng, is_raised) }
   with_any_holds(edit rng, job)
 }
 

@@ -2,7 +2,7 @@ import random
 import ./back { Area, Back }
 import ./geometry { Point }
 import ./guide { Arc, Course, Guide }
-import ./helpers { any_job, proof_for, proposals_for }
+import ./helpers { any_job_of, plain_glyphs, plain_scales, proof_for, proposals_for }
 import ./job { Job }
 import ./proof { Limits }
 import ./room { survey }
@@ -143,11 +143,11 @@ fn plain_width(character: Str) -> F64 {
 }
 
 // Each character of a line follows straight on from the last, and a step is at least a space.
-fn expect_evenly_spaced(line: [Run], limits: Limits) {
+fn expect_evenly_spaced(line: [Run], job: Job) {
   (track, scale) = (Track.of(line[0].guide), F64(line[0].size + 3) / 100.0)
-  glyphs = line.flat_map(run => run.letters).map(letter => glyph_or_placeholder(letter.character))
+  glyphs = line.flat_map(run => plain_glyphs(run.letters.map(letter => letter.character), job))
   narrowest = 2.0 * scale * (glyphs.map(it => it.side_room).min() else 0.0)
-  spread = max(F64(limits.cut_width + 50) - narrowest, 0.0)
+  spread = max(F64(job.limits.cut_width + 50) - narrowest, 0.0)
 
   // On an arc, letters are spaced along the innermost circle that they reach.
   top = max(glyphs.map(it => it.top).max() else 0.0, 70.0)
@@ -155,9 +155,10 @@ fn expect_evenly_spaced(line: [Run], limits: Limits) {
   shrinking = track.radius().map(radius => (radius - half) / radius) else 1.0
   var last_end: F64? = none
   for run in line {
+    scales = plain_scales(run.letters.map(letter => letter.character), job)
     for i, letter in run.letters {
       middle = track.position_of(Vector.of(letter.foot)) * shrinking
-      width = plain_width(letter.character) * scale + spread
+      width = plain_width(letter.character) * scales[i] * scale + spread
       if last_end is some(end) {
         gap = middle - width / 2.0 - end
         expect if i == 0 { gap > 40.0 * scale + spread - 3.0 } else { gap.abs() < 3.0 }
@@ -170,12 +171,13 @@ fn expect_evenly_spaced(line: [Run], limits: Limits) {
 
 test "on any job, every character and every space has its own width, and no more" {
   set_time_limit(120s)
+  is_raised = each(false, true)
   var rng = random.new(11), spaces = 0, steps = 0
   for _ in 0..600 {
-    job = any_job(edit rng)
+    job = any_job_of(edit rng, is_raised)
     for proposal in proposals_for(job) {
       for line in proposal.proof.runs.chunks_by(run => run.guide.id) {
-        expect_evenly_spaced(line, job.limits)
+        expect_evenly_spaced(line, job)
         spaces += line.sum(run => run.text().bytes.count(byte => byte == ' '))
         steps += line.size - 1
       }

@@ -4,8 +4,8 @@ import ./back { Area, Back, Ends, Shape }
 import ./geometry { Point }
 import ./guide { Arc, Course, Guide }
 import ./helpers {
-  all_characters, any_held_job, any_job, gaps_between_parts, held, proof_for, proposals_for, raised,
-  solid, traced,
+  all_characters, any_held_job, any_job, any_job_of, any_job_with_ordinals, gaps_between_parts,
+  held, plain_endings, proof_for, proposals_for, raised, solid, traced,
 }
 import ./letter { Letter }
 import ./parts { add_area }
@@ -209,6 +209,7 @@ fn expect_no_blots(runs: [Run], limits: Limits) {
   for run in runs {
     expect run.size >= 5 * limits.cut_width
     for letter in run.letters {
+      expect not letter.is_raised or 2 * run.size >= 15 * limits.cut_width
       cut = letter.strokes.map(stroke => stroke.map(Vector.of))
       for gap in gaps_between_parts(glyph_or_placeholder(letter.character).strokes, cut) {
         expect gap >= F64(limits.cut_width + 40)
@@ -266,6 +267,17 @@ test "and with any holds" {
   set_time_limit(120s)
   var rng = random.new(8), checked = 0
   for _ in 0..400 { checked += count_sound_layouts(any_held_job(edit rng)) }
+  expect checked > 350
+}
+
+test "and with raised ordinals" {
+  set_time_limit(120s)
+  var rng = random.new(14), checked = 0
+  for _ in 0..300 {
+    checked += count_sound_layouts(any_job_of(edit rng, true))
+    checked += count_sound_layouts(any_held_job(edit rng, is_raised: true))
+  }
+
   expect checked > 350
 }
 
@@ -461,4 +473,41 @@ test "letters can be raised at the steep end of an arc, where that moves them si
   expect run.letters.map(letter => letter.is_raised) == [false, true, true, false]
   across = run.letters.map(letter => letter.own_foot.x)
   expect across != across.sorted()
+}
+
+test "on any job, ticking the box raises just the endings, and the same characters are cut" {
+  set_time_limit(120s)
+  var rng = random.new(15), raised_count = 0
+  for _ in 0..200 {
+    job = any_job_with_ordinals(edit rng)
+    typed = characters(job.dedication)
+    endings = plain_endings(typed)
+    for is_ticked in [false, true] {
+      expected = List
+        .filled_by(typed.size, i => (typed[i], is_ticked and endings[i]))
+        .filter(it => it.0 is not (" " | "\n"))
+      for proposal in proposals_for(Job { ..job, raises_ordinals: is_ticked }) {
+        cut = proposal.proof.runs.flat_map(run => run.letters).filter(it => it.character != " ")
+        expect cut.map(letter => (letter.character, letter.is_raised)) == expected
+        raised_count += cut.count(letter => letter.is_raised)
+      }
+    }
+  }
+
+  expect raised_count > 300
+}
+
+test "ticking the box changes no proposal of a job that has no ending" {
+  set_time_limit(120s)
+  var rng = random.new(16), checked = 0
+  for i in 0..200 {
+    var job = if i % 2 == 0 { any_job(edit rng) } else { any_held_job(edit rng) }
+    job.dedication = ["", "4ths", "5TH-", "1st2"][rng.below(4)] + job.dedication
+    if plain_endings(characters(job.dedication)).has(true) { continue }
+    proposals = proposals_for(job)
+    expect proposals_for(raised(job)) == proposals
+    checked += proposals.size
+  }
+
+  expect checked > 100
 }
