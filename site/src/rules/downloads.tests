@@ -4,9 +4,10 @@ import ./alphabet { characters, glyph_or_placeholder, is_letter_or_digit }
 import ./back { Back }
 import ./geometry { Point }
 import ./guide { Guide }
-import ./helpers { any_job, distance_from, proof_for, proposals_for }
+import ./helpers { any_job_of, distance_from, plain_scales, proof_for, proposals_for }
 import ./job { Job }
 import ./proof { Limits }
+import ./track { Track }
 import ./vector { Vector }
 
 test "the cutting file has the strokes at the width of the cut, and nothing else" {
@@ -100,6 +101,21 @@ fn expect_right_letters(job: Job, letters: [Listed], strokes: [List<Vector>]) {
   expect done == strokes.size
 }
 
+// A raised letter is listed at two thirds of its line's capitals, and a third of them higher.
+fn expect_right_heights(job: Job, letters: [Listed], proof: Proof) {
+  var listed = 0
+  for run in proof.runs {
+    (track, size) = (Track.of(run.guide), F64(run.size))
+    baseline = track.lift_of(Vector.of(run.letters[0].foot))
+    for i, scale in plain_scales(characters(run.text()), job) {
+      if run.letters[i].strokes.is_empty() { continue }
+      expect letters[listed].capitals.is_near(size * scale, 5.0)
+      expect track.lift_of(letters[listed].foot).is_near(baseline + size * (1.0 - scale), 10.0)
+      listed += 1
+    }
+  }
+}
+
 fn expect_clear(job: Job, strokes: [List<Vector>], cut_width: F64) {
   least = F64(job.limits.clearance) + cut_width / 2.0
   for stroke in strokes {
@@ -115,13 +131,16 @@ fn expect_clear(job: Job, strokes: [List<Vector>], cut_width: F64) {
 
 test "on any job, both files have the customer's letters, clear of all that's marked" {
   set_time_limit(120s)
+  is_raised = each(false, true)
   var rng = random.new(2), checked = 0
   for _ in 0..300 {
-    job = any_job(edit rng)
+    job = any_job_of(edit rng, is_raised)
     for proposal in proposals_for(job) {
       file = cutting_svg(proposal.proof)
       expect attribute(file, "stroke-width") == "{job.limits.cut_width}"
-      expect_right_letters(job, letters_in(letters_csv(proposal.proof)), strokes_in(file))
+      letters = letters_in(letters_csv(proposal.proof))
+      expect_right_letters(job, letters, strokes_in(file))
+      expect_right_heights(job, letters, proposal.proof)
       expect_clear(job, strokes_in(file), number(attribute(file, "stroke-width")))
       checked += 1
     }

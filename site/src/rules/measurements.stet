@@ -20,7 +20,16 @@ pub data RunRow {
   nearest: Text,
 }
 
-pub data LetterRow { place: Text, character: Text, x: Text, y: Text, turn: Text, capitals: Text }
+pub data LetterRow {
+  place: Text,
+  character: Text,
+  x: Text,
+  y: Text,
+  turn: Text,
+  capitals: Text,
+  is_raised: Bool,
+}
+
 pub data AreaRow { name: Text, shape: Text, ends: Text, x: Text, y: Text, size: Text }
 
 pub RunRow is fields.Fields
@@ -38,7 +47,7 @@ fn run_row(name: Str, run: Run, proof: Proof) -> RunRow {
   (track, ink) = (Track.of(run.guide), extent_of(run))
   foot = Vector.of(run.letters[0].foot)
   is_arc = track.radius() is not none
-  has_small_letters = run.letters.any(letter => is_small_letter(letter.character))
+  has_small_letters = run.letters.any(it => is_small_letter(it.character) and not it.is_raised)
   RunRow {
     run: name,
     words: run.text(),
@@ -113,10 +122,11 @@ pub fn letter_rows(proof: Proof) -> List<LetterRow> {
       rows.push(LetterRow {
         place: "{run_name(index)}{i + 1}",
         character: letter.character,
-        x: in_mm(F64(letter.foot.x)),
-        y: in_mm(F64(letter.foot.y)),
+        x: in_mm(F64(letter.own_foot.x)),
+        y: in_mm(F64(letter.own_foot.y)),
         turn: degrees(letter.turn()),
-        capitals: in_mm(F64(run.size)),
+        capitals: in_mm(F64(letter.size)),
+        is_raised: letter.is_raised,
       })
     }
   }

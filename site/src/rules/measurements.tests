@@ -1,6 +1,8 @@
 // Checks the engraver's figures against the strokes, and the areas as they're marked.
 import random
-import ./helpers { any_job, distance_from, proposals_for, traced }
+import ./helpers {
+  any_job_of, distance_from, held, proof_for, proposals_for, raised, solid, traced,
+}
 
 // The number at the end of a cell, such as "R 12.00" or "355.5°".
 fn figure(cell: Str) -> F64 {
@@ -53,9 +55,10 @@ fn expect_place(row: RunRow, run: Run, points: [Vector]) {
 
 test "on any job, each run's figures are those of its strokes" {
   set_time_limit(120s)
+  is_raised = each(false, true)
   var rng = random.new(8), checked = 0
-  for _ in 0..150 {
-    for proposal in proposals_for(any_job(edit rng)) {
+  for _ in 0..if is_raised { 200 } else { 150 } {
+    for proposal in proposals_for(any_job_of(edit rng, is_raised)) {
       for i, row in run_rows(proposal.proof) {
         run = proposal.proof.runs[i]
         points = run.letters.flat_map(traced)
@@ -68,4 +71,23 @@ test "on any job, each run's figures are those of its strokes" {
   }
 
   expect checked > 300
+}
+
+test "on both arcs, a raised letter's own foot is above the baseline as the reader sees it" {
+  proof =
+    proof_for(raised(held(held(solid("3rd\n21st"), 1, 0, 1, size: 2400), 4, 1, 2, size: 2400)))
+  rows = letter_rows(proof)
+  expect rows.map(row => row.character).join("") == "3rd21st"
+  for i, radius in [11.8, 12.6, 12.6, 14.2, 14.2, 13.4, 13.4] {
+    expect figure(rows[i].x).hypot(figure(rows[i].y)).is_near(radius, 0.01)
+  }
+
+  expect rows.map(row => row.capitals) == ["2.40", "1.60", "1.60", "2.40", "2.40", "1.60", "1.60"]
+  expect run_rows(proof).map(row => "{row.baseline}, {row.capitals}")
+    == ["R 11.80, 2.40", "R 14.20, 2.40"]
+}
+
+test "a run's small letters are those that aren't raised" {
+  job = raised(solid("50th\n4th June"))
+  expect run_rows(proof_for(held(job, 3, 1, 3))).map(row => row.small_letters) == ["–", "1.68"]
 }
