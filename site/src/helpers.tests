@@ -1,13 +1,35 @@
-import test_tabs { BrowserTab, css, open_blank_tab }
+import test_tabs { BrowserTab, css, open_blank_tab, open_tab }
 
 // The page saved this before bars had a choice of ends. It's the sample, approved by Ann Lee.
 const job_without_ends: Str = embed "job_without_ends.json"
 
-pub fn open_earlier_job() -> BrowserTab {
+// It saved this before ordinals could be raised. It has two of them, and Tom has approved it.
+pub const job_without_raising: Str = embed "job_without_raising.json"
+
+pub fn open_earlier_job(saved: Str = job_without_ends) -> BrowserTab {
   tab = open_blank_tab()
-  tab.store(:local, "job", "{job_without_ends}")
+  tab.store(:local, "job", "{saved}")
   tab.visit("/")
   tab
+}
+
+pub fn open_job(dedication: Str, back: Str = "Solid back") -> BrowserTab {
+  tab = open_tab("/")
+  tab.click("New job")
+  tab.click(back)
+  tab.type("Dedication", dedication)
+  tab
+}
+
+pub fn select(tab: BrowserTab, guide: Str) {
+  if tab.attribute(guide, "aria-pressed") != "true" { tab.click(guide) }
+}
+
+pub fn hold(tab: BrowserTab, guide: Str, first: Str, last: Str) {
+  select(tab, guide)
+  tab.type("First word", first)
+  tab.type("Last word", last)
+  tab.click("Hold these words")
 }
 
 // The text of each run that's drawn on the stage, in reading order.

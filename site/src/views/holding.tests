@@ -1,26 +1,7 @@
 import test_tabs { BrowserTab, css, open_tab, wait }
-import ../helpers { approve_as, drag, engraved, enter, point }
+import ../helpers { approve_as, drag, engraved, enter, hold, open_job, point, select }
 
 with test_tabs
-
-fn open_job(dedication: Str, back: Str = "Solid back") -> BrowserTab {
-  tab = open_tab("/")
-  tab.click("New job")
-  tab.click(back)
-  tab.type("Dedication", dedication)
-  tab
-}
-
-fn select(tab: BrowserTab, guide: Str) {
-  if tab.attribute(guide, "aria-pressed") != "true" { tab.click(guide) }
-}
-
-fn hold(tab: BrowserTab, guide: Str, first: Str, last: Str) {
-  select(tab, guide)
-  tab.type("First word", first)
-  tab.type("Last word", last)
-  tab.click("Hold these words")
-}
 
 // The words in the list of guides, with brackets round those that are marked as held. The picture
 // has to mark the same ones.

@@ -26,6 +26,7 @@ pub view Wording() {
       <small class="muted">
         "It’s cut exactly as typed. Press Enter wherever a line has to end."
       </small>
+      <RaiseOrdinals/>
     </section>
     <section tabindex="-1">
       <h2>"Proposals"</h2>
@@ -42,6 +43,22 @@ pub view Wording() {
       </div>
     </section>
   </div>
+}
+
+view RaiseOrdinals() {
+  <label>
+    <input
+      type="checkbox"
+      checked={desk.job.raises_ordinals}
+      on.change={desk.change(it => it.raises_ordinals = checked)}
+    />
+    "Raise ordinals"
+  </label>
+  if desk.job.raises_ordinals {
+    <small class="muted">
+      "After a digit, st, nd, rd and th are small and raised. They keep to the engraver’s limits, so their lines may need taller capitals."
+    </small>
+  }
 }
 
 pub view LackingCharacters() {
