@@ -133,13 +133,21 @@ view Letters(proof: Proof) {
     figure_column("y", "y"), figure_column("turn", "Turn (°)"),
     figure_column("capitals", "Capitals"),
   ]
-  live table = data_table.table(letter_rows(proof), row => row.place, @columns, is_paged: false)
+  live rows = letter_rows(proof)
+  live table = data_table.table(@rows, row => row.place, @columns, is_paged: false)
+  live raised = @rows.filter(row => row.is_raised).map(row => "{row.character} ({row.place})")
 
   <section id="letters">
     <h3>"Letter by letter"</h3>
     <p class="muted">
       "Each position is on the baseline, halfway across the character. It’s turned clockwise from upright."
     </p>
+    if not @raised.is_empty() {
+      <p class="raised">
+        <b>"Raised letters: {@raised.join(", ")}."</b>
+        " Each is two thirds of its run’s size, and a third of the capitals’ height above the run’s baseline. This list gives its own foot and capitals."
+      </p>
+    }
     <data_table.Table table={@table} label="Letter by letter" cards={false}/>
   </section>
 }

@@ -219,3 +219,17 @@ test "no figure of a run is cut off on a tablet" {
   tab.click("Engraver’s sheet")
   expect tab.bounding_boxes(css("#runs th")).all(box => box.x + box.width <= 1024.0)
 }
+
+test "the sheet says which letters are raised, by their places in the list" {
+  tab = open_job()
+  tab.type("Dedication", "50th\nthe 3rd")
+  enter(tab, "Tallest capitals", "2.4")
+  tab.click("Engraver’s sheet")
+  expect tab.count(css(".raised")) == 0
+  tab.click("Layout")
+  tab.click("Raise ordinals")
+  tab.click("Discreet")
+  tab.click("Engraver’s sheet")
+  expect tab.texts(css(".raised b")) == ["Raised letters: t (A3), h (A4), r (B5), d (B6)."]
+  expect row(tab, "letters", 9).starts_with("B5 | r |") and row(tab, "letters", 9).ends_with("1.43")
+}
