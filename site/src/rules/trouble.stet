@@ -27,7 +27,9 @@ pub fn explain(job: Job, rooms: [Room]) -> Text {
   if too_many_lines(all_words, rooms) is some(reason) { return reason }
   if too_low_a_limit(all_words, job) is some(reason) { return reason }
   reason = why_unfit(all_words, rooms, job)
-  if fits_in_capitals(job, rooms) {
+  if all_words.any(word => word.has_raised()) and fits_unraised(job, rooms) {
+    "{reason} It would also fit without Raise ordinals, since raised letters need taller capitals."
+  } else if fits_in_capitals(job, rooms) {
     "{reason} It would also fit if it were typed in capitals."
   } else {
     reason
@@ -61,6 +63,10 @@ pub fn too_low_a_limit(styled: [Word], job: Job) -> Text? {
 // since the characters are the customer's to change.
 fn fits_in_capitals(job: Job, rooms: [Room]) -> Bool {
   not propose(Job { ..job, dedication: unicode.upper(job.dedication) }, rooms).is_empty()
+}
+
+fn fits_unraised(job: Job, rooms: [Room]) -> Bool {
+  not propose(Job { ..job, raises_ordinals: false }, rooms).is_empty()
 }
 
 // The lines that could be set if blots didn't matter.

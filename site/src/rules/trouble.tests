@@ -94,3 +94,10 @@ test "the heights that are asked for allow for raised letters" {
   expect reason(crowded)
     .starts_with("To keep “HHHHHHHHHH 50th” from blotting, this cut needs capitals of 2.25 mm")
 }
+
+test "clearing the box is suggested only if the words would then fit" {
+  // These fit at 1.45 mm, but not at the 2.15 mm that raised letters need.
+  expect reason(raised(bare("Happy 50th, Grandad")))
+    .contains("would also fit without Raise ordinals")
+  expect not reason(raised(bare("{"H".repeat(24)} 50th"))).contains("Raise ordinals")
+}
