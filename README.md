@@ -43,7 +43,7 @@ Tick **Raise ordinals**, under the dedication, to have the "th" of "50th" small 
 - **Only the English endings are known:** st, nd, rd and th, in small letters, straight after a digit, with no letter or digit straight after them. The grammar isn't checked, so 2th is raised too, and 1er and 14TH aren't.
 - **A raised letter is two thirds of its usual size,** and takes two thirds of its usual room. Its foot is a third of the capitals' height above the line's baseline, as the reader sees it, so the top of an h is level with the digits.
 - **It's raised wherever strokes are drawn,** on held lines too. Plain text stays as typed, and the box never changes which characters are cut, or their order. With the box off, or with no such ending, the proposals, the proof codes and any approval are as they'd be without it.
-- **The engraver's limits hold for raised letters too,** so a line that has any needs taller capitals. Like any small letter, each counts as seven tenths of its own capitals, and so a 1 mm minimum means 2.15 mm capitals on that line. Its own capitals also have to be five times the width of cut. So ticking the box can make a line shorter, and yet leave no proposal. The page then says why, and never lowers an ending to make it fit.
+- **The engraver's limits hold for raised letters too,** so a line that has any needs taller capitals. Like any small letter, each counts as seven tenths of its own capitals, and so a 1 mm minimum means 2.15 mm capitals on that line. Its own capitals also have to be five times the width of cut. Even and Discreet have one height, so their other lines grow with it. Ticking the box can therefore take away a style, or leave no proposal. The page then says why, and never lowers an ending to make it fit.
 - **The sheet names each raised letter.** The list of letters, on the sheet and in its file, gives its own foot and two thirds of the line's capitals. A run's row keeps the line's baseline and capitals, and its Small letters figure is for those that aren't raised.
 
 ## The rules
@@ -53,12 +53,12 @@ A search proposes layouts, and isn't trusted. Every engraving that's drawn, appr
 | Rule | Proved of every `Proof` | Only tested |
 |-|-|-|
 | It has exactly the customer's characters. | Its characters, with the spaces and line breaks between its runs, spell the dedication, less any blanks at the two ends. No word is split, and each line break of the customer's starts a new line. | That each character gets the right strokes, and that a word's letters stay together on their guide. |
-| They lie in that order on the metal. | Each line goes from left to right, across its steps too. No line is wholly below a later one, and no letter is directly under a later line's, unless their guides share a row. | Telling which guides share a row, and the finer points of the order, which are given below. |
-| No letter is below the engraver's minimum. | The strokes of each letter and digit span at least that height. | Telling letters and digits from punctuation, and that a letter reaches the height without its accent or tail. |
+| They lie in that order on the metal. | Each line goes from left to right, across its steps too, going by each letter's place on the line's baseline. No line is wholly below a later one, and no letter is directly under a later line's, unless their guides share a row. | That a raised letter is drawn above that place. Telling which guides share a row, and the finer points of the order, which are given below. |
+| No letter is below the engraver's minimum. | The strokes of each letter and digit, raised or not, span at least that height. | Telling letters and digits from punctuation, and that a letter reaches the height without its accent or tail. |
 | No letter touches a protected area. | Every point of every stroke, and not just its ends, keeps the clearance and half the cut's width from the rim, and from every point of the patches that stand for each area. | That those cover the area as it's marked, corners included. |
 | No letter is cut over another. | At least 0.04 mm of metal is left between the cuts of any two characters. Those of different lines keep the engraver's clearance too. | |
 | Two words never run together. | Between the cuts of any two words of a line, across a space or a step, the metal is at least a third as wide as the line's stated height. | That each space gets its full width, which is four tenths of that height. That words on two guides which meet end to end are a space apart too. |
-| No character is a blot. | At least 0.04 mm of metal is left between the parts of a character that stand apart, such as an accent and its letter. Each line's stated height is at least five times the width of cut. | Telling which strokes stand apart, and that the strokes are drawn at the stated height. |
+| No character is a blot. | At least 0.04 mm of metal is left between the parts of a character that stand apart, such as an accent and its letter. Each line's stated height is at least five times the width of cut, and so is a raised letter's own. | Telling which strokes stand apart, and that the strokes are drawn at the stated height. |
 | Text on the lower arc reads upright. | On any guide, each letter's "up" is less than a quarter turn from 12 o'clock. | That the strokes are drawn that way up, and aren't mirrored. |
 
 The 0.04 mm and the five times are the page's own figures, and **no engraver has confirmed them.**
@@ -67,6 +67,7 @@ It's also proved that:
 
 - Each proposal was checked against the job's own dedication, back and limits. That check knows nothing of holds, so no hold gets a layout past it.
 - In every proposal, a held guide has exactly its held words, and their stated height is any that was given. This too is checked on every layout. Splitting the dedication into words, and drawing the strokes at the stated height, are only tested.
+- Only s, t, n, d, r or h is ever taken for part of an ordinal's ending, and only with a digit one or two places before it. Finding exactly the endings, and raising those and no others, are only tested. The check is the same with the box ticked or not, so every proposal has the same characters either way.
 - The list of lacking characters has each one for which the alphabet finds no strokes, and no others. Splitting the text into characters, and showing the list, are only tested.
 - A proof that has a lacking character can't be approved, and any other can be, given a name.
 - An approval stands just when its fingerprint is that of the proof. That any change to the proof changes the fingerprint is only tested.
@@ -76,12 +77,13 @@ The proofs stop at the `Proof`, and cover only calls that return. The rest is on
 - **The alphabet.** Every drawing and accent is compared with its picture in site/src/rules/specimen.txt, which was checked by eye. Look-alikes such as 6 and 9 are also told apart by their shapes. Every character's parts are found again from its drawing, and measured at its smallest with five widths of cut.
 - **The search.** The free stretches are compared with plain geometry. The heights, and the reasons why nothing fits, are compared with a slow search that tries every height and every break, on dedications of up to six words. Whether the words would fit but for the cut is left to the page's own search, and to a few examples. On 1,200 jobs the check refuses nothing that the search finds.
 - **Holds.** The slow search also checks the heights in jobs with holds, and the first two reasons why a hold can't be kept, with their figures. Which holds the other two reasons name is tested by examples. The rule for edits is compared with a plain version, on 10,000 random edits.
+- **Raised ordinals.** The endings are compared with a plain search on 10,000 random texts. The slow search, the spacing, and the engraver's figures and files are all tried with them raised too, and on 600 more jobs the check refuses nothing. With the box off, 200 jobs that have ordinals keep the codes that they had before there was a box. Ticking it changes no proposal of a random job that has no ending.
 - **The engraver's figures and files.** The cutting path and the list of letters are read back and held to the job, and each run's figures are measured again from its strokes. No file has been tried on an engraving machine.
 - **The page.** That covers life size, keeping the files back until approval, and all else that it draws and does. No test can open a field's menu, so the tests of its Undo run the browser's same command from a spare key.
 
 ## What the brief left open
 
-- **The minimum applies to small letters too.** They're seven tenths as tall as capitals, so a 1 mm minimum means 1.45 mm capitals on a line that has any. Punctuation and symbols are exempt.
+- **The minimum applies to small letters too.** They're seven tenths as tall as capitals, so a 1 mm minimum means 1.45 mm capitals on a line that has any, or 2.15 mm if some are raised. Punctuation and symbols are exempt.
 - **A line has to be tall enough for its cut.** The drawings never change, so a line with an É needs 1.40 mm capitals at the usual cut, and 2.45 mm at 0.3 mm. A cedilla or an ogonek is meant to join its letter. A height that would leave exactly 0.04 mm isn't used, since strokes are rounded to a micrometre. If the cut is why nothing fits, the page says so, and gives the height that's needed.
 - **Nothing is substituted.** A character that the alphabet lacks is listed, and a crossed box holds its place. The alphabet has Latin letters with most Western and Central European accents, digits, common punctuation, ♥, ★ and ∞. The usual ways of typing a heart are all cut alike.
 - **Lines break only at spaces,** and always where the customer pressed Enter. A line can step over an obstacle between two words.
@@ -93,7 +95,7 @@ The proofs stop at the `Proof`, and cover only calls that return. The rest is on
 - **Even is as tall as fits, and Discreet as small,** in steps of 0.05 mm, with the guides in that first order. The exception is where lines would be misread, since the page doesn't try every way round that. On about 1 random job in 400, a style then falls short or isn't offered. If none is, the page blames the order and not the room.
 - **Holds don't change how lines are read.** The page also tries the order that it would use with nothing held, so holding a line where it lies leaves that style's layout as it is. In any other order, a held line has to keep its guide's usual turn, unless where the words lie says otherwise. Not every order is tried, and on about 1 random job with holds in 400 there's no proposal though another order would give one.
 - **Fitting is on the safe side.** Free stretches can miss up to 0.25 mm of room. Neighbouring guides share the space between them equally, even if one is unused. Letters reach at most three tenths of an arc's radius from it.
-- **Letters are spread to suit the cut,** evenly along a line, if less than 0.05 mm of metal could otherwise be left between two of them.
+- **Letters are spread to suit the cut,** evenly along a line, if less than 0.05 mm of metal could otherwise be left between two of them. Raised letters lie closer together, so they can be the cause, and each gets the whole of that spread.
 - **An approval is for one exact proof.** Any change to the words, the strokes, the back or the engraver's limits voids it, and undoing the change restores it. It's a record in this browser, and not a signature.
 - **There's one job at a time.** Undo brings back one that New job replaced, but not after a reload or a change in another tab. If its approval stands, New job says whose it is, and to save the engraver's files first.
 - **Limits.** The back is round, flat and 15 to 60 mm across. Areas are discs or bars. A job has up to 8 guides and 300 characters.
