@@ -199,7 +199,18 @@ pub fn any_job(edit rng: Rng, most_words: Int = 6, most_guides: Int = 8) -> Job 
 
 // These are ordinals, and things that only look like them.
 const ordinals: List<Text> = [
-  "1st", "2nd", "3rd", "4th", "50th,", "(21st)", "1st-2nd", "7th\u{a0}É", "3rd.", "4ths", "5TH", "th",
+  "1st",
+  "2nd",
+  "3rd",
+  "4th",
+  "50th,",
+  "(21st)",
+  "1st-2nd",
+  "7th\u{a0}É",
+  "3rd.",
+  "4ths",
+  "5TH",
+  "th",
 ]
 
 // Such a job with one of those in place of some of its words.
