@@ -48,31 +48,35 @@ Tick **Raise ordinals**, under the dedication, to have the "th" of "50th" small 
 
 ## The rules
 
-A search proposes layouts, and isn't trusted. Every engraving that's drawn, approved or measured is a `Proof` (site/src/rules/proof.stet), which only a small check can make. So these rules are **checked on every layout**, and what's proved is that nothing which breaks them can pass. That good layouts do pass is only tested.
+A search proposes layouts, and a small check decides which are shown. Every engraving that's drawn, approved or measured is a `Proof` (site/src/rules/proof.stet), which only that check can make. So these rules are **checked on every layout**, and it's proved that whatever passes has all that's in the middle column. That good layouts do pass is only tested.
 
-| Rule | Proved of every `Proof` | Only tested |
+A *line* is all the words on one guide. It may *step* over an obstacle, and each unbroken piece of it is a *run*.
+
+| Rule | Proved | Not proved |
 |-|-|-|
-| It has exactly the customer's characters. | Its characters, with the spaces and line breaks between its runs, spell the dedication, less any blanks at the two ends. No word is split, and each line break of the customer's starts a new line. | That each character gets the right strokes, and that a word's letters stay together on their guide. |
-| They lie in that order on the metal. | Each line goes from left to right, across its steps too, going by each letter's place on the line's baseline. No line is wholly below a later one, and no letter is directly under a later line's, unless their guides share a row. | That a raised letter is drawn above that place. Telling which guides share a row, and the finer points of the order, which are given below. |
-| No letter is below the engraver's minimum. | The strokes of each letter and digit, raised or not, span at least that height. | Telling letters and digits from punctuation, and that a letter reaches the height without its accent or tail. |
-| No letter touches a protected area. | Every point of every stroke, and not just its ends, keeps the clearance and half the cut's width from the rim, and from every point of the patches that stand for each area. | That those cover the area as it's marked, corners included. |
+| It has exactly the customer's characters. | Its characters, spaces and line breaks spell the dedication, less any blanks at the two ends. No word is split between runs. Each line break of the customer's starts a new guide, which may be beside the last one and not below it. | That a word's letters stay close together. |
+| They lie in that order on the metal. | Each line goes from left to right, across its steps too. No line is wholly below a later one, and no letter is directly under a later line's, unless their guides share a row, as described below. | Which guides share a row, and the order of lines that lie side by side. **On two arcs that order can be wrong** (REVIEWS.md, bug 1), so read the picture before approving it. |
+| No letter is below the engraver's minimum. | The strokes of each letter and digit, raised or not, span at least that height. Punctuation and symbols are exempt. | Telling which are exempt, and that a letter reaches the height without its accent or tail. |
+| No letter touches a protected area. | The edge of every cut, all along it, keeps the clearance from the rim and from the simple shapes that stand for each area. | That those shapes cover the area as it's marked, corners included. |
 | No letter is cut over another. | At least 0.04 mm of metal is left between the cuts of any two characters. Those of different lines keep the engraver's clearance too. | |
-| Two words never run together. | Between the cuts of any two words of a line, across a space or a step, the metal is at least a third as wide as the line's stated height. | That each space gets its full width, which is four tenths of that height. That words on two guides which meet end to end are a space apart too. |
-| No character is a blot. | At least 0.04 mm of metal is left between the parts of a character that stand apart, such as an accent and its letter. Each line's stated height is at least five times the width of cut, and so is a raised letter's own. | Telling which strokes stand apart, and that the strokes are drawn at the stated height. |
-| Text on the lower arc reads upright. | On any guide, each letter's "up" is less than a quarter turn from 12 o'clock. | That the strokes are drawn that way up, and aren't mirrored. |
+| Two words never run together. | The metal between any two words of a line is at least a third as wide as its capitals are tall. | That each space gets its full width, which is four tenths of that height. That words on two guides which meet end to end are a space apart too. |
+| No character is a blot. | At least 0.04 mm of metal is left between the separate parts of a character, such as an accent and its letter. Capitals are at least five times the width of cut, even at a raised letter's smaller size. | Telling which parts are separate, and that five widths keep a loop open. |
+| Text on the lower arc reads upright. | On any guide, the top of each letter points less than a quarter turn from 12 o'clock. | |
 
-The 0.04 mm and the five times are the page's own figures, and **no engraver has confirmed them.**
+**The check takes each letter's description on trust:** which character it is, its place on the line, which way is up, and the height of its capitals. That its strokes match all that, aren't mirrored, and are raised where they should be, is only tested. The minimum height and the gaps are measured on the strokes themselves.
+
+The last column has at most tests behind it. The 0.04 mm and the five widths are the page's own figures, and **no engraver has confirmed them.**
 
 It's also proved that:
 
-- Each proposal was checked against the job's own dedication, back and limits. That check knows nothing of holds, so no hold gets a layout past it.
-- In every proposal, a held guide has exactly its held words, and their stated height is any that was given. This too is checked on every layout. Splitting the dedication into words, and drawing the strokes at the stated height, are only tested.
-- Only s, t, n, d, r or h is ever taken for part of an ordinal's ending, and only with a digit one or two places before it. Finding exactly the endings, and raising those and no others, are only tested. The check is the same with the box ticked or not, so every proposal has the same characters either way.
+- Each proposal was checked against the job's own dedication, back and limits. So neither a hold nor Raise ordinals can get round a rule above.
+- In every proposal, a held guide has exactly its held words, at any height that they were given. This too is checked on every layout. Splitting the dedication into words, and keeping a hold on its words through an edit, are only tested.
+- No letter but s, t, n, d, r or h is taken for an ordinal's ending, and none unless a digit is one or two places before it. Telling digits, and raising exactly the endings, are only tested.
 - The list of lacking characters has each one for which the alphabet finds no strokes, and no others. Splitting the text into characters, and showing the list, are only tested.
 - A proof that has a lacking character can't be approved, and any other can be, given a name.
-- An approval stands just when its fingerprint is that of the proof. That any change to the proof changes the fingerprint is only tested.
+- An approval stands just while the proof has the fingerprint that it had when it was approved. The fingerprint is a hash of the words, strokes, back and limits, and the proof code is its first eight characters. That any change to those changes it is only tested.
 
-The proofs stop at the `Proof`, and cover only calls that return. The rest is only tested, mostly on random jobs with any back and any limits:
+Nothing is proved about what the page draws or saves, or that it won't crash or hang. The rest is only tested, mostly on random jobs with any back and any limits:
 
 - **The alphabet.** Every drawing and accent is compared with its picture in site/src/rules/specimen.txt, which was checked by eye. Look-alikes such as 6 and 9 are also told apart by their shapes. Every character's parts are found again from its drawing, and measured at its smallest with five widths of cut.
 - **The search.** The free stretches are compared with plain geometry. The heights, and the reasons why nothing fits, are compared with a slow search that tries every height and every break, on dedications of up to six words. Whether the words would fit but for the cut is left to the page's own search, and to a few examples. On 1,200 jobs the check refuses nothing that the search finds.
