@@ -23,6 +23,35 @@ pub fn proof_for(job: Job) -> Proof {
   choose(proposals_for(job), job.style)?.proof else panic("it should fit")
 }
 
+// Each proposal's style, and the guide, the words and the height of each of its runs.
+pub fn summaries(job: Job) -> List<Text> {
+  proposals_for(job).map(proposal => {
+    runs = proposal.proof.runs.map(run => "{run.guide.id} {run.text()} {run.size}")
+    "{proposal.style.label}: {runs.join(" / ")}"
+  })
+}
+
+pub fn upper_arc(id: Int, radius: Int, bearing: Int, length: Int) -> Guide {
+  Guide { id, course: :arc(Arc { radius, bearing }), length }
+}
+
+pub fn straight(id: Int, x: Int, y: Int, length: Int) -> Guide {
+  Guide { id, course: :straight(Point { x, y }), length }
+}
+
+// Guide 1 is on the left, and 2 is on the right and this much higher.
+pub fn side_by_side(dedication: Str, rise: Int = 1100) -> Job {
+  guides = [straight(1, -6000, 0, 8000), straight(2, 6000, rise, 12_000)]
+  Job { ..Template.bare.job(), dedication, guides }
+}
+
+// The display back, with its outer arc, which is guide 1, and its inner one, which is 2, moved.
+pub fn display(dedication: Str, outer: Arc, inner: Arc) -> Job {
+  var job = Job { ..Template.display.job(), dedication }
+  (job.guides[0].course, job.guides[1].course) = (:arc(outer), :arc(inner))
+  job
+}
+
 // Guide 1 is the upper arc, 2 and 3 are straight, and 4 is the lower arc.
 pub fn solid(dedication: Str) -> Job { Job { ..Template.solid.job(), dedication } }
 

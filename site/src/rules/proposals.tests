@@ -5,7 +5,7 @@ import ./geometry { Point }
 import ./guide { Arc, Course, Guide }
 import ./helpers {
   all_characters, any_held_job, any_job, any_job_of, any_job_with_ordinals, gaps_between_parts,
-  held, plain_endings, proof_for, proposals_for, raised, solid, traced,
+  held, plain_endings, proof_for, proposals_for, raised, solid, straight, summaries, traced, upper_arc,
 }
 import ./letter { Letter }
 import ./parts { add_area }
@@ -71,14 +71,6 @@ test "the sample steps over two screws, and every template takes a short dedicat
   for template in Template.all {
     expect not proposals_for(Job { ..template.job(), dedication: "For Ann, with love" }).is_empty()
   }
-}
-
-fn upper_arc(id: Int, radius: Int, bearing: Int, length: Int) -> Guide {
-  Guide { id, course: :arc(Arc { radius, bearing }), length }
-}
-
-fn straight(id: Int, x: Int, y: Int, length: Int) -> Guide {
-  Guide { id, course: :straight(Point { x, y }), length }
 }
 
 // Each style that's proposed has to use these guides, in this order.
@@ -355,14 +347,6 @@ test "a wider cut needs taller capitals" {
 test "capitals are five times the width of the cut" {
   job = Job { ..Template.bare.job(), dedication: "BEE", limits: Limits { cut_width: 400 } }
   expect heights_in(job, :discreet) == [2000]
-}
-
-// Each proposal's style, and the guide, the words and the height of each of its runs.
-fn summaries(job: Job) -> List<Text> {
-  proposals_for(job).map(proposal => {
-    runs = proposal.proof.runs.map(run => "{run.guide.id} {run.text()} {run.size}")
-    "{proposal.style.label}: {runs.join(" / ")}"
-  })
 }
 
 test "held lines have their own heights, and the styles size only the other lines" {

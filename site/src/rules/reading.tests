@@ -1,0 +1,72 @@
+import ./approval { code_of }
+import ./blame { blame_holds }
+import ./guide { Arc }
+import ./helpers {
+  display, held, proof_for, proposals_for, side_by_side, solid, straight, summaries, upper_arc,
+}
+import ./job { Job }
+import ./room { survey }
+import ./templates { Template, sample }
+
+test "of two nearly level straight guides, the left is read first" {
+  expect summaries(side_by_side("Dear Mary"))[0] == "Even: 1 Dear 2250 / 2 Mary 2250"
+  expect summaries(Job { ..side_by_side("25 years"), tallest: 4200 })
+    .has("Bold: 1 25 3650 / 2 years 2900")
+}
+
+test "the right one is read first if it's wholly higher" {
+  expect summaries(side_by_side("Dear\nMary", rise: 4000))[0] == "Even: 2 Dear 2350 / 1 Mary 2350"
+}
+
+test "two held words on one baseline are read from the left, whatever their heights" {
+  job = held(held(side_by_side("Dad 50"), 1, 0, 1, size: 2000), 2, 1, 2, size: 4200)
+  expect summaries(job) == ["Even: 1 Dad 2000 / 2 50 4200"]
+
+  // Letters are drawn 3 micrometres over.
+  for run in proof_for(job).runs { expect (run.letters[0].foot.y + 1000).abs() <= 2 }
+
+  turned = held(held(side_by_side("50 Dad"), 1, 1, 2, size: 2000), 2, 0, 1, size: 4200)
+  expect summaries(turned) == []
+  expect (blame_holds(turned, survey(turned.back, turned.guides, turned.limits))?.reason
+    else "").starts_with("“50” on Guide 1 and “Dad” on Guide 2 would be read out of order.")
+}
+
+test "two upper arcs are read as one ring" {
+  job = each(
+    display(
+      "For my Dad\n2027",
+      Arc { radius: 15_700, bearing: 329 },
+      Arc { radius: 12_800, bearing: 4 },
+    ),
+    display(
+      "Tom loves Ann\n2027",
+      Arc { radius: 15_300, bearing: 330 },
+      Arc { radius: 13_000, bearing: 0 },
+    ),
+  )
+
+  expect not proposals_for(job).is_empty()
+  for proposal in proposals_for(job) {
+    runs = proposal.proof.runs.filter(run => run.text() != "2027")
+    across = runs.map(run => run.letters[0].foot.x)
+    expect across == across.sorted()
+  }
+}
+
+test "a straight guide is read before a level arc on its right" {
+  var job = solid("Love,\nMum\nMy darling\n2027")
+  (job.guides[0], job.guides[1]) =
+    (upper_arc(1, 13_000, 60, 21_000), straight(2, -4000, 4500, 9000))
+  expect proof_for(job).runs.map(run => run.guide.id) == [2, 1, 3, 4]
+}
+
+test "words at the same angle are read from the outer arc in, though it's wholly on the right" {
+  guides = [upper_arc(1, 13_000, 70, 7000), upper_arc(2, 8000, 70, 7000)]
+  job = Job { ..Template.bare.job(), dedication: "Tom\nAnn", guides, tallest: 1500 }
+  expect summaries(job)[0] == "Even: 1 Tom 1500 / 2 Ann 1500"
+}
+
+test "jobs that were in order keep their codes" {
+  expect code_of(proof_for(sample())) == "1CC3-27E5"
+  expect code_of(proof_for(solid("J.R.W.\nHappy 50th, Dad\n14th June 2027"))) == "8F9E-3A01"
+}
