@@ -46,6 +46,11 @@ pub fn Guide.is_in_row_with(self, other: Guide) -> Bool {
   @is_arc() == other.is_arc() and (@level() - other.level()).abs() <= row_tolerance
 }
 
+// Two arcs in the same half of the back look like one ring, whatever their radii.
+pub fn Guide.is_in_ring_with(self, other: Guide) -> Bool {
+  @course is :arc(arc) and other.course is :arc(theirs) and arc.is_lower() == theirs.is_lower()
+}
+
 // People read from the top down, and each row from the left.
 pub fn in_reading_order(guides: [Guide]) -> List<Guide> {
   claim is_permutation(result, guides)

@@ -226,6 +226,33 @@ pub fn any_job(edit rng: Rng, most_words: Int = 6, most_guides: Int = 8) -> Job 
   job
 }
 
+const short_words: List<Text> = [
+  "Dear", "Mary", "my", "Dad", "50", "love,", "Ann", "&", "2027", "you", "J.", "-",
+]
+
+// A few short words, and short guides that are scattered over a bare back. Their lines often lie
+// side by side.
+pub fn any_scattered_job(edit rng: Rng) -> Job {
+  var job = Job { back: Back { diameter: 38_000 }, tallest: 1500 + 100 * rng.below(30) }
+  for _ in 0..2 + rng.below(4) {
+    job.dedication.add(short_words[rng.below(short_words.size)])
+    job.dedication.add(if rng.below(5) == 0 { "\n" } else { " " })
+  }
+
+  for id in 0..2 + rng.below(3) {
+    bearing = (180 * (rng.below(4) / 3) + rng.below(151) - 75).floor_mod(360)
+    course: Course = if rng.below(3) == 0 {
+      :straight(Point { x: rng.below(20_000) - 10_000, y: rng.below(8000) })
+    } else {
+      :arc(Arc { radius: 7000 + rng.below(9000), bearing })
+    }
+
+    job.guides.push(Guide { id, course, length: 6000 + rng.below(10_000) })
+  }
+
+  job
+}
+
 // These are ordinals, and things that only look like them.
 const ordinals: List<Text> = [
   "1st",

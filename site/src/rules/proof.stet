@@ -9,7 +9,7 @@ import ./clearance {
 import ./geometry { Segment, avoids, is_inside }
 import ./guide { Guide }
 import ./letter { Letter, stands }
-import ./reading { is_in_order, is_plainly_misread, misread }
+import ./reading { is_in_order, is_misread_across, is_plainly_misread, misread }
 
 pub type LetterHeight = Int where 300 <= it <= 6000
 pub type Clearance = Int where 0 <= it <= 2000
@@ -124,6 +124,11 @@ pub type Proof {
   // Whatever that rule says, nothing is set where it would plainly be misread.
   claim every j in 0..@runs.size {
     every i in 0..j { not is_plainly_misread(@runs, @runs[i], @runs[j]) }
+  }
+  // Lines that lie side by side are read from the left, unless the right one is wholly higher. On
+  // one ring it's never first.
+  claim every j in 0..@runs.size {
+    every i in 0..j { not is_misread_across(@runs, @runs[i], @runs[j]) }
   }
 
 // A blank comes before run i, which either carries on the line or starts one on an unused guide.

@@ -4,6 +4,7 @@ import ./geometry { Point }
 import ./guide { Guide, row_tolerance }
 import ./letter { Letter }
 import ./proof { Run }
+import ./vector { whole }
 
 // The runs of one guide make a line. `ink` goes round its strokes, and `feet` round its feet.
 data Placed { guide: Guide, ink: Frame, feet: Frame }
@@ -15,6 +16,9 @@ fn letters_on(runs: [Run], guide: Guide) -> List<Letter> {
 fn points_on(runs: [Run], guide: Guide) -> List<Point> {
   letters_on(runs, guide).flat_map(letter => letter.points())
 }
+
+// How far a point is to the right of 12 or 6 o'clock, in millionths of a radian.
+fn angle_of(point: Point) -> Int { whole(F64(point.x).atan2(F64(point.y).abs()) * 1_000_000.0) }
 
 // This is none for a line that has nothing to cut.
 fn placed(runs: [Run], guide: Guide) -> Placed? {
@@ -79,6 +83,12 @@ pub fn misread(runs: [Run]) -> (Int, Int)? {
     }
   }
 
+  claim if result is none {
+    every j in 0..runs.size {
+      every i in 0..j { not is_misread_across(runs, runs[i], runs[j]) }
+    }
+  }
+
   lines = runs.map(run => placed(runs, run.guide))
   for j in 0..runs.size {
     for i in 0..j {
@@ -117,6 +127,29 @@ pub spec fn is_plainly_misread(runs: [Run], first: Run, second: Run) -> Bool {
 
   is_lower = is_below(ink_of(runs, first.guide.id), ink_of(runs, second.guide.id))
   (is_lower or is_covered) and not first.guide.is_in_row_with(second.guide)
+}
+
+// Nor must this happen to two lines, one of which lies wholly left of the other.
+pub spec fn is_misread_across(runs: [Run], first: Run, second: Run) -> Bool {
+  (ink, later) = (ink_of(runs, first.guide.id), ink_of(runs, second.guide.id))
+  goes_back = is_left_of(later, ink)
+  climbs = is_left_of(ink, later) and is_below(ink, later)
+  if first.guide.is_in_ring_with(second.guide) {
+    (goes_back or (climbs and not first.guide.is_in_row_with(second.guide)))
+      and not (turns_as_far_as(ink, later) and turns_as_far_as(later, ink))
+  } else {
+    climbs or (goes_back and not is_below(later, ink))
+  }
+}
+
+spec fn is_left_of(left: [Point], right: [Point]) -> Bool {
+  not left.is_empty() and not right.is_empty() and not reaches_right_of(left, right)
+}
+
+spec fn turns_as_far_as(first: [Point], second: [Point]) -> Bool {
+  any a in first {
+    any b in second { angle_of(a) >= angle_of(b) }
+  }
 }
 
 spec fn ink_of(runs: [Run], guide_id: Int) -> [Point] {
