@@ -46,6 +46,20 @@ Tick **Raise ordinals**, under the dedication, to have the "th" of "50th" small 
 - **The engraver's limits hold for raised letters too,** so a line that has any needs taller capitals. Like any small letter, each counts as seven tenths of its own capitals, and so a 1 mm minimum means 2.15 mm capitals on that line. Its own capitals also have to be five times the width of cut. Even and Discreet have one height, so their other lines grow with it. Ticking the box can therefore take away a style, or leave no proposal. The page then says why, and never lowers an ending to make it fit.
 - **The sheet names each raised letter.** The list of letters, on the sheet and in its file, gives its own foot and two thirds of the line's capitals. A run's row keeps the line's baseline and capitals, and its Small letters figure is for those that aren't raised.
 
+## The order of lines
+
+Lines are read by where their strokes lie, whether they're held or not. Guides *share a row* if they're within 1 mm of one straight line or one half circle.
+
+**Where one line lies wholly left of another:**
+
+- The left one is read first, unless the right one lies wholly above it.
+- Two arcs in the same half of the back read as one *ring*, so there the right one is never first. If it's wholly higher, and they don't share a row, neither order is offered.
+- But if the words on two such arcs share some angle from the centre, they go by the next rule. A line's angles run from its first stroke to its last, across any spaces and steps.
+
+**Any other two lines are read from the top down.** One comes first if it's wholly above the other, passes over it, or is more than 1 mm higher at both its top and its bottom. Guides that share a row are read from the left, even where their circle climbs. Where none of that settles it, the order of the guides does.
+
+That's the page's rule, and **a reader may still take scattered lines otherwise.** A saved job whose strokes it changes loses its approval.
+
 ## The rules
 
 A search proposes layouts, and a small check decides which are shown. Every engraving that's drawn, approved or measured is a `Proof` (site/src/rules/proof.stet), which only that check can make. So these rules are **checked on every layout**, and it's proved that whatever passes has all that's in the middle column. That good layouts do pass is only tested.
@@ -55,7 +69,7 @@ A *line* is all the words on one guide. It may *step* over an obstacle, and each
 | Rule | Proved | Not proved |
 |-|-|-|
 | It has exactly the customer's characters. | Its characters, spaces and line breaks spell the dedication, less any blanks at the two ends. No word is split between runs. Each line break of the customer's starts a new guide, which may be beside the last one and not below it. | That a word's letters stay close together. |
-| They lie in that order on the metal. | Each line goes from left to right, across its steps too. No line is wholly below a later one, and no letter is directly under a later line's, unless their guides share a row, as described below. | Which guides share a row, and the order of lines that lie side by side. **On two arcs that order can be wrong** (REVIEWS.md, bug 1), so read the picture before approving it. |
+| They lie in that order on the metal. | Each line goes from left to right, across its steps too. No line is wholly below a later one, and no letter is directly under a later line's, unless their guides share a row. Lines that lie side by side keep the rule in "The order of lines", below. | Which guides share a row or a ring, and measuring a stroke's angle from the centre. **A reader may still take scattered lines otherwise,** so read the picture before approving it. |
 | No letter is below the engraver's minimum. | The strokes of each letter and digit, raised or not, span at least that height. Punctuation and symbols are exempt. | Telling which are exempt, and that a letter reaches the height without its accent or tail. |
 | No letter touches a protected area. | The edge of every cut, all along it, keeps the clearance from the rim and from the simple shapes that stand for each area. | That those shapes cover the area as it's marked, corners included. |
 | No letter is cut over another. | At least 0.04 mm of metal is left between the cuts of any two characters. Those of different lines keep the engraver's clearance too. | |
@@ -80,8 +94,9 @@ Nothing is proved about what the page draws or saves, or that it won't crash or 
 
 - **The alphabet.** Every drawing and accent is compared with its picture in site/src/rules/specimen.txt, which was checked by eye. Look-alikes such as 6 and 9 are also told apart by their shapes. Every character's parts are found again from its drawing, and measured at its smallest with five widths of cut.
 - **The search.** The free stretches are compared with plain geometry. The heights, and the reasons why nothing fits, are compared with a slow search that tries every height and every break, on dedications of up to six words. Whether the words would fit but for the cut is left to the page's own search, and to a few examples. On 1,200 jobs the check refuses nothing that the search finds.
+- **The order of lines.** On 1,500 jobs with scattered guides, each two lines that lie side by side pass the check in just the order that a plain version of the rule gives.
 - **Holds.** The slow search also checks the heights in jobs with holds, and the first two reasons why a hold can't be kept, with their figures. Which holds the other two reasons name is tested by examples. The rule for edits is compared with a plain version, on 10,000 random edits.
-- **Raised ordinals.** The endings are compared with a plain search on 10,000 random texts. The slow search, the spacing, and the engraver's figures and files are all tried with them raised too, and on 600 more jobs the check refuses nothing. With the box off, 200 jobs that have ordinals keep the codes that they had before there was a box. Ticking it changes no proposal of a random job that has no ending.
+- **Raised ordinals.** The endings are compared with a plain search on 10,000 random texts. The slow search, the spacing, and the engraver's figures and files are all tried with them raised too, and on 600 more jobs the check refuses nothing. With the box off, 200 jobs that have ordinals, and that the rule for side-by-side lines leaves alone, keep the codes that they had before there was a box. Ticking it changes no proposal of a random job that has no ending.
 - **The engraver's figures and files.** The cutting path and the list of letters are read back and held to the job, and each run's figures are measured again from its strokes. No file has been tried on an engraving machine.
 - **The page.** That covers life size, keeping the files back until approval, and all else that it draws and does. No test can open a field's menu, so the tests of its Undo run the browser's same command from a spare key.
 
@@ -94,9 +109,8 @@ Nothing is proved about what the page draws or saves, or that it won't crash or 
 - **A bar's ends are square or round.** A square straight bar is the rectangle of its length and width. A square curved one ends along radii of the back, and is measured along its middle. New bars are square, and so is a disc that's made into a bar. Those that were saved before there was a choice stay round, and their approvals stand if the strokes are unchanged.
 - **An arc stays in its half of the back,** within 85° of 12 or 6 o'clock. One that's dragged across the middle turns over.
 - **Dragging a guide's dot moves both ends,** and neither goes further than the pointer has along the guide, give or take 0.1 mm. If an arc is cut off at 85° and that dot is dragged inward, the arc's angle becomes that of the middle of what shows, and its words are centred there. An angle is in whole degrees, so that dot may stay put for the first half millimetre.
-- **Lines are read from the top down, by where their words lie.** A line comes before another if it's wholly above it, passes over it, or is more than 1 mm higher at both its top and its bottom. Of two that are level, the left comes first, though two arcs on the same side go by their radii. Guides *share a row* if they're within 1 mm of one straight line or one half circle, and those are read from the left, even where the circle climbs.
 - **Guides are filled in the order that they'd cross the line from 12 to 6.** If that fails, the page tries them by the heights of their middles, and swaps or leaves out guides whose lines would be misread. The guides' numbers follow the chosen layout.
-- **Even is as tall as fits, and Discreet as small,** in steps of 0.05 mm, with the guides in that first order. The exception is where lines would be misread, since the page doesn't try every way round that. On about 1 random job in 400, a style then falls short or isn't offered. If none is, the page blames the order and not the room.
+- **Even is as tall as fits, and Discreet as small,** in steps of 0.05 mm, with the guides in that first order. The exception is where lines would be misread, since the page doesn't try every way round that. On about 1 random job in 150, a style then falls short or isn't offered, mostly where lines lie side by side. If none is, the page blames the order and not the room.
 - **Holds don't change how lines are read.** The page also tries the order that it would use with nothing held, so holding a line where it lies leaves that style's layout as it is. In any other order, a held line has to keep its guide's usual turn, unless where the words lie says otherwise. Not every order is tried, and on about 1 random job with holds in 400 there's no proposal though another order would give one.
 - **Fitting is on the safe side.** Free stretches can miss up to 0.25 mm of room. Neighbouring guides share the space between them equally, even if one is unused. Letters reach at most three tenths of an arc's radius from it.
 - **Letters are spread to suit the cut,** evenly along a line, if less than 0.05 mm of metal could otherwise be left between two of them. Raised letters lie closer together, so they can be the cause, and each gets the whole of that spread.

@@ -98,11 +98,15 @@ test "a guide that's turned below the middle becomes a lower arc, and is read wh
   tab = open_tab("/")
   tab.type("Dedication", "A\nB\nC")
   tab.click("Guide 1")
-  enter(tab, "Angle from 12", "120")
+  enter(tab, "Angle from 12", "240")
 
-  // Its word is now 7.65 mm below the centre, and the other lower arc's is 11.1 mm below.
+  // Its word is now to the left of the other lower arc's, and higher.
   expect tab.attribute("Guide 2", "aria-pressed") == "true" and engraved(tab) == ["A", "B", "C"]
   expect tab.texts(css(".guide-row[aria-pressed=true] .words")) == ["B"]
+
+  // On the right, it's wholly higher at first, and then there's no order to read the ring in.
+  enter(tab, "Angle from 12", "120")
+  expect engraved(tab) == [] and tab.has_text(css(".trouble"), "would be read out of order")
   enter(tab, "Angle from 12", "145")
   expect tab.attribute("Guide 3", "aria-pressed") == "true"
   expect tab.has_text(css(".guide-row[aria-pressed=true]"), "Lower arc")
@@ -114,7 +118,9 @@ test "a fourth line fits once there's a fourth guide" {
   tab.type("Dedication", "A\nB\nC\nD")
   tab.click("Add lower arc")
   expect engraved(tab) == ["A", "B", "C", "D"]
-  tab.click("Remove Guide 4")
+
+  // The serial number pushes the new arc's word to the left of the other lower arc's.
+  tab.click("Remove Guide 3")
   expect engraved(tab) == []
 }
 

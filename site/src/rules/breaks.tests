@@ -4,7 +4,8 @@ import random
 import ./alphabet { characters, glyph_or_placeholder, is_small_letter }
 import ./blame { blame_holds }
 import ./helpers {
-  any_held_job, any_job_of, gaps_between_parts, odd_characters, plain_glyphs, plain_scales,
+  any_held_job, any_job_of, gaps_between_parts, odd_characters, plain_glyphs, plain_orders,
+  plain_scales,
 }
 import ./outlines { outlines }
 import ./proposals { propose }
@@ -137,19 +138,27 @@ fn shares_with_room(words: [Word], size: Int, rooms: [Room], job: Job) -> List<S
 
 fn all_sizes(job: Job) -> List<Int> { List.filled_by(job.tallest / 50 - 5, i => 300 + 50 * i) }
 
-// For each way of setting the whole dedication at this size, whether its lines lie in order.
-fn orderliness(size: Int, job: Job, rooms: [Room]) -> List<Bool> {
+// Each way of setting the whole dedication at this size, as a list of lines.
+fn settings(size: Int, job: Job, rooms: [Room]) -> List<List<List<Run>>> {
   words = job.all_words()
   sharings(shares_that_fit(words, size, rooms, job), words.size, 0, 0).map(sharing => {
-    runs = sharing.flat_map(share => {
+    sharing.map(share => {
       (on_line, room) = (words[share.from..share.to], rooms[share.room])
       (fit(on_line, own_size(room, job) else size, room) else panic("it plainly fits")).runs(
         on_line, room,
       )
     })
-
-    misread(runs) is none
   })
+}
+
+// For each of those, whether its lines lie in order.
+fn orderliness(size: Int, job: Job, rooms: [Room]) -> List<Bool> {
+  settings(size, job, rooms).map(lines => misread(lines.flat_map(line => line)) is none)
+}
+
+// Whether the rule for lines that lie side by side covers any two of these.
+fn has_side_by_side(lines: [List<Run>]) -> Bool {
+  lines.any(left => lines.any(right => plain_orders(left, right) is not none))
 }
 
 // Each line that's proposed in a style, with its size and its room.
@@ -167,8 +176,8 @@ test "Even is as tall as fits, and Discreet as small" {
 
   // Raised letters need taller lines, so fewer of those jobs fit at all.
   (is_raised, least_exact) = each((false, 1000), (true, 850))
-  var rng = random.new(4), exact = 0, tangled = 0, shortfalls = 0
-  for _ in 0..1000 {
+  var rng = random.new(4), exact = 0, tangled = 0, shortfalls = 0, shortfalls_beside = 0
+  for _ in 0..1100 {
     job = any_job_of(edit rng, is_raised)
     rooms = survey(job.back, job.guides, job.limits)
     for (style, sizes) in [
@@ -191,11 +200,19 @@ test "Even is as tall as fits, and Discreet as small" {
       // Some lines would be misread, and the search doesn't try every way round that.
       tangled += 1
       better = sizes[..(sizes.find(found else 0) else sizes.size)]
-      if better.any(size => orderliness(size, job, rooms).has(true)) { shortfalls += 1 }
+      if not better.any(size => orderliness(size, job, rooms).has(true)) { continue }
+
+      // Lines that lie side by side may be in order at only some heights, and it tries just one.
+      if settings(best, job, rooms).any(has_side_by_side) {
+        shortfalls_beside += 1
+      } else {
+        shortfalls += 1
+      }
     }
   }
 
   expect exact > least_exact and tangled > 100 and shortfalls <= tangled / 50
+  expect shortfalls + shortfalls_beside <= tangled / 20
 }
 
 test "each line of Bold is as tall as it can be" {
@@ -237,7 +254,16 @@ test "with holds, each style sizes just the lines that have no height, as it wou
 
       best = sizes.first_where(size => not orderliness(size, job, rooms).is_empty()) else continue
       if orderliness(best, job, rooms).has(false) { continue }
-      expect not lines.is_empty() and styled.all(line => line.1 == best)
+      expect not lines.is_empty()
+
+      // The order that's used with nothing held is tried too, and may do better than the usual one.
+      places = lines.map(line => room_of(line.2.guide.id, rooms))
+      if places != places.sorted() {
+        expect styled.all(line => sizes[..=(sizes.find(best) else 0)].has(line.1))
+        continue
+      }
+
+      expect styled.all(line => line.1 == best)
       exact += 1
     }
   }

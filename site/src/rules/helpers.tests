@@ -8,7 +8,7 @@ import ./holds { HeldSize }
 import ./job { Job, Style }
 import ./letter { Letter }
 import ./outlines { outlines }
-import ./proof { Limits, Proof }
+import ./proof { Limits, Proof, Run }
 import ./proposals { Proposal, choose, propose }
 import ./room { survey }
 import ./templates { Template }
@@ -101,6 +101,33 @@ pub fn traced(letter: Letter) -> List<Vector> {
     steps = (way.length() / 20.0).to_int_clamped(0, 1000) + 1
     List.filled_by(steps + 1, i => cut.from.plus(way.times(F64(i) / F64(steps))))
   })
+}
+
+fn ink(line: [Run]) -> List<Vector> {
+  line.flat_map(run => run.letters).flat_map(letter => letter.points()).map(Vector.of)
+}
+
+// Whether all of one line's strokes measure less than all of another's.
+fn is_wholly_less(line: [Run], other: [Run], measure: fn(Vector) -> F64) -> Bool {
+  (ink(line).map(measure).max() else panic("it has strokes"))
+    < (ink(other).map(measure).min() else panic("it has strokes"))
+}
+
+// No words on an arc cross 3 o'clock, so their angles can be measured from there.
+fn from_three(point: Vector) -> F64 { (point.bearing() - 90.0).floor_mod(360.0) }
+
+// Whether the left line may come first, and whether the right one may. This is none if the rule for
+// lines that lie side by side doesn't cover them.
+pub fn plain_orders(left: [Run], right: [Run]) -> (Bool, Bool)? {
+  if not is_wholly_less(left, right, it => it.x) { return none }
+  is_higher = is_wholly_less(left, right, it => it.y)
+  (:arc(arc), :arc(other)) =
+    (left[0].guide.course, right[0].guide.course) else return (not is_higher, is_higher)
+  if arc.is_lower() != other.is_lower() { return (not is_higher, is_higher) }
+
+  are_apart = is_wholly_less(left, right, from_three) or is_wholly_less(right, left, from_three)
+  if not are_apart { return none }
+  (not is_higher or (arc.radius - other.radius).abs() <= 1000, false)
 }
 
 // Each character that can be cut, which includes every letter with every accent that it can take.

@@ -174,10 +174,19 @@ fn on_arc(radius: Int, bearing: Int, run: Run) -> Run {
   Run { ..run, guide: Guide { ..run.guide, course: :arc(Arc { radius, bearing }) } }
 }
 
-test "the higher of two lines comes first, even if it's on the right or only partly higher" {
+test "the higher of two lines comes first, but if it's on the right it has to be wholly higher" {
   expect flaws_both_ways(line_at(0, 3000, "AB"), line_at(0, 0, "CD")) == only_this_way
   expect flaws_both_ways(line_at(5000, 3000, "AB"), line_at(-5000, 0, "CD")) == only_this_way
-  expect flaws_both_ways(line_at(5000, 1001, "AB"), line_at(-5000, 0, "CD")) == only_this_way
+
+  // These letters are 1.5 mm tall.
+  expect flaws_both_ways(line_at(5000, 1501, "LE"), line_at(-5000, 0, "FT")) == only_this_way
+  expect flaws_both_ways(line_at(-5000, 0, "LE"), line_at(5000, 1500, "FT")) == only_this_way
+}
+
+test "of two lines that reach past each other's ends, one that's over 1 mm higher comes first" {
+  (left, right) = (line_at(-6000, 1001, "L"), line_at(6000, 1001, "E"))
+  both_sides = Run { ..left, letters: left.letters + right.letters }
+  expect flaws_both_ways(both_sides, line_at(0, 0, "FT")) == only_this_way
 }
 
 test "a line that's wholly above another comes first, however little it has in it" {
@@ -192,15 +201,27 @@ test "of two lines that are level, the left one comes first" {
   expect flaws_both_ways(line_at(-5000, 7000, "AB"), arc) == only_this_way
 }
 
-test "level words on two arcs can come in either order, unless they're on opposite sides" {
+test "level words on two arcs can come in either order only if they share an angle" {
   outer = on_arc(14_000, 60, line_at(10_500, 6000, "A"))
-  expect flaws_both_ways(on_arc(11_000, 55, line_at(8000, 6000, "B")), outer) == (none, none)
+  expect flaws_both_ways(on_arc(11_000, 55, line_at(8000, 5200, "B")), outer) == (none, none)
+  expect flaws_both_ways(on_arc(11_000, 55, line_at(8000, 6000, "B")), outer) == only_this_way
   expect flaws_both_ways(on_arc(11_000, 305, line_at(-8000, 6000, "B")), outer) == only_this_way
 }
 
 test "two guides on one circle are read along it, though it climbs" {
   side = on_arc(11_000, 300, line_at(-10_000, 5000, "AB"))
   expect flaws_both_ways(side, on_arc(11_000, 0, line_at(0, 10_500, "CD"))) == only_this_way
+}
+
+test "where a ring climbs from one row to another, neither order passes" {
+  neither: (Flaw?, Flaw?) = (Flaw.out_of_order, Flaw.out_of_order)
+  side = on_arc(11_000, 300, line_at(-10_000, 5000, "AB"))
+  expect flaws_both_ways(side, on_arc(12_001, 0, line_at(0, 10_500, "CD"))) == neither
+  bottom = on_arc(11_000, 180, line_at(0, -11_500, "AB"))
+  expect flaws_both_ways(bottom, on_arc(13_000, 120, line_at(9000, -7000, "CD"))) == neither
+
+  // Arcs in different halves make no ring.
+  expect flaws_both_ways(on_arc(13_000, 60, line_at(9000, 6000, "CD")), bottom) == only_this_way
 }
 
 test "a line that passes over another comes first, though its ends go lower" {

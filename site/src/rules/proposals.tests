@@ -5,7 +5,8 @@ import ./geometry { Point }
 import ./guide { Arc, Course, Guide }
 import ./helpers {
   all_characters, any_held_job, any_job, any_job_of, any_job_with_ordinals, gaps_between_parts,
-  held, plain_endings, proof_for, proposals_for, raised, solid, straight, summaries, traced, upper_arc,
+  held, plain_endings, proof_for, proposals_for, raised, solid, straight, summaries, traced,
+  upper_arc,
 }
 import ./letter { Letter }
 import ./parts { add_area }

@@ -6,8 +6,9 @@ import ./letter { Letter }
 import ./proof { Run }
 import ./vector { whole }
 
-// The runs of one guide make a line. `ink` goes round its strokes, and `feet` round its feet.
-data Placed { guide: Guide, ink: Frame, feet: Frame }
+// The runs of one guide make a line. `ink` goes round its strokes, and `feet` round its feet. Seen
+// from the centre, its strokes lie between two angles.
+data Placed { guide: Guide, ink: Frame, feet: Frame, least_angle: Int, most_angle: Int }
 
 fn letters_on(runs: [Run], guide: Guide) -> List<Letter> {
   runs.filter(run => run.guide.id == guide.id).flat_map(run => run.letters)
@@ -22,8 +23,36 @@ fn angle_of(point: Point) -> Int { whole(F64(point.x).atan2(F64(point.y).abs()) 
 
 // This is none for a line that has nothing to cut.
 fn placed(runs: [Run], guide: Guide) -> Placed? {
-  ink = try Frame.round(points_on(runs, guide))
-  Placed { guide, ink, feet: try Frame.round(letters_on(runs, guide).map(letter => letter.foot)) }
+  points = points_on(runs, guide)
+  angles = points.map(angle_of)
+  Placed {
+    guide,
+    ink: try Frame.round(points),
+    feet: try Frame.round(letters_on(runs, guide).map(letter => letter.foot)),
+    least_angle: try angles.min(),
+    most_angle: try angles.max(),
+  }
+}
+
+fn Placed.is_left_of(self, other: Placed) -> Bool { @ink.right < other.ink.left }
+fn Placed.is_above(self, other: Placed) -> Bool { @ink.bottom > other.ink.top }
+
+// Words on a ring that share an angle are one over the other, even where the ring is steep.
+fn Placed.is_beside(self, other: Placed) -> Bool {
+  shares_angle = @least_angle <= other.most_angle and other.least_angle <= @most_angle
+  (@is_left_of(other) or other.is_left_of(self))
+    and not (@guide.is_in_ring_with(other.guide) and shares_angle)
+}
+
+// Whether this line may come before one that's beside it. Where a ring climbs from one row to
+// another, some would read along it and some from the top, so neither line may.
+fn Placed.may_lead(self, other: Placed) -> Bool {
+  is_ring = @guide.is_in_ring_with(other.guide)
+  if @is_left_of(other) {
+    not other.is_above(self) or (is_ring and @guide.is_in_row_with(other.guide))
+  } else {
+    @is_above(other) and not is_ring
+  }
 }
 
 // Two guides that carry on from each other are read from the left, even where their circle climbs.
@@ -32,19 +61,11 @@ fn Placed.is_in_row_with(self, other: Placed) -> Bool {
     and (@feet.right < other.feet.left or other.feet.right < @feet.left)
 }
 
-// Whether anyone would read this line before the other. Where people might differ, it's false both
-// ways round, and the order of the guides decides.
+// Whether anyone would read this line before one that isn't beside it. Where people might differ,
+// it's false both ways round, and the order of the guides decides.
 fn Placed.is_read_before(self, other: Placed) -> Bool {
   if @is_in_row_with(other) { return @feet.right < other.feet.left }
-  (ink, theirs) = (@ink, other.ink)
-  if ink.bottom > theirs.top { return true }
-  if min(ink.top - theirs.top, ink.bottom - theirs.bottom) > row_tolerance { return true }
-
-  // A reader follows arcs as rings, one inside another, unless they're on opposite sides.
-  if @guide.is_arc() and other.guide.is_arc() and not ink.right < 0 < theirs.left { return false }
-  is_level = ink.top >= theirs.bottom
-    and (theirs.top + theirs.bottom) - (ink.top + ink.bottom) <= row_tolerance
-  is_level and ink.right < theirs.left
+  @is_above(other) or min(@ink.top - other.ink.top, @ink.bottom - other.ink.bottom) > row_tolerance
 }
 
 fn is_directly_over(letter: Letter, other: Letter) -> Bool {
@@ -60,8 +81,12 @@ fn may_precede(first: Run, first_line: Placed?, second: Run, second_line: Placed
   }
 
   if first_line is some(line) and second_line is some(later) {
-    if later.is_read_before(line) { return false }
-    if line.is_in_row_with(later) { return true }
+    if line.is_beside(later) {
+      if not line.may_lead(later) { return false }
+    } else {
+      if later.is_read_before(line) { return false }
+      if line.is_in_row_with(later) { return true }
+    }
   }
 
   not first.letters.any(a => second.letters.any(b => is_directly_over(b, a)))
@@ -105,6 +130,12 @@ pub fn misread(runs: [Run]) -> (Int, Int)? {
     every i in 0..j { not is_plainly_misread(runs, runs[i], runs[j]) }
   } by {
     order_is_safe(runs, i, j)
+  }
+
+  prove every j in 0..runs.size {
+    every i in 0..j { not is_misread_across(runs, runs[i], runs[j]) }
+  } by {
+    order_is_safe_across(runs, i, j)
   }
 
   none
@@ -193,6 +224,33 @@ proof fn order_is_safe(runs: [Run], i: Int, j: Int) {
     }
   } by {
     frames_show_cover(a, b)
+  }
+}
+
+proof fn order_is_safe_across(runs: [Run], i: Int, j: Int) {
+  require 0 <= i < j < runs.size, is_in_order(runs, i, j)
+  require placed(runs, runs[i].guide) returns _, placed(runs, runs[j].guide) returns _
+  claim not is_misread_across(runs, runs[i], runs[j])
+
+  (first, second) = (runs[i].guide, runs[j].guide)
+  prove ink_of(runs, first.id) == points_on(runs, first)
+  prove ink_of(runs, second.id) == points_on(runs, second)
+  placing_is_exact(runs, first, second)
+  placing_is_exact(runs, second, first)
+}
+
+// Comparing two lines by their limits comes to the same as comparing all of their strokes.
+proof fn placing_is_exact(runs: [Run], guide: Guide, other: Guide) {
+  require placed(runs, guide) returns _, placed(runs, other) returns _
+
+  spec ink = points_on(runs, guide)
+  spec theirs = points_on(runs, other)
+  claim if placed(runs, guide) is some(a) and placed(runs, other) is some(b) {
+    a.is_left_of(b) == is_left_of(ink, theirs)
+      and b.is_above(a) == is_below(ink, theirs)
+      and (a.most_angle >= b.least_angle) == turns_as_far_as(ink, theirs)
+  } else {
+    not is_left_of(ink, theirs)
   }
 }
 

@@ -3,14 +3,13 @@ import ./approval { code_of }
 import ./blame { blame_holds }
 import ./guide { Arc }
 import ./helpers {
-  any_scattered_job, display, held, proof_for, proposals_for, side_by_side, solid, straight,
-  summaries, upper_arc,
+  any_scattered_job, display, held, plain_orders, proof_for, proposals_for, side_by_side, solid,
+  straight, summaries, upper_arc,
 }
 import ./job { Job }
 import ./line { fit }
 import ./room { survey }
 import ./templates { Template, sample }
-import ./vector { Vector }
 
 test "of two nearly level straight guides, the left is read first" {
   expect summaries(side_by_side("Dear Mary"))[0] == "Even: 1 Dear 2250 / 2 Mary 2250"
@@ -75,37 +74,10 @@ test "jobs that were in order keep their codes" {
   expect code_of(proof_for(solid("J.R.W.\nHappy 50th, Dad\n14th June 2027"))) == "8F9E-3A01"
 }
 
-fn ink(line: [Run]) -> List<Vector> {
-  line.flat_map(run => run.letters).flat_map(letter => letter.points()).map(Vector.of)
-}
-
-// Whether all of one line's strokes measure less than all of another's.
-fn is_wholly_less(line: [Run], other: [Run], measure: fn(Vector) -> F64) -> Bool {
-  (ink(line).map(measure).max() else panic("it has strokes"))
-    < (ink(other).map(measure).min() else panic("it has strokes"))
-}
-
-// No words on an arc cross 3 o'clock, so their angles can be measured from there.
-fn from_three(point: Vector) -> F64 { (point.bearing() - 90.0).floor_mod(360.0) }
-
-// Whether the left line may come first, and whether the right one may. This is none if the rule for
-// lines that lie side by side doesn't cover them.
-fn plain_orders(left: [Run], right: [Run]) -> (Bool, Bool)? {
-  if not is_wholly_less(left, right, it => it.x) { return none }
-  is_higher = is_wholly_less(left, right, it => it.y)
-  (:arc(arc), :arc(other)) =
-    (left[0].guide.course, right[0].guide.course) else return (not is_higher, is_higher)
-  if arc.is_lower() != other.is_lower() { return (not is_higher, is_higher) }
-
-  are_apart = is_wholly_less(left, right, from_three) or is_wholly_less(right, left, from_three)
-  if not are_apart { return none }
-  (not is_higher or (arc.radius - other.radius).abs() <= 1000, false)
-}
-
 test "any two lines that lie side by side pass the check in just the order that the rule gives" {
   set_time_limit(120s)
   var rng = random.new(17), seen = Map<(Bool, Bool), Int>()
-  for _ in 0..600 {
+  for _ in 0..1500 {
     job = any_scattered_job(edit rng)
     lines = survey(job.back, job.guides, job.limits).filter_map(room => {
       word = job.all_words()[rng.below(2)..][..1].list()

@@ -70,13 +70,17 @@ test "capitals are suggested only if they'd fit" {
 }
 
 test "lines that have no order to be read in aren't blamed on a lack of room" {
-  // Each of these is level with the one to its right, but the last is well above the first.
+  // Each of these is level with the one to its right, but the last is wholly above the first.
   guides = List.filled_by(3, i => {
     Guide { id: i, course: :straight(Point { x: 8000 * (i - 1), y: 700 * i }), length: 4000 }
   })
 
-  expect reason(Job { dedication: "A\nB\nC", back: Back { diameter: 32_000 }, guides })
-    .starts_with("There’s room for the words, but the lines would be read out of order.")
+  expect reason(Job {
+    dedication: "A\nB\nC",
+    back: Back { diameter: 32_000 },
+    guides,
+    tallest: 1300,
+  }).starts_with("There’s room for the words, but the lines would be read out of order.")
 }
 
 test "the heights that are asked for allow for raised letters" {
