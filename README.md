@@ -109,7 +109,7 @@ Nothing is proved about what the page draws or saves, or that it won't crash or 
 - **A bar's ends are square or round.** A square straight bar is the rectangle of its length and width. A square curved one ends along radii of the back, and is measured along its middle. New bars are square, and so is a disc that's made into a bar. Those that were saved before there was a choice stay round, and their approvals stand if the strokes are unchanged.
 - **An arc stays in its half of the back,** within 85° of 12 or 6 o'clock. One that's dragged across the middle turns over.
 - **Dragging a guide's dot moves both ends,** and neither goes further than the pointer has along the guide, give or take 0.1 mm. If an arc is cut off at 85° and that dot is dragged inward, the arc's angle becomes that of the middle of what shows, and its words are centred there. An angle is in whole degrees, so that dot may stay put for the first half millimetre.
-- **Guides are filled in the order that they'd cross the line from 12 to 6.** If that fails, the page tries them by the heights of their middles, and swaps or leaves out guides whose lines would be misread. The guides' numbers follow the chosen layout.
+- **Guides are filled in the order that they'd cross the line from 12 to 6.** If that fails, the page tries them by the heights of their middles, and swaps or leaves out guides whose lines would be misread. Last, it tries guides that lie side by side from the left. The guides' numbers follow the chosen layout.
 - **Even is as tall as fits, and Discreet as small,** in steps of 0.05 mm, with the guides in that first order. The exception is where lines would be misread, since the page doesn't try every way round that. On about 1 random job in 150, a style then falls short or isn't offered, mostly where lines lie side by side. If none is, the page blames the order and not the room.
 - **Holds don't change how lines are read.** The page also tries the order that it would use with nothing held, so holding a line where it lies leaves that style's layout as it is. In any other order, a held line has to keep its guide's usual turn, unless where the words lie says otherwise. Not every order is tried, and on about 1 random job with holds in 400 there's no proposal though another order would give one.
 - **Fitting is on the safe side.** Free stretches can miss up to 0.25 mm of room. Neighbouring guides share the space between them equally, even if one is unused. Letters reach at most three tenths of an arc's radius from it.

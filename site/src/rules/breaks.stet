@@ -137,7 +137,8 @@ pub fn lay_out(
   candidates: [Candidate],
   job: Job,
 ) -> List<Run>? {
-  unheld = search(style, words, rooms, candidates)
+  unheld =
+    search(style, words, rooms, candidates) else from_the_left(style, words, rooms, candidates)
   if job.holds.is_empty() { return unheld?.runs }
 
   // Holding a line where it already is changes nothing.
@@ -149,17 +150,38 @@ pub fn lay_out(
   // led the search to it.
   kept = keeping_holds(candidates, words, rooms, job)
   hint = unheld?.plan.order
-  held = try search(style, words, rooms, kept, holds: job.holds, hint: hint)
-  if hint == held.plan.order or has_holds_in_turn(held.runs, rooms, job) { held.runs } else { none }
+  if search(style, words, rooms, kept, holds: job.holds, hint: hint) is some(held) {
+    // A hold mustn't force a line out of its turn.
+    is_in_turn = are_in_turn(held.runs, rooms, id => job.hold_on(id) is not none)
+    if hint == held.plan.order or is_in_turn { return held.runs }
+  }
+
+  from_the_left(style, words, rooms, kept)?.runs
 }
 
-// A hold mustn't force a line out of its turn, even where the check would leave that to the guides.
-fn has_holds_in_turn(runs: [Run], rooms: [Room], job: Job) -> Bool {
+// Lines that lie side by side are read from the left, so the words may fit only if those guides are
+// filled that way. Each goes ahead of any that's more to its right than above it.
+fn from_the_left(style: Style, words: [Word], rooms: [Room], candidates: [Candidate]) -> Layout? {
+  middles = rooms.map(room => room.guide.middle().rounded())
+  var order = List<Int>()
+  for i, middle in middles {
+    place = order.find_where(it => middles[it].x - middle.x > (middles[it].y - middle.y).abs())
+    order.insert(place else order.size, i)
+  }
+
+  if order.is_sorted() { return none }
+  found = try plan(style, words, rooms, candidates, order)
+  runs = try found.runs(words, rooms)
+  if are_in_turn(runs, rooms, _ => true) { Layout { plan: found, runs } } else { none }
+}
+
+// Whether the lines on some guides come in their turn, even where the check would allow another.
+fn are_in_turn(runs: [Run], rooms: [Room], is_wanted: fn(Int) -> Bool) -> Bool {
   lines = runs.chunks_by(run => run.guide.id).map(line => line.list())
   for i, line in lines {
     for later in lines[i + 1..] {
-      is_held = job.holds.any(it => it.guide == line[0].guide.id or it.guide == later[0].guide.id)
-      if is_held and not is_read_first(line, later, rooms) { return false }
+      if not is_wanted(line[0].guide.id) and not is_wanted(later[0].guide.id) { continue }
+      if not is_read_first(line, later, rooms) { return false }
     }
   }
 

@@ -21,6 +21,24 @@ test "the right one is read first if it's wholly higher" {
   expect summaries(side_by_side("Dear\nMary", rise: 4000))[0] == "Even: 2 Dear 2350 / 1 Mary 2350"
 }
 
+test "words that fit only with the lower, left guide first are still proposed" {
+  guides = [straight(1, -6000, 0, 12_000), straight(2, 6000, 1100, 4000)]
+  expect summaries(Job { ..side_by_side("Margaret\n50"), guides }).last()
+    == "Discreet: 1 Margaret 1450 / 2 50 1450"
+}
+
+test "a first word can be held on the left arc, though the right one is further out" {
+  job = display(
+    "Dear Mary 2027",
+    Arc { radius: 15_300, bearing: 60 },
+    Arc { radius: 11_100, bearing: 300 },
+  )
+  expect summaries(held(held(job, 2, 0, 1), 3, 2, 3, size: 1900)) == [
+    "Even: 2 Dear 2400 / 1 Mary 2400 / 3 2027 1900",
+    "Discreet: 2 Dear 1450 / 1 Mary 1450 / 3 2027 1900",
+  ]
+}
+
 test "two held words on one baseline are read from the left, whatever their heights" {
   job = held(held(side_by_side("Dad 50"), 1, 0, 1, size: 2000), 2, 1, 2, size: 4200)
   expect summaries(job) == ["Even: 1 Dad 2000 / 2 50 4200"]
@@ -67,6 +85,7 @@ test "words at the same angle are read from the outer arc in, though it's wholly
   guides = [upper_arc(1, 13_000, 70, 7000), upper_arc(2, 8000, 70, 7000)]
   job = Job { ..Template.bare.job(), dedication: "Tom\nAnn", guides, tallest: 1500 }
   expect summaries(job)[0] == "Even: 1 Tom 1500 / 2 Ann 1500"
+  expect summaries(held(job, 2, 0, 1)) == []
 }
 
 test "jobs that were in order keep their codes" {
