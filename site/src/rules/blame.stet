@@ -9,7 +9,9 @@ import ./line { fit }
 import ./proof { Run }
 import ./proposals { is_too_long }
 import ./room { Room }
-import ./trouble { has_room_for, loose_candidates, too_low_a_limit, too_many_lines, too_wide_a_cut }
+import ./trouble {
+  has_room_for, loose_candidates, ring_advice, too_low_a_limit, too_many_lines, too_wide_a_cut,
+}
 import ./units { mm }
 import ./words { Word }
 
@@ -84,9 +86,10 @@ fn out_of_order(lines: [HeldLine], rooms: [Room], job: Job, at_every_size: Bool)
       in_order = settings[i].flat_map(a => settings[j].map(b => is_read_first(a, b, rooms)))
       if not in_order.has(false) or (at_every_size and in_order.has(true)) { continue }
       pair = [lines[i], lines[j]]
+      advice = ring_advice(pair.map(line => rooms[line.room]))
       return blame(
         pair,
-        "{names_of(pair)} would be read out of order. Move the first clear above the second.",
+        "{names_of(pair)} would be read out of order. Move the first clear above the second.{advice}",
       )
     }
   }

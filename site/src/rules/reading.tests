@@ -10,6 +10,7 @@ import ./job { Job }
 import ./line { fit }
 import ./room { survey }
 import ./templates { Template, sample }
+import ./trouble { explain }
 
 test "of two nearly level straight guides, the left is read first" {
   expect summaries(side_by_side("Dear Mary"))[0] == "Even: 1 Dear 2250 / 2 Mary 2250"
@@ -48,8 +49,8 @@ test "two held words on one baseline are read from the left, whatever their heig
 
   turned = held(held(side_by_side("50 Dad"), 1, 1, 2, size: 2000), 2, 0, 1, size: 4200)
   expect summaries(turned) == []
-  expect (blame_holds(turned, survey(turned.back, turned.guides, turned.limits))?.reason
-    else "").starts_with("“50” on Guide 1 and “Dad” on Guide 2 would be read out of order.")
+  expect blame_holds(turned, survey(turned.back, turned.guides, turned.limits))?.reason
+    == "“50” on Guide 1 and “Dad” on Guide 2 would be read out of order. Move the first clear above the second."
 }
 
 test "two upper arcs are read as one ring" {
@@ -72,6 +73,19 @@ test "two upper arcs are read as one ring" {
     across = runs.map(run => run.letters[0].foot.x)
     expect across == across.sorted()
   }
+}
+
+test "where a ring has no order, the page doesn't only say to move the first line higher" {
+  job = display(
+    "Tom\nAnn\n2027",
+    Arc { radius: 15_300, bearing: 0 },
+    Arc { radius: 11_100, bearing: 300 },
+  )
+  rooms = survey(job.back, job.guides, job.limits)
+  expect summaries(job) == [] and explain(job, rooms).contains("read as a ring")
+  expect (blame_holds(held(held(job, 1, 0, 1), 2, 1, 2), rooms)?.reason else "").contains(
+    "read as a ring"
+  )
 }
 
 test "a straight guide is read before a level arc on its right" {

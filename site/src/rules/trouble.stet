@@ -119,10 +119,17 @@ fn lack_of_room(all_words: [Word], lines: [Candidate]) -> Text? {
 
 fn other_reason(all_words: [Word], rooms: [Room], lines: [Candidate], job: Job) -> Text {
   if lay_out(:bold, all_words, rooms, lines, job) is none {
-    "There’s room for the words, but the lines would be read out of order. Move the guides so that each is clear above the next."
+    "There’s room for the words, but the lines would be read out of order. Move the guides so that each is clear above the next.{ring_advice(rooms)}"
   } else {
     "No layout passed the final check. Move a guide a little."
   }
+}
+
+// Being higher doesn't put an arc first, if it's to the side of another in its ring.
+pub fn ring_advice(rooms: [Room]) -> Str {
+  has_ring = rooms.any(room => rooms.count(other => other.guide.is_in_ring_with(room.guide)) > 1)
+  if not has_ring { return "" }
+  " Two arcs in one half read as a ring, so the first has to be over the second, or on its left and not wholly below it."
 }
 
 pub fn has_room_for(word_count: Size, lines: [Candidate]) -> Bool {
