@@ -13,7 +13,7 @@ A web page that bends a customer's dedication round a watch back, clear of its w
 2. **Customer's proof.** The customer checks it magnified and at life size, and approves it by name. Match a screen against a bank card once, and print at 100%.
 3. **Engraver's sheet.** This has baselines, angles, heights, clearances and the position of each letter. It says "Do not cut" until the proof is approved, and then offers the cutting path as SVG and the letters as CSV.
 
-The arrow keys nudge what's selected, further with Shift. Delete removes it, and Escape abandons a drag. Ctrl+Z undoes and Ctrl+Shift+Z or Ctrl+Y redoes, in the layout's fields too. Typing is undone back to the last pause of two seconds. A press only selects a part until it has moved 4 pixels, or 10 with a finger or a pen.
+The arrow keys nudge what's selected, further with Shift, and Delete or Backspace removes it. They act only while the focus is on the picture, or in Protected areas or Guides outside their fields. Escape abandons a drag. Ctrl+Z undoes and Ctrl+Shift+Z or Ctrl+Y redoes, in the layout's fields too. Typing is undone back to the last pause of two seconds. A press only selects a part until it has moved 4 pixels, or 10 with a finger or a pen.
 
 ## Holding words on a guide
 

@@ -1,3 +1,5 @@
+section { outline: none }
+
 .chips { display: flex; flex-wrap: wrap; gap: 0.3rem }
 .chips button { width: auto; padding: 0.15rem 0.6rem; border-radius: 1rem; background: var(--muted); font-size: 0.9rem }
 .chips button[aria-pressed="true"] { background: var(--selection); color: white }

@@ -5,10 +5,10 @@ import ../rules/back { Area, AreaKind, Ends, Shape }
 import ../rules/parts { Part }
 import ./fields { AngleField, LengthField }
 
-pub view Areas() {
+pub view Areas(...section) {
   back = desk.job.back
 
-  <section>
+  <section tabindex="-1" ...>
     <h2>"Protected areas"</h2>
     <div class="adders">
       for kind in AreaKind.all {

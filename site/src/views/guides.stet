@@ -9,8 +9,8 @@ import ../rules/units { mm }
 import ./fields { AngleField, LengthField }
 import ./holding { Holding }
 
-pub view Guides() {
-  <section tabindex="-1">
+pub view Guides(...section) {
+  <section tabindex="-1" ...>
     <h2>"Guides"</h2>
     <div class="adders">
       for kind in GuideKind.all {

@@ -38,13 +38,13 @@ fn press(event: PointerEvent) {
   }
 }
 
-pub view Stage() {
+pub view Stage(...div) {
   back = desk.job.back
 
   // Large areas go underneath, so that a screw inside a window can still be picked up.
   areas = back.areas.sorted_by(area => -area.width)
 
-  <div class="velvet stage" role="application" aria-label="The watch back" tabindex="0">
+  <div class="velvet stage" role="application" aria-label="The watch back" tabindex="0" ...>
     <div class="mount">
       <Case back={back}>
         <Watch
