@@ -15,6 +15,8 @@ A web page that bends a customer's dedication round a watch back, clear of its w
 
 The arrow keys nudge what's selected, further with Shift, and Delete or Backspace removes it. They act only while the focus is on the picture, or in Protected areas or Guides outside their fields. Escape abandons a drag. Ctrl+Z undoes and Ctrl+Shift+Z or Ctrl+Y redoes, in the layout's fields too. Typing is undone back to the last pause of two seconds. A press only selects a part until it has moved 4 pixels, or 10 with a finger or a pen.
 
+A measurement that's out of range is refused, and its field says so. So does a notice on every screen, which names the field, any part that it belongs to, and the value that stands now. It lasts until it's dismissed, the field is given a good value, or a new job is started, and it goes with a part that's removed. It isn't saved or printed, and an approval stands.
+
 ## Holding words on a guide
 
 Select a guide, and hold its present line, or choose a first and a last word. Those words are then its whole line in every proposal, and the rest share the other guides. Words go by their place in the dedication. A hold can't cross a customer's line break, or take words that another guide holds. Only the layout screen marks what's held.
@@ -128,4 +130,4 @@ The page uses Stet's look, icons, tabs, dialogs, tooltips, shortcuts, undo, data
 - extra/zoomable and extra/gestures on the layout screen, where a drag moves a part and not the view.
 - extra/panes, since the panels have to stack on a tablet or a phone.
 - The combobox, since a hold's words are picked from a short list by their place, and not by typing.
-- Toasts, since each message stays beside its cause for as long as it's true.
+- Toasts, since each message stays for as long as it's true, and the page can't take a toast back.

@@ -87,6 +87,7 @@ view Page() {
         }
       </tabs.Panel>
     </main>
+    <fields.Refusals is_over_stage={@screen == :layout}/>
     <tooltips.Tooltips/>
   </div>
 }

@@ -6,6 +6,7 @@ import ./rules/back { AreaKind }
 import ./rules/gestures { Grip }
 import ./rules/holds { HeldSize, Hold }
 import ./rules/job { Job }
+import ./rules/measures { Field }
 import ./rules/overview
 import ./rules/parts { GuideKind, Part }
 import ./rules/proposals
@@ -35,6 +36,9 @@ pub var selected: Part? = none
 // The holds that typing has released, since the last change of any other kind.
 pub var released: List<Released> = []
 
+// The fields whose last entries were turned down, with the latest first.
+pub var refused: List<Field> = []
+
 pub live job = with_drag(@stored, @drag)
 pub live can_undo = @history.can_undo()
 pub live can_redo = @history.can_redo()
@@ -54,6 +58,8 @@ pub live guide_uses = overview.of_guides(@job, @rooms, @runs)
 pub live approval = approvals.standing(@job.approval, @chosen?.proof)
 
 pub fn change(make_change: fn(edit Job)) {
+  // Undo can bring a removed part back, until this change, which may give its id to a new one.
+  @refused.retain(field => field.is_in(@stored))
   var next = copy @stored
   @history.change(edit next, make_change)
   settle(next)
@@ -107,7 +113,16 @@ pub fn start_job(template: Template, keeps_dedication: Bool) {
   })
 
   @selected = none
+  dismiss_refusals()
 }
+
+pub fn refuse(field: Field) {
+  forget_refusal(field)
+  @refused.insert(0, field)
+}
+
+pub fn forget_refusal(field: Field) { @refused.retain(it => it != field) }
+pub fn dismiss_refusals() { @refused.clear() }
 
 pub fn approve(name: Str) {
   given = approvals.approve(@chosen?.proof else return, name, Clock.now())

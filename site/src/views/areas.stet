@@ -46,19 +46,19 @@ view AreaFields(area: Area) {
     desk.change(job => if edit job.area(area.id) is some(found) { make_change(edit found) })
   }
 
-  name = desk.job.back.name_of(area)
+  (name, part) = (desk.job.back.name_of(area), Part.area(area.id))
 
   <div class="fields inspector" role="group" aria-label="Measurements of {name}">
     <LengthField
-      label="Right of centre"
-      length={area.centre.x}
+      measure={:right}
+      part={part}
       least={-30_000}
       most={30_000}
       on.set={change(it => it.centre.x = value)}
     />
     <LengthField
-      label="Above centre"
-      length={area.centre.y}
+      measure={:above}
+      part={part}
       least={-30_000}
       most={30_000}
       on.set={change(it => it.centre.y = value)}
@@ -80,16 +80,16 @@ view AreaFields(area: Area) {
       </label>
     }
     <LengthField
-      label="Width"
-      length={area.width}
+      measure={:width}
+      part={part}
       least={500}
       most={60_000}
       on.set={change(it => it.width = value)}
     />
     if area.shape != :round {
       <LengthField
-        label="Length"
-        length={area.length}
+        measure={:length}
+        part={part}
         least={500}
         most={60_000}
         on.set={change(it => it.length = value)}
@@ -97,8 +97,8 @@ view AreaFields(area: Area) {
     }
     if area.shape == :straight {
       <AngleField
-        label="Tilt"
-        degrees={area.tilt}
+        measure={:tilt}
+        part={part}
         least={-90}
         most={90}
         on.set={change(it => it.tilt = value)}
@@ -120,7 +120,7 @@ view AreaFields(area: Area) {
         </span>
       </div>
     }
-    <button class="small remove" on.click={desk.remove(:area(area.id))}>
+    <button class="small remove" on.click={desk.remove(part)}>
       <Icon name={icons.trash}/>"Remove {name}"
     </button>
   </div>

@@ -1,6 +1,9 @@
 // Fields for measurements. A number that's out of range is turned down, and never quietly changed.
 import browser
+import ../desk
 import ../rules/holds { HeldSize, read_size }
+import ../rules/measures { Field, Measure }
+import ../rules/parts { Part }
 import ../rules/units { in_mm }
 import ../rules/vector { whole }
 
@@ -17,12 +20,17 @@ pub fn finish_entry() {
   field.focus(prevent_scroll: true)
 }
 
-// The value and its limits are in micrometres, and are shown in millimetres.
-pub view LengthField(label: Str, length: Int, least: Int, most: Int, on.set: Int) {
+// A field's value, in the unit that it's typed in.
+fn number_in(field: Field) -> F64? {
+  value = F64(try field.value_in(desk.job))
+  if field.measure.is_angle() { value } else { (value / 1000.0).round_to(2) }
+}
+
+// The limits and what's set are in micrometres, and are shown in millimetres.
+pub view LengthField(measure: Measure, part: Part? = none, least: Int, most: Int, on.set: Int) {
   <NumberField
-    label={label}
+    field={Field { measure, part }}
     unit="mm"
-    number={(F64(length) / 1000.0).round_to(2)}
     least={F64(least) / 1000.0}
     most={F64(most) / 1000.0}
     step={0.05}
@@ -30,11 +38,10 @@ pub view LengthField(label: Str, length: Int, least: Int, most: Int, on.set: Int
   />
 }
 
-pub view AngleField(label: Str, degrees: Int, least: Int, most: Int, on.set: Int) {
+pub view AngleField(measure: Measure, part: Part, least: Int, most: Int, on.set: Int) {
   <NumberField
-    label={label}
+    field={Field { measure, part }}
     unit="°"
-    number={F64(degrees)}
     least={F64(least)}
     most={F64(most)}
     step={1.0}
@@ -42,71 +49,77 @@ pub view AngleField(label: Str, degrees: Int, least: Int, most: Int, on.set: Int
   />
 }
 
-view NumberField(
-  label: Str,
-  unit: Str,
-  number: F64,
-  least: F64,
-  most: F64,
-  step: F64,
-  on.set: F64,
-) {
+view NumberField(field: Field, unit: Str, least: F64, most: F64, step: F64, on.set: F64) {
   // This is the number that was kept when an entry was turned down.
   var kept: F64? = none
+  live number = number_in(field)
 
   fn enter(entry: F64?) {
     @is_unfinished = false
     if entry is some(typed) and least <= typed <= most {
-      @kept = none
+      accept()
       on.set(typed)
     } else {
-      @kept = number
+      @kept = @number
+      desk.refuse(field)
     }
   }
 
-  <label on.input={@is_unfinished = true} on.focusout={@is_unfinished = false}>
-    {label}
+  fn accept() {
+    @kept = none
+    desk.forget_refusal(field)
+  }
+
+  <EntryLabel on.retype={accept()}>
+    {field.measure.label}
     <span class="input">
       <input
         type="number"
-        aria-label={label}
+        aria-label={field.measure.label}
         step={step}
-        value={some(number)}
+        value={@number}
         on.change={enter(value)}
       />
       <span class="muted">{unit}</span>
     </span>
-    if @kept == number {
-      <small class="danger" role="alert">"Enter {least} to {most}. It’s still {number}."</small>
+    if @kept is some(kept) and kept == @number {
+      <small class="danger" role="alert">"Enter {least} to {most}. It’s still {kept}."</small>
     }
-  </label>
+  </EntryLabel>
 }
 
 // A held line's height, which may be left blank. It's a text field, since a number field would
 // report a mistyped entry as a blank one, and so clear the height.
-pub view HeightField(size: HeldSize?, on.set: HeldSize?) {
+pub view HeightField(part: Part, on.set: HeldSize?) {
   // This is what was kept when an entry was turned down.
   var kept: Text? = none
-  live shown = size.map(it => in_mm(F64(it))) else ""
+  live field = Field { measure: :held_size, part }
+  live shown = @field.value_in(desk.job).map(it => in_mm(F64(it))) else ""
 
   fn enter(entry: Str) {
     @is_unfinished = false
     typed = read_size(entry)
     if typed is none and not entry.is_blank() {
       @kept = @shown
+      desk.refuse(@field)
     } else {
-      @kept = none
+      accept()
       on.set(typed)
     }
   }
 
-  <label on.input={@is_unfinished = true} on.focusout={@is_unfinished = false}>
-    "Height of capitals"
+  fn accept() {
+    @kept = none
+    desk.forget_refusal(@field)
+  }
+
+  <EntryLabel on.retype={accept()}>
+    {@field.measure.label}
     <span class="input">
       <input
         inputmode="decimal"
         autocomplete="off"
-        aria-label="Height of capitals"
+        aria-label={@field.measure.label}
         placeholder="By style"
         value={@shown}
         on.change={enter(value)}
@@ -115,8 +128,51 @@ pub view HeightField(size: HeldSize?, on.set: HeldSize?) {
     </span>
     if @kept == @shown {
       <small class="danger" role="alert">
-        "Enter 0.30 to 6.00, in steps of 0.05. It’s still {if size is none { "blank" } else { @shown }}."
+        "Enter 0.30 to 6.00, in steps of 0.05. It’s still {if @shown.is_empty() { "blank" } else { @shown }}."
       </small>
     }
+  </EntryLabel>
+}
+
+// A browser reports no change if a field is retyped with the value that it had, so this does.
+view EntryLabel(children: view(), on.retype) {
+  fn finish() {
+    if @is_unfinished { on.retype() }
+    @is_unfinished = false
+  }
+
+  <label on.input={@is_unfinished = true} on.focusout={finish()} on.keydown.enter={finish()}>
+    children()
   </label>
+}
+
+// This is on every screen, since a field's own message may be scrolled away or taken away with it.
+pub view Refusals(is_over_stage: Bool) {
+  live messages = desk.refused.filter_map(field => message_for(field))
+
+  if not @messages.is_empty() {
+    <div class="alert warning refused screen-only" class.over-stage={is_over_stage} role="status">
+      <div>
+        for i, message in @messages key i { <p>{message}</p> }
+      </div>
+      <button class="small" on.click={desk.dismiss_refusals()}>"Dismiss"</button>
+    </div>
+  }
+}
+
+// This is none while the field's part has been removed.
+fn message_for(field: Field) -> Text? {
+  owner = match field.part {
+    some(:area(id)) => "{desk.job.back.name_of(try desk.job.area(id))}’s "
+    some(:guide(id)) => "{(try desk.guide_uses.first_where(use => use.id == id)).name()}’s "
+    none => ""
+  }
+
+  standing = match (number_in(field), field.measure) {
+    (none, _) => "blank"
+    (some(number), :held_size) => "{number.to_fixed(2)} mm"
+    (some(number), measure) => if measure.is_angle() { "{number}°" } else { "{number} mm" }
+  }
+
+  "Your entry for {owner}{field.measure.label} was refused. It’s still {standing}."
 }

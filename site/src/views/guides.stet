@@ -75,19 +75,21 @@ view GuideFields(guide: Guide, name: Str) {
 
   fn steer(course: Course) { change(it => it.course = course) }
 
+  part = Part.guide(guide.id)
+
   <div class="fields inspector" role="group" aria-label="Measurements of {name}">
     match guide.course {
       :arc(arc) => {
         <LengthField
-          label="Radius"
-          length={arc.radius}
+          measure={:radius}
+          part={part}
           least={3000}
           most={30_000}
           on.set={steer(:arc(Arc { ..arc, radius: value }))}
         />
         <AngleField
-          label="Angle from 12"
-          degrees={arc.bearing}
+          measure={:bearing}
+          part={part}
           least={-180}
           most={360}
           on.set={steer(:arc(Arc { ..arc, bearing: value.floor_mod(360) }))}
@@ -95,15 +97,15 @@ view GuideFields(guide: Guide, name: Str) {
       }
       :straight(middle) => {
         <LengthField
-          label="Right of centre"
-          length={middle.x}
+          measure={:right}
+          part={part}
           least={-30_000}
           most={30_000}
           on.set={steer(:straight(Point { ..middle, x: value }))}
         />
         <LengthField
-          label="Above centre"
-          length={middle.y}
+          measure={:above}
+          part={part}
           least={-30_000}
           most={30_000}
           on.set={steer(:straight(Point { ..middle, y: value }))}
@@ -111,13 +113,13 @@ view GuideFields(guide: Guide, name: Str) {
       }
     }
     <LengthField
-      label="Length"
-      length={guide.length}
+      measure={:length}
+      part={part}
       least={3000}
       most={95_000}
       on.set={change(it => it.length = value)}
     />
-    <button class="small remove" on.click={desk.remove(:guide(guide.id))}>
+    <button class="small remove" on.click={desk.remove(part)}>
       <Icon name={icons.trash}/>"Remove {name}"
     </button>
   </div>

@@ -3,6 +3,7 @@ import icons { Icon }
 import ../desk
 import ../rules/holds { line_on, may_hold }
 import ../rules/overview { GuideUse }
+import ../rules/parts { Part }
 import ../rules/proposals { is_too_long }
 import ../rules/words
 import ./fields { HeightField }
@@ -28,8 +29,8 @@ pub view Holding(use: GuideUse) {
       </button>
     }
     <WordPicker use={use}/>
-    if use.hold is some(held) {
-      <HeightField size={held.size} on.set={desk.set_size(use.id, value)}/>
+    if use.hold is not none {
+      <HeightField part={Part.guide(use.id)} on.set={desk.set_size(use.id, value)}/>
     }
   </div>
 }

@@ -4,28 +4,24 @@ import ../rules/back { Metal }
 import ./fields { LengthField }
 
 pub view Settings() {
-  (back, limits) = (desk.job.back, desk.job.limits)
-
   <section>
     <h2>"Watch back"</h2>
     <div class="fields">
       <LengthField
-        label="Diameter"
-        length={back.diameter}
+        measure={:diameter}
         least={15_000}
         most={60_000}
         on.set={desk.change(it => it.back.diameter = value)}
       />
       <LengthField
-        label="Rim"
-        length={back.rim}
+        measure={:rim}
         least={0}
         most={5000}
         on.set={desk.change(it => it.back.rim = value)}
       />
       <label>
         "Metal"
-        <select value={back.metal} on.change={desk.change(it => it.back.metal = value)}>
+        <select value={desk.job.back.metal} on.change={desk.change(it => it.back.metal = value)}>
           for metal in Metal.all { <option value={metal.name}>{metal.label}</option> }
         </select>
       </label>
@@ -35,22 +31,19 @@ pub view Settings() {
     <h2>"Engraver’s limits"</h2>
     <div class="fields">
       <LengthField
-        label="Minimum height"
-        length={limits.least_height}
+        measure={:least_height}
         least={300}
         most={6000}
         on.set={desk.change(it => it.limits.least_height = value)}
       />
       <LengthField
-        label="Clearance"
-        length={limits.clearance}
+        measure={:clearance}
         least={0}
         most={2000}
         on.set={desk.change(it => it.limits.clearance = value)}
       />
       <LengthField
-        label="Width of cut"
-        length={limits.cut_width}
+        measure={:cut_width}
         least={50}
         most={500}
         on.set={desk.change(it => it.limits.cut_width = value)}

@@ -34,8 +34,7 @@ pub view Wording() {
       for proposal in desk.offered { <ProposalCard proposal={proposal}/> }
       <div class="fields">
         <LengthField
-          label="Tallest capitals"
-          length={desk.job.tallest}
+          measure={:tallest}
           least={300}
           most={6000}
           on.set={desk.change(it => it.tallest = value)}
