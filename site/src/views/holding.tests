@@ -376,3 +376,62 @@ test "a saved job still opens if a hold has lost its words or its guide" {
   tab.reload()
   expect listed(tab) == "[A] / B / C / D"
 }
+
+// The display back with its upper arcs moved, and the last of some words held on the lower one.
+fn open_ring(dedication: Str, outer: (Str, Str), inner: (Str, Str)) -> BrowserTab {
+  tab = open_job("", back: "Display back")
+  for (guide, (radius, angle)) in [("Guide 1", outer), ("Guide 2", inner)] {
+    select(tab, guide)
+    enter(tab, "Radius", radius)
+    enter(tab, "Angle from 12", angle)
+  }
+
+  tab.type("Dedication", dedication)
+  last = "2027 ({dedication.words().list().size})"
+  hold(tab, "Guide 3", last, last)
+  enter(tab, height, "1.90")
+  tab
+}
+
+fn strokes(tab: BrowserTab) -> List<Text?> {
+  [1, 2, 3].map(number => {
+    cuts = css("#stage .guide[data-number='{number}'] :nth-child(1 of .engraving) .cuts")
+    if tab.count(cuts) == 0 { none } else { tab.attribute(cuts, "d") }
+  })
+}
+
+test "with one line held, holding the others where they lie changes nothing, after a reload too" {
+  set_time_limit(240s)
+  (dedication, outer, inner) = each(
+    ("For my Dad 2027", ("15.7", "329"), ("12.8", "4")),
+    ("Dear Mary 2027", ("15.3", "60"), ("11.1", "300")),
+    ("For my Dad 2027", ("15.3", "350"), ("12.6", "305")),
+  )
+  tab = open_ring(dedication, outer, inner)
+  for style in tab.texts(css(".proposal b")) {
+    for guides in [["Guide 1", "Guide 2"], ["Guide 2", "Guide 1"]] {
+      tab.click(style)
+      (before, unheld) = (strokes(tab), listed(tab))
+      for guide in guides {
+        select(tab, guide)
+        if tab.is_visible("Hold this line") { tab.click("Hold this line") }
+        expect strokes(tab) == before
+      }
+
+      expect listed(tab) != unheld
+      tab.reload()
+      expect strokes(tab) == before
+      for guide in guides {
+        select(tab, guide)
+        if tab.is_visible("Release this line") { tab.click("Release this line") }
+      }
+    }
+  }
+}
+
+test "on opposite arcs, the first word is on the left and inner one" {
+  tab = open_ring("Dear Mary 2027", ("15.3", "60"), ("11.1", "300"))
+  select(tab, "Guide 1")
+  expect listed(tab) == "Dear / Mary / [2027]" and tab.value("Radius") == "11.1"
+  expect heights(tab)[0] == "1.90–2.40 mm"
+}
