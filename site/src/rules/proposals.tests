@@ -4,9 +4,9 @@ import ./back { Area, Back, Ends, Shape }
 import ./geometry { Point }
 import ./guide { Arc, Course, Guide }
 import ./helpers {
-  all_characters, any_held_job, any_job, any_job_of, any_job_with_ordinals, gaps_between_parts,
-  held, plain_endings, proof_for, proposals_for, raised, solid, straight, summaries, traced,
-  upper_arc,
+  all_characters, any_held_job, any_job, any_job_of, any_job_with_ordinals, any_scattered_job,
+  display, gaps_between_parts, held, plain_endings, proof_for, proposals_for, raised, solid,
+  straight, summaries, traced, upper_arc, with_any_holds,
 }
 import ./letter { Letter }
 import ./parts { add_area }
@@ -409,6 +409,62 @@ test "holding lines where they are, one after another, never changes the layout"
   }
 
   expect checked > 250
+}
+
+// Holds the chosen layout's lines one after another, in any order, and returns how many it has.
+fn count_lines_held_in_place(edit rng: Rng, take job: Job) -> Int {
+  rooms = survey(job.back, job.guides, job.limits)
+  before = choose(propose(job, rooms), job.style)?.proof else return 0
+  var guides = before.runs.chunks_by(run => run.guide.id).map(line => line[0].guide.id)
+  rng.shuffle(edit guides)
+  for guide in guides {
+    holds.hold_line(edit job, guide, before.runs)
+    expect job.hold_on(guide) is not none
+    expect choose(propose(job, rooms), job.style)?.proof == before
+  }
+
+  guides.size
+}
+
+test "that's so whatever is held already, and whichever style is wanted, on scattered guides too" {
+  set_time_limit(240s)
+  var rng = random.new(18), checked = 0
+  for i in 0..1500 {
+    var job = any_scattered_job(edit rng)
+    if i % 3 > 0 { job = with_any_holds(edit rng, job) }
+    job.style = Style.all[rng.below(3)]
+    checked += count_lines_held_in_place(edit rng, job)
+  }
+
+  expect checked > 1500
+}
+
+test "and with the display back's upper arcs turned any way, and a date held below them" {
+  set_time_limit(240s)
+  var rng = random.new(19), checked = 0
+  for _ in 0..300 {
+    outer = Arc { radius: 15_300, bearing: (280 + rng.below(161)) % 360 }
+    inner = Arc { radius: 11_100 + rng.below(2000), bearing: (280 + rng.below(161)) % 360 }
+    var job = held(display("For my Dad 2027", outer, inner), 3, 3, 4, size: 1900)
+    job.style = Style.all[rng.below(3)]
+    checked += count_lines_held_in_place(edit rng, job)
+  }
+
+  expect checked > 600
+}
+
+test "a style that a hold would bring back doesn't take the place of the one that's shown" {
+  guides = [
+    straight(0, -2913, 7822, 9320),
+    straight(1, -1596, 4438, 11_047),
+    upper_arc(2, 13_898, 48, 12_364),
+  ]
+
+  back = Back { diameter: 38_000 }
+  job = Job { dedication: "you\nMary love, Ann", back, guides, tallest: 2600, style: :discreet }
+  expect proposals_for(job).map(it => it.style) == [Style.even]
+  var rng = random.new(each(1..=6))
+  expect count_lines_held_in_place(edit rng, job) == 3
 }
 
 test "the strokes of a held line are as tall as the height that it was given" {
