@@ -21,6 +21,7 @@ A measurement that's out of range is refused, and its field says so. So does a n
 
 Select a guide, and hold its present line, or choose a first and a last word. Those words are then its whole line in every proposal, and the rest share the other guides. Words go by their place in the dedication. A hold can't cross a customer's line break, or take words that another guide holds. Only the layout screen marks what's held.
 
+- **Holding a line where it lies leaves the chosen layout as it is,** whatever else is held. The other styles may change, and if that would change which layout is chosen, the choice moves to the style that has it.
 - **Moving a line holds it.** A drag or a nudge holds the guide's words from the start of the move, in the same step to undo. A click, a dragged dot or a typed measurement holds nothing.
 - **A held line can have its own height,** from 0.30 to 6.00 mm in steps of 0.05, even above Tallest capitals. The styles then size only the other lines. Clearing the height keeps the hold, and choosing other words for the guide keeps the height. Releasing the hold, or removing its guide, clears both.
 - **A hold is never bent, and never bends another rule.** If one can't be kept, there's no proposal. The page names it, offers to release it, and gives the first of these reasons, for the earliest such line in the dedication:
@@ -97,7 +98,7 @@ Nothing is proved about what the page draws or saves, or that it won't crash or 
 - **The alphabet.** Every drawing and accent is compared with its picture in site/src/rules/specimen.txt, which was checked by eye. Look-alikes such as 6 and 9 are also told apart by their shapes. Every character's parts are found again from its drawing, and measured at its smallest with five widths of cut.
 - **The search.** The free stretches are compared with plain geometry. The heights, and the reasons why nothing fits, are compared with a slow search that tries every height and every break, on dedications of up to six words. Whether the words would fit but for the cut is left to the page's own search, and to a few examples. On 1,200 jobs the check refuses nothing that the search finds.
 - **The order of lines.** On 1,500 jobs with scattered guides, each two lines that lie side by side pass the check in just the order that a plain version of the rule gives.
-- **Holds.** The slow search also checks the heights in jobs with holds, and the first two reasons why a hold can't be kept, with their figures. Which holds the other two reasons name is tested by examples. The rule for edits is compared with a plain version, on 10,000 random edits.
+- **Holds.** The slow search also checks the heights in jobs with holds, and the first two reasons why a hold can't be kept, with their figures. Which holds the other two reasons name is tested by examples. Holding each line where it lies is tried on 2,100 random jobs, most with other holds or scattered guides. The rule for edits is compared with a plain version, on 10,000 random edits.
 - **Raised ordinals.** The endings are compared with a plain search on 10,000 random texts. The slow search, the spacing, and the engraver's figures and files are all tried with them raised too, and on 600 more jobs the check refuses nothing. With the box off, 200 jobs that have ordinals, and that the rule for side-by-side lines leaves alone, keep the codes that they had before there was a box. Ticking it changes no proposal of a random job that has no ending.
 - **The engraver's figures and files.** The cutting path and the list of letters are read back and held to the job, and each run's figures are measured again from its strokes. No file has been tried on an engraving machine.
 - **The page.** That covers life size, keeping the files back until approval, and all else that it draws and does. No test can open a field's menu, so the tests of its Undo run the browser's same command from a spare key.
@@ -113,7 +114,7 @@ Nothing is proved about what the page draws or saves, or that it won't crash or 
 - **Dragging a guide's dot moves both ends,** and neither goes further than the pointer has along the guide, give or take 0.1 mm. If an arc is cut off at 85° and that dot is dragged inward, the arc's angle becomes that of the middle of what shows, and its words are centred there. An angle is in whole degrees, so that dot may stay put for the first half millimetre.
 - **Guides are filled in the order that they'd cross the line from 12 to 6.** If that fails, the page tries them by the heights of their middles, and swaps or leaves out guides whose lines would be misread. Last, it tries guides that lie side by side from the left. The guides' numbers follow the chosen layout.
 - **Even is as tall as fits, and Discreet as small,** in steps of 0.05 mm, with the guides in that first order. The exception is where lines would be misread, since the page doesn't try every way round that. On about 1 random job in 150, a style then falls short or isn't offered, mostly where lines lie side by side. If none is, the page blames the order and not the room.
-- **Holds don't change how lines are read.** The page also tries the order that it would use with nothing held, so holding a line where it lies leaves that style's layout as it is. In any other order, a held line has to keep its guide's usual turn, unless where the words lie says otherwise. Not every order is tried, and on about 1 random job with holds in 400 there's no proposal though another order would give one.
+- **Holds don't change how lines are read.** The search takes up holds that have a height first, and then the others in the order that they were made, which is saved. Each style keeps its layout until it comes to a hold that the layout doesn't keep. It then also tries the order that it would use with nothing held. In any other order, a held line has to keep its guide's usual turn, unless where the words lie says otherwise. Not every order is tried, and on about 1 random job with holds in 400 there's no proposal though another order would give one.
 - **Fitting is on the safe side.** Free stretches can miss up to 0.25 mm of room. Neighbouring guides share the space between them equally, even if one is unused. Letters reach at most three tenths of an arc's radius from it.
 - **Letters are spread to suit the cut,** evenly along a line, if less than 0.05 mm of metal could otherwise be left between two of them. Raised letters lie closer together, so they can be the cause, and each gets the whole of that spread.
 - **An approval is for one exact proof.** Any change to the words, the strokes, the back or the engraver's limits voids it, and undoing the change restores it. It's a record in this browser, and not a signature.

@@ -4,7 +4,7 @@ import extra/undo
 import ./rules/approval as approvals
 import ./rules/back { AreaKind }
 import ./rules/gestures { Grip }
-import ./rules/holds { HeldSize, Hold }
+import ./rules/holds { HeldSize }
 import ./rules/job { Job }
 import ./rules/measures { Field }
 import ./rules/overview
@@ -22,7 +22,7 @@ data Drag {
   grip: Grip,
   from: Vector,
   shake: F64,
-  holds: List<Hold>,  // The job has these as soon as the part moves.
+  job: Job,  // This is the job that's being moved, which holds a dragged line once that moves.
   to: Vector? = none,
 }
 
@@ -144,12 +144,24 @@ pub fn remove(part: Part) {
 }
 
 pub fn hold(guide: Int, from: Size, to: Size) {
-  change(job => _ = holds.hold(edit job, guide, from, to))
+  if holds.line_on(guide, @runs) == some((from, to)) {
+    hold_line(guide)
+  } else {
+    change(job => _ = holds.hold(edit job, guide, from, to))
+  }
 }
 
 pub fn hold_line(guide: Int) {
-  shown = copy @runs
-  change(job => holds.hold_line(edit job, guide, shown))
+  held = with_line_held(guide)
+  change(job => job = held)
+}
+
+// This drops any drag first, so that the layout that's shown is the stored job's.
+fn with_line_held(guide: Int) -> Job {
+  cancel_drag()
+  var next = copy @stored
+  proposals.hold_in_place(edit next, guide, @runs, @rooms)
+  next
 }
 
 pub fn set_size(guide: Int, size: HeldSize?) {
@@ -161,27 +173,29 @@ pub fn release_all() { change(job => job.holds.clear()) }
 
 // Moving a line holds it, here and in a drag, so that its words don't jump to another guide.
 pub fn nudge(part: Part, step: Vector) {
-  shown = copy @runs
-  change(job => {
-    if part is :guide(id) { holds.hold_line(edit job, id, shown) }
-    gestures.nudge(edit job, part, step)
-  })
+  var next = if part is :guide(id) { with_line_held(id) } else { copy @stored }
+  gestures.nudge(edit next, part, step)
+  change(job => job = copy next)
 }
 
 // The part stays where it is until the pointer has gone more than `shake` micrometres. A second
 // finger is ignored while the first is dragging.
 pub fn grab(pointer: Int, part: Part, grip: Grip, at: Vector, shake: F64) {
   if @drag is some(held) and held.pointer != pointer { return }
-  var moving = copy @stored
-  if part is :guide(id) and grip == :body { holds.hold_line(edit moving, id, @runs) }
-  @drag = Drag { pointer, part, grip, from: at, shake, holds: moving.holds }
+  @drag = Drag { pointer, part, grip, from: at, shake, job: @stored }
   @selected = part
 }
 
 pub fn move(pointer: Int, to: Vector) {
-  if edit @drag is some(held) and held.pointer == pointer {
-    if held.to is not none or to.minus(held.from).length() > held.shake { held.to = to }
+  var held = copy @drag else return
+  if held.pointer != pointer { return }
+  if held.to is none {
+    if to.minus(held.from).length() <= held.shake { return }
+    if held.part is :guide(id) and held.grip == :body { held.job = with_line_held(id) }
   }
+
+  held.to = to
+  @drag = held
 }
 
 pub fn let_go(pointer: Int) {
@@ -196,7 +210,7 @@ pub live is_dragging = @drag is not none
 
 fn with_drag(take job: Job, drag: Drag?) -> Job {
   if drag is some(held) and held.to is some(to) {
-    job.holds = held.holds
+    job = held.job
     gestures.drag(edit job, held.part, held.grip, held.from, to)
   }
 

@@ -2,7 +2,7 @@
 // last word on whatever it finds.
 import ./alphabet { capital_height }
 import ./guide { Guide }
-import ./holds { Hold }
+import ./holds { Hold, in_turns }
 import ./job { Job, Style }
 import ./letter { size_to_part, size_to_raise }
 import ./line { fit, try_out }
@@ -139,24 +139,37 @@ pub fn lay_out(
 ) -> List<Run>? {
   unheld =
     search(style, words, rooms, candidates) else from_the_left(style, words, rooms, candidates)
-  if job.holds.is_empty() { return unheld?.runs }
 
-  // Holding a line where it already is changes nothing.
-  if unheld is some(found) and found.plan.lines.all(line => line.keeps(job.holds, rooms)) {
-    return found.runs
+  // A layout stays until a hold is made that it doesn't keep. A fresh search might not find it
+  // again, since a hold can rule out the misread plans that led to it.
+  var layout = copy unheld, taken = List<Hold>()
+  for turn in in_turns(job) {
+    taken = job.holds.filter(hold => taken.has(hold) or turn.has(hold))
+    if layout is some(found) and found.plan.lines.all(line => line.keeps(turn, rooms)) { continue }
+    so_far = Job { ..job, holds: taken }
+    layout = search_held(style, words, rooms, candidates, so_far, unheld?.plan.order)
   }
 
-  // That layout's order is still worth trying, since a hold can rule out the misread plans that
-  // led the search to it.
+  layout?.runs
+}
+
+// `hint` is the order that's used with nothing held, which is still worth trying.
+fn search_held(
+  style: Style,
+  words: [Word],
+  rooms: [Room],
+  candidates: [Candidate],
+  job: Job,
+  hint: List<Int>?,
+) -> Layout? {
   kept = keeping_holds(candidates, words, rooms, job)
-  hint = unheld?.plan.order
   if search(style, words, rooms, kept, holds: job.holds, hint: hint) is some(held) {
     // A hold mustn't force a line out of its turn.
     is_in_turn = are_in_turn(held.runs, rooms, id => job.hold_on(id) is not none)
-    if hint == held.plan.order or is_in_turn { return held.runs }
+    if hint == held.plan.order or is_in_turn { return held }
   }
 
-  from_the_left(style, words, rooms, kept)?.runs
+  from_the_left(style, words, rooms, kept)
 }
 
 // Lines that lie side by side are read from the left, so the words may fit only if those guides are

@@ -64,10 +64,12 @@ pub fn hold(edit job: Job, guide: Int, from: Size, to: Size) -> Bool {
     return false
   }
 
+  if job.hold_on(guide) is some(held) and (held.from, held.to) == (from, to) { return true }
   size = job.hold_on(guide)?.size
   release(edit job, guide)
   job.holds.push(Hold { guide, from, to, size })
   job.holds.sort_by(it => it.from)
+  job.hold_order.push(guide)
   true
 }
 
@@ -91,18 +93,30 @@ pub fn set_size(edit job: Job, guide: Int, size: HeldSize?) {
   if edit job.hold_on(guide) is some(held) { held.size = size }
 }
 
-pub fn release(edit job: Job, guide: Int) { job.holds.retain(it => it.guide != guide) }
+pub fn release(edit job: Job, guide: Int) {
+  job.holds.retain(it => it.guide != guide)
+  job.hold_order.retain(it => it != guide)
+}
+
+// The holds, in the groups by which the search takes them up. Those that were given a height come
+// first, with any that were saved before their order was. The rest follow one at a time.
+pub fn in_turns(job: Job) -> List<List<Hold>> {
+  later = job.hold_order.filter_map(guide => job.hold_on(guide)).filter(it => it.size is none)
+  first = job.holds.filter(it => not later.has(it))
+  (if first.is_empty() { [] } else { [first] }) + later.map(it => [it].list())
+}
 
 // A saved job may have been changed by hand. This leaves it just the holds that the page could
 // make.
 pub fn with_possible_holds(take job: Job) -> Job {
+  order = copy job.hold_order
   for saved in replace(edit job.holds, []) {
     if hold(edit job, saved.guide, saved.from, saved.to) {
       set_size(edit job, saved.guide, saved.size)
     }
   }
 
-  job
+  Job { ..job, hold_order: order }
 }
 
 // Some runs that follow each other are on the held guide, and no others are. They spell the held

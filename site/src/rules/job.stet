@@ -19,6 +19,7 @@ pub data Job is Json {
   back: Back,
   guides: List<Guide> = [],
   holds: List<Hold> = [],  // These are in the order of their words, and no two share any.
+  hold_order: List<Int> = [],  // These are the ids of guides, in the order that they were held.
   limits: Limits = Limits {},
   tallest: LetterHeight = 2400,  // No capital is proposed above this height.
   style: Style = :even,

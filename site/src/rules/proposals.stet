@@ -1,9 +1,9 @@
 // The layouts that the page offers for a job.
 import ./alphabet { characters }
 import ./breaks { candidates, lay_out }
-import ./holds { is_kept }
+import ./holds { hold_line, is_kept }
 import ./job { Job, Style }
-import ./proof { Proof }
+import ./proof { Proof, Run }
 import ./room { Room }
 
 // Searching a longer dedication would make dragging slow.
@@ -46,4 +46,16 @@ pub fn is_too_long(dedication: Str) -> Bool { characters(dedication).size > most
 // The proposal in the wanted style, or else the first.
 pub fn choose(proposals: [Proposal], style: Style) -> Proposal? {
   proposals.first_where(proposal => proposal.style == style) else try proposals.first()
+}
+
+// Holds the line that the chosen layout, `shown`, has on a guide, and keeps that layout chosen.
+pub fn hold_in_place(edit job: Job, guide: Int, shown: [Run], rooms: [Room]) {
+  if job.hold_on(guide) is not none or not shown.any(run => run.guide.id == guide) { return }
+  hold_line(edit job, guide, shown)
+
+  // The other styles may change. The wanted one may come back, or become the same as another.
+  offered = propose(job, rooms)
+  if choose(offered, job.style)?.proof.runs == shown.list() { return }
+  job.style = offered.first_where(it => it.proof.runs == shown)?.style
+    else panic("a layout stays until a hold is made that it doesn't keep")
 }

@@ -418,7 +418,7 @@ fn count_lines_held_in_place(edit rng: Rng, take job: Job) -> Int {
   var guides = before.runs.chunks_by(run => run.guide.id).map(line => line[0].guide.id)
   rng.shuffle(edit guides)
   for guide in guides {
-    holds.hold_line(edit job, guide, before.runs)
+    hold_in_place(edit job, guide, before.runs, rooms)
     expect job.hold_on(guide) is not none
     expect choose(propose(job, rooms), job.style)?.proof == before
   }

@@ -435,3 +435,34 @@ test "on opposite arcs, the first word is on the left and inner one" {
   expect listed(tab) == "Dear / Mary / [2027]" and tab.value("Radius") == "11.1"
   expect heights(tab)[0] == "1.90–2.40 mm"
 }
+
+test "a drag, a nudge or the pickers keep the layout too, when they hold a line where it lies" {
+  set_time_limit(120s)
+  tab = open_ring("For my Dad 2027", ("15.3", "350"), ("12.6", "305"))
+  expect listed(tab) == "For / my Dad / [2027]"
+  before = strokes(tab)
+  select(tab, "Guide 1")
+  match each(0..3) {
+    0 => tab.click("Hold these words")
+    1 => press(tab, "up down")
+    else => {
+      point(tab, -10.3, 7.2)
+      tab.pointer_down()
+      point(tab, -9.0, 7.2)
+      point(tab, -10.3, 7.2)
+      tab.pointer_up()
+    }
+  }
+
+  expect listed(tab) == "[For] / my Dad / [2027]" and strokes(tab) == before
+}
+
+test "a nudge in the middle of a drag drops the drag, and holds the line as it was" {
+  tab = open_job("J.R.W.")
+  point(tab, 0.0, 3.2)
+  tab.pointer_down()
+  point(tab, 0.0, 7.0)
+  tab.press("up")
+  tab.pointer_up()
+  expect listed(tab) == "- / [J.R.W.] / - / -" and tab.value("Above centre") == "3.3"
+}
