@@ -159,3 +159,37 @@ test "an unused guide's free length is measured at a height that raised letters 
   tab.click(box)
   expect tab.texts(css(".guide-row")).count(row => row.contains("2.15 mm capitals")) == 3
 }
+
+fn lost_styles(tab: BrowserTab) -> List<Text> { tab.texts(css(".lost-styles")) }
+
+test "the styles that the box takes away are named, but not one that's the same as another" {
+  tab = open_job("Happy 21st Birthday\nwith all our love\nMum and Dad")
+  expect lost_styles(tab) == []
+  tab.click(box)
+  expect tab.texts(css(".proposal b")) == ["Bold"]
+  expect lost_styles(tab) == ["Even and Discreet would fit without Raise ordinals."]
+  tab.type("Dedication", "50th")
+  expect tab.texts(css(".proposal b")) == ["Even", "Discreet"] and lost_styles(tab) == []
+}
+
+const fits_without = "Even, Bold and Discreet would fit without Raise ordinals."
+
+test "the box is named when it's why a hold can't be kept" {
+  tab = open_job("Happy 50th, Dad")
+  hold(tab, "Guide 1", "Happy (1)", "50th, (2)")
+  tab.click(box)
+  tab.click(each("Layout", "Engraver’s sheet"))
+  expect tab.texts(css(".trouble")) == [
+    "“Happy 50th,” on Guide 1 fits that guide at no height that can be cut. Move or lengthen the guide. {fits_without}",
+  ]
+}
+
+test "the box is named, and taller capitals aren't advised, when they'd have to be over 6 mm" {
+  tab = open_job("21st")
+  enter(tab, "Minimum height", "3")
+  enter(tab, "Tallest capitals", "6")
+  tab.click(box)
+  expect tab.texts(css(".trouble")) == [
+    "To keep every letter to the engraver’s 3.00 mm, capitals have to be 6.45 mm. No line can be over 6.00 mm. {fits_without}",
+  ]
+}
