@@ -1,7 +1,13 @@
+import json
+import random
 import test_tabs { BrowserTab, css, open_tab }
 import ../helpers {
   approve_as, engraved, enter, hold, job_without_raising, open_earlier_job, open_job,
 }
+import ../rules/breaks { candidates, lay_out, least_size }
+import ../rules/helpers as jobs
+import ../rules/job { Job, Style }
+import ../rules/room { survey }
 
 with test_tabs
 
@@ -192,4 +198,41 @@ test "the box is named, and taller capitals aren't advised, when they'd have to 
   expect tab.texts(css(".trouble")) == [
     "To keep every letter to the engraver’s 3.00 mm, capitals have to be 6.45 mm. No line can be over 6.00 mm. {fits_without}",
   ]
+}
+
+// This asks the search, so a style counts even if it's the same as another.
+fn fits(style: Style, job: Job) -> Bool {
+  (all_words, rooms) = (job.all_words(), survey(job.back, job.guides, job.limits))
+  lay_out(style, all_words, rooms, candidates(all_words, rooms, job), job) is not none
+}
+
+test "on any job, held or not, just the styles that the box costs are named, with sound advice" {
+  set_time_limit(240s)
+  tab = open_tab("/")
+  var rng = random.new(20), some_lost = 0, all_lost = 0, too_tall = 0
+  for i in 0..250 {
+    job = if i % 2 == 0 {
+      jobs.any_job_of(edit rng, true)
+    } else {
+      jobs.any_held_job(edit rng, is_raised: true)
+    }
+
+    tab.store(:local, "job", json.encode(job))
+    tab.reload()
+    said = tab.texts(css(".lost-styles, .trouble")).join(" ")
+    lowered = Job { ..job, raises_ordinals: false }
+    lost = Style.all.filter(style => fits(style, lowered) and not fits(style, job))
+    expect Style.all.filter(style => said.contains(style.label)) == lost
+    expect said.contains(box) == not lost.is_empty()
+    if not lost.is_empty() {
+      if tab.count(css(".proposal")) > 0 { some_lost += 1 } else { all_lost += 1 }
+    }
+
+    if least_size(job.all_words(), job.limits) > 6000 {
+      expect not said.contains("taller")
+      too_tall += 1
+    }
+  }
+
+  expect some_lost >= 3 and all_lost >= 20 and too_tall >= 10
 }
