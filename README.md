@@ -46,7 +46,7 @@ Tick **Raise ordinals**, under the dedication, to have the "th" of "50th" small 
 - **Only the English endings are known:** st, nd, rd and th, in small letters, straight after a digit, with no letter or digit straight after them. The grammar isn't checked, so 2th is raised too, and 1er and 14TH aren't.
 - **A raised letter is two thirds of its usual size,** and takes two thirds of its usual room. Its foot is a third of the capitals' height above the line's baseline, as the reader sees it, so the top of an h is level with the digits.
 - **It's raised wherever strokes are drawn,** on held lines too. Plain text stays as typed, and the box never changes which characters are cut, or their order. With the box off, or with no such ending, the proposals, the proof codes and any approval are as they'd be without it.
-- **The engraver's limits hold for raised letters too,** so a line that has any needs taller capitals. Like any small letter, each counts as seven tenths of its own capitals, and so a 1 mm minimum means 2.15 mm capitals on that line. Its own capitals also have to be five times the width of cut. Even and Discreet have one height, so their other lines grow with it. Ticking the box can therefore take away a style, or leave no proposal. The page then says why, and never lowers an ending to make it fit.
+- **The engraver's limits hold for raised letters too,** so a line that has any needs taller capitals. Like any small letter, each counts as seven tenths of its own capitals, and so a 1 mm minimum means 2.15 mm capitals on that line. Its own capitals also have to be five times the width of cut. Even and Discreet have one height, so their other lines grow with it. Ticking the box can therefore take away a style, or leave no proposal. The page then names the box and each style that would fit without it, beside the proposals or in the reason why there are none, held or not. A style that's only the same as another still fits. An ending is never lowered to make it fit, and taller capitals are never advised if more than 6.00 mm is needed.
 - **The sheet names each raised letter.** The list of letters, on the sheet and in its file, gives its own foot and two thirds of the line's capitals. A run's row keeps the line's baseline and capitals, and its Small letters figure is for those that aren't raised.
 
 ## The order of lines
@@ -99,7 +99,7 @@ Nothing is proved about what the page draws or saves, or that it won't crash or 
 - **The search.** The free stretches are compared with plain geometry. The heights, and the reasons why nothing fits, are compared with a slow search that tries every height and every break, on dedications of up to six words. Whether the words would fit but for the cut is left to the page's own search, and to a few examples. On 1,200 jobs the check refuses nothing that the search finds.
 - **The order of lines.** On 1,500 jobs with scattered guides, each two lines that lie side by side pass the check in just the order that a plain version of the rule gives.
 - **Holds.** The slow search also checks the heights in jobs with holds, and the first two reasons why a hold can't be kept, with their figures. Which holds the other two reasons name is tested by examples. Holding each line where it lies is tried on 2,100 random jobs, most with other holds or scattered guides. The rule for edits is compared with a plain version, on 10,000 random edits.
-- **Raised ordinals.** The endings are compared with a plain search on 10,000 random texts. The slow search, the spacing, and the engraver's figures and files are all tried with them raised too, and on 600 more jobs the check refuses nothing. With the box off, 200 jobs that have ordinals, and that the rule for side-by-side lines leaves alone, keep the codes that they had before there was a box. Ticking it changes no proposal of a random job that has no ending.
+- **Raised ordinals.** The endings are compared with a plain search on 10,000 random texts. The slow search, the spacing, and the engraver's figures and files are all tried with them raised too, and on 600 more jobs the check refuses nothing. With the box off, 200 jobs that have ordinals, and that the rule for side-by-side lines leaves alone, keep the codes that they had before there was a box. Ticking it changes no proposal of a random job that has no ending. The styles that the page says it costs are read back on 150 jobs.
 - **The engraver's figures and files.** The cutting path and the list of letters are read back and held to the job, and each run's figures are measured again from its strokes. No file has been tried on an engraving machine.
 - **The page.** That covers life size, keeping the files back until approval, and all else that it draws and does. No test can open a field's menu, so the tests of its Undo run the browser's same command from a spare key.
 

@@ -10,7 +10,8 @@ import ./proof { Run }
 import ./proposals { is_too_long }
 import ./room { Room }
 import ./trouble {
-  has_room_for, loose_candidates, ring_advice, too_low_a_limit, too_many_lines, too_wide_a_cut,
+  blame_raising, has_room_for, loose_candidates, past_tallest, ring_advice, too_low_a_limit,
+  too_many_lines, too_wide_a_cut,
 }
 import ./units { mm }
 import ./words { Word }
@@ -24,6 +25,12 @@ data HeldLine { hold: Hold, name: Text, words: List<Word>, room: Int, least: Int
 // This is none if the job has no holds, or is too long for them to have been tried.
 pub fn blame_holds(job: Job, rooms: [Room]) -> Blame? {
   if job.holds.is_empty() or is_too_long(job.dedication) { return none }
+  found = first_reason(job, rooms)
+  note = blame_raising(job, rooms, []) else return found
+  Blame { ..found, reason: "{found.reason} {note}" }
+}
+
+fn first_reason(job: Job, rooms: [Room]) -> Blame {
   all_words = job.all_words()
   lines = job.holds.map(hold => {
     // With no layout, the guides are numbered in their usual order.
@@ -54,8 +61,7 @@ fn HeldLine.too_small(self, job: Job) -> Text? {
   if (@hold.size else job.tallest) >= @least { return none }
   is_for_cut = @least > size_for_minimum(@words, job.limits)
   cause = if is_for_cut { "this width of cut" } else { "the engraver’s minimum" }
-  advice = match @hold.size {
-    _ if @least > tallest_held => "No line can be over {mm(tallest_held)}."
+  advice = past_tallest(@words, job) else match @hold.size {
     some(size) => "It’s held at {mm(size)}."
     none => "Give it that height, or allow taller capitals."
   }

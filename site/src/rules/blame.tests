@@ -100,7 +100,14 @@ test "a held line is too small if its raised letters are, and they're never lowe
   job = held(solid("50th"), 2, 0, 1, size: 2100)
   expect not proposals_for(job).is_empty()
   expect reason(raised(job))
-    == "“50th” on Guide 2 needs capitals of at least 2.15 mm, for the engraver’s minimum. It’s held at 2.10 mm."
+    == "“50th” on Guide 2 needs capitals of at least 2.15 mm, for the engraver’s minimum. It’s held at 2.10 mm. Even, Bold and Discreet would fit without Raise ordinals."
   expect reason(Job { ..raised(job), limits: Limits { cut_width: 300 } })
     .contains("at least 2.25 mm, for this width of cut.")
+}
+
+test "taller capitals aren't advised for a held line, if other words need more than there can be" {
+  job = Job { ..raised(solid("Dad 21st")), limits: Limits { least_height: 3000 } }
+  expect reason(held(job, 2, 0, 1)).ends_with(
+    "at least 4.30 mm, for the engraver’s minimum. Other words need 6.45 mm, and no line can be over 6.00 mm."
+  )
 }

@@ -9,7 +9,10 @@ import ./room { Room }
 // Searching a longer dedication would make dragging slow.
 pub const most_characters = 300
 
-pub data Proposal { key style: Style, proof: Proof }
+// `twins` are the later styles that give this same layout.
+pub data Proposal { key style: Style, proof: Proof, twins: List<Style> = [] }
+
+pub fn Proposal.is_in(self, style: Style) -> Bool { @style == style or @twins.has(style) }
 
 // One proposal for each style that fits and differs from those before it.
 pub fn propose(job: Job, rooms: [Room]) -> List<Proposal> {
@@ -30,7 +33,10 @@ pub fn propose(job: Job, rooms: [Room]) -> List<Proposal> {
   lines = candidates(all_words, rooms, job)
   for style in Style.all {
     runs = lay_out(style, all_words, rooms, lines, job) else continue
-    if found.any(other => other.proof.runs == runs) { continue }
+    if found.find_where(other => other.proof.runs == runs) is some(i) {
+      found[i].twins.push(style)
+      continue
+    }
 
     // A layout that a check refuses is never shown. If none is left, trouble.stet says so.
     if not job.holds.all(hold => hold.is_kept_by(runs, all_words)) { continue }

@@ -1,10 +1,13 @@
 // Says why a job has no proposal, and what the adviser could do about it. For a job with holds,
 // blame.stet speaks first.
 import unicode
-import ./breaks { Candidate, candidates, candidates_from, lay_out, size_for_cut, size_for_minimum }
+import ./breaks {
+  Candidate, candidates, candidates_from, lay_out, least_size, size_for_cut, size_for_minimum,
+}
+import ./holds { tallest_held }
 import ./job { Job, Style }
 import ./proof { Run }
-import ./proposals { is_too_long, most_characters, propose }
+import ./proposals { Proposal, is_too_long, most_characters, propose }
 import ./room { Room }
 import ./sharing { cheapest }
 import ./units { mm }
@@ -25,15 +28,27 @@ pub fn explain(job: Job, rooms: [Room]) -> Text {
 
   all_words = job.all_words()
   if too_many_lines(all_words, rooms) is some(reason) { return reason }
-  if too_low_a_limit(all_words, job) is some(reason) { return reason }
-  reason = why_unfit(all_words, rooms, job)
-  if all_words.any(word => word.has_raised()) and fits_unraised(job, rooms) {
-    "{reason} It would also fit without Raise ordinals, since raised letters need taller capitals."
-  } else if fits_in_capitals(job, rooms) {
+  too_low = too_low_a_limit(all_words, job)
+  reason = too_low else why_unfit(all_words, rooms, job)
+  if blame_raising(job, rooms, []) is some(note) {
+    "{reason} {note}"
+  } else if too_low is none and fits_in_capitals(job, rooms) {
     "{reason} It would also fit if it were typed in capitals."
   } else {
     reason
   }
+}
+
+// Names the styles that would fit without Raise ordinals, and that give none of these proposals.
+pub fn blame_raising(job: Job, rooms: [Room], offered: [Proposal]) -> Text? {
+  unfit = Style.all.filter(style => not offered.any(it => it.is_in(style)))
+  if not job.raises_ordinals or unfit.is_empty() { return none }
+  if not job.all_words().any(word => word.has_raised()) { return none }
+  lowered = propose(Job { ..job, raises_ordinals: false }, rooms)
+  lost = unfit.filter(style => lowered.any(it => it.is_in(style))).map(style => style.label)
+  last = try lost.last()
+  names = if lost.size == 1 { "{last}" } else { "{lost[..lost.size - 1].join(", ")} and {last}" }
+  "{names} would fit without Raise ordinals."
 }
 
 pub fn too_many_lines(all_words: [Word], rooms: [Room]) -> Text? {
@@ -48,25 +63,31 @@ pub fn too_many_lines(all_words: [Word], rooms: [Room]) -> Text? {
 
 pub fn too_low_a_limit(styled: [Word], job: Job) -> Text? {
   (least, for_cut) = (size_for_minimum(styled, job.limits), size_for_cut(styled, job.limits))
-  if for_cut > max(least, job.tallest) {
-    return "To keep every character from blotting, this cut needs capitals of {mm(for_cut)}. Allow taller capitals, or ask for a finer cut."
+  if max(least, for_cut) <= job.tallest { return none }
+  if for_cut > least {
+    advice = past_tallest(styled, job) else "Allow taller capitals, or ask for a finer cut."
+    return "To keep every character from blotting, this cut needs capitals of {mm(for_cut)}. {advice}"
   }
 
-  if least > job.tallest {
-    return "To keep every letter to the engraver’s {mm(job.limits.least_height)}, capitals have to be {mm(least)}. Allow taller capitals."
+  "To keep every letter to the engraver’s {mm(job.limits.least_height)}, capitals have to be {mm(least)}. {past_tallest(styled, job) else "Allow taller capitals."}"
+}
+
+// What to say in place of advising taller capitals, if none would be tall enough for these words,
+// or for the dedication's others.
+pub fn past_tallest(named: [Word], job: Job) -> Text? {
+  if least_size(named, job.limits) > tallest_held {
+    return "No line can be over {mm(tallest_held)}."
   }
 
-  none
+  needed = least_size(job.all_words(), job.limits)
+  if needed <= tallest_held { return none }
+  "Other words need {mm(needed)}, and no line can be over {mm(tallest_held)}."
 }
 
 // With no small letters to keep above the minimum, a line can be smaller. This is only advice,
 // since the characters are the customer's to change.
 fn fits_in_capitals(job: Job, rooms: [Room]) -> Bool {
   not propose(Job { ..job, dedication: unicode.upper(job.dedication) }, rooms).is_empty()
-}
-
-fn fits_unraised(job: Job, rooms: [Room]) -> Bool {
-  not propose(Job { ..job, raises_ordinals: false }, rooms).is_empty()
 }
 
 // The lines that could be set if blots didn't matter.

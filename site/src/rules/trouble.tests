@@ -102,6 +102,6 @@ test "the heights that are asked for allow for raised letters" {
 test "clearing the box is suggested only if the words would then fit" {
   // These fit at 1.45 mm, but not at the 2.15 mm that raised letters need.
   expect reason(raised(bare("Happy 50th, Grandad")))
-    .contains("would also fit without Raise ordinals")
+    .ends_with("Even, Bold and Discreet would fit without Raise ordinals.")
   expect not reason(raised(bare("{"H".repeat(24)} 50th"))).contains("Raise ordinals")
 }

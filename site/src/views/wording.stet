@@ -30,7 +30,7 @@ pub view Wording() {
     </section>
     <section tabindex="-1">
       <h2>"Proposals"</h2>
-      if desk.offered.is_empty() { <Trouble/> }
+      if desk.offered.is_empty() { <Trouble/> } else { <LostStyles/> }
       for proposal in desk.offered { <ProposalCard proposal={proposal}/> }
       <div class="fields">
         <LengthField
@@ -106,6 +106,14 @@ pub view Trouble() {
         </button>
       }
     </div>
+  }
+}
+
+view LostStyles() {
+  live note = trouble.blame_raising(desk.job, desk.rooms, desk.offered)
+
+  if @note is some(note) {
+    <p class="alert warning lost-styles" role="status">{note}</p>
   }
 }
 
