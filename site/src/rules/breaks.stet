@@ -142,12 +142,12 @@ pub fn lay_out(
 
   // A layout stays until a hold is made that it doesn't keep. A fresh search might not find it
   // again, since a hold can rule out the misread plans that led to it.
-  var layout = copy unheld, taken = List<Hold>()
+  hint = copy unheld?.plan.order
+  var layout = copy unheld, so_far = Job { ..job, holds: [] }
   for turn in in_turns(job) {
-    taken = job.holds.filter(hold => taken.has(hold) or turn.has(hold))
+    so_far.holds = job.holds.filter(hold => so_far.holds.has(hold) or turn.has(hold))
     if layout is some(found) and found.plan.lines.all(line => line.keeps(turn, rooms)) { continue }
-    so_far = Job { ..job, holds: taken }
-    layout = search_held(style, words, rooms, candidates, so_far, unheld?.plan.order)
+    layout = search_held(style, words, rooms, candidates, so_far, hint)
   }
 
   layout?.runs

@@ -18,7 +18,7 @@ pub data Job is Json {
   raises_ordinals: Bool = false,
   back: Back,
   guides: List<Guide> = [],
-  holds: List<Hold> = [],  // These are in the order of their words, and no two share any.
+  holds: List<Hold> = [],      // These are in the order of their words, and no two share any.
   hold_order: List<Int> = [],  // These are the ids of guides, in the order that they were held.
   limits: Limits = Limits {},
   tallest: LetterHeight = 2400,  // No capital is proposed above this height.

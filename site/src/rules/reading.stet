@@ -4,11 +4,9 @@ import ./geometry { Point }
 import ./guide { Guide, row_tolerance }
 import ./letter { Letter }
 import ./proof { Run }
-import ./vector { whole }
 
-// The runs of one guide make a line. `ink` goes round its strokes, and `feet` round its feet. Seen
-// from the centre, its strokes lie between two angles.
-data Placed { guide: Guide, ink: Frame, feet: Frame, least_angle: Int, most_angle: Int }
+// The runs of one guide make a line. `ink` goes round its strokes, and `feet` round its feet.
+data Placed { guide: Guide, points: List<Point>, ink: Frame, feet: Frame }
 
 fn letters_on(runs: [Run], guide: Guide) -> List<Letter> {
   runs.filter(run => run.guide.id == guide.id).flat_map(run => run.letters)
@@ -18,30 +16,35 @@ fn points_on(runs: [Run], guide: Guide) -> List<Point> {
   letters_on(runs, guide).flat_map(letter => letter.points())
 }
 
-// How far a point is to the right of 12 or 6 o'clock, in millionths of a radian.
-fn angle_of(point: Point) -> Int { whole(F64(point.x).atan2(F64(point.y).abs()) * 1_000_000.0) }
+// How far a point is to the right of 12 or 6 o'clock, in millionths of a radian. That's at most a
+// quarter turn either way, which is well within these limits.
+fn angle_of(point: Point) -> Int {
+  radians = F64(point.x).atan2(F64(point.y).abs())
+  (radians * 1_000_000.0).floor().to_int_clamped(-2_000_000, 2_000_000)
+}
 
 // This is none for a line that has nothing to cut.
 fn placed(runs: [Run], guide: Guide) -> Placed? {
   points = points_on(runs, guide)
-  angles = points.map(angle_of)
-  Placed {
-    guide,
-    ink: try Frame.round(points),
-    feet: try Frame.round(letters_on(runs, guide).map(letter => letter.foot)),
-    least_angle: try angles.min(),
-    most_angle: try angles.max(),
-  }
+  ink = try Frame.round(points)
+  feet = try Frame.round(letters_on(runs, guide).map(letter => letter.foot))
+  Placed { guide, points, ink, feet }
 }
 
 fn Placed.is_left_of(self, other: Placed) -> Bool { @ink.right < other.ink.left }
 fn Placed.is_above(self, other: Placed) -> Bool { @ink.bottom > other.ink.top }
 
+// Whether some of this line is as far round from the centre as some of the other.
+fn Placed.reaches_angle_of(self, other: Placed) -> Bool {
+  most = @points.map(angle_of).max() else return false
+  most >= (other.points.map(angle_of).min() else return false)
+}
+
 // Words on a ring that share an angle are one over the other, even where the ring is steep.
 fn Placed.is_beside(self, other: Placed) -> Bool {
-  shares_angle = @least_angle <= other.most_angle and other.least_angle <= @most_angle
-  (@is_left_of(other) or other.is_left_of(self))
-    and not (@guide.is_in_ring_with(other.guide) and shares_angle)
+  if not @is_left_of(other) and not other.is_left_of(self) { return false }
+  if not @guide.is_in_ring_with(other.guide) { return true }
+  not (@reaches_angle_of(other) and other.reaches_angle_of(self))
 }
 
 // Whether this line may come before one that's beside it. Where a ring climbs from one row to
@@ -248,7 +251,7 @@ proof fn placing_is_exact(runs: [Run], guide: Guide, other: Guide) {
   claim if placed(runs, guide) is some(a) and placed(runs, other) is some(b) {
     a.is_left_of(b) == is_left_of(ink, theirs)
       and b.is_above(a) == is_below(ink, theirs)
-      and (a.most_angle >= b.least_angle) == turns_as_far_as(ink, theirs)
+      and a.reaches_angle_of(b) == turns_as_far_as(ink, theirs)
   } else {
     not is_left_of(ink, theirs)
   }
