@@ -72,7 +72,7 @@ A *line* is all the words on one guide. It may *step* over an obstacle, and each
 | Rule | Proved | Not proved |
 |-|-|-|
 | It has exactly the customer's characters. | Its characters, spaces and line breaks spell the dedication, less any blanks at the two ends. No word is split between runs. Each line break of the customer's starts a new guide, which may be beside the last one and not below it. | That a word's letters stay close together. |
-| They lie in that order on the metal. | Each line goes from left to right, across its steps too. No line is wholly below a later one, and no letter is directly under a later line's, unless their guides share a row. Lines that lie side by side keep the rule in "The order of lines", below. | Which guides share a row or a ring, and measuring a stroke's angle from the centre. **A reader may still take scattered lines otherwise,** so read the picture before approving it. |
+| They lie in that order on the metal. | Each line goes from left to right, across its steps too. No line is wholly below a later one, and no letter is directly under a later line's, unless their guides share a row. Where one line lies wholly left of another, they keep the first two points of "The order of lines", above, unless they share an angle on a ring. | Which guides share a row or a ring, and measuring a stroke's angle from the centre. **A reader may still take scattered lines otherwise,** so read the picture before approving it. |
 | No letter is below the engraver's minimum. | The strokes of each letter and digit, raised or not, span at least that height. Punctuation and symbols are exempt. | Telling which are exempt, and that a letter reaches the height without its accent or tail. |
 | No letter touches a protected area. | The edge of every cut, all along it, keeps the clearance from the rim and from the simple shapes that stand for each area. | That those shapes cover the area as it's marked, corners included. |
 | No letter is cut over another. | At least 0.04 mm of metal is left between the cuts of any two characters. Those of different lines keep the engraver's clearance too. | |
