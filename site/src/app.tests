@@ -1,5 +1,7 @@
 import test_tabs { css, open_tab, role }
-import ./helpers { engraved, enter, open_earlier_job }
+import ./helpers {
+  approve_as, code, engraved, enter, for_james, heights, open_earlier_job, open_job,
+}
 
 with test_tabs
 
@@ -9,6 +11,32 @@ test "the first screen shows a sample, which steps over two screws" {
   expect engraved(tab)
     == ["To Eleanor,", "with all", "my love", "every hour is yours", "14 June 2027 ♥"]
   expect tab.count(css("#stage .free")) == 5
+}
+
+test "README.md's example goes from a dedication to the engraver's files" {
+  set_time_limit(120s)
+  tab = open_job(for_james)
+  expect tab.texts(css(".proposal b")) == ["Even", "Bold", "Discreet"]
+  expect heights(tab) == ["2.10 mm", "2.00–2.40 mm", "1.45 mm"]
+  tab.click("Even")
+  approve_as(tab, "Ann Lee")
+  expect code(tab) == "343F-C346"
+  tab.click("Engraver’s sheet")
+  expect tab.texts(css("#runs td"))[..9].join(" | ")
+    == "A | For James | Upper arc | R 11.95 | 327.9° | 32.3° | 2.10 | 1.47 | Rim, 1.86"
+  tab.click("Cutting path (SVG)")
+  tab.click("Letters (CSV)")
+  expect tab.downloads().map(file => file.name)
+    == ["engraving-343F-C346.svg", "engraving-343F-C346.csv"]
+  rows = tab.downloads()[1].text().lines()
+  expect rows.size == 31 and rows[1] == "A1,F,-5.93,10.37,-29.8,2.10"
+}
+
+test "Bold may have no line that's taller than Even's" {
+  tab = open_tab("/")
+  tab.type("Dedication", "from us all LOVE YOU 14 June 2027 Tom & Ann")
+  expect tab.texts(css(".proposal b"))[..2] == ["Even", "Bold"]
+  expect heights(tab)[..2] == ["2.40 mm", "2.20–2.40 mm"]
 }
 
 test "a proposal shows its breaks and heights, and is drawn once it's chosen" {

@@ -68,3 +68,16 @@ pub fn approve_as(tab: BrowserTab, name: Str) {
   tab.type("Customer’s name", name)
   tab.click("Approve this proof")
 }
+
+// The chosen layout's proof code. This leaves the tab on the layout.
+pub fn code(tab: BrowserTab) -> Text {
+  tab.click("Customer’s proof")
+  facts = tab.texts(css(".facts"))[0]
+  tab.click("Layout")
+  facts.cut_text("Proof ").1 else panic("it has a code")
+}
+
+pub fn heights(tab: BrowserTab) -> List<Text> { tab.texts(css(".proposal .heights")) }
+
+// This is the example in README.md.
+pub const for_james = "For James\nLove, Mum & Dad\n12 July 2027"

@@ -1,5 +1,5 @@
 import test_tabs { BrowserTab, css, open_tab }
-import ../helpers { approve_as, drag, enter, hold, open_job, select }
+import ../helpers { approve_as, drag, enter, heights, hold, open_job, select }
 
 with test_tabs
 
@@ -137,4 +137,101 @@ test "a press on the watch that brings the message doesn't move the watch" {
   drag(tab, (15.2, 0.2), (15.2, 0.2))
   expect refusals(tab).size == 1 and tab.bounding_box(css("#stage")) == before
   expect tab.value("Right of centre") == "15.3" and not tab.overflows_horizontally(css("html"))
+}
+
+// The messages that are in the fields themselves.
+fn alerts(tab: BrowserTab) -> List<Text> { tab.texts(css("label [role=alert]")) }
+
+test "a length is rounded to 0.01 mm once it's known to be in range, and an angle goes round" {
+  tab = open_tab("/")
+  enter(tab, "Width of cut", "0.134")
+  expect tab.value("Width of cut") == "0.13" and alerts(tab) == [] and refusals(tab) == []
+  enter(tab, "Width of cut", "0.504")
+  expect alerts(tab) == ["Enter 0.05 to 0.5. It’s still 0.13."]
+  tab.click("Guide 1")
+  for (entry, shown) in [("-10", "350"), ("360", "0")] {
+    enter(tab, "Angle from 12", entry)
+    expect tab.value("Angle from 12") == shown
+  }
+}
+
+test "the notice lists every refused field, with the latest first" {
+  tab = open_tab("/")
+  enter(tab, "Width of cut", "0.6")
+  tab.click("Screw 1")
+  enter(tab, "Width", "70")
+  tab.click("Guide 1")
+  enter(tab, "Angle from 12", "361")
+  expect refusals(tab) == [
+    "Your entry for Guide 1’s Angle from 12 was refused. It’s still 0°.",
+    "Your entry for Screw 1’s Width was refused. It’s still 2 mm.",
+    "Your entry for Width of cut was refused. It’s still 0.15 mm.",
+  ]
+}
+
+test "a held height may have a decimal comma, and is never rounded" {
+  tab = open_job("Ann", back: "Bare back")
+  hold(tab, "Guide 1", "Ann (1)", "Ann (1)")
+  enter(tab, "Height of capitals", "2,5")
+  expect tab.value("Height of capitals") == "2.50" and heights(tab) == ["2.50 mm"]
+  enter(tab, "Height of capitals", "2.504")
+  expect refusals(tab)
+    == ["Your entry for Guide 1’s Height of capitals was refused. It’s still 2.50 mm."]
+}
+
+test "each field gives its range when it refuses an entry, and takes both ends of it" {
+  set_time_limit(240s)
+  tab = open_job("")
+  for (part, field, least, most) in [
+    ("Serial number", "Right of centre", "-30", "30"),
+    ("Serial number", "Above centre", "-30", "30"),
+    ("Serial number", "Width", "0.5", "60"),
+    ("Serial number", "Length", "0.5", "60"),
+    ("Serial number", "Tilt", "-90", "90"),
+    ("Guide 1", "Radius", "3", "30"),
+    ("Guide 1", "Angle from 12", "-180", "360"),
+    ("Guide 2", "Right of centre", "-30", "30"),
+    ("Guide 2", "Length", "3", "95"),
+    ("Guide 2", "Above centre", "-30", "30"),
+    ("", "Tallest capitals", "0.3", "6"),
+    ("", "Diameter", "15", "60"),
+    ("", "Rim", "0", "5"),
+    ("", "Minimum height", "0.3", "6"),
+    ("", "Clearance", "0", "2"),
+    ("", "Width of cut", "0.05", "0.5"),
+  ] {
+    if not part.is_empty() { select(tab, part) }
+    enter(tab, field, "999")
+    expect alerts(tab) == ["Enter {least} to {most}. It’s still {tab.value(field)}."]
+    for end in [least, most] {
+      enter(tab, field, end)
+      expect alerts(tab) == [] and refusals(tab) == []
+    }
+  }
+}
+
+test "a field's own message outlasts the notice, and shows only beside the value that it gives" {
+  tab = open_tab("/")
+  enter(tab, "Rim", "2")
+  enter(tab, "Rim", "9")
+  tab.click("Dismiss")
+  expect refusals(tab) == [] and alerts(tab) == ["Enter 0 to 5. It’s still 2."]
+  tab.click("Undo")
+  expect alerts(tab) == []
+  tab.click("Redo")
+  expect refusals(tab) == [] and alerts(tab) == ["Enter 0 to 5. It’s still 2."]
+  enter(tab, "Rim", "8")
+  expect refusals(tab).size == 1
+}
+
+test "a field that has been off the screen comes back without its message" {
+  tab = open_tab("/")
+  tab.click("Screw 1")
+  enter(tab, "Width", "70")
+  (away, back) = each(("Screw 2", "Screw 1"), ("Customer’s proof", "Layout"))
+  tab.click(away)
+  tab.click(back)
+  expect refusals(tab).size == 1 and alerts(tab) == []
+  enter(tab, "Width", "80")
+  expect alerts(tab) == ["Enter 0.5 to 60. It’s still 2."]
 }

@@ -1,5 +1,7 @@
 import test_tabs { BrowserTab, css, open_tab, wait }
-import ../helpers { approve_as, drag, engraved, enter, hold, open_job, point, select }
+import ../helpers {
+  approve_as, code, drag, engraved, enter, for_james, heights, hold, open_job, point, select,
+}
 
 with test_tabs
 
@@ -19,8 +21,6 @@ fn listed(tab: BrowserTab) -> Text {
 fn press(tab: BrowserTab, keys: Str) {
   for key in keys.words() { tab.press(key) }
 }
-
-fn heights(tab: BrowserTab) -> List<Text> { tab.texts(css(".proposal .heights")) }
 
 fn choices(tab: BrowserTab, field: Int) -> List<Text> {
   tab.texts(css(".holding label:nth-of-type({field}) option"))
@@ -465,4 +465,76 @@ test "a nudge in the middle of a drag drops the drag, and holds the line as it w
   tab.press("up")
   tab.pointer_up()
   expect listed(tab) == "- / [J.R.W.] / - / -" and tab.value("Above centre") == "3.3"
+}
+
+// README.md's example, approved, with Guide 3's line held and then Guide 1's.
+fn open_held_example() -> BrowserTab {
+  tab = open_job(for_james)
+  approve_as(tab, "Ann Lee")
+  tab.click("Layout")
+  for guide in ["Guide 3", "Guide 1"] {
+    select(tab, guide)
+    tab.click("Hold this line")
+  }
+
+  tab
+}
+
+fn saved_job(tab: BrowserTab) -> Text { tab.stored(:local, "job") else panic("it's been saved") }
+
+test "a saved job keeps its holds and approval, with no order for them or a stray guide in it" {
+  set_time_limit(120s)
+  tab = open_held_example()
+  (before, order) = (listed(tab), `"hold_order":[3,1],`)
+  expect saved_job(tab).contains(order) and before.bytes.count(it => it == '[') == 2
+  tab.store(:local, "job", saved_job(tab).replace(order, each("", `"hold_order":[2,3,1],`)))
+  tab.reload()
+  expect listed(tab) == before and code(tab) == "343F-C346" and tab.is_visible("Approved")
+}
+
+test "a saved job that can't be read opens as the sample" {
+  set_time_limit(120s)
+  tab = open_held_example()
+  tab.store(:local, "job", "{saved_job(tab).first_bytes(100)}")
+  tab.reload()
+  expect code(tab) == "1CC3-27E5" and not tab.is_visible("Approved")
+}
+
+test "one Undo of Release all brings back the holds, their layout and its approval" {
+  set_time_limit(120s)
+  tab = open_ring("For my Dad 2027", ("15.3", "350"), ("12.6", "305"))
+  approve_as(tab, "Tom")
+  expect code(tab) == "5BCD-546B"
+  select(tab, "Guide 1")
+  tab.click("Hold this line")
+  tab.click("Release all")
+  expect code(tab) == "4DE0-3066" and heights(tab)[0] == "2.40 mm"
+  expect not tab.is_visible("Approved")
+  tab.click("Undo")
+  for _ in 0..2 {
+    expect listed(tab) == "[For] / my Dad / [2027]"
+    expect code(tab) == "5BCD-546B" and tab.is_visible("Approved")
+    tab.reload()
+  }
+}
+
+test "once words are held, the reason why nothing fits names them and offers to release them" {
+  tab = open_job("With all our love and thanks", back: "Bare back")
+  expect trouble(tab)
+    == "The room runs out at “thanks”, word 6 of 6. Add or lengthen a guide, or shorten the dedication."
+  expect tab.count(css(".releases")) == 0
+  hold(tab, "Guide 1", "With (1)", "love (4)")
+  expect trouble(tab)
+    == "The words after “With all our love” on Guide 1 have no room. Add, move or lengthen a guide for them."
+  expect tab.texts(css(".releases button")) == ["Release “With all our love” from Guide 1"]
+}
+
+test "New job ends the message about a released hold, even on the same back" {
+  tab = open_job("Ann")
+  hold(tab, "Guide 2", "Ann (1)", "Ann (1)")
+  tab.type("Dedication", "")
+  expect tab.count(css(".released")) == 1
+  tab.click("New job")
+  tab.click("Solid back")
+  expect tab.count(css(".released")) == 0
 }

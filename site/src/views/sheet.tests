@@ -233,3 +233,10 @@ test "the sheet says which letters are raised, by their places in the list" {
   expect tab.texts(css(".raised b")) == ["Raised letters: t (A3), h (A4), r (B5), d (B6)."]
   expect row(tab, "letters", 9).starts_with("B5 | r |") and row(tab, "letters", 9).ends_with("1.43")
 }
+
+test "Nearest counts the rim and the marked areas, though another line is closer" {
+  tab = helpers.open_job("Congratulations\nSophie\nWith love", back: "Small back")
+  tab.click("Engraver’s sheet")
+  expect row(tab, "runs", 2).starts_with("B | Sophie |")
+  expect row(tab, "runs", 2).ends_with("| Serial number, 6.78")
+}

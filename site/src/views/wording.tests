@@ -2,7 +2,7 @@ import json
 import random { Rng }
 import test_tabs { BrowserTab, css, open_tab }
 import ../helpers {
-  approve_as, engraved, enter, hold, job_without_raising, open_earlier_job, open_job,
+  approve_as, code, engraved, enter, hold, job_without_raising, open_earlier_job, open_job,
 }
 import ../rules/breaks { candidates, lay_out, least_size }
 import ../rules/helpers as jobs
@@ -20,13 +20,6 @@ fn open_held(dedication: Str, guide: Str, height: Str) -> BrowserTab {
   hold(tab, guide, "{words[0]} (1)", "{words[words.size - 1]} ({words.size})")
   enter(tab, "Height of capitals", height)
   tab
-}
-
-fn code(tab: BrowserTab) -> Text {
-  tab.click("Customer’s proof")
-  facts = tab.texts(css(".facts"))[0]
-  tab.click("Layout")
-  facts.cut_text("Proof ").1 else panic("it has a code")
 }
 
 // The text of some cells in each row of the list of letters.
