@@ -38,19 +38,35 @@ test "a change that leaves the proof as it was keeps the approval" {
   expect approval.covers(proof_for(Job { ..sample(), tallest: 2000 }))
 }
 
+// The style and the code of each proposal for one random job, which has holds if its seed is even.
+fn codes_for(seed: Int) -> List<Text> {
+  var rng = random.new(u64(seed))
+  var job = any_job_with_ordinals(edit rng)
+  if seed % 2 == 0 { job = with_any_holds(edit rng, job) }
+  proposals_for(job).map(proposal => "{proposal.style.name} {code_of(proposal.proof)}")
+}
+
+// These jobs have lines side by side, and their codes date from the rule for reading those.
+const side_by_side_codes: List<(Int, Text)> = [
+  (53, "even 8864-5CB6, bold C14A-B1FE, discreet 3AC8-15CB"),
+  (81, "even F465-6D96, bold 2F53-ADE7, discreet 9D8C-1978"),
+  (126, "even EEF4-EE70, bold 6407-6661, discreet F5AF-688B"),
+  (128, "even 52B6-13BB, bold FE50-BB77, discreet 80BC-2E69"),
+  (155, "even 270D-A700, bold ED86-E085, discreet 8E11-9CC6"),
+  (170, "even FF88-CD0A, bold 116D-B555, discreet 66CC-4DB0"),
+]
+
+test "random jobs with lines that lie side by side keep their proof codes" {
+  for (seed, codes) in side_by_side_codes { expect codes_for(seed).join(", ") == codes }
+}
+
 // The page gave this digest before it could raise ordinals. If it changes, saved approvals lapse.
 test "random jobs with ordinals that aren't raised keep the proof codes that they've always had" {
   set_time_limit(120s)
   var codes = List<Text>()
-  for i in 0..206 {
-    // These have lines side by side, and the rule for reading those has changed since.
-    if i is 53 | 81 | 126 | 128 | 155 | 170 { continue }
-    var rng = random.new(u64(i))
-    var job = any_job_with_ordinals(edit rng)
-    if i % 2 == 0 { job = with_any_holds(edit rng, job) }
-    for proposal in proposals_for(job) {
-      codes.push("{i} {proposal.style.name} {code_of(proposal.proof)}")
-    }
+  for seed in 0..206 {
+    if side_by_side_codes.any(pinned => pinned.0 == seed) { continue }
+    for code in codes_for(seed) { codes.push("{seed} {code}") }
   }
 
   expect codes.size == 222

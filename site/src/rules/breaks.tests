@@ -232,7 +232,7 @@ test "each line of Bold is as tall as it can be" {
 test "with holds, each style sizes just the lines that have no height, as it would any others" {
   set_time_limit(480s)
   is_raised = each(false, true)
-  var rng = random.new(7), exact = 0
+  var rng = random.new(7), exact = 0, reordered = 0
   for _ in 0..600 {
     job = any_held_job(edit rng, is_raised: is_raised)
     rooms = survey(job.back, job.guides, job.limits)
@@ -252,13 +252,17 @@ test "with holds, each style sizes just the lines that have no height, as it wou
         continue
       }
 
+      // Even and Discreet each have one height, in whatever order the guides are filled.
+      expect styled.all(line => line.1 == styled[0].1)
+      places = lines.map(line => room_of(line.2.guide.id, rooms))
+      if not places.is_sorted() and styled.size > 1 { reordered += 1 }
+
       best = sizes.first_where(size => not orderliness(size, job, rooms).is_empty()) else continue
       if orderliness(best, job, rooms).has(false) { continue }
       expect not lines.is_empty()
 
       // The order that's used with nothing held is tried too, and may do better than the usual one.
-      places = lines.map(line => room_of(line.2.guide.id, rooms))
-      if places != places.sorted() {
+      if not places.is_sorted() {
         expect styled.all(line => sizes[..=(sizes.find(best) else 0)].has(line.1))
         continue
       }
@@ -268,7 +272,7 @@ test "with holds, each style sizes just the lines that have no height, as it wou
     }
   }
 
-  expect exact > 300
+  expect exact > 300 and reordered > 2
 }
 
 // The least height at which the cut blots none of this text.
