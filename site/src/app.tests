@@ -43,7 +43,7 @@ test "a proposal shows its breaks and heights, and is drawn once it's chosen" {
   tab = open_tab("/")
   tab.type("Dedication", "Ann, Bo")
   expect tab.texts(css(".proposal .breaks")) == ["Ann, / Bo", "Ann, Bo"]
-  expect tab.texts(css(".proposal .heights")) == ["2.40 mm", "1.45 mm"]
+  expect heights(tab) == ["2.40 mm", "1.45 mm"]
   expect engraved(tab) == ["Ann,", "Bo"]
   thumbnail = tab.attribute(css(".proposal[aria-label=Discreet] .cuts"), "d")
   tab.click("Discreet")
@@ -156,7 +156,7 @@ test "raising the minimum raises the smallest proposal, until nothing fits" {
   tab = open_tab("/")
   tab.type("Dedication", "Ann")
   enter(tab, "Minimum height", "1.4")
-  expect tab.texts(css(".proposal .heights")) == ["2.40 mm", "2.00 mm"]
+  expect heights(tab) == ["2.40 mm", "2.00 mm"]
   enter(tab, "Tallest capitals", "1.9")
   expect engraved(tab) == [] and tab.has_text(css(".trouble"), "capitals have to be 2.00 mm")
 }
@@ -170,7 +170,7 @@ test "a cut that's too wide for the tallest capitals is explained" {
   expect engraved(tab) == []
   expect tab.has_text(css(".trouble"), "this cut needs capitals of 2.45 mm")
   enter(tab, "Tallest capitals", "3")
-  expect tab.texts(css(".proposal .heights")) == ["3.00 mm", "2.45 mm"]
+  expect heights(tab) == ["3.00 mm", "2.45 mm"]
 }
 
 test "a measurement that's out of range is turned down" {

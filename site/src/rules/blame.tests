@@ -1,13 +1,10 @@
-import ./geometry { Point }
-import ./guide { Arc, Guide }
-import ./helpers { held, proposals_for, raised, solid }
+import ./helpers { arc, held, proposals_for, raised, rooms_for, solid, straight }
 import ./proof { Limits }
-import ./room { survey }
 import ./templates { Template }
 
 fn blamed(job: Job) -> Blame? {
   expect proposals_for(job).is_empty()
-  blame_holds(job, survey(job.back, job.guides, job.limits))
+  blame_holds(job, rooms_for(job))
 }
 
 fn reason(job: Job) -> Text { blamed(job)?.reason else "" }
@@ -85,9 +82,8 @@ test "the page still says when the other words need more guides, taller capitals
 
 test "the only room may be where the other words would be misread" {
   // The arc comes first in the usual order, but its words lie below the straight guide's.
-  arc = Guide { id: 1, course: :arc(Arc { radius: 13_000, bearing: 75 }), length: 6000 }
-  straight = Guide { id: 2, course: :straight(Point { x: 0, y: 10_000 }), length: 8000 }
-  expect reason(held(Job { ..solid("A B"), guides: [arc, straight] }, 1, 0, 1))
+  guides = [arc(1, 13_000, 75, 6000), straight(2, 0, 10_000, 8000)]
+  expect reason(held(Job { ..solid("A B"), guides }, 1, 0, 1))
     .starts_with("With “A” on Guide 1, the other words have no room where they’d be read in order.")
 }
 

@@ -5,7 +5,7 @@ import ./alphabet { characters, glyph_or_placeholder, is_small_letter }
 import ./blame { blame_holds }
 import ./helpers {
   any_held_job, any_job_of, gaps_between_parts, odd_characters, plain_glyphs, plain_orders,
-  plain_scales,
+  plain_scales, rooms_for,
 }
 import ./outlines { outlines }
 import ./proposals { propose }
@@ -179,7 +179,7 @@ test "Even is as tall as fits, and Discreet as small" {
   var rng = random.new(4), exact = 0, tangled = 0, shortfalls = 0, shortfalls_beside = 0
   for _ in 0..1100 {
     job = any_job_of(edit rng, is_raised)
-    rooms = survey(job.back, job.guides, job.limits)
+    rooms = rooms_for(job)
     for (style, sizes) in [
       (Style.even, all_sizes(job).reversed()),
       (Style.discreet, all_sizes(job)),
@@ -220,7 +220,7 @@ test "each line of Bold is as tall as it can be" {
   var rng = random.new(5), checked = 0
   for _ in 0..300 {
     job = any_job_of(edit rng, is_raised)
-    for (words, size, room) in lines_in(:bold, job, survey(job.back, job.guides, job.limits)) {
+    for (words, size, room) in lines_in(:bold, job, rooms_for(job)) {
       expect all_sizes(job).last_where(it => plainly_fits(words, it, room, job)) == size
       checked += 1
     }
@@ -235,7 +235,7 @@ test "with holds, each style sizes just the lines that have no height, as it wou
   var rng = random.new(7), exact = 0, reordered = 0
   for _ in 0..600 {
     job = any_held_job(edit rng, is_raised: is_raised)
-    rooms = survey(job.back, job.guides, job.limits)
+    rooms = rooms_for(job)
     for style in Style.all {
       lines = lines_in(style, job, rooms)
       for (words, size, room) in lines {
@@ -336,7 +336,7 @@ test "the page says that the words don't fit only when that's so, and gives the 
   var rng = random.new(6), unfit = 0, blotted = 0
   for _ in 0..1000 {
     job = any_job_of(edit rng, is_raised)
-    rooms = survey(job.back, job.guides, job.limits)
+    rooms = rooms_for(job)
     if not propose(job, rooms).is_empty() { continue }
     reason = explain(job, rooms)
     expect reason.starts_with(plain_reason(job, rooms))
@@ -392,7 +392,7 @@ test "a hold is blamed for the first reason that applies, with the height that w
   var rng = random.new(10), alone = 0, crowded = 0
   for _ in 0..800 {
     job = any_held_job(edit rng, is_raised: is_raised)
-    rooms = survey(job.back, job.guides, job.limits)
+    rooms = rooms_for(job)
     if not propose(job, rooms).is_empty() { continue }
     reason = blame_holds(job, rooms)?.reason else ""
     if plain_blame(job, rooms) is some(expected) {

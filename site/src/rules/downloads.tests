@@ -2,9 +2,7 @@
 import random
 import ./alphabet { characters, glyph_or_placeholder, is_letter_or_digit }
 import ./back { Back }
-import ./geometry { Point }
-import ./guide { Guide }
-import ./helpers { any_job_of, distance_from, plain_scales, proof_for, proposals_for }
+import ./helpers { any_job_of, distance_from, plain_scales, proof_for, proposals_for, straight }
 import ./job { Job }
 import ./proof { Limits }
 import ./track { Track }
@@ -15,7 +13,7 @@ test "the cutting file has the strokes at the width of the cut, and nothing else
   proof = proof_for(Job {
     dedication: "L",
     back: Back { diameter: 30_000, rim: 800 },
-    guides: [Guide { id: 1, course: :straight(Point { x: 2000, y: 5000 }), length: 9000 }],
+    guides: [straight(1, 2000, 5000, 9000)],
     limits: Limits { least_height: 900, clearance: 400, cut_width: 120 },
     tallest: 2000,
   })

@@ -10,14 +10,13 @@ import ./letter { Letter }
 import ./outlines { outlines }
 import ./proof { Limits, Proof, Run }
 import ./proposals { Proposal, choose, propose }
-import ./room { survey }
+import ./room { Room, survey }
 import ./templates { Template }
 import ./vector { Span, Vector }
 import ./words
 
-pub fn proposals_for(job: Job) -> List<Proposal> {
-  propose(job, survey(job.back, job.guides, job.limits))
-}
+pub fn rooms_for(job: Job) -> List<Room> { survey(job.back, job.guides, job.limits) }
+pub fn proposals_for(job: Job) -> List<Proposal> { propose(job, rooms_for(job)) }
 
 pub fn proof_for(job: Job) -> Proof {
   choose(proposals_for(job), job.style)?.proof else panic("it should fit")
@@ -31,12 +30,17 @@ pub fn summaries(job: Job) -> List<Text> {
   })
 }
 
-pub fn upper_arc(id: Int, radius: Int, bearing: Int, length: Int) -> Guide {
+pub fn arc(id: Int, radius: Int, bearing: Int, length: Int) -> Guide {
   Guide { id, course: :arc(Arc { radius, bearing }), length }
 }
 
 pub fn straight(id: Int, x: Int, y: Int, length: Int) -> Guide {
   Guide { id, course: :straight(Point { x, y }), length }
+}
+
+// The back with a 2 mm screw as its only area.
+pub fn with_screw(back: Back, x: Int, y: Int) -> Back {
+  Back { ..back, areas: [Area { id: 1, kind: :screw, centre: Point { x, y }, width: 2000 }] }
 }
 
 // Guide 1 is on the left, and 2 is on the right and this much higher.
@@ -121,13 +125,13 @@ fn from_three(point: Vector) -> F64 { (point.bearing() - 90.0).floor_mod(360.0) 
 pub fn plain_orders(left: [Run], right: [Run]) -> (Bool, Bool)? {
   if not is_wholly_less(left, right, it => it.x) { return none }
   is_higher = is_wholly_less(left, right, it => it.y)
-  (:arc(arc), :arc(other)) =
+  (:arc(first), :arc(other)) =
     (left[0].guide.course, right[0].guide.course) else return (not is_higher, is_higher)
-  if arc.is_lower() != other.is_lower() { return (not is_higher, is_higher) }
+  if first.is_lower() != other.is_lower() { return (not is_higher, is_higher) }
 
   are_apart = is_wholly_less(left, right, from_three) or is_wholly_less(right, left, from_three)
   if not are_apart { return none }
-  (not is_higher or (arc.radius - other.radius).abs() <= 1000, false)
+  (not is_higher or (first.radius - other.radius).abs() <= 1000, false)
 }
 
 // Each character that can be cut, which includes every letter with every accent that it can take.

@@ -2,7 +2,9 @@ import random
 import ./back { Area, Back }
 import ./geometry { Point }
 import ./guide { Arc, Course, Guide }
-import ./helpers { any_job_of, plain_glyphs, plain_scales, proof_for, proposals_for }
+import ./helpers {
+  any_job_of, plain_glyphs, plain_scales, proof_for, proposals_for, straight, with_screw,
+}
 import ./job { Job }
 import ./proof { Limits }
 import ./room { survey }
@@ -14,12 +16,12 @@ import ./words { split }
 const plain = Back { diameter: 32_000 }
 const level = Course.straight(Point { x: 0, y: 0 })
 
-fn with_screw(x: Int) -> Back {
-  Back { ..plain, areas: [Area { id: 1, kind: :screw, centre: Point { x, y: 0 }, width: 2000 }] }
+fn room_on(back: Back, guide: Guide = straight(1, 0, 0, 28_000), cut_width: Int = 150) -> Room {
+  survey(back, [guide], Limits { cut_width })[0]
 }
 
 fn set(text: Str, course: Course, back: Back = plain) -> List<Run> {
-  on_guide = survey(back, [Guide { id: 1, course, length: 28_000 }], Limits {})[0]
+  on_guide = room_on(back, guide: Guide { id: 1, course, length: 28_000 })
   fit(split(text), 1997, on_guide)?.runs(split(text), on_guide) else []
 }
 
@@ -32,12 +34,12 @@ test "a line is centred on its guide, both ways" {
 }
 
 test "a line moves aside for a screw rather than stepping over it" {
-  runs = set("A B", level, back: with_screw(500))
+  runs = set("A B", level, back: with_screw(plain, 500, 0))
   expect texts(runs) == ["A B"] and runs[0].letters[2].foot.x < -1500
 }
 
 test "a long line steps over a screw between two words" {
-  runs = set("WITH ALL LOVE", level, back: with_screw(2500))
+  runs = set("WITH ALL LOVE", level, back: with_screw(plain, 2500, 0))
   expect texts(runs) == ["WITH ALL", "LOVE"] and runs[0].ending == " "
 }
 
@@ -46,7 +48,7 @@ test "a long line steps over a screw between two words" {
 fn step_over_a_graze(length: Int) -> Int? {
   marking = Area { id: 1, kind: :marking, centre: Point { x: 0, y: -1690 }, width: 500 }
   back = Back { ..plain, areas: [marking] }
-  on_guide = survey(back, [Guide { id: 1, course: level, length }], Limits {})[0]
+  on_guide = room_on(back, guide: straight(1, 0, 0, length))
   runs = (try fit(split("HH HH"), 1997, on_guide)).runs(split("HH HH"), on_guide)
   runs[1].letters[0].foot.x - runs[0].letters[1].foot.x
 }
@@ -63,8 +65,8 @@ test "a step is never narrower than the space that it stands for" {
 test "a step is spread for a wide cut, as a space is" {
   // A T takes 1680 and a space 800, and this cut adds 270 to each.
   marking = Area { id: 1, kind: :marking, centre: Point { x: 0, y: -1865 }, width: 500 }
-  guide = Guide { id: 1, course: level, length: 9000 }
-  on_guide = survey(Back { ..plain, areas: [marking] }, [guide], Limits { cut_width: 500 })[0]
+  guide = straight(1, 0, 0, 9000)
+  on_guide = room_on(Back { ..plain, areas: [marking] }, guide: guide, cut_width: 500)
   runs = fit(split("TT TT"), 1997, on_guide)?.runs(split("TT TT"), on_guide) else []
   expect runs[1].letters[0].foot.x - runs[0].letters[1].foot.x >= 1950 + 1070
 }
@@ -72,16 +74,15 @@ test "a step is spread for a wide cut, as a space is" {
 test "a word may start right after a graze, if nothing comes before it" {
   // Five H's take 9.4 of the 9.9 mm on the right, and the left is too short for them.
   marking = Area { id: 1, kind: :marking, centre: Point { x: 4000, y: -1690 }, width: 500 }
-  guide = Guide { id: 1, course: :straight(Point { x: 8000, y: 0 }), length: 12_000 }
-  on_guide = survey(Back { ..plain, areas: [marking] }, [guide], Limits {})[0]
+  guide = straight(1, 8000, 0, 12_000)
+  on_guide = room_on(Back { ..plain, areas: [marking] }, guide: guide)
   expect try_out(split("HHHHH"), 1997, on_guide) is not none
   expect fit(split("HHHHH"), 1997, on_guide) is not none
 }
 
 test "a raised letter takes two thirds of its usual room" {
   // At this size a 4 takes 1720, a t 1050 and an h 1600. The t and the h then take 700 and 1067.
-  on_guide =
-    survey(plain, [Guide { id: 1, course: level, length: 28_000 }], Limits { cut_width: 50 })[0]
+  on_guide = room_on(plain, cut_width: 50)
   all_words = split("4th", raises_ordinals: true)
   letters = (fit(all_words, 1997, on_guide)?.runs(all_words, on_guide) else [])[0].letters
   expect letters.map(letter => letter.foot.x) == [-883, 327, 1210]
@@ -90,7 +91,7 @@ test "a raised letter takes two thirds of its usual room" {
 
 test "a word is never split" {
   expect texts(set("GRANDMOTHER", level)) == ["GRANDMOTHER"]
-  expect set("GRANDMOTHER", level, back: with_screw(0)) == []
+  expect set("GRANDMOTHER", level, back: with_screw(plain, 0, 0)) == []
 }
 
 test "on a lower arc, the first letter is on the left and leans toward the middle" {
@@ -102,16 +103,14 @@ test "on a lower arc, the first letter is on the left and leans toward the middl
 test "letters are spread just as far as a wide cut needs" {
   // A T is 1.68 mm wide at this size, with 0.28 mm between two bars. A cut needs 0.05 mm to spare.
   (cut_width, step) = each((150, 1680), (230, 1680), (330, 1780), (500, 1950))
-  on_guide =
-    survey(plain, [Guide { id: 1, course: level, length: 28_000 }], Limits { cut_width })[0]
+  on_guide = room_on(plain, cut_width: cut_width)
   runs = fit(split("TT"), 1997, on_guide)?.runs(split("TT"), on_guide) else []
   expect runs[0].letters.map(letter => letter.foot.x) == [-step / 2, step / 2]
 }
 
 test "the quick trial agrees with the full fit" (lengths: List<u8>, x: i16, extra: u8) {
   all_words = split(lengths.map(it => "m".repeat(it % 5 + 1)).join(" ") + " I")
-  on_guide =
-    survey(with_screw(x / 3), [Guide { id: 1, course: level, length: 28_000 }], Limits {})[0]
+  on_guide = room_on(with_screw(plain, x / 3, 0))
   size = 300 + 10 * Int(extra)
   expect (try_out(all_words, size, on_guide) is none) == (fit(all_words, size, on_guide) is none)
 }
@@ -129,8 +128,7 @@ test "words are a space apart, and their letters are much nearer" {
 }
 
 test "words on two guides that meet end to end are at least a space apart" {
-  guides =
-    [-5000, 5000].map(x => Guide { id: x, course: :straight(Point { x, y: 0 }), length: 10_000 })
+  guides = [-5000, 5000].map(x => straight(x, x, 0, 10_000))
   limits = Limits { clearance: 0, cut_width: 50 }
   job = Job { dedication: "HHH\nHHH", back: plain, guides, limits, tallest: 6000 }
   [left, right] = proof_for(job).runs else panic("there are two lines")

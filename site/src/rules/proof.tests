@@ -2,9 +2,10 @@ import ./alphabet { characters }
 import ./back { Area }
 import ./geometry { Point }
 import ./guide { Arc }
+import ./helpers { straight, with_screw }
 import ./vector { Vector }
 
-const level = Guide { id: 1, course: :straight(Point { x: 0, y: 0 }), length: 9000 }
+const level = straight(1, 0, 0, 9000)
 const plain = Back { diameter: 30_000 }
 
 // Sets text along y = 0, with the first letter's foot at x = 0.
@@ -32,10 +33,6 @@ fn line_at(x: Int, y: Int, text: Str, ending: Str = "") -> Run {
 fn flaw(dedication: Str, runs: List<Run>, back: Back = plain) -> Flaw? {
   _ = Proof.check(dedication, back, Limits {}, runs) catch found { return found }
   none
-}
-
-fn with_screw_at(x: Int, y: Int) -> Back {
-  Back { ..plain, areas: [Area { id: 1, kind: :screw, centre: Point { x, y }, width: 2000 }] }
 }
 
 test "a sound layout passes" {
@@ -72,8 +69,8 @@ test "the minimum is for small letters too, but not for punctuation" {
 
 test "the clearance is kept from the edge of the cut to the edge of the screw" {
   // That's 75 for half the cut, 300 of clearance and 1000 for half the screw.
-  expect flaw("I", [run("I")], back: with_screw_at(1376, 700)) is none
-  expect flaw("I", [run("I")], back: with_screw_at(1375, 700)) == Flaw.too_close
+  expect flaw("I", [run("I")], back: with_screw(plain, 1376, 700)) is none
+  expect flaw("I", [run("I")], back: with_screw(plain, 1375, 700)) == Flaw.too_close
 }
 
 fn with_plate_at(x: Int, y: Int) -> Back {

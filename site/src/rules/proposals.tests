@@ -4,14 +4,13 @@ import ./back { Area, Back, Ends, Shape }
 import ./geometry { Point }
 import ./guide { Arc, Course, Guide }
 import ./helpers {
-  all_characters, any_held_job, any_job, any_job_of, any_job_with_ordinals, any_scattered_job,
-  display, gaps_between_parts, held, plain_endings, proof_for, proposals_for, raised, solid,
-  straight, summaries, traced, upper_arc, with_any_holds,
+  all_characters, any_held_job, any_job, any_job_of, any_job_with_ordinals, any_scattered_job, arc,
+  display, gaps_between_parts, held, plain_endings, proof_for, proposals_for, raised, rooms_for,
+  solid, straight, summaries, traced, with_any_holds,
 }
 import ./letter { Letter }
 import ./parts { add_area }
 import ./proof { Limits, Run }
-import ./room { survey }
 import ./templates { Template, sample }
 import ./vector { Span, Vector }
 
@@ -22,9 +21,7 @@ fn lines_of(job: Job, style: Style) -> List<(Text, Int)> {
 
 // Straight guides on a bare back, which are far enough apart to leave each other alone.
 fn ruled(dedication: Str, lengths: [Int]) -> Job {
-  guides = List.filled_by(lengths.size, i => {
-    Guide { id: i, course: :straight(Point { x: 0, y: 8000 - 8000 * i }), length: lengths[i] }
-  })
+  guides = List.filled_by(lengths.size, i => { straight(i, 0, 8000 - 8000 * i, lengths[i]) })
 
   Job { dedication, back: Back { diameter: 50_000 }, guides, tallest: 6000 }
 }
@@ -81,7 +78,7 @@ fn expect_guides(job: Job, ids: [Int]) {
 }
 
 test "an arc that's turned down the side is read after a straight line above its words" {
-  guides = [upper_arc(1, 13_000, 65, 12_000), straight(2, 0, 10_000, 14_000)]
+  guides = [arc(1, 13_000, 65, 12_000), straight(2, 0, 10_000, 14_000)]
   job = Job { dedication: "FIRST\nSECOND", back: Back { diameter: 34_000 }, guides }
   expect_guides(job, [2, 1])
 
@@ -92,13 +89,13 @@ test "an arc that's turned down the side is read after a straight line above its
 test "so is an arc whose words are pushed down the side by a marking" {
   marking = Area { id: 1, kind: :marking, centre: Point { x: 0, y: 13_000 }, width: 2000 }
   back = Back { diameter: 34_000, areas: [Area { ..marking, shape: :curved, length: 26_000 }] }
-  guides = [upper_arc(1, 13_000, 0, 40_000), straight(2, 0, 9000, 8000)]
+  guides = [arc(1, 13_000, 0, 40_000), straight(2, 0, 9000, 8000)]
   expect_guides(Job { dedication: "ONE\nTWO", back, guides }, [2, 1])
 }
 
 test "an outer arc that's turned aside is still read first, while it passes over the inner one" {
   job = Job { ..sample(), back: Back { diameter: 38_000 } }
-  turned = [upper_arc(1, 15_300, 50, 45_000), job.guides[1], job.guides[2]]
+  turned = [arc(1, 15_300, 50, 45_000), job.guides[1], job.guides[2]]
   expect_guides(Job { ..job, guides: turned, dedication: "To Eleanor, my love\nalways\nBo" }, [
     1, 2, 3,
   ])
@@ -215,8 +212,8 @@ test "every character can be cut at its smallest without a blot, however wide th
   set_time_limit(120s)
   limits = Limits { least_height: 300, cut_width: each(50, 100, 150, 310, 500) }
   back = Back { diameter: 60_000 }
-  job = Job { back, guides: [upper_arc(1, 20_000, 37, 20_000)], limits, tallest: 6000 }
-  rooms = survey(back, job.guides, limits)
+  job = Job { back, guides: [arc(1, 20_000, 37, 20_000)], limits, tallest: 6000 }
+  rooms = rooms_for(job)
   for dedication in all_characters() {
     proposals = propose(Job { ..job, dedication }, rooms)
     expect proposals.any(proposal => proposal.style == :discreet)
@@ -226,7 +223,7 @@ test "every character can be cut at its smallest without a blot, however wide th
 
 // The claims would hold if the check refused everything, so this looks at what it's given.
 fn count_sound_layouts(job: Job) -> Int {
-  rooms = survey(job.back, job.guides, job.limits)
+  rooms = rooms_for(job)
   all_words = job.all_words()
   lines = candidates(all_words, rooms, job)
   var checked = 0
@@ -308,7 +305,7 @@ test "no word is cut into the corner of a serial number" {
 }
 
 test "words go on both sides of a curved serial number, clear of its corners" {
-  var job = Job { ..over_a_plate(), guides: [upper_arc(1, 12_000, 0, 34_000)] }
+  var job = Job { ..over_a_plate(), guides: [arc(1, 12_000, 0, 34_000)] }
   edit bar = job.back.areas[0]
   bar = Area {
     ..bar,
@@ -386,7 +383,7 @@ test "a hold that can't be kept gets no proposal" {
 test "a line can be held on a guide that's read out of its usual turn" {
   marking = Area { id: 1, kind: :marking, centre: Point { x: 0, y: 13_000 }, width: 2000 }
   back = Back { diameter: 34_000, areas: [Area { ..marking, shape: :curved, length: 26_000 }] }
-  guides = [upper_arc(1, 13_000, 0, 40_000), straight(2, 0, 9000, 8000)]
+  guides = [arc(1, 13_000, 0, 40_000), straight(2, 0, 9000, 8000)]
   job = held(Job { dedication: "ONE\nTWO", back, guides }, 2, 0, 1, size: 1100)
   expect_guides(job, [2, 1])
   expect_guides(held(job, 1, 1, 2, size: 1200), [2, 1])
@@ -413,7 +410,7 @@ test "holding lines where they are, one after another, never changes the layout"
 
 // Holds the chosen layout's lines one after another, in any order, and returns how many it has.
 fn count_lines_held_in_place(edit rng: Rng, take job: Job) -> Int {
-  rooms = survey(job.back, job.guides, job.limits)
+  rooms = rooms_for(job)
   before = choose(propose(job, rooms), job.style)?.proof else return 0
   var guides = before.runs.chunks_by(run => run.guide.id).map(line => line[0].guide.id)
   rng.shuffle(edit guides)
@@ -457,7 +454,7 @@ test "a style that a hold would bring back doesn't take the place of the one tha
   guides = [
     straight(0, -2913, 7822, 9320),
     straight(1, -1596, 4438, 11_047),
-    upper_arc(2, 13_898, 48, 12_364),
+    arc(2, 13_898, 48, 12_364),
   ]
 
   back = Back { diameter: 38_000 }
@@ -482,7 +479,7 @@ test "the strokes of a held line are as tall as the height that it was given" {
 }
 
 test "a hold can't turn round level lines on two arcs, which are read from the outside in" {
-  guides = [upper_arc(1, 15_300, each(315, 320), 12_000), upper_arc(2, 11_100, 0, 12_000)]
+  guides = [arc(1, 15_300, each(315, 320), 12_000), arc(2, 11_100, 0, 12_000)]
   job = Job { dedication: "A B", back: Back { diameter: 38_000 }, guides }
   expect_guides(held(held(job, 1, 0, 1), 2, 1, 2), [1, 2])
   expect summaries(held(job, 2, 0, 1)) == [] and summaries(held(job, 1, 1, 2)) == []
@@ -508,7 +505,7 @@ test "the room that raising saves lets a line be taller" {
 }
 
 test "letters can be raised at the steep end of an arc, where that moves them sideways" {
-  guides = [upper_arc(1, 12_000, each(65, 115, 245, 295), 12_000)]
+  guides = [arc(1, 12_000, each(65, 115, 245, 295), 12_000)]
   job = Job { dedication: "1st,", back: Back { diameter: 34_000 }, guides }
   [run] = proof_for(raised(job)).runs else panic("it's one word")
   expect run.letters.map(letter => letter.is_raised) == [false, true, true, false]

@@ -3,12 +3,11 @@ import ./approval { code_of }
 import ./blame { blame_holds }
 import ./guide { Arc }
 import ./helpers {
-  any_scattered_job, display, held, plain_orders, proof_for, proposals_for, side_by_side, solid,
-  straight, summaries, upper_arc,
+  any_scattered_job, arc, display, held, plain_orders, proof_for, proposals_for, rooms_for,
+  side_by_side, solid, straight, summaries,
 }
 import ./job { Job }
 import ./line { fit }
-import ./room { survey }
 import ./templates { Template, sample }
 import ./trouble { explain }
 
@@ -49,7 +48,7 @@ test "two held words on one baseline are read from the left, whatever their heig
 
   turned = held(held(side_by_side("50 Dad"), 1, 1, 2, size: 2000), 2, 0, 1, size: 4200)
   expect summaries(turned) == []
-  expect blame_holds(turned, survey(turned.back, turned.guides, turned.limits))?.reason
+  expect blame_holds(turned, rooms_for(turned))?.reason
     == "“50” on Guide 1 and “Dad” on Guide 2 would be read out of order. Move the first clear above the second."
 }
 
@@ -81,7 +80,7 @@ test "where a ring has no order, the page doesn't only say to move the first lin
     Arc { radius: 15_300, bearing: 0 },
     Arc { radius: 11_100, bearing: 300 },
   )
-  rooms = survey(job.back, job.guides, job.limits)
+  rooms = rooms_for(job)
   expect summaries(job) == [] and explain(job, rooms).contains("read as a ring")
   expect (blame_holds(held(held(job, 1, 0, 1), 2, 1, 2), rooms)?.reason else "").contains(
     "read as a ring"
@@ -90,13 +89,12 @@ test "where a ring has no order, the page doesn't only say to move the first lin
 
 test "a straight guide is read before a level arc on its right" {
   var job = solid("Love,\nMum\nMy darling\n2027")
-  (job.guides[0], job.guides[1]) =
-    (upper_arc(1, 13_000, 60, 21_000), straight(2, -4000, 4500, 9000))
+  (job.guides[0], job.guides[1]) = (arc(1, 13_000, 60, 21_000), straight(2, -4000, 4500, 9000))
   expect proof_for(job).runs.map(run => run.guide.id) == [2, 1, 3, 4]
 }
 
 test "words at the same angle are read from the outer arc in, though it's wholly on the right" {
-  guides = [upper_arc(1, 13_000, 70, 7000), upper_arc(2, 8000, 70, 7000)]
+  guides = [arc(1, 13_000, 70, 7000), arc(2, 8000, 70, 7000)]
   job = Job { ..Template.bare.job(), dedication: "Tom\nAnn", guides, tallest: 1500 }
   expect summaries(job)[0] == "Even: 1 Tom 1500 / 2 Ann 1500"
   expect summaries(held(job, 2, 0, 1)) == []
@@ -112,7 +110,7 @@ test "any two lines that lie side by side pass the check in just the order that 
   var rng = random.new(17), seen = Map<(Bool, Bool), Int>()
   for _ in 0..1500 {
     job = any_scattered_job(edit rng)
-    lines = survey(job.back, job.guides, job.limits).filter_map(room => {
+    lines = rooms_for(job).filter_map(room => {
       word = job.all_words()[rng.below(2)..][..1].list()
       some((try fit(word, 1500 + 50 * rng.below(50), room)).runs(word, room))
     })

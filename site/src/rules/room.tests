@@ -1,19 +1,11 @@
 import random
 import ./back { Area }
-import ./geometry { Point }
 import ./guide { Arc }
-import ./helpers { any_job, distance_from }
+import ./helpers { any_job, arc, distance_from, rooms_for, straight, with_screw }
 import ./job { Job }
 
 const plain = Back { diameter: 32_000 }
-
-fn straight(id: Int, y: Int) -> Guide {
-  Guide { id, course: :straight(Point { x: 0, y }), length: 40_000 }
-}
-
-fn with_screw(x: Int, y: Int) -> Back {
-  Back { ..plain, areas: [Area { id: 1, kind: :screw, centre: Point { x, y }, width: 2000 }] }
-}
+const across = straight(1, 0, 0, 40_000)
 
 // The first guide's stretches, in tenths of a millimetre.
 fn free(back: Back, guides: [Guide], reach: F64) -> List<(Int, Int)> {
@@ -23,36 +15,36 @@ fn free(back: Back, guides: [Guide], reach: F64) -> List<(Int, Int)> {
 
 // In these tests, the margin and the slack come to 0.445 mm.
 test "a straight guide is free up to the rim, which tall letters meet sooner" {
-  expect free(plain, [straight(1, 0)], 1000.0) == [(-145, 145)]
-  expect free(plain, [straight(1, 10_000)], 1000.0) == [(-95, 95)]
-  expect free(plain, [straight(1, -10_000)], 2000.0) == [(-82, 82)]
-  expect free(plain, [straight(1, 14_000)], 1000.0) == []
+  expect free(plain, [across], 1000.0) == [(-145, 145)]
+  expect free(plain, [straight(1, 0, 10_000, 40_000)], 1000.0) == [(-95, 95)]
+  expect free(plain, [straight(1, 0, -10_000, 40_000)], 2000.0) == [(-82, 82)]
+  expect free(plain, [straight(1, 0, 14_000, 40_000)], 1000.0) == []
 }
 
 test "there's room for the tallest line that can be asked for" {
   // With an accent and a tail, a line of 6 mm capitals reaches 4.9 mm on each side.
-  expect free(Back { diameter: 60_000 }, [straight(1, 0)], 4900.0) == [(-200, 200)]
+  expect free(Back { diameter: 60_000 }, [across], 4900.0) == [(-200, 200)]
 }
 
 test "a screw cuts a guide in two" {
-  expect free(with_screw(3000, 0), [straight(1, 0)], 1000.0) == [(-145, 15), (45, 145)]
+  expect free(with_screw(plain, 3000, 0), [across], 1000.0) == [(-145, 15), (45, 145)]
 }
 
 test "small letters can pass a screw that stops tall ones" {
-  expect free(with_screw(0, -2500), [straight(1, 0)], 1000.0) == [(-145, 145)]
-  expect free(with_screw(0, -2500), [straight(1, 0)], 1500.0) == [(-144, -11), (11, 144)]
+  expect free(with_screw(plain, 0, -2500), [across], 1000.0) == [(-145, 145)]
+  expect free(with_screw(plain, 0, -2500), [across], 1500.0) == [(-144, -11), (11, 144)]
 }
 
 test "a screw at 6 o'clock cuts a lower arc" {
-  lower = Guide { id: 1, course: :arc(Arc { radius: 12_000, bearing: 180 }), length: 20_000 }
-  expect free(with_screw(0, -12_000), [lower], 1000.0) == [(-100, -15), (15, 100)]
+  lower = arc(1, 12_000, 180, 20_000)
+  expect free(with_screw(plain, 0, -12_000), [lower], 1000.0) == [(-100, -15), (15, 100)]
 }
 
 test "neighbouring guides share the space between them" {
   // Of the 3 mm between them, 0.55 is left empty.
-  expect free(plain, [straight(1, 3000), straight(2, 0)], 1220.0).size == 1
-  expect free(plain, [straight(1, 3000), straight(2, 0)], 1230.0) == []
-  expect free(plain, [straight(1, 0), straight(2, 0)], 100.0) == []
+  expect free(plain, [straight(1, 0, 3000, 40_000), straight(2, 0, 0, 40_000)], 1220.0).size == 1
+  expect free(plain, [straight(1, 0, 3000, 40_000), straight(2, 0, 0, 40_000)], 1230.0) == []
+  expect free(plain, [across, straight(2, 0, 0, 40_000)], 100.0) == []
 }
 
 // Points along a guide, at most 0.05 mm apart.
@@ -86,7 +78,7 @@ test "a stretch is free only where there's room, and wherever there's 0.25 mm to
   var rng = random.new(7), free_count = 0, blocked_count = 0
   for _ in 0..200 {
     job = any_job(edit rng)
-    for room in survey(job.back, job.guides, job.limits) {
+    for room in rooms_for(job) {
       (track, extent) = (room.track, room.track.extent)
       neighbours = job.guides.filter(other => other != room.guide).flat_map(points_along)
       for _ in 0..10 {

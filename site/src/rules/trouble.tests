@@ -1,16 +1,13 @@
 import ./back { Back }
-import ./geometry { Point }
-import ./guide { Guide }
-import ./helpers { raised }
+import ./helpers { raised, rooms_for, straight }
 import ./proof { Limits }
-import ./room { survey }
 import ./templates { Template }
 
 // The bare back has one straight guide, 24 mm long.
 fn bare(dedication: Str) -> Job { Job { ..Template.bare.job(), dedication } }
 
 fn reason(job: Job) -> Text {
-  rooms = survey(job.back, job.guides, job.limits)
+  rooms = rooms_for(job)
   expect propose(job, rooms).is_empty()
   explain(job, rooms)
 }
@@ -40,7 +37,7 @@ test "the cut needs taller capitals than are allowed" {
 
 test "the line that has no room at the cut's height is named, with the height that it needs" {
   // The É needs 2.45 mm and has room for it. At 1.5 mm, an H is 1.41 wide.
-  lower = Guide { id: 2, course: :straight(Point { x: 0, y: -6000 }), length: 7000 }
+  lower = straight(2, 0, -6000, 7000)
   job = Job { ..widely_cut("É\nHHHHH"), guides: bare("").guides + [lower], tallest: 3000 }
   expect reason(job)
     .starts_with("To keep “HHHHH” from blotting, this cut needs capitals of 1.50 mm")
@@ -71,9 +68,7 @@ test "capitals are suggested only if they'd fit" {
 
 test "lines that have no order to be read in aren't blamed on a lack of room" {
   // Each of these is level with the one to its right, but the last is wholly above the first.
-  guides = List.filled_by(3, i => {
-    Guide { id: i, course: :straight(Point { x: 8000 * (i - 1), y: 700 * i }), length: 4000 }
-  })
+  guides = List.filled_by(3, i => straight(i, 8000 * (i - 1), 700 * i, 4000))
 
   expect reason(Job {
     dedication: "A\nB\nC",

@@ -1,15 +1,12 @@
 import test_tabs { BrowserTab, css, open_tab }
-import ../helpers { approve_as, enter }
+import ../helpers { approve_as, enter, open_job }
 
 with test_tabs
 
 // The solid back, with "HI" in 2 mm capitals on each of its four guides. An H is then 1.88 mm wide
 // with its stems 0.26 inside that, and an I is 0.52 wide.
-fn open_job() -> BrowserTab {
-  tab = open_tab("/")
-  tab.click("New job")
-  tab.click("Solid back")
-  tab.type("Dedication", "HI\nHI\nHI\nHI")
+fn open_hi() -> BrowserTab {
+  tab = open_job("HI\nHI\nHI\nHI")
   enter(tab, "Tallest capitals", "2")
   tab
 }
@@ -21,7 +18,7 @@ fn row(tab: BrowserTab, table: Str, number: Int) -> Text {
 }
 
 test "a straight run is measured" {
-  tab = open_job()
+  tab = open_hi()
   tab.click("Engraver’s sheet")
 
   // Its baseline is 1 mm under its guide, and 3.7 mm above the serial number, less half a cut.
@@ -32,7 +29,7 @@ test "a straight run is measured" {
 }
 
 test "an upper arc's baseline is inside its guide, and a lower arc's is outside" {
-  tab = open_job()
+  tab = open_hi()
   tab.click("Engraver’s sheet")
 
   // The guides' radius is 13 mm. At 12 mm, 0.94 mm is 4.5°, and the rim is at 16 mm.
@@ -45,7 +42,7 @@ test "an upper arc's baseline is inside its guide, and a lower arc's is outside"
 }
 
 test "the back, its areas and the limits are listed" {
-  tab = open_job()
+  tab = open_hi()
   tab.type("Dedication", "Ann")
   tab.click("Engraver’s sheet")
   expect tab.texts(css(".sheet dd"))
@@ -57,7 +54,7 @@ test "the back, its areas and the limits are listed" {
 }
 
 test "the sheet says not to cut, and offers no files, until the proof is approved" {
-  tab = open_job()
+  tab = open_hi()
   tab.click("Engraver’s sheet")
   expect tab.has_text(css(".standing"), "Do not cut")
   expect tab.is_disabled("Cutting path (SVG)") and tab.is_disabled("Letters (CSV)")
@@ -72,7 +69,7 @@ test "the sheet says not to cut, and offers no files, until the proof is approve
 }
 
 test "the files have the approved strokes at full size" {
-  tab = open_job()
+  tab = open_hi()
   approve_as(tab, "Tom")
   tab.click("Engraver’s sheet")
   tab.click("Cutting path (SVG)")
@@ -86,7 +83,7 @@ test "the files have the approved strokes at full size" {
 }
 
 test "every picture and the cutting file draw the cut at its own width" {
-  tab = open_job()
+  tab = open_hi()
   enter(tab, "Width of cut", "0.12")
   for picture in ["#stage .guide[data-number='1']", ".proposal[aria-label=Even]"] {
     expect stroke_width(tab, picture) == "120"
@@ -105,7 +102,7 @@ fn stroke_width(tab: BrowserTab, picture: Str) -> Text? {
 }
 
 test "each setting reaches the sheet" {
-  tab = open_job()
+  tab = open_hi()
   settings = [
     ("Diameter", "36"), ("Rim", "0.8"), ("Minimum height", "0.9"), ("Clearance", "0.4"),
     ("Width of cut", "0.2"),
@@ -118,7 +115,7 @@ test "each setting reaches the sheet" {
 }
 
 test "each measurement of an area or a guide reaches the sheet" {
-  tab = open_job()
+  tab = open_hi()
   tab.click("Serial number")
   for (field, entry) in [
     ("Right of centre", "1"), ("Above centre", "-8"), ("Width", "1.5"), ("Length", "7"),
@@ -148,9 +145,7 @@ test "each measurement of an area or a guide reaches the sheet" {
 
 // A bare back of 36 mm, with a serial number that's 8 by 4 mm at its centre.
 fn open_plate(ends: Str) -> BrowserTab {
-  tab = open_tab("/")
-  tab.click("New job")
-  tab.click("Bare back")
+  tab = open_job("", back: "Bare back")
   enter(tab, "Diameter", "36")
   tab.click("Guide 1")
   for (field, entry) in [("Above centre", "3"), ("Length", "32")] { enter(tab, field, entry) }
@@ -200,7 +195,7 @@ test "every picture draws a square bar as its rectangle" {
 }
 
 test "the drawing has each baseline under its letters" {
-  tab = open_job()
+  tab = open_hi()
   tab.type("Dedication", "HI")
   for _ in 0..2 {
     tab.click("Guide 1")
@@ -214,14 +209,14 @@ test "the drawing has each baseline under its letters" {
 }
 
 test "no figure of a run is cut off on a tablet" {
-  tab = open_job()
+  tab = open_hi()
   tab.resize(1024, 768)
   tab.click("Engraver’s sheet")
   expect tab.bounding_boxes(css("#runs th")).all(box => box.x + box.width <= 1024.0)
 }
 
 test "the sheet says which letters are raised, by their places in the list" {
-  tab = open_job()
+  tab = open_hi()
   tab.type("Dedication", "50th\nthe 3rd")
   enter(tab, "Tallest capitals", "2.4")
   tab.click("Engraver’s sheet")
@@ -235,7 +230,7 @@ test "the sheet says which letters are raised, by their places in the list" {
 }
 
 test "Nearest counts the rim and the marked areas, though another line is closer" {
-  tab = helpers.open_job("Congratulations\nSophie\nWith love", back: "Small back")
+  tab = open_job("Congratulations\nSophie\nWith love", back: "Small back")
   tab.click("Engraver’s sheet")
   expect row(tab, "runs", 2).starts_with("B | Sophie |")
   expect row(tab, "runs", 2).ends_with("| Serial number, 6.78")

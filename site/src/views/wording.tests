@@ -2,12 +2,11 @@ import json
 import random { Rng }
 import test_tabs { BrowserTab, css, open_tab }
 import ../helpers {
-  approve_as, code, engraved, enter, hold, job_without_raising, open_earlier_job, open_job,
+  approve_as, code, engraved, enter, heights, hold, job_without_raising, open_earlier_job, open_job,
 }
 import ../rules/breaks { candidates, lay_out, least_size }
 import ../rules/helpers as jobs
 import ../rules/job { Job, Style }
-import ../rules/room { survey }
 
 with test_tabs
 
@@ -100,7 +99,7 @@ test "the room that's saved counts towards what fits" {
   expect tab.count(css(".proposal")) == 0
   expect tab.has_text(css(".trouble"), "The most that fits is 2.15 mm.")
   tab.click(box)
-  expect tab.texts(css(".proposal .heights")) == ["2.25 mm"]
+  expect heights(tab) == ["2.25 mm"]
   enter(tab, "Height of capitals", "2.40")
   expect tab.has_text(css(".trouble"), "The most that fits is 2.25 mm.")
 }
@@ -195,7 +194,7 @@ test "the box is named, and taller capitals aren't advised, when they'd have to 
 
 // This asks the search, so a style counts even if it's the same as another.
 fn fits(style: Style, job: Job) -> Bool {
-  (all_words, rooms) = (job.all_words(), survey(job.back, job.guides, job.limits))
+  (all_words, rooms) = (job.all_words(), jobs.rooms_for(job))
   lay_out(style, all_words, rooms, candidates(all_words, rooms, job), job) is not none
 }
 
