@@ -1,7 +1,8 @@
 import random
 import ./gestures { nudge }
-import ./helpers { any_job_with_ordinals, proof_for, proposals_for, with_any_holds }
+import ./helpers { proof_for, proposals_for }
 import ./job { Job }
+import ./random_jobs { any_job_with_ordinals, with_any_holds }
 import ./templates { sample }
 import ./vector { Vector }
 

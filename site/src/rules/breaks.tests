@@ -3,12 +3,10 @@
 import random
 import ./alphabet { characters, glyph_or_placeholder, is_small_letter }
 import ./blame { blame_holds }
-import ./helpers {
-  any_held_job, any_job_of, gaps_between_parts, odd_characters, plain_glyphs, plain_orders,
-  plain_scales, rooms_for,
-}
+import ./helpers { gaps_between_parts, plain_glyphs, plain_orders, plain_scales, rooms_for }
 import ./outlines { outlines }
 import ./proposals { propose }
+import ./random_jobs { any_held_job, any_job_of, odd_characters }
 import ./room { survey }
 import ./trouble { explain }
 import ./units { mm }

@@ -2,9 +2,10 @@
 import random
 import ./alphabet { characters, glyph_or_placeholder, is_letter_or_digit }
 import ./back { Back }
-import ./helpers { any_job_of, distance_from, plain_scales, proof_for, proposals_for, straight }
+import ./helpers { distance_from, plain_scales, proof_for, proposals_for, straight }
 import ./job { Job }
 import ./proof { Limits }
+import ./random_jobs { any_job_of }
 import ./track { Track }
 import ./vector { Vector }
 

@@ -1,6 +1,7 @@
 import random { Rng }
 import ./back { Ends }
 import ./geometry { Point }
+import ./random_jobs { any_guide_to_stretch }
 import ./templates { Template }
 
 fn at(x: F64, y: F64) -> Vector { Vector { x, y } }
@@ -49,17 +50,6 @@ test "a handle that's held still changes nothing" {
   expect job == before
 }
 
-// Most of these are arcs, and most of those are cut off at one end or both.
-fn any_guide(edit rng: Rng) -> Guide {
-  course: Course = if rng.below(5) == 0 {
-    :straight(Point { x: rng.below(20_000) - 10_000, y: rng.below(20_000) - 10_000 })
-  } else {
-    :arc(Arc { radius: 3000 + rng.below(27_001), bearing: rng.below(360) })
-  }
-
-  Guide { id: 1, course, length: 3000 + 10 * rng.below(9201) }
-}
-
 // Takes hold up to 0.7 mm from one of a guide's dots, and moves this far along the guide.
 fn after_pull(edit rng: Rng, guide: Guide, dot: F64, travel: F64) -> Guide {
   track = Track.of(guide)
@@ -74,7 +64,7 @@ fn after_pull(edit rng: Rng, guide: Guide, dot: F64, travel: F64) -> Guide {
 test "neither end of any guide moves further than the pointer that drags its dot" {
   var rng = random.new(9)
   for _ in 0..20_000 {
-    guide = any_guide(edit rng)
+    guide = any_guide_to_stretch(edit rng)
     before = Track.of(guide).extent
     travel = (rng.float() - 0.5) * [0.0, 1000.0, 6000.0, 60_000.0][rng.below(4)]
     moved = after_pull(edit rng, guide, [before.from, before.to][rng.below(2)], travel)
@@ -88,7 +78,7 @@ test "neither end of any guide moves further than the pointer that drags its dot
 test "a dot that's dragged inward follows the pointer, whether or not its arc is cut off" {
   var rng = random.new(10), checked = 0
   for _ in 0..20_000 {
-    guide = any_guide(edit rng)
+    guide = any_guide_to_stretch(edit rng)
     track = Track.of(guide)
     (dot, way) = [(track.extent.from, 1.0), (track.extent.to, -1.0)][rng.below(2)]
 

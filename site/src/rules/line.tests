@@ -2,11 +2,10 @@ import random
 import ./back { Area, Back }
 import ./geometry { Point }
 import ./guide { Arc, Course, Guide }
-import ./helpers {
-  any_job_of, plain_glyphs, plain_scales, proof_for, proposals_for, straight, with_screw,
-}
+import ./helpers { plain_glyphs, plain_scales, proof_for, proposals_for, straight, with_screw }
 import ./job { Job }
 import ./proof { Limits }
+import ./random_jobs { any_job_of }
 import ./room { survey }
 import ./templates { Template }
 import ./units { in_mm }

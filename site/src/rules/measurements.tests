@@ -1,8 +1,7 @@
 // Checks the engraver's figures against the strokes, and the areas as they're marked.
 import random
-import ./helpers {
-  any_job_of, distance_from, held, proof_for, proposals_for, raised, solid, traced,
-}
+import ./helpers { distance_from, held, proof_for, proposals_for, raised, solid, traced }
+import ./random_jobs { any_job_of }
 
 // The number at the end of a cell, such as "R 12.00" or "355.5°".
 fn figure(cell: Str) -> F64 {

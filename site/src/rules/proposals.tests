@@ -4,13 +4,16 @@ import ./back { Area, Back, Ends, Shape }
 import ./geometry { Point }
 import ./guide { Arc, Course, Guide }
 import ./helpers {
-  all_characters, any_held_job, any_job, any_job_of, any_job_with_ordinals, any_scattered_job, arc,
-  display, gaps_between_parts, held, plain_endings, proof_for, proposals_for, raised, rooms_for,
-  solid, straight, summaries, traced, with_any_holds,
+  all_characters, arc, display, gaps_between_parts, held, plain_endings, proof_for, proposals_for,
+  raised, rooms_for, solid, straight, summaries, traced,
 }
 import ./letter { Letter }
 import ./parts { add_area }
 import ./proof { Limits, Run }
+import ./random_jobs {
+  any_held_job, any_job, any_job_of, any_job_with_ordinals, any_scattered_job, any_tall_job,
+  with_any_holds,
+}
 import ./templates { Template, sample }
 import ./vector { Span, Vector }
 
@@ -123,45 +126,6 @@ test "any text at all is either proposed whole, or not at all" (dedication: Text
   }
 }
 
-const vocabulary: List<Text> = [
-  "I", "Åsa", "jpg,", "WWW", "&", "Ève\n", "1985", "…", "forever ", "ÇĄ", "愛", "(Q)", "—", "my",
-]
-
-fn random_point(edit rng: Rng) -> Point {
-  Point { x: rng.below(30_000) - 15_000, y: rng.below(30_000) - 15_000 }
-}
-
-fn random_area(edit rng: Rng, id: Int) -> Area {
-  (width, length) = (500 + rng.below(4000), 500 + rng.below(15_000))
-  (shape, tilt) = (Shape.all[rng.below(3)], rng.below(181) - 90)
-  (centre, ends) = (random_point(edit rng), Ends.all[id % 2])
-  Area { id, kind: :marking, centre, width, shape, length, tilt, ends }
-}
-
-fn random_guide(edit rng: Rng, id: Int) -> Guide {
-  arc = Arc { radius: 3000 + rng.below(15_000), bearing: rng.below(360) }
-  course: Course = if rng.below(3) == 0 { :straight(random_point(edit rng)) } else { :arc(arc) }
-  Guide { id, course, length: 10_000 + rng.below(50_000) }
-}
-
-// Letters may be very tall here, so they grow until something stops them.
-fn random_job(edit rng: Rng) -> Job {
-  limits = Limits {
-    least_height: 300 + rng.below(900),
-    clearance: rng.below(600),
-    cut_width: 50 + rng.below(200),
-  }
-
-  var job = Job { back: Back { diameter: 40_000 }, limits, tallest: 6000 }
-  for _ in 0..=rng.below(7) {
-    job.dedication.add("{vocabulary[rng.below(vocabulary.size)]} ")
-  }
-
-  for id in 0..rng.below(8) { job.back.areas.push(random_area(edit rng, id)) }
-  for id in 0..=rng.below(4) { job.guides.push(random_guide(edit rng, id)) }
-  job
-}
-
 fn distance(a: Letter, b: Letter) -> F64 {
   var least = F64.infinity()
   others = b.cuts().map(Span.of)
@@ -242,7 +206,7 @@ fn count_sound_layouts(job: Job) -> Int {
 test "the search only finds layouts that pass the check" {
   set_time_limit(120s)
   var rng = random.new(1), checked = 0
-  for _ in 0..600 { checked += count_sound_layouts(random_job(edit rng)) }
+  for _ in 0..600 { checked += count_sound_layouts(any_tall_job(edit rng)) }
   expect checked > 900
 }
 

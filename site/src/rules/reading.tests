@@ -3,11 +3,12 @@ import ./approval { code_of }
 import ./blame { blame_holds }
 import ./guide { Arc }
 import ./helpers {
-  any_scattered_job, arc, display, held, plain_orders, proof_for, proposals_for, rooms_for,
-  side_by_side, solid, straight, summaries,
+  arc, display, held, plain_orders, proof_for, proposals_for, rooms_for, side_by_side, solid,
+  straight, summaries,
 }
 import ./job { Job }
 import ./line { fit }
+import ./random_jobs { any_scattered_job }
 import ./templates { Template, sample }
 import ./trouble { explain }
 

@@ -1,8 +1,9 @@
 import random
 import ./back { Area }
 import ./guide { Arc }
-import ./helpers { any_job, arc, distance_from, rooms_for, straight, with_screw }
+import ./helpers { arc, distance_from, rooms_for, straight, with_screw }
 import ./job { Job }
+import ./random_jobs { any_job }
 
 const plain = Back { diameter: 32_000 }
 const across = straight(1, 0, 0, 40_000)

@@ -7,6 +7,7 @@ import ../helpers {
 import ../rules/breaks { candidates, lay_out, least_size }
 import ../rules/helpers as jobs
 import ../rules/job { Job, Style }
+import ../rules/random_jobs { any_birthday, any_held_job, any_job_of, with_any_holds }
 
 with test_tabs
 
@@ -198,26 +199,16 @@ fn fits(style: Style, job: Job) -> Bool {
   lay_out(style, all_words, rooms, candidates(all_words, rooms, job), job) is not none
 }
 
-// The box costs one of these a style far more often than it does a job with any back.
-fn any_birthday(edit rng: Rng) -> Job {
-  var job = jobs.raised(jobs.solid("Happy 21st Birthday\nwith all our love\nMum and Dad"))
-  if rng.below(4) == 0 { return job }
-  job.dedication = ["Dad 21st", "Happy 50th, Dad", "1st June"][rng.below(3)]
-  job.limits.least_height = [1000, 1400, 2000, 3000][rng.below(4)]
-  job.tallest = 2000 + 200 * rng.below(21)
-  job
-}
-
 test "on any job, held or not, just the styles that the box costs are named, with sound advice" {
   set_time_limit(360s)
   tab = open_tab("/")
   var rng = random.new(20), some_lost = 0, all_lost = 0, too_tall = 0
   for i in 0..150 {
     job = match i % 5 {
-      0 => jobs.any_job_of(edit rng, true)
-      1 => jobs.any_held_job(edit rng, is_raised: true)
+      0 => any_job_of(edit rng, true)
+      1 => any_held_job(edit rng, is_raised: true)
       2 => any_birthday(edit rng)
-      else => jobs.with_any_holds(edit rng, any_birthday(edit rng))
+      else => with_any_holds(edit rng, any_birthday(edit rng))
     }
 
     tab.store(:local, "job", json.encode(job))
