@@ -199,7 +199,7 @@ test "Ctrl+Y redoes in the dedication" {
   expect tab.value("Dedication") == "For Ann"
 }
 
-test "both keys redo one step on every screen, except in the customer's name" {
+test "Ctrl+Shift+Z and Ctrl+Y redo one step on every screen, except in the customer's name" {
   set_time_limit(120s)
   key = each("ctrl+shift+z", "ctrl+y")
   tab = open_tab("/")

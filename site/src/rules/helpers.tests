@@ -1,5 +1,4 @@
 // Jobs and plain measurements that the tests of several rules share.
-import random { Rng }
 import ./alphabet { Glyph, Stroke, glyph_for, glyph_or_placeholder, is_letter_or_digit }
 import ./back { Area, Back, Ends, Shape }
 import ./geometry { Point }
@@ -13,7 +12,6 @@ import ./proposals { Proposal, choose, propose }
 import ./room { Room, survey }
 import ./templates { Template }
 import ./vector { Span, Vector }
-import ./words
 
 pub fn rooms_for(job: Job) -> List<Room> { survey(job.back, job.guides, job.limits) }
 pub fn proposals_for(job: Job) -> List<Proposal> { propose(job, rooms_for(job)) }

@@ -53,7 +53,7 @@ test "rounding never shortens a letter" (extra: u8, degrees: i8, x: i16) {
   }
 }
 
-test "nor a raised one" (extra: u8, degrees: i8, x: i16) {
+test "rounding never shortens a raised letter" (extra: u8, degrees: i8, x: i16) {
   (size, foot) = (300 + 20 * Int(extra), Vector { x: F64(x) / 3.0, y: 0.5 })
   for character in ["s", "t", "n", "d", "r", "h"] {
     letter = Letter(character, size, foot, Vector.toward(F64(degrees)), is_raised: true)

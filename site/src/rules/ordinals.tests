@@ -22,7 +22,7 @@ test "the four endings are known after any digit, whatever the grammar" {
   expect marked("A4th’s 9st\u{a0}x 0rd♥") == "A4[th]’s 9[st]\u{a0}x 0[rd]♥"
 }
 
-test "nothing else is an ending" {
+test "text that only looks like an ordinal has no ending" {
   text = each(
     "14TH 14 th",
     "4ths 1st2",

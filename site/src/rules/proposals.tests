@@ -89,7 +89,7 @@ test "an arc that's turned down the side is read after a straight line above its
   expect_guides(Job { ..job, dedication: "FIRST AND BEST 12\nSECOND" }, [2, 1])
 }
 
-test "so is an arc whose words are pushed down the side by a marking" {
+test "an arc whose words a marking pushes down the side is read after a straight line above them" {
   marking = Area { id: 1, kind: :marking, centre: Point { x: 0, y: 13_000 }, width: 2000 }
   back = Back { diameter: 34_000, areas: [Area { ..marking, shape: :curved, length: 26_000 }] }
   guides = [arc(1, 13_000, 0, 40_000), straight(2, 0, 9000, 8000)]
@@ -203,28 +203,28 @@ fn count_sound_layouts(job: Job) -> Int {
   checked
 }
 
-test "the search only finds layouts that pass the check" {
+test "the search's layouts pass the check, with letters as tall as there's room for" {
   set_time_limit(120s)
   var rng = random.new(1), checked = 0
   for _ in 0..600 { checked += count_sound_layouts(any_tall_job(edit rng)) }
   expect checked > 900
 }
 
-test "that's so with any back and any limits" {
+test "the search's layouts pass the check, with any back and any limits" {
   set_time_limit(120s)
   var rng = random.new(3), checked = 0
   for _ in 0..600 { checked += count_sound_layouts(any_job(edit rng)) }
   expect checked > 700
 }
 
-test "and with any holds" {
+test "the search's layouts pass the check, with any holds" {
   set_time_limit(120s)
   var rng = random.new(8), checked = 0
   for _ in 0..400 { checked += count_sound_layouts(any_held_job(edit rng)) }
   expect checked > 350
 }
 
-test "and with raised ordinals" {
+test "the search's layouts pass the check, with raised ordinals" {
   set_time_limit(120s)
   var rng = random.new(14), checked = 0
   for _ in 0..300 {
@@ -387,7 +387,7 @@ fn count_lines_held_in_place(edit rng: Rng, take job: Job) -> Int {
   guides.size
 }
 
-test "that's so whatever is held already, and whichever style is wanted, on scattered guides too" {
+test "holding in place keeps the layout on scattered guides, whatever is held or chosen already" {
   set_time_limit(240s)
   var rng = random.new(18), checked = 0
   for i in 0..1500 {
@@ -400,7 +400,7 @@ test "that's so whatever is held already, and whichever style is wanted, on scat
   expect checked > 1500
 }
 
-test "and with the display back's upper arcs turned any way, and a date held below them" {
+test "holding in place keeps the layout with the upper arcs turned any way, over a held date" {
   set_time_limit(240s)
   var rng = random.new(19), checked = 0
   for _ in 0..300 {

@@ -18,7 +18,7 @@ test "of two nearly level straight guides, the left is read first" {
     .has("Bold: 1 25 3650 / 2 years 2900")
 }
 
-test "the right one is read first if it's wholly higher" {
+test "of two straight guides side by side, the right is read first if its words are wholly higher" {
   expect summaries(side_by_side("Dear\nMary", rise: 4000))[0] == "Even: 2 Dear 2350 / 1 Mary 2350"
 }
 

@@ -57,7 +57,7 @@ test "a hold is released if a change crosses its end, empties it or breaks its l
   expect_edit("[A B]", each("A\nB", "A X\nB", "X\nY"), released: ["A B"])
 }
 
-test "the rule can't tell which of two like words went, or that a paste left the middle alone" {
+test "an edit doesn't tell which of two like words went, or that a paste left the middle alone" {
   expect_edit("EVER AND [EVER]", "EVER", released: ["EVER"])
   expect_edit("A [B] C", "X B Y", released: ["B"])
 }

@@ -12,14 +12,14 @@ fn reason(job: Job) -> Text {
   explain(job, rooms)
 }
 
-test "something is missing" {
+test "missing words or guides are asked for" {
   expect reason(bare(" \n")).starts_with("Type the customer’s dedication")
   expect reason(Job { ..bare("Ann"), guides: [] }).starts_with("Add an arc")
   expect reason(bare("Ann\n\nBo\n"))
     .starts_with("The dedication has 2 lines, and the back has 1 guide.")
 }
 
-test "the two limits on height disagree" {
+test "the capitals that the minimum needs are given, if they're taller than is allowed" {
   expect reason(Job { ..bare("Ann"), tallest: 1400 })
     .contains("1.00 mm, capitals have to be 1.45 mm")
 }
@@ -28,7 +28,7 @@ fn widely_cut(dedication: Str) -> Job {
   Job { ..bare(dedication), limits: Limits { cut_width: 300 } }
 }
 
-test "the cut needs taller capitals than are allowed" {
+test "the capitals that the cut needs are given, if they're taller than is allowed" {
   expect reason(widely_cut("ÉTÉ")).contains("this cut needs capitals of 2.45 mm")
 
   // The minimum needs more than is allowed too, but 1.45 mm still wouldn't do.
@@ -94,7 +94,7 @@ test "the heights that are asked for allow for raised letters" {
     .starts_with("To keep “HHHHHHHHHH 50th” from blotting, this cut needs capitals of 2.25 mm")
 }
 
-test "clearing the box is suggested only if the words would then fit" {
+test "Raise ordinals is named only if the words would fit without it" {
   // These fit at 1.45 mm, but not at the 2.15 mm that raised letters need.
   expect reason(raised(bare("Happy 50th, Grandad")))
     .ends_with("Even, Bold and Discreet would fit without Raise ordinals.")

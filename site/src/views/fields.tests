@@ -60,7 +60,7 @@ test "whichever field refuses an entry, the next screen names it, its part and t
   expect checked == 18
 }
 
-test "the message isn't printed or saved, and goes with the job" {
+test "the notice of a refusal isn't printed or saved, and goes with the job" {
   tab = open_tab("/")
   enter(tab, "Rim", "9")
   tab.click("Engraver’s sheet")
@@ -96,7 +96,7 @@ test "mending one field doesn't hide another's refusal, and retyping the same va
   expect refusals(tab) == [] and tab.count(css("[role=alert]")) == 0
 }
 
-test "the message follows its part's name and value, and never passes to another part" {
+test "the notice of a refusal follows its part's name and value, and never passes to another part" {
   tab = open_tab("/")
   tab.click("Screw 6")
   enter(tab, "Above centre", "99")

@@ -81,7 +81,7 @@ test "words that were picked and not held are forgotten when the dedication chan
   expect listed(tab) == "- / - / - / [X]"
 }
 
-test "they're forgotten when other words are held, too" {
+test "words that were picked and not held are forgotten when others are held" {
   tab = open_job("A\nB\nC\nD")
   tab.click("Guide 2")
   tab.type("First word", "C (3)")
@@ -139,7 +139,7 @@ test "the sheet and the list of letters give each line's own height, and don't m
   expect tab.texts(css("#letters td:nth-child(6)")).join(" ") == by_letter.trim()
 }
 
-test "any other height is turned down, and a blank one is left to the style" {
+test "a height that a line can't have is turned down, and a blank one is left to the style" {
   tab = open_birthday()
   select(tab, "Guide 2")
   for entry in ["3.52", "0.25", "6.05", "3..5"] {

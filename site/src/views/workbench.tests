@@ -21,7 +21,7 @@ test "keys that are pressed beside the dedication leave the selected screw alone
   expect tab.attribute("Screw 2", "aria-pressed") == "false"
 }
 
-test "they move and remove it once it's selected again, from its list or on the picture" {
+test "the keys move and remove a screw once it's selected again, from its list or on the picture" {
   tab = open_tab("/")
   tab.click("Raise ordinals")
   if each(true, false) { tab.click("Screw 2") } else { drag(tab, (15.3, 0.0), (15.3, 0.0)) }
