@@ -1,17 +1,16 @@
 // Says which hold can't be kept when a job has no proposal, and why.
-import ./breaks {
-  Candidate, candidates, in_slots, is_read_first, keeping_holds, largest_size, lay_out, least_size,
-  room_of, size_for_cut, size_for_minimum, with_holds_in_order,
-}
+import ./candidates { Candidates }
 import ./holds { Hold, tallest_held }
 import ./job { Job }
 import ./line { fit }
+import ./orders { is_read_first }
 import ./proof { Run }
 import ./proposals { is_too_long }
-import ./room { Room }
+import ./room { Room, room_of }
+import ./search { lay_out }
+import ./sizes { largest_size, least_size, size_for_cut, size_for_minimum }
 import ./trouble {
-  blame_raising, has_room_for, loose_candidates, past_tallest, ring_advice, too_low_a_limit,
-  too_many_lines, too_wide_a_cut,
+  blame_raising, past_tallest, ring_advice, too_low_a_limit, too_many_lines, too_wide_a_cut,
 }
 import ./units { mm }
 import ./words { Word }
@@ -104,16 +103,15 @@ fn out_of_order(lines: [HeldLine], rooms: [Room], job: Job, at_every_size: Bool)
 }
 
 fn lack_of_room(lines: [HeldLine], all_words: [Word], rooms: [Room], job: Job) -> Blame {
-  unheld = candidates(all_words, rooms, job)
-  order = with_holds_in_order(List.filled_by(rooms.size, i => i), rooms, job.holds)
-  kept = in_slots(keeping_holds(unheld, all_words, rooms, job), order)
-  if has_room_for(all_words.size, kept) {
+  unheld = Candidates.of(all_words, rooms, job)
+  kept = unheld.keeping(job.holds, job.limits).in_order(orders.usual(rooms, job.holds))
+  if kept.have_room_for(all_words.size) {
     return out_of_order(lines, rooms, job, at_every_size: false)
-      else blame(lines, other_reason(lines, all_words, rooms, unheld, job))
+      else blame(lines, other_reason(lines, unheld, job))
   }
 
   // Each held line fits, so if the room runs out by the end of one, it has run out just before it.
-  (side, beside) = match lines.find_where(line => not has_room_for(line.hold.to, kept)) {
+  (side, beside) = match lines.find_where(line => not kept.have_room_for(line.hold.to)) {
     some(0) => ("before", lines[..1])
     some(i) => ("between", lines[i - 1..=i])
     none => ("after", lines[lines.size - 1..])
@@ -122,15 +120,9 @@ fn lack_of_room(lines: [HeldLine], all_words: [Word], rooms: [Room], job: Job) -
   blame(beside, "The words {side} {names_of(beside)} have no room. {remedy(all_words, rooms, job)}")
 }
 
-fn other_reason(
-  lines: [HeldLine],
-  all_words: [Word],
-  rooms: [Room],
-  unheld: [Candidate],
-  job: Job,
-) -> Text {
-  if lay_out(:bold, all_words, rooms, unheld, job) is none {
-    "With {names_of(lines)}, the other words have no room where they’d be read in order. {remedy(all_words, rooms, job)}"
+fn other_reason(lines: [HeldLine], unheld: Candidates, job: Job) -> Text {
+  if lay_out(:bold, unheld, job) is none {
+    "With {names_of(lines)}, the other words have no room where they’d be read in order. {remedy(unheld.words, unheld.rooms, job)}"
   } else {
     "With {names_of(lines)}, no layout passed the final check. Move a guide a little."
   }
@@ -150,5 +142,5 @@ fn remedy(all_words: [Word], rooms: [Room], job: Job) -> Text {
 }
 
 fn blame_cut(all_words: [Word], rooms: [Room], job: Job) -> Text? {
-  too_wide_a_cut(all_words, rooms, loose_candidates(all_words, rooms, job), job)
+  too_wide_a_cut(Candidates.allowing_blots(all_words, rooms, job), job)
 }

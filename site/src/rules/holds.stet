@@ -98,9 +98,9 @@ pub fn release(edit job: Job, guide: Int) {
   job.hold_order.retain(it => it != guide)
 }
 
-// The holds, in the groups by which the search takes them up. Those that were given a height come
+// The holds, in the batches by which the search takes them up. Those that were given a height come
 // first, with any that were saved before their order was. The rest follow one at a time.
-pub fn in_turns(job: Job) -> List<List<Hold>> {
+pub fn in_batches(job: Job) -> List<List<Hold>> {
   later = job.hold_order.filter_map(guide => job.hold_on(guide)).filter(it => it.size is none)
   first = job.holds.filter(it => not later.has(it))
   (if first.is_empty() { [] } else { [first] }) + later.map(it => [it].list())

@@ -1,11 +1,11 @@
 // What each guide is used for in a layout, and where it's free.
-import ./breaks { least_size }
 import ./guide { Guide }
 import ./holds { Hold }
 import ./job { Job }
 import ./line { band_for }
 import ./proof { Run }
 import ./room { Room }
+import ./sizes { least_size }
 import ./track { Stretch, Track }
 import ./units { in_mm }
 

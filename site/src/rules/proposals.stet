@@ -1,10 +1,11 @@
 // The layouts that the page offers for a job.
 import ./alphabet { characters }
-import ./breaks { candidates, lay_out }
+import ./candidates { Candidates }
 import ./holds { hold_line, is_kept }
 import ./job { Job, Style }
 import ./proof { Proof, Run }
 import ./room { Room }
+import ./search { lay_out }
 
 // Searching a longer dedication would make dragging slow.
 pub const most_characters = 300
@@ -30,9 +31,9 @@ pub fn propose(job: Job, rooms: [Room]) -> List<Proposal> {
   var found = List<Proposal>()
   if job.dedication.is_blank() or is_too_long(job.dedication) { return found }
   all_words = job.all_words()
-  lines = candidates(all_words, rooms, job)
+  candidates = Candidates.of(all_words, rooms, job)
   for style in Style.all {
-    runs = lay_out(style, all_words, rooms, lines, job) else continue
+    runs = lay_out(style, candidates, job) else continue
     if found.find_where(other => other.proof.runs == runs) is some(i) {
       found[i].twins.push(style)
       continue

@@ -189,10 +189,10 @@ test "every character can be cut at its smallest without a blot, however wide th
 fn count_sound_layouts(job: Job) -> Int {
   rooms = rooms_for(job)
   all_words = job.all_words()
-  lines = candidates(all_words, rooms, job)
+  candidates = Candidates.of(all_words, rooms, job)
   var checked = 0
   for style in Style.all {
-    runs = lay_out(style, all_words, rooms, lines, job) else continue
+    runs = lay_out(style, candidates, job) else continue
     _ = Proof.check(job.dedication, job.back, job.limits, runs)
     expect job.holds.all(hold => hold.is_kept_by(runs, all_words))
     expect_letters_apart(runs, job.limits)

@@ -47,6 +47,11 @@ pub fn survey(back: Back, guides: [Guide], limits: Limits) -> List<Room> {
   })
 }
 
+// Where the room of the guide that has this id is among the rooms.
+pub fn room_of(guide: Int, rooms: [Room]) -> Int {
+  rooms.find_where(room => room.guide.id == guide) else panic("each guide has a room")
+}
+
 // The stretches on which letters can reach this far on each side of the guide.
 pub fn Room.stretches(self, reach: F64) -> [Stretch] {
   @by_reach.get(whole((reach / reach_step).ceil())) else []

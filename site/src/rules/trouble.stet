@@ -1,15 +1,14 @@
 // Says why a job has no proposal, and what the adviser could do about it. For a job with holds,
 // blame.stet speaks first.
 import unicode
-import ./breaks {
-  Candidate, candidates, candidates_from, lay_out, least_size, size_for_cut, size_for_minimum,
-}
+import ./candidates { Candidates }
 import ./holds { tallest_held }
 import ./job { Job, Style }
 import ./proof { Run }
 import ./proposals { Proposal, is_too_long, most_characters, propose }
 import ./room { Room }
-import ./sharing { cheapest }
+import ./search { lay_out }
+import ./sizes { least_size, size_for_cut, size_for_minimum }
 import ./units { mm }
 import ./words { Word }
 
@@ -90,24 +89,19 @@ fn fits_in_capitals(job: Job, rooms: [Room]) -> Bool {
   not propose(Job { ..job, dedication: unicode.upper(job.dedication) }, rooms).is_empty()
 }
 
-// The lines that could be set if blots didn't matter.
-pub fn loose_candidates(all_words: [Word], rooms: [Room], job: Job) -> List<Candidate> {
-  candidates_from(all_words, rooms, job.tallest, line => size_for_minimum(line, job.limits))
-}
-
 fn why_unfit(all_words: [Word], rooms: [Room], job: Job) -> Text {
-  loose = loose_candidates(all_words, rooms, job)
-  if too_long_a_word(all_words, loose) is some(reason) { return reason }
-  if too_wide_a_cut(all_words, rooms, loose, job) is some(reason) { return reason }
-  lines = candidates(all_words, rooms, job)
-  lack_of_room(all_words, lines) else other_reason(all_words, rooms, lines, job)
+  loose = Candidates.allowing_blots(all_words, rooms, job)
+  if too_long_a_word(loose) is some(reason) { return reason }
+  if too_wide_a_cut(loose, job) is some(reason) { return reason }
+  candidates = Candidates.of(all_words, rooms, job)
+  lack_of_room(candidates) else other_reason(candidates, job)
 }
 
 // The cut is to blame if there'd be a layout but for its blots. This names a run that has some.
-pub fn too_wide_a_cut(all_words: [Word], rooms: [Room], loose: [Candidate], job: Job) -> Text? {
+pub fn too_wide_a_cut(loose: Candidates, job: Job) -> Text? {
   // Bold's lines are as tall as they can be, so it shows best which one falls short.
   for style in [Style.bold, Style.even, Style.discreet] {
-    runs = lay_out(style, all_words, rooms, loose, job) else continue
+    runs = lay_out(style, loose, job) else continue
     blotted = runs.filter(run => run.size < size_needed(run, job))
     worst = blotted.max_by(run => size_needed(run, job)) else continue
     return "To keep “{worst.text()}” from blotting, this cut needs capitals of {mm(size_needed(worst, job))}, and the words don’t fit at that height. Make more room, or ask for a finer cut."
@@ -118,9 +112,9 @@ pub fn too_wide_a_cut(all_words: [Word], rooms: [Room], loose: [Candidate], job:
 
 fn size_needed(run: Run, job: Job) -> Int { size_for_cut(job.words_of(run.text()), job.limits) }
 
-fn too_long_a_word(all_words: [Word], lines: [Candidate]) -> Text? {
-  for i, word in all_words {
-    if not lines.any(line => line.from == i) {
+fn too_long_a_word(loose: Candidates) -> Text? {
+  for i, word in loose.words {
+    if not loose.lines.any(line => line.from == i) {
       return "“{word.text()}” doesn’t fit on any free stretch, even at the engraver’s minimum. Move or lengthen a guide."
     }
   }
@@ -128,9 +122,10 @@ fn too_long_a_word(all_words: [Word], lines: [Candidate]) -> Text? {
   none
 }
 
-fn lack_of_room(all_words: [Word], lines: [Candidate]) -> Text? {
+fn lack_of_room(candidates: Candidates) -> Text? {
+  all_words = candidates.words
   for count in 1..=all_words.size {
-    if not has_room_for(count, lines) {
+    if not candidates.have_room_for(count) {
       return "The room runs out at “{all_words[count - 1].text()}”, word {count} of {all_words.size}. Add or lengthen a guide, or shorten the dedication."
     }
   }
@@ -138,9 +133,9 @@ fn lack_of_room(all_words: [Word], lines: [Candidate]) -> Text? {
   none
 }
 
-fn other_reason(all_words: [Word], rooms: [Room], lines: [Candidate], job: Job) -> Text {
-  if lay_out(:bold, all_words, rooms, lines, job) is none {
-    "There’s room for the words, but the lines would be read out of order. Move the guides so that each is clear above the next.{ring_advice(rooms)}"
+fn other_reason(candidates: Candidates, job: Job) -> Text {
+  if lay_out(:bold, candidates, job) is none {
+    "There’s room for the words, but the lines would be read out of order. Move the guides so that each is clear above the next.{ring_advice(candidates.rooms)}"
   } else {
     "No layout passed the final check. Move a guide a little."
   }
@@ -151,9 +146,4 @@ pub fn ring_advice(rooms: [Room]) -> Str {
   has_ring = rooms.any(room => rooms.count(other => other.guide.is_in_ring_with(room.guide)) > 1)
   if not has_ring { return "" }
   " Two arcs in one half read as a ring, so the first has to be over the second, or on its left and not wholly below it."
-}
-
-pub fn has_room_for(word_count: Size, lines: [Candidate]) -> Bool {
-  cheapest(lines.filter(line => line.to <= word_count).map(line => line.offer()), word_count)
-    is not none
 }

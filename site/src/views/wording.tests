@@ -4,10 +4,12 @@ import test_tabs { BrowserTab, css, open_tab }
 import ../helpers {
   approve_as, code, engraved, enter, heights, hold, job_without_raising, open_earlier_job, open_job,
 }
-import ../rules/breaks { candidates, lay_out, least_size }
+import ../rules/candidates { Candidates }
 import ../rules/helpers as jobs
 import ../rules/job { Job, Style }
 import ../rules/random_jobs { any_birthday, any_held_job, any_job_of, with_any_holds }
+import ../rules/search { lay_out }
+import ../rules/sizes { least_size }
 
 with test_tabs
 
@@ -196,7 +198,7 @@ test "the box is named, and taller capitals aren't advised, when they'd have to 
 // This asks the search, so a style counts even if it's the same as another.
 fn fits(style: Style, job: Job) -> Bool {
   (all_words, rooms) = (job.all_words(), jobs.rooms_for(job))
-  lay_out(style, all_words, rooms, candidates(all_words, rooms, job), job) is not none
+  lay_out(style, Candidates.of(all_words, rooms, job), job) is not none
 }
 
 test "on any job, held or not, just the styles that the box costs are named, with sound advice" {

@@ -4,12 +4,14 @@ import random
 import ./alphabet { characters, glyph_or_placeholder, is_small_letter }
 import ./blame { blame_holds }
 import ./helpers { gaps_between_parts, plain_glyphs, plain_orders, plain_scales, rooms_for }
+import ./line { fit }
 import ./outlines { outlines }
 import ./proposals { propose }
 import ./random_jobs { any_held_job, any_job_of, odd_characters }
-import ./room { survey }
+import ./room { Room, room_of }
 import ./trouble { explain }
 import ./units { mm }
+import ./words { Word }
 
 // The characters of some words, with the blanks between them.
 fn spelling(words: [Word]) -> List<Text> {
@@ -162,7 +164,7 @@ fn has_side_by_side(lines: [List<Run>]) -> Bool {
 // Each line that's proposed in a style, with its size and its room.
 fn lines_in(style: Style, job: Job, rooms: [Room]) -> List<(List<Word>, Int, Room)> {
   words = job.all_words()
-  runs = lay_out(style, words, rooms, candidates(words, rooms, job), job) else []
+  runs = lay_out(style, Candidates.of(words, rooms, job), job) else []
   runs.chunks_by(run => run.guide.id).map(line => {
     room = rooms.first_where(it => it.guide == line[0].guide) else panic("it's on a guide")
     (job.words_of(line.map(run => run.text() + run.ending).join("")), line[0].size, room)
@@ -297,8 +299,8 @@ fn shares_at_any_size(words: [Word], rooms: [Room], job: Job) -> (List<Share>, L
 // Whether the words could be set in reading order if blots didn't matter. Only the search can say,
 // since it may fill the guides in another order.
 fn fits_with_blots(words: [Word], rooms: [Room], job: Job) -> Bool {
-  loose = candidates_from(words, rooms, job.tallest, line => size_for_minimum(line, job.limits))
-  Style.all.any(style => lay_out(style, words, rooms, loose, job) is not none)
+  loose = Candidates.allowing_blots(words, rooms, job)
+  Style.all.any(style => lay_out(style, loose, job) is not none)
 }
 
 // How the page's reason has to begin, for a job that has no proposal.
