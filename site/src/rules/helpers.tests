@@ -9,12 +9,20 @@ import ./letter { Letter }
 import ./outlines { outlines }
 import ./proof { Limits, Proof, Run }
 import ./proposals { Proposal, choose, propose }
+import ./reasons { Reason, why_nothing_fits }
 import ./room { Room, survey }
 import ./templates { Template }
 import ./vector { Span, Vector }
 
 pub fn rooms_for(job: Job) -> List<Room> { survey(job.back, job.guides, job.limits) }
 pub fn proposals_for(job: Job) -> List<Proposal> { propose(job, rooms_for(job)) }
+
+pub fn reason_for(job: Job) -> Reason {
+  expect proposals_for(job).is_empty()
+  why_nothing_fits(job, rooms_for(job))
+}
+
+pub fn reason(job: Job) -> Text { reason_for(job).text }
 
 pub fn proof_for(job: Job) -> Proof {
   choose(proposals_for(job), job.style)?.proof else panic("it should fit")

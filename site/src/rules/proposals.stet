@@ -39,7 +39,7 @@ pub fn propose(job: Job, rooms: [Room]) -> List<Proposal> {
       continue
     }
 
-    // A layout that a check refuses is never shown. If none is left, trouble.stet says so.
+    // A layout that a check refuses is never shown. If none is left, reasons.stet says so.
     if not job.holds.all(hold => hold.is_kept_by(runs, all_words)) { continue }
     checked = Proof.check(job.dedication, job.back, job.limits, runs) catch _ { continue }
     found.push(Proposal { style, proof: checked })

@@ -1,16 +1,14 @@
 import random
 import ./approval { code_of }
-import ./blame { blame_holds }
 import ./guide { Arc }
 import ./helpers {
-  arc, display, held, plain_orders, proof_for, proposals_for, rooms_for, side_by_side, solid,
-  straight, summaries,
+  arc, display, held, plain_orders, proof_for, proposals_for, reason, rooms_for, side_by_side,
+  solid, straight, summaries,
 }
 import ./job { Job }
 import ./line { fit }
 import ./random_jobs { any_scattered_job }
 import ./templates { Template, sample }
-import ./trouble { explain }
 
 test "of two nearly level straight guides, the left is read first" {
   expect summaries(side_by_side("Dear Mary"))[0] == "Even: 1 Dear 2250 / 2 Mary 2250"
@@ -49,7 +47,7 @@ test "two held words on one baseline are read from the left, whatever their heig
 
   turned = held(held(side_by_side("50 Dad"), 1, 1, 2, size: 2000), 2, 0, 1, size: 4200)
   expect summaries(turned) == []
-  expect blame_holds(turned, rooms_for(turned))?.reason
+  expect reason(turned)
     == "“50” on Guide 1 and “Dad” on Guide 2 would be read out of order. Move the first clear above the second."
 }
 
@@ -81,11 +79,8 @@ test "where a ring has no order, the page doesn't only say to move the first lin
     Arc { radius: 15_300, bearing: 0 },
     Arc { radius: 11_100, bearing: 300 },
   )
-  rooms = rooms_for(job)
-  expect summaries(job) == [] and explain(job, rooms).contains("read as a ring")
-  expect (blame_holds(held(held(job, 1, 0, 1), 2, 1, 2), rooms)?.reason else "").contains(
-    "read as a ring"
-  )
+  expect reason(job).contains("read as a ring")
+  expect reason(held(held(job, 1, 0, 1), 2, 1, 2)).contains("read as a ring")
 }
 
 test "a straight guide is read before a level arc on its right" {

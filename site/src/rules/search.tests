@@ -2,14 +2,13 @@
 // It measures the words for itself, and shares only the alphabet and the free stretches.
 import random
 import ./alphabet { characters, glyph_or_placeholder, is_small_letter }
-import ./blame { blame_holds }
 import ./helpers { gaps_between_parts, plain_glyphs, plain_orders, plain_scales, rooms_for }
 import ./line { fit }
 import ./outlines { outlines }
 import ./proposals { propose }
 import ./random_jobs { any_held_job, any_job_of, odd_characters }
+import ./reasons { why_nothing_fits }
 import ./room { Room, room_of }
-import ./trouble { explain }
 import ./units { mm }
 import ./words { Word }
 
@@ -338,7 +337,7 @@ test "the page says that the words don't fit only when that's so, and gives the 
     job = any_job_of(edit rng, is_raised)
     rooms = rooms_for(job)
     if not propose(job, rooms).is_empty() { continue }
-    reason = explain(job, rooms)
+    reason = why_nothing_fits(job, rooms).text
     expect reason.starts_with(plain_reason(job, rooms))
     unfit += 1
 
@@ -394,7 +393,7 @@ test "a hold is blamed for the first reason that applies, with the height that w
     job = any_held_job(edit rng, is_raised: is_raised)
     rooms = rooms_for(job)
     if not propose(job, rooms).is_empty() { continue }
-    reason = blame_holds(job, rooms)?.reason else ""
+    reason = why_nothing_fits(job, rooms).text
     if plain_blame(job, rooms) is some(expected) {
       expect reason.starts_with(expected)
       alone += 1

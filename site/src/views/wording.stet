@@ -1,10 +1,10 @@
 // The panel with the customer's words and the layouts that are proposed for them.
 import ../desk
 import ../rules/alphabet { lacking }
-import ../rules/blame { blame_holds }
+import ../rules/lost_styles { lost_to_raising }
 import ../rules/overview { heights_of, lines_of }
 import ../rules/proposals { Proposal }
-import ../rules/trouble
+import ../rules/reasons { why_nothing_fits }
 import ./fields { LengthField }
 import ./watch { ProofPicture }
 
@@ -92,14 +92,14 @@ view ReleasedHolds() {
 }
 
 pub view Trouble() {
-  live blame = blame_holds(desk.job, desk.rooms)
+  live reason = why_nothing_fits(desk.job, desk.rooms)
 
   <p class="alert trouble" class.warning={not desk.job.dedication.is_blank()} role="status">
-    {@blame?.reason else trouble.explain(desk.job, desk.rooms)}
+    {@reason.text}
   </p>
-  if @blame is some(blame) {
+  if not @reason.held_guides.is_empty() {
     <div class="releases">
-      for id in blame.guides {
+      for id in @reason.held_guides {
         use = desk.guide_uses.first_where(it => it.id == id) else continue
         <button class="small" on.click={desk.release(id)}>
           "Release “{use.text}” from {use.name()}"
@@ -110,7 +110,7 @@ pub view Trouble() {
 }
 
 view LostStyles() {
-  live note = trouble.blame_raising(desk.job, desk.rooms, desk.offered)
+  live note = lost_to_raising(desk.job, desk.rooms, desk.offered)
 
   if @note is some(note) {
     <p class="alert warning lost-styles" role="status">{note}</p>

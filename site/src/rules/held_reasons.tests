@@ -1,13 +1,6 @@
-import ./helpers { arc, held, proposals_for, raised, rooms_for, solid, straight }
+import ./helpers { arc, held, proposals_for, raised, reason, reason_for, solid, straight }
 import ./proof { Limits }
 import ./templates { Template }
-
-fn blamed(job: Job) -> Blame? {
-  expect proposals_for(job).is_empty()
-  blame_holds(job, rooms_for(job))
-}
-
-fn reason(job: Job) -> Text { blamed(job)?.reason else "" }
 
 fn birthday(initials: Int, date: Int, cut_width: Int = 150) -> Job {
   job = Job { ..solid("J.R.W.\nHappy 50th, Dad\n14.06.2027"), limits: Limits { cut_width } }
@@ -15,18 +8,18 @@ fn birthday(initials: Int, date: Int, cut_width: Int = 150) -> Job {
 }
 
 test "a line that's too tall is given the most that fits, which then works" {
-  expect blamed(birthday(5000, 1200)) == Blame {
-    reason: "“J.R.W.” on Guide 2 doesn’t fit at 5.00 mm. The most that fits is 4.00 mm.",
-    guides: [2],
+  expect reason_for(birthday(5000, 1200)) == Reason {
+    text: "“J.R.W.” on Guide 2 doesn’t fit at 5.00 mm. The most that fits is 4.00 mm.",
+    held_guides: [2],
   }
 
   expect not proposals_for(birthday(4000, 1200)).is_empty()
 }
 
 test "a line that's too small is given the least that would do, before any that's too tall" {
-  expect blamed(birthday(each(3500, 5000), 1200, cut_width: 300)) == Blame {
-    reason: "“14.06.2027” on Guide 4 needs capitals of at least 1.50 mm, for this width of cut. It’s held at 1.20 mm.",
-    guides: [4],
+  expect reason_for(birthday(each(3500, 5000), 1200, cut_width: 300)) == Reason {
+    text: "“14.06.2027” on Guide 4 needs capitals of at least 1.50 mm, for this width of cut. It’s held at 1.20 mm.",
+    held_guides: [4],
   }
 
   expect not proposals_for(birthday(3500, 1500, cut_width: 300)).is_empty()
@@ -57,7 +50,7 @@ test "words may fit their guide at no height" {
 test "two held lines that are out of order are both named, before any lack of room" {
   job = held(held(held(solid("A B C D E"), 1, 0, 1), 3, 1, 2), 2, 3, 4)
   expect reason(job).starts_with("“B” on Guide 3 and “D” on Guide 2 would be read out of order.")
-  expect (blamed(job)?.guides else []) == [3, 2]
+  expect reason_for(job).held_guides == [3, 2]
 }
 
 test "the other words may have no room before, between or after the held ones" {
@@ -88,8 +81,12 @@ test "the only room may be where the other words would be misread" {
 }
 
 test "no hold is blamed if there's none, or if the dedication is too long to try" {
-  expect blamed(solid("A\nB\nC\nD\nE")) is none
-  expect blamed(held(solid("A ".repeat(151)), 1, 0, 1)) is none
+  expect reason_for(solid("A\nB\nC\nD\nE")) == Reason {
+    text: "The dedication has 5 lines, and the back has 4 guides. Add a guide, or join two lines.",
+  }
+
+  expect reason_for(held(solid("A ".repeat(151)), 1, 0, 1))
+    == Reason { text: "This page lays out up to 300 characters. Shorten the dedication." }
 }
 
 test "a held line is too small if its raised letters are, and they're never lowered instead" {

@@ -1,36 +1,25 @@
-// Says which hold can't be kept when a job has no proposal, and why.
+// The reasons why a job's holds can't all be kept. Each names the holds that are at fault.
 import ./candidates { Candidates }
 import ./holds { Hold, tallest_held }
 import ./job { Job }
 import ./line { fit }
 import ./orders { is_read_first }
 import ./proof { Run }
-import ./proposals { is_too_long }
+import ./reasons { Reason }
 import ./room { Room, room_of }
 import ./search { lay_out }
 import ./sizes { largest_size, least_size, size_for_cut, size_for_minimum }
-import ./trouble {
-  blame_raising, past_tallest, ring_advice, too_low_a_limit, too_many_lines, too_wide_a_cut,
+import ./unheld_reasons {
+  past_tallest, ring_advice, too_low_a_limit, too_many_lines, too_wide_a_cut,
 }
 import ./units { mm }
 import ./words { Word }
 
-// `guides` has the ids of those whose holds the reason names.
-pub data Blame { reason: Text, guides: List<Int> }
-
 // `least` is the least size at which the words can be cut.
 data HeldLine { hold: Hold, name: Text, words: List<Word>, room: Int, least: Int }
 
-// This is none if the job has no holds, or is too long for them to have been tried.
-pub fn blame_holds(job: Job, rooms: [Room]) -> Blame? {
-  if job.holds.is_empty() or is_too_long(job.dedication) { return none }
-  found = first_reason(job, rooms)
-  note = blame_raising(job, rooms, []) else return found
-  Blame { ..found, reason: "{found.reason} {note}" }
-}
-
-fn first_reason(job: Job, rooms: [Room]) -> Blame {
-  all_words = job.all_words()
+// The first reason that applies, for the earliest line that it applies to.
+pub fn why_holds_fail(all_words: [Word], rooms: [Room], job: Job) -> Reason {
   lines = job.holds.map(hold => {
     // With no layout, the guides are numbered in their usual order.
     (room, on_line) = (room_of(hold.guide, rooms), all_words[hold.from..hold.to])
@@ -39,19 +28,19 @@ fn first_reason(job: Job, rooms: [Room]) -> Blame {
   })
 
   for line in lines {
-    if line.too_small(job) is some(reason) { return blame([line], reason) }
+    if line.too_small(job) is some(text) { return naming([line], text) }
   }
 
   for line in lines {
-    if line.too_large(rooms) is some(reason) { return blame([line], reason) }
+    if line.too_large(rooms) is some(text) { return naming([line], text) }
   }
 
   out_of_order(lines, rooms, job, at_every_size: true)
-    else lack_of_room(lines, all_words, rooms, job)
+    else crowded_out(lines, all_words, rooms, job)
 }
 
-fn blame(lines: [HeldLine], reason: Str) -> Blame {
-  Blame { reason, guides: lines.map(line => line.hold.guide) }
+fn naming(lines: [HeldLine], text: Str) -> Reason {
+  Reason { text, held_guides: lines.map(line => line.hold.guide) }
 }
 
 fn names_of(lines: [HeldLine]) -> Text { lines.map(line => line.name).join(" and ") }
@@ -84,7 +73,7 @@ fn HeldLine.settings(self, rooms: [Room], job: Job) -> List<List<Run>> {
   [least, most].map(size => (fit(@words, size, room) else panic("it fits")).runs(@words, room))
 }
 
-fn out_of_order(lines: [HeldLine], rooms: [Room], job: Job, at_every_size: Bool) -> Blame? {
+fn out_of_order(lines: [HeldLine], rooms: [Room], job: Job, at_every_size: Bool) -> Reason? {
   settings = lines.map(line => line.settings(rooms, job))
   for i in 0..lines.size {
     for j in i + 1..lines.size {
@@ -92,7 +81,7 @@ fn out_of_order(lines: [HeldLine], rooms: [Room], job: Job, at_every_size: Bool)
       if not in_order.has(false) or (at_every_size and in_order.has(true)) { continue }
       pair = [lines[i], lines[j]]
       advice = ring_advice(pair.map(line => rooms[line.room]))
-      return blame(
+      return naming(
         pair,
         "{names_of(pair)} would be read out of order. Move the first clear above the second.{advice}",
       )
@@ -102,13 +91,11 @@ fn out_of_order(lines: [HeldLine], rooms: [Room], job: Job, at_every_size: Bool)
   none
 }
 
-fn lack_of_room(lines: [HeldLine], all_words: [Word], rooms: [Room], job: Job) -> Blame {
+// Each held line can be set, so it's the other words that have no place.
+fn crowded_out(lines: [HeldLine], all_words: [Word], rooms: [Room], job: Job) -> Reason {
   unheld = Candidates.of(all_words, rooms, job)
   kept = unheld.keeping(job.holds, job.limits).in_order(orders.usual(rooms, job.holds))
-  if kept.have_room_for(all_words.size) {
-    return out_of_order(lines, rooms, job, at_every_size: false)
-      else blame(lines, other_reason(lines, unheld, job))
-  }
+  if kept.have_room_for(all_words.size) { return despite_room(lines, unheld, job) }
 
   // Each held line fits, so if the room runs out by the end of one, it has run out just before it.
   (side, beside) = match lines.find_where(line => not kept.have_room_for(line.hold.to)) {
@@ -117,30 +104,36 @@ fn lack_of_room(lines: [HeldLine], all_words: [Word], rooms: [Room], job: Job) -
     none => ("after", lines[lines.size - 1..])
   }
 
-  blame(beside, "The words {side} {names_of(beside)} have no room. {remedy(all_words, rooms, job)}")
+  naming(
+    beside,
+    "The words {side} {names_of(beside)} have no room. {remedy(all_words, rooms, job)}",
+  )
 }
 
-fn other_reason(lines: [HeldLine], unheld: Candidates, job: Job) -> Text {
-  if lay_out(:bold, unheld, job) is none {
-    "With {names_of(lines)}, the other words have no room where they’d be read in order. {remedy(unheld.words, unheld.rooms, job)}"
+// There's room for every word, but no layout was found in order, or the check refused it.
+fn despite_room(lines: [HeldLine], unheld: Candidates, job: Job) -> Reason {
+  if out_of_order(lines, unheld.rooms, job, at_every_size: false) is some(reason) { return reason }
+  cause = if lay_out(:bold, unheld, job) is none {
+    "the other words have no room where they’d be read in order. {remedy(unheld.words, unheld.rooms, job)}"
   } else {
-    "With {names_of(lines)}, no layout passed the final check. Move a guide a little."
+    "no layout passed the final check. Move a guide a little."
   }
+
+  naming(lines, "With {names_of(lines)}, {cause}")
 }
 
 // What's keeping the words that aren't held from fitting.
 fn remedy(all_words: [Word], rooms: [Room], job: Job) -> Text {
   var others = all_words.list()
   for hold in reverse job.holds { others.remove_range(hold.from, hold.to) }
+  if too_many_lines(all_words, rooms) is some(text) { return text }
+  if too_low_a_limit(others, job) is some(text) { return text }
 
   // Only another search can blame the cut, and there's no need if the minimum rules out blots.
-  may_blot = size_for_cut(others, job.limits) > job.limits.least_height
-  too_many_lines(all_words, rooms)
-    else too_low_a_limit(others, job)
-    else (if may_blot { blame_cut(all_words, rooms, job) } else { none })
-    else "Add, move or lengthen a guide for them."
-}
+  if size_for_cut(others, job.limits) > job.limits.least_height {
+    loose = Candidates.allowing_blots(all_words, rooms, job)
+    if too_wide_a_cut(loose, job) is some(text) { return text }
+  }
 
-fn blame_cut(all_words: [Word], rooms: [Room], job: Job) -> Text? {
-  too_wide_a_cut(Candidates.allowing_blots(all_words, rooms, job), job)
+  "Add, move or lengthen a guide for them."
 }

@@ -1,53 +1,24 @@
-// Says why a job has no proposal, and what the adviser could do about it. For a job with holds,
-// blame.stet speaks first.
-import unicode
+// The reasons why words that aren't held may not fit. held_reasons.stet gives some of them too, for
+// the other words of a job with holds.
 import ./candidates { Candidates }
 import ./holds { tallest_held }
 import ./job { Job, Style }
 import ./proof { Run }
-import ./proposals { Proposal, is_too_long, most_characters, propose }
+import ./reasons { Reason }
 import ./room { Room }
 import ./search { lay_out }
 import ./sizes { least_size, size_for_cut, size_for_minimum }
 import ./units { mm }
 import ./words { Word }
 
-pub fn explain(job: Job, rooms: [Room]) -> Text {
-  if job.dedication.is_blank() {
-    return "Type the customer’s dedication to see it on the watch."
-  }
-
-  if is_too_long(job.dedication) {
-    return "This page lays out up to {most_characters} characters. Shorten the dedication."
-  }
-
-  if rooms.is_empty() {
-    return "Add an arc or a straight guide for the words to follow."
-  }
-
-  all_words = job.all_words()
-  if too_many_lines(all_words, rooms) is some(reason) { return reason }
-  too_low = too_low_a_limit(all_words, job)
-  reason = too_low else why_unfit(all_words, rooms, job)
-  if blame_raising(job, rooms, []) is some(note) {
-    "{reason} {note}"
-  } else if too_low is none and fits_in_capitals(job, rooms) {
-    "{reason} It would also fit if it were typed in capitals."
-  } else {
-    reason
-  }
-}
-
-// Names the styles that would fit without Raise ordinals, and that give none of these proposals.
-pub fn blame_raising(job: Job, rooms: [Room], offered: [Proposal]) -> Text? {
-  unfit = Style.all.filter(style => not offered.any(it => it.is_in(style)))
-  if not job.raises_ordinals or unfit.is_empty() { return none }
-  if not job.all_words().any(word => word.has_raised()) { return none }
-  lowered = propose(Job { ..job, raises_ordinals: false }, rooms)
-  lost = unfit.filter(style => lowered.any(it => it.is_in(style))).map(style => style.label)
-  last = try lost.last()
-  names = if lost.size == 1 { "{last}" } else { "{lost[..lost.size - 1].join(", ")} and {last}" }
-  "{names} would fit without Raise ordinals."
+// The first reason that applies to a job with no holds, which has a guide for each of its lines.
+pub fn why_words_fail(all_words: [Word], rooms: [Room], job: Job) -> Reason {
+  if too_low_a_limit(all_words, job) is some(text) { return Reason { text } }
+  loose = Candidates.allowing_blots(all_words, rooms, job)
+  if too_long_a_word(loose) is some(text) { return Reason { text } }
+  if too_wide_a_cut(loose, job) is some(text) { return Reason { text } }
+  candidates = Candidates.of(all_words, rooms, job)
+  Reason { text: too_many_words(candidates) else misread_or_refused(candidates, job) }
 }
 
 pub fn too_many_lines(all_words: [Word], rooms: [Room]) -> Text? {
@@ -83,20 +54,6 @@ pub fn past_tallest(named: [Word], job: Job) -> Text? {
   "Other words need {mm(needed)}, and no line can be over {mm(tallest_held)}."
 }
 
-// With no small letters to keep above the minimum, a line can be smaller. This is only advice,
-// since the characters are the customer's to change.
-fn fits_in_capitals(job: Job, rooms: [Room]) -> Bool {
-  not propose(Job { ..job, dedication: unicode.upper(job.dedication) }, rooms).is_empty()
-}
-
-fn why_unfit(all_words: [Word], rooms: [Room], job: Job) -> Text {
-  loose = Candidates.allowing_blots(all_words, rooms, job)
-  if too_long_a_word(loose) is some(reason) { return reason }
-  if too_wide_a_cut(loose, job) is some(reason) { return reason }
-  candidates = Candidates.of(all_words, rooms, job)
-  lack_of_room(candidates) else other_reason(candidates, job)
-}
-
 // The cut is to blame if there'd be a layout but for its blots. This names a run that has some.
 pub fn too_wide_a_cut(loose: Candidates, job: Job) -> Text? {
   // Bold's lines are as tall as they can be, so it shows best which one falls short.
@@ -122,7 +79,7 @@ fn too_long_a_word(loose: Candidates) -> Text? {
   none
 }
 
-fn lack_of_room(candidates: Candidates) -> Text? {
+fn too_many_words(candidates: Candidates) -> Text? {
   all_words = candidates.words
   for count in 1..=all_words.size {
     if not candidates.have_room_for(count) {
@@ -133,7 +90,8 @@ fn lack_of_room(candidates: Candidates) -> Text? {
   none
 }
 
-fn other_reason(candidates: Candidates, job: Job) -> Text {
+// The words have room, so either no order was found or the check refused what was.
+fn misread_or_refused(candidates: Candidates, job: Job) -> Text {
   if lay_out(:bold, candidates, job) is none {
     "There’s room for the words, but the lines would be read out of order. Move the guides so that each is clear above the next.{ring_advice(candidates.rooms)}"
   } else {

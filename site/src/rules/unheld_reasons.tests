@@ -1,16 +1,10 @@
 import ./back { Back }
-import ./helpers { raised, rooms_for, straight }
+import ./helpers { raised, reason, straight }
 import ./proof { Limits }
 import ./templates { Template }
 
 // The bare back has one straight guide, 24 mm long.
 fn bare(dedication: Str) -> Job { Job { ..Template.bare.job(), dedication } }
-
-fn reason(job: Job) -> Text {
-  rooms = rooms_for(job)
-  expect propose(job, rooms).is_empty()
-  explain(job, rooms)
-}
 
 test "missing words or guides are asked for" {
   expect reason(bare(" \n")).starts_with("Type the customer’s dedication")
