@@ -112,7 +112,9 @@ pub fn start_job(template: Template, keeps_dedication: Bool) {
     job = Job { ..template.job(), dedication, limits: job.limits }
   })
 
+  // These go even if the new job is just like the last.
   @selected = none
+  @released.clear()
   dismiss_refusals()
 }
 
@@ -145,13 +147,14 @@ pub fn remove(part: Part) {
 
 pub fn hold(guide: Int, from: Size, to: Size) {
   if holds.line_on(guide, @runs) == some((from, to)) {
-    hold_line(guide)
+    hold_in_place(guide)
   } else {
     change(job => _ = holds.hold(edit job, guide, from, to))
   }
 }
 
-pub fn hold_line(guide: Int) {
+// Holds the line that a guide has now, and keeps the chosen layout as it is.
+pub fn hold_in_place(guide: Int) {
   held = with_line_held(guide)
   change(job => job = held)
 }
@@ -169,7 +172,7 @@ pub fn set_size(guide: Int, size: HeldSize?) {
 }
 
 pub fn release(guide: Int) { change(job => holds.release(edit job, guide)) }
-pub fn release_all() { change(job => job.holds.clear()) }
+pub fn release_all() { change(job => holds.release_all(edit job)) }
 
 // Moving a line holds it, here and in a drag, so that its words don't jump to another guide.
 pub fn nudge(part: Part, step: Vector) {

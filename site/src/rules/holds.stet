@@ -1,4 +1,5 @@
-// The words that the adviser has held on guides.
+// The words that the adviser has held on guides. Only this file changes a job's `holds` and its
+// `hold_order`, so that the two stay in step.
 import ./job { Job }
 import ./proof { Run }
 import ./words { Word }
@@ -55,20 +56,34 @@ pub fn last_words(holds: [Hold], all_words: [Word], guide: Int, from: Size) -> L
   places
 }
 
+// Gives a job these holds, which are in the order of their words. A guide that had a hold keeps its
+// place in `hold_order`, and one that's left with none loses it.
+pub fn replace_holds(edit job: Job, take holds: List<Hold>) {
+  claim job.holds == old holds
+
+  job.hold_order.retain(guide => holds.any(it => it.guide == guide))
+  job.holds = holds
+}
+
+// These holds and one more, in place of any on its guide. It's none if the job doesn't allow that.
+fn with_hold(holds: [Hold], added: Hold, job: Job) -> List<Hold>? {
+  if job.guide(added.guide) is none { return none }
+  all_words = words.split(job.dedication)
+  if not may_hold(holds, all_words, added.guide, added.from, added.to) { return none }
+  (holds.filter(it => it.guide != added.guide) + [added]).sorted_by(it => it.from)
+}
+
 // Returns false if the guide may not take these words. It keeps any height that it was given.
 pub fn hold(edit job: Job, guide: Int, from: Size, to: Size) -> Bool {
   claim result or identical(job, old job)
 
-  all_words = words.split(job.dedication)
-  if job.guide(guide) is none or not may_hold(job.holds, all_words, guide, from, to) {
-    return false
-  }
+  added = Hold { guide, from, to, size: job.hold_on(guide)?.size }
+  holds = with_hold(job.holds, added, job) else return false
+  if holds == job.holds { return true }
 
-  if job.hold_on(guide) is some(held) and (held.from, held.to) == (from, to) { return true }
-  size = job.hold_on(guide)?.size
+  // Choosing other words makes a new hold, so it goes last.
   release(edit job, guide)
-  job.holds.push(Hold { guide, from, to, size })
-  job.holds.sort_by(it => it.from)
+  replace_holds(edit job, holds)
   job.hold_order.push(guide)
   true
 }
@@ -84,8 +99,9 @@ fn word_count(run: Run) -> Int {
   run.letters.chunks_by(letter => letter.character == " ").count(chunk => chunk[0].character != " ")
 }
 
-// Holds the words that a layout of this job has on a guide, if it has any.
-pub fn hold_line(edit job: Job, guide: Int, runs: [Run]) {
+// Holds the words that a layout of this job has on a guide, if it has any. That can change which
+// layout is chosen, which proposals.hold_in_place prevents.
+pub fn hold_words_on(edit job: Job, guide: Int, runs: [Run]) {
   if line_on(guide, runs) is some((from, to)) { _ = hold(edit job, guide, from, to) }
 }
 
@@ -94,9 +110,10 @@ pub fn set_size(edit job: Job, guide: Int, size: HeldSize?) {
 }
 
 pub fn release(edit job: Job, guide: Int) {
-  job.holds.retain(it => it.guide != guide)
-  job.hold_order.retain(it => it != guide)
+  replace_holds(edit job, job.holds.filter(it => it.guide != guide))
 }
+
+pub fn release_all(edit job: Job) { replace_holds(edit job, []) }
 
 // The holds, in the batches by which the search takes them up. Those that were given a height come
 // first, with any that were saved before their order was. The rest follow one at a time.
@@ -107,16 +124,15 @@ pub fn in_batches(job: Job) -> List<List<Hold>> {
 }
 
 // A saved job may have been changed by hand. This leaves it just the holds that the page could
-// make.
+// make. They aren't being made afresh, so they keep their saved order, on which the layout depends.
 pub fn with_possible_holds(take job: Job) -> Job {
-  order = copy job.hold_order
-  for saved in replace(edit job.holds, []) {
-    if hold(edit job, saved.guide, saved.from, saved.to) {
-      set_size(edit job, saved.guide, saved.size)
-    }
+  var possible = List<Hold>()
+  for saved in job.holds {
+    if with_hold(possible, saved, job) is some(holds) { possible = holds }
   }
 
-  Job { ..job, hold_order: order }
+  replace_holds(edit job, possible)
+  job
 }
 
 // Some runs that follow each other are on the held guide, and no others are. They spell the held

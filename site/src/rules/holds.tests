@@ -36,6 +36,23 @@ test "removing a guide releases its words, and removing an area releases none" {
   expect job.holds == [Hold { guide: 2, from: 0, to: 1 }]
 }
 
+test "the order of holding has just the held guides, with the latest last" {
+  var job = held(held(held(solid("A B C D"), 3, 2, 3), 1, 0, 1), 2, 1, 2)
+  expect job.hold_order == [3, 1, 2] and held(job, 3, 2, 3).hold_order == [3, 1, 2]
+  expect held(job, 3, 2, 4).hold_order == [1, 2, 3]
+  release(edit job, 1)
+  expect job.hold_order == [3, 2]
+  release_all(edit job)
+  expect job == solid("A B C D")
+}
+
+test "a saved job keeps the order of its holds, less any guides that hold nothing" {
+  job = held(held(solid("A B C"), 3, 2, 3), 1, 0, 1, size: 1500)
+  expect with_possible_holds(Job { ..job, hold_order: each([3, 1], [2, 3, 9, 1]) }) == job
+  unordered = Job { ..job, hold_order: [] }
+  expect with_possible_holds(unordered) == unordered
+}
+
 test "a guide's present line is found, across its steps and whatever its blanks" {
   runs = proof_for(sample()).runs
   expect line_on(1, runs) == some((0, 6)) and line_on(2, runs) == some((6, 10))

@@ -18,8 +18,10 @@ pub data Job is Json {
   raises_ordinals: Bool = false,
   back: Back,
   guides: List<Guide> = [],
-  holds: List<Hold> = [],      // These are in the order of their words, and no two share any.
-  hold_order: List<Int> = [],  // These are the ids of guides, in the order that they were held.
+  holds: List<Hold> = [],  // These are in the order of their words, and no two share any.
+  // These are the ids of held guides, in the order that they were held. It lacks any that were
+  // saved before there was such a list.
+  hold_order: List<Int> = [],
   limits: Limits = Limits {},
   tallest: LetterHeight = 2400,  // No capital is proposed above this height.
   style: Style = :even,

@@ -1,7 +1,7 @@
 // The layouts that the page offers for a job.
 import ./alphabet { characters }
 import ./candidates { Candidates }
-import ./holds { hold_line, is_kept }
+import ./holds { hold_words_on, is_kept }
 import ./job { Job, Style }
 import ./proof { Proof, Run }
 import ./room { Room }
@@ -58,7 +58,7 @@ pub fn choose(proposals: [Proposal], style: Style) -> Proposal? {
 // Holds the line that the chosen layout, `shown`, has on a guide, and keeps that layout chosen.
 pub fn hold_in_place(edit job: Job, guide: Int, shown: [Run], rooms: [Room]) {
   if job.hold_on(guide) is not none or not shown.any(run => run.guide.id == guide) { return }
-  hold_line(edit job, guide, shown)
+  hold_words_on(edit job, guide, shown)
 
   // The other styles may change. The wanted one may come back, or become the same as another.
   offered = propose(job, rooms)

@@ -363,7 +363,7 @@ test "holding lines where they are, one after another, never changes the layout"
     var guides = before.proof.runs.map(run => run.guide.id)
     rng.shuffle(edit guides)
     for guide in guides {
-      holds.hold_line(edit job, guide, before.proof.runs)
+      holds.hold_words_on(edit job, guide, before.proof.runs)
       expect job.hold_on(guide) is not none and proof_for(job) == before.proof
       checked += 1
     }

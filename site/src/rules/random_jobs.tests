@@ -230,7 +230,7 @@ pub fn with_any_holds(edit rng: Rng, take job: Job) -> Job {
     if rng.below(5) == 0 {
       _ = holds.hold(edit job, guide, from, from + 1 + rng.below(2))
     } else {
-      holds.hold_line(edit job, guide, runs)
+      holds.hold_words_on(edit job, guide, runs)
     }
 
     if rng.below(3) == 0 {

@@ -1,5 +1,5 @@
 // Keeps holds on their words while the dedication is edited.
-import ./holds { Hold, is_one_line }
+import ./holds { Hold, is_one_line, replace_holds }
 import ./job { Job }
 import ./words { Word }
 
@@ -29,7 +29,7 @@ pub fn reword(edit job: Job, dedication: Str) -> List<Released> {
     }
   }
 
-  job.holds = kept
+  replace_holds(edit job, kept)
   released
 }
 

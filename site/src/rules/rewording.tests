@@ -126,6 +126,7 @@ test "any edit follows the plain rule, keeps the heights and reports each hold t
     owners = owners_in(job)
     expect owners == plain_owners(words.split(text), owners_in(before), words.split(edited))
     expect released == before.holds.map(it => it.guide).filter(guide => not owners.has(guide))
+    expect job.hold_order == before.hold_order.filter(guide => owners.has(guide))
     expect job.holds.all(it => it.size == 1000 * it.guide and it.from < it.to <= owners.size)
     (kept, lost) = (kept + job.holds.size, lost + released.size)
   }

@@ -10,7 +10,7 @@ import ./fields { HeightField }
 
 pub view Holding(use: GuideUse) {
   fn toggle() {
-    if use.hold is none { desk.hold_line(use.id) } else { desk.release(use.id) }
+    if use.hold is none { desk.hold_in_place(use.id) } else { desk.release(use.id) }
   }
 
   <div
