@@ -26,6 +26,10 @@ data Drag {
   to: Vector? = none,
 }
 
+// An entry that was turned down, and the number that its field kept. `count` is how many there had
+// been, with this one. Dismissing it takes it out of the notice, and leaves the field's message.
+pub data Refusal { field: Field, kept: F64?, count: Int, is_dismissed: Bool = false }
+
 live saved = storage.slot("job", templates.sample(), on.outside_change: forget_history())
 live stored = holds.with_possible_holds(@saved.value)
 var history = undo.History<Job>.new(max_steps: 200)
@@ -36,8 +40,9 @@ pub var selected: Part? = none
 // The holds that typing has released, since the last change of any other kind.
 pub var released: List<Released> = []
 
-// The fields whose last entries were turned down, with the latest first.
-pub var refused: List<Field> = []
+// There's one of these for each field whose last entry was turned down, with the latest first.
+pub var refusals: List<Refusal> = []
+pub var refusal_count = 0
 
 pub live job = with_drag(@stored, @drag)
 pub live can_undo = @history.can_undo()
@@ -59,7 +64,7 @@ pub live approval = approvals.standing(@job.approval, @chosen?.proof)
 
 pub fn change(make_change: fn(edit Job)) {
   // Undo can bring a removed part back, until this change, which may give its id to a new one.
-  @refused.retain(field => field.is_in(@stored))
+  @refusals.retain(it => it.field.is_in(@stored))
   var next = copy @stored
   @history.change(edit next, make_change)
   settle(next)
@@ -120,11 +125,15 @@ pub fn start_job(template: Template, keeps_dedication: Bool) {
 
 pub fn refuse(field: Field) {
   forget_refusal(field)
-  @refused.insert(0, field)
+  @refusal_count += 1
+  @refusals.insert(0, Refusal { field, kept: field.number_in(@job), count: @refusal_count })
 }
 
-pub fn forget_refusal(field: Field) { @refused.retain(it => it != field) }
-pub fn dismiss_refusals() { @refused.clear() }
+pub fn forget_refusal(field: Field) { @refusals.retain(it => it.field != field) }
+
+pub fn dismiss_refusals() {
+  for edit refusal in @refusals { refusal.is_dismissed = true }
+}
 
 pub fn approve(name: Str) {
   given = approvals.approve(@chosen?.proof else return, name, Clock.now())

@@ -3,7 +3,7 @@ import icons { Icon }
 import ../desk
 import ../rules/back { Area, AreaKind, Ends, Shape }
 import ../rules/parts { Part }
-import ./fields { AngleField, LengthField }
+import ./fields { MeasureField }
 
 pub view Areas(...section) {
   back = desk.job.back
@@ -49,20 +49,8 @@ view AreaFields(area: Area) {
   (name, part) = (desk.job.back.name_of(area), Part.area(area.id))
 
   <div class="fields inspector" role="group" aria-label="Measurements of {name}">
-    <LengthField
-      measure={:right}
-      part={part}
-      least={-30_000}
-      most={30_000}
-      on.set={change(it => it.centre.x = value)}
-    />
-    <LengthField
-      measure={:above}
-      part={part}
-      least={-30_000}
-      most={30_000}
-      on.set={change(it => it.centre.y = value)}
-    />
+    <MeasureField measure={:right} part={part} on.set={change(it => it.centre.x = value)}/>
+    <MeasureField measure={:above} part={part} on.set={change(it => it.centre.y = value)}/>
     if area.kind != :screw {
       <label>
         "Shape"
@@ -79,30 +67,12 @@ view AreaFields(area: Area) {
         </select>
       </label>
     }
-    <LengthField
-      measure={:width}
-      part={part}
-      least={500}
-      most={60_000}
-      on.set={change(it => it.width = value)}
-    />
+    <MeasureField measure={:width} part={part} on.set={change(it => it.width = value)}/>
     if area.shape != :round {
-      <LengthField
-        measure={:length}
-        part={part}
-        least={500}
-        most={60_000}
-        on.set={change(it => it.length = value)}
-      />
+      <MeasureField measure={:bar_length} part={part} on.set={change(it => it.length = value)}/>
     }
     if area.shape == :straight {
-      <AngleField
-        measure={:tilt}
-        part={part}
-        least={-90}
-        most={90}
-        on.set={change(it => it.tilt = value)}
-      />
+      <MeasureField measure={:tilt} part={part} on.set={change(it => it.tilt = value)}/>
     }
     if area.kind == :screw {
       <div class="ring">

@@ -1,13 +1,11 @@
-// Fields for measurements. A number that's out of range is turned down, and never quietly changed.
+// Fields for measurements. A number that's out of range is turned down, and never moved into range.
 import browser
 import ../desk
-import ../rules/holds { HeldSize, read_size }
+import ../rules/holds { read_size }
 import ../rules/measures { Field, Measure }
 import ../rules/parts { Part }
-import ../rules/units { in_mm }
-import ../rules/vector { whole }
 
-// Whether the field that has the focus holds something that hasn't been entered yet.
+// Whether the field that has the focus has something in it that hasn't been entered yet.
 pub var is_unfinished = false
 
 // Enters that, or turns it down. A browser reports an entry only as its field loses the focus.
@@ -20,135 +18,82 @@ pub fn finish_entry() {
   field.focus(prevent_scroll: true)
 }
 
-// A field's value, in the unit that it's typed in.
-fn number_in(field: Field) -> F64? {
-  value = F64(try field.value_in(desk.job))
-  if field.measure.is_angle() { value } else { (value / 1000.0).round_to(2) }
-}
-
-// The limits and what's set are in micrometres, and are shown in millimetres.
-pub view LengthField(measure: Measure, part: Part? = none, least: Int, most: Int, on.set: Int) {
-  <NumberField
-    field={Field { measure, part }}
-    unit="mm"
-    least={F64(least) / 1000.0}
-    most={F64(most) / 1000.0}
-    step={0.05}
-    on.set={on.set(whole(value * 100.0) * 10)}
-  />
-}
-
-pub view AngleField(measure: Measure, part: Part, least: Int, most: Int, on.set: Int) {
-  <NumberField
-    field={Field { measure, part }}
-    unit="°"
-    least={F64(least)}
-    most={F64(most)}
-    step={1.0}
-    on.set={on.set(whole(value))}
-  />
-}
-
-view NumberField(field: Field, unit: Str, least: F64, most: F64, step: F64, on.set: F64) {
-  // This is the number that was kept when an entry was turned down.
-  var kept: F64? = none
-  live number = number_in(field)
-
-  fn enter(entry: F64?) {
-    @is_unfinished = false
-    if entry is some(typed) and least <= typed <= most {
-      accept()
-      on.set(typed)
-    } else {
-      @kept = @number
-      desk.refuse(field)
-    }
-  }
+// What's set is in micrometres or degrees. Only a held height can be cleared.
+pub view MeasureField(measure: Measure, part: Part? = none, on.set: Int, on.clear) {
+  // A refusal from before this field appeared is left to the notice.
+  var earlier_refusals = desk.refusal_count
+  live field = Field { measure, part }
+  live number = @field.number_in(desk.job)
+  live written = @number.map(it => measure.write(it))
+  live is_refused = desk.refusals.any(it => {
+    it.field == @field and it.count > @earlier_refusals and it.kept == @number
+  })
 
   fn accept() {
-    @kept = none
-    desk.forget_refusal(field)
-  }
-
-  <EntryLabel on.retype={accept()}>
-    {field.measure.label}
-    <span class="input">
-      <input
-        type="number"
-        aria-label={field.measure.label}
-        step={step}
-        value={@number}
-        on.change={enter(value)}
-      />
-      <span class="muted">{unit}</span>
-    </span>
-    if @kept is some(kept) and kept == @number {
-      <small class="danger" role="alert">"Enter {least} to {most}. It’s still {kept}."</small>
-    }
-  </EntryLabel>
-}
-
-// A held line's height, which may be left blank. It's a text field, since a number field would
-// report a mistyped entry as a blank one, and so clear the height.
-pub view HeightField(part: Part, on.set: HeldSize?) {
-  // This is what was kept when an entry was turned down.
-  var kept: Text? = none
-  live field = Field { measure: :held_size, part }
-  live shown = @field.value_in(desk.job).map(it => in_mm(F64(it))) else ""
-
-  fn enter(entry: Str) {
     @is_unfinished = false
-    typed = read_size(entry)
-    if typed is none and not entry.is_blank() {
-      @kept = @shown
-      desk.refuse(@field)
-    } else {
-      accept()
-      on.set(typed)
-    }
-  }
-
-  fn accept() {
-    @kept = none
     desk.forget_refusal(@field)
   }
 
-  <EntryLabel on.retype={accept()}>
-    {@field.measure.label}
-    <span class="input">
-      <input
-        inputmode="decimal"
-        autocomplete="off"
-        aria-label={@field.measure.label}
-        placeholder="By style"
-        value={@shown}
-        on.change={enter(value)}
-      />
-      <span class="muted">"mm"</span>
-    </span>
-    if @kept == @shown {
-      <small class="danger" role="alert">
-        "Enter 0.30 to 6.00, in steps of 0.05. It’s still {if @shown.is_empty() { "blank" } else { @shown }}."
-      </small>
+  // The value is none if the entry isn't allowed.
+  fn enter(value: Int?) {
+    if value is some(allowed) {
+      accept()
+      on.set(allowed)
+    } else {
+      @is_unfinished = false
+      desk.refuse(@field)
     }
-  </EntryLabel>
-}
+  }
 
-// A browser reports no change if a field is retyped with the value that it had, so this does.
-view EntryLabel(children: view(), on.retype) {
+  fn enter_height(entry: Str) {
+    if not entry.is_blank() { return enter(read_size(entry)) }
+    accept()
+    on.clear()
+  }
+
+  // A browser reports no change if a field is retyped with the value that it had, so this does.
   fn finish() {
-    if @is_unfinished { on.retype() }
-    @is_unfinished = false
+    if @is_unfinished { accept() }
   }
 
   <label on.input={@is_unfinished = true} on.focusout={finish()} on.keydown.enter={finish()}>
-    children()
+    {measure.label}
+    <span class="input">
+      if measure == :held_size {
+        // A number field would report a mistyped entry as a blank one, and so clear the height.
+        <input
+          inputmode="decimal"
+          autocomplete="off"
+          aria-label={measure.label}
+          placeholder="By style"
+          value={@written else ""}
+          on.change={enter_height(value)}
+        />
+      } else {
+        <input
+          type="number"
+          aria-label={measure.label}
+          step={if measure.is_angle() { 1.0 } else { 0.05 }}
+          value={@number}
+          on.change={enter(if value is some(typed) { measure.read(typed) } else { none })}
+        />
+      }
+      <span class="muted">
+        {if measure.is_angle() { "°" } else { "mm" }}
+      </span>
+    </span>
+    if @is_refused {
+      <small class="danger" role="alert">
+        "Enter {measure.range()}. It’s still {@written else "blank"}."
+      </small>
+    }
   </label>
 }
 
 // This is on every screen, since a field's own message may be scrolled away or taken away with it.
 pub view Refusals(is_over_stage: Bool) {
-  live messages = desk.refused.filter_map(field => message_for(field))
+  live messages =
+    desk.refusals.filter(it => not it.is_dismissed).filter_map(it => message_for(it.field))
 
   if not @messages.is_empty() {
     <div class="alert warning refused screen-only" class.over-stage={is_over_stage} role="status">
@@ -168,11 +113,7 @@ fn message_for(field: Field) -> Text? {
     none => ""
   }
 
-  standing = match (number_in(field), field.measure) {
-    (none, _) => "blank"
-    (some(number), :held_size) => "{number.to_fixed(2)} mm"
-    (some(number), measure) => if measure.is_angle() { "{number}°" } else { "{number} mm" }
-  }
-
+  unit = if field.measure.is_angle() { "°" } else { " mm" }
+  standing = field.number_in(desk.job).map(it => field.measure.write(it) + unit) else "blank"
   "Your entry for {owner}{field.measure.label} was refused. It’s still {standing}."
 }

@@ -6,7 +6,7 @@ import ../rules/guide { Arc, Course, Guide }
 import ../rules/overview { GuideUse }
 import ../rules/parts { GuideKind, Part, most_guides }
 import ../rules/units { mm }
-import ./fields { AngleField, LengthField }
+import ./fields { MeasureField }
 import ./holding { Holding }
 
 pub view Guides(...section) {
@@ -80,45 +80,31 @@ view GuideFields(guide: Guide, name: Str) {
   <div class="fields inspector" role="group" aria-label="Measurements of {name}">
     match guide.course {
       :arc(arc) => {
-        <LengthField
+        <MeasureField
           measure={:radius}
           part={part}
-          least={3000}
-          most={30_000}
           on.set={steer(:arc(Arc { ..arc, radius: value }))}
         />
-        <AngleField
+        <MeasureField
           measure={:bearing}
           part={part}
-          least={-180}
-          most={360}
           on.set={steer(:arc(Arc { ..arc, bearing: value.floor_mod(360) }))}
         />
       }
       :straight(middle) => {
-        <LengthField
+        <MeasureField
           measure={:right}
           part={part}
-          least={-30_000}
-          most={30_000}
           on.set={steer(:straight(Point { ..middle, x: value }))}
         />
-        <LengthField
+        <MeasureField
           measure={:above}
           part={part}
-          least={-30_000}
-          most={30_000}
           on.set={steer(:straight(Point { ..middle, y: value }))}
         />
       }
     }
-    <LengthField
-      measure={:length}
-      part={part}
-      least={3000}
-      most={95_000}
-      on.set={change(it => it.length = value)}
-    />
+    <MeasureField measure={:guide_length} part={part} on.set={change(it => it.length = value)}/>
     <button class="small remove" on.click={desk.remove(part)}>
       <Icon name={icons.trash}/>"Remove {name}"
     </button>

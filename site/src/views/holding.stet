@@ -6,7 +6,7 @@ import ../rules/overview { GuideUse }
 import ../rules/parts { Part }
 import ../rules/proposals { is_too_long }
 import ../rules/words
-import ./fields { HeightField }
+import ./fields { MeasureField }
 
 pub view Holding(use: GuideUse) {
   fn toggle() {
@@ -30,7 +30,12 @@ pub view Holding(use: GuideUse) {
     }
     <WordPicker use={use}/>
     if use.hold is not none {
-      <HeightField part={Part.guide(use.id)} on.set={desk.set_size(use.id, value)}/>
+      <MeasureField
+        measure={:held_size}
+        part={Part.guide(use.id)}
+        on.set={desk.set_size(use.id, value)}
+        on.clear={desk.set_size(use.id, none)}
+      />
     }
   </div>
 }

@@ -1,24 +1,14 @@
 // The size of the back, and what the engraver asks for.
 import ../desk
 import ../rules/back { Metal }
-import ./fields { LengthField }
+import ./fields { MeasureField }
 
 pub view Settings() {
   <section>
     <h2>"Watch back"</h2>
     <div class="fields">
-      <LengthField
-        measure={:diameter}
-        least={15_000}
-        most={60_000}
-        on.set={desk.change(it => it.back.diameter = value)}
-      />
-      <LengthField
-        measure={:rim}
-        least={0}
-        most={5000}
-        on.set={desk.change(it => it.back.rim = value)}
-      />
+      <MeasureField measure={:diameter} on.set={desk.change(it => it.back.diameter = value)}/>
+      <MeasureField measure={:rim} on.set={desk.change(it => it.back.rim = value)}/>
       <label>
         "Metal"
         <select value={desk.job.back.metal} on.change={desk.change(it => it.back.metal = value)}>
@@ -30,24 +20,12 @@ pub view Settings() {
   <section>
     <h2>"Engraver’s limits"</h2>
     <div class="fields">
-      <LengthField
+      <MeasureField
         measure={:least_height}
-        least={300}
-        most={6000}
         on.set={desk.change(it => it.limits.least_height = value)}
       />
-      <LengthField
-        measure={:clearance}
-        least={0}
-        most={2000}
-        on.set={desk.change(it => it.limits.clearance = value)}
-      />
-      <LengthField
-        measure={:cut_width}
-        least={50}
-        most={500}
-        on.set={desk.change(it => it.limits.cut_width = value)}
-      />
+      <MeasureField measure={:clearance} on.set={desk.change(it => it.limits.clearance = value)}/>
+      <MeasureField measure={:cut_width} on.set={desk.change(it => it.limits.cut_width = value)}/>
     </div>
     <small class="muted">
       "The minimum holds for small letters too, which are seven tenths as tall as capitals."

@@ -5,7 +5,7 @@ import ../rules/lost_styles { lost_to_raising }
 import ../rules/overview { heights_of, lines_of }
 import ../rules/proposals { Proposal }
 import ../rules/reasons { why_nothing_fits }
-import ./fields { LengthField }
+import ./fields { MeasureField }
 import ./watch { ProofPicture }
 
 pub view Wording() {
@@ -33,12 +33,7 @@ pub view Wording() {
       if desk.offered.is_empty() { <Trouble/> } else { <LostStyles/> }
       for proposal in desk.offered { <ProposalCard proposal={proposal}/> }
       <div class="fields">
-        <LengthField
-          measure={:tallest}
-          least={300}
-          most={6000}
-          on.set={desk.change(it => it.tallest = value)}
-        />
+        <MeasureField measure={:tallest} on.set={desk.change(it => it.tallest = value)}/>
       </div>
     </section>
   </div>
