@@ -15,14 +15,14 @@ import ./rules/room { survey }
 import ./rules/templates { Template }
 import ./rules/vector { Vector }
 
-// A drag doesn't change the job until it's let go, so an interrupted one leaves nothing behind.
+// A drag doesn't change the job until it's finished, so an interrupted one leaves nothing behind.
 data Drag {
   pointer: Int,
   part: Part,
   grip: Grip,
   from: Vector,
   shake: F64,
-  job: Job,  // This is the job that's being moved, which holds a dragged line once that moves.
+  job: Job,  // This is the job that's being moved. It gains a hold once a dragged line moves.
   to: Vector? = none,
 }
 
@@ -193,24 +193,24 @@ pub fn nudge(part: Part, step: Vector) {
 // The part stays where it is until the pointer has gone more than `shake` micrometres. A second
 // finger is ignored while the first is dragging.
 pub fn grab(pointer: Int, part: Part, grip: Grip, at: Vector, shake: F64) {
-  if @drag is some(held) and held.pointer != pointer { return }
+  if @drag is some(first) and first.pointer != pointer { return }
   @drag = Drag { pointer, part, grip, from: at, shake, job: @stored }
   @selected = part
 }
 
 pub fn move(pointer: Int, to: Vector) {
-  var held = copy @drag else return
-  if held.pointer != pointer { return }
-  if held.to is none {
-    if to.minus(held.from).length() <= held.shake { return }
-    if held.part is :guide(id) and held.grip == :body { held.job = with_line_held(id) }
+  var moving = copy @drag else return
+  if moving.pointer != pointer { return }
+  if moving.to is none {
+    if to.minus(moving.from).length() <= moving.shake { return }
+    if moving.part is :guide(id) and moving.grip == :body { moving.job = with_line_held(id) }
   }
 
-  held.to = to
-  @drag = held
+  moving.to = to
+  @drag = moving
 }
 
-pub fn let_go(pointer: Int) {
+pub fn finish_drag(pointer: Int) {
   if @drag?.pointer != pointer { return }
   dropped = copy @job
   change(job => job = dropped)
@@ -221,9 +221,9 @@ pub fn cancel_drag() { @drag = none }
 pub live is_dragging = @drag is not none
 
 fn with_drag(take job: Job, drag: Drag?) -> Job {
-  if drag is some(held) and held.to is some(to) {
-    job = held.job
-    gestures.drag(edit job, held.part, held.grip, held.from, to)
+  if drag is some(moving) and moving.to is some(to) {
+    job = moving.job
+    gestures.drag(edit job, moving.part, moving.grip, moving.from, to)
   }
 
   job

@@ -94,7 +94,7 @@ pub fn lacking(text: Str) -> List<Text> {
   found
 }
 
-// The engraver's minimum height is for letters and digits. A comma can't be held to it.
+// The engraver's minimum height is for letters and digits. A comma can't reach it.
 pub fn is_letter_or_digit(character: Str) -> Bool {
   unicode.trim_where(character, c => unicode.is_letter(c) or unicode.is_digit(c)) != character
 }

@@ -47,7 +47,7 @@ test "letters and digits are told from punctuation" {
   expect not ["A", "É", "7", "."].any(is_small_letter)
 }
 
-test "every letter and digit that can be cut is held to the minimum" {
+test "every letter and digit that can be cut has to reach the minimum" {
   for character in characters("ABCDEFGHIJKLMNOPQRSTUVWXYZÆŒØŁ0123456789") {
     expect is_letter_or_digit(character) and not is_small_letter(character)
   }

@@ -2,7 +2,7 @@
 import csv
 import markup
 import ./approval { code_of }
-import ./measurements { letter_rows }
+import ./figures { letter_rows }
 import ./paths
 import ./proof { Proof }
 import ./units { in_mm }

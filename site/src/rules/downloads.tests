@@ -1,4 +1,4 @@
-// Reads the files back as an engraver's machine would, and holds them to the rules.
+// Reads the files back as an engraver's machine would, and checks them against the rules.
 import random
 import ./alphabet { characters, glyph_or_placeholder, is_letter_or_digit }
 import ./back { Back }

@@ -3,7 +3,7 @@ import ./geometry { Direction, Point, Quad, Segment, are_apart, avoids, unit }
 
 pub data Frame { left: Int, right: Int, bottom: Int, top: Int }
 
-pub spec fn holds(frame: Frame, point: Point) -> Bool {
+pub spec fn contains(frame: Frame, point: Point) -> Bool {
   frame.left <= point.x <= frame.right and frame.bottom <= point.y <= frame.top
 }
 
@@ -11,7 +11,7 @@ pub spec fn holds(frame: Frame, point: Point) -> Bool {
 pub fn Frame.round(points: [Point]) -> Frame? {
   claim (result is none) == points.is_empty()
   claim if result is some(frame) {
-    every point in points { holds(frame, point) }
+    every point in points { contains(frame, point) }
   }
 
   claim if result is some(frame) {
@@ -53,10 +53,13 @@ pub fn Frame.is_clear_of(self, other: Frame, gap: Size) -> Bool {
     or other.bottom - @top > gap
 }
 
-// If two frames are clear of each other, so is all that they hold.
+// If two frames are clear of each other, so is all that they contain.
 pub proof fn framed_apart(frame: Frame, a: Segment, other: Frame, b: Segment, gap: Size) {
   require frame.is_clear_of(other, gap)
-  require holds(frame, a.from), holds(frame, a.to), holds(other, b.from), holds(other, b.to)
+  require contains(frame, a.from),
+    contains(frame, a.to),
+    contains(other, b.from),
+    contains(other, b.to)
   claim are_apart(a, b, gap)
 
   geometry.separation(Direction { x: unit, y: 0 }, a, b, gap)
@@ -67,7 +70,7 @@ pub proof fn framed_apart(frame: Frame, a: Segment, other: Frame, b: Segment, ga
 
 // That goes for the frame of a quad too.
 pub proof fn framed_from_quad(frame: Frame, cut: Segment, quad: Quad, gap: Size) {
-  require frame.is_clear_of(Frame.of(quad), gap), holds(frame, cut.from), holds(frame, cut.to)
+  require frame.is_clear_of(Frame.of(quad), gap), contains(frame, cut.from), contains(frame, cut.to)
   claim avoids(cut, quad, gap)
 
   geometry.quad_separation(Direction { x: unit, y: 0 }, cut, quad, gap)

@@ -6,7 +6,7 @@ import ./parts { Part }
 import ./track { Track }
 import ./vector { Vector, whole }
 
-// A part is held either by its body, to move it, or by a handle at its end, to resize it.
+// A part is gripped either by its body, to move it, or by a handle at its end, to resize it.
 pub type Grip = body | handle
 
 // Dragged measurements are multiples of this, so that they're easy to read out.
@@ -15,7 +15,7 @@ const grid = 50
 // A part that's dragged this near to a centre line goes onto it.
 const pull = 250.0
 
-// Changes the job as if the pointer had taken hold at `from` and gone to `to`.
+// Changes the job as if the pointer had been pressed at `from` and gone to `to`.
 pub fn drag(edit job: Job, part: Part, grip: Grip, from: Vector, to: Vector) {
   bound = job.back.diameter / 2
   match part {
@@ -36,7 +36,7 @@ pub fn drag(edit job: Job, part: Part, grip: Grip, from: Vector, to: Vector) {
   }
 }
 
-// An arc follows the pointer round the back, and in and out. So the word that's held stays held.
+// An arc follows the pointer round the back, and in and out. So the same word stays under it.
 fn dragged(course: Course, from: Vector, to: Vector, bound: Int) -> Course {
   match course {
     :straight(middle) => :straight(snapped(Vector.of(middle).plus(to.minus(from)), bound))

@@ -13,7 +13,7 @@ fn after_drag(part: Part, grip: Grip, from: Vector, to: Vector) -> Job {
   job
 }
 
-test "an arc turns and grows with the pointer, wherever it's held" {
+test "an arc turns and grows with the pointer, wherever it's gripped" {
   job = after_drag(:guide(1), :body, Vector.toward(340.0, 13_400.0), Vector.toward(10.0, 12_400.0))
   expect job.guide(1)?.course == Course.arc(Arc { radius: 12_000, bearing: 30 })
 }
@@ -40,7 +40,7 @@ test "a bar's handle sets its length and its tilt" {
   expect job.area(2)?.length == length and job.area(2)?.tilt == 53
 }
 
-test "a handle that's held still changes nothing" {
+test "a handle that's pressed and not moved changes nothing" {
   var job = each(Template.display, Template.solid).job()
   before = copy job
   for area in before.back.areas {
@@ -50,7 +50,7 @@ test "a handle that's held still changes nothing" {
   expect job == before
 }
 
-// Takes hold up to 0.7 mm from one of a guide's dots, and moves this far along the guide.
+// Presses up to 0.7 mm from one of a guide's dots, and moves this far along the guide.
 fn after_pull(edit rng: Rng, guide: Guide, dot: F64, travel: F64) -> Guide {
   track = Track.of(guide)
   start = dot + 1400.0 * (rng.float() - 0.5)

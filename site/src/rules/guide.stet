@@ -51,8 +51,9 @@ pub fn Guide.is_in_ring_with(self, other: Guide) -> Bool {
   @course is :arc(arc) and other.course is :arc(theirs) and arc.is_lower() == theirs.is_lower()
 }
 
-// People read from the top down, and each row from the left.
-pub fn in_reading_order(guides: [Guide]) -> List<Guide> {
+// From the top down, and each row from the left. The search tries this order first, but lines are
+// read by where their strokes lie, which may be in another.
+pub fn in_usual_order(guides: [Guide]) -> List<Guide> {
   claim is_permutation(result, guides)
 
   guides.sorted_by(guide => (-row_level(guide, guides), guide.middle().rounded().x, guide.id))

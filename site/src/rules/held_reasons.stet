@@ -1,6 +1,6 @@
 // The reasons why a job's holds can't all be kept. Each names the holds that are at fault.
 import ./candidates { Candidates }
-import ./holds { Hold, tallest_held }
+import ./holds { Hold }
 import ./job { Job }
 import ./line { fit }
 import ./orders { is_read_first }
@@ -8,7 +8,7 @@ import ./proof { Run }
 import ./reasons { Reason }
 import ./room { Room, room_of }
 import ./search { lay_out }
-import ./sizes { largest_size, least_size, size_for_cut, size_for_minimum }
+import ./sizes { largest_size, least_size, size_for_cut, size_for_minimum, tallest_line }
 import ./unheld_reasons {
   past_tallest, ring_advice, too_low_a_limit, too_many_lines, too_wide_a_cut,
 }
@@ -58,7 +58,7 @@ fn HeldLine.too_small(self, job: Job) -> Text? {
 }
 
 fn HeldLine.too_large(self, rooms: [Room]) -> Text? {
-  most = largest_size(@words, rooms[@room], @least, tallest_held)
+  most = largest_size(@words, rooms[@room], @least, tallest_line)
     else return "{@name} fits that guide at no height that can be cut. Move or lengthen the guide."
 
   if (try @hold.size) <= most { return none }

@@ -2,12 +2,11 @@
 // `hold_order`, so that the two stay in step.
 import ./job { Job }
 import ./proof { Run }
+import ./sizes { tallest_line }
 import ./words { Word }
 
-pub const tallest_held = 6000
-
 // The height of a held line's capitals, in micrometres.
-pub type HeldSize = Int where 300 <= it <= tallest_held and it % 50 == 0
+pub type HeldSize = Int where 300 <= it <= tallest_line and it % 50 == 0
 
 // Reads a height in millimetres, and never rounds it. Some phones' keypads have only a comma.
 pub fn read_size(entry: Str) -> HeldSize? {

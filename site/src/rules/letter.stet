@@ -1,6 +1,6 @@
 // One character, at its place on the watch back.
 import ./alphabet { capital_height, glyph_or_placeholder }
-import ./frame { Frame, holds }
+import ./frame { Frame, contains }
 import ./geometry { Direction, Point, Segment, unit }
 import ./vector { Vector, whole }
 
@@ -43,7 +43,7 @@ pub type Letter {
 }
   claim @frame == Frame.round(@strokes.flat_map(stroke => stroke))
   claim every stroke in @strokes {
-    every point in stroke { @frame is some(frame) and holds(frame, point) }
+    every point in stroke { @frame is some(frame) and contains(frame, point) }
   }
 
 // `line_size` is the height of the line's capitals, and `up` has a length of 1.
@@ -87,7 +87,7 @@ pub fn Letter.cuts(self) -> List<Segment> {
   }
 
   claim every cut in result {
-    @frame is some(frame) and holds(frame, cut.from) and holds(frame, cut.to)
+    @frame is some(frame) and contains(frame, cut.from) and contains(frame, cut.to)
   }
 
   var cuts = List<Segment>()

@@ -145,5 +145,5 @@ pub table accent_below(mark: Char, letter: Char) -> Str? {
   _         | _                        => none
 }
 
-// The empty box that holds the place of a character that the alphabet lacks.
+// The crossed box that stands in for a character that the alphabet lacks.
 pub const placeholder_outline = "0,0 0,100 56,100 56,0 0,0 | 0,0 56,100 | 0,100 56,0"

@@ -11,7 +11,7 @@ import ./units { in_mm }
 
 pub data GuideUse {
   key id: Int,
-  number: Int,  // Guides are numbered from 1, in reading order.
+  number: Int,  // Guides are numbered from 1, as their lines are read, or else in the usual order.
   guide: Guide,
   track: Track,
   runs: List<Run>,
@@ -81,7 +81,7 @@ pub fn GuideUse.free_lengths(self) -> Text {
   @stretches.map(stretch => in_mm(stretch.length(), places: 1)).join(" + ") + " mm free"
 }
 
-// The text of each line, from the top down.
+// The text of each line, in the order that they're read.
 pub fn lines_of(runs: [Run]) -> List<Text> {
   ids = Set.of(runs.map(run => run.guide.id))
   var lines = List<Text>()

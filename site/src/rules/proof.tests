@@ -145,7 +145,7 @@ fn flaw_when_raised(size: Int, limits: Limits, ending: Str = "h") -> Flaw? {
   none
 }
 
-test "a raised letter is held to the minimum and to the width of the cut by its own size" {
+test "a raised letter has to meet the minimum and the width of the cut at its own size" {
   expect flaw_when_raised(2150, Limits {}, ending: "r") is none
   expect flaw_when_raised(2100, Limits {}, ending: "r") == Flaw.too_small
   expect flaw_when_raised(2250, Limits { cut_width: 300 }) is none

@@ -17,7 +17,8 @@ import ./random_jobs {
 import ./templates { Template, sample }
 import ./vector { Span, Vector }
 
-fn lines_of(job: Job, style: Style) -> List<(Text, Int)> {
+// The words and the height of each run that's proposed in a style.
+fn runs_in(job: Job, style: Style) -> List<(Text, Int)> {
   proposal = proposals_for(job).first_where(it => it.style == style) else return []
   proposal.proof.runs.map(run => (run.text(), run.size))
 }
@@ -32,25 +33,25 @@ fn ruled(dedication: Str, lengths: [Int]) -> Job {
 test "each style has its own heights" {
   // An H is 0.94 of its height wide, so five fill 10 mm at 2.12, and two at 5.31.
   job = ruled("HHHHH\nHH", [10_000, 10_000])
-  expect lines_of(job, :even) == [("HHHHH", 2100), ("HH", 2100)]
-  expect lines_of(job, :bold) == [("HHHHH", 2100), ("HH", 5300)]
-  expect lines_of(job, :discreet) == [("HHHHH", 1000), ("HH", 1000)]
+  expect runs_in(job, :even) == [("HHHHH", 2100), ("HH", 2100)]
+  expect runs_in(job, :bold) == [("HHHHH", 2100), ("HH", 5300)]
+  expect runs_in(job, :discreet) == [("HHHHH", 1000), ("HH", 1000)]
 }
 
 test "lines break where that makes the letters tallest" {
   job = ruled("HH HH HH", [20_000, 10_000])
-  expect lines_of(job, :even) == [("HH HH", 4800), ("HH", 4800)]
-  expect lines_of(job, :discreet) == [("HH HH HH", 1000)]
+  expect runs_in(job, :even) == [("HH HH", 4800), ("HH", 4800)]
+  expect runs_in(job, :discreet) == [("HH HH HH", 1000)]
 }
 
 test "at the same height, a line breaks after a comma" {
   job = Job { ..ruled("Ann, with all my love", [30_000, 30_000]), tallest: 1500 }
-  expect lines_of(job, :even) == [("Ann,", 1500), ("with all my love", 1500)]
+  expect runs_in(job, :even) == [("Ann,", 1500), ("with all my love", 1500)]
 }
 
 test "small letters need taller capitals" {
   // 1.45 is the first step at which seven tenths is 1 mm or more.
-  expect lines_of(ruled("Ann", [20_000]), :discreet) == [("Ann", 1450)]
+  expect runs_in(ruled("Ann", [20_000]), :discreet) == [("Ann", 1450)]
 }
 
 test "a style that looks like another isn't offered again" {
@@ -60,14 +61,14 @@ test "a style that looks like another isn't offered again" {
 }
 
 test "words that don't fit get no proposal, and are never squeezed or cut" {
-  expect lines_of(ruled("HHHHHHHHHH", [10_000]), :even) == [("HHHHHHHHHH", 1050)]
+  expect runs_in(ruled("HHHHHHHHHH", [10_000]), :even) == [("HHHHHHHHHH", 1050)]
   expect proposals_for(ruled("HHHHHHHHHHH", [10_000])).is_empty()
   expect proposals_for(ruled("A\nB", [10_000])).is_empty()
   expect proposals_for(ruled(" \n", [10_000])).is_empty()
 }
 
 test "the sample steps over two screws, and every template takes a short dedication" {
-  runs = lines_of(sample(), :even).map(((text, _)) => text)
+  runs = runs_in(sample(), :even).map(((text, _)) => text)
   expect runs == ["To Eleanor,", "with all", "my love", "every hour is yours", "14 June 2027 ♥"]
   for template in Template.all {
     expect not proposals_for(Job { ..template.job(), dedication: "For Ann, with love" }).is_empty()
@@ -291,7 +292,7 @@ test "words go on both sides of a curved serial number, clear of its corners" {
   }
 }
 
-fn heights_in(job: Job, style: Style) -> List<Int> { lines_of(job, style).map(line => line.1) }
+fn heights_in(job: Job, style: Style) -> List<Int> { runs_in(job, style).map(line => line.1) }
 
 test "a line is tall enough for its accents to stand apart, and no taller" {
   (dedication, height) =
@@ -335,7 +336,7 @@ test "there's one proposal if every line has its own height, whatever the talles
 }
 
 test "a held line still steps over obstacles" {
-  expect lines_of(held(sample(), 1, 0, 6, size: 1500), :even)[..3]
+  expect runs_in(held(sample(), 1, 0, 6, size: 1500), :even)[..3]
     == [("To Eleanor,", 1500), ("with all", 1500), ("my love", 1500)]
 }
 
@@ -344,7 +345,7 @@ test "a hold that can't be kept gets no proposal" {
   expect summaries(held(solid("A B"), 4, 0, 1)) == []
 }
 
-test "a line can be held on a guide that's read out of its usual turn" {
+test "a line can be held on a guide that's read out of the usual order" {
   marking = Area { id: 1, kind: :marking, centre: Point { x: 0, y: 13_000 }, width: 2000 }
   back = Back { diameter: 34_000, areas: [Area { ..marking, shape: :curved, length: 26_000 }] }
   guides = [arc(1, 13_000, 0, 40_000), straight(2, 0, 9000, 8000)]
@@ -453,7 +454,7 @@ test "a hold can't turn round level lines on two arcs, which are read from the o
 test "a line with raised letters is tall enough for them, and no other line has to be" {
   // Two thirds of seven tenths of 2.15 is just over 1 mm.
   job = Job { ..raised(ruled("1st\nAnn", [20_000, 4000])), tallest: 2400 }
-  expect lines_of(job, :bold) == [("1st", 2400), ("Ann", 1550)]
+  expect runs_in(job, :bold) == [("1st", 2400), ("Ann", 1550)]
   expect proposals_for(job).size == 1
   expect heights_in(raised(solid(each("1st", "2nd", "3rd", "4th"))), :discreet) == [2150]
 }

@@ -1,7 +1,7 @@
 // Finds the free stretches of each guide. It walks along the guide in small steps, and measures at
 // each how far a letter could reach on both sides before it met something.
 import ./back { Back }
-import ./guide { Guide, in_reading_order }
+import ./guide { Guide, in_usual_order }
 import ./proof { Limits }
 import ./track { Stretch, Track }
 import ./vector { Polygon, Span, Vector, whole }
@@ -29,7 +29,7 @@ data Obstacle { core: Polygon, radius: F64 }
 
 data Surroundings { face_radius: F64, obstacles: List<Obstacle>, letter_gap: F64, line_gap: F64 }
 
-// The room on each guide, in reading order.
+// The room on each guide, in the guides' usual order.
 pub fn survey(back: Back, guides: [Guide], limits: Limits) -> List<Room> {
   margin = F64(limits.margin()) + slack
   surroundings = Surroundings {
@@ -41,7 +41,7 @@ pub fn survey(back: Back, guides: [Guide], limits: Limits) -> List<Room> {
     line_gap: F64(limits.clearance + limits.cut_width) + longest_step,
   }
 
-  in_reading_order(guides).map(guide => {
+  in_usual_order(guides).map(guide => {
     neighbours = guides.filter(other => other.id != guide.id).map(Track.of)
     measure(guide, neighbours, surroundings)
   })

@@ -9,6 +9,9 @@ import ./words { Word }
 // Heights are multiples of this many micrometres, which an engraver can set.
 const size_step = 50
 
+// No line is taller than this, whether it has its own height or is sized by a style.
+pub const tallest_line = 6000
+
 // The least size at which these words can be cut.
 pub fn least_size(words: [Word], limits: Limits) -> Int {
   max(size_for_minimum(words, limits), size_for_cut(words, limits))

@@ -1,13 +1,12 @@
 // The reasons why words that aren't held may not fit. held_reasons.stet gives some of them too, for
 // the other words of a job with holds.
 import ./candidates { Candidates }
-import ./holds { tallest_held }
 import ./job { Job, Style }
 import ./proof { Run }
 import ./reasons { Reason }
 import ./room { Room }
 import ./search { lay_out }
-import ./sizes { least_size, size_for_cut, size_for_minimum }
+import ./sizes { least_size, size_for_cut, size_for_minimum, tallest_line }
 import ./units { mm }
 import ./words { Word }
 
@@ -45,13 +44,13 @@ pub fn too_low_a_limit(styled: [Word], job: Job) -> Text? {
 // What to say in place of advising taller capitals, if none would be tall enough for these words,
 // or for the dedication's others.
 pub fn past_tallest(named: [Word], job: Job) -> Text? {
-  if least_size(named, job.limits) > tallest_held {
-    return "No line can be over {mm(tallest_held)}."
+  if least_size(named, job.limits) > tallest_line {
+    return "No line can be over {mm(tallest_line)}."
   }
 
   needed = least_size(job.all_words(), job.limits)
-  if needed <= tallest_held { return none }
-  "Other words need {mm(needed)}, and no line can be over {mm(tallest_held)}."
+  if needed <= tallest_line { return none }
+  "Other words need {mm(needed)}, and no line can be over {mm(tallest_line)}."
 }
 
 // The cut is to blame if there'd be a layout but for its blots. This names a run that has some.

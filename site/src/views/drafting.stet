@@ -1,5 +1,5 @@
 // A line drawing of the proof, with the axes, angles and baselines that the measurements refer to.
-import ../rules/measurements { extent_of, run_name }
+import ../rules/figures { extent_of, run_name }
 import ../rules/paths
 import ../rules/proof { Proof, Run }
 import ../rules/track { Track }

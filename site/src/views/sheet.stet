@@ -5,7 +5,7 @@ import extra/data_table { Column, Width }
 import ../desk
 import ../rules/approval { code_of }
 import ../rules/downloads { cutting_svg, letters_csv }
-import ../rules/measurements { area_rows, letter_rows, run_rows }
+import ../rules/figures { area_rows, letter_rows, run_rows }
 import ../rules/proof { Proof }
 import ../rules/units { mm }
 import ./customer { signature }

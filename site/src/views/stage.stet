@@ -52,7 +52,7 @@ pub view Stage(...div) {
           id="stage"
           on.pointerdown={await press(event)}
           on.pointermove={desk.move(event.id, point_of(event))}
-          on.pointerup={desk.let_go(event.id)}
+          on.pointerup={desk.finish_drag(event.id)}
           on.pointercancel={desk.cancel_drag()}
         >
           for guide in desk.job.guides {

@@ -27,7 +27,7 @@ test "the words make way while a screw is dragged, and Escape puts all back" {
   expect engraved(tab)[4..] == ["14 June 2027 ♥"] and place(tab) == ("15.3", "0")
 }
 
-test "a click selects without moving, and a click on bare metal lets go" {
+test "a click selects without moving, and a click on bare metal clears the selection" {
   tab = open_tab("/")
   drag(tab, (7.65, 13.25), (7.72, 13.25))
   expect tab.attribute("Screw 1", "aria-pressed") == "true" and place(tab) == ("7.65", "13.25")

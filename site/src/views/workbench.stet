@@ -10,7 +10,7 @@ import ./stage { Stage }
 import ./wording { Wording }
 
 pub view Workbench() {
-  <div class="workbench" on.keydown={if event.key == "Escape" { let_go(event) }}>
+  <div class="workbench" on.keydown={if event.key == "Escape" { press_escape(event) }}>
     <Wording/>
     <Stage on.keydown={press_key(event)}/>
     <div class="panel">
@@ -26,7 +26,8 @@ fn part_for(event: KeyEvent) -> Part? {
   if event.in_text_field or event.ctrl or event.meta or event.alt { none } else { desk.selected }
 }
 
-fn let_go(event: KeyEvent) {
+// Abandons a drag, or else clears the selection.
+fn press_escape(event: KeyEvent) {
   if part_for(event) is none { return }
   if desk.is_dragging { desk.cancel_drag() } else { desk.select(none) }
   event.prevent_default()

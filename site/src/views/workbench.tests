@@ -16,7 +16,7 @@ test "keys that are pressed beside the dedication leave the selected screw alone
   tab.press("delete")
   expect (tab.value("Right of centre"), tab.value("Above centre")) == ("15.3", "0")
 
-  // Escape still lets go of it from there.
+  // Escape still clears the selection from there.
   tab.press("escape")
   expect tab.attribute("Screw 2", "aria-pressed") == "false"
 }
