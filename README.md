@@ -22,7 +22,7 @@ You need Stet and Node 22.15 or later, and the tests need Chromium too.
 
 ## From a dedication to the engraver's files
 
-1. Press **New job**, and choose **Solid back**. On a real job, you'd now drag the screws and guides to match the watch, or type their measurements. Pale bands show where each guide is free.
+1. Press **New job**, and choose **Solid back**. On a real job, you'd now drag the screws and guides to match the watch, or type their measurements, and enter the engraver's minimum height, clearance and width of cut. Pale bands show where each guide is free.
 2. Type this under **Dedication**, pressing Enter between the lines:
 
        For James
@@ -59,7 +59,7 @@ It's also proved that:
 - No letter but s, t, n, d, r or h is taken for an ordinal's ending, and none unless a digit is one or two places before it. Telling digits, and raising exactly the endings, are only tested.
 - The list of lacking characters has each one for which the alphabet finds no strokes, and no others. Splitting the text into characters, and showing the list, are only tested.
 - A proof that has a lacking character can't be approved, and any other can be, given a name.
-- An approval stands just while the proof has the fingerprint that it was approved with. That's a hash of the words, strokes, back and engraver's limits, and the proof code is its first eight characters. So changing any of those voids an approval, undoing the change restores it, and nothing else affects it. What goes into the fingerprint is only tested.
+- An approval stands just while the proof has the fingerprint that it was approved with. That's a hash of the words, strokes, back and engraver's limits, and the proof code is its first eight characters. So changing any of those voids an approval, and undoing the change restores it. A hold or Raise ordinals counts only if it changes the strokes. That every such change alters the fingerprint is only tested.
 
 Keep these warnings in mind:
 
@@ -92,7 +92,7 @@ Everything else is only tested, mostly on random jobs. The search is compared wi
 
 ### The three styles
 
-- **Even is as tall as fits, and Discreet as small,** in steps of 0.05 mm, with the guides in their [usual order](#the-order-of-lines). Each has one height for all its lines. Bold makes each line as tall as it can be, and may have no line taller than Even's.
+- **Even is as tall as fits, and Discreet as small,** in steps of 0.05 mm, with the guides in their [usual order](#the-order-of-lines). Each has one height for all its lines. Bold makes each line as tall as it can be, and may have no line taller than Even's. No style goes above Tallest capitals.
 - **Not every order of the guides is tried.** On about 1 random job in 150, mostly where lines lie side by side, a style falls short or isn't offered. On about 1 in 400 with holds, there's no proposal though another order would give one.
 - **If nothing fits, the page says why.** If the cut is the cause, it gives the height that's needed, and if lines would be misread, it blames the order and not the room. It never advises capitals over 6.00 mm.
 - **If Raise ordinals takes away a style,** the page names the box and each style that would fit without it, beside the proposals or in the reason why there are none. A style that's only the same as another still fits.
